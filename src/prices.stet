@@ -1,0 +1,50 @@
+// The price list, which everyone reads and supervisors keep.
+import calls { Edit }
+import unicode
+import server/backend { Tx, User }
+import ../share/money { Price }
+import ./access
+import ./state { Category, Name, Product, State }
+
+pub data Details { name: Name, category: Category = :drinks, price: Price, is_on_sale: Bool = true }
+pub data Listing { key id: Text, details: Details }
+
+fn Details.new(product: Product) -> Details {
+  Product { name, category, price, is_on_sale } = product
+  Details { name, category, price, is_on_sale }
+}
+
+// Lists the drinks and then the soap, each by name. A load's lines are in the same order.
+pub fn listings(db: State) -> List<Listing> {
+  db.products.all()
+    .map(row => Listing { id: row.key(), details: Details(row.value()) })
+    .sorted_by(it => (Int(it.details.category), unicode.name_key(it.details.name)))
+}
+
+export query list(_user: User, db: State) -> List<Listing> { listings(db) }
+
+export mutation add(edit db: State, edit tx: Tx, details: Details) -> Text {
+  access.actor(tx).permit(:supervise)
+  id = tx.new_id()
+  _ = save(edit db, id, details)
+  id
+}
+
+export mutation update(edit db: State, edit tx: Tx, id: Text, change: Edit<Details>) -> Details {
+  access.actor(tx).permit(:supervise)
+  saved = db.products.get(id) else fail calls.not_found("That product isn't on the price list.")
+  save(edit db, id, change.over(Details(saved)))
+}
+
+fn save(edit db: State, id: Str, details: Details) -> Details {
+  Details { category, price, is_on_sale, .. } = details
+  name = Name.of(unicode.trim(details.name)) else fail calls.invalid("Enter a name.", field: "name")
+  if db.products.find(it => it.name, unicode.name_key(name)) is some((other_id, other))
+      and other_id != id {
+    fail calls.invalid("{other.name} is already on the price list.", field: "name")
+  }
+
+  product = Product { name, category, price, is_on_sale }
+  db.products.put(id, product)
+  Details(product)
+}
