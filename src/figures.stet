@@ -1,0 +1,87 @@
+// The numbers that people record for a van's day, and what they come to. Nothing here knows who is
+// asking, or about the store.
+import ../share/money { Amount, Naira, Price }
+
+pub type Cartons = Int where 0 <= it <= 10_000, "Enter a whole number of cartons, up to 10,000."
+
+// A load keeps each product's name and price as they were that morning.
+pub data Loaded { name: Text, price: Price, cartons: Cartons }
+
+// A carton that comes back is either fit to sell or damaged, and is counted as one or the other.
+pub data Returns { returned: Cartons = 0, damaged: Cartons = 0 }
+
+pub data Count { returns: Map<Text, Returns>, cash: Amount, transfers: Amount }
+
+// The load and the count are a clerk's, and the sales are the driver's. Each map is by product id.
+// What's short is never saved, so it can't disagree with these.
+pub data Figures {
+  load: Map<Text, Loaded>,
+  count: Count? = none,
+  sales: Map<Text, Cartons>? = none,
+}
+
+// Where one product's cartons went, as far as anyone has said.
+pub data Tally {
+  key product_id: Text,
+  name: Text,
+  price: Price,
+  loaded: Cartons,
+  sold: Cartons,
+  returned: Cartons,
+  damaged: Cartons,
+}
+
+// This is below zero if the driver says that they sold cartons which the clerk counted back in.
+pub fn Tally.short(self) -> Int { @loaded - @sold - @returned - @damaged }
+
+pub fn Tally.not_back(self) -> Int { @loaded - @returned - @damaged }
+
+pub fn Figures.tally(self, product_id: Str, line: Loaded) -> Tally {
+  back = @count?.returns.get(product_id) else Returns {}
+  Tally {
+    product_id,
+    name: line.name,
+    price: line.price,
+    loaded: line.cartons,
+    sold: @sales?.get(product_id) else 0,
+    returned: back.returned,
+    damaged: back.damaged,
+  }
+}
+
+pub fn Figures.tallies(self) -> List<Tally> { @load.map((id, line) => @tally(id, line)) }
+
+pub fn Figures.cartons_loaded(self) -> Int { @load.values().sum(line => line.cartons) }
+
+pub fn Figures.load_value(self) -> Naira { @load.values().sum(line => line.price * line.cartons) }
+
+// A van that brings its whole load back has sold nothing, so its driver needn't say so.
+pub fn Figures.lacks_sales(self) -> Bool {
+  @sales is none and @tallies().any(tally => tally.not_back() > 0)
+}
+
+// The two things that are reconciled, each by itself.
+pub type Kind = stock | cash
+
+// What a day comes to. `due` is what the sold cartons were worth.
+pub data Sheet { tallies: List<Tally>, stock_short: Naira, due: Naira, handed_in: Naira }
+
+pub fn Sheet.shortage(self, kind: Kind) -> Naira {
+  match kind {
+    :stock => @stock_short
+    :cash => max(@due - @handed_in, 0)
+  }
+}
+
+pub fn Sheet.cash_over(self) -> Naira { max(@handed_in - @due, 0) }
+
+// Returns none until the count and the sales are both in, and fit within the load together.
+pub fn Figures.reconcile(self) -> Sheet? {
+  count = try @count
+  tallies = @tallies()
+  if @lacks_sales() or tallies.any(tally => tally.short() < 0) { return none }
+
+  stock_short = tallies.sum(tally => tally.price * tally.short())
+  due = tallies.sum(tally => tally.price * tally.sold)
+  Sheet { tallies, stock_short, due, handed_in: count.cash + count.transfers }
+}
