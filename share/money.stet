@@ -4,8 +4,7 @@ pub type Naira = Decimal(2)
 
 // The upper limits are there to catch slips of the finger, and to keep every total in range.
 pub type Price = Naira where 0 < it <= 10_000_000, "Enter a price above ₦0, up to ₦10,000,000."
-pub type Amount = Naira
-  where 0 <= it <= 1_000_000_000, "Enter an amount from ₦0 to ₦1,000,000,000."
+pub type Amount = Naira where 0 <= it <= 1_000_000_000, "Enter an amount from ₦0 to ₦1,000,000,000."
 
 // Writes an amount as people here do, with kobo only if there are some: "₦12,500" or "₦980.50".
 pub fn naira(amount: Naira) -> Text {

@@ -49,7 +49,10 @@ fn set_up_users(name: Str) -> Customer {
   Customer {
     people: [user],
     staff: [copy admin, copy supervisor],  // They may see every user's data.
-    staff_only: ["/_calls/people/*", "/_calls/prices/add", "/_calls/prices/update"],
+    staff_only: [
+      "/_calls/people/*", "/_calls/prices/add", "/_calls/prices/update", "/_calls/vans/*",
+      "/_calls/board/*",
+    ],
     refused: [(signed_out, "/_calls/account/me"), (supervisor, only_for_admins)],
     leavers: [(leaver, admin.new_call(Server.people.set_disabled(leaver_id, true)))],
   }

@@ -8,7 +8,7 @@ with scenarios
 
 test "a supervisor adds products and changes a price, and a driver reads them" with test_tabs {
   play(() => {
-    tab = invited("Bola", :supervisor).0.open_tab("/")
+    tab = invited("Bola", :supervisor).0.open_tab("/prices")
     expect tab.is_visible("There are no products yet.")
     for (name, kind, price) in [("Canoe", "soap", "14,500"), ("Malt", "drinks", "9000.50")] {
       tab.click("Add a product")
@@ -25,7 +25,7 @@ test "a supervisor adds products and changes a price, and a driver reads them" w
     tab.type("Price per carton (₦)", "15000")
     tab.click("Save")
 
-    phone = invited("Musa").0.open_tab("/")
+    phone = invited("Musa").0.open_tab("/prices")
     expect phone.texts(css("tbody td"))
       == ["Malt", "Drinks", "₦9,000.50", "Canoe", "Soap", "₦15,000"]
     expect not phone.is_visible("Add a product") and not phone.is_visible("Edit Malt")

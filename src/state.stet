@@ -5,6 +5,7 @@ import server/members
 import server/saved_state
 import server/store
 import ../share/money { Price }
+import ../share/plates { plate_key }
 import ./roles { Role }
 
 // A form shows the message that follows each `where`.
@@ -27,10 +28,26 @@ pub ProductIndexes is store.Indexes<Text, Product> {
   }
 }
 
+pub type Plate = Text
+  where it.size <= 16 and not plate_key(it).is_empty(), "Enter a plate of up to 16 characters."
+
+// A van is never deleted either.
+pub data Van { name: Name, plate: Plate, is_in_service: Bool = true }
+
+pub data VanIndexes { name: store.Index<Text>, plate: store.Index<Text> }
+
+pub VanIndexes is store.Indexes<Text, Van> {
+  fn add_keys(edit self, _id: Text, van: Van) {
+    @name.add_unique(unicode.name_key(van.name))
+    @plate.add_unique(plate_key(van.plate))
+  }
+}
+
 pub type State {
   // By user id. Show these to others, and not email addresses.
   pub names: store.Table<Text, UserName> = store.Table(),
   pub products: store.Table<Text, Product, store.InMemory, ProductIndexes> = store.Table(),
+  pub vans: store.Table<Text, Van, store.InMemory, VanIndexes> = store.Table(),
 }
 
 pub State is store.Tables
@@ -55,7 +72,7 @@ pub State is saved_state.Stored {
   // This runs after every change, whichever mutation made it. If a rule is broken, nothing is
   // saved. Each `proved require` has `stet prove` show that no mutation can break that rule.
   fn rules(before: State, after: State, edit tx: saved_state.Tx) {
-    State { names, products } = after
+    State { names, products, vans } = after
     is_supervisor = tx.role >= Role.supervisor.rank()
 
     only_own_name = names.all_changes(before.names, (member_id, _, _) => member_id == tx.user_id)
@@ -69,5 +86,11 @@ pub State is saved_state.Stored {
       ),
     )
     proved require kept_prices
+
+    kept_vans = tx.keeps_rule(
+      "only a supervisor changes the vans",
+      vans.all_changes(before.vans, (_, _, van) => is_supervisor and van is not none),
+    )
+    proved require kept_vans
   }
 }

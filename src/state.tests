@@ -6,6 +6,7 @@ const malt = Product { name: "Malt", category: :drinks, price: 9_000 }
 fn depot() -> State {
   var sample = State {}
   sample.products.insert("malt", malt)
+  sample.vans.insert("ikeja", Van { name: "Ikeja", plate: "KJA-482XA" })
   sample
 }
 
@@ -35,4 +36,12 @@ test "only a supervisor changes the price list, and nobody deletes from it" {
     db => db.products.put("malt", cheaper),
   ) == rule
   expect broken_rule(depot(), "bola", :supervisor, db => db.products.remove("malt")) == rule
+}
+
+test "only a supervisor changes the vans, and nobody deletes one" {
+  rule = "only a supervisor changes the vans"
+  van = Van { name: "Yaba", plate: "LND-17AB" }
+  expect broken_rule(depot(), "bola", :supervisor, db => db.vans.put("yaba", van)) == ""
+  expect broken_rule(depot(), "ngozi", :clerk, db => db.vans.put("yaba", van)) == rule
+  expect broken_rule(depot(), "bola", :supervisor, db => db.vans.remove("ikeja")) == rule
 }

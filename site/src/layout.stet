@@ -44,7 +44,8 @@ pub view Shell(children: view()) in Layout {
     <header>
       <a class="brand" href="/"><Icon name={icons.truck}/>"Van Clearance"</a>
       <nav>
-        <a href="/" aria-current={current("")}><Icon name={icons.tags}/>"Prices"</a>
+        <a href="/" aria-current={current("")}><Icon name={icons.warehouse}/>"Today"</a>
+        <a href="/prices" aria-current={current("prices")}><Icon name={icons.tags}/>"Prices"</a>
         if @me.duties.has(:supervise) {
           <a href="/people" aria-current={current("people")}><Icon name={icons.users}/>"People"</a>
         }
@@ -66,7 +67,3 @@ pub view Shell(children: view()) in Layout {
 fn current(section: Str) -> Literal? {
   if (router.segments().first() else "") == section { "page" } else { none }
 }
-
-// An input and its label. If what's typed is refused, Stet puts the reason after the label, inside
-// the div.
-pub view Field(label: Str, ...input) {<div><label>{label} <input .../></label></div>}

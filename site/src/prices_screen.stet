@@ -8,7 +8,8 @@ import ../../share/money { Naira, naira }
 import ../../src/account
 import ../../src/prices { Details, Listing }
 import ../../src/state { Category }
-import ./layout { Field, Shell }
+import ./form_parts { Field, FormButtons }
+import ./layout { Shell }
 import ./words
 
 data PriceRow { id: Text, name: Text, category: Text, price: Naira, is_on_sale: Bool }
@@ -19,7 +20,7 @@ fn PriceRow.new(listing: Listing) -> PriceRow {
   PriceRow { id: listing.id, name, category: words.category(category), price, is_on_sale }
 }
 
-view PricesScreen() at "/" in Shell {
+view PricesScreen() at "/prices" in Shell {
   live me = await Server.account.me()
   live listings = await Server.prices.list()
   live may_edit = @me.duties.has(:supervise)
@@ -85,10 +86,7 @@ view NewProduct(on.close) {
     >
       <h2>"New product"</h2>
       <ProductFields product={edit @draft}/>
-      <footer>
-        <button type="button" on.click={on.close()}>"Cancel"</button>
-        <button class="primary">"Add"</button>
-      </footer>
+      <FormButtons accept="Add" on.cancel={on.close()}/>
     </form>
   </dialog.Dialog>
 }
@@ -110,10 +108,7 @@ view ProductEditor(listing: Listing, on.close) {
       <label>
         <input type="checkbox" role="switch" checked={edit @draft.is_on_sale}/>"On sale"
       </label>
-      <footer>
-        <button type="button" on.click={on.close()}>"Cancel"</button>
-        <button class="primary">"Save"</button>
-      </footer>
+      <FormButtons accept="Save" on.cancel={on.close()}/>
     </form>
   </dialog.Dialog>
 }
