@@ -2,8 +2,11 @@
 // themselves.
 import calls
 import server/backend { Tx, User }
+import server/private_rows { Private }
+import ./day { Day }
 import ./roles
 import ./roles { Role }
+import ./state { State }
 
 // Who is asking. Only this module can make one, so an export can't ask as someone else.
 pub check Viewer { pub readonly id: Text, pub readonly role: Role }
@@ -36,4 +39,33 @@ pub fn Viewer.duties(self) -> List<Duty> { Duty.all.filter(duty => @may(duty)) }
 
 pub fn Viewer.permit(self, duty: Duty) {
   if not @may(duty) { fail calls.forbidden(duty.refusal()) }
+}
+
+// ## Days
+
+// Every private row belongs to a driver. This is the only way for an export to look inside one.
+pub fn Viewer.read<T>(self, stored: Private<T>) -> read T? {
+  from stored
+
+  claim (result is not none) == (stored.owner == @id or @role is not :driver)
+
+  if stored.owner != @id and not @may(:see_depot) { return none }
+  stored.read(private_rows.read_as(stored.owner))
+}
+
+pub fn Viewer.permit_loading(self, driver_id: Str) {
+  @permit(:record)
+  if driver_id == @id { fail calls.forbidden("You can't load a van for yourself.") }
+}
+
+// A day that's someone else's looks the same as one that doesn't exist.
+pub fn day(db: State, viewer: Viewer, id: Str) -> Day {
+  if db.days.get(id) is some(stored) and viewer.read(stored) is some(found) { return found }
+  fail calls.not_found("There's no such day.")
+}
+
+pub fn last_day_of_van(db: State, viewer: Viewer, van_id: Str) -> (Text, Day)? {
+  viewer.permit(:see_depot)
+  id = try db.days.all_with_key(it => it.van, van_id).reversed().limit(1).keys().first()
+  (id, day(db, viewer, id))
 }

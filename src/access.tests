@@ -46,12 +46,13 @@ fn set_up_users(name: Str) -> Customer {
   expect signed_out.post("/_calls/sign_out", "").status() == 204
   ((supervisor, _), (leaver, leaver_id)) =
     (invited("supervisor-{name}", :supervisor), invited("left-{name}", :supervisor))
+  clerk = invited("clerk-{name}", :clerk).0
   Customer {
     people: [user],
-    staff: [copy admin, copy supervisor],  // They may see every user's data.
+    staff: [copy admin, copy supervisor, clerk],  // They may see every user's data.
     staff_only: [
       "/_calls/people/*", "/_calls/prices/add", "/_calls/prices/update", "/_calls/vans/*",
-      "/_calls/board/*",
+      "/_calls/board/*", "/_calls/loading/*",
     ],
     refused: [(signed_out, "/_calls/account/me"), (supervisor, only_for_admins)],
     leavers: [(leaver, admin.new_call(Server.people.set_disabled(leaver_id, true)))],

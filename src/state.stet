@@ -1,11 +1,15 @@
 // What the server saves, and the rules that every change has to follow. Rows are held in memory,
 // and each change is synced to a log on disk before the reply is sent.
+part day_rules
+
 import unicode
 import server/members
+import server/private_rows { Private }
 import server/saved_state
 import server/store
 import ../share/money { Price }
 import ../share/plates { plate_key }
+import ./day { Day }
 import ./roles { Role }
 
 // A form shows the message that follows each `where`.
@@ -43,14 +47,45 @@ pub VanIndexes is store.Indexes<Text, Van> {
   }
 }
 
+// A day belongs to its driver. The `open` indexes have only the days that aren't cleared.
+pub data DayIndexes {
+  van: store.Index<Text>,
+  open_van: store.Index<Text>,
+  open_driver: store.Index<Text>,
+}
+
+pub DayIndexes is store.Indexes<Text, Private<Day>> {
+  fn add_keys(edit self, _id: Text, stored: Private<Day>) {
+    day = stored.read_for_index(@van)
+    @van.add(day.van_id)
+    if not day.is_cleared() {
+      @open_van.add(day.van_id)
+      @open_driver.add(day.driver_id)
+    }
+  }
+}
+
+// A line in a day's history.
+pub data Event { at: Moment, user_id: Text, what: Text, detail: Text }
+
 pub type State {
   // By user id. Show these to others, and not email addresses.
   pub names: store.Table<Text, UserName> = store.Table(),
   pub products: store.Table<Text, Product, store.InMemory, ProductIndexes> = store.Table(),
   pub vans: store.Table<Text, Van, store.InMemory, VanIndexes> = store.Table(),
+  pub days: store.Table<Text, Private<Day>, store.InMemory, DayIndexes> = store.Table(),
+  pub events: store.Table<(Text, Text), Private<Event>> = store.Table(),  // by day, in order
 }
 
 pub State is store.Tables
+
+pub fn State.has_open_day_for_van(self, van_id: Str) -> Bool {
+  @days.count_by(it => it.open_van, van_id) > 0
+}
+
+pub fn State.has_open_day_for_driver(self, driver_id: Str) -> Bool {
+  @days.count_by(it => it.open_driver, driver_id) > 0
+}
 
 pub const database = saved_state.Database<State>.new()
 
@@ -72,7 +107,7 @@ pub State is saved_state.Stored {
   // This runs after every change, whichever mutation made it. If a rule is broken, nothing is
   // saved. Each `proved require` has `stet prove` show that no mutation can break that rule.
   fn rules(before: State, after: State, edit tx: saved_state.Tx) {
-    State { names, products, vans } = after
+    State { names, products, vans, days, events } = after
     is_supervisor = tx.role >= Role.supervisor.rank()
 
     only_own_name = names.all_changes(before.names, (member_id, _, _) => member_id == tx.user_id)
@@ -92,5 +127,53 @@ pub State is saved_state.Stored {
       vans.all_changes(before.vans, (_, _, van) => is_supervisor and van is not none),
     )
     proved require kept_vans
+
+    kept_days = tx.keeps_rule(
+      "a day is never deleted or given to someone else",
+      days.all_changes(
+        before.days,
+        (_, _, day) => day is some(row) and row.owner == opened(row).driver_id,
+      ) and every_day(before, after, keeps_identity),
+    )
+    proved require kept_days
+
+    kept_counts = tx.keeps_rule(
+      "only a clerk records a load or a count, and never for their own day",
+      every_day(before, after, (was, day) => only_clerk_counts(was, day, tx)),
+    )
+    proved require kept_counts
+
+    kept_one_day = tx.keeps_rule(
+      "a van or a driver can't load again until their last day is cleared",
+      every_day(before, after, (was, day) => was is not none or is_only_open_day(after, day)),
+    )
+    proved require kept_one_day
+
+    is_recorded = days.all_changes(before.days, (id, _, _) => {
+      events.count_under(id) > before.events.count_under(id)
+    })
+
+    is_signed = events.all_changes(before.events, (_, was, event) => {
+      was is none and event is some(row) and opened(row).user_id == tx.user_id
+    })
+
+    kept_history = tx.keeps_rule(
+      "a day's history is complete, and is never rewritten",
+      is_recorded and is_signed,
+    )
+    proved require kept_history
   }
+}
+
+// The rules judge everyone's rows. The claim in main.stet keeps any other code from calling this.
+fn opened<T: Copy + Owned>(stored: Private<T>) -> T {
+  stored.read(private_rows.read_as(stored.owner)) else panic("that's its owner")
+}
+
+// Whether `rule` holds for each day that a change has added or edited.
+fn every_day(before: State, after: State, rule: fn(Day?, Day) -> Bool) -> Bool {
+  after.days.all_changes(before.days, (_, old_row, new_row) => {
+    row = new_row else return true
+    rule(old_row.map(was => opened(was)), opened(row))
+  })
 }

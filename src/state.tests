@@ -1,6 +1,9 @@
 // These tests break each rule in `State.rules` on purpose. The mutations never do, so nothing else
 // would notice if a rule were weakened or removed.
 
+import ../share/figures { evening, morning }
+import ./day { day_with }
+
 const malt = Product { name: "Malt", category: :drinks, price: 9_000 }
 
 fn depot() -> State {
@@ -44,4 +47,82 @@ test "only a supervisor changes the vans, and nobody deletes one" {
   expect broken_rule(depot(), "bola", :supervisor, db => db.vans.put("yaba", van)) == ""
   expect broken_rule(depot(), "ngozi", :clerk, db => db.vans.put("yaba", van)) == rule
   expect broken_rule(depot(), "bola", :supervisor, db => db.vans.remove("ikeja")) == rule
+}
+
+// ## Days
+
+fn put_day(edit db: State, id: Str, day: Day, user_id: Str) {
+  db.days.put(id, Private(day.driver_id, day))
+  event = Event { at: Moment.epoch(), user_id, what: "Changed it", detail: "" }
+  db.events.put((id, "{db.events.size()}"), Private(day.driver_id, event))
+}
+
+fn depot_with(day: Day) -> State {
+  var sample = depot()
+  put_day(edit sample, "monday", day, "ngozi")
+  sample
+}
+
+// Returns the rule that stops someone from turning `was` into `day`, or "" if none does.
+fn rule_against(was: Day, day: Day, user_id: Str, role: Role) -> Text {
+  broken_rule(depot_with(was), user_id, role, db => put_day(edit db, "monday", day, user_id))
+}
+
+test "a day is never deleted or given to someone else" {
+  (rule, day) = ("a day is never deleted or given to someone else", day_with(morning()))
+  expect broken_rule(depot_with(day), "bola", :admin, db => db.days.remove("monday")) == rule
+  expect broken_rule(
+    depot_with(day),
+    "bola",
+    :admin,
+    db => db.days.put("monday", Private("emeka", day)),
+  ) == rule
+  expect rule_against(day, Day { ..day, driver_id: "emeka" }, "ngozi", :clerk) == rule
+  expect rule_against(day, Day { ..day, van_id: "yaba" }, "ngozi", :clerk) == rule
+  expect rule_against(day, Day { ..day, clerk_ids: Set() }, "ngozi", :clerk) == rule
+}
+
+test "only a clerk records a load or a count, and never for their own day" {
+  rule = "only a clerk records a load or a count, and never for their own day"
+  was = Day { ..day_with(evening(30, 6, 1_000)), clerk_ids: Set.of(["ngozi", "musa", "bola"]) }
+  var day = copy was
+  if each(true, false) {
+    day.figures = evening(30, 6, 2_000)
+  } else {
+    _ = day.figures.load.swap_remove("soap")
+  }
+
+  expect rule_against(was, day, "ngozi", :clerk) == ""
+  expect rule_against(was, day, "musa", each(Role.driver, Role.clerk)) == rule
+  expect rule_against(was, day, "bola", :supervisor) == rule
+  expect rule_against(was, day, "unlisted", :clerk) == rule
+}
+
+test "a van or a driver can't load again until their last day is cleared" {
+  (open, cleared) =
+    (day_with(morning()), Day { ..day_with(morning()), charges: day.Charges { stock: 0, cash: 0 } })
+  (van_id, driver_id) = each(("ikeja", "emeka"), ("yaba", "musa"))
+  next = Day { ..open, van_id, driver_id }
+  expect broken_rule(
+    depot_with(cleared),
+    "ngozi",
+    :clerk,
+    db => put_day(edit db, "next", next, "ngozi"),
+  ) == ""
+  expect broken_rule(
+    depot_with(open),
+    "ngozi",
+    :clerk,
+    db => put_day(edit db, "next", next, "ngozi"),
+  ) == "a van or a driver can't load again until their last day is cleared"
+}
+
+test "a day's history is complete, and is never rewritten" {
+  (rule, day) = ("a day's history is complete, and is never rewritten", day_with(morning()))
+  expect broken_rule(depot(), "ngozi", :clerk, db => db.days.put("monday", Private("musa", day)))
+    == rule
+  expect broken_rule(depot(), "ngozi", :clerk, db => put_day(edit db, "monday", day, "tunde"))
+    == rule
+  expect broken_rule(depot_with(day), "bola", :admin, db => db.events.remove(("monday", "0")))
+    == rule
 }

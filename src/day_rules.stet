@@ -1,0 +1,33 @@
+// How a day may change. `State.rules` asks each of these about every day that a change saves.
+// `was` is the day before the change, or none if it's new.
+//
+// They don't use the mutations' own tests in access.stet and day.stet, so that one slip can't get
+// past both.
+part of state
+
+fn is_clerk_for(day: Day, tx: saved_state.Tx) -> Bool {
+  tx.role == Role.clerk.rank() and tx.user_id != day.driver_id
+}
+
+// A day stays with its van, its driver and its date, and doesn't forget who has counted it.
+fn keeps_identity(was: Day?, day: Day) -> Bool {
+  earlier = was else return true
+  day.van_id == earlier.van_id
+    and day.driver_id == earlier.driver_id
+    and day.date == earlier.date
+    and earlier.clerk_ids.all(id => day.clerk_ids.has(id))
+}
+
+fn only_clerk_counts(was: Day?, day: Day, tx: saved_state.Tx) -> Bool {
+  is_untouched = was is some(earlier)
+    and day.figures.load == earlier.figures.load
+    and day.figures.count == earlier.figures.count
+
+  is_untouched or (is_clerk_for(day, tx) and day.clerk_ids.has(tx.user_id))
+}
+
+fn is_only_open_day(state: State, day: Day) -> Bool {
+  not day.is_cleared()
+    and state.days.count_by(it => it.open_van, day.van_id) <= 1
+    and state.days.count_by(it => it.open_driver, day.driver_id) <= 1
+}

@@ -1,0 +1,55 @@
+// A small depot for scenes to work in, and the calls that take a day through its steps.
+import calls { ExportCall }
+import server/scenarios { TestClient }
+import ../share/figures { Cartons }
+import ./loading { LoadLine, NewLoad }
+import ./main { play }
+import ./people { invited }
+import ./prices { Details }
+import ./vans { VanDetails }
+
+// Bola supervises, Ngozi is the clerk, and Musa and Emeka drive. The rest are ids.
+pub data Depot {
+  bola: TestClient,
+  ngozi: TestClient,
+  musa: TestClient,
+  emeka: TestClient,
+  ngozi_id: Text,
+  musa_id: Text,
+  emeka_id: Text,
+  malt: Text,
+  soap: Text,
+  ikeja: Text,
+  yaba: Text,
+}
+
+pub fn at_depot(scene: fn(Depot)) { play(() => scene(open_depot())) }
+
+pub fn open_depot() -> Depot {
+  (bola, _) = invited("Bola", :supervisor)
+  (ngozi, ngozi_id) = invited("Ngozi", :clerk)
+  ((musa, musa_id), (emeka, emeka_id)) = (invited("Musa"), invited("Emeka"))
+  malt = bola.send(Server.prices.add(Details { name: "Malt", price: 9_000 }))
+  soap = bola.send(Server.prices.add(Details { name: "Soap", category: :soap, price: 14_500 }))
+  ikeja = bola.send(Server.vans.add(VanDetails { name: "Ikeja", plate: "KJA-482XA" }))
+  yaba = bola.send(Server.vans.add(VanDetails { name: "Yaba", plate: "LND-17AB" }))
+  Depot { bola, ngozi, musa, emeka, ngozi_id, musa_id, emeka_id, malt, soap, ikeja, yaba }
+}
+
+pub fn Depot.loading(
+  self,
+  van_id: Str,
+  driver_id: Str,
+  malt: Cartons = 40,
+  soap: Cartons = 10,
+) -> ExportCall<Text> {
+  lines: List<LoadLine> = [
+    LoadLine { product_id: @malt, cartons: malt },
+    LoadLine { product_id: @soap, cartons: soap },
+  ]
+
+  Server.loading.send_out(van_id, NewLoad { driver_id, lines })
+}
+
+// Sends Musa out in the Ikeja van with 40 cartons of malt and 10 of soap, and returns the day's id.
+pub fn Depot.loaded_day(self) -> Text { @ngozi.send(@loading(@ikeja, @musa_id)) }

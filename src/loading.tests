@@ -1,0 +1,85 @@
+import calls { Edit }
+import tasks
+import server/scenarios { anonymous, kill, start }
+import ./depot { at_depot }
+import ./people { invited }
+import ./prices { Details }
+
+with scenarios
+
+test "neither a van nor its driver can load again while their day is open, even after a restart" {
+  at_depot(depot => {
+    _ = depot.loaded_day()
+    kill()
+    start([])
+    expect depot.ngozi.send(depot.loading(depot.ikeja, depot.emeka_id)) fails e
+      and e.message == "Ikeja can't load again until its last day is cleared."
+    expect depot.ngozi.send(depot.loading(depot.yaba, depot.musa_id)) fails e
+      and e.message == "Musa can't load again until their last day is cleared."
+    _ = depot.ngozi.send(depot.loading(depot.yaba, depot.emeka_id))
+  })
+}
+
+test "of two clerks who load one van at once, just one succeeds" {
+  at_depot(depot => {
+    clerks = [copy depot.ngozi, invited("Tunde", :clerk).0]
+    drivers = [copy depot.musa_id, copy depot.emeka_id]
+    simulate(only: [], () => {
+      replies = tasks.map_index(2, i => clerks[i].post_call(depot.loading(depot.ikeja, drivers[i])))
+      expect replies.map(reply => reply.status()).sorted() == [200, 400]
+    })
+  })
+}
+
+test "only a clerk loads a van" {
+  at_depot(depot => {
+    loading = depot.loading(depot.ikeja, depot.musa_id)
+    for other in [copy depot.musa, copy depot.bola] {
+      expect other.send(loading) fails e
+        and e.message == "Only a clerk can record loads and counts."
+      expect other.send(Server.loading.drivers()) fails e and e.kind is :forbidden
+      expect other.send(Server.loading.choices(depot.ikeja)) fails e and e.kind is :forbidden
+    }
+
+    expect anonymous().send(loading) fails e and e.kind is :signed_out
+  })
+}
+
+test "a load needs a driver who can sign in, and a van that's in service" {
+  at_depot(depot => {
+    depot.bola.send(Server.people.set_disabled(depot.emeka_id, true))
+    expect depot.ngozi.send(Server.loading.drivers()).map(it => it.name) == ["Musa"]
+    for driver_id in [copy depot.emeka_id, invited("Tunde", :clerk).1, ""] {
+      expect depot.ngozi.send(depot.loading(depot.ikeja, driver_id)) fails e
+        and e.message == "Choose one of the depot's drivers."
+    }
+
+    van = VanDetails { name: "Ikeja", plate: "KJA-482XA" }
+    _ = depot.bola.send(Server.vans.update(depot.ikeja, Edit.of(van, VanDetails {
+      ..van,
+      is_in_service: false,
+    })))
+
+    expect depot.loaded_day() fails e and e.message == "Ikeja is out of service."
+  })
+}
+
+test "a load has at least one carton, each product once, and only what's on sale" {
+  at_depot(depot => {
+    expect depot.ngozi.send(depot.loading(depot.ikeja, depot.musa_id, malt: 0, soap: 0)) fails e
+      and e.message == "Enter at least one carton."
+
+    line = LoadLine { product_id: depot.malt, cartons: 5 }
+    twice = NewLoad { driver_id: depot.musa_id, lines: [copy line, line] }
+    expect depot.ngozi.send(Server.loading.send_out(depot.ikeja, twice)) fails e
+      and e.message == "Malt is listed twice."
+
+    malt = Details { name: "Malt", price: 9_000 }
+    _ = depot.bola.send(Server.prices.update(depot.malt, Edit.of(malt, Details {
+      ..malt,
+      is_on_sale: false,
+    })))
+
+    expect depot.loaded_day() fails e and e.message.contains("no longer on sale")
+  })
+}
