@@ -33,3 +33,33 @@ fieldset[name=code] { display: contents }
 .me > a { display: flex; align-items: center; gap: 0.6rem; min-width: 0; color: inherit; text-decoration: none; line-height: 1.25 }
 .me small { display: block; color: var(--muted-foreground) }
 .short-form { max-width: 28rem }
+
+/* A van is known by its number plate, so that's drawn as one. */
+.plate {
+  padding: 0.05rem 0.4rem; border: 1.5px solid #24408e; border-radius: 4px;
+  background: white; color: #24408e; white-space: nowrap;
+  font: 700 0.72rem/1.5 ui-monospace, monospace; letter-spacing: 0.04em;
+}
+
+/* The board */
+.lanes { display: grid; grid-template-columns: repeat(3, minmax(0, 1fr)); gap: 1rem; align-items: start }
+.lanes > section { display: grid; gap: 0.6rem; padding: 0.75rem; border: 0; border-radius: calc(var(--radius) + 0.3rem); background: var(--muted) }
+.lanes h2 { display: flex; align-items: center; gap: 0.5rem; padding-inline: 0.25rem; font-size: 0.95rem }
+.lanes > section > p { padding: 0.25rem }
+.van { display: grid; gap: 0.6rem; padding: 0.9rem }
+.van > header, .van > footer { display: flex; align-items: center; flex-wrap: wrap; gap: 0.5rem }
+.van > header > button { margin-inline-start: auto }
+.van > footer { justify-content: space-between }
+.van h3 { font-size: 1.05rem; overflow-wrap: anywhere }
+.van.needs-me { border-color: var(--primary); box-shadow: 0 0 0 1px var(--primary) }
+.key-figures { display: grid; grid-template-columns: 1fr 1fr; gap: 0.5rem }
+.key-figures dt { font-size: 0.8rem; color: var(--muted-foreground) }
+.key-figures dd { font-weight: 600; font-variant-numeric: tabular-nums }
+.own-day { gap: 1rem; padding: 1.25rem }
+.own-day dd { font-size: 1.25rem }
+.own-day > footer { justify-content: end }
+
+@media (width < 64rem) {
+  .lanes { grid-template-columns: minmax(0, 1fr) }
+  .lane-clearing { order: -1 }
+}

@@ -1,9 +1,10 @@
 // Who may see and do what. Queries and mutations ask these functions, and don't test the user
 // themselves.
 import calls
+import time
 import server/backend { Tx, User }
 import server/private_rows { Private }
-import ./day { Day }
+import ./day { Action, Day, actions }
 import ./roles
 import ./roles { Role }
 import ./state { State }
@@ -58,6 +59,32 @@ pub fn Viewer.permit_loading(self, driver_id: Str) {
   if driver_id == @id { fail calls.forbidden("You can't load a van for yourself.") }
 }
 
+// Returns why the viewer isn't the person to do `action` to this day, or none if they are.
+fn Viewer.refusal(self, day: Day, action: Action) -> Str? {
+  is_own = day.driver_id == @id
+  match action {
+    :enter_sales | :answer(_) => if is_own { none } else { "Only this day's driver can do that." }
+    :correct_load | :count => {
+      if not @may(:record) { return Duty.record.refusal() }
+      if is_own { "You drove this day, so another clerk has to count it." } else { none }
+    }
+    :rule(_) | :send_back | :go_on_without_driver | :clear => {
+      if not @may(:supervise) { return Duty.supervise.refusal() }
+      took_part = is_own or day.clerk_ids.has(@id)
+      if took_part {
+        "You drove or counted this day, so another supervisor has to judge it."
+      } else {
+        none
+      }
+    }
+  }
+}
+
+// The page offers just these, so it never shows a button that the server would refuse.
+pub fn Viewer.actions(self, day: Day, today: time.Date) -> List<Action> {
+  actions.filter(action => @refusal(day, action) is none and day.obstacle(action, today) is none)
+}
+
 // A day that's someone else's looks the same as one that doesn't exist.
 pub fn day(db: State, viewer: Viewer, id: Str) -> Day {
   if db.days.get(id) is some(stored) and viewer.read(stored) is some(found) { return found }
@@ -68,4 +95,9 @@ pub fn last_day_of_van(db: State, viewer: Viewer, van_id: Str) -> (Text, Day)? {
   viewer.permit(:see_depot)
   id = try db.days.all_with_key(it => it.van, van_id).reversed().limit(1).keys().first()
   (id, day(db, viewer, id))
+}
+
+pub fn latest_own_days(db: State, viewer: Viewer, limit: Size) -> List<(Text, Day)> {
+  ids = db.days.all_with_key(it => it.driver, viewer.id).reversed().limit(limit).keys()
+  ids.map(id => (id, day(db, viewer, id)))
 }

@@ -52,7 +52,7 @@ fn set_up_users(name: Str) -> Customer {
     staff: [copy admin, copy supervisor, clerk],  // They may see every user's data.
     staff_only: [
       "/_calls/people/*", "/_calls/prices/add", "/_calls/prices/update", "/_calls/vans/*",
-      "/_calls/board/*", "/_calls/loading/*",
+      "/_calls/loading/*",
     ],
     refused: [(signed_out, "/_calls/account/me"), (supervisor, only_for_admins)],
     leavers: [(leaver, admin.new_call(Server.people.set_disabled(leaver_id, true)))],

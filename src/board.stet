@@ -1,15 +1,46 @@
-// The first screen for clerks and supervisors, which shows where every van stands.
+// The first screen. Clerks and supervisors see where every van stands, and a driver sees their own
+// latest days.
+import time
 import unicode
-import server/backend { User }
+import server/backend { Now, User }
 import ./access
+import ./access { Viewer }
+import ./day { depot_date }
 import ./state { State }
+import ./summary { Summary, summarize }
 import ./vans { VanDetails }
 
-pub data Bay { key van_id: Text, van: VanDetails }
+pub data Bay { key van_id: Text, van: VanDetails, last_day: Summary? }
 
-export query bays(user: User, db: State) -> List<Bay> {
-  access.viewer(user).permit(:see_depot)
-  db.vans.all()
-    .map(row => Bay { van_id: row.key(), van: VanDetails(row.value()) })
-    .sorted_by(bay => unicode.name_key(bay.van.name))
+pub type Outlook = depot(List<Bay>) | own_days(List<Summary>)
+
+pub data Board { today: time.Date, outlook: Outlook }
+
+const own_days_shown = 6
+
+export query current(user: User, db: State, now: Now) -> Board {
+  (viewer, today) = (access.viewer(user), depot_date(now))
+  if viewer.may(:see_depot) {
+    return Board { today, outlook: :depot(bays(db, viewer, today)) }
+  }
+
+  latest = access.latest_own_days(db, viewer, own_days_shown)
+  Board {
+    today,
+    outlook: :own_days(latest.map(((id, day)) => summarize(db, viewer, today, id, day))),
+  }
+}
+
+fn bays(db: State, viewer: Viewer, today: time.Date) -> List<Bay> {
+  var found = List<Bay>()
+  for row in db.vans.all() {
+    last_day = access.last_day_of_van(db, viewer, row.key())
+    found.push(Bay {
+      van_id: row.key(),
+      van: VanDetails(row.value()),
+      last_day: last_day.map(((id, day)) => summarize(db, viewer, today, id, day)),
+    })
+  }
+
+  found.sorted_by(bay => unicode.name_key(bay.van.name))
 }

@@ -141,6 +141,17 @@ pub fn Day.obstacle(self, action: Action, today: time.Date) -> Str? {
   }
 }
 
+// Whether the day is held up for want of `action`, as opposed to merely allowing it.
+pub fn Day.is_waiting_for(self, action: Action) -> Bool {
+  match action {
+    :count => @stage() is :on_road | :awaiting_count | :awaiting_recount | :mismatched
+    :enter_sales => @figures.lacks_sales() or @stage() is :mismatched
+    :rule(kind) => @response(kind)?.ruling is none
+    :answer(_) | :go_on_without_driver | :clear => true
+    :correct_load | :send_back => false
+  }
+}
+
 fn Stage.awaits_driver(self) -> Bool { self is :awaiting_sales | :mismatched | :awaiting_answer }
 
 table Stage.reason_not_to_clear(self) -> Str {

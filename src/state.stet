@@ -50,6 +50,7 @@ pub VanIndexes is store.Indexes<Text, Van> {
 // A day belongs to its driver. The `open` indexes have only the days that aren't cleared.
 pub data DayIndexes {
   van: store.Index<Text>,
+  driver: store.Index<Text>,
   open_van: store.Index<Text>,
   open_driver: store.Index<Text>,
 }
@@ -58,6 +59,7 @@ pub DayIndexes is store.Indexes<Text, Private<Day>> {
   fn add_keys(edit self, _id: Text, stored: Private<Day>) {
     day = stored.read_for_index(@van)
     @van.add(day.van_id)
+    @driver.add(day.driver_id)
     if not day.is_cleared() {
       @open_van.add(day.van_id)
       @open_driver.add(day.driver_id)

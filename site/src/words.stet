@@ -1,4 +1,7 @@
 // What the page calls things.
+import locale
+import time
+import ../../src/day { Action, Stage }
 import ../../src/roles { Role }
 import ../../src/state { Category }
 
@@ -13,4 +16,47 @@ pub table category(of: Category) -> Str {
   :drinks => "Drinks"
   :soap   => "Soap"
   :other  => "Other"
+}
+
+pub table stage(of: Stage) -> Str {
+  :on_road          => "On the road"
+  :awaiting_count   => "Needs a count"
+  :awaiting_recount => "Needs a recount"
+  :awaiting_sales   => "Needs sales"
+  :mismatched       => "Doesn't add up"
+  :awaiting_answer  => "Needs an answer"
+  :awaiting_ruling  => "In dispute"
+  :ready_to_clear   => "Ready to clear"
+  :cleared          => "Cleared"
+}
+
+pub table action(of: Action) -> Str {
+  :correct_load         => "Correct the load"
+  :count                => "Count"
+  :enter_sales          => "Enter sales"
+  :answer(_)            => "Accept or contest"
+  :rule(_)              => "Rule"
+  :send_back            => "Send back"
+  :go_on_without_driver => "Follow up"
+  :clear                => "Review"
+}
+
+// The screen where an action is done.
+pub fn address(day_id: Str, of: Action) -> Href {
+  match of {
+    :correct_load => "/days/{day_id}/load"
+    :count => "/days/{day_id}/count"
+    :enter_sales => "/days/{day_id}/sales"
+    else => "/days/{day_id}"
+  }
+}
+
+// Dates put the day before the month, as Nigeria does, whatever the browser is set to.
+pub fn short_date(date: time.Date) -> Text {
+  weekday = locale.weekday_name(date.weekday(), short: true)
+  "{weekday} {date.day} {locale.month_name(date.month, short: true)}"
+}
+
+pub fn long_date(date: time.Date) -> Text {
+  "{locale.weekday_name(date.weekday())}, {date.day} {locale.month_name(date.month)} {date.year}"
 }

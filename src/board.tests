@@ -1,0 +1,42 @@
+import test_tabs { css }
+import server/scenarios { becomes_true, wait }
+import ./account { signed_in }
+import ./depot { at_depot }
+import ./main { play }
+
+with scenarios
+
+test "a new depot says how to begin" with test_tabs {
+  play(() => {
+    expect signed_in("admin").open_tab("/").is_visible("invite a clerk and the drivers")
+  })
+}
+
+test "the board follows a van out of the yard, and says when it's overdue" with test_tabs {
+  at_depot(depot => {
+    tab = depot.bola.open_tab("/")
+    expect tab.texts(css(".lane-yard h3")) == ["Ikeja", "Yaba"]
+    _ = depot.loaded_day()
+    expect becomes_true(15s, () => tab.texts(css(".lane-road h3")) == ["Ikeja"])
+    expect tab.texts(css(".lane-yard h3")) == ["Yaba"]
+    expect tab.texts(css(".lane-road dd")) == ["50", "₦505,000"]
+    expect tab.texts(css(".stats dd")) == ["0 vans", "₦505,000", "₦0", "₦0"]
+    expect tab.texts(css(".lane-road .van > p")) == ["Musa"]
+
+    tab.close()
+    wait(24h)
+    expect depot.bola.open_tab("/").texts(css(".lane-road .van > p")) == ["Musa · since Mon 1 Mar"]
+  })
+}
+
+test "a driver's first screen has their own day, and nobody else's" with test_tabs {
+  at_depot(depot => {
+    _ = depot.loaded_day()
+    phone = depot.musa.open_tab("/")
+    expect phone.texts(css(".own-day dd")) == ["50", "₦505,000"]
+      and phone.is_visible("Enter sales: Ikeja")
+    other = depot.emeka.open_tab("/")
+    expect other.is_visible("You have no day open, so you're free to load.")
+    expect not other.screen().contains("Ikeja")
+  })
+}
