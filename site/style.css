@@ -63,3 +63,35 @@ fieldset[name=code] { display: contents }
   .lanes { grid-template-columns: minmax(0, 1fr) }
   .lane-clearing { order: -1 }
 }
+
+/* A day */
+h1 .plate { font-size: 0.85rem; vertical-align: middle }
+.progress { display: grid; gap: 1rem }
+.progress ol { display: grid; grid-template-columns: repeat(5, 1fr); gap: 0.3rem; padding: 0; list-style: none }
+.progress li { margin: 0; padding-top: 0.35rem; border-top: 5px solid var(--border); color: var(--muted-foreground); font-size: 0.8rem }
+.progress li.done { border-color: var(--primary); color: var(--foreground); font-weight: 600 }
+.progress p { flex: 1 1 18rem }
+
+.reckoning { display: grid; grid-template-columns: repeat(auto-fit, minmax(min(100%, 19rem), 1fr)); gap: 1rem }
+.reckoning > .card { display: flex; flex-direction: column; gap: 0.8rem }
+.reckoning header { display: flex; flex-wrap: wrap; align-items: center; justify-content: space-between; gap: 0.5rem }
+.reckoning h2 { display: flex; align-items: center; gap: 0.5rem }
+.verdict:not(.muted) { font-size: 1.25rem; font-weight: 700 }
+.sums { display: grid; gap: 0.3rem }
+.sums > div { display: flex; align-items: center; justify-content: space-between; gap: 1rem }
+.sums dt { color: var(--muted-foreground); font-weight: normal }
+.sums dd { font-weight: 550; font-variant-numeric: tabular-nums }
+.sums > .total { padding-top: 0.3rem; border-top: 1px solid var(--border) }
+.sums .key dt::before { content: ""; display: inline-block; width: 0.65rem; height: 0.65rem; margin-inline-end: 0.5rem; border-radius: 3px; background: var(--fate) }
+.fate-sold { --fate: #18a066 }
+.fate-returned { --fate: #7fa3d8 }
+.fate-damaged { --fate: #e8b339 }
+.fate-short { --fate: #d9382f }
+.fate-bar { display: flex; gap: 2px; height: 0.75rem; overflow: hidden; border-radius: 4px; print-color-adjust: exact }
+.fate-bar > span { min-width: 4px; background: var(--fate) }
+
+.history { display: grid; padding: 0; list-style: none }
+.history li { position: relative; margin: 0 0 0 0.35rem; padding: 0 0 1rem 1.25rem; border-left: 2px solid var(--border); overflow-wrap: anywhere }
+.history li:last-child { border-color: transparent }
+.history li::before { content: ""; position: absolute; top: 0.35rem; left: -0.42rem; width: 0.7rem; height: 0.7rem; border-radius: 50%; background: var(--primary) }
+.history small { display: block }

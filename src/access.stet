@@ -7,7 +7,7 @@ import server/private_rows { Private }
 import ./day { Action, Day, actions }
 import ./roles
 import ./roles { Role }
-import ./state { State }
+import ./state { Event, State }
 
 // Who is asking. Only this module can make one, so an export can't ask as someone else.
 pub check Viewer { pub readonly id: Text, pub readonly role: Role }
@@ -100,4 +100,8 @@ pub fn last_day_of_van(db: State, viewer: Viewer, van_id: Str) -> (Text, Day)? {
 pub fn latest_own_days(db: State, viewer: Viewer, limit: Size) -> List<(Text, Day)> {
   ids = db.days.all_with_key(it => it.driver, viewer.id).reversed().limit(limit).keys()
   ids.map(id => (id, day(db, viewer, id)))
+}
+
+pub fn events(db: State, viewer: Viewer, day_id: Str) -> List<Event> {
+  db.events.all().under(day_id).values().filter_map(stored => copy viewer.read(stored))
 }

@@ -3,9 +3,9 @@
 import time
 import unicode
 import server/backend { Now, User }
+import ../share/depot_time { depot_date }
 import ./access
 import ./access { Viewer }
-import ./day { depot_date }
 import ./state { State }
 import ./summary { Summary, summarize }
 import ./vans { VanDetails }

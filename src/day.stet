@@ -10,7 +10,7 @@ pub type Reason = Text
 // `absent` is a supervisor's note that the driver gave no answer. It counts as a contest.
 pub type Answer = accepted | contested(Reason) | absent(Reason)
 
-pub data Ruling { charge: Amount, reason: Reason, supervisor_id: Text }
+pub data Ruling { charge: Amount, reason: Reason }
 
 // What has been said about one of a day's two shortages.
 pub data Response { answer: Answer, ruling: Ruling? = none }
@@ -32,9 +32,6 @@ pub data Day {
   // charged twice.
   charges: Charges? = none,
 }
-
-// Nigeria is an hour ahead of UTC all year.
-pub fn depot_date(now: Moment) -> time.Date { time.date(now + 1h) }
 
 pub fn Day.is_cleared(self) -> Bool { @charges is not none }
 

@@ -14,16 +14,11 @@ pub fn accepted() -> Response { Response { answer: :accepted } }
 pub fn contested() -> Response { Response { answer: :contested("I never had them.") } }
 
 pub fn ruled(charge: Amount) -> Response {
-  Response { ..contested(), ruling: Ruling { charge, reason: "Half each.", supervisor_id: "bola" } }
+  Response { ..contested(), ruling: Ruling { charge, reason: "Half each." } }
 }
 
 fn possible(day: Day, today: time.Date = monday) -> List<Action> {
   actions.filter(action => day.obstacle(action, today) is none)
-}
-
-test "the depot's date changes at midnight in Lagos" {
-  expect depot_date(time.parse("2027-03-01T22:59:59Z") else never) == monday
-  expect depot_date(time.parse("2027-03-01T23:00:00Z") else never) == tuesday
 }
 
 test "the count and the sales can come in either order" {

@@ -3,11 +3,12 @@ import calls
 import unicode
 import server/backend { Tx, User }
 import server/members
+import ../share/depot_time { depot_date }
 import ../share/figures { Cartons, Figures, Loaded }
 import ../share/money { Price, naira }
 import ./access
 import ./account
-import ./day { Day, depot_date }
+import ./day { Day }
 import ./days
 import ./prices
 import ./roles { Role }

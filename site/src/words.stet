@@ -1,6 +1,7 @@
 // What the page calls things.
 import locale
 import time
+import ../../share/depot_time { depot_clock, depot_date }
 import ../../src/day { Action, Stage }
 import ../../src/roles { Role }
 import ../../src/state { Category }
@@ -60,3 +61,5 @@ pub fn short_date(date: time.Date) -> Text {
 pub fn long_date(date: time.Date) -> Text {
   "{locale.weekday_name(date.weekday())}, {date.day} {locale.month_name(date.month)} {date.year}"
 }
+
+pub fn moment(at: Moment) -> Text { "{short_date(depot_date(at))}, {depot_clock(at)}" }

@@ -1,0 +1,19 @@
+// The depot's own calendar and clock, which are the same for every reader.
+import time
+
+// Nigeria is an hour ahead of UTC all year.
+const utc_offset = 1h
+
+pub fn depot_date(at: Moment) -> time.Date { time.date(at + utc_offset) }
+
+// The time of day, as in "17:05".
+pub fn depot_clock(at: Moment) -> Text {
+  minutes = (at + utc_offset).ms().floor_div(60_000).floor_mod(24 * 60)
+  "{(minutes / 60).zero_pad(2)}:{(minutes % 60).zero_pad(2)}"
+}
+
+test "the date changes at midnight in Lagos" {
+  midnight = time.parse("2027-03-01T23:00:00Z") else panic("that's a time")
+  expect depot_date(midnight - 1s).day == 1 and depot_clock(midnight - 1s) == "23:59"
+  expect depot_date(midnight).day == 2 and depot_clock(midnight) == "00:00"
+}

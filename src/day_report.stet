@@ -1,0 +1,52 @@
+// All that's shown of one day.
+import server/backend { Now, User }
+import ../share/depot_time { depot_date }
+import ../share/figures { Figures, Sheet }
+import ./access
+import ./account
+import ./day { Action, Day, Response, Stage }
+import ./state { State }
+import ./summary { Summary, summarize }
+
+// A day as someone saw it when they made a decision about it. Their screen may be out of date, so
+// the page passes this back, and the mutation refuses if any of it has changed since.
+pub data Standing {
+  key id: Text,
+  figures: Figures,
+  stage: Stage,
+  stock: Response?,
+  cash: Response?,
+}
+
+pub fn Standing.new(id: Str, day: Day) -> Standing {
+  Standing { id, figures: day.figures, stage: day.stage(), stock: day.stock, cash: day.cash }
+}
+
+pub data Happening { at: Moment, who: Text, what: Text, detail: Text }
+
+pub data DayReport {
+  summary: Summary,
+  standing: Standing,
+  sheet: Sheet?,
+  actions: List<Action>,
+  history: List<Happening>,
+}
+
+export query of(user: User, db: State, now: Now, id: Text) -> DayReport {
+  (viewer, today) = (access.viewer(user), depot_date(now))
+  day = access.day(db, viewer, id)
+  history = access.events(db, viewer, id).map(event => Happening {
+    at: event.at,
+    who: account.name_of(db, event.user_id),
+    what: event.what,
+    detail: event.detail,
+  })
+
+  DayReport {
+    summary: summarize(db, viewer, today, id, day),
+    standing: Standing(id, day),
+    sheet: day.sheet(),
+    actions: viewer.actions(day, today),
+    history,
+  }
+}
