@@ -95,3 +95,22 @@ h1 .plate { font-size: 0.85rem; vertical-align: middle }
 .history li:last-child { border-color: transparent }
 .history li::before { content: ""; position: absolute; top: 0.35rem; left: -0.42rem; width: 0.7rem; height: 0.7rem; border-radius: 50%; background: var(--primary) }
 .history small { display: block }
+
+/* The load, count and sales forms */
+.entry { max-width: 46rem }
+.entry-top { display: flex; flex-wrap: wrap; align-items: end; justify-content: space-between; gap: 0.75rem }
+.entry-top > div { flex: 0 1 20rem }
+.entry-lines { padding: 0; border: 1px solid var(--border); border-radius: var(--radius); background: var(--card); list-style: none }
+.entry-lines > li { display: flex; align-items: center; gap: 0.75rem; margin: 0; padding: 0.6rem 1rem }
+.entry-lines > li + li { border-top: 1px solid var(--border) }
+.entry-lines .product { flex: 1; min-width: 0; font-weight: 550; overflow-wrap: anywhere }
+.entry-lines .product small { display: block; color: var(--muted-foreground); font-weight: normal }
+.entry-lines output { flex: 0 0 7.5rem; text-align: end; font-variant-numeric: tabular-nums }
+.cartons-field { flex: 0 0 5.5rem }
+.cartons-field label { gap: 0.1rem }
+.cartons-field input { width: 100%; text-align: end; font-variant-numeric: tabular-nums }
+.entry-footer {
+  position: sticky; bottom: 0; display: flex; flex-wrap: wrap; align-items: center; gap: 0.5rem;
+  padding-block: 0.75rem; border-top: 1px solid var(--border); background: var(--background);
+}
+.entry-footer output { flex: 1 1 12rem; font-weight: 650 }

@@ -1,6 +1,7 @@
 import calls { Edit }
 import tasks
-import server/scenarios { anonymous, kill, start }
+import test_tabs { css }
+import server/scenarios { anonymous, kill, start, wait }
 import ./depot { at_depot }
 import ./people { invited }
 import ./prices { Details }
@@ -81,5 +82,41 @@ test "a load has at least one carton, each product once, and only what's on sale
     })))
 
     expect depot.loaded_day() fails e and e.message.contains("no longer on sale")
+  })
+}
+
+// ## Through the page
+
+test "a clerk loads a van, and sees what it's worth as they type" with test_tabs {
+  at_depot(depot => {
+    tab = depot.ngozi.open_tab("/")
+    tab.click("Load Ikeja")
+    tab.type("Driver", "Musa")
+    tab.type("Cartons: Malt", "-4")
+    tab.click("Send it out")
+    expect tab.is_visible("Enter a whole number of cartons, up to 10,000.")
+
+    tab.type("Cartons: Malt", "40")
+    tab.type("Cartons: Soap", "3")
+    expect tab.texts(css("output")) == ["₦360,000", "₦43,500", "43 cartons, worth ₦403,500"]
+    tab.click("Send it out")
+    expect tab.texts(css(".lane-road dd")) == ["43", "₦403,500"]
+
+    tab.click("Load Yaba")
+    expect tab.texts(css("option")) == ["Choose a driver", "Emeka", "Musa (last day not cleared)"]
+    tab.visit("/vans/{depot.ikeja}/load")
+    expect tab.is_visible("Ikeja can't load again until its last day is cleared.")
+  })
+}
+
+test "a van is loaded once, whatever the network does" with test_tabs {
+  at_depot(depot => {
+    tab = depot.ngozi.open_tab("/vans/{depot.ikeja}/load")
+    tab.type("Driver", "Musa")
+    tab.type("Cartons: Malt", "40")
+    tab.set_network(each(:lost_request(1), :lost_reply(1), :repeat(5s)))
+    tab.click("Send it out")
+    wait(45s)
+    expect tab.address() == "/" and tab.texts(css(".lane-road dd")) == ["40", "₦360,000"]
   })
 }
