@@ -4,6 +4,11 @@ import ./money { Amount, Naira, Price }
 
 pub type Cartons = Int where 0 <= it <= 10_000, "Enter a whole number of cartons, up to 10,000."
 
+// A form shows a blank where there are no cartons.
+pub fn blank_if_zero(cartons: Cartons) -> Cartons? {
+  if cartons == 0 { none } else { cartons }
+}
+
 // A load keeps each product's name and price as they were that morning.
 pub data Loaded { name: Text, price: Price, cartons: Cartons }
 

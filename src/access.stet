@@ -4,6 +4,7 @@ import calls
 import time
 import server/backend { Tx, User }
 import server/private_rows { Private }
+import ../share/depot_time { depot_date }
 import ./day { Action, Day, actions }
 import ./roles
 import ./roles { Role }
@@ -89,6 +90,14 @@ pub fn Viewer.actions(self, day: Day, today: time.Date) -> List<Action> {
 pub fn day(db: State, viewer: Viewer, id: Str) -> Day {
   if db.days.get(id) is some(stored) and viewer.read(stored) is some(found) { return found }
   fail calls.not_found("There's no such day.")
+}
+
+// Returns the day if the viewer may do `action` to it now. Otherwise the page shows why not.
+pub fn day_to(db: State, viewer: Viewer, id: Str, action: Action, now: Moment) -> Day {
+  found = day(db, viewer, id)
+  if viewer.refusal(found, action) is some(reason) { fail calls.forbidden(reason) }
+  if found.obstacle(action, depot_date(now)) is some(reason) { fail calls.invalid(reason) }
+  found
 }
 
 pub fn last_day_of_van(db: State, viewer: Viewer, van_id: Str) -> (Text, Day)? {

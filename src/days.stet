@@ -1,8 +1,13 @@
-// Saving a day, which every step of it does in the same way.
+// What the steps of a day have in common.
+import calls
+import time
 import server/backend { Tx }
 import server/private_rows { Private }
+import ../share/figures { Figures }
+import ./account
 import ./day { Day }
 import ./state { Event, State }
+import ./vans
 
 // `what` and `detail` go in the day's history. Returns the day's id.
 pub fn add(edit db: State, edit tx: Tx, day: Day, what: Str, detail: Str) -> Text {
@@ -12,7 +17,27 @@ pub fn add(edit db: State, edit tx: Tx, day: Day, what: Str, detail: Str) -> Tex
   id
 }
 
+pub fn save(edit db: State, edit tx: Tx, id: Str, day: Day, what: Str, detail: Str) {
+  db.days.put(id, Private(day.driver_id, day))
+  record(edit db, edit tx, id, day.driver_id, what, detail)
+}
+
 fn record(edit db: State, edit tx: Tx, day_id: Str, driver_id: Str, what: Str, detail: Str) {
   event = Event { at: tx.now, user_id: tx.user_id, what, detail }
   db.events.insert((day_id, tx.new_id()), Private(driver_id, event))
+}
+
+// What a form needs to edit one part of a day's figures.
+pub data Form<T> { van: Text, driver: Text, date: time.Date, figures: Figures, entry: T }
+
+pub fn form<T>(db: State, day: Day, take entry: T) -> Form<T> {
+  (van, driver) = (vans.find(db, day.van_id).name, account.name_of(db, day.driver_id))
+  Form { van, driver, date: day.date, figures: day.figures, entry }
+}
+
+// A count or a list of sales has one line for each product that was loaded, and no others.
+pub fn check_same_products(product_ids: [Text], saved: Figures) {
+  if product_ids.sorted() != saved.load.keys().sorted() {
+    fail calls.invalid("Those aren't the products that were loaded. Please open the form again.")
+  }
 }

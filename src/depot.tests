@@ -1,7 +1,10 @@
 // A small depot for scenes to work in, and the calls that take a day through its steps.
-import calls { ExportCall }
+import calls { Edit, ExportCall }
 import server/scenarios { TestClient }
 import ../share/figures { Cartons }
+import ../share/money { Amount }
+import ./counting { CountEntry, CountLine }
+import ./day_report { DayReport }
 import ./loading { LoadLine, NewLoad }
 import ./main { play }
 import ./people { invited }
@@ -53,3 +56,25 @@ pub fn Depot.loading(
 
 // Sends Musa out in the Ikeja van with 40 cartons of malt and 10 of soap, and returns the day's id.
 pub fn Depot.loaded_day(self) -> Text { @ngozi.send(@loading(@ikeja, @musa_id)) }
+
+pub fn Depot.report(self, id: Str) -> DayReport { @bola.send(Server.day_report.of(id)) }
+
+// Counts 1 carton of malt damaged, 4 of soap returned and ₦50,000 of transfers, with these.
+pub fn Depot.counting(
+  self,
+  id: Str,
+  malt_returned: Cartons = 7,
+  cash: Amount = 300_000,
+) -> ExportCall<CountEntry> {
+  lines: List<CountLine> = [
+    CountLine { product_id: @malt, returned: malt_returned, damaged: 1 },
+    CountLine { product_id: @soap, returned: 4, damaged: none },
+  ]
+
+  seen = @ngozi.send(Server.counting.form(id)).entry
+  Server.counting.save(id, Edit.of(seen, CountEntry { lines, cash, transfers: 50_000 }))
+}
+
+pub fn Depot.count(self, id: Str, malt_returned: Cartons = 7, cash: Amount = 300_000) {
+  _ = @ngozi.send(@counting(id, malt_returned: malt_returned, cash: cash))
+}

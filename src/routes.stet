@@ -4,6 +4,7 @@ import server/http
 import ./account
 import ./account_mail
 import ./board
+import ./counting
 import ./day_report
 import ./loading
 import ./people
@@ -23,6 +24,7 @@ pub fn config() -> http.Config {
 pub fn add(edit router: backend.Router) {
   account.add_routes(edit router)
   board.add_routes(edit router)
+  counting.add_routes(edit router)
   day_report.add_routes(edit router)
   loading.add_routes(edit router)
   people.add_routes(edit router)

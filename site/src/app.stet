@@ -4,6 +4,7 @@ import calls { CallError }
 import site
 import ./layout { Entrance }
 import ./account_screen
+import ./count_screen
 import ./day_screen
 import ./home_screen
 import ./load_screens

@@ -2,6 +2,7 @@
 import ../../src/day { Stage }
 import ../../src/day_report { DayReport, Happening }
 import ./carton_table { CartonTable }
+import ./day_actions { DayActions }
 import ./day_parts { StageBadge }
 import ./layout { Shell }
 import ./reckoning { CashCard, StockCard }
@@ -47,6 +48,7 @@ view Progress(report: DayReport) {
     </ol>
     <div class="row">
       <p role="status">{explanation(stage)}</p>
+      <DayActions report={report}/>
     </div>
   </div>
 }

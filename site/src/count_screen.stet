@@ -1,0 +1,64 @@
+// The form on which a clerk counts what a van has brought back.
+import editing { Draft }
+import router
+import ../../share/figures { Loaded }
+import ../../share/money { Naira, naira }
+import ../../src/counting { CountLine }
+import ./entry_parts { CartonField, EntryFooter, EntryHeading, EntryLine }
+import ./form_parts { Field }
+import ./layout { Shell }
+
+view CountScreen(id: Text) at "/days/{id}/count" in Shell {
+  live sheet = await Server.counting.form(id)
+  var draft = Draft.of(@sheet.entry)
+  live handed_in: Naira = (@draft.cash.value() else 0) + (@draft.transfers.value() else 0)
+
+  <EntryHeading title="Count {@sheet.van}" driver={@sheet.driver} date={@sheet.date}/>
+  <form
+    class="entry"
+    edits={edit @draft}
+    key={id}
+    on.submit={
+      await Server.counting.save(id, form)
+      router.push("/days/{id}")
+    }
+  >
+    <hgroup>
+      <h2>"Cartons"</h2>
+      <p>"Count each carton once: as returned if it's fit to sell, and otherwise as damaged."</p>
+    </hgroup>
+    <ul class="entry-lines">
+      for i, line in @draft.lines {
+        loaded = @sheet.figures.load.get(line.product_id.text()) else continue
+        <CountedLine loaded={loaded} line={edit @draft.lines[i]}/>
+      }
+    </ul>
+    <h2>"Money"</h2>
+    <div class="columns">
+      <Field label="Cash (₦)" value={edit @draft.cash} inputmode="decimal" autocomplete="off"/>
+      <Field
+        label="Transfers and POS (₦)"
+        value={edit @draft.transfers}
+        inputmode="decimal"
+        autocomplete="off"
+        placeholder="0"
+      />
+    </div>
+    <EntryFooter total="{naira(@handed_in)} handed in" accept="Save the count" back="/days/{id}"/>
+  </form>
+}
+
+view CountedLine(loaded: Loaded, edit line: Draft<CountLine>) {
+  live not_back: Int =
+    loaded.cartons - (@line.returned.value() else 0) - (@line.damaged.value() else 0)
+
+  <EntryLine
+    name={loaded.name}
+    note="{loaded.cartons} loaded"
+    outcome={if @not_back < 0 { "{-@not_back} too many" } else { "{@not_back} not back" }}
+    is_wrong={@not_back < 0}
+  >
+    <CartonField label="Returned" product={loaded.name} cartons={edit @line.returned}/>
+    <CartonField label="Damaged" product={loaded.name} cartons={edit @line.damaged}/>
+  </EntryLine>
+}

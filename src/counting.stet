@@ -1,0 +1,83 @@
+// The clerk's count of what a van brings back: its returns, its damaged goods and its money.
+import calls { Edit }
+import server/backend { Now, Tx, User }
+import ../share/figures { Cartons, Count, Figures, Returns, blank_if_zero }
+import ../share/money { Amount, naira }
+import ./access
+import ./corrections
+import ./days
+import ./days { Form }
+import ./state { State }
+
+// A blank is none. Only the cash has to be filled in, so that it can't be forgotten.
+pub data CountLine { key product_id: Text, returned: Cartons?, damaged: Cartons? }
+pub data CountEntry { lines: List<CountLine>, cash: Amount?, transfers: Amount? }
+
+fn CountEntry.new(saved: Figures) -> CountEntry {
+  lines = saved.tallies().map(tally => CountLine {
+    product_id: tally.product_id,
+    returned: blank_if_zero(tally.returned),
+    damaged: blank_if_zero(tally.damaged),
+  })
+
+  transfers = if saved.count is some(count) and count.transfers > 0 {
+    count.transfers
+  } else {
+    none
+  }
+
+  CountEntry { lines, cash: saved.count?.cash, transfers }
+}
+
+export query form(user: User, db: State, now: Now, id: Text) -> Form<CountEntry> {
+  day = access.day_to(db, access.viewer(user), id, :count, now)
+  days.form(db, day, CountEntry(day.figures))
+}
+
+export mutation save(edit db: State, edit tx: Tx, id: Text, entry: Edit<CountEntry>) -> CountEntry {
+  saved = access.day_to(db, access.actor(tx), id, :count, tx.now)
+  count = checked(entry.over(CountEntry(saved.figures)), saved.figures)
+  var day = copy saved
+  day.figures.count = count
+  day.needs_recount = false
+  day.clerk_ids.add(tx.user_id)
+
+  changes = corrections.describe(saved.figures, day.figures)
+  if saved.figures.count is none {
+    days.save(edit db, edit tx, id, day, "Counted the van", describe(count))
+  } else if saved.needs_recount {
+    detail = if changes.is_empty() { "The count stands." } else { changes }
+    days.save(edit db, edit tx, id, day, "Counted the van again", detail)
+  } else if not changes.is_empty() {
+    days.save(edit db, edit tx, id, day, "Corrected the count", changes)
+  }
+
+  CountEntry(day.figures)
+}
+
+// This goes by the load alone. If the driver's sales could limit a count, they could change it.
+fn checked(entry: CountEntry, saved: Figures) -> Count {
+  days.check_same_products(entry.lines.map(line => line.product_id), saved)
+  var returns = Map<Text, Returns>()
+  for line in entry.lines {
+    loaded = saved.load.get(line.product_id) else panic("the products have been checked")
+    back = Returns { returned: line.returned else 0, damaged: line.damaged else 0 }
+    if back.returned + back.damaged > loaded.cartons {
+      fail calls.invalid(
+        "More {loaded.name} can't come back than the {loaded.cartons} that went out."
+      )
+    }
+
+    returns[line.product_id] = back
+  }
+
+  cash =
+    entry.cash else fail calls.invalid("Enter the cash handed in, even if it's 0.", field: "cash")
+  Count { returns, cash, transfers: entry.transfers else 0 }
+}
+
+fn describe(count: Count) -> Text {
+  returned = count.returns.values().sum(back => Int(back.returned))
+  damaged = count.returns.values().sum(back => Int(back.damaged))
+  "{returned} returned, {damaged} damaged, and {naira(count.cash + count.transfers)} handed in"
+}

@@ -1,0 +1,76 @@
+import test_tabs { css }
+import server/scenarios
+import ./account { signed_in }
+import ./depot { at_depot }
+import ./people { invited }
+
+with scenarios
+
+test "a clerk counts a van, and a correction keeps the old figures in the history" with test_tabs {
+  at_depot(depot => {
+    _ = depot.loaded_day()
+    tab = depot.ngozi.open_tab("/")
+    tab.click("Count: Ikeja")
+    tab.type("Returned: Malt", "7")
+    tab.type("Damaged: Malt", "1")
+    tab.type("Returned: Soap", "11")
+    tab.type("Transfers and POS (₦)", "50,000")
+    expect tab.texts(css("output")) == ["32 not back", "1 too many", "₦50,000 handed in"]
+    tab.click("Save the count")
+    expect tab.is_visible("More Soap can't come back than the 10 that went out.")
+    tab.type("Returned: Soap", "4")
+    tab.click("Save the count")
+    expect tab.is_visible("Enter the cash handed in, even if it's 0.")
+    tab.type("Cash (₦)", "300000")
+    tab.click("Save the count")
+    expect tab.is_visible("Needs sales")
+    expect tab.texts(css(".cash dd")) == ["₦300,000", "₦50,000", "₦350,000"]
+
+    tab.click("Correct the count")
+    tab.type("Returned: Malt", "9")
+    tab.type("Cash (₦)", "307000")
+    tab.click("Save the count")
+    expect tab.texts(css(".history p"))[1..] == [
+      "11 returned, 1 damaged, and ₦350,000 handed in",
+      "Malt returned: 7 → 9. Cash: ₦300,000 → ₦307,000.",
+    ]
+  })
+}
+
+test "a driver can't make or change a count, even once they're a clerk, and nor can a supervisor" {
+  at_depot(depot => {
+    id = depot.loaded_day()
+    if each(false, true) { depot.count(id) }
+    counting = depot.counting(id, cash: 999_000)
+    for other in [copy depot.musa, copy depot.bola] {
+      expect other.send(counting) fails e
+        and e.message == "Only a clerk can record loads and counts."
+    }
+
+    expect depot.emeka.send(counting) fails e and e.kind is :not_found
+    signed_in("admin").send(Server.people.set_role(depot.musa_id, :clerk))
+    expect depot.musa.send(counting) fails e
+      and e.message == "You drove this day, so another clerk has to count it."
+  })
+}
+
+test "one clerk's count doesn't silently replace another's" {
+  at_depot(depot => {
+    id = depot.loaded_day()
+    late = depot.counting(id, cash: 1_000)
+    depot.count(id)
+    expect invited("Tunde", :clerk).0.send(late) fails e and e.code == "changed_elsewhere"
+    expect depot.report(id).standing.figures.count?.cash == 300_000
+  })
+}
+
+test "a count has to have just the load's products" {
+  at_depot(depot => {
+    id = depot.loaded_day()
+    blank = depot.ngozi.send(Server.counting.form(id)).entry
+    var entry = CountEntry { ..blank, cash: 0 }
+    entry.lines[1].product_id = each(copy depot.malt, "nothing")
+    expect depot.ngozi.send(Server.counting.save(id, Edit.of(blank, entry))) fails e
+      and e.kind is :invalid
+  })
+}
