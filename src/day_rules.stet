@@ -26,6 +26,10 @@ fn only_clerk_counts(was: Day?, day: Day, tx: saved_state.Tx) -> Bool {
   is_untouched or (is_clerk_for(day, tx) and day.clerk_ids.has(tx.user_id))
 }
 
+fn only_driver_sells(was: Day?, day: Day, tx: saved_state.Tx) -> Bool {
+  day.figures.sales == was?.figures.sales or tx.user_id == day.driver_id
+}
+
 fn is_only_open_day(state: State, day: Day) -> Bool {
   not day.is_cleared()
     and state.days.count_by(it => it.open_van, day.van_id) <= 1

@@ -9,6 +9,7 @@ import ./loading { LoadLine, NewLoad }
 import ./main { play }
 import ./people { invited }
 import ./prices { Details }
+import ./sales { SalesEntry, SalesLine }
 import ./vans { VanDetails }
 
 // Bola supervises, Ngozi is the clerk, and Musa and Emeka drive. The rest are ids.
@@ -78,3 +79,14 @@ pub fn Depot.counting(
 pub fn Depot.count(self, id: Str, malt_returned: Cartons = 7, cash: Amount = 300_000) {
   _ = @ngozi.send(@counting(id, malt_returned: malt_returned, cash: cash))
 }
+
+// Musa says that he sold 6 cartons of soap, and this many of malt.
+pub fn Depot.selling(self, id: Str, malt: Cartons = 30) -> ExportCall<SalesEntry> {
+  lines: List<SalesLine> = [
+    SalesLine { product_id: @malt, sold: malt },
+    SalesLine { product_id: @soap, sold: 6 },
+  ]
+  Server.sales.save(id, Edit.of(@musa.send(Server.sales.form(id)).entry, SalesEntry { lines }))
+}
+
+pub fn Depot.sell(self, id: Str, malt: Cartons = 30) { _ = @musa.send(@selling(id, malt: malt)) }

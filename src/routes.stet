@@ -10,6 +10,7 @@ import ./loading
 import ./people
 import ./prices
 import ./reset
+import ./sales
 import ./state { database }
 import ./vans
 
@@ -30,6 +31,7 @@ pub fn add(edit router: backend.Router) {
   people.add_routes(edit router)
   prices.add_routes(edit router)
   reset.add_routes(edit router)
+  sales.add_routes(edit router)
   vans.add_routes(edit router)
   backend.add_sign_out(edit router, database)
   router.background(() => account_mail.send_codes(database))

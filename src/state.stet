@@ -145,6 +145,12 @@ pub State is saved_state.Stored {
     )
     proved require kept_counts
 
+    kept_sales = tx.keeps_rule(
+      "only a day's driver enters its sales",
+      every_day(before, after, (was, day) => only_driver_sells(was, day, tx)),
+    )
+    proved require kept_sales
+
     kept_one_day = tx.keeps_rule(
       "a van or a driver can't load again until their last day is cleared",
       every_day(before, after, (was, day) => was is not none or is_only_open_day(after, day)),

@@ -98,6 +98,13 @@ test "only a clerk records a load or a count, and never for their own day" {
   expect rule_against(was, day, "unlisted", :clerk) == rule
 }
 
+test "only a day's driver enters its sales" {
+  rule = "only a day's driver enters its sales"
+  (was, day) = (day_with(evening(30, 6, 0)), day_with(evening(32, 6, 0)))
+  expect rule_against(was, day, "musa", :driver) == ""
+  expect rule_against(was, day, "other", each(Role.all)) == rule
+}
+
 test "a van or a driver can't load again until their last day is cleared" {
   (open, cleared) =
     (day_with(morning()), Day { ..day_with(morning()), charges: day.Charges { stock: 0, cash: 0 } })

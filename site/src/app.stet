@@ -11,6 +11,7 @@ import ./load_screens
 import ./people_screen
 import ./prices_screen
 import ./reset_screens
+import ./sales_screen
 import ./sign_in { SignInForm }
 
 // The page's settings, which an ordinary app leaves as they are.

@@ -13,7 +13,7 @@ view CountScreen(id: Text) at "/days/{id}/count" in Shell {
   var draft = Draft.of(@sheet.entry)
   live handed_in: Naira = (@draft.cash.value() else 0) + (@draft.transfers.value() else 0)
 
-  <EntryHeading title="Count {@sheet.van}" driver={@sheet.driver} date={@sheet.date}/>
+  <EntryHeading title="Count {@sheet.van}" subject={@sheet.driver} date={@sheet.date}/>
   <form
     class="entry"
     edits={edit @draft}

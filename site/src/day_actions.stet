@@ -12,6 +12,11 @@ pub view DayActions(report: DayReport) {
     action={:count}
     label={if is_counted { "Correct the count" } else { "Count the van" }}
   />
+  <FormLink
+    report={report}
+    action={:enter_sales}
+    label={if figures.sales is none { "Enter the sales" } else { "Correct the sales" }}
+  />
 }
 
 view FormLink(report: DayReport, action: Action, label: Str) {

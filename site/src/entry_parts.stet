@@ -6,9 +6,9 @@ import time
 import ../../share/figures { Cartons }
 import ./words
 
-pub view EntryHeading(title: Str, driver: Str, date: time.Date) {
+pub view EntryHeading(title: Str, subject: Str, date: time.Date) {
   <title>{title}</title>
-  <header><hgroup><h1>{title}</h1><p>"{driver} · {words.long_date(date)}"</p></hgroup></header>
+  <header><hgroup><h1>{title}</h1><p>"{subject} · {words.long_date(date)}"</p></hgroup></header>
 }
 
 pub view EntryLine(name: Str, note: Str, outcome: Str, is_wrong: Bool = false, children: view()) {

@@ -1,0 +1,66 @@
+// The form on which a driver enters what they've sold.
+import editing { Draft }
+import router
+import ../../share/figures { Figures, Tally }
+import ../../share/money { Naira, naira }
+import ../../src/sales { SalesLine }
+import ./entry_parts { CartonField, EntryFooter, EntryHeading, EntryLine }
+import ./layout { Shell }
+
+view SalesScreen(id: Text) at "/days/{id}/sales" in Shell {
+  live sheet = await Server.sales.form(id)
+  var draft = Draft.of(@sheet.entry)
+  live due = @draft.lines.sum(line => worth(@sheet.figures, line))
+
+  <EntryHeading title="Your sales" subject={@sheet.van} date={@sheet.date}/>
+  <form
+    class="entry"
+    edits={edit @draft}
+    key={id}
+    on.submit={
+      await Server.sales.save(id, form)
+      router.push("/days/{id}")
+    }
+  >
+    <ul class="entry-lines">
+      for i, line in @draft.lines {
+        tally = typed_tally(@sheet.figures, line) else continue
+        <EntryLine
+          name={tally.name}
+          note={note(tally)}
+          outcome={
+            if tally.short() < 0 {
+              "{-tally.short()} too many"
+            } else {
+              naira(tally.price * tally.sold)
+            }
+          }
+          is_wrong={tally.short() < 0}
+        >
+          <CartonField label="Sold" product={tally.name} cartons={edit @draft.lines[i].sold}/>
+        </EntryLine>
+      }
+    </ul>
+    <EntryFooter total="{naira(@due)} due" accept="Save the sales" back="/days/{id}"/>
+  </form>
+}
+
+// A product's tally, as it would be with what has been typed.
+fn typed_tally(saved: Figures, line: Draft<SalesLine>) -> Tally? {
+  product_id = line.product_id.text()
+  Tally {
+    ..saved.tally(product_id, try saved.load.get(product_id)),
+    sold: line.sold.value() else 0,
+  }
+}
+
+fn worth(saved: Figures, line: Draft<SalesLine>) -> Naira {
+  tally = typed_tally(saved, line) else return 0
+  tally.price * tally.sold
+}
+
+fn note(tally: Tally) -> Text {
+  back = tally.returned + tally.damaged
+  "{tally.loaded} loaded at {naira(tally.price)}"
+    + if back > 0 { ", {back} counted back" } else { "" }
+}

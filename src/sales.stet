@@ -1,0 +1,64 @@
+// The driver's own account of what they sold.
+import calls { Edit }
+import server/backend { Now, Tx, User }
+import ../share/figures { Cartons, Figures, blank_if_zero }
+import ../share/money { naira }
+import ./access
+import ./corrections
+import ./days
+import ./days { Form }
+import ./state { State }
+
+pub data SalesLine { key product_id: Text, sold: Cartons? }
+pub data SalesEntry { lines: List<SalesLine> }
+
+fn SalesEntry.new(saved: Figures) -> SalesEntry {
+  SalesEntry {
+    lines: saved.tallies()
+      .map(it => SalesLine { product_id: it.product_id, sold: blank_if_zero(it.sold) }),
+  }
+}
+
+export query form(user: User, db: State, now: Now, id: Text) -> Form<SalesEntry> {
+  day = access.day_to(db, access.viewer(user), id, :enter_sales, now)
+  days.form(db, day, SalesEntry(day.figures))
+}
+
+export mutation save(edit db: State, edit tx: Tx, id: Text, entry: Edit<SalesEntry>) -> SalesEntry {
+  saved = access.day_to(db, access.actor(tx), id, :enter_sales, tx.now)
+  var day = copy saved
+  day.figures.sales = checked(entry.over(SalesEntry(saved.figures)), saved.figures)
+
+  changes = corrections.describe(saved.figures, day.figures)
+  if saved.figures.sales is none {
+    days.save(edit db, edit tx, id, day, "Entered the sales", describe(day.figures))
+  } else if not changes.is_empty() {
+    days.save(edit db, edit tx, id, day, "Corrected the sales", changes)
+  }
+
+  SalesEntry(day.figures)
+}
+
+// Sales that clash with the count are saved, since it may be the count that's wrong. The day then
+// waits until one of them is corrected.
+fn checked(entry: SalesEntry, saved: Figures) -> Map<Text, Cartons> {
+  days.check_same_products(entry.lines.map(line => line.product_id), saved)
+  var sales = Map<Text, Cartons>()
+  for line in entry.lines {
+    loaded = saved.load.get(line.product_id) else panic("the products have been checked")
+    sold = line.sold else 0
+    if sold > loaded.cartons {
+      fail calls.invalid("You can't have sold more {loaded.name} than the {loaded.cartons} loaded.")
+    }
+
+    sales[line.product_id] = sold
+  }
+
+  sales
+}
+
+pub fn describe(day: Figures) -> Text {
+  tallies = day.tallies()
+  cartons = tallies.sum(tally => Int(tally.sold)).with_noun("carton", "cartons")
+  "{cartons} sold, worth {naira(tallies.sum(tally => tally.price * tally.sold))}"
+}
