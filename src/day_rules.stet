@@ -26,6 +26,13 @@ fn only_clerk_counts(was: Day?, day: Day, tx: saved_state.Tx) -> Bool {
   is_untouched or (is_clerk_for(day, tx) and day.clerk_ids.has(tx.user_id))
 }
 
+fn keeps_prices(state: State, was: Day?, day: Day) -> Bool {
+  day.figures.load.all((product_id, line) => {
+    line.price
+      == (was?.figures.load.get(product_id)?.price else state.products.get(product_id)?.price)
+  })
+}
+
 fn only_driver_sells(was: Day?, day: Day, tx: saved_state.Tx) -> Bool {
   day.figures.sales == was?.figures.sales or tx.user_id == day.driver_id
 }

@@ -59,7 +59,7 @@ fn can_drive(member: members.Member) -> Bool {
   member.role == Role.driver.rank() and not member.disabled and not member.invited
 }
 
-fn on_sale(db: State) -> List<Loadable> {
+pub fn on_sale(db: State) -> List<Loadable> {
   prices.listings(db)
     .filter(it => it.details.is_on_sale)
     .map(it => Loadable { product_id: it.id, name: it.details.name, price: it.details.price })
@@ -112,7 +112,7 @@ fn check_driver(db: State, tx: Tx, driver_id: Str) {
 }
 
 // Prices come from `products`, and never from the browser.
-fn priced(lines: [LoadLine], products: [Loadable]) -> Map<Text, Loaded> {
+pub fn priced(lines: [LoadLine], products: [Loadable]) -> Map<Text, Loaded> {
   var load = Map<Text, Loaded>()
   for line in lines {
     cartons = line.cartons else 0

@@ -6,6 +6,7 @@ import ./account_mail
 import ./board
 import ./counting
 import ./day_report
+import ./load_correction
 import ./loading
 import ./people
 import ./prices
@@ -27,6 +28,7 @@ pub fn add(edit router: backend.Router) {
   board.add_routes(edit router)
   counting.add_routes(edit router)
   day_report.add_routes(edit router)
+  load_correction.add_routes(edit router)
   loading.add_routes(edit router)
   people.add_routes(edit router)
   prices.add_routes(edit router)

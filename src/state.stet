@@ -145,6 +145,11 @@ pub State is saved_state.Stored {
     )
     proved require kept_counts
 
+    tx.guard_rule(
+      "cartons are loaded at the list price, and keep it",
+      every_day(before, after, (was, day) => keeps_prices(before, was, day)),
+    )
+
     kept_sales = tx.keeps_rule(
       "only a day's driver enters its sales",
       every_day(before, after, (was, day) => only_driver_sells(was, day, tx)),

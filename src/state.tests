@@ -9,6 +9,7 @@ const malt = Product { name: "Malt", category: :drinks, price: 9_000 }
 fn depot() -> State {
   var sample = State {}
   sample.products.insert("malt", malt)
+  sample.products.insert("soap", Product { name: "Soap", category: :soap, price: 14_500 })
   sample.vans.insert("ikeja", Van { name: "Ikeja", plate: "KJA-482XA" })
   sample
 }
@@ -96,6 +97,17 @@ test "only a clerk records a load or a count, and never for their own day" {
   expect rule_against(was, day, "musa", each(Role.driver, Role.clerk)) == rule
   expect rule_against(was, day, "bola", :supervisor) == rule
   expect rule_against(was, day, "unlisted", :clerk) == rule
+}
+
+test "cartons are loaded at the list price, and keep it" {
+  rule = "cartons are loaded at the list price, and keep it"
+  (listed, dearer) =
+    (day_with(morning()), figures.Loaded { name: "Malt", price: 9_900, cartons: 40 })
+  var day = copy listed
+  day.figures.load["malt"] = dearer
+  expect broken_rule(depot(), "ngozi", :clerk, db => put_day(edit db, "monday", day, "ngozi"))
+    == rule
+  expect rule_against(day, listed, "ngozi", :clerk) == rule
 }
 
 test "only a day's driver enters its sales" {

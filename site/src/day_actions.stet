@@ -7,6 +7,8 @@ pub view DayActions(report: DayReport) {
   (figures, stage) = (report.standing.figures, report.standing.stage)
   is_counted = figures.count is not none and stage is not :awaiting_recount
 
+  <FormLink report={report} action={:correct_load} label="Correct the load"/>
+
   <FormLink
     report={report}
     action={:count}

@@ -1,11 +1,12 @@
-// The form on which a clerk records a van's load.
+// The forms on which a clerk records a van's load, and corrects it.
 import editing { Draft }
 import icons { Icon }
 import router
 import widgets/toasts
 import ../../share/money { Naira, naira }
+import ../../src/load_correction
 import ../../src/loading { Choices, Driver, Loadable, LoadLine, NewLoad }
-import ./entry_parts { CartonField, EntryFooter, EntryLine }
+import ./entry_parts { CartonField, EntryFooter, EntryHeading, EntryLine }
 import ./layout { Shell }
 
 view LoadScreen(van_id: Text) at "/vans/{van_id}/load" in Shell {
@@ -84,6 +85,34 @@ view LoadForm(van_id: Text, choices: Choices, drivers: List<Driver>) {
     </div>
     <LoadLines products={choices.products} lines={edit @draft.lines}/>
     <EntryFooter total={total(choices.products, @draft.lines)} accept="Send it out" back="/"/>
+  </form>
+}
+
+view LoadCorrectionScreen(id: Text) at "/days/{id}/load" in Shell {
+  live sheet = await Server.load_correction.form(id)
+  var draft = Draft.of(@sheet.form.entry)
+
+  <EntryHeading
+    title="Correct {@sheet.form.van}'s load"
+    subject={@sheet.form.driver}
+    date={@sheet.form.date}
+  />
+  <form
+    class="entry"
+    edits={edit @draft}
+    key={id}
+    on.submit={
+      await Server.load_correction.save(id, form)
+      router.push("/days/{id}")
+    }
+  >
+    <p class="muted">"The driver will see what you've changed, in the day's history."</p>
+    <LoadLines products={@sheet.products} lines={edit @draft.lines}/>
+    <EntryFooter
+      total={total(@sheet.products, @draft.lines)}
+      accept="Save the load"
+      back="/days/{id}"
+    />
   </form>
 }
 

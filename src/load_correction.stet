@@ -1,0 +1,67 @@
+// Correcting a load that was written down wrongly, or adding to one during the day.
+import calls { Edit }
+import server/backend { Now, Tx, User }
+import ../share/figures { Figures, Loaded, blank_if_zero }
+import ./access
+import ./corrections
+import ./days
+import ./days { Form }
+import ./loading
+import ./loading { LoadLine, Loadable }
+import ./state { State }
+
+pub data LoadEntry { lines: List<LoadLine> }
+pub data LoadForm { form: Form<LoadEntry>, products: List<Loadable> }
+
+// What's on the van keeps its price, and anything that's added gets today's.
+fn products_for(db: State, saved: Figures) -> List<Loadable> {
+  on_board =
+    saved.load.map((product_id, it) => Loadable { product_id, name: it.name, price: it.price })
+  on_board + loading.on_sale(db).filter(product => not saved.load.has(product.product_id))
+}
+
+fn entry_for(db: State, saved: Figures) -> LoadEntry {
+  lines = products_for(db, saved).map(product => LoadLine {
+    product_id: product.product_id,
+    cartons: blank_if_zero(saved.load.get(product.product_id)?.cartons else 0),
+  })
+
+  LoadEntry { lines }
+}
+
+export query form(user: User, db: State, now: Now, id: Text) -> LoadForm {
+  day = access.day_to(db, access.viewer(user), id, :correct_load, now)
+  LoadForm {
+    form: days.form(db, day, entry_for(db, day.figures)),
+    products: products_for(db, day.figures),
+  }
+}
+
+export mutation save(edit db: State, edit tx: Tx, id: Text, entry: Edit<LoadEntry>) -> LoadEntry {
+  saved = access.day_to(db, access.actor(tx), id, :correct_load, tx.now)
+  typed =
+    loading.priced(entry.over(entry_for(db, saved.figures)).lines, products_for(db, saved.figures))
+  var day = copy saved
+  day.figures.load = corrected(saved.figures, typed)
+  day.clerk_ids.add(tx.user_id)
+  if day.figures.tallies().first_where(tally => tally.not_back() < 0) is some(tally) {
+    fail calls.invalid(
+      "More {tally.name} has been counted back than that. Correct the count first."
+    )
+  }
+
+  changes = corrections.describe(saved.figures, day.figures)
+  if not changes.is_empty() {
+    days.save(edit db, edit tx, id, day, "Corrected the load", changes)
+  }
+
+  entry_for(db, day.figures)
+}
+
+// A product that's taken off stays as a line of no cartons, so that its sales can't vanish with it.
+fn corrected(saved: Figures, typed: Map<Text, Loaded>) -> Map<Text, Loaded> {
+  var load = copy saved.load
+  for product_id, line in saved.load { load[product_id] = Loaded { ..line, cartons: 0 } }
+  for product_id, line in typed { load[product_id] = line }
+  load
+}
