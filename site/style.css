@@ -21,7 +21,7 @@
 .sign-in-again[open] { display: grid; gap: 1rem }
 .sign-in-again > .row { order: -1 }
 .sign-in-again::backdrop { background: var(--background) }
-fieldset[name=code] { display: contents }
+fieldset[name=code], fieldset[name=part] { display: contents }
 
 @media (width < 48rem) {
   .entrance { grid-template-columns: 1fr; grid-template-rows: auto 1fr }
@@ -89,6 +89,8 @@ h1 .plate { font-size: 0.85rem; vertical-align: middle }
 .fate-short { --fate: #d9382f }
 .fate-bar { display: flex; gap: 2px; height: 0.75rem; overflow: hidden; border-radius: 4px; print-color-adjust: exact }
 .fate-bar > span { min-width: 4px; background: var(--fate) }
+.settlement { display: grid; gap: 0.5rem; margin-top: auto; padding: 0.8rem; border-radius: var(--radius); background: var(--muted); overflow-wrap: anywhere }
+.settlement > .row > button { flex: 1 }
 
 .history { display: grid; padding: 0; list-style: none }
 .history li { position: relative; margin: 0 0 0 0.35rem; padding: 0 0 1rem 1.25rem; border-left: 2px solid var(--border); overflow-wrap: anywhere }

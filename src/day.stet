@@ -2,7 +2,7 @@
 // access.stet says who may do each of those things.
 import time
 import ../share/figures { Figures, Kind, Sheet }
-import ../share/money { Amount, Naira }
+import ../share/money { Naira }
 
 pub type Reason = Text
   where not it.is_blank() and it.char_count() <= 500, "Give a reason, in up to 500 characters."
@@ -10,7 +10,7 @@ pub type Reason = Text
 // `absent` is a supervisor's note that the driver gave no answer. It counts as a contest.
 pub type Answer = accepted | contested(Reason) | absent(Reason)
 
-pub data Ruling { charge: Amount, reason: Reason }
+pub data Ruling { charge: Naira, reason: Reason }
 
 // What has been said about one of a day's two shortages.
 pub data Response { answer: Answer, ruling: Ruling? = none }

@@ -13,7 +13,7 @@ pub fn short_day() -> Day { day_with(evening(30, 6, 300_000)) }
 pub fn accepted() -> Response { Response { answer: :accepted } }
 pub fn contested() -> Response { Response { answer: :contested("I never had them.") } }
 
-pub fn ruled(charge: Amount) -> Response {
+pub fn ruled(charge: Naira) -> Response {
   Response { ..contested(), ruling: Ruling { charge, reason: "Half each." } }
 }
 

@@ -1,7 +1,7 @@
 // A small depot for scenes to work in, and the calls that take a day through its steps.
-import calls { Edit, ExportCall }
+import calls { Edit, ExportCall, Seen }
 import server/scenarios { TestClient }
-import ../share/figures { Cartons }
+import ../share/figures { Cartons, Kind }
 import ../share/money { Amount }
 import ./counting { CountEntry, CountLine }
 import ./day_report { DayReport }
@@ -10,6 +10,7 @@ import ./main { play }
 import ./people { invited }
 import ./prices { Details }
 import ./sales { SalesEntry, SalesLine }
+import ./shortages { Outcome, Shortage }
 import ./vans { VanDetails }
 
 // Bola supervises, Ngozi is the clerk, and Musa and Emeka drive. The rest are ids.
@@ -90,3 +91,30 @@ pub fn Depot.selling(self, id: Str, malt: Cartons = 30) -> ExportCall<SalesEntry
 }
 
 pub fn Depot.sell(self, id: Str, malt: Cartons = 30) { _ = @musa.send(@selling(id, malt: malt)) }
+
+// Returns a day of Musa's that's ₦18,000 short of stock, and ₦7,000 short of cash.
+pub fn Depot.short_day(self) -> Text {
+  id = @loaded_day()
+  @count(id)
+  @sell(id)
+  id
+}
+
+pub fn Depot.shortage(self, day_id: Str, kind: Kind) -> Seen<Shortage> {
+  day = @report(day_id).standing
+  response = if kind is :stock { day.stock } else { day.cash }
+  Seen.of(Shortage { day_id, kind, figures: day.figures, response })
+}
+
+pub fn Depot.accept(self, id: Str, kind: Kind) {
+  @musa.send(Server.shortages.accept(@shortage(id, kind)))
+}
+
+pub fn Depot.contest(self, id: Str, kind: Kind) {
+  @musa.send(Server.shortages.contest(@shortage(id, kind), "I never had them."))
+}
+
+// If the outcome is to reduce the shortage, the driver pays ₦4,000.
+pub fn Depot.ruling(self, id: Str, kind: Kind, outcome: Outcome) -> ExportCall<()> {
+  Server.shortages.rule(@shortage(id, kind), outcome, 4_000, "I've looked into it.")
+}

@@ -12,6 +12,7 @@ import ./people
 import ./prices
 import ./reset
 import ./sales
+import ./shortages
 import ./state { database }
 import ./vans
 
@@ -34,6 +35,7 @@ pub fn add(edit router: backend.Router) {
   prices.add_routes(edit router)
   reset.add_routes(edit router)
   sales.add_routes(edit router)
+  shortages.add_routes(edit router)
   vans.add_routes(edit router)
   backend.add_sign_out(edit router, database)
   router.background(() => account_mail.send_codes(database))

@@ -7,9 +7,10 @@ import server/members
 import server/private_rows { Private }
 import server/saved_state
 import server/store
+import ../share/figures { Kind }
 import ../share/money { Price }
 import ../share/plates { plate_key }
-import ./day { Day }
+import ./day { Day, Response }
 import ./roles { Role }
 
 // A form shows the message that follows each `where`.
@@ -155,6 +156,30 @@ pub State is saved_state.Stored {
       every_day(before, after, (was, day) => only_driver_sells(was, day, tx)),
     )
     proved require kept_sales
+
+    kept_answers = tx.keeps_rule(
+      "only a day's driver accepts or contests a shortage",
+      every_day(before, after, (was, day) => {
+        only_driver_answers(was?.stock, day.stock, day, tx)
+          and only_driver_answers(was?.cash, day.cash, day, tx)
+      }),
+    )
+    proved require kept_answers
+
+    kept_rulings = tx.keeps_rule(
+      "only an impartial supervisor rules, and for no more than is short",
+      every_day(before, after, (was, day) => {
+        rules_fairly(was?.stock, day.stock, day, :stock, tx)
+          and rules_fairly(was?.cash, day.cash, day, :cash, tx)
+      }),
+    )
+    proved require kept_rulings
+
+    kept_figures = tx.keeps_rule(
+      "figures don't change under an answer or a ruling",
+      every_day(before, after, keeps_answered_figures),
+    )
+    proved require kept_figures
 
     kept_one_day = tx.keeps_rule(
       "a van or a driver can't load again until their last day is cleared",

@@ -2,7 +2,7 @@
 // would notice if a rule were weakened or removed.
 
 import ../share/figures { evening, morning }
-import ./day { day_with }
+import ./day { accepted, contested, day_with, ruled, short_day }
 
 const malt = Product { name: "Malt", category: :drinks, price: 9_000 }
 
@@ -115,6 +115,38 @@ test "only a day's driver enters its sales" {
   (was, day) = (day_with(evening(30, 6, 0)), day_with(evening(32, 6, 0)))
   expect rule_against(was, day, "musa", :driver) == ""
   expect rule_against(was, day, "other", each(Role.all)) == rule
+}
+
+fn with_response(kind: Kind, response: Response) -> Day {
+  var day = short_day()
+  day.respond(kind, response)
+  day
+}
+
+test "only a day's driver accepts or contests a shortage" {
+  (rule, kind) = ("only a day's driver accepts or contests a shortage", each(Kind.all))
+  (agreed, disputed) = (with_response(kind, accepted()), with_response(kind, contested()))
+  expect rule_against(short_day(), agreed, "musa", :driver) == ""
+  expect rule_against(short_day(), agreed, "other", each(Role.all)) == rule
+  expect rule_against(disputed, agreed, "bola", :supervisor) == rule
+  expect rule_against(disputed, short_day(), "ngozi", :clerk) == rule
+}
+
+test "only an impartial supervisor rules, and for no more than is short" {
+  (rule, kind) =
+    ("only an impartial supervisor rules, and for no more than is short", each(Kind.all))
+  (was, day) = (with_response(kind, contested()), with_response(kind, ruled(7_000)))
+  expect rule_against(was, day, "bola", :supervisor) == ""
+  expect rule_against(was, day, "tunde", :clerk) == rule
+  expect rule_against(was, day, each("musa", "ngozi"), :supervisor) == rule
+  expect rule_against(was, with_response(kind, ruled(18_001)), "bola", :supervisor) == rule
+  expect rule_against(was, with_response(kind, ruled(-1)), "bola", :supervisor) == rule
+}
+
+test "figures don't change under an answer or a ruling" {
+  was = with_response(each(Kind.all), accepted())
+  expect rule_against(was, Day { ..was, figures: evening(30, 6, 0) }, "ngozi", :clerk)
+    == "figures don't change under an answer or a ruling"
 }
 
 test "a van or a driver can't load again until their last day is cleared" {

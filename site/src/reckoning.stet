@@ -3,6 +3,7 @@ import icons { Icon }
 import ../../share/figures { Tally }
 import ../../share/money { Naira, naira }
 import ../../src/day_report { DayReport }
+import ./settlement { Settlement }
 
 // What can become of a loaded carton.
 table Fate | label: Str {
@@ -42,6 +43,7 @@ pub view StockCard(report: DayReport) {
       }
     </dl>
     if report.sheet is some(sheet) { <FateBar tallies={sheet.tallies}/> }
+    <Settlement report={report} kind={:stock}/>
   </section>
 }
 
@@ -75,6 +77,7 @@ pub view CashCard(report: DayReport) {
     if report.sheet?.cash_over() is some(over) and over > 0 {
       <p class="alert warning">"That's {naira(over)} over. It doesn't pay for missing cartons."</p>
     }
+    <Settlement report={report} kind={:cash}/>
   </section>
 }
 
