@@ -2,6 +2,7 @@
 import server/backend { Now, User }
 import ../share/depot_time { depot_date }
 import ../share/figures { Figures, Sheet }
+import ../share/money { Naira }
 import ./access
 import ./account
 import ./day { Action, Day, Response, Stage }
@@ -28,6 +29,7 @@ pub data DayReport {
   summary: Summary,
   standing: Standing,
   sheet: Sheet?,
+  charges_due: Naira?,
   actions: List<Action>,
   history: List<Happening>,
 }
@@ -46,6 +48,7 @@ export query of(user: User, db: State, now: Now, id: Text) -> DayReport {
     summary: summarize(db, viewer, today, id, day),
     standing: Standing(id, day),
     sheet: day.sheet(),
+    charges_due: day.charges_due()?.total(),
     actions: viewer.actions(day, today),
     history,
   }

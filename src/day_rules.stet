@@ -63,6 +63,29 @@ fn keeps_answered_figures(was: Day?, day: Day) -> Bool {
   day.figures == earlier.figures or (earlier.stock is none and earlier.cash is none)
 }
 
+// What isn't sold, returned or damaged is short, so it's enough that those fit within the load.
+fn accounts_for_every_carton(day: Day) -> Bool {
+  day.figures.count is not none
+    and not day.needs_recount
+    and day.figures.tallies().all(it => it.sold + it.returned + it.damaged <= it.loaded)
+}
+
+fn charges_fairly(day: Day) -> Bool {
+  charges = day.charges else return true
+  sheet = day.figures.reconcile() else return false
+  is_fair_charge(charges.stock, sheet.shortage(:stock), day.stock)
+    and is_fair_charge(charges.cash, sheet.shortage(:cash), day.cash)
+}
+
+fn is_fair_charge(charge: Naira, short: Naira, response: Response?) -> Bool {
+  if short == 0 { return charge == 0 }
+  match response?.answer {
+    none => false
+    some(:accepted) => charge == short
+    some(_) => response?.ruling is some(ruling) and charge == ruling.charge
+  }
+}
+
 fn is_only_open_day(state: State, day: Day) -> Bool {
   not day.is_cleared()
     and state.days.count_by(it => it.open_van, day.van_id) <= 1

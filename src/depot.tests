@@ -4,7 +4,7 @@ import server/scenarios { TestClient }
 import ../share/figures { Cartons, Kind }
 import ../share/money { Amount }
 import ./counting { CountEntry, CountLine }
-import ./day_report { DayReport }
+import ./day_report { DayReport, Standing }
 import ./loading { LoadLine, NewLoad }
 import ./main { play }
 import ./people { invited }
@@ -12,6 +12,7 @@ import ./prices { Details }
 import ./sales { SalesEntry, SalesLine }
 import ./shortages { Outcome, Shortage }
 import ./vans { VanDetails }
+import ./clearing
 
 // Bola supervises, Ngozi is the clerk, and Musa and Emeka drive. The rest are ids.
 pub data Depot {
@@ -118,3 +119,7 @@ pub fn Depot.contest(self, id: Str, kind: Kind) {
 pub fn Depot.ruling(self, id: Str, kind: Kind, outcome: Outcome) -> ExportCall<()> {
   Server.shortages.rule(@shortage(id, kind), outcome, 4_000, "I've looked into it.")
 }
+
+pub fn Depot.standing(self, id: Str) -> Seen<Standing> { Seen.of(@report(id).standing) }
+
+pub fn Depot.clear(self, id: Str) { @bola.send(Server.clearing.clear(@standing(id))) }

@@ -4,6 +4,7 @@ import server/http
 import ./account
 import ./account_mail
 import ./board
+import ./clearing
 import ./counting
 import ./day_report
 import ./load_correction
@@ -27,6 +28,7 @@ pub fn config() -> http.Config {
 pub fn add(edit router: backend.Router) {
   account.add_routes(edit router)
   board.add_routes(edit router)
+  clearing.add_routes(edit router)
   counting.add_routes(edit router)
   day_report.add_routes(edit router)
   load_correction.add_routes(edit router)

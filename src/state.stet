@@ -8,7 +8,7 @@ import server/private_rows { Private }
 import server/saved_state
 import server/store
 import ../share/figures { Kind }
-import ../share/money { Price }
+import ../share/money { Naira, Price }
 import ../share/plates { plate_key }
 import ./day { Day, Response }
 import ./roles { Role }
@@ -180,6 +180,28 @@ pub State is saved_state.Stored {
       every_day(before, after, keeps_answered_figures),
     )
     proved require kept_figures
+
+    kept_clearance = tx.keeps_rule(
+      "only an impartial supervisor clears a day, and then it never changes",
+      every_day(
+        before,
+        after,
+        (was, day) => was?.charges is none and (day.charges is none or is_judge_of(day, tx)),
+      ),
+    )
+    proved require kept_clearance
+
+    kept_cartons = tx.keeps_rule(
+      "a day is only cleared with every carton accounted for once",
+      every_day(before, after, (_, day) => day.charges is none or accounts_for_every_carton(day)),
+    )
+    proved require kept_cartons
+
+    kept_charges = tx.keeps_rule(
+      "a driver is charged what they accepted or what was ruled",
+      every_day(before, after, (_, day) => charges_fairly(day)),
+    )
+    proved require kept_charges
 
     kept_one_day = tx.keeps_rule(
       "a van or a driver can't load again until their last day is cleared",

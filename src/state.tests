@@ -2,7 +2,7 @@
 // would notice if a rule were weakened or removed.
 
 import ../share/figures { evening, morning }
-import ./day { accepted, contested, day_with, ruled, short_day }
+import ./day { Charges, accepted, contested, day_with, ruled, short_day }
 
 const malt = Product { name: "Malt", category: :drinks, price: 9_000 }
 
@@ -149,9 +149,46 @@ test "figures don't change under an answer or a ruling" {
     == "figures don't change under an answer or a ruling"
 }
 
+fn cleared_with(day: Day, stock: Naira, cash: Naira) -> Day {
+  Day { ..day, charges: Charges { stock, cash } }
+}
+
+test "only an impartial supervisor clears a day, and then it never changes" {
+  rule = "only an impartial supervisor clears a day, and then it never changes"
+  open = day_with(evening(32, 6, 325_000))
+  cleared = cleared_with(open, 0, 0)
+  expect rule_against(open, cleared, "bola", :supervisor) == ""
+  expect rule_against(open, cleared, "tunde", :clerk) == rule
+  expect rule_against(open, cleared, each("musa", "ngozi"), :supervisor) == rule
+  expect rule_against(cleared, open, "bola", :admin) == rule
+}
+
+test "a day is only cleared with every carton accounted for once" {
+  day = each(day_with(morning()), day_with(evening(33, 6, 900_000)))
+  expect rule_against(day, cleared_with(day, 0, 0), "bola", :supervisor)
+    == "a day is only cleared with every carton accounted for once"
+}
+
+fn may_charge(stock_response: Response?, stock: Naira, cash: Naira = 7_000) -> Bool {
+  day = Day { ..short_day(), stock: stock_response, cash: accepted() }
+  broken = rule_against(day, cleared_with(day, stock, cash), "bola", :supervisor)
+  expect broken is "" | "a driver is charged what they accepted or what was ruled"
+  broken.is_empty()
+}
+
+test "a driver is charged what they accepted or what was ruled" {
+  expect may_charge(accepted(), 18_000) and may_charge(ruled(5_000), 5_000)
+  expect not may_charge(accepted(), 18_001) and not may_charge(ruled(5_000), 18_000)
+  expect not may_charge(accepted(), 18_000, cash: 7_001)
+  for amount in [0, 18_000] {
+    expect not may_charge(contested(), Naira.units(amount * 100))
+      and not may_charge(none, Naira.units(amount * 100))
+  }
+}
+
 test "a van or a driver can't load again until their last day is cleared" {
   (open, cleared) =
-    (day_with(morning()), Day { ..day_with(morning()), charges: day.Charges { stock: 0, cash: 0 } })
+    (day_with(morning()), Day { ..day_with(morning()), charges: Charges { stock: 0, cash: 0 } })
   (van_id, driver_id) = each(("ikeja", "emeka"), ("yaba", "musa"))
   next = Day { ..open, van_id, driver_id }
   expect broken_rule(

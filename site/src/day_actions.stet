@@ -1,4 +1,9 @@
 // The buttons for a day as a whole. The server says which of them this person may use.
+import calls
+import icons { Icon }
+import widgets/dialog
+import ../../share/money { naira }
+import ../../src/clearing
 import ../../src/day { Action }
 import ../../src/day_report { DayReport }
 import ./words
@@ -8,7 +13,6 @@ pub view DayActions(report: DayReport) {
   is_counted = figures.count is not none and stage is not :awaiting_recount
 
   <FormLink report={report} action={:correct_load} label="Correct the load"/>
-
   <FormLink
     report={report}
     action={:count}
@@ -19,6 +23,7 @@ pub view DayActions(report: DayReport) {
     action={:enter_sales}
     label={if figures.sales is none { "Enter the sales" } else { "Correct the sales" }}
   />
+  if report.actions.has(:clear) { <ClearButton report={report}/> }
 }
 
 view FormLink(report: DayReport, action: Action, label: Str) {
@@ -31,4 +36,28 @@ view FormLink(report: DayReport, action: Action, label: Str) {
       {label}
     </a>
   }
+}
+
+view ClearButton(report: DayReport) {
+  live decision = calls.deciding_on(report.standing)
+  live cost = match report.charges_due {
+    some(amount) if amount > 0 => "will be charged {naira(amount)}"
+    else => "won't be charged anything"
+  }
+
+  <button
+    class="primary"
+    on.click={
+      detail = "{report.summary.driver} {@cost}. A cleared day can't be changed."
+      if await dialog.confirm(
+        "Clear {report.summary.van}'s day?",
+        detail: detail,
+        accept: "Clear it",
+      ) {
+        await Server.clearing.clear(@decision.seen)
+      }
+    }
+  >
+    <Icon name={icons.check}/>"Clear the day"
+  </button>
 }
