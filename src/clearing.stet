@@ -1,11 +1,13 @@
 // What a supervisor does to a day as a whole.
 import calls { Seen }
 import server/backend { Tx }
+import ../share/figures { Cartons, Figures }
 import ../share/money { naira }
 import ./access
-import ./day { Action, Charges, Day }
+import ./day { Action, Charges, Day, Reason, Response }
 import ./day_report { Standing }
 import ./days
+import ./sales
 import ./state { State }
 
 // `seen` comes from the browser, so it's only compared. The saved day says what's allowed.
@@ -26,4 +28,41 @@ export mutation clear(edit db: State, edit tx: Tx, seen: Seen<Standing>) {
 fn describe(charges: Charges) -> Text {
   if charges.total() == 0 { return "Nothing was charged." }
   "Charged {naira(charges.stock)} for stock and {naira(charges.cash)} for cash."
+}
+
+// Unlocks the figures and asks for a recount. The answers and rulings were about the old figures,
+// so they're withdrawn, though they stay in the history.
+export mutation send_back(edit db: State, edit tx: Tx, seen: Seen<Standing>, reason: Reason) {
+  day = Day { ..as_seen(db, tx, seen, :send_back), needs_recount: true, stock: none, cash: none }
+  days.save(edit db, edit tx, seen.value.id, day, "Sent the day back for a recount", reason)
+}
+
+// Keeps a driver who has left, or is ill, from holding a van for good. Silence isn't acceptance, so
+// whatever they haven't answered needs a ruling.
+export mutation go_on_without_driver(
+  edit db: State,
+  edit tx: Tx,
+  seen: Seen<Standing>,
+  reason: Reason,
+) {
+  var day = as_seen(db, tx, seen, :go_on_without_driver)
+  var detail: Text = reason
+  if day.sheet() is none and not day.is_locked() {
+    day.figures.sales = assumed_sales(day.figures)
+    detail += " (Taken as {sales.describe(day.figures)}.)"
+  }
+
+  if day.stock is none { day.stock = Response { answer: :absent(reason) } }
+  if day.cash is none { day.cash = Response { answer: :absent(reason) } }
+  days.save(edit db, edit tx, seen.value.id, day, "Went on without the driver", detail)
+}
+
+// With no word from the driver, what didn't come back is taken as sold. Calling it short would
+// charge them for cartons whose money they had handed in. Sales that they did enter stand, as far
+// as the count leaves room for them.
+fn assumed_sales(saved: Figures) -> Map<Text, Cartons> {
+  Map.of(saved.tallies(), tally => {
+    not_back = Cartons.of(tally.not_back()) else panic("no more comes back than was loaded")
+    (tally.product_id, if saved.sales is none { not_back } else { min(tally.sold, not_back) })
+  })
 }

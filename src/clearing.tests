@@ -1,6 +1,6 @@
 import tasks
 import test_tabs { css }
-import server/scenarios
+import server/scenarios { wait }
 import ../share/figures { Kind }
 import ./account { signed_in }
 import ./depot { at_depot }
@@ -119,5 +119,89 @@ test "a day is cleared once, even if the server crashes or its disk fails" {
     expect depot.report(id).summary.charged == 25_000
     expect depot.clear(id) fails e
       and e.message == "This day has been cleared, so it can't be changed."
+  })
+}
+
+// ## Days that are stuck
+
+test "a day that's sent back is counted and answered afresh" with test_tabs {
+  at_depot(depot => {
+    id = depot.short_day()
+    depot.accept(id, :cash)
+    depot.contest(id, :stock)
+    depot.bola.send(depot.ruling(id, :stock, :uphold))
+    desk = depot.bola.open_tab("/days/{id}")
+    desk.click("Send back for a recount")
+    desk.type("What should be checked?", "Look behind the seat.")
+    desk.click("Send it back")
+    expect desk.is_visible("Needs a recount")
+    expect depot.accept(id, :stock) fails _ and depot.clear(id) fails _
+
+    depot.count(id, malt_returned: 9)
+    report = depot.report(id)
+    expect report.history.last()?.detail == "Malt returned: 7 → 9."
+    expect report.summary.stock_short == 0 and report.summary.stage is :awaiting_answer
+    depot.accept(id, :cash)
+    depot.clear(id)
+    expect depot.report(id).summary.charged == 7_000
+  })
+}
+
+test "a recount that finds nothing new still counts" {
+  at_depot(depot => {
+    id = depot.short_day()
+    depot.bola.send(Server.clearing.send_back(depot.standing(id), "Check it."))
+    depot.count(id)
+    expect depot.report(id).history.last()?.detail == "The count stands."
+    expect depot.report(id).summary.stage is :awaiting_answer
+  })
+}
+
+test "a driver who never enters their sales isn't charged for money that they handed in"
+    with test_tabs {
+  at_depot(depot => {
+    id = depot.loaded_day()
+    depot.count(id)
+    expect depot.bola.send(Server.clearing.go_on_without_driver(depot.standing(id), "Ill.")) fails e
+      and e.message == "The driver has until the end of the day to answer."
+
+    wait(14h)
+    desk = depot.bola.open_tab("/")
+    desk.click("Follow up: Ikeja")
+    desk.click("Go on without the driver")
+    desk.type("Why can't they answer?", "He's in hospital.")
+    desk.click("Go on")
+    expect desk.texts(css(".verdict")) == ["No shortage", "₦25,000 short"]
+    expect desk.is_visible("He's in hospital. (Taken as 38 cartons sold, worth ₦375,000.)")
+    expect depot.clear(id) fails e and e.message.ends_with("until each dispute has a ruling.")
+
+    depot.bola.send(depot.ruling(id, :cash, :reduce))
+    depot.clear(id)
+    expect depot.report(id).summary.charged == 4_000
+  })
+}
+
+test "going on without a driver keeps their answer, and their sales as far as they fit" {
+  at_depot(depot => {
+    (id, has_answered) = (depot.short_day(), each(true, false))
+    if has_answered { depot.accept(id, :cash) } else { depot.sell(id, malt: 40) }
+    wait(14h)
+    depot.bola.send(Server.clearing.go_on_without_driver(depot.standing(id), "He has left."))
+    day = depot.report(id).standing
+    expect day.figures.tallies().map(it => Int(it.sold)) == [if has_answered { 30 } else { 32 }, 6]
+    expect (day.cash?.answer == :accepted) == has_answered and day.stage is :awaiting_ruling
+  })
+}
+
+test "only a supervisor sends a day back, or goes on without its driver" {
+  at_depot(depot => {
+    seen = depot.standing(depot.short_day())
+    wait(14h)
+    for other in [copy depot.musa, copy depot.ngozi] {
+      expect other.send(Server.clearing.send_back(seen, "Why not?")) fails e
+        and e.kind is :forbidden
+      expect other.send(Server.clearing.go_on_without_driver(seen, "Why not?")) fails e
+        and e.kind is :forbidden
+    }
   })
 }

@@ -28,6 +28,7 @@ fn only_clerk_counts(was: Day?, day: Day, tx: saved_state.Tx) -> Bool {
   is_untouched = was is some(earlier)
     and day.figures.load == earlier.figures.load
     and day.figures.count == earlier.figures.count
+    and (day.needs_recount or not earlier.needs_recount)
 
   is_untouched or (is_clerk_for(day, tx) and day.clerk_ids.has(tx.user_id))
 }
@@ -39,14 +40,20 @@ fn keeps_prices(state: State, was: Day?, day: Day) -> Bool {
   })
 }
 
+// A supervisor who fills in the sales for an absent driver has to leave both shortages in dispute.
 fn only_driver_sells(was: Day?, day: Day, tx: saved_state.Tx) -> Bool {
-  day.figures.sales == was?.figures.sales or tx.user_id == day.driver_id
+  is_absent = day.stock?.answer is some(:absent(_)) and day.cash?.answer is some(:absent(_))
+  day.figures.sales == was?.figures.sales
+    or tx.user_id == day.driver_id
+    or (is_absent and is_judge_of(day, tx))
 }
 
 // An answer can't be swapped for another, so a contest can't be turned into an acceptance.
 fn only_driver_answers(was: Response?, now: Response?, day: Day, tx: saved_state.Tx) -> Bool {
   match (was?.answer, now?.answer) {
+    (none, some(:absent(_))) => is_judge_of(day, tx)
     (none, some(_)) => tx.user_id == day.driver_id
+    (some(_), none) => is_judge_of(day, tx) and day.needs_recount
     (old_answer, new_answer) => old_answer == new_answer
   }
 }

@@ -132,6 +132,21 @@ test "only a day's driver accepts or contests a shortage" {
   expect rule_against(disputed, short_day(), "ngozi", :clerk) == rule
 }
 
+test "only a supervisor notes a driver's absence, or sends a day back, and only a clerk recounts" {
+  absent = Response { answer: :absent("He's ill.") }
+  filled_in = Day { ..day_with(evening(32, 6, 300_000)), stock: absent, cash: absent }
+  expect rule_against(short_day(), filled_in, "bola", :supervisor) == ""
+  expect rule_against(short_day(), Day { ..filled_in, cash: none }, "bola", :supervisor)
+    == "only a day's driver enters its sales"
+  expect rule_against(short_day(), with_response(:cash, absent), "tunde", :clerk)
+    == "only a day's driver accepts or contests a shortage"
+
+  sent_back = Day { ..short_day(), needs_recount: true }
+  expect rule_against(with_response(:cash, contested()), sent_back, "bola", :supervisor) == ""
+  expect rule_against(sent_back, short_day(), "ngozi", :clerk) == ""
+  expect rule_against(sent_back, short_day(), "musa", :driver).starts_with("only a clerk records")
+}
+
 test "only an impartial supervisor rules, and for no more than is short" {
   (rule, kind) =
     ("only an impartial supervisor rules, and for no more than is short", each(Kind.all))

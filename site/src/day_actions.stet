@@ -6,6 +6,7 @@ import ../../share/money { naira }
 import ../../src/clearing
 import ../../src/day { Action }
 import ../../src/day_report { DayReport }
+import ./form_parts { ReasonDialog }
 import ./words
 
 pub view DayActions(report: DayReport) {
@@ -23,6 +24,8 @@ pub view DayActions(report: DayReport) {
     action={:enter_sales}
     label={if figures.sales is none { "Enter the sales" } else { "Correct the sales" }}
   />
+  if report.actions.has(:send_back) { <SendBackButton report={report}/> }
+  if report.actions.has(:go_on_without_driver) { <AbsentDriverButton report={report}/> }
   if report.actions.has(:clear) { <ClearButton report={report}/> }
 }
 
@@ -35,6 +38,40 @@ view FormLink(report: DayReport, action: Action, label: Str) {
     >
       {label}
     </a>
+  }
+}
+
+view SendBackButton(report: DayReport) {
+  live decision = calls.deciding_on(report.standing)
+  var is_asking = false
+
+  <button on.click={@is_asking = true}>"Send back for a recount"</button>
+  if @is_asking {
+    <ReasonDialog
+      title="Send this day back"
+      detail="A clerk counts it again. Any answers and rulings are withdrawn, and the driver answers afresh."
+      question="What should be checked?"
+      accept="Send it back"
+      on.close={@is_asking = false}
+      on.send={await Server.clearing.send_back(@decision.seen, value)}
+    />
+  }
+}
+
+view AbsentDriverButton(report: DayReport) {
+  live decision = calls.deciding_on(report.standing)
+  var is_asking = false
+
+  <button on.click={@is_asking = true}>"Go on without the driver"</button>
+  if @is_asking {
+    <ReasonDialog
+      title="Go on without {report.summary.driver}"
+      detail="If the sales are missing, what didn't come back is taken as sold. You'll then rule on each shortage that has no answer."
+      question="Why can't they answer?"
+      accept="Go on"
+      on.close={@is_asking = false}
+      on.send={await Server.clearing.go_on_without_driver(@decision.seen, value)}
+    />
   }
 }
 
