@@ -29,10 +29,18 @@ fieldset[name=code], fieldset[name=part] { display: contents }
 }
 
 /* The frame */
+.shell > header { background: var(--deep-green); color: white }
+.shell > header nav { background: var(--deep-green) }
+.shell > header nav a { color: #c5dbd1 }
+.shell > header nav a:hover, .shell > header nav a[aria-current] { background: #ffffff1c; color: white }
+.shell > header nav a[aria-current] svg { color: var(--gold) }
 .me { flex-wrap: nowrap; justify-content: space-between }
 .me > a { display: flex; align-items: center; gap: 0.6rem; min-width: 0; color: inherit; text-decoration: none; line-height: 1.25 }
-.me small { display: block; color: var(--muted-foreground) }
+.me small { display: block; color: #c5dbd1 }
 .short-form { max-width: 28rem }
+
+/* These space their own parts with a gap, so the look's margins would double it. */
+:is(.lanes > section, .van, .key-figures, .progress, .reckoning > .card, .sums > div, .settlement, .history li) > * { margin-block: 0 }
 
 /* A van is known by its number plate, so that's drawn as one. */
 .plate {
@@ -42,7 +50,7 @@ fieldset[name=code], fieldset[name=part] { display: contents }
 }
 
 /* The board */
-.lanes { display: grid; grid-template-columns: repeat(3, minmax(0, 1fr)); gap: 1rem; align-items: start }
+.lanes { display: grid; margin-top: 1.75rem; grid-template-columns: repeat(3, minmax(0, 1fr)); gap: 1rem; align-items: start }
 .lanes > section { display: grid; gap: 0.6rem; padding: 0.75rem; border: 0; border-radius: calc(var(--radius) + 0.3rem); background: var(--muted) }
 .lanes h2 { display: flex; align-items: center; gap: 0.5rem; padding-inline: 0.25rem; font-size: 0.95rem }
 .lanes > section > p { padding: 0.25rem }
@@ -70,7 +78,7 @@ h1 .plate { font-size: 0.85rem; vertical-align: middle }
 .progress ol { display: grid; grid-template-columns: repeat(5, 1fr); gap: 0.3rem; padding: 0; list-style: none }
 .progress li { margin: 0; padding-top: 0.35rem; border-top: 5px solid var(--border); color: var(--muted-foreground); font-size: 0.8rem }
 .progress li.done { border-color: var(--primary); color: var(--foreground); font-weight: 600 }
-.progress p { flex: 1 1 18rem }
+.progress p { flex: 1 1 18rem; max-width: none }
 
 .reckoning { display: grid; grid-template-columns: repeat(auto-fit, minmax(min(100%, 19rem), 1fr)); gap: 1rem }
 .reckoning > .card { display: flex; flex-direction: column; gap: 0.8rem }
@@ -79,7 +87,7 @@ h1 .plate { font-size: 0.85rem; vertical-align: middle }
 .verdict:not(.muted) { font-size: 1.25rem; font-weight: 700 }
 .sums { display: grid; gap: 0.3rem }
 .sums > div { display: flex; align-items: center; justify-content: space-between; gap: 1rem }
-.sums dt { color: var(--muted-foreground); font-weight: normal }
+.sums dt { font-size: inherit; color: var(--muted-foreground); font-weight: normal }
 .sums dd { font-weight: 550; font-variant-numeric: tabular-nums }
 .sums > .total { padding-top: 0.3rem; border-top: 1px solid var(--border) }
 .sums .key dt::before { content: ""; display: inline-block; width: 0.65rem; height: 0.65rem; margin-inline-end: 0.5rem; border-radius: 3px; background: var(--fate) }
@@ -87,16 +95,30 @@ h1 .plate { font-size: 0.85rem; vertical-align: middle }
 .fate-returned { --fate: #7fa3d8 }
 .fate-damaged { --fate: #e8b339 }
 .fate-short { --fate: #d9382f }
+.missing { padding: 0; color: var(--muted-foreground); list-style: none }
+.missing:empty { display: none }
 .fate-bar { display: flex; gap: 2px; height: 0.75rem; overflow: hidden; border-radius: 4px; print-color-adjust: exact }
 .fate-bar > span { min-width: 4px; background: var(--fate) }
 .settlement { display: grid; gap: 0.5rem; margin-top: auto; padding: 0.8rem; border-radius: var(--radius); background: var(--muted); overflow-wrap: anywhere }
 .settlement > .row > button { flex: 1 }
+.settlement button:not(.primary) { border: 1px solid var(--input); background: var(--card) }
 
 .history { display: grid; padding: 0; list-style: none }
 .history li { position: relative; margin: 0 0 0 0.35rem; padding: 0 0 1rem 1.25rem; border-left: 2px solid var(--border); overflow-wrap: anywhere }
 .history li:last-child { border-color: transparent }
 .history li::before { content: ""; position: absolute; top: 0.35rem; left: -0.42rem; width: 0.7rem; height: 0.7rem; border-radius: 50%; background: var(--primary) }
 .history small { display: block }
+
+/* On a phone, a product's numbers go side by side under its name. */
+@media (width < 48rem) {
+  .cartons tbody tr { display: grid; grid-template-columns: repeat(5, 1fr); gap: 0.2rem }
+  .cartons tbody td { display: block; grid-area: auto; padding: 0; text-align: start }
+  .cartons tbody tr::before, .cartons tbody tr::after { display: none }
+  .cartons tbody td::before { position: static; display: block; float: none; width: auto; margin: 0; font-size: 0.75rem }
+  .cartons tbody td:first-child { grid-column: span 3 }
+  .cartons tbody td.card-top { grid-column: span 2; text-align: end }
+  .cartons tbody td:is(:first-child, .card-top)::before { display: none }
+}
 
 /* The load, count and sales forms */
 .entry { max-width: 46rem }
@@ -115,4 +137,13 @@ h1 .plate { font-size: 0.85rem; vertical-align: middle }
   position: sticky; bottom: 0; display: flex; flex-wrap: wrap; align-items: center; gap: 0.5rem;
   padding-block: 0.75rem; border-top: 1px solid var(--border); background: var(--background);
 }
-.entry-footer output { flex: 1 1 12rem; font-weight: 650 }
+.entry-footer output { flex: 1 1 6rem; font-weight: 650 }
+.entry input { scroll-margin-bottom: 9rem }
+
+@media (width < 48rem) {
+  .entry-lines > li { display: grid; grid-auto-flow: column; grid-template-columns: 1fr; grid-auto-columns: 4.5rem; gap: 0 0.5rem; padding-inline: 0.75rem }
+  .entry-lines .product { grid-area: 1 / 1 }
+  .entry-lines output { grid-area: 2 / 1; text-align: start }
+  .cartons-field { grid-row: 1 / span 2 }
+  .entry-footer { bottom: 3.5rem }
+}

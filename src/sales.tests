@@ -23,6 +23,7 @@ test "a driver enters their sales, and sees each shortage" with test_tabs {
     expect ["sold", "returned", "damaged", "short"].map(
       it => tab.attribute(css(".fate-bar .fate-{it}"), "style")
     ) == ["flex-grow: 36;", "flex-grow: 11;", "flex-grow: 1;", "flex-grow: 2;"]
+    expect tab.texts(css(".missing li")) == ["2 cartons of Malt, at ₦9,000"]
     expect tab.texts(css(".cash dd")) == ["₦357,000", "₦300,000", "₦50,000", "₦350,000"]
     expect tab.texts(css(".cartons td"))
       == ["Malt", "₦9,000", "40", "30", "7", "1", "2", "Soap", "₦14,500", "10", "6", "4", "0", "0"]

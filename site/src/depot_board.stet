@@ -26,6 +26,12 @@ fn lane_of(bay: Bay) -> Lane {
 
 fn needs_me(day: Summary) -> Bool { day.next is not none and day.stage is not :on_road }
 
+// Vans that are waiting for the viewer come first, and those that are out of service last.
+fn urgency(bay: Bay) -> Int {
+  if open_day(bay) is some(day) and needs_me(day) { return 0 }
+  if bay.van.is_in_service { 1 } else { 2 }
+}
+
 pub view DepotBoard(me: Me, today: time.Date, bays: List<Bay>) {
   var is_adding = false
   var edited_id = ""
@@ -43,8 +49,7 @@ pub view DepotBoard(me: Me, today: time.Date, bays: List<Bay>) {
     <Totals days={bays.filter_map(open_day)}/>
     <div class="lanes">
       for lane in Lane.all {
-        in_lane =
-          bays.filter(bay => lane_of(bay) == lane).sorted_by(bay => not bay.van.is_in_service)
+        in_lane = bays.filter(bay => lane_of(bay) == lane).sorted_by(urgency)
         <section class="lane-{lane.name}" aria-label={lane.title}>
           <h2>{lane.title} <span class="badge">"{in_lane.size}"</span></h2>
           if in_lane.is_empty() { <p class="muted">{lane.empty}</p> }

@@ -41,7 +41,7 @@ pub view Shell(children: view()) in Layout {
   task live { await Server.follow_changes() }
 
   <div class="shell side">
-    <header>
+    <header class="dark">
       <a class="brand" href="/"><Icon name={icons.truck}/>"Van Clearance"</a>
       <nav>
         <a href="/" aria-current={current("")}><Icon name={icons.warehouse}/>"Today"</a>

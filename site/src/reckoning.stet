@@ -42,7 +42,16 @@ pub view StockCard(report: DayReport) {
         <Sum label="Worth" figure={naira(report.summary.load_value)}/>
       }
     </dl>
-    if report.sheet is some(sheet) { <FateBar tallies={sheet.tallies}/> }
+    if report.sheet is some(sheet) {
+      <FateBar tallies={sheet.tallies}/>
+      <ul class="missing">
+        for tally in sheet.tallies if tally.short() > 0 {
+          <li>
+            "{tally.short().with_noun("carton", "cartons")} of {tally.name}, at {naira(tally.price)}"
+          </li>
+        }
+      </ul>
+    }
     <Settlement report={report} kind={:stock}/>
   </section>
 }
