@@ -6,6 +6,10 @@ const utc_offset = 1h
 
 pub fn depot_date(at: Moment) -> time.Date { time.date(at + utc_offset) }
 
+pub fn month_of(date: time.Date) -> time.YearMonth {
+  time.YearMonth { year: date.year, month: date.month }
+}
+
 // The time of day, as in "17:05".
 pub fn depot_clock(at: Moment) -> Text {
   minutes = (at + utc_offset).ms().floor_div(60_000).floor_mod(24 * 60)

@@ -111,6 +111,17 @@ pub fn latest_own_days(db: State, viewer: Viewer, limit: Size) -> List<(Text, Da
   ids.map(id => (id, day(db, viewer, id)))
 }
 
+// The month's days that the viewer may see, oldest first.
+pub fn days_in(db: State, viewer: Viewer, month: time.YearMonth) -> List<(Text, Day)> {
+  ids = if viewer.may(:see_depot) {
+    db.days.all_with_key(it => it.month, month.first_day()).keys()
+  } else {
+    db.days.all_with_key(it => it.driver_month, (viewer.id, month.first_day())).keys()
+  }
+
+  ids.map(id => (id, day(db, viewer, id)))
+}
+
 pub fn events(db: State, viewer: Viewer, day_id: Str) -> List<Event> {
   db.events.all().under(day_id).values().filter_map(stored => copy viewer.read(stored))
 }

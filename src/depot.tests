@@ -123,3 +123,13 @@ pub fn Depot.ruling(self, id: Str, kind: Kind, outcome: Outcome) -> ExportCall<(
 pub fn Depot.standing(self, id: Str) -> Seen<Standing> { Seen.of(@report(id).standing) }
 
 pub fn Depot.clear(self, id: Str) { @bola.send(Server.clearing.clear(@standing(id))) }
+
+// Returns a short day that has cost Musa ₦4,000 by a ruling on its stock, and ₦7,000 for its cash.
+pub fn Depot.cleared_day(self) -> Text {
+  id = @short_day()
+  @accept(id, :cash)
+  @contest(id, :stock)
+  @bola.send(@ruling(id, :stock, :reduce))
+  @clear(id)
+  id
+}

@@ -2,11 +2,13 @@
 // and each change is synced to a log on disk before the reply is sent.
 part day_rules
 
+import time
 import unicode
 import server/members
 import server/private_rows { Private }
 import server/saved_state
 import server/store
+import ../share/depot_time { month_of }
 import ../share/figures { Kind }
 import ../share/money { Naira, Price }
 import ../share/plates { plate_key }
@@ -52,6 +54,8 @@ pub VanIndexes is store.Indexes<Text, Van> {
 pub data DayIndexes {
   van: store.Index<Text>,
   driver: store.Index<Text>,
+  month: store.Index<time.Date>,  // by its first day
+  driver_month: store.Index<(Text, time.Date)>,
   open_van: store.Index<Text>,
   open_driver: store.Index<Text>,
 }
@@ -61,6 +65,9 @@ pub DayIndexes is store.Indexes<Text, Private<Day>> {
     day = stored.read_for_index(@van)
     @van.add(day.van_id)
     @driver.add(day.driver_id)
+    month = month_of(day.date).first_day()
+    @month.add(month)
+    @driver_month.add((day.driver_id, month))
     if not day.is_cleared() {
       @open_van.add(day.van_id)
       @open_driver.add(day.driver_id)

@@ -6,6 +6,7 @@ import ./layout { Entrance }
 import ./account_screen
 import ./count_screen
 import ./day_screen
+import ./history_screen
 import ./home_screen
 import ./load_screens
 import ./people_screen

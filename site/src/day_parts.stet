@@ -44,6 +44,16 @@ pub view NextLink(day: Summary, ...a) {
   </a>
 }
 
+// An amount in a table, which should only catch the eye if there's something in it.
+pub view Loss(amount: Naira?) {
+  match amount {
+    some(lost) => <span class={if lost > 0 { "danger" } else { "muted" }}>
+      {naira(lost)}
+    </span>
+    none => <span class="muted">"–"</span>
+  }
+}
+
 pub view Stat(label: Str, figure: Str, note: Str = "", is_bad: Bool = false) {
   <div>
     <dt>{label}</dt>

@@ -45,6 +45,7 @@ pub view Shell(children: view()) in Layout {
       <a class="brand" href="/"><Icon name={icons.truck}/>"Van Clearance"</a>
       <nav>
         <a href="/" aria-current={current("")}><Icon name={icons.warehouse}/>"Today"</a>
+        <a href="/days" aria-current={current("days")}><Icon name={icons.calendar_days}/>"Days"</a>
         <a href="/prices" aria-current={current("prices")}><Icon name={icons.tags}/>"Prices"</a>
         if @me.duties.has(:supervise) {
           <a href="/people" aria-current={current("people")}><Icon name={icons.users}/>"People"</a>

@@ -63,3 +63,5 @@ pub fn long_date(date: time.Date) -> Text {
 }
 
 pub fn moment(at: Moment) -> Text { "{short_date(depot_date(at))}, {depot_clock(at)}" }
+
+pub fn month(of: time.YearMonth) -> Text { "{locale.month_name(of.month)} {of.year}" }

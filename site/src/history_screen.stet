@@ -1,0 +1,67 @@
+// A month's days, to search, sort and open.
+import fields
+import time
+import extra/data_table { DataTable }
+import ../../share/money { Naira, naira }
+import ../../src/day { Stage }
+import ../../src/history
+import ../../src/summary { Summary }
+import ./day_parts { Loss, StageBadge }
+import ./layout { Shell }
+import ./month_picker { MonthPicker }
+import ./words
+
+data DayRow {
+  id: Text,
+  date: time.Date,
+  van: Text,
+  driver: Text,
+  stage: Stage,
+  due: Naira?,
+  stock_short: Naira?,
+  cash_short: Naira?,
+  charged: Naira?,
+}
+
+DayRow is fields.Fields
+
+fn DayRow.new(day: Summary) -> DayRow {
+  Summary { id, date, van, driver, stage, due, stock_short, cash_short, charged, .. } = day
+  DayRow { id, date, van, driver, stage, due, stock_short, cash_short, charged }
+}
+
+view HistoryScreen(edit month: time.YearMonth? = none) at "/days" in Shell {
+  live found = await Server.history.days(@month)
+  live stages =
+    Stage.all.map(it => data_table.FilterOption { value: it.name, label: words.stage(it) })
+  live columns = [
+    data_table.column("date", "Date"),
+    data_table.column("van", "Van", filter: true),
+    data_table.column("driver", "Driver", filter: true),
+    data_table.column("stage", "Status", options: @stages, cell_class: "card-top"),
+    data_table.column("due", "Sales"),
+    data_table.column("stock_short", "Stock short"),
+    data_table.column("cash_short", "Cash short"),
+    data_table.column("charged", "Charged"),
+  ]
+  live table = data_table.table(@found.days.map(day => DayRow(day)), row => row.id, @columns)
+
+  <title>"Days"</title>
+  <header>
+    <h1>"Days"</h1>
+    <MonthPicker month={@found.month} is_latest={@found.is_latest} on.choose={@month = value}/>
+  </header>
+  <DataTable table={@table} label="Days" empty="There are no days in this month.">
+    view cell(row, field) {
+      match field {
+        "date" => <a class="row-link" href="/days/{row.id}">{words.short_date(row.date)}</a>
+        "stage" => <StageBadge stage={row.stage}/>
+        "due" => if row.due is some(due) { "{naira(due)}" } else { <span class="muted">"–"</span> }
+        "stock_short" => <Loss amount={row.stock_short}/>
+        "cash_short" => <Loss amount={row.cash_short}/>
+        "charged" => <Loss amount={row.charged}/>
+        else => "{@table.cell_text(row, field)}"
+      }
+    }
+  </DataTable>
+}
