@@ -8,7 +8,7 @@ import ../share/depot_time { depot_date }
 import ./day { Action, Day, actions }
 import ./roles
 import ./roles { Role }
-import ./state { Event, State }
+import ./state { Event, Repayment, State }
 
 // Who is asking. Only this module can make one, so an export can't ask as someone else.
 pub check Viewer { pub readonly id: Text, pub readonly role: Role }
@@ -124,4 +124,45 @@ pub fn days_in(db: State, viewer: Viewer, month: time.YearMonth) -> List<(Text, 
 
 pub fn events(db: State, viewer: Viewer, day_id: Str) -> List<Event> {
   db.events.all().under(day_id).values().filter_map(stored => copy viewer.read(stored))
+}
+
+// ## Debts
+// A clerk sees each day's charge, but what a driver still owes is between them and the supervisors.
+
+fn Viewer.permit_debts_of(self, driver_id: Str) {
+  if driver_id != @id { @permit(:supervise) }
+}
+
+pub fn Viewer.repayment_refusal(self, driver_id: Str) -> Str? {
+  if not @may(:supervise) { return Duty.supervise.refusal() }
+  if driver_id == @id { "Another supervisor has to record your repayments." } else { none }
+}
+
+pub fn Viewer.permit_repayments(self, driver_id: Str) {
+  if @repayment_refusal(driver_id) is some(reason) { fail calls.forbidden(reason) }
+}
+
+pub fn charged_days(db: State, viewer: Viewer, driver_id: Str) -> List<(Text, Day)> {
+  viewer.permit_debts_of(driver_id)
+  db.days
+    .all_with_key(it => it.charged_driver, driver_id)
+    .keys()
+    .map(id => (id, day(db, viewer, id)))
+}
+
+pub fn repayment(db: State, viewer: Viewer, driver_id: Str, id: Str) -> Repayment {
+  viewer.permit_debts_of(driver_id)
+  if db.repayments.get((driver_id, id)) is some(stored) and viewer.read(stored) is some(found) {
+    return found
+  }
+
+  fail calls.not_found("There's no such repayment.")
+}
+
+pub fn repayments(db: State, viewer: Viewer, driver_id: Str) -> List<(Text, Repayment)> {
+  viewer.permit_debts_of(driver_id)
+  db.repayments.all()
+    .under(driver_id)
+    .keys()
+    .map(((_, id)) => (id, repayment(db, viewer, driver_id, id)))
 }

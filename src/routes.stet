@@ -7,6 +7,7 @@ import ./board
 import ./clearing
 import ./counting
 import ./day_report
+import ./debts
 import ./history
 import ./load_correction
 import ./loading
@@ -32,6 +33,7 @@ pub fn add(edit router: backend.Router) {
   clearing.add_routes(edit router)
   counting.add_routes(edit router)
   day_report.add_routes(edit router)
+  debts.add_routes(edit router)
   history.add_routes(edit router)
   load_correction.add_routes(edit router)
   loading.add_routes(edit router)

@@ -10,7 +10,7 @@ import server/saved_state
 import server/store
 import ../share/depot_time { month_of }
 import ../share/figures { Kind }
-import ../share/money { Naira, Price }
+import ../share/money { Amount, Naira, Price }
 import ../share/plates { plate_key }
 import ./day { Day, Response }
 import ./roles { Role }
@@ -56,6 +56,7 @@ pub data DayIndexes {
   driver: store.Index<Text>,
   month: store.Index<time.Date>,  // by its first day
   driver_month: store.Index<(Text, time.Date)>,
+  charged_driver: store.Index<Text>,
   open_van: store.Index<Text>,
   open_driver: store.Index<Text>,
 }
@@ -68,6 +69,7 @@ pub DayIndexes is store.Indexes<Text, Private<Day>> {
     month = month_of(day.date).first_day()
     @month.add(month)
     @driver_month.add((day.driver_id, month))
+    if day.charges is some(charges) and charges.total() > 0 { @charged_driver.add(day.driver_id) }
     if not day.is_cleared() {
       @open_van.add(day.van_id)
       @open_driver.add(day.driver_id)
@@ -78,6 +80,21 @@ pub DayIndexes is store.Indexes<Text, Private<Day>> {
 // A line in a day's history.
 pub data Event { at: Moment, user_id: Text, what: Text, detail: Text }
 
+pub type Means = cash | transfer | wages
+
+// Money that a driver has paid toward their charges. `cancellation` says why it no longer counts.
+pub data Repayment {
+  at: Moment,
+  amount: Amount,
+  means: Means,
+  recorded_by: Text,
+  cancellation: Text? = none,
+}
+
+pub fn Repayment.credit(self) -> Naira {
+  if @cancellation is none { @amount } else { 0 }
+}
+
 pub type State {
   // By user id. Show these to others, and not email addresses.
   pub names: store.Table<Text, UserName> = store.Table(),
@@ -85,6 +102,7 @@ pub type State {
   pub vans: store.Table<Text, Van, store.InMemory, VanIndexes> = store.Table(),
   pub days: store.Table<Text, Private<Day>, store.InMemory, DayIndexes> = store.Table(),
   pub events: store.Table<(Text, Text), Private<Event>> = store.Table(),  // by day, in order
+  pub repayments: store.Table<(Text, Text), Private<Repayment>> = store.Table(),  // by driver
 }
 
 pub State is store.Tables
@@ -117,7 +135,7 @@ pub State is saved_state.Stored {
   // This runs after every change, whichever mutation made it. If a rule is broken, nothing is
   // saved. Each `proved require` has `stet prove` show that no mutation can break that rule.
   fn rules(before: State, after: State, edit tx: saved_state.Tx) {
-    State { names, products, vans, days, events } = after
+    State { names, products, vans, days, events, repayments } = after
     is_supervisor = tx.role >= Role.supervisor.rank()
 
     only_own_name = names.all_changes(before.names, (member_id, _, _) => member_id == tx.user_id)
@@ -229,6 +247,25 @@ pub State is saved_state.Stored {
       is_recorded and is_signed,
     )
     proved require kept_history
+
+    kept_repayments = tx.keeps_rule(
+      "only a supervisor records or cancels a repayment, and never their own",
+      repayments.all_changes(before.repayments, ((driver_id, _), was, row) => {
+        is_supervisor
+          and driver_id != tx.user_id
+          and row is some(paid)
+          and is_added_or_canceled(was, paid)
+      }),
+    )
+    proved require kept_repayments
+
+    tx.guard_rule(
+      "nobody repays more than they were charged",
+      repayments.all_changes(
+        before.repayments,
+        ((driver_id, _), _, _) => debt_of(after, driver_id) >= 0,
+      ),
+    )
   }
 }
 
@@ -243,4 +280,15 @@ fn every_day(before: State, after: State, rule: fn(Day?, Day) -> Bool) -> Bool {
     row = new_row else return true
     rule(old_row.map(was => opened(was)), opened(row))
   })
+}
+
+fn is_added_or_canceled(was: Private<Repayment>?, row: Private<Repayment>) -> Bool {
+  earlier = was else return true
+  opened(earlier) == Repayment { ..opened(row), cancellation: none }
+}
+
+fn debt_of(state: State, driver_id: Str) -> Naira {
+  charged = state.days.all_with_key(it => it.charged_driver, driver_id).values()
+  repaid = state.repayments.all().under(driver_id).values()
+  charged.sum(row => opened(row).charges?.total() else 0) - repaid.sum(row => opened(row).credit())
 }

@@ -229,3 +229,41 @@ test "a day's history is complete, and is never rewritten" {
   expect broken_rule(depot_with(day), "bola", :admin, db => db.events.remove(("monday", "0")))
     == rule
 }
+
+// ## Repayments
+
+fn put_repayment(edit db: State, id: Str, amount: Amount, cancellation: Text? = none) {
+  paid = Repayment { at: Moment.epoch(), amount, means: :cash, recorded_by: "bola", cancellation }
+  db.repayments.put(("musa", id), Private("musa", paid))
+}
+
+// Musa has been charged ₦25,000, and has repaid ₦5,000.
+fn depot_with_debt() -> State {
+  var sample = depot_with(cleared_with(short_day(), 18_000, 7_000))
+  put_repayment(edit sample, "first", 5_000)
+  sample
+}
+
+test "only a supervisor records or cancels a repayment, and never their own" {
+  (rule, sample) =
+    ("only a supervisor records or cancels a repayment, and never their own", depot_with_debt())
+  expect broken_rule(
+    sample,
+    "bola",
+    :supervisor,
+    db => put_repayment(edit db, "first", 5_000, cancellation: "Oops"),
+  ) == ""
+  expect broken_rule(sample, "ngozi", :clerk, db => put_repayment(edit db, "next", 1)) == rule
+  expect broken_rule(sample, "musa", :supervisor, db => put_repayment(edit db, "next", 1)) == rule
+  expect broken_rule(sample, "bola", :supervisor, db => put_repayment(edit db, "first", 1)) == rule
+  expect broken_rule(sample, "bola", :supervisor, db => db.repayments.remove(("musa", "first")))
+    == rule
+}
+
+test "nobody repays more than they were charged" {
+  sample = depot_with_debt()
+  expect broken_rule(sample, "bola", :supervisor, db => put_repayment(edit db, "next", 20_000))
+    == ""
+  expect broken_rule(sample, "bola", :supervisor, db => put_repayment(edit db, "next", 20_001))
+    == "nobody repays more than they were charged"
+}

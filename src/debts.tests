@@ -1,0 +1,79 @@
+import calls { ExportCall, Seen }
+import server/scenarios
+import ./account { signed_in }
+import ./depot { Depot, at_depot }
+import ./people
+
+with scenarios
+
+pub fn musas_statement(depot: Depot) -> Statement {
+  depot.bola.send(Server.debts.statement(depot.musa_id))
+}
+
+pub fn repaying(depot: Depot, amount: Amount) -> ExportCall<()> {
+  Server.debts.repay(Seen.of(musas_statement(depot).balance), amount, :cash)
+}
+
+test "nothing is owed until the day is cleared, and a contested shortage waits for its ruling" {
+  at_depot(depot => {
+    id = depot.short_day()
+    depot.accept(id, :cash)
+    depot.contest(id, :stock)
+    expect musas_statement(depot).balance.owed == 0 and musas_statement(depot).entries.is_empty()
+    depot.bola.send(depot.ruling(id, :stock, :waive))
+    depot.clear(id)
+    expect musas_statement(depot).balance.owed == 7_000
+  })
+}
+
+test "a driver can repay what they owe, and no more" {
+  at_depot(depot => {
+    _ = depot.cleared_day()
+    expect depot.bola.send(repaying(depot, 0)) fails e and e.message == "Enter an amount above ₦0."
+    depot.bola.send(repaying(depot, 10_000))
+    expect depot.bola.send(repaying(depot, 1_000.01)) fails e
+      and e.message == "Musa only owes ₦1,000."
+    depot.bola.send(repaying(depot, 1_000))
+    expect musas_statement(depot).balance.owed == 0
+  })
+}
+
+test "two supervisors don't both record one repayment" {
+  at_depot(depot => {
+    _ = depot.cleared_day()
+    call = repaying(depot, 2_000)
+    depot.bola.send(call)
+    expect signed_in("admin").send(call) fails e and e.code == "changed_elsewhere"
+    expect musas_statement(depot).balance.owed == 9_000
+  })
+}
+
+test "a canceled repayment is owed again, and is only canceled once" {
+  at_depot(depot => {
+    _ = depot.cleared_day()
+    depot.bola.send(repaying(depot, 2_000))
+    canceling =
+      Server.debts.cancel(depot.musa_id, musas_statement(depot).entries[0].id, "Wrong driver.")
+    expect depot.ngozi.send(canceling) fails e and e.kind is :forbidden
+    depot.bola.send(canceling)
+    expect musas_statement(depot).balance.owed == 11_000
+    expect depot.bola.send(canceling) fails e and e.message.contains("already been canceled")
+  })
+}
+
+test "a debt is hidden from clerks and other drivers, and nobody repays their own" {
+  at_depot(depot => {
+    _ = depot.cleared_day()
+    expect depot.musa.send(Server.debts.statement(none)).balance.owed == 11_000
+    for other in [copy depot.emeka, copy depot.ngozi] {
+      expect other.send(Server.debts.statement(depot.musa_id)) fails e and e.kind is :forbidden
+      expect other.send(Server.debts.balances()) fails e and e.kind is :forbidden
+      expect other.send(repaying(depot, 1)) fails e and e.kind is :forbidden
+    }
+
+    expect depot.musa.send(repaying(depot, 1)) fails e and e.kind is :forbidden
+    signed_in("admin").send(Server.people.set_role(depot.musa_id, :supervisor))
+    expect depot.musa.send(repaying(depot, 1)) fails e
+      and e.message == "Another supervisor has to record your repayments."
+  })
+}
