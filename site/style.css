@@ -38,6 +38,7 @@ fieldset[name=code], fieldset[name=part] { display: contents }
 .me > a { display: flex; align-items: center; gap: 0.6rem; min-width: 0; color: inherit; text-decoration: none; line-height: 1.25 }
 .me small { display: block; color: #c5dbd1 }
 .month strong { min-width: 8.5rem; text-align: center }
+.statement small { display: block }
 .short-form { max-width: 28rem }
 
 /* These space their own parts with a gap, so the look's margins would double it. */

@@ -1,5 +1,6 @@
 import calls { ExportCall, Seen }
-import server/scenarios
+import test_tabs { css }
+import server/scenarios { wait }
 import ./account { signed_in }
 import ./depot { Depot, at_depot }
 import ./people
@@ -75,5 +76,55 @@ test "a debt is hidden from clerks and other drivers, and nobody repays their ow
     signed_in("admin").send(Server.people.set_role(depot.musa_id, :supervisor))
     expect depot.musa.send(repaying(depot, 1)) fails e
       and e.message == "Another supervisor has to record your repayments."
+  })
+}
+
+// ## Through the page
+
+test "a supervisor records repayments and cancels one, and the driver sees them all"
+    with test_tabs {
+  at_depot(depot => {
+    desk = depot.bola.open_tab("/debts")
+    expect desk.is_visible("Nobody has been charged anything.")
+    for _ in 0..2 { _ = depot.cleared_day() }
+    desk.reload()
+    desk.click("Musa")
+    for (amount, means) in [("5,000", "wages"), ("1500", "cash")] {
+      desk.click("Record a repayment")
+      desk.type("Amount repaid (₦)", amount)
+      desk.type("How", means)
+      desk.click("Record it")
+    }
+
+    desk.click("Cancel the repayment of ₦1,500")
+    desk.type("What was wrong with it?", "That was Emeka's.")
+    desk.click("Cancel the repayment")
+    desk.click("Debts")
+    expect desk.texts(css("tbody td")) == ["Musa", "₦22,000", "₦5,000", "₦17,000"]
+    expect desk.texts(css(".stats dd")) == ["₦17,000", "₦22,000", "₦5,000"]
+
+    phone = depot.musa.open_tab("/")
+    phone.click("Owed")
+    expect phone.texts(css(".stats dd")) == ["₦17,000", "₦22,000", "₦5,000"]
+    expect phone.texts(css(".statement :is(a, span, .number)")) == [
+      "Repaid in cash", "−₦1,500", "Taken from wages", "−₦5,000",
+      "Shortage on Ikeja", "₦11,000", "Shortage on Ikeja", "₦11,000",
+    ]
+    expect phone.texts(css("del")) == ["−₦1,500"]
+      and phone.is_visible("Canceled by Bola: That was Emeka's.")
+    expect phone.count(css("main button")) == 0
+  })
+}
+
+test "a repayment is recorded once, whatever the network does" with test_tabs {
+  at_depot(depot => {
+    _ = depot.cleared_day()
+    desk = depot.bola.open_tab("/debts/{depot.musa_id}")
+    desk.click("Record a repayment")
+    desk.type("Amount repaid (₦)", "2000")
+    desk.set_network(each(:lost_reply(1), :repeat(5s)))
+    desk.click("Record it")
+    wait(45s)
+    expect desk.texts(css(".stats dd")) == ["₦9,000", "₦11,000", "₦2,000"]
   })
 }

@@ -6,6 +6,7 @@ import ./layout { Entrance }
 import ./account_screen
 import ./count_screen
 import ./day_screen
+import ./debts_screen
 import ./history_screen
 import ./home_screen
 import ./load_screens
@@ -13,6 +14,7 @@ import ./people_screen
 import ./prices_screen
 import ./reset_screens
 import ./sales_screen
+import ./statement_screens
 import ./sign_in { SignInForm }
 
 // The page's settings, which an ordinary app leaves as they are.

@@ -4,6 +4,7 @@ import icons { Icon }
 import router
 import widgets/dialog
 import widgets/toasts
+import ../../src/access { Duty }
 import ../../src/account
 import ./sign_in { SignInAgain }
 import ./words
@@ -43,14 +44,7 @@ pub view Shell(children: view()) in Layout {
   <div class="shell side">
     <header class="dark">
       <a class="brand" href="/"><Icon name={icons.truck}/>"Van Clearance"</a>
-      <nav>
-        <a href="/" aria-current={current("")}><Icon name={icons.warehouse}/>"Today"</a>
-        <a href="/days" aria-current={current("days")}><Icon name={icons.calendar_days}/>"Days"</a>
-        <a href="/prices" aria-current={current("prices")}><Icon name={icons.tags}/>"Prices"</a>
-        if @me.duties.has(:supervise) {
-          <a href="/people" aria-current={current("people")}><Icon name={icons.users}/>"People"</a>
-        }
-      </nav>
+      <Sections duties={@me.duties}/>
       <div class="row me">
         <a href="/account" aria-label="Your account">
           <Avatar name={@me.name}/>
@@ -63,6 +57,22 @@ pub view Shell(children: view()) in Layout {
     </header>
     <main class="flow">children()</main>
   </div>
+}
+
+view Sections(duties: List<Duty>) {
+  <nav>
+    <a href="/" aria-current={current("")}><Icon name={icons.warehouse}/>"Today"</a>
+    <a href="/days" aria-current={current("days")}><Icon name={icons.calendar_days}/>"Days"</a>
+    if duties.has(:supervise) {
+      <a href="/debts" aria-current={current("debts")}><Icon name={icons.wallet}/>"Debts"</a>
+    } else if not duties.has(:see_depot) {
+      <a href="/my-debt" aria-current={current("my-debt")}><Icon name={icons.wallet}/>"Owed"</a>
+    }
+    <a href="/prices" aria-current={current("prices")}><Icon name={icons.tags}/>"Prices"</a>
+    if duties.has(:supervise) {
+      <a href="/people" aria-current={current("people")}><Icon name={icons.users}/>"People"</a>
+    }
+  </nav>
 }
 
 fn current(section: Str) -> Literal? {

@@ -4,7 +4,7 @@ import time
 import ../../share/depot_time { depot_clock, depot_date }
 import ../../src/day { Action, Stage }
 import ../../src/roles { Role }
-import ../../src/state { Category }
+import ../../src/state { Category, Means }
 
 pub table role(of: Role) -> Str {
   :driver     => "Driver"
@@ -17,6 +17,12 @@ pub table category(of: Category) -> Str {
   :drinks => "Drinks"
   :soap   => "Soap"
   :other  => "Other"
+}
+
+pub table means(of: Means) -> Str {
+  :cash     => "Repaid in cash"
+  :transfer => "Repaid by transfer"
+  :wages    => "Taken from wages"
 }
 
 pub table stage(of: Stage) -> Str {

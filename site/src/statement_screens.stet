@@ -1,0 +1,116 @@
+// One driver's charges and repayments, which they and the supervisors can see.
+import calls
+import widgets/dialog
+import ../../share/money { naira }
+import ../../src/debts { Balance, Entry, Statement }
+import ../../src/state { Means }
+import ./debts_screen { DebtTotals }
+import ./form_parts { Field, FormButtons, ReasonDialog }
+import ./layout { Shell }
+import ./words
+
+view OwnStatementScreen() at "/my-debt" in Shell {
+  live statement = await Server.debts.statement(none)
+
+  <StatementView title="What you owe" statement={@statement}/>
+}
+
+view StatementScreen(driver_id: Text) at "/debts/{driver_id}" in Shell {
+  live statement = await Server.debts.statement(driver_id)
+
+  <StatementView title="What {@statement.balance.name} owes" statement={@statement}/>
+}
+
+view StatementView(title: Str, statement: Statement) {
+  live balance = statement.balance
+  var is_repaying = false
+
+  <title>{title}</title>
+  <header>
+    <h1>{title}</h1>
+    if statement.may_record and @balance.owed > 0 {
+      <button class="primary" on.click={@is_repaying = true}>"Record a repayment"</button>
+    }
+  </header>
+  <DebtTotals charged={@balance.charged} repaid={@balance.repaid}/>
+  if statement.entries.is_empty() { <p class="empty">"Nothing has been charged."</p> }
+  <ul class="list statement">
+    for entry in statement.entries {
+      <EntryRow entry={entry} driver_id={@balance.driver_id} may_cancel={statement.may_record}/>
+    }
+  </ul>
+  if @is_repaying {
+    <RepaymentDialog balance={@balance} on.close={@is_repaying = false}/>
+  }
+}
+
+view EntryRow(entry: Entry, driver_id: Text, may_cancel: Bool) {
+  var is_canceling = false
+
+  <li>
+    <div>
+      match entry.item {
+        :charge(van) => <a href="/days/{entry.id}">"Shortage on {van}"</a>
+        :repayment(means) => <span>{words.means(means)}</span>
+      }
+      <small>"{entry.by} · {words.moment(entry.at)}"</small>
+      if entry.cancellation is some(why) { <small>{why}</small> }
+    </div>
+    if entry.item is :charge(_) {
+      <strong class="number">{naira(entry.amount)}</strong>
+    } else if entry.cancellation is not none {
+      <del class="number muted">{naira(-entry.amount)}</del>
+    } else {
+      if may_cancel {
+        <button
+          class="ghost small"
+          aria-label="Cancel the repayment of {naira(entry.amount)}"
+          on.click={@is_canceling = true}
+        >
+          "Cancel"
+        </button>
+      }
+      <strong class="number success">{naira(-entry.amount)}</strong>
+    }
+    if @is_canceling {
+      <ReasonDialog
+        title="Cancel the repayment of {naira(entry.amount)}"
+        detail="It stays on the statement, and the driver owes that amount again."
+        question="What was wrong with it?"
+        accept="Cancel the repayment"
+        on.close={@is_canceling = false}
+        on.send={await Server.debts.cancel(driver_id, entry.id, value)}
+      />
+    }
+  </li>
+}
+
+view RepaymentDialog(balance: Balance, on.close) {
+  live decision = calls.deciding_on(balance)
+
+  <dialog.Dialog aria-label="Repayment" on.close={on.close()}>
+    <form
+      on.submit={
+        await Server.debts.repay(@decision.seen, form)
+        await on.close()
+      }
+    >
+      <h2>"{balance.name} owes {naira(balance.owed)}"</h2>
+      <Field
+        label="Amount repaid (₦)"
+        name="amount"
+        inputmode="decimal"
+        autocomplete="off"
+        required
+        autofocus
+      />
+      <label>
+        "How"
+        <select name="means">
+          for means in Means.all { <option value={means.name}>{words.means(means)}</option> }
+        </select>
+      </label>
+      <FormButtons accept="Record it" on.cancel={on.close()}/>
+    </form>
+  </dialog.Dialog>
+}
