@@ -149,3 +149,15 @@ h1 .plate { font-size: 0.85rem; vertical-align: middle }
   .cartons-field { grid-row: 1 / span 2 }
   .entry-footer { bottom: 3.5rem }
 }
+
+/* The report's chart has a bar for each date in the month. */
+.chart { display: flex; gap: 3px; padding: 0; list-style: none; print-color-adjust: exact }
+.chart li { flex: 1; min-width: 0; margin: 0; text-align: center }
+.chart li > div { display: flex; align-items: end; height: 9rem; border-bottom: 1px solid var(--border) }
+.chart span { flex: 1; border-radius: 3px 3px 0 0; background: var(--primary) }
+.chart li:hover span { background: var(--gold) }
+.chart small { display: flex; justify-content: center; color: var(--muted-foreground); font-size: 0.7rem }
+
+@media (width < 48rem) {
+  .chart li:not(:nth-child(5n + 1)) small { visibility: hidden }
+}

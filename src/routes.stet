@@ -13,6 +13,7 @@ import ./load_correction
 import ./loading
 import ./people
 import ./prices
+import ./reports
 import ./reset
 import ./sales
 import ./shortages
@@ -39,6 +40,7 @@ pub fn add(edit router: backend.Router) {
   loading.add_routes(edit router)
   people.add_routes(edit router)
   prices.add_routes(edit router)
+  reports.add_routes(edit router)
   reset.add_routes(edit router)
   sales.add_routes(edit router)
   shortages.add_routes(edit router)

@@ -12,6 +12,7 @@ import ./home_screen
 import ./load_screens
 import ./people_screen
 import ./prices_screen
+import ./report_screen
 import ./reset_screens
 import ./sales_screen
 import ./statement_screens

@@ -65,6 +65,9 @@ view Sections(duties: List<Duty>) {
     <a href="/days" aria-current={current("days")}><Icon name={icons.calendar_days}/>"Days"</a>
     if duties.has(:supervise) {
       <a href="/debts" aria-current={current("debts")}><Icon name={icons.wallet}/>"Debts"</a>
+      <a href="/report" aria-current={current("report")}>
+        <Icon name={icons.chart_column}/>"Report"
+      </a>
     } else if not duties.has(:see_depot) {
       <a href="/my-debt" aria-current={current("my-debt")}><Icon name={icons.wallet}/>"Owed"</a>
     }

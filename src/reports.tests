@@ -1,0 +1,59 @@
+import calls { Edit }
+import test_tabs { css }
+import server/scenarios { wait }
+import ./depot { at_depot }
+import ./prices { Details }
+
+with scenarios
+
+test "the report adds up the cleared days, each at its own prices" with test_tabs {
+  at_depot(depot => {
+    _ = depot.cleared_day()
+    wait(24h)
+    malt = Details { name: "Malt", price: 9_000 }
+    _ = depot.bola.send(Server.prices.update(depot.malt, Edit.of(malt, Details {
+      name: "Maltina",
+      price: 12_000,
+    })))
+
+    // This day's sales come to ₦471,000, with nothing short.
+    id = depot.loaded_day()
+    depot.count(id, cash: 421_000)
+    depot.sell(id, malt: 32)
+    depot.clear(id)
+    _ = depot.short_day()
+
+    desk = depot.bola.open_tab("/report")
+    expect desk.is_visible("From 2 cleared days. It leaves out 1 still open.")
+    expect desk.texts(css(".stats dd")) == [
+      "₦828,000",
+      "₦25,000",
+      "₦18,000 stock, ₦7,000 cash",
+      "₦11,000",
+      "₦14,000 waived",
+      "₦21,000",
+    ]
+    expect desk.texts(css(".drivers td"))
+      == ["Musa", "2", "₦828,000", "₦18,000", "₦7,000", "₦11,000"]
+    expect desk.texts(css(".cartons td")) == [
+      "Maltina", "₦654,000", "80", "62", "14", "2", "2",
+      "Soap", "₦174,000", "20", "12", "8", "0", "0",
+    ]
+
+    expect desk.count(css(".chart li")) == 31
+      and desk.is_visible("The best was Tue 2 Mar, with ₦471,000.")
+    expect [1, 2, 3].map(n => desk.attribute(css(".chart li:nth-child({n}) span"), "style"))
+      == ["height: 75%;", "height: 100%;", "height: 0%;"]
+
+    desk.click("Previous month")
+    expect desk.is_visible("No day in this month has been cleared.")
+  })
+}
+
+test "only a supervisor sees the report" {
+  at_depot(depot => {
+    for other in [copy depot.musa, copy depot.ngozi] {
+      expect other.send(Server.reports.monthly(none)) fails e and e.kind is :forbidden
+    }
+  })
+}
