@@ -1,4 +1,4 @@
-import test_tabs { open_tab }
+import test_tabs { css }
 import server/scenarios { TestClient, anonymous, checkpoint }
 import ./account { mailed_code, signed_in }
 import ./main { play }
@@ -25,6 +25,7 @@ test "an admin invites someone as a supervisor, demotes them, and disables them"
   play(() => {
     (office, since) = (signed_in("admin").open_tab("/"), checkpoint())
     office.click("People")
+    office.click("Invite someone")
     office.type("Their name", "ann")
     office.type("Their email", "ann@example.com")
     office.type("Their role", "supervisor")
@@ -33,9 +34,11 @@ test "an admin invites someone as a supervisor, demotes them, and disables them"
 
     ann = signed_in("ann")
     expect ann.send(Server.people.list()).size == 2
-    office.click("Make ann@example.com driver")
+    expect office.has_text(css("[aria-label=Supervisors]"), "ann@example.com")
+    office.click("Manage ann@example.com")
+    office.click("Driver")
     expect ann.send(Server.people.list()) fails e and e.kind is :forbidden
-    office.click("Disable ann@example.com")
+    office.click("Disable")
     expect ann.send(Server.people.list()) fails e and e.kind is :signed_out
   })
 }
