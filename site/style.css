@@ -16,6 +16,8 @@
 .entrance .motto { max-width: 16em; font-size: clamp(1.2rem, 3.2vw, 2.6rem); font-weight: 600; line-height: 1.2 }
 .entrance > main { place-self: center; width: min(100%, 27rem); padding: 1.5rem }
 .sign-in { width: 100%; max-width: 24rem; margin-inline: auto }
+.refusal { max-width: 30rem; margin: 15vh auto }
+.refusal h1 { font-size: 1.25rem }
 .signed-out { visibility: hidden }
 .sign-in-again { width: 26rem; border: 0; background: none; box-shadow: none }
 .sign-in-again[open] { display: grid; gap: 1rem }
@@ -39,10 +41,11 @@ fieldset[name=code], fieldset[name=part] { display: contents }
 .me small { display: block; color: #c5dbd1 }
 .month strong { min-width: 8.5rem; text-align: center }
 .statement small { display: block }
+.stats dt + dd { font-size: clamp(1.25rem, 2.2vw, 1.9rem) }
 .short-form { max-width: 28rem }
 
 /* These space their own parts with a gap, so the look's margins would double it. */
-:is(.lanes > section, .van, .key-figures, .progress, .reckoning > .card, .sums > div, .settlement, .history li) > * { margin-block: 0 }
+:is(.lanes > section, .van, .key-figures, .progress, .reckoning > .card, .sums > div, .settlement, .history li) > :not(dialog) { margin-block: 0 }
 
 /* A van is known by its number plate, so that's drawn as one. */
 .plate {

@@ -2,7 +2,7 @@
 // import that file here.
 import calls { CallError }
 import site
-import ./layout { Entrance }
+import ./layout { Entrance, Layout }
 import ./account_screen
 import ./count_screen
 import ./day_screen
@@ -23,12 +23,12 @@ const config = site.Config {}
 
 // This takes a screen's place if there's no such address, or if a query that the screen awaits is
 // refused.
-view ErrorPage(error: CallError) at else in Entrance {
+view ErrorPage(error: CallError) at else in Layout {
   // If a session has just ended, the layout is already offering a sign-in.
   if error.kind is :signed_out and not Server.session_ended {
-    <SignInForm/>
+    <Entrance><SignInForm/></Entrance>
   } else {
-    <div class="card stack">
+    <div class="card stack refusal">
       <h1>{error.message}</h1>
       <a href="/">"Back to the start"</a>
     </div>

@@ -3,6 +3,7 @@ import fields
 import time
 import extra/data_table { DataTable }
 import ../../share/money { Naira, naira }
+import ../../src/account
 import ../../src/day { Stage }
 import ../../src/history
 import ../../src/summary { Summary }
@@ -31,6 +32,7 @@ fn DayRow.new(day: Summary) -> DayRow {
 }
 
 view HistoryScreen(edit month: time.YearMonth? = none) at "/days" in Shell {
+  live me = await Server.account.me()
   live found = await Server.history.days(@month)
   live stages =
     Stage.all.map(it => data_table.FilterOption { value: it.name, label: words.stage(it) })
@@ -43,7 +45,7 @@ view HistoryScreen(edit month: time.YearMonth? = none) at "/days" in Shell {
     data_table.column("stock_short", "Stock short"),
     data_table.column("cash_short", "Cash short"),
     data_table.column("charged", "Charged"),
-  ]
+  ].filter(column => column.field != "driver" or @me.duties.has(:see_depot))
   live table = data_table.table(@found.days.map(day => DayRow(day)), row => row.id, @columns)
 
   <title>"Days"</title>

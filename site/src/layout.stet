@@ -24,7 +24,7 @@ pub view Layout(children: view()) {
 }
 
 // Goes around the screens that a visitor can see.
-pub view Entrance(children: view()) in Layout {
+pub view Entrance(children: view()) {
   <div class="entrance">
     <aside>
       <p class="brand"><Icon name={icons.truck}/>"Van Clearance"</p>

@@ -26,6 +26,9 @@ pub view SignInForm() {
         <a href="/forgot-password" rel="external">"Forgot your password?"</a>
       </form>
     }
+    if not anyone_may_join {
+      <p class="muted">"New here? Ask your supervisor to invite you."</p>
+    }
     if anyone_may_join {
       <button on.click={@is_joining = not @is_joining}>
         if @is_joining { "Back" } else { "Create an account" }
