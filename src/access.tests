@@ -2,24 +2,27 @@ import server/access_test { Customer }
 import server/scenarios { anonymous }
 import server/two_worlds
 import ./account { joined, signed_in }
+import ./debts { repaying }
+import ./depot { open_depot }
 import ./main { play }
 import ./people { invited }
 
-// This fails if a user can see or change what's another's, or use what's only for staff. It finds
-// each export by itself, so keep it when you replace the example. If the app is meant to share
-// something, list that here.
-test "each route keeps users apart" with scenarios {
-  set_time_limit(5m)
-  access_test.run(play, set_up_users, [
+// This fails if a driver can see or change what's another's, or if anyone can use what their role
+// may not. It finds each export by itself.
+test "each route keeps drivers apart" with scenarios {
+  set_time_limit(10m)
+  access_test.run(play, set_up_driver, [
     :shared("/_calls/account/join"),
     :shared("/_calls/reset/*"),
     :shared("/_calls/prices/list"),
+    // Its request lists every product, so it can't be the same for both drivers, as this test
+    // needs. load_correction.tests has each of the other roles try it.
+    :untested("/_calls/load_correction/save"),
   ])
 }
 
-// The test above lets a `:shared` route send anything. This one plays a scene twice, changing only
-// a secret, and fails if any route then sends an outsider something different. Copy it for each
-// thing that your app hides, such as a private title or a bid.
+// These play a scene twice, changing only a secret, and fail if any route then sends an outsider
+// something different.
 test "only supervisors can tell what someone's email address is" with scenarios {
   set_time_limit(5m)
   two_worlds.run(play, worlds => {
@@ -33,28 +36,69 @@ test "only supervisors can tell what someone's email address is" with scenarios 
   })
 }
 
-// List what a lower role may use after `except`, so that a route that's added later is refused too.
-const only_for_admins = """
-  /_calls/people/* except /_calls/people/list /_calls/people/invite /_calls/people/withdraw
-  /_calls/people/set_disabled
+test "a driver can't tell whether another driver is short" with scenarios {
+  set_time_limit(5m)
+  two_worlds.run(play, worlds => {
+    depot = open_depot()
+    id = depot.short_day()
+    _ = worlds.secretly_either(
+      owner: depot.ngozi,
+      outsiders: [copy depot.emeka, anonymous()],
+      () => depot.ngozi.post_call(depot.counting(id, cash: 100_000)),
+      () => depot.ngozi.post_call(depot.counting(id, cash: 307_000)),
+    )
+  })
+}
+
+test "neither a clerk nor another driver can tell what a driver has repaid" with scenarios {
+  set_time_limit(5m)
+  two_worlds.run(play, worlds => {
+    depot = open_depot()
+    _ = depot.cleared_day()
+    _ = worlds.secretly_either(
+      owner: depot.bola,
+      outsiders: [copy depot.emeka, copy depot.ngozi],
+      () => depot.bola.post_call(repaying(depot, 1_000)),
+      () => depot.bola.post_call(repaying(depot, 11_000)),
+    )
+  })
+}
+
+// What a role may use comes after `except`, so that a route that's added later is refused too.
+const not_for_supervisors = """
+  /_calls/loading/* /_calls/load_correction/* /_calls/counting/* /_calls/people/*
+  except /_calls/people/list /_calls/people/invite /_calls/people/withdraw /_calls/people/set_disabled
   """
 
-// This is called for each of two users, on one server. If the test can't make an export work, it
-// prints a line to add here, and a release waits for that.
-fn set_up_users(name: Str) -> Customer {
-  (user, signed_out, admin) = (joined(name), joined("old-{name}"), signed_in("admin"))
+const not_for_clerks = """
+  /_calls/people/* /_calls/vans/* /_calls/clearing/* /_calls/shortages/* /_calls/sales/*
+  /_calls/reports/* /_calls/debts/* /_calls/prices/* except /_calls/debts/statement /_calls/prices/list
+  """
+
+// This is called for each of two drivers, on one server. Each gets a debt and a day that's open.
+fn set_up_driver(name: Str) -> Customer {
+  (depot, admin) = (open_depot("-{name}"), signed_in("admin"))
+  signed_out = joined("old-{name}")
   expect signed_out.post("/_calls/sign_out", "").status() == 204
-  ((supervisor, _), (leaver, leaver_id)) =
-    (invited("supervisor-{name}", :supervisor), invited("left-{name}", :supervisor))
-  clerk = invited("clerk-{name}", :clerk).0
+  (leaver, leaver_id) = invited("left-{name}", :supervisor)
+
+  _ = depot.cleared_day()
+  depot.bola.send(repaying(depot, 1_000))
+  _ = depot.short_day()
   Customer {
-    people: [user],
-    staff: [copy admin, copy supervisor, clerk],  // They may see every user's data.
+    people: [copy depot.musa],
+    staff: [copy admin, copy depot.bola, copy depot.ngozi],  // They may see every driver's days.
     staff_only: [
       "/_calls/people/*", "/_calls/prices/add", "/_calls/prices/update", "/_calls/vans/*",
-      "/_calls/loading/*",
+      "/_calls/loading/*", "/_calls/load_correction/*", "/_calls/counting/*",
+      "/_calls/shortages/rule", "/_calls/clearing/*", "/_calls/debts/balances",
+      "/_calls/debts/repay", "/_calls/debts/cancel", "/_calls/reports/*",
     ],
-    refused: [(signed_out, "/_calls/account/me"), (supervisor, only_for_admins)],
+    refused: [
+      (signed_out, "/_calls/account/me"),
+      (copy depot.bola, not_for_supervisors),
+      (copy depot.ngozi, not_for_clerks),
+    ],
     leavers: [(leaver, admin.new_call(Server.people.set_disabled(leaver_id, true)))],
   }
 }

@@ -86,8 +86,10 @@ export query balances(user: User, db: State) -> List<Balance> {
 // With no `driver_id`, it's the user's own.
 export query statement(user: User, db: State, driver_id: Text?) -> Statement {
   (viewer, id) = (access.viewer(user), driver_id else user.id)
+  current = balance(db, viewer, id)
+  if not db.names.has(id) { fail calls.not_found("There's no such driver.") }
   Statement {
-    balance: balance(db, viewer, id),
+    balance: current,
     entries: entries(db, viewer, id),
     may_record: viewer.repayment_refusal(id) is none,
   }

@@ -31,14 +31,23 @@ pub data Depot {
 
 pub fn at_depot(scene: fn(Depot)) { play(() => scene(open_depot())) }
 
-pub fn open_depot() -> Depot {
-  (bola, _) = invited("Bola", :supervisor)
-  (ngozi, ngozi_id) = invited("Ngozi", :clerk)
-  ((musa, musa_id), (emeka, emeka_id)) = (invited("Musa"), invited("Emeka"))
-  malt = bola.send(Server.prices.add(Details { name: "Malt", price: 9_000 }))
-  soap = bola.send(Server.prices.add(Details { name: "Soap", category: :soap, price: 14_500 }))
-  ikeja = bola.send(Server.vans.add(VanDetails { name: "Ikeja", plate: "KJA-482XA" }))
-  yaba = bola.send(Server.vans.add(VanDetails { name: "Yaba", plate: "LND-17AB" }))
+// `tag` goes after each name, for a test that opens two of these on one server.
+pub fn open_depot(tag: Str = "") -> Depot {
+  (bola, _) = invited("Bola{tag}", :supervisor)
+  (ngozi, ngozi_id) = invited("Ngozi{tag}", :clerk)
+  ((musa, musa_id), (emeka, emeka_id)) = (invited("Musa{tag}"), invited("Emeka{tag}"))
+  malt = bola.send(Server.prices.add(Details { name: "Malt{tag}", price: 9_000 }))
+  soap = bola.send(Server.prices.add(Details { name: "Soap{tag}", category: :soap, price: 14_500 }))
+  ikeja = bola.send(Server.vans.add(VanDetails {
+    name: "Ikeja{tag}",
+    plate: "KJA-482XA{tag.first_bytes(4)}",
+  }))
+
+  yaba = bola.send(Server.vans.add(VanDetails {
+    name: "Yaba{tag}",
+    plate: "LND-17AB{tag.first_bytes(4)}",
+  }))
+
   Depot { bola, ngozi, musa, emeka, ngozi_id, musa_id, emeka_id, malt, soap, ikeja, yaba }
 }
 

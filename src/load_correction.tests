@@ -60,6 +60,7 @@ test "taking a product off the load doesn't hide its sales" {
 test "a driver or a supervisor can't change the load" {
   at_depot(depot => {
     correcting = correcting_soap(depot, depot.loaded_day(), 1)
+    expect depot.emeka.send(correcting) fails e and e.kind is :not_found
     for other in [copy depot.musa, copy depot.bola] {
       expect other.send(correcting) fails e and e.kind is :forbidden
     }
