@@ -1,8 +1,8 @@
 // How a day may change. `State.rules` asks each of these about every day that a change saves.
 // `was` is the day before the change, or none if it's new.
 //
-// They don't use the mutations' own tests in access.stet and day.stet, so that one slip can't get
-// past both.
+// They don't use the mutations' own tests of who may act and when, so that one slip can't get past
+// both. They do share the arithmetic in figures.stet, which has claims of its own.
 part of state
 
 fn is_clerk_for(day: Day, tx: saved_state.Tx) -> Bool {

@@ -1,6 +1,7 @@
-// What the server saves, and the rules that every change has to follow. Rows are held in memory,
-// and each change is synced to a log on disk before the reply is sent.
+// What the server saves. Rows are held in memory, and each change is synced to a log on disk before
+// the reply is sent. rules.stet says how they may change.
 part day_rules
+part rules
 
 import time
 import unicode
@@ -125,170 +126,4 @@ pub const store_options: saved_state.Options = saved_state.Options {
     // This lets an admin who leaves be removed by another.
     top_role: Role.admin.rank(),
   },
-}
-
-pub State is saved_state.Stored {
-  keeps_members = true
-  keeps_jobs = true
-  staff_role = Role.supervisor.rank()  // The lowest rank for an export that takes `Staff`.
-
-  // This runs after every change, whichever mutation made it. If a rule is broken, nothing is
-  // saved. Each `proved require` has `stet prove` show that no mutation can break that rule.
-  fn rules(before: State, after: State, edit tx: saved_state.Tx) {
-    State { names, products, vans, days, events, repayments } = after
-    is_supervisor = tx.role >= Role.supervisor.rank()
-
-    only_own_name = names.all_changes(before.names, (member_id, _, _) => member_id == tx.user_id)
-    tx.guard_rule("only a supervisor names someone else", only_own_name or is_supervisor)
-
-    kept_prices = tx.keeps_rule(
-      "only a supervisor changes the price list",
-      products.all_changes(
-        before.products,
-        (_, _, product) => is_supervisor and product is not none,
-      ),
-    )
-    proved require kept_prices
-
-    kept_vans = tx.keeps_rule(
-      "only a supervisor changes the vans",
-      vans.all_changes(before.vans, (_, _, van) => is_supervisor and van is not none),
-    )
-    proved require kept_vans
-
-    kept_days = tx.keeps_rule(
-      "a day is never deleted or given to someone else",
-      days.all_changes(
-        before.days,
-        (_, _, day) => day is some(row) and row.owner == opened(row).driver_id,
-      ) and every_day(before, after, keeps_identity),
-    )
-    proved require kept_days
-
-    kept_counts = tx.keeps_rule(
-      "only a clerk records a load or a count, and never for their own day",
-      every_day(before, after, (was, day) => only_clerk_counts(was, day, tx)),
-    )
-    proved require kept_counts
-
-    tx.guard_rule(
-      "cartons are loaded at the list price, and keep it",
-      every_day(before, after, (was, day) => keeps_prices(before, was, day)),
-    )
-
-    kept_sales = tx.keeps_rule(
-      "only a day's driver enters its sales",
-      every_day(before, after, (was, day) => only_driver_sells(was, day, tx)),
-    )
-    proved require kept_sales
-
-    kept_answers = tx.keeps_rule(
-      "only a day's driver accepts or contests a shortage",
-      every_day(before, after, (was, day) => {
-        only_driver_answers(was?.stock, day.stock, day, tx)
-          and only_driver_answers(was?.cash, day.cash, day, tx)
-      }),
-    )
-    proved require kept_answers
-
-    kept_rulings = tx.keeps_rule(
-      "only an impartial supervisor rules, and for no more than is short",
-      every_day(before, after, (was, day) => {
-        rules_fairly(was?.stock, day.stock, day, :stock, tx)
-          and rules_fairly(was?.cash, day.cash, day, :cash, tx)
-      }),
-    )
-    proved require kept_rulings
-
-    kept_figures = tx.keeps_rule(
-      "figures don't change under an answer or a ruling",
-      every_day(before, after, keeps_answered_figures),
-    )
-    proved require kept_figures
-
-    kept_clearance = tx.keeps_rule(
-      "only an impartial supervisor clears a day, and then it never changes",
-      every_day(
-        before,
-        after,
-        (was, day) => was?.charges is none and (day.charges is none or is_judge_of(day, tx)),
-      ),
-    )
-    proved require kept_clearance
-
-    kept_cartons = tx.keeps_rule(
-      "a day is only cleared with every carton accounted for once",
-      every_day(before, after, (_, day) => day.charges is none or accounts_for_every_carton(day)),
-    )
-    proved require kept_cartons
-
-    kept_charges = tx.keeps_rule(
-      "a driver is charged what they accepted or what was ruled",
-      every_day(before, after, (_, day) => charges_fairly(day)),
-    )
-    proved require kept_charges
-
-    kept_one_day = tx.keeps_rule(
-      "a van or a driver can't load again until their last day is cleared",
-      every_day(before, after, (was, day) => was is not none or is_only_open_day(after, day)),
-    )
-    proved require kept_one_day
-
-    is_recorded = days.all_changes(before.days, (id, _, _) => {
-      events.count_under(id) > before.events.count_under(id)
-    })
-
-    is_signed = events.all_changes(before.events, (_, was, event) => {
-      was is none and event is some(row) and opened(row).user_id == tx.user_id
-    })
-
-    kept_history = tx.keeps_rule(
-      "a day's history is complete, and is never rewritten",
-      is_recorded and is_signed,
-    )
-    proved require kept_history
-
-    kept_repayments = tx.keeps_rule(
-      "only a supervisor records or cancels a repayment, and never their own",
-      repayments.all_changes(before.repayments, ((driver_id, _), was, row) => {
-        is_supervisor
-          and driver_id != tx.user_id
-          and row is some(paid)
-          and is_added_or_canceled(was, paid)
-      }),
-    )
-    proved require kept_repayments
-
-    tx.guard_rule(
-      "nobody repays more than they were charged",
-      repayments.all_changes(
-        before.repayments,
-        ((driver_id, _), _, _) => debt_of(after, driver_id) >= 0,
-      ),
-    )
-  }
-}
-
-// The rules judge everyone's rows. The claim in main.stet keeps any other code from calling this.
-fn opened<T: Copy + Owned>(stored: Private<T>) -> T {
-  stored.read(private_rows.read_as(stored.owner)) else panic("that's its owner")
-}
-
-// Whether `rule` holds for each day that a change has added or edited.
-fn every_day(before: State, after: State, rule: fn(Day?, Day) -> Bool) -> Bool {
-  after.days.all_changes(before.days, (_, old_row, new_row) => {
-    row = new_row else return true
-    rule(old_row.map(was => opened(was)), opened(row))
-  })
-}
-
-fn is_added_or_canceled(was: Private<Repayment>?, row: Private<Repayment>) -> Bool {
-  earlier = was else return true
-  opened(earlier) == Repayment { ..opened(row), cancellation: none }
-}
-
-fn debt_of(state: State, driver_id: Str) -> Naira {
-  charged = state.days.all_with_key(it => it.charged_driver, driver_id).values()
-  repaid = state.repayments.all().under(driver_id).values()
-  charged.sum(row => opened(row).charges?.total() else 0) - repaid.sum(row => opened(row).credit())
 }
