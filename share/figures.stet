@@ -1,5 +1,7 @@
 // The numbers that people record for a van's day, and what they come to. Nothing here knows who is
 // asking, or about the store, so the page uses it too.
+part figures_proofs
+
 import ./money { Amount, Naira, Price }
 
 pub type Cartons = Int where 0 <= it <= 10_000, "Enter a whole number of cartons, up to 10,000."

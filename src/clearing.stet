@@ -45,16 +45,16 @@ export mutation go_on_without_driver(
   seen: Seen<Standing>,
   reason: Reason,
 ) {
-  var day = as_seen(db, tx, seen, :go_on_without_driver)
-  var detail: Text = reason
-  if day.sheet() is none and not day.is_locked() {
-    day.figures.sales = assumed_sales(day.figures)
-    detail += " (Taken as {sales.describe(day.figures)}.)"
+  saved = as_seen(db, tx, seen, :go_on_without_driver)
+  (id, what) = (copy seen.value.id, "Went on without the driver")
+  absent = Response { answer: :absent(reason) }
+  var day = Day { ..saved, stock: saved.stock else absent, cash: saved.cash else absent }
+  if saved.is_locked() or saved.sheet() is not none {
+    return days.save(edit db, edit tx, id, day, what, reason)
   }
 
-  if day.stock is none { day.stock = Response { answer: :absent(reason) } }
-  if day.cash is none { day.cash = Response { answer: :absent(reason) } }
-  days.save(edit db, edit tx, seen.value.id, day, "Went on without the driver", detail)
+  day.figures.sales = assumed_sales(saved.figures)
+  days.save(edit db, edit tx, id, day, what, "{reason} (Taken as {sales.describe(day.figures)}.)")
 }
 
 // With no word from the driver, what didn't come back is taken as sold. Calling it short would

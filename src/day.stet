@@ -73,6 +73,27 @@ pub fn Day.charges_due(self) -> Charges? {
   }
 }
 
+pub proof fn charges_wait_for_a_settlement(day: Day) {
+  // No shortage is charged unless the driver has accepted it or it has been ruled on.
+  claim if day.charges_due() is some(due) {
+    (due.stock == 0 or is_settled(day.stock)) and (due.cash == 0 or is_settled(day.cash))
+  }
+
+  // A day with nothing short costs its driver nothing.
+  claim if day.sheet() is some(sheet) and sheet.stock_short == 0 and sheet.handed_in >= sheet.due {
+    day.charges_due() == Charges { stock: 0, cash: 0 }
+  }
+
+  // Once both shortages are settled, the charges are known.
+  claim if day.sheet() is not none and is_settled(day.stock) and is_settled(day.cash) {
+    day.charges_due() is not none
+  }
+}
+
+spec fn is_settled(response: Response?) -> Bool {
+  response is some(given) and (given.answer is :accepted or given.ruling is not none)
+}
+
 pub type Stage =
   | on_road
   | awaiting_count

@@ -18,6 +18,11 @@ pub fn add(edit db: State, edit tx: Tx, day: Day, what: Str, detail: Str) -> Tex
 }
 
 pub fn save(edit db: State, edit tx: Tx, id: Str, day: Day, what: Str, detail: Str) {
+  // The rules compare these with what was saved before. Their proofs are much shorter for being
+  // told that a map which hasn't changed is equal to itself.
+  prove day.figures.load == day.figures.load and day.figures.count == day.figures.count
+  prove day.figures.sales == day.figures.sales and day.figures == day.figures
+
   db.days.put(id, Private(day.driver_id, day))
   record(edit db, edit tx, id, day.driver_id, what, detail)
 }

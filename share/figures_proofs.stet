@@ -1,0 +1,54 @@
+// What's proved of the arithmetic in figures.stet, for any figures at all.
+part of figures
+
+// A tally has just what was recorded for its own product.
+pub proof fn tally_is_as_recorded(day: Figures, product_id: Str, line: Loaded) {
+  spec it = day.tally(product_id, line)
+  claim it.loaded == line.cartons and it.price == line.price
+  claim it.sold == (day.sales?.get(product_id) else 0)
+  claim it.returned == (day.count?.returns.get(product_id)?.returned else 0)
+  claim it.damaged == (day.count?.returns.get(product_id)?.damaged else 0)
+}
+
+// Every loaded carton is sold, returned, damaged or short, exactly once.
+pub proof fn every_carton_is_counted_once(day: Figures) {
+  claim if day.reconcile() is some(sheet) {
+    sheet.tallies == day.load.map((id, line) => day.tally(id, line)) and every it in sheet.tallies {
+      it.short() >= 0 and it.sold + it.returned + it.damaged + it.short() == it.loaded
+    }
+  }
+}
+
+// A day that's counted and adds up is never refused its sheet.
+pub proof fn reconciles_whenever_it_adds_up(day: Figures) {
+  claim (day.reconcile() is not none)
+    == (day.count is not none and every id, line in day.load { adds_up(day, day.tally(id, line)) })
+}
+
+// With no sales, a product only adds up if all of it has come back.
+spec fn adds_up(day: Figures, it: Tally) -> Bool {
+  if day.sales is none {
+    it.returned + it.damaged == it.loaded
+  } else {
+    it.sold + it.returned + it.damaged <= it.loaded
+  }
+}
+
+// The stock shortage is the price of the missing cartons, whatever money was handed in. So a driver
+// who has lost no carton is never short of stock, and one who has lost any always is.
+pub proof fn stock_is_reconciled_alone(day: Figures) {
+  claim if day.reconcile() is some(sheet) {
+    sheet.shortage(:stock) == sheet.tallies.sum(it => it.price * it.short())
+      and sheet.shortage(:stock) >= 0
+      and (sheet.shortage(:stock) == 0) == every it in sheet.tallies { it.short() == 0 }
+  }
+}
+
+// The cash shortage is what's unpaid of the sales, whatever became of the other cartons.
+pub proof fn cash_is_reconciled_alone(day: Figures) {
+  claim if day.reconcile() is some(sheet) and day.count is some(count) {
+    due = sheet.tallies.sum(it => it.price * it.sold)
+    paid = count.cash + count.transfers
+    if paid >= due { sheet.shortage(:cash) == 0 } else { paid + sheet.shortage(:cash) == due }
+  }
+}
