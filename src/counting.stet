@@ -4,6 +4,8 @@ import server/backend { Now, Tx, User }
 import ../share/figures { Cartons, Count, Figures, Returns, blank_if_zero }
 import ../share/money { Amount, naira }
 import ./access
+import ./account
+import ./clearing
 import ./corrections
 import ./days
 import ./days { Form }
@@ -29,9 +31,18 @@ fn CountEntry.new(saved: Figures) -> CountEntry {
   CountEntry { lines, cash: saved.count?.cash, transfers }
 }
 
-export query form(user: User, db: State, now: Now, id: Text) -> Form<CountEntry> {
-  day = access.day_to(db, access.viewer(user), id, :count, now)
-  days.form(db, day, CountEntry(day.figures))
+// If the day has been sent back, `request` is who asked for the recount, and why.
+pub data CountForm { form: Form<CountEntry>, request: (Text, Text)? }
+
+export query form(user: User, db: State, now: Now, id: Text) -> CountForm {
+  viewer = access.viewer(user)
+  day = access.day_to(db, viewer, id, :count, now)
+  asked = access.events(db, viewer, id)
+    .last_where(event => day.needs_recount and event.what == clearing.sent_back)
+  CountForm {
+    form: days.form(db, day, CountEntry(day.figures)),
+    request: asked.map(event => (account.name_of(db, event.user_id), event.detail)),
+  }
 }
 
 export mutation save(edit db: State, edit tx: Tx, id: Text, entry: Edit<CountEntry>) -> CountEntry {

@@ -1,5 +1,5 @@
 import test_tabs { css }
-import server/scenarios
+import server/scenarios { becomes_true }
 import ./account { signed_in }
 import ./depot { at_depot }
 import ./people { invited }
@@ -67,10 +67,35 @@ test "one clerk's count doesn't silently replace another's" {
 test "a count has to have just the load's products" {
   at_depot(depot => {
     id = depot.loaded_day()
-    blank = depot.ngozi.send(Server.counting.form(id)).entry
+    blank = depot.ngozi.send(Server.counting.form(id)).form.entry
     var entry = CountEntry { ..blank, cash: 0 }
     entry.lines[1].product_id = each(copy depot.malt, "nothing")
     expect depot.ngozi.send(Server.counting.save(id, Edit.of(blank, entry))) fails e
       and e.kind is :invalid
+  })
+}
+
+test "a clerk whose form is open when the driver answers is told that it's locked" with test_tabs {
+  at_depot(depot => {
+    id = depot.short_day()
+    tab = depot.ngozi.open_tab("/days/{id}/count")
+    tab.type("Cash (₦)", "1")
+    depot.accept(id, :cash)
+    expect becomes_true(15s, () => tab.has_text(css("body"), "The figures are locked"))
+    tab.click("Save the count")
+    expect tab.has_text(css("form"), "The figures are locked")
+    expect depot.report(id).standing.figures.count?.cash == 300_000
+  })
+}
+
+test "a clerk can confirm a count that was sent back without changing it" with test_tabs {
+  at_depot(depot => {
+    id = depot.short_day()
+    depot.bola.send(Server.clearing.send_back(depot.standing(id), "Check the cash."))
+    tab = depot.ngozi.open_tab("/")
+    tab.click("Count: Ikeja")
+    expect tab.is_visible("Bola sent this day back: “Check the cash.”")
+    tab.click("Save the count")
+    expect tab.is_visible("The count stands.") and tab.is_visible("Needs an answer")
   })
 }

@@ -83,7 +83,7 @@ pub fn Depot.counting(
     CountLine { product_id: @soap, returned: 4, damaged: none },
   ]
 
-  seen = @ngozi.send(Server.counting.form(id)).entry
+  seen = @ngozi.send(Server.counting.form(id)).form.entry
   Server.counting.save(id, Edit.of(seen, CountEntry { lines, cash, transfers: 50_000 }))
 }
 

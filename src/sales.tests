@@ -88,3 +88,11 @@ test "sales and a count that are saved at the same moment are both kept" {
     })
   })
 }
+
+test "a driver who sold nothing saves the form as it is" with test_tabs {
+  at_depot(depot => {
+    tab = depot.musa.open_tab("/days/{depot.loaded_day()}/sales")
+    tab.click("Save the sales")
+    expect tab.is_visible("0 cartons sold, worth ₦0") and tab.is_visible("Needs a count")
+  })
+}

@@ -9,11 +9,15 @@ import ./form_parts { Field }
 import ./layout { Shell }
 
 view CountScreen(id: Text) at "/days/{id}/count" in Shell {
-  live sheet = await Server.counting.form(id)
+  live opened = await Server.counting.form(id)
+  live sheet = @opened.form
   var draft = Draft.of(@sheet.entry)
   live handed_in: Naira = (@draft.cash.value() else 0) + (@draft.transfers.value() else 0)
 
   <EntryHeading title="Count {@sheet.van}" subject={@sheet.driver} date={@sheet.date}/>
+  if @opened.request is some((who, why)) {
+    <p class="alert warning entry">"{who} sent this day back: “{why}”"</p>
+  }
   <form
     class="entry"
     edits={edit @draft}
