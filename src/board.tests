@@ -40,3 +40,19 @@ test "a driver's first screen has their own day, and nobody else's" with test_ta
     expect not other.screen().contains("Ikeja")
   })
 }
+
+test "a driver with many days behind them still sees the open one, and then the latest"
+    with test_tabs {
+  at_depot(depot => {
+    for _ in 0..6 {
+      _ = depot.cleared_day()
+      wait(24h)
+    }
+
+    _ = depot.loaded_day()
+    phone = depot.musa.open_tab("/")
+    expect phone.is_visible("Loaded Sun 7 Mar")
+    expect phone.texts(css(".list a"))
+      == ["Sat 6 Mar", "Fri 5 Mar", "Thu 4 Mar", "Wed 3 Mar", "Tue 2 Mar"]
+  })
+}

@@ -99,3 +99,12 @@ test "a clerk can confirm a count that was sent back without changing it" with t
     expect tab.is_visible("The count stands.") and tab.is_visible("Needs an answer")
   })
 }
+
+test "the returned and the damaged together can't be more than was loaded" {
+  at_depot(depot => {
+    id = depot.loaded_day()
+    expect depot.count(id, malt_returned: 40) fails e
+      and e.message == "More Malt can't come back than the 40 that went out."
+    depot.count(id, malt_returned: 39)
+  })
+}

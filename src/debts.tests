@@ -128,3 +128,15 @@ test "a repayment is recorded once, whatever the network does" with test_tabs {
     expect desk.texts(css(".stats dd")) == ["₦9,000", "₦11,000", "₦2,000"]
   })
 }
+
+test "the largest debt comes first, and the totals are everyone's" with test_tabs {
+  at_depot(depot => {
+    for driver in [copy depot, depot.for_emeka()] { _ = driver.cleared_day() }
+    depot.bola.send(repaying(depot, 1_000))
+    depot.bola.send(repaying(depot.for_emeka(), 3_000))
+    desk = depot.bola.open_tab("/debts")
+    expect desk.texts(css("tbody td"))
+      == ["Musa", "₦11,000", "₦1,000", "₦10,000", "Emeka", "₦11,000", "₦3,000", "₦8,000"]
+    expect desk.texts(css(".stats dd")) == ["₦18,000", "₦22,000", "₦4,000"]
+  })
+}

@@ -51,6 +51,11 @@ pub fn open_depot(tag: Str = "") -> Depot {
   Depot { bola, ngozi, musa, emeka, ngozi_id, musa_id, emeka_id, malt, soap, ikeja, yaba }
 }
 
+// The same depot, in which the helpers below act for Emeka and the Yaba van.
+pub fn Depot.for_emeka(self) -> Depot {
+  Depot { ..self, musa: @emeka, musa_id: @emeka_id, ikeja: @yaba }
+}
+
 pub fn Depot.loading(
   self,
   van_id: Str,

@@ -50,6 +50,16 @@ test "the report adds up the cleared days, each at its own prices" with test_tab
   })
 }
 
+test "each driver has a line of their own" with test_tabs {
+  at_depot(depot => {
+    for driver in [copy depot, depot.for_emeka(), copy depot] { _ = driver.cleared_day() }
+    expect depot.bola.open_tab("/report").texts(css(".drivers td")) == [
+      "Emeka", "1", "₦357,000", "₦18,000", "₦7,000", "₦11,000",
+      "Musa", "2", "₦714,000", "₦36,000", "₦14,000", "₦22,000",
+    ]
+  })
+}
+
 test "only a supervisor sees the report" {
   at_depot(depot => {
     for other in [copy depot.musa, copy depot.ngozi] {

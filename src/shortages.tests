@@ -129,3 +129,15 @@ test "one supervisor's ruling doesn't silently replace another's" {
     expect signed_in("admin").send(late) fails e and e.code == "changed_elsewhere"
   })
 }
+
+test "the part that a driver pays has to be given, and can be the whole shortage" {
+  at_depot(depot => {
+    id = depot.short_day()
+    depot.contest(id, :cash)
+    seen = depot.shortage(id, :cash)
+    expect depot.bola.send(Server.shortages.rule(seen, :reduce, none, "Half.")) fails e
+      and e.message == "Enter the part that the driver pays."
+    depot.bola.send(Server.shortages.rule(seen, :reduce, 7_000, "All of it."))
+    expect depot.report(id).standing.cash?.ruling?.charge == 7_000
+  })
+}
