@@ -13,7 +13,7 @@ The brief is silent on these. Each has the answer that the app gives today.
 1. Every loaded carton ends up as sold, returned, damaged or short, exactly once.
 2. Stock and cash are reconciled separately. Neither makes up for the other.
 3. Only a clerk records a load or a count. A driver never changes them, even after becoming a clerk.
-4. Only a day's own driver enters its sales, and accepts or contests its shortages.
+4. Only a day's own driver accepts or contests its shortages. Only they enter its sales, unless a supervisor goes on without them.
 5. A contested shortage is never charged before a ruling.
 6. A driver is charged just what they accepted or what was ruled, and never more than was short.
 7. An answer or a ruling stands only for the figures that it was given on.
@@ -23,14 +23,29 @@ The brief is silent on these. Each has the answer that the app gives today.
 11. Only a supervisor changes the price list or the vans. A new price doesn't touch cartons that are already loaded.
 12. Every change to a day is added to its history, under the name of whoever made it. The history is never rewritten.
 13. Only a supervisor records a repayment, and never their own. Nobody repays more than they owe.
-14. A driver sees nobody else's days or debts.
+14. A driver sees nobody else's days or debts, and a clerk sees nobody's repayments.
 
 ## Who may see and do what
 | Role | Sees | Does |
 |-|-|-|
-| Driver | Their own days and account, and the price list | Enters sales, and accepts or contests each shortage |
+| Driver | Their own days and debt, and the price list | Enters sales, and accepts or contests each shortage |
 | Clerk | Every van and day, and the price list | Records loads, and counts returns, damage and money |
-| Supervisor | All that a clerk does, every driver's account, the reports and the people | Keeps the prices and the vans, rules, clears days, records repayments, invites drivers, and disables drivers and clerks |
+| Supervisor | All that a clerk does, every driver's debt, the reports and the people | Keeps the prices and the vans, rules, sends days back, clears them, records repayments, invites drivers, and disables drivers and clerks |
 | Admin | All that a supervisor does | All that a supervisor does, and gives roles |
 
 Nobody joins without an invitation. A supervisor can't do a clerk's work, since they judge it.
+
+## Other rules
+- A day's date is the date in Lagos when it was loaded. A van may go out twice on one date, if its first day has been cleared.
+- A van only goes out if it's in service, with a driver who has accepted their invitation and isn't disabled.
+- The count and the sales can come in either order. Each is limited by the load, and not by the other. If together they come to more than the load, the day waits until one is corrected.
+- A clerk can correct the load or the count, and the driver the sales, until a shortage has been answered. The history keeps the old figures. A product that's added to a load gets the price that it has then.
+- A load can't be canceled. One that was made by mistake is counted back in, and a van that brings everything back needs no sales.
+- A driver can't take back an answer. A supervisor can send the day back, which withdraws every answer and ruling, and waits for a clerk to count again.
+- A ruling charges all, part or none of a shortage, and gives a reason. It can be replaced until the day is cleared.
+- When a supervisor goes on without a driver, missing sales are taken to be whatever didn't come back. Sales that clash with the count are cut down to fit it.
+- A shortage is charged when its day is cleared. A debt doesn't stop a driver from loading.
+- A repayment that was recorded by mistake is canceled with a reason, and stays on the statement.
+- The monthly report counts only cleared days, under the date on which they were loaded.
+- Products and vans are taken off sale or out of service, and never deleted. No two share a name, and no two vans share a plate.
+- Amounts are exact to the kobo. A line has up to 10,000 cartons, a carton costs up to ₦10,000,000, and an amount that's typed is up to ₦1,000,000,000.
