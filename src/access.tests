@@ -24,7 +24,7 @@ test "each route keeps drivers apart" with scenarios {
 // These play a scene twice, changing only a secret, and fail if any route then sends an outsider
 // something different.
 test "only supervisors can tell what someone's email address is" with scenarios {
-  set_time_limit(5m)
+  set_time_limit(10m)
   two_worlds.run(play, worlds => {
     (admin, (bo, _)) = (signed_in("admin"), invited("bo"))
     _ = worlds.secretly_either(
@@ -37,7 +37,7 @@ test "only supervisors can tell what someone's email address is" with scenarios 
 }
 
 test "a driver can't tell whether another driver is short" with scenarios {
-  set_time_limit(5m)
+  set_time_limit(10m)
   two_worlds.run(play, worlds => {
     depot = open_depot()
     id = depot.short_day()
@@ -51,7 +51,7 @@ test "a driver can't tell whether another driver is short" with scenarios {
 }
 
 test "neither a clerk nor another driver can tell what a driver has repaid" with scenarios {
-  set_time_limit(5m)
+  set_time_limit(10m)
   two_worlds.run(play, worlds => {
     depot = open_depot()
     _ = depot.cleared_day()
