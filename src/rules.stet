@@ -113,7 +113,10 @@ pub State is saved_state.Stored {
     })
 
     is_signed = events.all_changes(before.events, (_, was, event) => {
-      was is none and event is some(row) and opened(row).user_id == tx.user_id
+      was is none
+        and event is some(row)
+        and opened(row).user_id == tx.user_id
+        and opened(row).at == tx.now
     })
 
     kept_history = tx.keeps_rule(
@@ -121,6 +124,15 @@ pub State is saved_state.Stored {
       is_recorded and is_signed,
     )
     proved require kept_history
+
+    // A statement takes the last line of a cleared day's history to be its clearance.
+    kept_last_line = tx.keeps_rule(
+      "nothing is added to a cleared day's history",
+      events.all_changes(before.events, ((day_id, _), _, _) => {
+        before.days.get(day_id).map(row => opened(row))?.charges is none
+      }),
+    )
+    proved require kept_last_line
 
     kept_repayments = tx.keeps_rule(
       "only a supervisor records or cancels a repayment, and never their own",
@@ -133,6 +145,17 @@ pub State is saved_state.Stored {
     )
     proved require kept_repayments
 
+    kept_recorder = tx.keeps_rule(
+      "a repayment says who recorded it, and when",
+      repayments.all_changes(before.repayments, (_, was, row) => {
+        was is not none
+          or (row is some(paid)
+            and opened(paid).recorded_by == tx.user_id
+            and opened(paid).at == tx.now)
+      }),
+    )
+    proved require kept_recorder
+
     tx.guard_rule(
       "nobody repays more than they were charged",
       repayments.all_changes(
@@ -140,6 +163,33 @@ pub State is saved_state.Stored {
         ((driver_id, _), _, _) => debt_of(after, driver_id) >= 0,
       ),
     )
+  }
+
+  // These are true of all the rows, so a release also tests them on the data that it starts with.
+  fn invariants(before: State, after: State, edit checks: saved_state.Checks) {
+    State { days, events, repayments, .. } = after
+
+    // Who may read a row goes by its owner.
+    owns_days = days.all_changes(before.days, (_, _, day) => {
+      row = day else return true
+      row.owner == opened(row).driver_id
+    })
+
+    owns_events = events.all_changes(before.events, ((day_id, _), _, event) => {
+      row = event else return true
+      days.get(day_id)?.owner == row.owner
+    })
+
+    owns_repayments = repayments.all_changes(before.repayments, ((driver_id, _), _, paid) => {
+      row = paid else return true
+      row.owner == driver_id
+    })
+
+    kept_owners = checks.keeps_rule(
+      "a day, its history and a repayment belong to their own driver",
+      owns_days and owns_events and owns_repayments,
+    )
+    proved require kept_owners
   }
 }
 

@@ -230,11 +230,43 @@ test "a day's history is complete, and is never rewritten" {
     == rule
 }
 
+fn add_line(edit db: State, day_id: Str, owner: Str, at: Moment = Moment.epoch()) {
+  event = Event { at, user_id: "bola", what: "Noted it", detail: "" }
+  db.events.put((day_id, "note"), Private(owner, event))
+}
+
+const owner_rule = "a day, its history and a repayment belong to their own driver"
+
+test "a line of history belongs to its day's driver, and isn't backdated" {
+  sample = depot_with(short_day())
+  expect broken_rule(sample, "bola", :admin, db => add_line(edit db, "monday", "musa")) == ""
+  (day_id, owner) = each(("monday", "emeka"), ("no such day", "musa"))
+  expect broken_rule(sample, "bola", :admin, db => add_line(edit db, day_id, owner)) == owner_rule
+  expect broken_rule(
+    sample,
+    "bola",
+    :admin,
+    db => add_line(edit db, "monday", "musa", at: Moment.epoch() - 1s),
+  ) == "a day's history is complete, and is never rewritten"
+}
+
+test "nothing is added to a cleared day's history" {
+  sample = depot_with(cleared_with(short_day(), 18_000, 7_000))
+  expect broken_rule(sample, "bola", :admin, db => add_line(edit db, "monday", "musa"))
+    == "nothing is added to a cleared day's history"
+}
+
 // ## Repayments
 
+fn repayment_of(amount: Amount) -> Repayment {
+  Repayment { at: Moment.epoch(), amount, means: :cash, recorded_by: "bola" }
+}
+
 fn put_repayment(edit db: State, id: Str, amount: Amount, cancellation: Text? = none) {
-  paid = Repayment { at: Moment.epoch(), amount, means: :cash, recorded_by: "bola", cancellation }
-  db.repayments.put(("musa", id), Private("musa", paid))
+  db.repayments.put(("musa", id), Private("musa", Repayment {
+    ..repayment_of(amount),
+    cancellation,
+  }))
 }
 
 // Musa has been charged ₦25,000, and has repaid ₦5,000.
@@ -258,6 +290,37 @@ test "only a supervisor records or cancels a repayment, and never their own" {
   expect broken_rule(sample, "bola", :supervisor, db => put_repayment(edit db, "first", 1)) == rule
   expect broken_rule(sample, "bola", :supervisor, db => db.repayments.remove(("musa", "first")))
     == rule
+}
+
+test "a repayment belongs to the driver who made it" {
+  (sample, paid) = (depot_with_debt(), repayment_of(5_000))
+  (id, row) = each(("next", copy paid), ("first", Repayment { ..paid, cancellation: "Oops" }))
+  expect broken_rule(
+    sample,
+    "bola",
+    :supervisor,
+    db => db.repayments.put(("musa", id), Private("emeka", row)),
+  ) == owner_rule
+}
+
+test "a repayment says who recorded it, and when" {
+  (rule, sample) = ("a repayment says who recorded it, and when", depot_with_debt())
+  expect broken_rule(sample, "ada", :supervisor, db => put_repayment(edit db, "next", 1)) == rule
+  backdated = Private("musa", Repayment { ..repayment_of(1), at: Moment.epoch() - 1s })
+  expect broken_rule(
+    sample,
+    "bola",
+    :supervisor,
+    db => db.repayments.put(("musa", "next"), backdated),
+  ) == rule
+
+  // It keeps that name if someone else cancels it.
+  expect broken_rule(
+    sample,
+    "ada",
+    :supervisor,
+    db => put_repayment(edit db, "first", 5_000, cancellation: "Oops"),
+  ) == ""
 }
 
 test "nobody repays more than they were charged" {
