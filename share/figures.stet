@@ -67,6 +67,12 @@ pub fn Figures.lacks_sales(self) -> Bool {
   @sales is none and @tallies().any(tally => tally.not_back() > 0)
 }
 
+// Only the load's lines are reconciled, so cartons of any other product would go missing unseen.
+pub fn Figures.fits_load(self) -> Bool {
+  (@sales is not some(sales) or sales.all((id, _) => @load.has(id)))
+    and (@count is not some(count) or count.returns.all((id, _) => @load.has(id)))
+}
+
 // The two things that are reconciled, each by itself.
 pub type Kind = stock | cash
 

@@ -48,21 +48,23 @@ export mutation go_on_without_driver(
   reason: Reason,
 ) {
   saved = as_seen(db, tx, seen, :go_on_without_driver)
-  (id, what) = (copy seen.value.id, "Went on without the driver")
   absent = Response { answer: :absent(reason) }
   var day = Day { ..saved, stock: saved.stock else absent, cash: saved.cash else absent }
-  if saved.is_locked() or saved.sheet() is not none {
-    return days.save(edit db, edit tx, id, day, what, reason)
+  var detail: Text = reason
+  if not saved.is_locked() and saved.sheet() is none {
+    day.figures.sales = assumed_sales(saved.figures)
+    detail.add(" (Taken as {sales.describe(day.figures)}.)")
   }
 
-  day.figures.sales = assumed_sales(saved.figures)
-  days.save(edit db, edit tx, id, day, what, "{reason} (Taken as {sales.describe(day.figures)}.)")
+  days.save(edit db, edit tx, seen.value.id, day, "Went on without the driver", detail)
 }
 
 // With no word from the driver, what didn't come back is taken as sold. Calling it short would
 // charge them for cartons whose money they had handed in. Sales that they did enter stand, as far
 // as the count leaves room for them.
 fn assumed_sales(saved: Figures) -> Map<Text, Cartons> {
+  claim every id, _ in result { saved.load.has(id) }
+
   Map.of(saved.tallies(), tally => {
     not_back = Cartons.of(tally.not_back()) else panic("no more comes back than was loaded")
     (tally.product_id, if saved.sales is none { not_back } else { min(tally.sold, not_back) })

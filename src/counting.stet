@@ -68,6 +68,12 @@ export mutation save(edit db: State, edit tx: Tx, id: Text, entry: Edit<CountEnt
 
 // This goes by the load alone. If the driver's sales could limit a count, they could change it.
 fn checked(entry: CountEntry, saved: Figures) -> Count {
+  claim if succeeds {
+    every id, back in result.returns {
+      saved.load.get(id) is some(loaded) and back.returned + back.damaged <= loaded.cartons
+    }
+  }
+
   days.check_same_products(entry.lines.map(line => line.product_id), saved)
   var returns = Map<Text, Returns>()
   for line in entry.lines {

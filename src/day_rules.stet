@@ -15,6 +15,18 @@ fn is_judge_of(day: Day, tx: saved_state.Tx) -> Bool {
     and not day.clerk_ids.has(tx.user_id)
 }
 
+fn has_same_count(a: Figures, b: Figures) -> Bool {
+  claim if identical(a.load, b.load) and identical(a.count, b.count) { result }
+
+  a.load == b.load and a.count == b.count
+}
+
+fn has_same_sales(a: Map<Text, Cartons>?, b: Map<Text, Cartons>?) -> Bool {
+  claim if identical(a, b) { result }
+
+  a == b
+}
+
 // A day stays with its van, its driver and its date, and doesn't forget who has counted it.
 fn keeps_identity(was: Day?, day: Day) -> Bool {
   earlier = was else return true
@@ -26,14 +38,32 @@ fn keeps_identity(was: Day?, day: Day) -> Bool {
 
 fn only_clerk_counts(was: Day?, day: Day, tx: saved_state.Tx) -> Bool {
   is_untouched = was is some(earlier)
-    and day.figures.load == earlier.figures.load
-    and day.figures.count == earlier.figures.count
+    and has_same_count(day.figures, earlier.figures)
     and (day.needs_recount or not earlier.needs_recount)
 
   is_untouched or (is_clerk_for(day, tx) and day.clerk_ids.has(tx.user_id))
 }
 
+// A line that was a mistake is corrected to no cartons.
+fn keeps_lines(was: Day?, day: Day) -> Bool {
+  earlier = was else return true
+  earlier.figures.load.all((id, _) => day.figures.load.has(id))
+}
+
+fn adds_no_strays(was: Day?, day: Day) -> Bool {
+  claim if was is some(earlier)
+      and identical(earlier.figures.sales, day.figures.sales)
+      and identical(earlier.figures.count, day.figures.count)
+      and keeps_lines(was, day) {
+    result
+  }
+
+  day.figures.fits_load() or (was is some(earlier) and not earlier.figures.fits_load())
+}
+
 fn keeps_prices(state: State, was: Day?, day: Day) -> Bool {
+  claim if was is some(earlier) and identical(earlier.figures.load, day.figures.load) { result }
+
   day.figures.load.all((product_id, line) => {
     line.price
       == (was?.figures.load.get(product_id)?.price else state.products.get(product_id)?.price)
@@ -43,7 +73,7 @@ fn keeps_prices(state: State, was: Day?, day: Day) -> Bool {
 // A supervisor who fills in the sales for an absent driver has to leave both shortages in dispute.
 fn only_driver_sells(was: Day?, day: Day, tx: saved_state.Tx) -> Bool {
   is_absent = day.stock?.answer is some(:absent(_)) and day.cash?.answer is some(:absent(_))
-  day.figures.sales == was?.figures.sales
+  has_same_sales(day.figures.sales, was?.figures.sales)
     or tx.user_id == day.driver_id
     or (is_absent and is_judge_of(day, tx))
 }
@@ -67,7 +97,9 @@ fn rules_fairly(was: Response?, now: Response?, day: Day, kind: Kind, tx: saved_
 
 fn keeps_answered_figures(was: Day?, day: Day) -> Bool {
   earlier = was else return true
-  day.figures == earlier.figures or (earlier.stock is none and earlier.cash is none)
+  (earlier.stock is none and earlier.cash is none)
+    or (has_same_count(day.figures, earlier.figures)
+      and has_same_sales(day.figures.sales, earlier.figures.sales))
 }
 
 // What isn't sold, returned or damaged is short, so it's enough that those fit within the load.

@@ -2,6 +2,7 @@
 import calls { Edit }
 import server/backend { Now, Tx, User }
 import ../share/figures { Figures, Loaded, blank_if_zero }
+import ../share/money { Price }
 import ./access
 import ./corrections
 import ./days
@@ -14,7 +15,13 @@ pub data LoadEntry { lines: List<LoadLine> }
 pub data LoadForm { form: Form<LoadEntry>, products: List<Loadable> }
 
 // What's on the van keeps its price, and anything that's added gets today's.
+spec fn price_for(db: State, saved: Figures, product_id: Str) -> Price? {
+  saved.load.get(product_id)?.price else db.products.row(product_id)?.price
+}
+
 fn products_for(db: State, saved: Figures) -> List<Loadable> {
+  claim every it in result { price_for(db, saved, it.product_id) == it.price }
+
   on_board =
     saved.load.map((product_id, it) => Loadable { product_id, name: it.name, price: it.price })
   on_board + loading.on_sale(db).filter(product => not saved.load.has(product.product_id))
@@ -39,16 +46,9 @@ export query form(user: User, db: State, now: Now, id: Text) -> LoadForm {
 
 export mutation save(edit db: State, edit tx: Tx, id: Text, entry: Edit<LoadEntry>) -> LoadEntry {
   saved = access.day_to(db, access.actor(tx), id, :correct_load, tx.now)
-  typed =
-    loading.priced(entry.over(entry_for(db, saved.figures)).lines, products_for(db, saved.figures))
   var day = copy saved
-  day.figures.load = corrected(saved.figures, typed)
+  day.figures.load = checked(db, entry, saved.figures)
   day.clerk_ids.add(tx.user_id)
-  if day.figures.tallies().first_where(tally => tally.not_back() < 0) is some(tally) {
-    fail calls.invalid(
-      "More {tally.name} has been counted back than that. Correct the count first."
-    )
-  }
 
   changes = corrections.describe(saved.figures, day.figures)
   if not changes.is_empty() {
@@ -59,9 +59,26 @@ export mutation save(edit db: State, edit tx: Tx, id: Text, entry: Edit<LoadEntr
 }
 
 // A product that's taken off stays as a line of no cartons, so that its sales can't vanish with it.
-fn corrected(saved: Figures, typed: Map<Text, Loaded>) -> Map<Text, Loaded> {
+fn checked(db: State, entry: Edit<LoadEntry>, saved: Figures) -> Map<Text, Loaded> {
+  claim if succeeds { every id, _ in saved.load { result.has(id) } }
+  claim if succeeds { every id, line in result { price_for(db, saved, id) == line.price } }
+
+  typed = loading.priced(entry.over(entry_for(db, saved)).lines, products_for(db, saved))
   var load = copy saved.load
-  for product_id, line in saved.load { load[product_id] = Loaded { ..line, cartons: 0 } }
-  for product_id, line in typed { load[product_id] = line }
+  for product_id, line in saved.load {
+    invariant every id, it in load { saved.load.get(id)?.price == it.price }
+    load[product_id] = Loaded { ..line, cartons: 0 }
+  }
+  for product_id, line in typed {
+    invariant every id, it in load { price_for(db, saved, id) == it.price }
+    load[product_id] = line
+  }
+
+  if Figures { ..saved, load }.tallies().first_where(tally => tally.not_back() < 0) is some(tally) {
+    fail calls.invalid(
+      "More {tally.name} has been counted back than that. Correct the count first."
+    )
+  }
+
   load
 }

@@ -60,6 +60,8 @@ fn can_drive(member: members.Member) -> Bool {
 }
 
 pub fn on_sale(db: State) -> List<Loadable> {
+  claim every it in result { db.products.row(it.product_id)?.price == it.price }
+
   prices.listings(db)
     .filter(it => it.details.is_on_sale)
     .map(it => Loadable { product_id: it.id, name: it.details.name, price: it.details.price })
@@ -113,6 +115,8 @@ fn check_driver(db: State, tx: Tx, driver_id: Str) {
 
 // Prices come from `products`, and never from the browser.
 pub fn priced(lines: [LoadLine], products: [Loadable]) -> Map<Text, Loaded> {
+  claim if succeeds { every id, line in result { any it in products { it.product_id == id and it.price == line.price } } }
+
   var load = Map<Text, Loaded>()
   for line in lines {
     cartons = line.cartons else 0

@@ -16,6 +16,8 @@ fn Details.new(product: Product) -> Details {
 
 // Lists the drinks and then the soap, each by name. A load's lines are in the same order.
 pub fn listings(db: State) -> List<Listing> {
+  claim every it in result { db.products.row(it.id)?.price == it.details.price }
+
   db.products.all()
     .map(row => Listing { id: row.key(), details: Details(row.value()) })
     .sorted_by(it => (Int(it.details.category), unicode.name_key(it.details.name)))

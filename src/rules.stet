@@ -45,10 +45,21 @@ pub State is saved_state.Stored {
     )
     proved require kept_counts
 
-    tx.guard_rule(
+    kept_lines =
+      tx.keeps_rule("a product is never dropped from a load", every_day(before, after, keeps_lines))
+    proved require kept_lines
+
+    kept_products = tx.keeps_rule(
+      "only what was loaded is sold or counted",
+      every_day(before, after, adds_no_strays),
+    )
+    proved require kept_products
+
+    kept_load_prices = tx.keeps_rule(
       "cartons are loaded at the list price, and keep it",
       every_day(before, after, (was, day) => keeps_prices(before, was, day)),
     )
+    proved require kept_load_prices
 
     kept_sales = tx.keeps_rule(
       "only a day's driver enters its sales",

@@ -42,6 +42,12 @@ export mutation save(edit db: State, edit tx: Tx, id: Text, entry: Edit<SalesEnt
 // Sales that clash with the count are saved, since it may be the count that's wrong. The day then
 // waits until one of them is corrected.
 fn checked(entry: SalesEntry, saved: Figures) -> Map<Text, Cartons> {
+  claim if succeeds {
+    every id, sold in result {
+      saved.load.get(id) is some(loaded) and sold <= loaded.cartons
+    }
+  }
+
   days.check_same_products(entry.lines.map(line => line.product_id), saved)
   var sales = Map<Text, Cartons>()
   for line in entry.lines {

@@ -10,7 +10,7 @@ import server/private_rows { Private }
 import server/saved_state
 import server/store
 import ../share/depot_time { month_of }
-import ../share/figures { Kind }
+import ../share/figures { Cartons, Figures, Kind }
 import ../share/money { Amount, Naira, Price }
 import ../share/plates { plate_key }
 import ./day { Day, Response }

@@ -1,7 +1,7 @@
 // These tests break each rule in `State.rules` on purpose. The mutations never do, so nothing else
 // would notice if a rule were weakened or removed.
 
-import ../share/figures { evening, morning }
+import ../share/figures { Loaded, Returns, evening, morning }
 import ./day { Charges, accepted, contested, day_with, ruled, short_day }
 
 const malt = Product { name: "Malt", category: :drinks, price: 9_000 }
@@ -90,7 +90,7 @@ test "only a clerk records a load or a count, and never for their own day" {
   if each(true, false) {
     day.figures = evening(30, 6, 2_000)
   } else {
-    _ = day.figures.load.swap_remove("soap")
+    day.figures.load["soap"] = Loaded { name: "Soap", price: 14_500, cartons: 11 }
   }
 
   expect rule_against(was, day, "ngozi", :clerk) == ""
@@ -99,10 +99,27 @@ test "only a clerk records a load or a count, and never for their own day" {
   expect rule_against(was, day, "unlisted", :clerk) == rule
 }
 
+test "a product is never dropped from a load, though it can be left with no cartons" {
+  was = each(day_with(morning()), short_day())
+  var day = copy was
+  day.figures.load["soap"] = Loaded { name: "Soap", price: 14_500, cartons: 0 }
+  expect rule_against(was, day, "ngozi", :clerk) == ""
+  _ = day.figures.load.swap_remove("soap")
+  expect rule_against(was, day, "ngozi", :clerk) == "a product is never dropped from a load"
+}
+
+test "only what was loaded is sold or counted" {
+  rule = "only what was loaded is sold or counted"
+  var sold = short_day(), counted = short_day()
+  if edit sold.figures.sales is some(sales) { sales["water"] = 1 }
+  if edit counted.figures.count is some(count) { count.returns["water"] = Returns { returned: 1 } }
+  expect rule_against(short_day(), sold, "musa", :driver) == rule
+  expect rule_against(short_day(), counted, "ngozi", :clerk) == rule
+}
+
 test "cartons are loaded at the list price, and keep it" {
   rule = "cartons are loaded at the list price, and keep it"
-  (listed, dearer) =
-    (day_with(morning()), figures.Loaded { name: "Malt", price: 9_900, cartons: 40 })
+  (listed, dearer) = (day_with(morning()), Loaded { name: "Malt", price: 9_900, cartons: 40 })
   var day = copy listed
   day.figures.load["malt"] = dearer
   expect broken_rule(depot(), "ngozi", :clerk, db => put_day(edit db, "monday", day, "ngozi"))
