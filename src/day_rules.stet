@@ -88,6 +88,24 @@ fn only_driver_answers(was: Response?, now: Response?, day: Day, tx: saved_state
   }
 }
 
+// An answer locks the figures, so one that came before the count would keep the clerk out.
+fn sends_back_fairly(was: Day?, day: Day, tx: saved_state.Tx) -> Bool {
+  is_sent_back = day.needs_recount and was?.needs_recount != true
+  has_answer = day.stock is not none or day.cash is not none
+  is_answered = is_new_answer(was?.stock, day.stock) or is_new_answer(was?.cash, day.cash)
+  (not is_sent_back or (is_judge_of(day, tx) and not has_answer))
+    and (not is_answered or (day.figures.count is not none and not day.needs_recount))
+}
+
+fn is_new_answer(was: Response?, now: Response?) -> Bool { was is none and now is not none }
+
+fn keeps_time(was: Day?, day: Day, today: time.Date) -> Bool {
+  earlier = was else return day.date == today
+  is_marked_absent = (earlier.stock is none and day.stock?.answer is some(:absent(_)))
+    or (earlier.cash is none and day.cash?.answer is some(:absent(_)))
+  not is_marked_absent or today > day.date
+}
+
 fn rules_fairly(was: Response?, now: Response?, day: Day, kind: Kind, tx: saved_state.Tx) -> Bool {
   if now?.ruling == was?.ruling { return true }
   if not is_judge_of(day, tx) { return false }

@@ -76,6 +76,18 @@ pub State is saved_state.Stored {
     )
     proved require kept_answers
 
+    kept_recounts = tx.keeps_rule(
+      "only an impartial supervisor sends a day back, and no answer stands until it's counted",
+      every_day(before, after, (was, day) => sends_back_fairly(was, day, tx)),
+    )
+    proved require kept_recounts
+
+    kept_dates = tx.keeps_rule(
+      "a day is dated when it's loaded, and its driver has until that date ends",
+      every_day(before, after, (was, day) => keeps_time(was, day, depot_date(tx.now))),
+    )
+    proved require kept_dates
+
     kept_rulings = tx.keeps_rule(
       "only an impartial supervisor rules, and for no more than is short",
       every_day(before, after, (was, day) => {

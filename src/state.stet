@@ -9,7 +9,7 @@ import server/members
 import server/private_rows { Private }
 import server/saved_state
 import server/store
-import ../share/depot_time { month_of }
+import ../share/depot_time { depot_date, month_of }
 import ../share/figures { Cartons, Figures, Kind }
 import ../share/money { Amount, Naira, Price }
 import ../share/plates { plate_key }

@@ -14,9 +14,12 @@ fn depot() -> State {
   sample
 }
 
+// Every change here is made on Tuesday, so the sample days were loaded the day before.
+const tuesday_morning: Moment = time.parse("2027-03-02T09:00:00Z") else panic("that's a time")
+
 // Returns the name of the first rule that stops this edit, or "" if none does.
 fn broken_rule(before: State, user_id: Str, role: Role, make_edit: fn(edit State)) -> Text {
-  var after = copy before, tx = saved_state.fake_tx(user_id, Moment.epoch(), role.rank())
+  var after = copy before, tx = saved_state.fake_tx(user_id, tuesday_morning, role.rank())
   make_edit(edit after)
   saved_state.run_rules(before, after, edit tx)
   if tx.broken_rule is some(broken) { "{broken.text()}" } else { "" }
@@ -54,8 +57,12 @@ test "only a supervisor changes the vans, and nobody deletes one" {
 
 fn put_day(edit db: State, id: Str, day: Day, user_id: Str) {
   db.days.put(id, Private(day.driver_id, day))
-  event = Event { at: Moment.epoch(), user_id, what: "Changed it", detail: "" }
+  event = Event { at: tuesday_morning, user_id, what: "Changed it", detail: "" }
   db.events.put((id, "{db.events.size()}"), Private(day.driver_id, event))
+}
+
+fn loaded_today() -> Day {
+  Day { ..day_with(morning()), date: depot_date(tuesday_morning) }
 }
 
 fn depot_with(day: Day) -> State {
@@ -164,6 +171,45 @@ test "only a supervisor notes a driver's absence, or sends a day back, and only 
   expect rule_against(sent_back, short_day(), "musa", :driver).starts_with("only a clerk records")
 }
 
+const recount_rule =
+  "only an impartial supervisor sends a day back, and no answer stands until it's counted"
+
+test "only an impartial supervisor sends a day back, even if nothing has been answered" {
+  sent_back = Day { ..short_day(), needs_recount: true }
+  expect rule_against(short_day(), sent_back, "bola", :supervisor) == ""
+  expect rule_against(short_day(), sent_back, each("musa", "ngozi"), each(Role.all)) == recount_rule
+  expect rule_against(short_day(), sent_back, "tunde", :clerk) == recount_rule
+}
+
+test "no answer stands on a day that's waiting for its count" {
+  kind = each(Kind.all)
+  answered = with_response(kind, accepted())
+  expect rule_against(answered, Day { ..answered, needs_recount: true }, "bola", :supervisor)
+    == recount_rule
+  for was in [day_with(morning()), Day { ..short_day(), needs_recount: true }] {
+    var day = copy was
+    day.respond(kind, accepted())
+    expect rule_against(was, day, "musa", :driver) == recount_rule
+  }
+}
+
+test "a day is dated when it's loaded, and its driver has until that date ends" {
+  rule = "a day is dated when it's loaded, and its driver has until that date ends"
+  (todays, backdated) = (loaded_today(), day_with(morning()))
+  expect broken_rule(depot(), "ngozi", :clerk, db => put_day(edit db, "new", todays, "ngozi")) == ""
+  expect broken_rule(depot(), "ngozi", :clerk, db => put_day(edit db, "new", backdated, "ngozi"))
+    == rule
+
+  day = with_response(each(Kind.all), Response { answer: :absent("He's ill.") })
+  expect rule_against(short_day(), day, "bola", :supervisor) == ""
+  expect rule_against(
+    Day { ..short_day(), date: todays.date },
+    Day { ..day, date: todays.date },
+    "bola",
+    :supervisor,
+  ) == rule
+}
+
 test "only an impartial supervisor rules, and for no more than is short" {
   (rule, kind) =
     ("only an impartial supervisor rules, and for no more than is short", each(Kind.all))
@@ -222,7 +268,7 @@ test "a van or a driver can't load again until their last day is cleared" {
   (open, cleared) =
     (day_with(morning()), Day { ..day_with(morning()), charges: Charges { stock: 0, cash: 0 } })
   (van_id, driver_id) = each(("ikeja", "emeka"), ("yaba", "musa"))
-  next = Day { ..open, van_id, driver_id }
+  next = Day { ..loaded_today(), van_id, driver_id }
   expect broken_rule(
     depot_with(cleared),
     "ngozi",
@@ -238,7 +284,7 @@ test "a van or a driver can't load again until their last day is cleared" {
 }
 
 test "a day's history is complete, and is never rewritten" {
-  (rule, day) = ("a day's history is complete, and is never rewritten", day_with(morning()))
+  (rule, day) = ("a day's history is complete, and is never rewritten", loaded_today())
   expect broken_rule(depot(), "ngozi", :clerk, db => db.days.put("monday", Private("musa", day)))
     == rule
   expect broken_rule(depot(), "ngozi", :clerk, db => put_day(edit db, "monday", day, "tunde"))
@@ -247,7 +293,7 @@ test "a day's history is complete, and is never rewritten" {
     == rule
 }
 
-fn add_line(edit db: State, day_id: Str, owner: Str, at: Moment = Moment.epoch()) {
+fn add_line(edit db: State, day_id: Str, owner: Str, at: Moment = tuesday_morning) {
   event = Event { at, user_id: "bola", what: "Noted it", detail: "" }
   db.events.put((day_id, "note"), Private(owner, event))
 }
@@ -263,7 +309,7 @@ test "a line of history belongs to its day's driver, and isn't backdated" {
     sample,
     "bola",
     :admin,
-    db => add_line(edit db, "monday", "musa", at: Moment.epoch() - 1s),
+    db => add_line(edit db, "monday", "musa", at: tuesday_morning - 1s),
   ) == "a day's history is complete, and is never rewritten"
 }
 
@@ -276,7 +322,7 @@ test "nothing is added to a cleared day's history" {
 // ## Repayments
 
 fn repayment_of(amount: Amount) -> Repayment {
-  Repayment { at: Moment.epoch(), amount, means: :cash, recorded_by: "bola" }
+  Repayment { at: tuesday_morning, amount, means: :cash, recorded_by: "bola" }
 }
 
 fn put_repayment(edit db: State, id: Str, amount: Amount, cancellation: Text? = none) {
@@ -323,7 +369,7 @@ test "a repayment belongs to the driver who made it" {
 test "a repayment says who recorded it, and when" {
   (rule, sample) = ("a repayment says who recorded it, and when", depot_with_debt())
   expect broken_rule(sample, "ada", :supervisor, db => put_repayment(edit db, "next", 1)) == rule
-  backdated = Private("musa", Repayment { ..repayment_of(1), at: Moment.epoch() - 1s })
+  backdated = Private("musa", Repayment { ..repayment_of(1), at: tuesday_morning - 1s })
   expect broken_rule(
     sample,
     "bola",
