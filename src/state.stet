@@ -2,6 +2,7 @@
 // the reply is sent. rules.stet says how they may change.
 part day_rules
 part rules
+part state_proofs
 
 import time
 import unicode
@@ -109,10 +110,14 @@ pub type State {
 pub State is store.Tables
 
 pub fn State.has_open_day_for_van(self, van_id: Str) -> Bool {
+  claim result == any id: Text { @open_day(id)?.van_id == van_id }
+
   @days.count_by(it => it.open_van, van_id) > 0
 }
 
 pub fn State.has_open_day_for_driver(self, driver_id: Str) -> Bool {
+  claim result == any id: Text { @open_day(id)?.driver_id == driver_id }
+
   @days.count_by(it => it.open_driver, driver_id) > 0
 }
 
