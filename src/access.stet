@@ -142,12 +142,13 @@ pub fn Viewer.permit_repayments(self, driver_id: Str) {
   if @repayment_refusal(driver_id) is some(reason) { fail calls.forbidden(reason) }
 }
 
+spec fn kobo_charged(day: Day) -> Int { if day.charges is some(it) { it.stock.units + it.cash.units } else { 0 } }
+
 pub fn charged_days(db: State, viewer: Viewer, driver_id: Str) -> List<(Text, Day)> {
+  claim if succeeds { result.sum(((_, day)) => kobo_charged(day)) == db.charged(driver_id) }
+
   viewer.permit_debts_of(driver_id)
-  db.days
-    .all_with_key(it => it.charged_driver, driver_id)
-    .keys()
-    .map(id => (id, day(db, viewer, id)))
+  db.charged_day_ids(driver_id).map(id => (id, day(db, viewer, id)))
 }
 
 pub fn repayment(db: State, viewer: Viewer, driver_id: Str, id: Str) -> Repayment {
@@ -160,9 +161,8 @@ pub fn repayment(db: State, viewer: Viewer, driver_id: Str, id: Str) -> Repaymen
 }
 
 pub fn repayments(db: State, viewer: Viewer, driver_id: Str) -> List<(Text, Repayment)> {
+  claim if succeeds { result.sum(((_, paid)) => paid.credit().units) == db.repaid(driver_id) }
+
   viewer.permit_debts_of(driver_id)
-  db.repayments.all()
-    .under(driver_id)
-    .keys()
-    .map(((_, id)) => (id, repayment(db, viewer, driver_id, id)))
+  db.repayments_of(driver_id).map((((_, id), row)) => (id, viewer.read(row) else panic("it's their own, or they supervise")))
 }

@@ -8,7 +8,7 @@ import ./access
 import ./access { Viewer }
 import ./account
 import ./day { Reason }
-import ./state { Means, Repayment, State }
+import ./state { Means, Repayment, State, credit_to }
 import ./vans
 
 pub data Balance { key driver_id: Text, name: Text, charged: Naira, repaid: Naira, owed: Naira }
@@ -60,6 +60,12 @@ fn entries(db: State, viewer: Viewer, driver_id: Str) -> List<Entry> {
 }
 
 fn balance(db: State, viewer: Viewer, driver_id: Str) -> Balance {
+  claim if succeeds {
+    result.charged.units == db.charged(driver_id)
+      and result.repaid.units == db.repaid(driver_id)
+      and result.owed.units == db.charged(driver_id) - db.repaid(driver_id)
+  }
+
   charged =
     access.charged_days(db, viewer, driver_id).sum(((_, day)) => day.charges?.total() else 0)
   repaid = access.repayments(db, viewer, driver_id).sum(((_, paid)) => paid.credit())
@@ -103,6 +109,10 @@ export mutation repay(
   amount: Amount,
   means: Means,
 ) {
+  spec payer = seen.value.driver_id
+  claim if succeeds { db.repaid(payer) == (old db).repaid(payer) + amount.units }
+  claim if succeeds { db.repaid(payer) <= db.charged(payer) }
+
   (actor, driver_id) = (access.actor(tx), copy seen.value.driver_id)
   actor.permit_repayments(driver_id)
   current = balance(db, actor, driver_id)
@@ -116,7 +126,17 @@ export mutation repay(
   }
 
   paid = Repayment { at: tx.now, amount, means, recorded_by: tx.user_id }
-  db.repayments.insert((driver_id, tx.new_id()), Private(driver_id, paid))
+  add_repayment(edit db, driver_id, tx.new_id(), paid)
+}
+
+fn add_repayment(edit db: State, driver_id: Text, id: Text, paid: Repayment) {
+  claim db.repaid(driver_id) == (old db).repaid(driver_id) + paid.credit().units
+  claim identical(db.days, (old db).days)
+
+  key = (copy driver_id, copy id)
+  row = Private(driver_id, paid)
+  prove credit_to(driver_id, key, row) == paid.credit().units
+  db.repayments.insert(key, row)
 }
 
 // A repayment that was recorded by mistake stays on the statement, but no longer counts.

@@ -179,13 +179,15 @@ pub State is saved_state.Stored {
     )
     proved require kept_recorder
 
-    tx.guard_rule(
+    // Canceling a repayment can only raise a debt.
+    kept_debts = tx.keeps_rule(
       "nobody repays more than they were charged",
       repayments.all_changes(
         before.repayments,
-        ((driver_id, _), _, _) => debt_of(after, driver_id) >= 0,
+        ((driver_id, _), was, _) => was is not none or debt_of(after, driver_id) >= 0,
       ),
     )
+    proved require kept_debts
   }
 
   // These are true of all the rows, so a release also tests them on the data that it starts with.
@@ -213,6 +215,11 @@ pub State is saved_state.Stored {
       owns_days and owns_events and owns_repayments,
     )
     proved require kept_owners
+
+    checks.guard_rule(
+      "no debt is below zero",
+      repayments.all_new_values(before.repayments, row => row.owner, id => debt_of(after, id) >= 0),
+    )
   }
 }
 
@@ -235,7 +242,11 @@ fn is_added_or_canceled(was: Private<Repayment>?, row: Private<Repayment>) -> Bo
 }
 
 fn debt_of(state: State, driver_id: Str) -> Naira {
-  charged = state.days.all_with_key(it => it.charged_driver, driver_id).values()
-  repaid = state.repayments.all().under(driver_id).values()
-  charged.sum(row => opened(row).charges?.total() else 0) - repaid.sum(row => opened(row).credit())
+  claim result.units == state.charged(driver_id) - state.repaid(driver_id)
+
+  charged = state.charged_day_ids(driver_id).sum(id => {
+    opened(state.days.get(id) else panic("it's in the index")).charges?.total() else 0
+  })
+
+  charged - state.repayments_of(driver_id).sum(((_, row)) => opened(row).credit())
 }

@@ -121,6 +121,28 @@ pub fn State.has_open_day_for_driver(self, driver_id: Str) -> Bool {
   @days.count_by(it => it.open_driver, driver_id) > 0
 }
 
+// The days that have cost a driver something, oldest first.
+pub fn State.charged_day_ids(self, driver_id: Str) -> List<Text> {
+  claim result.sum(id => @charge_on(driver_id, id)) == @charged(driver_id)
+  claim every id in result { @charge_on(driver_id, id) > 0 }
+
+  ids = @days.all_with_key(it => it.charged_driver, driver_id).keys()
+  spec all_ids = @days.entries().map(it => it.0)
+  prove all_ids.all_distinct(it => it)
+  prove all_ids.sum(id => @charge_on(driver_id, id)) == @charged(driver_id)
+  proof same_total(ids, all_ids, id => @charge_on(driver_id, id))
+  ids
+}
+
+pub fn State.repayments_of(self, driver_id: Str) -> List<((Text, Text), Private<Repayment>)> {
+  claim result.sum(((key, row)) => credit_to(driver_id, key, row)) == @repaid(driver_id)
+  claim every (key, _) in result { key.0 == driver_id }
+
+  rows = @repayments.all().under(driver_id).to_list()
+  proof same_total(rows, @repayments.entries(), ((key, row)) => credit_to(driver_id, key, row))
+  rows
+}
+
 pub const database = saved_state.Database<State>.new()
 
 // Users sign in with an email address that they've shown is theirs. Their session is in a cookie.

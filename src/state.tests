@@ -393,3 +393,13 @@ test "nobody repays more than they were charged" {
   expect broken_rule(sample, "bola", :supervisor, db => put_repayment(edit db, "next", 20_001))
     == "nobody repays more than they were charged"
 }
+
+test "a debt counts only that driver's charges, and the repayments that stand" {
+  var sample = depot_with_debt()
+  emekas = Day { ..cleared_with(short_day(), 18_000, 7_000), driver_id: "emeka" }
+  put_day(edit sample, "emeka's", emekas, "ngozi")
+  put_day(edit sample, "only cash", cleared_with(short_day(), 0, 0.01), "ngozi")
+  put_day(edit sample, "open", short_day(), "ngozi")
+  put_repayment(edit sample, "slip", 3_000, cancellation: "Oops")
+  expect debt_of(sample, "musa") == 20_000.01 and debt_of(sample, "emeka") == 25_000
+}
