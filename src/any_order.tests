@@ -1,110 +1,336 @@
-// Tries a day's steps in any order, against a plain model that's written from NOTES.md.
-import calls { CallError }
-import server/scenarios { wait }
-import ../share/figures { Kind }
-import ./debts { musas_statement }
+// Has everyone try the depot's steps in any order, and compares the server with plain_depot.tests.
+import calls { Edit, Seen }
+import random
+import random { Rng }
+import server/scenarios { TestClient, wait }
+import ../share/figures { Cartons, Figures, Kind, blank_if_zero }
+import ../share/money { Amount, Naira, Price }
+import ./account { signed_in }
+import ./counting { CountEntry, CountLine, count_shown }
+import ./day_report { Standing }
 import ./depot { Depot, at_depot }
+import ./load_correction { LoadEntry }
+import ./loading { LoadLine, NewLoad }
+import ./plain_depot { DayStep, Person, PlainDepot, Step, Van, Verdict }
+import ./prices { Details }
+import ./roles { Role }
+import ./sales { SalesEntry, SalesLine, sales_shown }
+import ./shortages { Outcome, Shortage }
 import ./clearing
+import ./debts
+import ./people
+import ./history
+import ./reports
 
 with scenarios
 
-type Malt = Int where 6 <= it <= 8
-type Sold = Int where 31 <= it <= 33
+const moves_in_a_run = 80
 
-type Step =
-  | count(Malt)
-  | sell(Sold)
-  | accept(Kind)
-  | contest(Kind)
-  | waive(Kind)
-  | uphold(Kind)
+// ## Choosing the steps
+// The numbers are small, so that figures often add up exactly, and often clash.
+
+fn any_of<T: Copy>(edit rng: Rng, choices: [T]) -> T {
+  rng.choice(choices) else panic("there's a choice")
+}
+
+fn any_cartons(edit rng: Rng, most: Int) -> List<Int> {
+  [rng.between(0, most), rng.between(0, most)]
+}
+
+type Sort =
+  | load
+  | correct_load
+  | count
+  | sell
+  | accept
+  | contest
+  | rule
   | send_back
+  | go_on_without_driver
   | clear
+  | set_price
+  | set_role
+  | repay
+  | cancel_repayment
+  | next_date
 
-type Said = nothing | agreed | disputed | waived | upheld
-
-// Only the malt varies. 40 cartons were loaded, 1 is damaged, and ₦350,000 is handed in.
-data Model {
-  returned: Int? = none,
-  sold: Int? = none,
-  is_sent_back: Bool = false,
-  said: List<Said> = [:nothing, :nothing],
-  owed: Int? = none,
+// A step that undoes others, or is always allowed, is tried less often.
+table Sort.weight(self) -> F64 {
+  :send_back or :set_price or :set_role or :next_date or :cancel_repayment => 1.0
+  :correct_load or :count or :sell or :repay => 3.0
+  else                                       => 8.0
 }
 
-fn Model.short(self, kind: Kind) -> Int? {
-  (returned, sold) = (try @returned, try @sold)
-  if @is_sent_back or returned + sold + 1 > 40 { return none }
-  if kind is :stock { (39 - returned - sold) * 9_000 } else { sold * 9_000 + 87_000 - 350_000 }
-}
-
-fn Model.cost(self, kind: Kind) -> Int? {
-  short = try @short(kind)
-  match @said[Int(kind)] {
-    :agreed | :upheld => short
-    :waived => 0
-    else => if short == 0 { 0 } else { none }
-  }
-}
-
-// Takes the step if it's allowed, and returns whether it was.
-fn Model.follow(edit self, step: Step) -> Bool {
-  if @owed is not none { return false }
-  match step {
-    :count(_) | :sell(_) if @said != [:nothing, :nothing] => return false
-    :count(returned) => (@returned, @is_sent_back) = (returned, false)
-    :sell(sold) => @sold = sold
-    :accept(kind) | :contest(kind) => {
-      if (@short(kind) else 0) == 0 or @said[Int(kind)] is not :nothing { return false }
-      @said[Int(kind)] = if step is :accept(_) { :agreed } else { :disputed }
+fn any_step(edit rng: Rng, sort: Sort) -> Step {
+  (van, person, kind) =
+    (any_of(edit rng, Van.all), any_of(edit rng, Person.all), any_of(edit rng, Kind.all))
+  amount = any_of(edit rng, [1, 9_000, 9_001, 14_500, 30_000])
+  match sort {
+    :load => :load(van, person, any_cartons(edit rng, 4))
+    :correct_load => :on_day(van, :correct_load(any_cartons(edit rng, 4)))
+    :count => {
+      (returned, damaged) = (any_cartons(edit rng, 2), any_cartons(edit rng, 1))
+      :on_day(van, :count(returned, damaged, amount - 1, any_of(edit rng, [0, 5_500])))
     }
-    :waive(kind) | :uphold(kind) => {
-      if @said[Int(kind)] is :nothing | :agreed { return false }
-      @said[Int(kind)] = if step is :waive(_) { :waived } else { :upheld }
-    }
-    :send_back if @returned is none or @is_sent_back => return false
-    :send_back => (@is_sent_back, @said) = (true, [:nothing, :nothing])
-    :clear => @owed = (@cost(:stock) else return false) + (@cost(:cash) else return false)
+    :sell => :on_day(van, :sell(any_cartons(edit rng, 2)))
+    :accept => :on_day(van, :accept(kind))
+    :contest => :on_day(van, :contest(kind))
+    :rule => :on_day(van, :rule(kind, any_of(edit rng, [Verdict.all, :part(amount), :nothing])))
+    :send_back => :on_day(van, :send_back)
+    :go_on_without_driver => :on_day(van, :go_on_without_driver)
+    :clear => :on_day(van, :clear)
+    :set_price => :set_price(rng.below(2), amount)
+    :set_role => :set_role(person, any_of(edit rng, [Role.driver, :clerk, :supervisor]))
+    :repay => :repay(person, amount)
+    :cancel_repayment => :cancel_last_repayment(person)
+    :next_date => :next_date
   }
-
-  true
 }
 
-fn send(depot: Depot, id: Str, step: Step) {
-  match step {
-    :count(returned) => depot.count(id, malt_returned: returned)
-    :sell(sold) => depot.sell(id, malt: sold)
-    :accept(kind) => depot.accept(id, kind)
-    :contest(kind) => depot.contest(id, kind)
-    :waive(kind) => depot.bola.send(depot.ruling(id, kind, :waive))
-    :uphold(kind) => depot.bola.send(depot.ruling(id, kind, :uphold))
-    :send_back => depot.bola.send(Server.clearing.send_back(depot.standing(id), "Check it."))
-    :clear => depot.clear(id)
+data Move { sort: Sort, by: Person, step: Step }
+
+// Blind choices would nearly all be refused. So most moves are ones that the model allows, some of
+// those are given to another person, and the rest are blind.
+fn next_move(edit rng: Rng, model: PlainDepot) -> Move {
+  loop {
+    sort = Sort.all[rng.weighted(Sort.all.map(it => it.weight())) else panic("they have weights")]
+    is_blind = rng.chance(0.08)
+    for _ in 0..40 {
+      (by, step) = (any_of(edit rng, Person.all), any_step(edit rng, sort))
+      if step is :on_day(van, _) and model.latest_day(van) is none { continue }
+      if is_blind or model.after(by, step) is not none {
+        return Move {
+          sort,
+          by: if rng.chance(0.2) { any_of(edit rng, Person.all) } else { by },
+          step,
+        }
+      }
+    }
   }
+}
+
+test "the runs have every sort of step, both allowed and refused" {
+  var allowed = Set<Sort>(), refused = Set<Sort>()
+  for seed in 0..10 {
+    var rng = random.new(seed), model = PlainDepot {}
+    for _ in 0..moves_in_a_run {
+      Move { sort, by, step } = next_move(edit rng, model)
+      if model.after(by, step) is some(next) {
+        allowed.add(sort)
+        model = next
+      } else {
+        refused.add(sort)
+      }
+    }
+  }
+
+  expect allowed == Set.of(Sort.all)
+  expect refused == Set.of(Sort.all.filter(sort => sort is not :next_date))
+}
+
+// ## Sending them
+// What a form would have shown comes from the admin's reads. If it came from the form's own query,
+// that query's refusal would hide a mutation that had none.
+
+data Scene { depot: Depot, clients: List<TestClient>, ids: List<Text>, day_ids: List<Text> = [] }
+
+fn Scene.new(depot: Depot) -> Scene {
+  clients: List<TestClient> = [depot.musa, depot.emeka, depot.ngozi, depot.bola, signed_in("admin")]
+  Scene { depot, clients, ids: clients.map(client => client.send(Server.account.me()).id) }
+}
+
+fn Scene.admin(self) -> read TestClient { @clients[Int(Person.admin)] }
+
+fn Scene.product_ids(self) -> List<Text> { [@depot.malt, @depot.soap] }
+
+fn Scene.cartons_of(self, product_id: Str, cartons: [Int]) -> Cartons? {
+  Cartons.of(cartons[if product_id == @depot.malt { 0 } else { 1 }])
+}
+
+fn Scene.load_lines(self, cartons: [Int]) -> List<LoadLine> {
+  @product_ids()
+    .map(product_id => LoadLine { product_id, cartons: @cartons_of(product_id, cartons) })
+}
+
+fn Scene.load_shown(self, saved: Figures) -> LoadEntry {
+  on_board = saved.load.map((product_id, line) => LoadLine {
+    product_id,
+    cartons: blank_if_zero(line.cartons),
+  })
+
+  others = @product_ids().filter(id => not saved.load.has(id))
+  LoadEntry { lines: on_board + others.map(product_id => LoadLine { product_id, cartons: none }) }
+}
+
+fn in_naira(whole: Int) -> Naira { Naira.units(whole * 100) }
+
+fn as_amount(whole: Int) -> Amount { Amount.of(in_naira(whole)) else panic("it's small") }
+
+fn Scene.send_on_day(self, client: TestClient, id: Str, step: DayStep) {
+  day = @admin().send(Server.day_report.of(id)).standing
+  on_board = day.figures.load.keys()
+  match step {
+    :correct_load(cartons) => {
+      typed = LoadEntry { lines: @load_lines(cartons) }
+      _ = client.send(Server.load_correction.save(id, Edit.of(@load_shown(day.figures), typed)))
+    }
+    :count(returned, damaged, cash, transfers) => {
+      lines = on_board.map(product_id => CountLine {
+        product_id,
+        returned: @cartons_of(product_id, returned),
+        damaged: @cartons_of(product_id, damaged),
+      })
+
+      typed = CountEntry { lines, cash: as_amount(cash), transfers: as_amount(transfers) }
+      _ = client.send(Server.counting.save(id, Edit.of(count_shown(day.figures), typed)))
+    }
+    :sell(cartons) => {
+      lines =
+        on_board.map(product_id => SalesLine { product_id, sold: @cartons_of(product_id, cartons) })
+      _ = client.send(Server.sales.save(id, Edit.of(sales_shown(day.figures), SalesEntry {
+        lines,
+      })))
+    }
+    :accept(kind) => client.send(Server.shortages.accept(shortage_in(day, kind)))
+    :contest(kind) => client.send(Server.shortages.contest(shortage_in(day, kind), "It wasn't me."))
+    :rule(kind, verdict) => {
+      (outcome, part): (Outcome, Amount?) = match verdict {
+        :all => (:uphold, none)
+        :part(amount) => (:reduce, as_amount(amount))
+        :nothing => (:waive, none)
+      }
+
+      client.send(Server.shortages.rule(shortage_in(day, kind), outcome, part, "I've checked."))
+    }
+    :send_back => client.send(Server.clearing.send_back(Seen.of(day), "Check it."))
+    :go_on_without_driver => client.send(Server.clearing.go_on_without_driver(Seen.of(day), "Ill."))
+    :clear => client.send(Server.clearing.clear(Seen.of(day)))
+  }
+}
+
+fn Scene.send(edit self, model: PlainDepot, by: Person, step: Step) {
+  client = copy @clients[Int(by)]
+  match step {
+    :load(van, driver, cartons) => {
+      van_id = if van is :ikeja { copy @depot.ikeja } else { copy @depot.yaba }
+      load = NewLoad { driver_id: @ids[Int(driver)], lines: @load_lines(cartons) }
+      @day_ids.push(client.send(Server.loading.send_out(van_id, load)))
+    }
+    :on_day(van, day_step) => {
+      @send_on_day(client, @day_ids[model.latest_day(van) else panic("it has been out")], day_step)
+    }
+    :set_price(product, whole) => {
+      listing = copy client.send(Server.prices.list())[product]
+      price = Price.of(in_naira(whole)) else panic("it's above zero")
+      change = Edit.of(listing.details, Details { ..listing.details, price })
+      _ = client.send(Server.prices.update(listing.id, change))
+    }
+    :set_role(person, role) => client.send(Server.people.set_role(@ids[Int(person)], role))
+    :repay(driver, amount) => {
+      balance = @admin().send(Server.debts.statement(@ids[Int(driver)])).balance
+      client.send(Server.debts.repay(Seen.of(balance), as_amount(amount), :cash))
+    }
+    :cancel_last_repayment(driver) => {
+      entries = @admin().send(Server.debts.statement(@ids[Int(driver)])).entries
+      id = entries.first_where(entry => entry.item is :repayment(_))?.id else "none"
+      client.send(Server.debts.cancel(@ids[Int(driver)], id, "A slip."))
+    }
+    :next_date => wait(24h)
+  }
+}
+
+fn shortage_in(day: Standing, kind: Kind) -> Seen<Shortage> {
+  response = if kind is :stock { day.stock } else { day.cash }
+  Seen.of(Shortage { day_id: day.id, kind, figures: day.figures, response })
 }
 
 // A refusal has to be the mutation's own, with its reason, and not a rule that stopped it later.
-fn is_taken(depot: Depot, id: Str, step: Step) -> Bool {
-  send(depot, id, step) catch refusal {
-    expect refusal.kind is :invalid
+fn Scene.is_taken(edit self, model: PlainDepot, by: Person, step: Step) -> Bool {
+  @send(model, by, step) catch refusal {
+    expect refusal.kind is :invalid | :forbidden | :not_found
+    expect refusal.code != "changed_elsewhere"
     return false
   }
 
   true
 }
 
-test "the server takes just the steps that the model does, and charges the same" (
-  steps: [Step; 30],
-) {
-  set_time_limit(3m)
+// ## Comparing
+
+fn Scene.check_day(self, model: PlainDepot, at: Int) {
+  (report, day) = (@admin().send(Server.day_report.of(@day_ids[at])), copy model.days[at])
+  tallies = report.standing.figures.tallies()
+  for i, line in day.lines {
+    found = tallies.first_where(it => it.product_id == @product_ids()[i])
+    expect found.map(
+      it => (Naira(it.price), Int(it.loaded), Int(it.sold), Int(it.returned), Int(it.damaged))
+    )
+      == line.price.map(
+        price => (in_naira(price), line.loaded, line.sold, line.returned, line.damaged)
+      )
+  }
+
+  expect report.summary.date.day == 1 + day.date
+  expect report.summary.stock_short == day.short(:stock).map(in_naira)
+  expect report.summary.cash_short == day.short(:cash).map(in_naira)
+  expect report.summary.charged == day.charged.map(in_naira)
+  expect report.history.map(it => it.who.lower_ascii()) == day.history.map(it => Text(it.name))
+}
+
+fn Scene.check_debt(self, model: PlainDepot, driver: Person) {
+  statement = @admin().send(Server.debts.statement(@ids[Int(driver)]))
+  expect statement.balance.owed == in_naira(model.owed(driver))
+}
+
+// Someone whose role has changed sees by their new one, but never loses sight of their own days.
+fn Scene.check_what_is_seen(self, model: PlainDepot, viewer: Person) {
+  client = copy @clients[Int(viewer)]
+  var visible = List<Text>()
+  for at, day in reverse model.days {
+    may_see = day.driver == viewer or model.role(viewer) is not :driver
+    expect (client.send(Server.day_report.of(@day_ids[at])) succeeds) == may_see
+    if may_see { visible.push(@day_ids[at]) }
+  }
+
+  expect client.send(Server.history.days(none)).days.map(day => day.id) == visible
+  for other in Person.all {
+    expect (client.send(Server.debts.statement(@ids[Int(other)])) succeeds)
+      == (other == viewer or model.supervises(viewer))
+  }
+}
+
+fn Scene.check_report(self, model: PlainDepot) {
+  (report, cleared) =
+    (@admin().send(Server.reports.monthly(none)), model.days.filter(day => day.charged is not none))
+  expect (report.totals.days, report.open_days) == (cleared.size, model.days.size - cleared.size)
+  expect report.totals.sales == in_naira(cleared.sum(day => day.sales()))
+  expect report.totals.stock_short == in_naira(cleared.sum(day => day.short(:stock) else 0))
+  expect report.totals.cash_short == in_naira(cleared.sum(day => day.short(:cash) else 0))
+  expect report.totals.charged == in_naira(cleared.sum(day => day.charged else 0))
+}
+
+test "the server takes just the steps that the model does, and shows the same figures" (seed: u32) {
+  set_time_limit(5m)
   at_depot(depot => {
-    var model = Model {}
-    id = depot.loaded_day()
-    for step in steps {
-      expect is_taken(depot, id, step) == model.follow(step)
-      expect musas_statement(depot).balance.owed.units == (model.owed else 0) * 100
+    var rng = random.new(seed), model = PlainDepot {}, scene = Scene(depot)
+    for _ in 0..moves_in_a_run {
+      Move { by, step, .. } = next_move(edit rng, model)
+      next = model.after(by, step)
+      expect scene.is_taken(model, by, step) == (next is not none)
+      if next is some(changed) { model = changed }
+      match step {
+        :load(van, _, _) | :on_day(van, _) => if model.latest_day(van) is some(at) {
+          scene.check_day(model, at)
+          scene.check_debt(model, model.days[at].driver)
+        }
+        :repay(driver, _) | :cancel_last_repayment(driver) => scene.check_debt(model, driver)
+        :set_role(person, _) => scene.check_what_is_seen(model, person)
+        :set_price(_, _) | :next_date => {}
+      }
     }
 
-    expect (depot.loaded_day() fails _) == (model.owed is none)
+    for at in 0..model.days.size { scene.check_day(model, at) }
+    for person in Person.all { scene.check_what_is_seen(model, person) }
+    scene.check_report(model)
   })
 }

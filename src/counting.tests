@@ -6,6 +6,8 @@ import ./people { invited }
 
 with scenarios
 
+pub fn count_shown(saved: Figures) -> CountEntry { CountEntry(saved) }
+
 test "a clerk counts a van, and a correction keeps the old figures in the history" with test_tabs {
   at_depot(depot => {
     _ = depot.loaded_day()

@@ -5,6 +5,8 @@ import ./depot { at_depot }
 
 with scenarios
 
+pub fn sales_shown(saved: Figures) -> SalesEntry { SalesEntry(saved) }
+
 test "a driver enters their sales, and sees each shortage" with test_tabs {
   at_depot(depot => {
     depot.count(depot.loaded_day())
