@@ -142,10 +142,14 @@ pub fn Viewer.permit_repayments(self, driver_id: Str) {
   if @repayment_refusal(driver_id) is some(reason) { fail calls.forbidden(reason) }
 }
 
-spec fn kobo_charged(day: Day) -> Int { if day.charges is some(it) { it.stock.units + it.cash.units } else { 0 } }
+spec fn kobo_charged(day: Day) -> Int {
+  if day.charges is some(it) { it.stock.units + it.cash.units } else { 0 }
+}
 
 pub fn charged_days(db: State, viewer: Viewer, driver_id: Str) -> List<(Text, Day)> {
-  claim if succeeds { result.sum(((_, day)) => kobo_charged(day)) == db.charged(driver_id) }
+  claim if succeeds {
+    result.sum(((_, day)) => kobo_charged(day)) == db.charged(driver_id)
+  }
 
   viewer.permit_debts_of(driver_id)
   db.charged_day_ids(driver_id).map(id => (id, day(db, viewer, id)))
@@ -161,8 +165,11 @@ pub fn repayment(db: State, viewer: Viewer, driver_id: Str, id: Str) -> Repaymen
 }
 
 pub fn repayments(db: State, viewer: Viewer, driver_id: Str) -> List<(Text, Repayment)> {
-  claim if succeeds { result.sum(((_, paid)) => paid.credit().units) == db.repaid(driver_id) }
+  claim if succeeds {
+    result.sum(((_, paid)) => paid.credit().units) == db.repaid(driver_id)
+  }
 
   viewer.permit_debts_of(driver_id)
-  db.repayments_of(driver_id).map((((_, id), row)) => (id, viewer.read(row) else panic("it's their own, or they supervise")))
+  db.repayments_of(driver_id)
+    .map((((_, id), row)) => (id, viewer.read(row) else panic("it's their own, or they supervise")))
 }

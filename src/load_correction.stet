@@ -60,17 +60,25 @@ export mutation save(edit db: State, edit tx: Tx, id: Text, entry: Edit<LoadEntr
 
 // A product that's taken off stays as a line of no cartons, so that its sales can't vanish with it.
 fn checked(db: State, entry: Edit<LoadEntry>, saved: Figures) -> Map<Text, Loaded> {
-  claim if succeeds { every id, _ in saved.load { result.has(id) } }
-  claim if succeeds { every id, line in result { price_for(db, saved, id) == line.price } }
+  claim if succeeds {
+    every id, _ in saved.load { result.has(id) }
+  }
+
+  claim if succeeds {
+    every id, line in result { price_for(db, saved, id) == line.price }
+  }
 
   typed = loading.priced(entry.over(entry_for(db, saved)).lines, products_for(db, saved))
   var load = copy saved.load
   for product_id, line in saved.load {
     invariant every id, it in load { saved.load.get(id)?.price == it.price }
+
     load[product_id] = Loaded { ..line, cartons: 0 }
   }
+
   for product_id, line in typed {
     invariant every id, it in load { price_for(db, saved, id) == it.price }
+
     load[product_id] = line
   }
 

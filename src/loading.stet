@@ -115,7 +115,11 @@ fn check_driver(db: State, tx: Tx, driver_id: Str) {
 
 // Prices come from `products`, and never from the browser.
 pub fn priced(lines: [LoadLine], products: [Loadable]) -> Map<Text, Loaded> {
-  claim if succeeds { every id, line in result { any it in products { it.product_id == id and it.price == line.price } } }
+  claim if succeeds {
+    every id, line in result {
+      any it in products { it.product_id == id and it.price == line.price }
+    }
+  }
 
   var load = Map<Text, Loaded>()
   for line in lines {

@@ -29,7 +29,13 @@ pub type Step =
   | next_date
 
 // `price` is none for a product that has never been on the van.
-pub data Line { price: Int? = none, loaded: Int = 0, sold: Int = 0, returned: Int = 0, damaged: Int = 0 }
+pub data Line {
+  price: Int? = none,
+  loaded: Int = 0,
+  sold: Int = 0,
+  returned: Int = 0,
+  damaged: Int = 0,
+}
 
 fn Line.not_back(self) -> Int { @loaded - @returned - @damaged }
 
@@ -95,7 +101,8 @@ fn PlainDay.load(edit self, cartons: [Int], prices: [Int]) -> Bool {
 fn PlainDay.follow(edit self, step: DayStep, prices: [Int], today: Int) -> Bool {
   is_counted = @money is not none and not @is_sent_back
   match step {
-    :correct_load(_) | :count(_, _, _, _) | :sell(_) if @said != [:nothing, :nothing] => return false
+    :correct_load(_) | :count(_, _, _, _) | :sell(_) if @said != [:nothing, :nothing] =>
+      return false
     :correct_load(cartons) => return @load(cartons, prices)
     :count(returned, damaged, cash, transfers) => {
       for i in 0..2 {
@@ -120,7 +127,12 @@ fn PlainDay.follow(edit self, step: DayStep, prices: [Int], today: Int) -> Bool 
     }
     :rule(kind, verdict) => {
       short = @short(kind) else 0
-      charge = match verdict { :all => short; :part(amount) => amount; :nothing => 0 }
+      charge = match verdict {
+        :all => short
+        :part(amount) => amount
+        :nothing => 0
+      }
+
       if short == 0 or charge > short or @said[Int(kind)] is :nothing | :agreed { return false }
       @said[Int(kind)] = :ruled(charge)
     }
@@ -160,7 +172,9 @@ pub fn PlainDepot.role(self, person: Person) -> Role { @roles[Int(person)] }
 
 pub fn PlainDepot.supervises(self, person: Person) -> Bool { @role(person) is :supervisor | :admin }
 
-pub fn PlainDepot.latest_day(self, van: Van) -> Int? { @days.find_last_where(day => day.van == van) }
+pub fn PlainDepot.latest_day(self, van: Van) -> Int? {
+  @days.find_last_where(day => day.van == van)
+}
 
 pub fn PlainDepot.owed(self, driver: Person) -> Int {
   @days.sum(day => if day.driver == driver { day.charged else 0 } else { 0 })
@@ -193,7 +207,8 @@ pub fn PlainDepot.after(self, by: Person, step: Step) -> PlainDepot? {
     :set_price(product, price) => next.prices[product] = price
     :set_role(person, _) if by is not :admin or person is :admin => return none
     :set_role(person, role) => next.roles[Int(person)] = role
-    :repay(driver, _) | :cancel_last_repayment(driver) if not @supervises(by) or by == driver => return none
+    :repay(driver, _) | :cancel_last_repayment(driver) if not @supervises(by) or by == driver =>
+      return none
     :repay(driver, amount) => {
       if amount > @owed(driver) { return none }
       next.repayments.push(Repaid { driver, amount })
