@@ -3,7 +3,8 @@ import server/scenarios { anonymous }
 import server/two_worlds
 import ./account { joined, signed_in }
 import ./debts { repaying }
-import ./depot { open_depot }
+import ./depot { open_depot, stock_price_list }
+import ./load_correction { correcting_soap }
 import ./main { play }
 import ./people { invited }
 
@@ -11,13 +12,10 @@ import ./people { invited }
 // may not. It finds each export by itself.
 test "each route keeps drivers apart" with scenarios {
   set_time_limit(10m)
-  access_test.run(play, set_up_driver, [
+  access_test.run(play_with_prices, set_up_driver, [
     :shared("/_calls/account/join"),
     :shared("/_calls/reset/*"),
     :shared("/_calls/prices/list"),
-    // Its request lists every product, so it can't be the same for both drivers, as this test
-    // needs. load_correction.tests has each of the other roles try it.
-    :untested("/_calls/load_correction/save"),
   ])
 }
 
@@ -75,6 +73,15 @@ const not_for_clerks = """
   /_calls/reports/* /_calls/debts/* /_calls/prices/* except /_calls/debts/statement /_calls/prices/list
   """
 
+// A load's correction lists every product, and this test needs the same requests for both drivers.
+// So the price list is complete before either of them comes.
+fn play_with_prices(scene: fn()) {
+  play(() => {
+    _ = stock_price_list(signed_in("admin"))
+    scene()
+  })
+}
+
 // This is called for each of two drivers, on one server. Each gets a debt and a day that's open.
 fn set_up_driver(name: Str) -> Customer {
   (depot, admin) = (open_depot("-{name}"), signed_in("admin"))
@@ -84,7 +91,7 @@ fn set_up_driver(name: Str) -> Customer {
 
   _ = depot.cleared_day()
   depot.bola.send(repaying(depot, 1_000))
-  _ = depot.short_day()
+  _ = depot.ngozi.send(correcting_soap(depot, depot.short_day(), 11))
   Customer {
     people: [copy depot.musa],
     staff: [copy admin, copy depot.bola, copy depot.ngozi],  // They may see every driver's days.

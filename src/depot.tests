@@ -31,13 +31,24 @@ pub data Depot {
 
 pub fn at_depot(scene: fn(Depot)) { play(() => scene(open_depot())) }
 
-// `tag` goes after each name, for a test that opens two of these on one server.
+// Adds the malt and the soap, unless they're listed already, and returns their ids.
+pub fn stock_price_list(supervisor: TestClient) -> (Text, Text) {
+  malt = listed(supervisor, Details { name: "Malt", price: 9_000 })
+  (malt, listed(supervisor, Details { name: "Soap", category: :soap, price: 14_500 }))
+}
+
+fn listed(supervisor: TestClient, details: Details) -> Text {
+  listings = supervisor.send(Server.prices.list())
+  if listings.first_where(it => it.details == details) is some(found) { return found.id }
+  supervisor.send(Server.prices.add(details))
+}
+
+// `tag` goes after each person's and van's name, for a test that opens two of these on one server.
 pub fn open_depot(tag: Str = "") -> Depot {
   (bola, _) = invited("Bola{tag}", :supervisor)
   (ngozi, ngozi_id) = invited("Ngozi{tag}", :clerk)
   ((musa, musa_id), (emeka, emeka_id)) = (invited("Musa{tag}"), invited("Emeka{tag}"))
-  malt = bola.send(Server.prices.add(Details { name: "Malt{tag}", price: 9_000 }))
-  soap = bola.send(Server.prices.add(Details { name: "Soap{tag}", category: :soap, price: 14_500 }))
+  (malt, soap) = stock_price_list(bola)
   ikeja = bola.send(Server.vans.add(VanDetails {
     name: "Ikeja{tag}",
     plate: "KJA-482XA{tag.first_bytes(4)}",

@@ -7,7 +7,7 @@ import ./prices { Details }
 
 with scenarios
 
-fn correcting_soap(depot: Depot, id: Str, cartons: Cartons?) -> ExportCall<LoadEntry> {
+pub fn correcting_soap(depot: Depot, id: Str, cartons: Cartons?) -> ExportCall<LoadEntry> {
   seen = depot.ngozi.send(Server.load_correction.form(id)).form.entry
   var entry = copy seen
   entry.lines[1].cartons = cartons
