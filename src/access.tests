@@ -62,6 +62,35 @@ test "neither a clerk nor another driver can tell what a driver has repaid" with
   })
 }
 
+test "they can't tell that a driver has repaid anything at all" with scenarios {
+  set_time_limit(10m)
+  two_worlds.run(play, worlds => {
+    depot = open_depot()
+    _ = depot.cleared_day()
+    _ = worlds.secretly(
+      owner: depot.bola,
+      outsiders: [copy depot.emeka, copy depot.ngozi],
+      () => depot.bola.post_call(repaying(depot, 1_000)),
+    )
+  })
+}
+
+test "a driver can't tell that another has gone out at all" with scenarios {
+  set_time_limit(10m)
+  two_worlds.run(play, worlds => {
+    depot = open_depot()
+    emeka = depot.for_emeka()
+    id = emeka.short_day()
+    emeka.accept(id, :cash)
+    emeka.contest(id, :stock)
+    _ = worlds.secretly(
+      owner: depot.ngozi,
+      outsiders: [copy depot.emeka, anonymous()],
+      () => depot.ngozi.post_call(depot.loading(depot.ikeja, depot.musa_id)),
+    )
+  })
+}
+
 // What a role may use comes after `except`, so that a route that's added later is refused too.
 const not_for_supervisors = """
   /_calls/loading/* /_calls/load_correction/* /_calls/counting/* /_calls/people/*

@@ -14,6 +14,7 @@ import server/private_rows
 import server/saved_state
 import ./access
 import ./people
+import ./privacy
 import ./routes
 import ./state { database }
 
@@ -22,6 +23,15 @@ claim never uses private_rows.read_as except [
   access.Viewer.read,
   state.State.rules,
   state.State.invariants,
+]
+
+// A clerk may read a driver's days but not their repayments, so each kind of row has its own way
+// in.
+claim never uses access.Viewer.read except [
+  access.day,
+  access.events,
+  access.repayment,
+  access.repayments,
 ]
 
 fn main() {
