@@ -1,4 +1,5 @@
 import calls { ExportCall, Seen }
+import tasks
 import test_tabs { css }
 import server/scenarios { wait }
 import ./account { signed_in }
@@ -46,6 +47,19 @@ test "two supervisors don't both record one repayment" {
     depot.bola.send(call)
     expect signed_in("admin").send(call) fails e and e.code == "changed_elsewhere"
     expect musas_statement(depot).balance.owed == 9_000
+  })
+}
+
+test "of two repayments of a whole debt that arrive together, just one is saved" {
+  at_depot(depot => {
+    _ = depot.cleared_day()
+    (supervisors, call) = ([copy depot.bola, signed_in("admin")], repaying(depot, 11_000))
+    simulate(only: [], () => {
+      replies = tasks.map_index(2, i => supervisors[i].post_call(call))
+      expect replies.count(reply => reply.status() == 200) == 1
+      expect replies.all(reply => reply.status() < 500)
+      expect musas_statement(depot).balance.owed == 0
+    })
   })
 }
 
