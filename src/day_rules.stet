@@ -15,10 +15,13 @@ fn is_judge_of(day: Day, tx: saved_state.Tx) -> Bool {
     and not day.clerk_ids.has(tx.user_id)
 }
 
-fn has_same_count(a: Figures, b: Figures) -> Bool {
+// Comparing maps is slow to prove. Here and below, a claim settles the case of figures that a
+// mutation has left alone, so that the proof for each mutation needn't.
+fn has_same_load_and_count(a: Figures, b: Figures) -> Bool {
   claim if identical(a.load, b.load) and identical(a.count, b.count) { result }
 
-  a.load == b.load and a.count == b.count
+  Figures { load, count, sales: _ } = a  // A new figure won't compile until a rule covers it.
+  load == b.load and count == b.count
 }
 
 fn has_same_sales(a: Map<Text, Cartons>?, b: Map<Text, Cartons>?) -> Bool {
@@ -38,7 +41,7 @@ fn keeps_identity(was: Day?, day: Day) -> Bool {
 
 fn only_clerk_counts(was: Day?, day: Day, tx: saved_state.Tx) -> Bool {
   is_untouched = was is some(earlier)
-    and has_same_count(day.figures, earlier.figures)
+    and has_same_load_and_count(day.figures, earlier.figures)
     and (day.needs_recount or not earlier.needs_recount)
 
   is_untouched or (is_clerk_for(day, tx) and day.clerk_ids.has(tx.user_id))
@@ -116,7 +119,7 @@ fn rules_fairly(was: Response?, now: Response?, day: Day, kind: Kind, tx: saved_
 fn keeps_answered_figures(was: Day?, day: Day) -> Bool {
   earlier = was else return true
   (earlier.stock is none and earlier.cash is none)
-    or (has_same_count(day.figures, earlier.figures)
+    or (has_same_load_and_count(day.figures, earlier.figures)
       and has_same_sales(day.figures.sales, earlier.figures.sales))
 }
 

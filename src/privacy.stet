@@ -28,11 +28,23 @@ fn ask_about_day(query: DayQuery, user: User, db: State, now: Now, id: Text) {
 }
 
 // A driver who asks for another's day is refused just as they would be by an empty server.
-pub fn anothers_day_is_hidden(query: DayQuery, user: User, db: State, now: Now, id: Text) -> ProofOnly<Bool> fails nothing {
+pub fn anothers_day_is_hidden(
+  query: DayQuery,
+  user: User,
+  db: State,
+  now: Now,
+  id: Text,
+) -> ProofOnly<Bool> fails nothing {
   claim result
 
-  if user.role != Role.driver.rank() or db.days.get(id)?.owner == user.id { return proof_only(true) }
-  (real, empty) = (refusal(() => ask_about_day(query, user, db, now, id)), refusal(() => ask_about_day(query, user, State {}, now, id)))
+  if user.role != Role.driver.rank() or db.days.get(id)?.owner == user.id {
+    return proof_only(true)
+  }
+
+  (real, empty) = (
+    refusal(() => ask_about_day(query, user, db, now, id)),
+    refusal(() => ask_about_day(query, user, State {}, now, id)),
+  )
   proof_only(real is not none and identical(real, empty))
 }
 
@@ -46,16 +58,26 @@ fn ask_about_debt(query: DebtQuery, user: User, db: State, driver_id: Text) {
 }
 
 // The same goes for a driver or a clerk who asks for another's debt.
-pub fn anothers_debt_is_hidden(query: DebtQuery, user: User, db: State, driver_id: Text) -> ProofOnly<Bool> fails nothing {
+pub fn anothers_debt_is_hidden(
+  query: DebtQuery,
+  user: User,
+  db: State,
+  driver_id: Text,
+) -> ProofOnly<Bool> fails nothing {
   claim result
 
   if user.role >= Role.supervisor.rank() or driver_id == user.id { return proof_only(true) }
-  (real, empty) = (refusal(() => ask_about_debt(query, user, db, driver_id)), refusal(() => ask_about_debt(query, user, State {}, driver_id)))
+  (real, empty) = (
+    refusal(() => ask_about_debt(query, user, db, driver_id)),
+    refusal(() => ask_about_debt(query, user, State {}, driver_id)),
+  )
   proof_only(real is not none and identical(real, empty))
 }
 
-// Nor can any other export get a repayment for them, since only these two functions open one.
-pub fn anothers_repayment_stays_closed(user: User, db: State, driver_id: Text, id: Text) -> Bool fails nothing {
+// Nor can any other export get a repayment for them, since it has to ask one of these two
+// functions.
+pub fn anothers_repayment_stays_closed(user: User, db: State, driver_id: Text, id: Text) -> Bool
+    fails nothing {
   claim result
 
   if user.role >= Role.supervisor.rank() or driver_id == user.id { return true }
