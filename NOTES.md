@@ -10,20 +10,20 @@ The brief is silent on these. Each has the answer that the app gives today.
 - **What if the driver never enters their sales, or never answers?** From the next day a supervisor may go on without them, so that the van isn't held for good. Each unanswered shortage then needs a ruling, as if it had been contested.
 
 ## Rules that always hold
-1. Every loaded carton ends up as sold, returned, damaged or short, exactly once.
+1. Every loaded carton ends up as sold, returned, damaged or short, exactly once. A product is never dropped from a load, and nothing else is sold or counted.
 2. Stock and cash are reconciled separately. Neither makes up for the other.
 3. Only a clerk records a load or a count. A driver never changes them, even after becoming a clerk.
-4. Only a day's own driver accepts or contests its shortages. Only they enter its sales, unless a supervisor goes on without them.
+4. Only a day's own driver accepts or contests its shortages, and not before it's counted. Only they enter its sales, unless a supervisor goes on without them, on a later date.
 5. A contested shortage is never charged before a ruling.
 6. A driver is charged just what they accepted or what was ruled, and never more than was short.
 7. An answer or a ruling stands only for the figures that it was given on.
-8. Only a supervisor rules on a day or clears it, and never one that they drove or counted.
+8. Only a supervisor rules on a day, sends it back or clears it, and never one that they drove or counted.
 9. A van can't load again until its last day is cleared, and nor can its driver.
-10. A cleared day never changes, and no day is ever deleted.
+10. A cleared day and its history never change, and no day is ever deleted.
 11. Only a supervisor changes the price list or the vans. A new price doesn't touch cartons that are already loaded.
-12. Every change to a day is added to its history, under the name of whoever made it. The history is never rewritten.
-13. Only a supervisor records a repayment, and never their own. Nobody repays more than they owe.
-14. A driver sees nobody else's days or debts, and a clerk sees nobody's repayments.
+12. Every change to a day is added to its history, with its time and the name of whoever made it. The history is never rewritten.
+13. Only a supervisor records a repayment, under their own name, and never their own repayment. Nobody repays more than they owe.
+14. A driver sees nobody else's days or debts, and a clerk sees nobody else's repayments. So a day, its history and a repayment always belong to their own driver.
 
 ## Who may see and do what
 | Role | Sees | Does |
@@ -39,7 +39,7 @@ Nobody joins without an invitation. A supervisor can't do a clerk's work, since 
 - A day's date is the date in Lagos when it was loaded. A van may go out twice on one date, if its first day has been cleared.
 - A van only goes out if it's in service, with a driver who has accepted their invitation and isn't disabled.
 - The count and the sales can come in either order. Each is limited by the load, and not by the other. If together they come to more than the load, the day waits until one is corrected.
-- A clerk can correct the load or the count, and the driver the sales, until a shortage has been answered. The history keeps the old figures. A product that's added to a load gets the price that it has then.
+- A clerk can correct the load or the count, and the driver the sales, until a shortage has been answered. The history keeps the old figures. A product that's added to a load gets the price that it has then, and one that's taken off stays as a line of no cartons.
 - A load can't be canceled. One that was made by mistake is counted back in, and a van that brings everything back needs no sales.
 - A driver can't take back an answer. A supervisor can send the day back, which withdraws every answer and ruling, and waits for a clerk to count again.
 - A ruling charges all, part or none of a shortage, and gives a reason. It can be replaced until the day is cleared.

@@ -14,32 +14,49 @@ Sign in at http://127.0.0.1:8081 with those. Add the vans and the prices, and in
     stet accept   # records the saved types, after they change
 
 ## What's proved
-**Of every mutation,** including any that's added later (src/rules.stet). Each is also checked as a change is saved.
+The proofs take Stet's store and its sign-in on trust, and say nothing of a call that panics, as on a total too large to hold.
+
+**Of every mutation,** including any that's added later (src/rules.stet). Each is also checked as a change is saved. They're about changes, so they don't cover rows that another release saved.
 - Only a clerk records a load or a count, and never for a day that they drove.
-- Only a day's driver accepts or contests its shortages. Only they enter its sales, unless a supervisor marks them absent for both shortages.
+- Cartons are loaded at the list price, and keep it. A product is never dropped from a load, and no change brings in sales or returns of one that isn't on it.
+- Only a day's driver accepts or contests its shortages, and not before it's counted. Only they enter its sales, unless a supervisor marks them absent for both shortages.
+- A day has the date on which it was loaded, and its driver is only marked absent on a later one. Working out the date in Lagos is only tested.
 - A driver is charged the shortage that they accepted, or else what was ruled. So a contested shortage is never charged before a ruling.
 - A ruling is for no more than is short, and a day's figures can't change under an answer or a ruling.
-- Only a supervisor who neither drove nor counted a day rules on it or clears it.
+- Only a supervisor who neither drove nor counted a day rules on it, sends it back or clears it. Sending it back withdraws every answer and ruling.
 - A day is only cleared once it has been counted, and no product has more sold, returned and damaged than was loaded.
-- A van or a driver can't begin a day while they have another that's open. That the store's index lists the open days is only tested.
-- A cleared day never changes, and no day is deleted. Each change to a day adds a line to its history under the right name, and no line is ever changed. What the line says is only tested.
+- A van or a driver can't begin a day while they have another that's open.
+- A cleared day and its history never change, and no day is deleted. Each change to a day adds a line to its history with the right name and time, and no line is ever changed. What the line says is only tested.
 - Only a supervisor changes the prices or the vans, or records or cancels a repayment, and never their own repayment.
+- A repayment is for no more than its driver owes at the time, and says who recorded it, and when. After that it can only be canceled.
+- A day, its history and a repayment are saved with their own driver as their owner. A new release also checks that of the rows that it starts with.
 
-**Of the arithmetic** (share/figures_proofs.stet and src/day.stet), short of a total too large to hold.
+**Of the holds and the debts** (src/state_proofs.stet). These go by the saved rows, so a slip in an index would break them.
+- A van or a driver is held whenever a day of theirs isn't cleared, and never otherwise.
+- A driver's balance is all that their cleared days charged, less their repayments that weren't canceled. The lines of a statement, and who is on the list of debts, are only tested.
+
+**Of the arithmetic** (share/figures_proofs.stet and src/day.stet).
 - Every loaded carton is sold, returned, damaged or short, exactly once, and a day whose figures add up is always reconciled.
 - The stock shortage is the price of the missing cartons, whatever money was handed in. The cash shortage is what's unpaid of the sales.
 - A day with nothing short costs its driver nothing.
 
-**Of privacy.** Days, their histories and repayments are private rows. One function opens them for the exports, and it never opens one driver's row for another.
+**Of privacy** (src/access.stet, src/privacy.stet and src/main.stet).
+- Days, their histories and repayments are private rows. One function opens them for the exports, and it never opens one driver's row for another. A clerk can't have it open anyone else's repayment.
+- A driver who asks for another's day, or for one of its forms, is refused just as if it didn't exist. A driver or a clerk who asks for another's statement, or for the list of debts, gets the same refusal whatever is saved.
+- That doesn't cover the rows' keys and indexes, which any export could count, or the lists of days, the mutations' refusals or how long a reply takes.
+
+## What's only checked as it runs
+- Only a supervisor changes someone else's name.
+- No stored debt is below zero. That's checked when a new release starts, and on each new repayment.
 
 ## What's only tested
-- That cartons are loaded at the list price and keep it, and that nobody repays more than they were charged. Both are also checked on every change.
 - That what's saved is what was typed, that a fair request is accepted, and that a decision made on an out-of-date screen is refused.
-- That a supervisor waits until the next day to go on without a driver.
-- The sums of debts and of the report, and everything on the page.
-- That no reply gives away a driver's shortage or repayment in some other way, and that clerks can't see debts.
+- That a van only goes out if it's in service, with a driver who can sign in, and what's taken as sold when a driver is absent.
+- Who may invite people, disable them and give roles.
+- The sums of the report, and everything on the page.
+- That no other reply tells a driver of another's day or shortage, or tells a driver or a clerk of another's repayment.
 
-The tests also cover people acting at once, lost replies, crashes, and a day's steps in any order against a plain model.
+The tests also cover people acting at once, lost replies and crashes. In src/any_order.tests, five people try every step in any order, with two vans and two products, while dates, prices and roles change, and the server has to agree with a plain model. The access test tries every export, but can't repeat nine writes that only work once as each other role, so scenes test those refusals.
 
 ## Where things are
 - share/figures.stet has the arithmetic, and src/day.stet says what can happen to a day next.
