@@ -193,6 +193,41 @@ test "going on without a driver keeps their answer, and their sales as far as th
   })
 }
 
+test "sales that were taken from a wrong count don't outlive its recount" {
+  at_depot(depot => {
+    // Musa sold 32 cartons of malt and paid for them all, but 7 returns are written down as 17.
+    id = depot.loaded_day()
+    has_sales = each(true, false)
+    if has_sales { depot.sell(id, malt: 32) }
+    depot.count(id, malt_returned: 17, cash: 325_000)
+    wait(14h)
+    depot.bola.send(Server.clearing.go_on_without_driver(depot.standing(id), "Ill."))
+    depot.bola.send(Server.clearing.send_back(depot.standing(id), "Too much money came in."))
+    depot.count(id, cash: 325_000)
+    expect depot.report(id).summary.stage
+      == if has_sales { :ready_to_clear } else { :awaiting_sales }
+
+    if not has_sales {
+      depot.bola.send(Server.clearing.go_on_without_driver(depot.standing(id), "Still ill."))
+    }
+
+    depot.clear(id)
+    day = depot.report(id).summary
+    expect day.due == 375_000 and day.stock_short == 0 and day.charged == 0
+  })
+}
+
+test "the history keeps a driver's own figure when their sales are cut down" {
+  at_depot(depot => {
+    id = depot.short_day()
+    depot.sell(id, malt: 40)
+    wait(14h)
+    depot.bola.send(Server.clearing.go_on_without_driver(depot.standing(id), "Ill."))
+    expect depot.report(id).history.last()?.detail
+      == "Ill. (Taken as 38 cartons sold, worth ₦375,000.) Malt sold: 40 → 32."
+  })
+}
+
 test "only a supervisor sends a day back, or goes on without its driver" {
   at_depot(depot => {
     seen = depot.standing(depot.short_day())
