@@ -73,12 +73,9 @@ fn keeps_prices(state: State, was: Day?, day: Day) -> Bool {
   })
 }
 
-// A supervisor who fills in the sales for an absent driver has to leave both shortages in dispute.
+// The saved sales are the driver's own word, even when a day goes on without them.
 fn only_driver_sells(was: Day?, day: Day, tx: saved_state.Tx) -> Bool {
-  is_absent = day.stock?.answer is some(:absent(_)) and day.cash?.answer is some(:absent(_))
-  has_same_sales(day.figures.sales, was?.figures.sales)
-    or tx.user_id == day.driver_id
-    or (is_absent and is_judge_of(day, tx))
+  has_same_sales(day.figures.sales, was?.figures.sales) or tx.user_id == day.driver_id
 }
 
 // An answer can't be swapped for another, so a contest can't be turned into an acceptance.

@@ -48,6 +48,7 @@ pub data PlainDay {
   lines: List<Line> = [Line {}, Line {}],
   money: (Int, Int)? = none,
   has_sales: Bool = false,
+  entered_sales: List<Int>? = none,  // as the driver gave them
   is_sent_back: Bool = false,
   said: List<Said> = [:nothing, :nothing],
   charged: Int? = none,
@@ -118,7 +119,7 @@ fn PlainDay.follow(edit self, step: DayStep, prices: [Int], today: Int) -> Bool 
         if @lines[i].price is not none { @lines[i].sold = cartons[i] }
       }
 
-      @has_sales = true
+      (@has_sales, @entered_sales) = (true, @lines.map(line => line.sold))
       return @lines.all(line => line.sold <= line.loaded)
     }
     :accept(kind) | :contest(kind) => {
@@ -137,7 +138,11 @@ fn PlainDay.follow(edit self, step: DayStep, prices: [Int], today: Int) -> Bool 
       @said[Int(kind)] = :ruled(charge)
     }
     :send_back | :go_on_without_driver if not is_counted => return false
-    :send_back => (@is_sent_back, @said) = (true, [:nothing, :nothing])
+    :send_back => {
+      (@is_sent_back, @said) = (true, [:nothing, :nothing])
+      @has_sales = @entered_sales is not none
+      for i in 0..2 { @lines[i].sold = @entered_sales?.get(i) else 0 }
+    }
     :go_on_without_driver if today == @date => return false
     :go_on_without_driver => {
       if @short(:stock) is none {

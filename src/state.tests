@@ -158,10 +158,14 @@ test "only a day's driver accepts or contests a shortage" {
 
 test "only a supervisor notes a driver's absence, or sends a day back, and only a clerk recounts" {
   absent = Response { answer: :absent("He's ill.") }
-  filled_in = Day { ..day_with(evening(32, 6, 300_000)), stock: absent, cash: absent }
-  expect rule_against(short_day(), filled_in, "bola", :supervisor) == ""
-  expect rule_against(short_day(), Day { ..filled_in, cash: none }, "bola", :supervisor)
-    == "only a day's driver enters its sales"
+  gone_on = Day { ..short_day(), stock: absent, cash: absent }
+  expect rule_against(short_day(), gone_on, "bola", :supervisor) == ""
+  filled_in = Day { ..gone_on, figures: evening(32, 6, 300_000) }
+  for day in [copy filled_in, Day { ..filled_in, cash: none }] {
+    expect rule_against(short_day(), day, "bola", :supervisor)
+      == "only a day's driver enters its sales"
+  }
+
   expect rule_against(short_day(), with_response(:cash, absent), "tunde", :clerk)
     == "only a day's driver accepts or contests a shortage"
 
