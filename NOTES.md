@@ -13,7 +13,7 @@ The brief is silent on these. Each has the answer that the app gives today.
 1. Every loaded carton ends up as sold, returned, damaged or short, exactly once. A product is never dropped from a load, and nothing else is sold or counted.
 2. Stock and cash are reconciled separately. Neither makes up for the other.
 3. Only a clerk records a load or a count. A driver never changes them, even after becoming a clerk.
-4. Only a day's own driver accepts or contests its shortages, and not before it's counted. Only they enter its sales, unless a supervisor goes on without them, on a later date.
+4. Only a day's own driver accepts or contests its shortages, and not before it's counted. Only they enter its sales. A supervisor only goes on without them on a later date.
 5. A contested shortage is never charged before a ruling.
 6. A driver is charged just what they accepted or what was ruled, and never more than was short.
 7. An answer or a ruling stands only for the figures that it was given on.
@@ -43,7 +43,7 @@ Nobody joins without an invitation. A supervisor can't do a clerk's work, since 
 - A load can't be canceled. One that was made by mistake is counted back in, and a van that brings everything back needs no sales.
 - A driver can't take back an answer. A supervisor can send the day back, which withdraws every answer and ruling, and waits for a clerk to count again.
 - A ruling charges all, part or none of a shortage, and gives a reason. It can be replaced until the day is cleared.
-- When a supervisor goes on without a driver, missing sales are taken to be whatever didn't come back. Sales that clash with the count are cut down to fit it.
+- When a supervisor goes on without a driver, missing sales are taken to be whatever didn't come back. Sales that clash with the count are cut down to fit it. If the day is then sent back, the sales are again just as the driver left them.
 - A shortage is charged when its day is cleared. A debt doesn't stop a driver from loading.
 - A repayment that was recorded by mistake is canceled with a reason, and stays on the statement.
 - The monthly report counts only cleared days, under the date on which they were loaded.

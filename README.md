@@ -19,7 +19,7 @@ The proofs take Stet's store and its sign-in on trust, and say nothing of a call
 **Of every mutation,** including any that's added later (src/rules.stet). Each is also checked as a change is saved. They're about changes, so they don't cover rows that another release saved.
 - Only a clerk records a load or a count, and never for a day that they drove.
 - Cartons are loaded at the list price, and keep it. A product is never dropped from a load, and no change brings in sales or returns of one that isn't on it.
-- Only a day's driver accepts or contests its shortages, and not before it's counted. Only they enter its sales, unless a supervisor marks them absent for both shortages.
+- Only a day's driver accepts or contests its shortages, and not before it's counted. Only they change its saved sales, even if they're absent.
 - A day has the date on which it was loaded, and its driver is only marked absent on a later one. Working out the date in Lagos is only tested.
 - A driver is charged the shortage that they accepted, or else what was ruled. So a contested shortage is never charged before a ruling.
 - A ruling is for no more than is short, and a day's figures can't change under an answer or a ruling.
@@ -39,6 +39,7 @@ The proofs take Stet's store and its sign-in on trust, and say nothing of a call
 - Every loaded carton is sold, returned, damaged or short, exactly once, and a day whose figures add up is always reconciled.
 - The stock shortage is the price of the missing cartons, whatever money was handed in. The cash shortage is what's unpaid of the sales.
 - A day with nothing short costs its driver nothing.
+- Sales are only assumed while the driver is marked absent for both shortages. One who entered none is then never short of stock, and one who did keeps each figure that the count leaves room for.
 
 **Of privacy** (src/access.stet, src/privacy.stet and src/main.stet).
 - Days, their histories and repayments are private rows. One function opens them for the exports, and it never opens one driver's row for another. A clerk can't have it open anyone else's repayment.
@@ -51,7 +52,7 @@ The proofs take Stet's store and its sign-in on trust, and say nothing of a call
 
 ## What's only tested
 - That what's saved is what was typed, that a fair request is accepted, and that a decision made on an out-of-date screen is refused.
-- That a van only goes out if it's in service, with a driver who can sign in, and what's taken as sold when a driver is absent.
+- That a van only goes out if it's in service, with a driver who can sign in.
 - Who may invite people, disable them and give roles.
 - The sums of the report, and everything on the page.
 - That no other reply tells a driver of another's day or shortage, or tells a driver or a clerk of another's repayment.

@@ -67,6 +67,30 @@ pub fn Figures.lacks_sales(self) -> Bool {
   @sales is none and @tallies().any(tally => tally.not_back() > 0)
 }
 
+// With no word from the driver, what didn't come back is taken as sold. Calling it short would
+// charge them for cartons whose money they had handed in. Sales that they did enter stand, as far
+// as the count leaves room for them.
+pub fn Figures.with_assumed_sales(self) -> Figures {
+  claim identical(result.load, @load) and identical(result.count, @count)
+  claim result.sales is some(sales)
+    and every id, it in @load { sales.get(id) == @assumed_sold(id, it) }
+
+  var sales = Map<Text, Cartons>()
+  for product_id, line in @load {
+    invariant every id, it in @load { _rest.has(id) or sales.get(id) == @assumed_sold(id, it) }
+
+    sales[product_id] = @assumed_sold(product_id, line)
+  }
+
+  Figures { ..self, sales }
+}
+
+fn Figures.assumed_sold(self, product_id: Str, line: Loaded) -> Cartons {
+  tally = @tally(product_id, line)
+  room = max(tally.not_back(), 0)
+  if @sales is none { room } else { min(tally.sold, room) }
+}
+
 // Only the load's lines are reconciled, so cartons of any other product would go missing unseen.
 pub fn Figures.fits_load(self) -> Bool {
   (@sales is not some(sales) or sales.all((id, _) => @load.has(id)))

@@ -52,3 +52,17 @@ pub proof fn cash_is_reconciled_alone(day: Figures) {
     if paid >= due { sheet.shortage(:cash) == 0 } else { paid + sheet.shortage(:cash) == due }
   }
 }
+
+// A driver who entered no sales is never short of stock. One who did keeps each figure that the
+// count leaves room for, and isn't short of a product whose figure had to be cut.
+pub proof fn assumed_sales_follow_the_count(day: Figures, product_id: Text) {
+  claim if day.load.get(product_id) is some(line) and day.tally(product_id, line).not_back() >= 0 {
+    entered = day.tally(product_id, line)
+    taken = day.with_assumed_sales().tally(product_id, line)
+    if day.sales is none or entered.short() < 0 {
+      taken.short() == 0
+    } else {
+      taken.sold == entered.sold
+    }
+  }
+}

@@ -1,9 +1,9 @@
 // What a supervisor does to a day as a whole.
 import calls { Seen }
 import server/backend { Tx }
-import ../share/figures { Cartons, Figures }
 import ../share/money { naira }
 import ./access
+import ./corrections
 import ./day { Action, Charges, Day, Reason, Response }
 import ./day_report { Standing }
 import ./days
@@ -49,24 +49,13 @@ export mutation go_on_without_driver(
 ) {
   saved = as_seen(db, tx, seen, :go_on_without_driver)
   absent = Response { answer: :absent(reason) }
-  var day = Day { ..saved, stock: saved.stock else absent, cash: saved.cash else absent }
-  var detail: Text = reason
-  if not saved.is_locked() and saved.sheet() is none {
-    day.figures.sales = assumed_sales(saved.figures)
-    detail.add(" (Taken as {sales.describe(day.figures)}.)")
-  }
-
+  day = Day { ..saved, stock: saved.stock else absent, cash: saved.cash else absent }
+  detail = if saved.sheet() is none { "{reason} {describe_assumption(day)}" } else { Text(reason) }
   days.save(edit db, edit tx, seen.value.id, day, "Went on without the driver", detail)
 }
 
-// With no word from the driver, what didn't come back is taken as sold. Calling it short would
-// charge them for cartons whose money they had handed in. Sales that they did enter stand, as far
-// as the count leaves room for them.
-fn assumed_sales(saved: Figures) -> Map<Text, Cartons> {
-  claim every id, _ in result { saved.load.has(id) }
-
-  Map.of(saved.tallies(), tally => {
-    not_back = Cartons.of(tally.not_back()) else panic("no more comes back than was loaded")
-    (tally.product_id, if saved.sales is none { not_back } else { min(tally.sold, not_back) })
-  })
+fn describe_assumption(day: Day) -> Text {
+  taken = "(Taken as {sales.describe(day.reckoned())}.)"
+  if day.figures.sales is none { return taken }
+  "{taken} {corrections.describe(day.figures, day.reckoned())}"
 }

@@ -23,7 +23,7 @@ pub data Day {
   van_id: Text,
   driver_id: Text,
   date: time.Date,
-  figures: Figures,
+  figures: Figures,      // As they were entered. The day is judged on `reckoned`.
   clerk_ids: Set<Text>,  // Everyone who has recorded its load or its count.
   needs_recount: Bool = false,
   stock: Response? = none,
@@ -52,9 +52,25 @@ pub fn Day.respond(edit self, kind: Kind, take response: Response) {
   }
 }
 
+// The figures that the day is judged on. An absent driver's sales are worked out from the count,
+// and never saved, so they go when the day is sent back.
+pub fn Day.reckoned(self) -> Figures {
+  is_absent = @stock?.answer is some(:absent(_)) and @cash?.answer is some(:absent(_))
+  if is_absent { @figures.with_assumed_sales() } else { @figures }
+}
+
+// Sales are only assumed for a driver who has said nothing about either shortage.
+pub proof fn only_an_absent_drivers_sales_are_assumed(day: Day) {
+  claim if every kind: Kind { day.response(kind)?.answer is some(:absent(_)) } {
+    identical(day.reckoned(), day.figures.with_assumed_sales())
+  } else {
+    identical(day.reckoned(), day.figures)
+  }
+}
+
 // A count that has been sent back doesn't count until a clerk has done it again.
 pub fn Day.sheet(self) -> Sheet? {
-  if @needs_recount { none } else { @figures.reconcile() }
+  if @needs_recount { none } else { @reckoned().reconcile() }
 }
 
 // What a shortage costs the driver, or none if that isn't settled yet.
@@ -112,7 +128,7 @@ pub fn Day.stage(self) -> Stage {
     return if @figures.sales is none { :on_road } else { :awaiting_count }
   }
 
-  if @figures.lacks_sales() { return :awaiting_sales }
+  if @reckoned().lacks_sales() { return :awaiting_sales }
   if @sheet() is none { return :mismatched }
   if @awaits_answer(:stock) or @awaits_answer(:cash) { return :awaiting_answer }
   if @charges_due() is none { :awaiting_ruling } else { :ready_to_clear }
@@ -163,7 +179,7 @@ pub fn Day.obstacle(self, action: Action, today: time.Date) -> Str? {
 pub fn Day.is_waiting_for(self, action: Action) -> Bool {
   match action {
     :count => @stage() is :on_road | :awaiting_count | :awaiting_recount | :mismatched
-    :enter_sales => @figures.lacks_sales() or @stage() is :mismatched
+    :enter_sales => @reckoned().lacks_sales() or @stage() is :mismatched
     :rule(kind) => @response(kind)?.ruling is none
     :answer(_) | :go_on_without_driver | :clear => true
     :correct_load | :send_back => false

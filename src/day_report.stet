@@ -20,7 +20,7 @@ pub data Standing {
 }
 
 pub fn Standing.new(id: Str, day: Day) -> Standing {
-  Standing { id, figures: day.figures, stage: day.stage(), stock: day.stock, cash: day.cash }
+  Standing { id, figures: day.reckoned(), stage: day.stage(), stock: day.stock, cash: day.cash }
 }
 
 pub data Happening { at: Moment, who: Text, what: Text, detail: Text }

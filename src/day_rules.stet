@@ -2,7 +2,8 @@
 // `was` is the day before the change, or none if it's new.
 //
 // They don't use the mutations' own tests of who may act and when, so that one slip can't get past
-// both. They do share the arithmetic in figures.stet, which has claims of its own.
+// both. They do share `Day.reckoned` and the arithmetic in figures.stet, which have claims of their
+// own.
 part of state
 
 fn is_clerk_for(day: Day, tx: saved_state.Tx) -> Bool {
@@ -110,7 +111,7 @@ fn rules_fairly(was: Response?, now: Response?, day: Day, kind: Kind, tx: saved_
   if now?.ruling == was?.ruling { return true }
   if not is_judge_of(day, tx) { return false }
   ruling = now?.ruling else return true
-  day.figures.reconcile() is some(sheet) and 0 <= ruling.charge <= sheet.shortage(kind)
+  day.reckoned().reconcile() is some(sheet) and 0 <= ruling.charge <= sheet.shortage(kind)
 }
 
 fn keeps_answered_figures(was: Day?, day: Day) -> Bool {
@@ -124,12 +125,12 @@ fn keeps_answered_figures(was: Day?, day: Day) -> Bool {
 fn accounts_for_every_carton(day: Day) -> Bool {
   day.figures.count is not none
     and not day.needs_recount
-    and day.figures.tallies().all(it => it.sold + it.returned + it.damaged <= it.loaded)
+    and day.reckoned().tallies().all(it => it.sold + it.returned + it.damaged <= it.loaded)
 }
 
 fn charges_fairly(day: Day) -> Bool {
   charges = day.charges else return true
-  sheet = day.figures.reconcile() else return false
+  sheet = day.reckoned().reconcile() else return false
   is_fair_charge(charges.stock, sheet.shortage(:stock), day.stock)
     and is_fair_charge(charges.cash, sheet.shortage(:cash), day.cash)
 }

@@ -19,7 +19,7 @@ fn as_seen(db: State, tx: Tx, seen: Seen<Shortage>, action: Action) -> (Day, Nai
   seen.check_unchanged(Shortage {
     day_id,
     kind,
-    figures: day.figures,
+    figures: day.reckoned(),
     response: day.response(kind),
   })
 
