@@ -1,5 +1,5 @@
 import test_tabs { css }
-import server/scenarios { becomes_true }
+import server/scenarios { becomes_true, wait }
 import ./account { signed_in }
 import ./depot { at_depot }
 import ./people { invited }
@@ -99,6 +99,26 @@ test "a clerk can confirm a count that was sent back without changing it" with t
     expect tab.is_visible("Bola sent this day back: “Check the cash.”")
     tab.click("Save the count")
     expect tab.is_visible("The count stands.") and tab.is_visible("Needs an answer")
+  })
+}
+
+test "a correction that's on its way when the day is sent back isn't taken for the recount"
+    with test_tabs {
+  at_depot(depot => {
+    id = depot.short_day()
+    tab = depot.ngozi.open_tab("/days/{id}/count")
+    tab.type("Cash (₦)", "301000")
+    tab.set_network(:late_request(5s))
+    tab.click("Save the count")
+    depot.bola.send(Server.clearing.send_back(depot.standing(id), "Look behind the seat."))
+    tab.set_network(:ok)
+    wait(20s)
+    expect depot.report(id).summary.stage is :awaiting_recount
+
+    // She's shown the request, and what she typed is still there.
+    expect tab.is_visible("Bola sent this day back: “Look behind the seat.”")
+    tab.click("Save the count")
+    expect depot.report(id).history.last()?.detail == "Cash: ₦300,000 → ₦301,000."
   })
 }
 
