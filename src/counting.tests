@@ -1,3 +1,4 @@
+import calls { ExportCall }
 import test_tabs { css }
 import server/scenarios { becomes_true, wait }
 import ./account { signed_in }
@@ -119,6 +120,35 @@ test "a correction that's on its way when the day is sent back isn't taken for t
     expect tab.is_visible("Bola sent this day back: “Look behind the seat.”")
     tab.click("Save the count")
     expect depot.report(id).history.last()?.detail == "Cash: ₦300,000 → ₦301,000."
+  })
+}
+
+type Round = new_figures | same_figures | sent_back
+
+test "only a form that has shown the latest request answers it" (rounds: [Round; 8]) {
+  set_time_limit(2m)
+  at_depot(depot => {
+    id = depot.short_day()
+    var cash: Amount = 300_000, earlier_forms = List<ExportCall<CountEntry>>()
+    for round in rounds {
+      earlier_forms.push(depot.counting(id, cash: cash))
+      if round is :new_figures {
+        cash = if cash == 300_000 { 301_000 } else { 300_000 }
+      }
+
+      if round is not :sent_back or depot.report(id).summary.stage is :awaiting_recount {
+        depot.count(id, cash: cash)
+        expect depot.report(id).summary.stage is :awaiting_answer
+        continue
+      }
+
+      depot.bola.send(Server.clearing.send_back(depot.standing(id), "Check it."))
+      for late in earlier_forms {
+        expect depot.ngozi.send(late) fails e and e.code == "changed_elsewhere"
+      }
+
+      expect depot.report(id).summary.stage is :awaiting_recount
+    }
   })
 }
 
