@@ -41,7 +41,7 @@ Nobody joins without an invitation. A supervisor can't do a clerk's work, since 
 - The count and the sales can come in either order. Each is limited by the load, and not by the other. If together they come to more than the load, the day waits until one is corrected.
 - A clerk can correct the load or the count, and the driver the sales, until a shortage has been answered. The history keeps the old figures. A product that's added to a load gets the price that it has then, and one that's taken off stays as a line of no cartons.
 - A load can't be canceled. One that was made by mistake is counted back in, and a van that brings everything back needs no sales.
-- A driver can't take back an answer. A supervisor can send the day back, which withdraws every answer and ruling, and waits for a clerk to count again.
+- A driver can't take back an answer. A supervisor can send the day back, which withdraws every answer and ruling, and waits for a clerk to count again. A count whose form hadn't yet shown the request is refused.
 - A ruling charges all, part or none of a shortage, and gives a reason. It can be replaced until the day is cleared.
 - When a supervisor goes on without a driver, missing sales are taken to be whatever didn't come back. Sales that clash with the count are cut down to fit it. If the day is then sent back, the sales are again just as the driver left them.
 - A shortage is charged when its day is cleared. A debt doesn't stop a driver from loading.

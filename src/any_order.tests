@@ -167,7 +167,8 @@ fn in_naira(whole: Int) -> Naira { Naira.units(whole * 100) }
 fn as_amount(whole: Int) -> Amount { Amount.of(in_naira(whole)) else panic("it's small") }
 
 fn Scene.send_on_day(self, client: TestClient, id: Str, step: DayStep) {
-  day = @admin().send(Server.day_report.of(id)).standing
+  report = @admin().send(Server.day_report.of(id))
+  day = report.standing
   on_board = day.figures.load.keys()
   match step {
     :correct_load(cartons) => {
@@ -182,7 +183,7 @@ fn Scene.send_on_day(self, client: TestClient, id: Str, step: DayStep) {
       })
 
       typed = CountEntry { lines, cash: as_amount(cash), transfers: as_amount(transfers) }
-      _ = client.send(Server.counting.save(id, Edit.of(count_shown(day.figures), typed)))
+      _ = client.send(Server.counting.save(id, Edit.of(count_shown(report), typed)))
     }
     :sell(cartons) => {
       lines =

@@ -4,18 +4,28 @@ import server/backend { Now, Tx, User }
 import ../share/figures { Cartons, Count, Figures, Returns, blank_if_zero }
 import ../share/money { Amount, naira }
 import ./access
+import ./access { Viewer }
 import ./account
 import ./clearing
 import ./corrections
+import ./day { Day }
 import ./days
 import ./days { Form }
-import ./state { State }
+import ./state { Event, State }
 
 // A blank is none. Only the cash has to be filled in, so that it can't be forgotten.
 pub data CountLine { key product_id: Text, returned: Cartons?, damaged: Cartons? }
-pub data CountEntry { lines: List<CountLine>, cash: Amount?, transfers: Amount? }
 
-fn CountEntry.new(saved: Figures) -> CountEntry {
+// `sent_back_at` isn't typed. It puts a form out of date when a recount is asked for, so that a
+// clerk can't answer a request that they haven't seen.
+pub data CountEntry {
+  lines: List<CountLine>,
+  cash: Amount?,
+  transfers: Amount?,
+  sent_back_at: Moment? = none,
+}
+
+fn CountEntry.new(saved: Figures, sent_back_at: Moment?) -> CountEntry {
   lines = saved.tallies().map(tally => CountLine {
     product_id: tally.product_id,
     returned: blank_if_zero(tally.returned),
@@ -28,7 +38,13 @@ fn CountEntry.new(saved: Figures) -> CountEntry {
     none
   }
 
-  CountEntry { lines, cash: saved.count?.cash, transfers }
+  CountEntry { lines, cash: saved.count?.cash, transfers, sent_back_at }
+}
+
+// The line of history that asked for a recount, while the day is waiting for one.
+fn open_request(db: State, viewer: Viewer, id: Str, day: Day) -> Event? {
+  if not day.needs_recount { return none }
+  access.events(db, viewer, id).last_where(event => event.what == clearing.sent_back)
 }
 
 // If the day has been sent back, `request` is who asked for the recount, and why.
@@ -37,17 +53,18 @@ pub data CountForm { form: Form<CountEntry>, request: (Text, Text)? }
 export query form(user: User, db: State, now: Now, id: Text) -> CountForm {
   viewer = access.viewer(user)
   day = access.day_to(db, viewer, id, :count, now)
-  asked = access.events(db, viewer, id)
-    .last_where(event => day.needs_recount and event.what == clearing.sent_back)
+  asked = open_request(db, viewer, id, day)
   CountForm {
-    form: days.form(db, day, CountEntry(day.figures)),
+    form: days.form(db, day, CountEntry(day.figures, asked?.at)),
     request: asked.map(event => (account.name_of(db, event.user_id), event.detail)),
   }
 }
 
 export mutation save(edit db: State, edit tx: Tx, id: Text, entry: Edit<CountEntry>) -> CountEntry {
-  saved = access.day_to(db, access.actor(tx), id, :count, tx.now)
-  count = checked(entry.over(CountEntry(saved.figures)), saved.figures)
+  actor = access.actor(tx)
+  saved = access.day_to(db, actor, id, :count, tx.now)
+  current = CountEntry(saved.figures, open_request(db, actor, id, saved)?.at)
+  count = checked(entry.over(current), saved.figures)
   var day = copy saved
   day.figures.count = count
   day.needs_recount = false
@@ -63,7 +80,7 @@ export mutation save(edit db: State, edit tx: Tx, id: Text, entry: Edit<CountEnt
     days.save(edit db, edit tx, id, day, "Corrected the count", changes)
   }
 
-  CountEntry(day.figures)
+  CountEntry(day.figures, none)
 }
 
 // This goes by the load alone. If the driver's sales could limit a count, they could change it.

@@ -2,12 +2,17 @@ import calls { ExportCall }
 import test_tabs { css }
 import server/scenarios { becomes_true, wait }
 import ./account { signed_in }
+import ./day_report { DayReport }
 import ./depot { at_depot }
 import ./people { invited }
 
 with scenarios
 
-pub fn count_shown(saved: Figures) -> CountEntry { CountEntry(saved) }
+pub fn count_shown(report: DayReport) -> CountEntry {
+  asked = report.history.last_where(line => line.what == clearing.sent_back)
+  is_waiting = report.standing.stage is :awaiting_recount
+  CountEntry(report.standing.figures, if is_waiting { asked?.at } else { none })
+}
 
 test "a clerk counts a van, and a correction keeps the old figures in the history" with test_tabs {
   at_depot(depot => {
