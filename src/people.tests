@@ -54,6 +54,21 @@ test "a supervisor can't give a role, or change their equals or an admin" with s
   })
 }
 
+test "a supervisor who invites a clerk again can't make them a driver" with scenarios {
+  play(() => {
+    ((ann, _), admin) = (invited("ann", :supervisor), signed_in("admin"))
+    admin.send(Server.people.invite("Tunde", "tunde@example.com", :clerk))
+    expect ann.send(Server.people.invite("Tunde", "tunde@example.com", :driver)) fails e
+      and e.message == "Only an admin can give roles."
+    expect admin.send(Server.people.list()).last()?.role == :clerk
+
+    // A driver can be invited as often as they need.
+    for _ in 0..2 {
+      ann.send(Server.people.invite("Musa", "musa@example.com", :driver))
+    }
+  })
+}
+
 test "an admin can disable another, even the first, but not themselves" with scenarios {
   play(() => {
     ((ann, ann_id), first) = (invited("ann", :admin), signed_in("admin"))
