@@ -15,6 +15,9 @@ pub State is saved_state.Stored {
     only_own_name = names.all_changes(before.names, (member_id, _, _) => member_id == tx.user_id)
     tx.guard_rule("only a supervisor names someone else", only_own_name or is_supervisor)
 
+    keeps_roles = tx.members.new_roles().is_empty()
+    tx.guard_rule("only an admin gives a role", keeps_roles or tx.role >= Role.admin.rank())
+
     kept_prices = tx.keeps_rule(
       "only a supervisor changes the price list",
       products.all_changes(

@@ -32,6 +32,16 @@ test "only a supervisor names someone else" {
     == "only a supervisor names someone else"
 }
 
+test "only an admin gives a role" {
+  (giver, given) = (each(Role.all), each(Role.all))
+  var tx = saved_state.fake_tx("ann", tuesday_morning, giver.rank())
+  member = members.add_account(edit tx, "bo@example.com", members.no_password(), database)
+  members.set_role(edit tx, member.id, given.rank(), members.allowed_by_app(), database)
+  saved_state.run_rules(depot(), depot(), edit tx)
+  expect tx.broken_rule.map(broken => "{broken.text()}")
+    == if giver is :admin { none } else { some("only an admin gives a role") }
+}
+
 test "only a supervisor changes the price list, and nobody deletes from it" {
   rule = "only a supervisor changes the price list"
   cheaper = Product { ..malt, price: 1 }
