@@ -24,6 +24,7 @@ The brief is silent on these. Each has the answer that the app gives today.
 12. Every change to a day is added to its history, with its time and the name of whoever made it. The history is never rewritten.
 13. Only a supervisor records a repayment, under their own name, and never their own repayment. Nobody repays more than they owe.
 14. A driver sees nobody else's days or debts, and a clerk sees nobody else's repayments. So a day, its history and a repayment always belong to their own driver.
+15. Only an admin gives or changes a role, even by an invitation. Whoever else is invited is a driver.
 
 ## Who may see and do what
 | Role | Sees | Does |

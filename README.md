@@ -47,13 +47,13 @@ The proofs take Stet's store and its sign-in on trust, and say nothing of a call
 - That doesn't cover the rows' keys and indexes, which any export could count, or the lists of days, the mutations' refusals or how long a reply takes.
 
 ## What's only checked as it runs
-- Only a supervisor changes someone else's name.
+- Only a supervisor changes someone else's name, and only an admin gives or changes a role.
 - No stored debt is below zero. That's checked when a new release starts, and on each new repayment.
 
 ## What's only tested
 - That what's saved is what was typed, that a fair request is accepted, and that a decision made on an out-of-date screen is refused.
 - That a van only goes out if it's in service, with a driver who can sign in.
-- Who may invite people, disable them and give roles.
+- Who may invite people and disable them.
 - The sums of the report, and everything on the page.
 - That no other reply tells a driver of another's day or shortage, or tells a driver or a clerk of another's repayment.
 
