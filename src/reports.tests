@@ -50,6 +50,19 @@ test "the report adds up the cleared days, each at its own prices" with test_tab
   })
 }
 
+test "a date's sales can be read from the chart without a mouse" with test_tabs {
+  at_depot(depot => {
+    _ = depot.cleared_day()
+    desk = depot.bola.open_tab("/report")
+    desk.press_in("Previous month", "tab")
+    wait(1s)
+    expect desk.texts(css("[role=tooltip]")) == ["Mon 1 Mar: ₦357,000"]
+    desk.press("tab")
+    wait(1s)
+    expect desk.texts(css("[role=tooltip]")) == ["Tue 2 Mar: ₦0"]
+  })
+}
+
 test "each driver has a line of their own" with test_tabs {
   at_depot(depot => {
     for driver in [copy depot, depot.for_emeka(), copy depot] { _ = driver.cleared_day() }
