@@ -64,7 +64,7 @@ The tests also cover people acting at once, lost replies and crashes. In src/any
 - src/state.stet has the saved data, src/rules.stet how it may change, and src/access.stet who may do what.
 - The other files in src/ export what the screens in site/src/ call. src/depot.tests has the scenes' helpers.
 
-The page uses Stet's look, data tables, dialogs, toasts, avatars and icons. The load, count and sales forms don't use the data table's grid, which saves a cell at a time and is worked by keys. They're filled in on phones, and have to be saved whole. The driver is picked from a plain select and not a combobox, since a depot has few.
+The page uses Stet's look, data tables, dialogs, toasts, tooltips, avatars and icons. The load, count and sales forms don't use the data table's grid, which saves a cell at a time and is worked by keys. They're filled in on phones, and have to be saved whole. The driver is picked from a plain select and not a combobox, since a depot has few.
 
 ## Putting it online
 Stet's pages are experimental, and `stet doc KNOWN.pages` lists their known bugs.

@@ -158,7 +158,7 @@ h1 .plate { font-size: 0.85rem; vertical-align: middle }
 .chart li { flex: 1; min-width: 0; margin: 0; text-align: center }
 .chart li > div { display: flex; align-items: end; height: 9rem; border-bottom: 1px solid var(--border) }
 .chart span { flex: 1; border-radius: 3px 3px 0 0; background: var(--primary) }
-.chart li:hover span { background: var(--gold) }
+.chart li:is(:hover, :focus-visible) span { background: var(--gold) }
 .chart small { display: flex; justify-content: center; color: var(--muted-foreground); font-size: 0.7rem }
 
 @media (width < 48rem) {

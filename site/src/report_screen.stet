@@ -1,5 +1,6 @@
 // A month's sales and losses, by date, by driver and by product.
 import time
+import widgets/tooltips
 import ../../share/money { naira }
 import ../../src/reports { DailySales, Totals }
 import ./day_parts { Stat }
@@ -59,10 +60,11 @@ view SalesChart(daily: List<DailySales>) {
   <ol class="chart">
     for day in daily {
       label = "{words.short_date(day.date)}: {naira(day.sales)}"
-      <li title={label} aria-label={label}>
+      <li tabindex="0" data-tip={label} aria-label={label}>
         <div><span style.height="{day.sales.units * 100 / max(best.sales.units, 1)}%"></span></div>
         <small aria-hidden="true">"{day.date.day}"</small>
       </li>
     }
   </ol>
+  <tooltips.Tooltips/>
 }
