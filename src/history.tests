@@ -37,3 +37,21 @@ test "a day stays in the month that it was loaded in" {
     expect admin.send(Server.history.days(april.month.plus_months(-1))).days.size == 1
   })
 }
+
+test "a day is found by its date, as the list shows it" with test_tabs {
+  at_depot(depot => {
+    _ = depot.cleared_day()
+    wait(24h)
+    _ = depot.loaded_day()
+    desk = depot.bola.open_tab("/days")
+    for shown in desk.texts(css("td .row-link")) {
+      desk.type("Search", shown)
+      wait(2s)
+      expect desk.texts(css("td .row-link")).has(shown)
+    }
+
+    desk.type("Search", "Tue")
+    wait(2s)
+    expect desk.texts(css("td .row-link")) == ["Tue 2 Mar"]
+  })
+}
