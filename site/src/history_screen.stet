@@ -15,6 +15,7 @@ import ./words
 data DayRow {
   id: Text,
   date: time.Date,
+  shown_date: Text,
   van: Text,
   driver: Text,
   stage: Stage,
@@ -28,7 +29,8 @@ DayRow is fields.Fields
 
 fn DayRow.new(day: Summary) -> DayRow {
   Summary { id, date, van, driver, stage, due, stock_short, cash_short, charged, .. } = day
-  DayRow { id, date, van, driver, stage, due, stock_short, cash_short, charged }
+  shown_date = words.short_date(date)
+  DayRow { id, date, shown_date, van, driver, stage, due, stock_short, cash_short, charged }
 }
 
 view HistoryScreen(edit month: time.YearMonth? = none) at "/days" in Shell {
@@ -37,7 +39,7 @@ view HistoryScreen(edit month: time.YearMonth? = none) at "/days" in Shell {
   live stages =
     Stage.all.map(it => data_table.FilterOption { value: it.name, label: words.stage(it) })
   live columns = [
-    data_table.column("date", "Date"),
+    data_table.column("date", "Date", also_shows: ["shown_date"]),
     data_table.column("van", "Van", filter: true),
     data_table.column("driver", "Driver", filter: true),
     data_table.column("stage", "Status", options: @stages, cell_class: "card-top"),
@@ -56,7 +58,7 @@ view HistoryScreen(edit month: time.YearMonth? = none) at "/days" in Shell {
   <DataTable table={@table} label="Days" empty="There are no days in this month.">
     view cell(row, field) {
       match field {
-        "date" => <a class="row-link" href="/days/{row.id}">{words.short_date(row.date)}</a>
+        "date" => <a class="row-link" href="/days/{row.id}">{row.shown_date}</a>
         "stage" => <StageBadge stage={row.stage}/>
         "due" => if row.due is some(due) { "{naira(due)}" } else { <span class="muted">"–"</span> }
         "stock_short" => <Loss amount={row.stock_short}/>
