@@ -1,12 +1,16 @@
+import calls { ExportCall }
 import server/access_test { Customer }
-import server/scenarios { anonymous }
+import server/scenarios { TestClient, anonymous }
 import server/two_worlds
 import ./account { joined, signed_in }
 import ./debts { repaying }
-import ./depot { open_depot, stock_price_list }
+import ./depot { Depot, at_depot, open_depot, stock_price_list }
 import ./load_correction { correcting_soap }
 import ./main { play }
 import ./people { invited }
+import ./history
+import ./clearing
+import ./shortages
 
 // This fails if a driver can see or change what's another's, or if anyone can use what their role
 // may not. It finds each export by itself.
@@ -89,6 +93,38 @@ test "a driver can't tell that another has gone out at all" with scenarios {
       () => depot.ngozi.post_call(depot.loading(depot.ikeja, depot.musa_id)),
     )
   })
+}
+
+// The test of every route can't repeat a write that only works once. So this takes one day through
+// them all, and has everyone else try each just before the right person does.
+test "a write that only works once is refused to everyone else" with scenarios {
+  at_depot(depot => {
+    only_by(depot, depot.ngozi, depot.loading(depot.ikeja, depot.musa_id))
+    id = depot.musa.send(Server.history.days(none)).days[0].id
+    only_by(depot, depot.ngozi, correcting_soap(depot, id, 11))
+    only_by(depot, depot.ngozi, depot.counting(id))
+    only_by(depot, depot.musa, depot.selling(id))
+    only_by(depot, depot.bola, Server.clearing.send_back(depot.standing(id), "Check it."))
+    depot.count(id)
+    only_by(depot, depot.musa, Server.shortages.accept(depot.shortage(id, :cash)))
+    only_by(depot, depot.musa, Server.shortages.contest(depot.shortage(id, :stock), "Not me."))
+    only_by(depot, depot.bola, depot.ruling(id, :stock, :reduce))
+    only_by(depot, depot.bola, Server.clearing.clear(depot.standing(id)))
+    only_by(depot, depot.bola, repaying(depot, 1_000))
+  })
+}
+
+fn only_by<T: Copy + Owned>(depot: Depot, right_person: TestClient, call: ExportCall<T>) {
+  right_id = right_person.send(Server.account.me()).id
+  for other in [copy depot.musa, copy depot.emeka, copy depot.ngozi, copy depot.bola] {
+    if other.send(Server.account.me()).id == right_id { continue }
+    expect other.post_call(call).status() is 403 | 404
+  }
+
+  // Another driver's refusal doesn't tell them that the write has been made since.
+  refusal = depot.emeka.post_call(call).body
+  expect right_person.post_call(call).status() == 200
+  expect depot.emeka.post_call(call).body == refusal
 }
 
 // What a role may use comes after `except`, so that a route that's added later is refused too.

@@ -408,6 +408,21 @@ test "nobody repays more than they were charged" {
     == "nobody repays more than they were charged"
 }
 
+// The rules stop a new repayment that's too large, so this one is in the rows already. The
+// invariant looks at it once it's given to its proper owner.
+test "no debt is below zero" {
+  (amount, rule): (Amount, Str) = each((20_000, ""), (20_001, "no debt is below zero"))
+  var sample = depot_with_debt()
+  put_repayment(edit sample, "large", amount)
+  sample.repayments.put(("musa", "slip"), Private("emeka", repayment_of(1)))
+  expect broken_rule(
+    sample,
+    "bola",
+    :supervisor,
+    db => put_repayment(edit db, "slip", 1, cancellation: "Oops"),
+  ) == rule
+}
+
 test "a debt counts only that driver's charges, and the repayments that stand" {
   var sample = depot_with_debt()
   emekas = Day { ..cleared_with(short_day(), 18_000, 7_000), driver_id: "emeka" }
