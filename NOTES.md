@@ -8,6 +8,11 @@ The brief is silent on these. Each has the answer that the app gives today.
 - **Can drivers sell on credit, or give discounts?** No. Every sold carton is due that day at the list price, in cash or by a transfer that the clerk has seen. A driver who did either contests the cash shortage.
 - **Who gets money that's over?** The depot. It's shown, but it isn't credited to the driver, and it never pays for missing cartons.
 - **What if the driver never enters their sales, or never answers?** From the next day a supervisor may go on without them, so that the van isn't held for good. Each unanswered shortage then needs a ruling, as if it had been contested.
+- **How long does a driver have to answer a late count?** No time at all. "The next day" goes by the load, so after a count or a recount on a later date, a supervisor can at once go on without them, rule and clear. The alternative is to wait until the date after the last count, which holds the van longer.
+- **Can a mistyped price be put right on a van that's out?** No. The driver contests the shortage and a ruling waives it, but the report keeps the wrong sales, and a price that's too low is simply lost. The alternative is to let a supervisor reprice an open day.
+- **Is a van its listing or its plate?** Its listing. A supervisor can change the name and plate of a van that's held, and list the old plate again, which can then load. Cleared days show the van's new name and plate too. The alternative is to fix a plate once its van has gone out.
+- **Is there a limit on corrections?** No, and each stays in the history for good. So a driver or a clerk with a script could make a day's page too large to use, and in time fill the server, until they're disabled. The alternative is a limit for each day, such as 100.
+- **May two people have the same name?** Yes, and the load form and the lists then show them alike, so a clerk could load the wrong driver. A name can't be changed once its invitation is accepted. The alternative is to refuse the second.
 
 ## Rules that always hold
 1. Every loaded carton ends up as sold, returned, damaged or short, exactly once. A product is never dropped from a load, and nothing else is sold or counted.

@@ -26,7 +26,7 @@ The proofs take Stet's store and its sign-in on trust, and say nothing of a call
 - Only a supervisor who neither drove nor counted a day rules on it, sends it back or clears it. Sending it back withdraws every answer and ruling.
 - A day is only cleared once it has been counted, and no product has more sold, returned and damaged than was loaded.
 - A van or a driver can't begin a day while they have another that's open.
-- A cleared day and its history never change, and no day is deleted. Each change to a day adds a line to its history with the right name and time, and no line is ever changed. What the line says is only tested.
+- A cleared day and its history never change, and no day is deleted. Each change to a day adds a line to its history with the right name and time, and no line is ever changed. What the line says is only tested. The van's name and plate aren't part of the day, and can still be edited.
 - Only a supervisor changes the prices or the vans, or records or cancels a repayment, and never their own repayment.
 - A repayment is for no more than its driver owes at the time, and says who recorded it, and when. After that it can only be canceled.
 - A day, its history and a repayment are saved with their own driver as their owner. A new release also checks that of the rows that it starts with.
@@ -57,7 +57,7 @@ The proofs take Stet's store and its sign-in on trust, and say nothing of a call
 - The sums of the report, and everything on the page.
 - That no other reply tells a driver of another's day or shortage, or tells a driver or a clerk of another's repayment.
 
-The tests also cover people acting at once, lost replies and crashes. In src/any_order.tests, five people try every step in any order, with two vans and two products, while dates, prices and roles change, and the server has to agree with a plain model. The access test tries every export, but can't repeat nine writes that only work once as each other role, so scenes test those refusals.
+The tests also cover people acting at once, lost replies and crashes. In src/any_order.tests, five people try every step in any order, with two vans and two products, while dates, prices and roles change, and the server has to agree with a plain model. The access test tries every export. It can't repeat nine writes that only work once, so a scene beside it has everyone else try each of them first.
 
 ## Where things are
 - share/figures.stet has the arithmetic, and src/day.stet says what can happen to a day next.
