@@ -63,13 +63,23 @@ export mutation rule(
 ) {
   Shortage { day_id, kind, .. } = seen.value
   (saved, short) = as_seen(db, tx, seen, :rule(kind))
-  disputed = saved.response(kind) else panic("a dispute has an answer")
   charge = ruled_charge(short, outcome, part)
-  var day = copy saved
-  day.respond(kind, Response { ..disputed, ruling: Ruling { charge, reason } })
+  day = with_ruling(saved, kind, Ruling { charge, reason })
 
   what = "Ruled that the driver pays {naira(charge)} of the {naira(short)} {kind.name} shortage"
   days.save(edit db, edit tx, day_id, day, what, reason)
+}
+
+// A ruling leaves the answers as they were, and so the figures that the day is judged on too.
+fn with_ruling(saved: Day, kind: Kind, ruling: Ruling) -> Day {
+  claim identical(result, Day { ..saved, stock: result.stock, cash: result.cash })
+  claim result.stock?.answer == saved.stock?.answer and result.cash?.answer == saved.cash?.answer
+  claim identical(result.reckoned(), saved.reckoned())
+
+  disputed = saved.response(kind) else panic("a dispute has an answer")
+  var day = copy saved
+  day.respond(kind, Response { ..disputed, ruling })
+  day
 }
 
 fn ruled_charge(short: Naira, outcome: Outcome, part: Amount?) -> Naira {
