@@ -3,11 +3,6 @@
 ## Open questions
 The brief is silent on these. Each has the answer that the app gives today.
 
-- **Does a driver pay for damaged cartons?** No. They're counted and reported, and never charged.
-- **What does a missing carton cost?** Its selling price on the morning that it was loaded.
-- **Can drivers sell on credit, or give discounts?** No. Every sold carton is due that day at the list price, in cash or by a transfer that the clerk has seen. A driver who did either contests the cash shortage.
-- **Who gets money that's over?** The depot. It's shown, but it isn't credited to the driver, and it never pays for missing cartons.
-- **What if the driver never enters their sales, or never answers?** From the next day a supervisor may go on without them, so that the van isn't held for good. Each unanswered shortage then needs a ruling, as if it had been contested.
 - **How long does a driver have to answer a late count?** No time at all. "The next day" goes by the load, so after a count or a recount on a later date, a supervisor can at once go on without them, rule and clear. The alternative is to wait until the date after the last count, which holds the van longer.
 - **Can a mistyped price be put right on a van that's out?** No. The driver contests the shortage and a ruling waives it, but the report keeps the wrong sales, and a price that's too low is simply lost. The alternative is to let a supervisor reprice an open day.
 - **Is a van its listing or its plate?** Its listing. A supervisor can change the name and plate of a van that's held, and list the old plate again, which can then load. Cleared days show the van's new name and plate too. The alternative is to fix a plate once its van has gone out.
@@ -44,11 +39,15 @@ Nobody joins without an invitation. A supervisor can't do a clerk's work, since 
 ## Other rules
 - A day's date is the date in Lagos when it was loaded. A van may go out twice on one date, if its first day has been cleared.
 - A van only goes out if it's in service, with a driver who has accepted their invitation and isn't disabled.
+- Damaged cartons are counted and reported, and never charged. A missing carton costs its price on that day.
+- There's no credit and no discount. Every sold carton is due that day at that day's price, in cash or by a transfer that the clerk has seen.
+- Money that's over goes to the depot. It's shown, but it isn't credited to the driver, and it offsets nothing.
 - The count and the sales can come in either order. Each is limited by the load, and not by the other. If together they come to more than the load, the day waits until one is corrected.
 - A clerk can correct the load or the count, and the driver the sales, until a shortage has been answered. The history keeps the old figures. A product that's added to a load gets the price that it has then, and one that's taken off stays as a line of no cartons.
 - A load can't be canceled. One that was made by mistake is counted back in, and a van that brings everything back needs no sales.
 - A driver can't take back an answer. A supervisor can send the day back, which withdraws every answer and ruling, and waits for a clerk to count again. A count whose form hadn't yet shown the request is refused.
 - A ruling charges all, part or none of a shortage, and gives a reason. It can be replaced until the day is cleared.
+- A supervisor may go on without a driver who hasn't entered their sales or answered, so that the van isn't held for good. Each unanswered shortage then needs a ruling, as if it had been contested.
 - When a supervisor goes on without a driver, missing sales are taken to be whatever didn't come back. Sales that clash with the count are cut down to fit it. If the day is then sent back, the sales are again just as the driver left them.
 - A shortage is charged when its day is cleared. A debt doesn't stop a driver from loading.
 - A repayment that was recorded by mistake is canceled with a reason, and stays on the statement.
