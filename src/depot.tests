@@ -1,6 +1,7 @@
 // A small depot for scenes to work in, and the calls that take a day through its steps.
 import calls { Edit, ExportCall, Seen }
-import server/scenarios { TestClient }
+import time
+import server/scenarios { TestClient, wait }
 import ../share/figures { Cartons, Kind }
 import ../share/money { Amount }
 import ./counting { CountEntry, CountLine }
@@ -30,6 +31,12 @@ pub data Depot {
 }
 
 pub fn at_depot(scene: fn(Depot)) { play(() => scene(open_depot())) }
+
+// Takes a time in Lagos, as in "2027-03-02 08:00". A scene starts at 10:00 on Monday 2027-03-01.
+pub fn wait_until(lagos_time: Str) {
+  at = time.parse("{lagos_time.replace(" ", "T")}:00+01:00") else panic("that's a time")
+  wait(at - Clock.now())
+}
 
 // Adds the malt and the soap, unless they're listed already, and returns their ids.
 pub fn stock_price_list(supervisor: TestClient) -> (Text, Text) {
@@ -146,6 +153,14 @@ pub fn Depot.ruling(self, id: Str, kind: Kind, outcome: Outcome) -> ExportCall<(
 }
 
 pub fn Depot.standing(self, id: Str) -> Seen<Standing> { Seen.of(@report(id).standing) }
+
+pub fn Depot.go_on(self, id: Str) {
+  @bola.send(Server.clearing.go_on_without_driver(@standing(id), "He's ill."))
+}
+
+pub fn Depot.send_back(self, id: Str) {
+  @bola.send(Server.clearing.send_back(@standing(id), "Check it."))
+}
 
 pub fn Depot.clear(self, id: Str) { @bola.send(Server.clearing.clear(@standing(id))) }
 
