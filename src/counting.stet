@@ -11,6 +11,7 @@ import ./corrections
 import ./day { Day }
 import ./days
 import ./days { Form }
+import ./headings
 import ./state { Event, State }
 
 // A blank is none. Only the cash has to be filled in, so that it can't be forgotten.
@@ -72,12 +73,12 @@ export mutation save(edit db: State, edit tx: Tx, id: Text, entry: Edit<CountEnt
 
   changes = corrections.describe(saved.figures, day.figures)
   if saved.figures.count is none {
-    days.save(edit db, edit tx, id, day, "Counted the van", describe(count))
+    days.save(edit db, edit tx, id, day, headings.counted, describe(count))
   } else if saved.needs_recount {
     detail = if changes.is_empty() { "The count stands." } else { changes }
-    days.save(edit db, edit tx, id, day, "Counted the van again", detail)
+    days.save(edit db, edit tx, id, day, headings.recounted, detail)
   } else if not changes.is_empty() {
-    days.save(edit db, edit tx, id, day, "Corrected the count", changes)
+    days.save(edit db, edit tx, id, day, headings.corrected_count, changes)
   }
 
   CountEntry(day.figures, none)

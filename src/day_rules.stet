@@ -101,10 +101,19 @@ fn sends_back_fairly(was: Day?, day: Day, tx: saved_state.Tx) -> Bool {
 fn is_new_answer(was: Response?, now: Response?) -> Bool { was is none and now is not none }
 
 fn keeps_time(was: Day?, day: Day, today: time.Date) -> Bool {
-  earlier = was else return day.date == today
-  is_marked_absent = (earlier.stock is none and day.stock?.answer is some(:absent(_)))
-    or (earlier.cash is none and day.cash?.answer is some(:absent(_)))
-  not is_marked_absent or today > day.date
+  if was is none { return day.date == today }
+  not marks_absent(was, day) or today > day.date
+}
+
+fn marks_absent(was: Day?, day: Day?) -> Bool {
+  (was?.stock is none and day?.stock?.answer is some(:absent(_)))
+    or (was?.cash is none and day?.cash?.answer is some(:absent(_)))
+}
+
+fn shows_staff_work(was: Day, day: Day, heading: Str) -> Bool {
+  is_recount = was.needs_recount and not day.needs_recount
+  headings.is_staff_work(heading)
+    or (has_same_load_and_count(day.figures, was.figures) and not is_recount)
 }
 
 fn rules_fairly(was: Response?, now: Response?, day: Day, kind: Kind, tx: saved_state.Tx) -> Bool {

@@ -7,6 +7,7 @@ import ./access
 import ./corrections
 import ./days
 import ./days { Form }
+import ./headings
 import ./loading
 import ./loading { LoadLine, Loadable }
 import ./state { State }
@@ -52,7 +53,7 @@ export mutation save(edit db: State, edit tx: Tx, id: Text, entry: Edit<LoadEntr
 
   changes = corrections.describe(saved.figures, day.figures)
   if not changes.is_empty() {
-    days.save(edit db, edit tx, id, day, "Corrected the load", changes)
+    days.save(edit db, edit tx, id, day, headings.corrected_load, changes)
   }
 
   entry_for(db, day.figures)

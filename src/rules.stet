@@ -91,6 +91,15 @@ pub State is saved_state.Stored {
     )
     proved require kept_dates
 
+    kept_wait = tx.keeps_rule(
+      "a driver has four hours after the staff last counted or corrected their day",
+      days.all_changes(before.days, (id, was, day) => {
+        not marks_absent(was.map(row => opened(row)), day.map(row => opened(row)))
+          or has_waited(before, id, tx.now)
+      }),
+    )
+    proved require kept_wait
+
     kept_rulings = tx.keeps_rule(
       "only an impartial supervisor rules, and for no more than is short",
       every_day(before, after, (was, day) => {
@@ -150,6 +159,13 @@ pub State is saved_state.Stored {
       is_recorded and is_signed,
     )
     proved require kept_history
+
+    // The wait for a driver goes by these headings.
+    kept_headings = tx.keeps_rule(
+      "a line of history says when the staff have counted or corrected a day",
+      every_new_line(before, after, shows_staff_work),
+    )
+    proved require kept_headings
 
     // A statement takes the last line of a cleared day's history to be its clearance.
     kept_last_line = tx.keeps_rule(
@@ -236,6 +252,21 @@ fn every_day(before: State, after: State, rule: fn(Day?, Day) -> Bool) -> Bool {
   after.days.all_changes(before.days, (_, old_row, new_row) => {
     row = new_row else return true
     rule(old_row.map(was => opened(was)), opened(row))
+  })
+}
+
+// Whether `rule` holds for the heading of each line that a change has added to an existing day.
+fn every_new_line(before: State, after: State, rule: fn(Day, Day, Str) -> Bool) -> Bool {
+  after.events.all_changes(before.events, ((day_id, _), _, event) => {
+    (some(was), some(day), some(line)) =
+      (before.days.get(day_id), after.days.get(day_id), event) else return true
+    rule(opened(was), opened(day), opened(line).what)
+  })
+}
+
+fn has_waited(state: State, day_id: Str, now: Moment) -> Bool {
+  state.events.all().under(day_id).values().all(row => {
+    not headings.is_staff_work(opened(row).what) or opened(row).at + 4h <= now
   })
 }
 

@@ -15,6 +15,7 @@ import ../share/figures { Cartons, Figures, Kind }
 import ../share/money { Amount, Naira, Price }
 import ../share/plates { plate_key }
 import ./day { Day, Response }
+import ./headings
 import ./roles { Role }
 
 // A form shows the message that follows each `where`.

@@ -65,9 +65,16 @@ test "only a supervisor changes the vans, and nobody deletes one" {
 
 // ## Days
 
-fn put_day(edit db: State, id: Str, day: Day, user_id: Str) {
+fn put_day(
+  edit db: State,
+  id: Str,
+  day: Day,
+  user_id: Str,
+  what: Str = headings.corrected_count,
+  at: Moment = tuesday_morning,
+) {
   db.days.put(id, Private(day.driver_id, day))
-  event = Event { at: tuesday_morning, user_id, what: "Changed it", detail: "" }
+  event = Event { at, user_id, what, detail: "" }
   db.events.put((id, "{db.events.size()}"), Private(day.driver_id, event))
 }
 
@@ -77,13 +84,24 @@ fn loaded_today() -> Day {
 
 fn depot_with(day: Day) -> State {
   var sample = depot()
-  put_day(edit sample, "monday", day, "ngozi")
+  put_day(edit sample, "monday", day, "ngozi", what: headings.counted, at: tuesday_morning - 16h)
   sample
 }
 
 // Returns the rule that stops someone from turning `was` into `day`, or "" if none does.
-fn rule_against(was: Day, day: Day, user_id: Str, role: Role) -> Text {
-  broken_rule(depot_with(was), user_id, role, db => put_day(edit db, "monday", day, user_id))
+fn rule_against(
+  was: Day,
+  day: Day,
+  user_id: Str,
+  role: Role,
+  what: Str = headings.corrected_count,
+) -> Text {
+  broken_rule(
+    depot_with(was),
+    user_id,
+    role,
+    db => put_day(edit db, "monday", day, user_id, what: what),
+  )
 }
 
 test "a day is never deleted or given to someone else" {
@@ -222,6 +240,36 @@ test "a day is dated when it's loaded, and its driver has until that date ends" 
     "bola",
     :supervisor,
   ) == rule
+}
+
+test "a driver has four hours after the staff last counted or corrected their day" {
+  rule = "a driver has four hours after the staff last counted or corrected their day"
+  (what, ago, broken): (Str, Duration, Str) = each(
+    (headings.recounted, 4h, ""),
+    (headings.recounted, 4h - 1ms, rule),
+    (headings.corrected_load, 0s, rule),
+    (headings.corrected_count, -1h, rule),  // The clock has been put back since.
+    ("Corrected the sales", 0s, ""),
+  )
+
+  var sample = depot_with(short_day())
+  put_day(edit sample, "monday", short_day(), "ngozi", what: what, at: tuesday_morning - ago)
+  day = with_response(each(Kind.all), Response { answer: :absent("He's ill.") })
+  expect broken_rule(
+    sample,
+    "bola",
+    :supervisor,
+    db => put_day(edit db, "monday", day, "bola", what: "Went on"),
+  ) == broken
+}
+
+test "a line of history says when the staff have counted or corrected a day" {
+  var reloaded = short_day()
+  reloaded.figures.load["soap"] = Loaded { name: "Soap", price: 14_500, cartons: 11 }
+  was = each(day_with(evening(30, 6, 0)), Day { ..short_day(), needs_recount: true }, reloaded)
+  expect rule_against(was, short_day(), "ngozi", :clerk) == ""
+  expect rule_against(was, short_day(), "ngozi", :clerk, what: "Tidied up")
+    == "a line of history says when the staff have counted or corrected a day"
 }
 
 test "only an impartial supervisor rules, and for no more than is short" {
