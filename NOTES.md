@@ -3,7 +3,6 @@
 ## Open questions
 The brief is silent on these. Each has the answer that the app gives today.
 
-- **How long does a driver have to answer a late count?** No time at all. "The next day" goes by the load, so after a count or a recount on a later date, a supervisor can at once go on without them, rule and clear. The alternative is to wait until the date after the last count, which holds the van longer.
 - **Can a mistyped price be put right on a van that's out?** No. The driver contests the shortage and a ruling waives it, but the report keeps the wrong sales, and a price that's too low is simply lost. The alternative is to let a supervisor reprice an open day.
 - **Is a van its listing or its plate?** Its listing. A supervisor can change the name and plate of a van that's held, and list the old plate again, which can then load. Cleared days show the van's new name and plate too. The alternative is to fix a plate once its van has gone out.
 - **Is there a limit on corrections?** No, and each stays in the history for good. So a driver or a clerk with a script could make a day's page too large to use, and in time fill the server, until they're disabled. The alternative is a limit for each day, such as 100.
@@ -13,7 +12,7 @@ The brief is silent on these. Each has the answer that the app gives today.
 1. Every loaded carton ends up as sold, returned, damaged or short, exactly once. A product is never dropped from a load, and nothing else is sold or counted.
 2. Stock and cash are reconciled separately. Neither makes up for the other.
 3. Only a clerk records a load or a count. A driver never changes them, even after becoming a clerk.
-4. Only a day's own driver accepts or contests its shortages, and not before it's counted. Only they enter its sales. A supervisor only goes on without them on a later date.
+4. Only a day's own driver accepts or contests its shortages, and not before it's counted. Only they enter its sales. A supervisor only goes on without them on a later date than the load, and four full hours after the staff last counted or corrected the day.
 5. A contested shortage is never charged before a ruling.
 6. A driver is charged just what they accepted or what was ruled, and never more than was short.
 7. An answer or a ruling stands only for the figures that it was given on.
@@ -48,6 +47,7 @@ Nobody joins without an invitation. A supervisor can't do a clerk's work, since 
 - A driver can't take back an answer. A supervisor can send the day back, which withdraws every answer and ruling, and waits for a clerk to count again. A count whose form hadn't yet shown the request is refused.
 - A ruling charges all, part or none of a shortage, and gives a reason. It can be replaced until the day is cleared.
 - A supervisor may go on without a driver who hasn't entered their sales or answered, so that the van isn't held for good. Each unanswered shortage then needs a ruling, as if it had been contested.
+- A driver's four hours start again at a recount, even to the same figures, and at a correction to the load or the count. Nothing else restarts them. A refusal says when they end, and so does the day's page for a supervisor who is waiting.
 - When a supervisor goes on without a driver, missing sales are taken to be whatever didn't come back. Sales that clash with the count are cut down to fit it. If the day is then sent back, the sales are again just as the driver left them.
 - A shortage is charged when its day is cleared. A debt doesn't stop a driver from loading.
 - A repayment that was recorded by mistake is canceled with a reason, and stays on the statement.

@@ -4,8 +4,9 @@ import calls
 import time
 import server/backend { Tx, User }
 import server/private_rows { Private }
-import ../share/depot_time { depot_date }
+import ../share/depot_time { depot_deadline }
 import ./day { Action, Day, actions }
+import ./headings
 import ./roles
 import ./roles { Role }
 import ./state { Event, Repayment, State }
@@ -81,9 +82,23 @@ fn Viewer.refusal(self, day: Day, action: Action) -> Str? {
   }
 }
 
+fn Viewer.is_free_to(self, day: Day, action: Action) -> Bool {
+  @refusal(day, action) is none and day.obstacle(action) is none
+}
+
+// If only the driver's time to answer keeps the viewer from going on without them, this is its end.
+pub fn waits_until(db: State, viewer: Viewer, id: Str, day: Day, now: Moment) -> Moment? {
+  if not viewer.is_free_to(day, :go_on_without_driver) { return none }
+  staff_work = events(db, viewer, id).filter(event => headings.is_staff_work(event.what))
+  day.answer_deadline(staff_work.map(event => event.at), now)
+}
+
 // The page offers just these, so it never shows a button that the server would refuse.
-pub fn Viewer.actions(self, day: Day, today: time.Date) -> List<Action> {
-  actions.filter(action => @refusal(day, action) is none and day.obstacle(action, today) is none)
+pub fn actions_on(db: State, viewer: Viewer, id: Str, day: Day, now: Moment) -> List<Action> {
+  actions.filter(action => {
+    viewer.is_free_to(day, action)
+      and (action is not :go_on_without_driver or waits_until(db, viewer, id, day, now) is none)
+  })
 }
 
 // A day that's someone else's looks the same as one that doesn't exist.
@@ -96,7 +111,13 @@ pub fn day(db: State, viewer: Viewer, id: Str) -> Day {
 pub fn day_to(db: State, viewer: Viewer, id: Str, action: Action, now: Moment) -> Day {
   found = day(db, viewer, id)
   if viewer.refusal(found, action) is some(reason) { fail calls.forbidden(reason) }
-  if found.obstacle(action, depot_date(now)) is some(reason) { fail calls.invalid(reason) }
+  if found.obstacle(action) is some(reason) { fail calls.invalid(reason) }
+  if action is :go_on_without_driver and waits_until(db, viewer, id, found, now) is some(deadline) {
+    fail calls.invalid(
+      "The driver has time to answer. You can go on without them from {depot_deadline(deadline)}."
+    )
+  }
+
   found
 }
 

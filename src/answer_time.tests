@@ -1,6 +1,9 @@
 // How long a driver has before a supervisor may go on without them.
+import test_tabs
 import server/scenarios { wait }
 import ./depot { Depot, at_depot, wait_until }
+import ./load_correction { correcting_soap }
+import ./day_report
 
 with scenarios
 
@@ -68,5 +71,37 @@ test "the four hours after a count late at night run past midnight" {
     wait_until("2027-03-02 02:30")
     wait(1s)
     depot.go_on(id)
+  })
+}
+
+test "a correction by the staff restarts the wait, and a ruling doesn't" {
+  at_depot(depot => {
+    id = depot.short_day()
+    wait_until("2027-03-02 08:00")
+    depot.count(id, cash: 301_000)
+    expect_wait(depot, id, "12:00 on 2 March")
+    wait_until("2027-03-02 09:00")
+    _ = depot.ngozi.send(correcting_soap(depot, id, 11))
+    wait_until("2027-03-02 10:00")
+    _ = depot.ngozi.send(correcting_soap(depot, id, 11))
+    depot.contest(id, :stock)
+    depot.bola.send(depot.ruling(id, :stock, :waive))
+    expect_wait(depot, id, "13:00 on 2 March")
+  })
+}
+
+test "a supervisor is shown when they can go on, and then gets the button" with test_tabs {
+  at_depot(depot => {
+    id = depot.loaded_day()
+    wait_until("2027-03-02 08:00")
+    depot.count(id)
+    wait_until("2027-03-02 11:58")
+    notice = "If Musa doesn't answer, you can go on without them from 12:00 on 2 March."
+    desk = depot.bola.open_tab("/days/{id}")
+    expect desk.is_visible(notice) and not desk.is_visible("Go on without the driver")
+    expect depot.report(id).summary.next is none
+    expect depot.ngozi.send(Server.day_report.of(id)).may_go_on_from is none
+    wait(3m)
+    expect desk.is_visible("Go on without the driver") and not desk.is_visible(notice)
   })
 }

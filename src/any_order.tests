@@ -24,7 +24,7 @@ import ./reports
 
 with scenarios
 
-const moves_in_a_run = 80
+const moves_in_a_run = 100
 
 // ## Choosing the steps
 // The numbers are small, so that figures often add up exactly, and often clash.
@@ -53,12 +53,13 @@ type Sort =
   | repay
   | cancel_repayment
   | next_date
+  | hours_pass
 
 // A step that undoes others, or is always allowed, is tried less often.
 table Sort.weight(self) -> F64 {
   :send_back or :set_price or :set_role or :next_date or :cancel_repayment => 1.0
-  :correct_load or :count or :sell or :repay => 3.0
-  else                                       => 8.0
+  :correct_load or :count or :sell or :repay or :hours_pass => 3.0
+  else => 8.0
 }
 
 fn any_step(edit rng: Rng, sort: Sort) -> Step {
@@ -84,6 +85,7 @@ fn any_step(edit rng: Rng, sort: Sort) -> Step {
     :repay => :repay(person, amount)
     :cancel_repayment => :cancel_last_repayment(person)
     :next_date => :next_date
+    :hours_pass => :hours_pass(any_of(edit rng, [1, 3, 4]))
   }
 }
 
@@ -111,7 +113,7 @@ fn next_move(edit rng: Rng, model: PlainDepot) -> Move {
 
 test "the runs have every sort of step, both allowed and refused" {
   var allowed = Set<Sort>(), refused = Set<Sort>()
-  for seed in 0..10 {
+  for seed in 0..20 {
     var rng = random.new(seed), model = PlainDepot {}
     for _ in 0..moves_in_a_run {
       Move { sort, by, step } = next_move(edit rng, model)
@@ -125,7 +127,7 @@ test "the runs have every sort of step, both allowed and refused" {
   }
 
   expect allowed == Set.of(Sort.all)
-  expect refused == Set.of(Sort.all.filter(sort => sort is not :next_date))
+  expect refused == Set.of(Sort.all.filter(sort => sort is not :next_date | :hours_pass))
 }
 
 // ## Sending them
@@ -237,6 +239,7 @@ fn Scene.send(edit self, model: PlainDepot, by: Person, step: Step) {
       client.send(Server.debts.cancel(@ids[Int(driver)], id, "A slip."))
     }
     :next_date => wait(24h)
+    :hours_pass(hours) => wait(1h * hours)
   }
 }
 
@@ -276,6 +279,9 @@ fn Scene.check_day(self, model: PlainDepot, at: Int) {
   expect report.summary.cash_short == day.short(:cash).map(in_naira)
   expect report.summary.charged == day.charged.map(in_naira)
   expect report.history.map(it => it.who.lower_ascii()) == day.history.map(it => Text(it.name))
+  may_go_on = model.after(:admin, :on_day(day.van, :go_on_without_driver)) is not none
+  expect report.actions.has(:go_on_without_driver)
+    == (may_go_on and model.latest_day(day.van) == at)
 }
 
 fn Scene.check_debt(self, model: PlainDepot, driver: Person) {
@@ -326,7 +332,10 @@ test "the server takes just the steps that the model does, and shows the same fi
         }
         :repay(driver, _) | :cancel_last_repayment(driver) => scene.check_debt(model, driver)
         :set_role(person, _) => scene.check_what_is_seen(model, person)
-        :set_price(_, _) | :next_date => {}
+        :next_date | :hours_pass(_) => for van in Van.all {
+          if model.latest_day(van) is some(at) { scene.check_day(model, at) }
+        }
+        :set_price(_, _) => {}
       }
     }
 

@@ -21,24 +21,24 @@ const own_days_shown = 6
 export query current(user: User, db: State, now: Now) -> Board {
   (viewer, today) = (access.viewer(user), depot_date(now))
   if viewer.may(:see_depot) {
-    return Board { today, outlook: :depot(bays(db, viewer, today)) }
+    return Board { today, outlook: :depot(bays(db, viewer, now)) }
   }
 
   latest = access.latest_own_days(db, viewer, own_days_shown)
   Board {
     today,
-    outlook: :own_days(latest.map(((id, day)) => summarize(db, viewer, today, id, day))),
+    outlook: :own_days(latest.map(((id, day)) => summarize(db, viewer, now, id, day))),
   }
 }
 
-fn bays(db: State, viewer: Viewer, today: time.Date) -> List<Bay> {
+fn bays(db: State, viewer: Viewer, now: Moment) -> List<Bay> {
   var found = List<Bay>()
   for row in db.vans.all() {
     last_day = access.last_day_of_van(db, viewer, row.key())
     found.push(Bay {
       van_id: row.key(),
       van: VanDetails(row.value()),
-      last_day: last_day.map(((id, day)) => summarize(db, viewer, today, id, day)),
+      last_day: last_day.map(((id, day)) => summarize(db, viewer, now, id, day)),
     })
   }
 

@@ -163,7 +163,8 @@ test "a driver who never enters their sales isn't charged for money that they ha
     id = depot.loaded_day()
     depot.count(id)
     expect depot.bola.send(Server.clearing.go_on_without_driver(depot.standing(id), "Ill.")) fails e
-      and e.message == "The driver has until the end of the day to answer."
+      and e.message
+        == "The driver has time to answer. You can go on without them from 00:00 on 2 March."
 
     wait(14h)
     desk = depot.bola.open_tab("/")
@@ -208,6 +209,7 @@ test "sales that were taken from a wrong count don't outlive its recount" {
       == if has_sales { :ready_to_clear } else { :awaiting_sales }
 
     if not has_sales {
+      wait(4h)
       depot.bola.send(Server.clearing.go_on_without_driver(depot.standing(id), "Still ill."))
     }
 

@@ -1,6 +1,7 @@
 // One van's day, from its load to its clearance: where it stands, and what can happen to it next.
 // access.stet says who may do each of those things.
 import time
+import ../share/depot_time { depot_date, depot_midnight }
 import ../share/figures { Figures, Kind, Sheet }
 import ../share/money { Naira }
 
@@ -158,7 +159,8 @@ pub const actions: List<Action> = [
 ]
 
 // Returns why nobody can do `action` to the day as it stands, or none if the right person can.
-pub fn Day.obstacle(self, action: Action, today: time.Date) -> Str? {
+// Going on without the driver also has to wait for `answer_deadline`.
+pub fn Day.obstacle(self, action: Action) -> Str? {
   if @is_cleared() { return "This day has been cleared, so it can't be changed." }
 
   match action {
@@ -169,10 +171,20 @@ pub fn Day.obstacle(self, action: Action, today: time.Date) -> Str? {
       "This day is already waiting for a count."
     :go_on_without_driver if not @stage().awaits_driver() =>
       "This day isn't waiting for its driver."
-    :go_on_without_driver if today <= @date => "The driver has until the end of the day to answer."
     :clear if @charges_due() is none => @stage().reason_not_to_clear()
     else => none
   }
+}
+
+const time_to_answer = 4h
+
+// When the driver's time to answer ends, or none once it has. `worked_at` has each time that the
+// staff counted or corrected the day.
+pub fn Day.answer_deadline(self, worked_at: [Moment], now: Moment) -> Moment? {
+  if depot_date(now) > @date and worked_at.all(at => at + time_to_answer <= now) { return none }
+  midnight = depot_midnight(@date)
+  latest = worked_at.max() else return midnight
+  max(midnight, latest + time_to_answer)
 }
 
 // Whether the day is held up for want of `action`, as opposed to merely allowing it.

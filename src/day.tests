@@ -1,7 +1,6 @@
 import ../share/figures { evening, morning }
 
 pub const monday: time.Date = time.Date.of(2027, 3, 1) else panic("that's a date")
-const tuesday: time.Date = time.Date.of(2027, 3, 2) else panic("that's a date")
 
 pub fn day_with(take figures: Figures) -> Day {
   Day { van_id: "ikeja", driver_id: "musa", date: monday, figures, clerk_ids: Set.of(["ngozi"]) }
@@ -17,9 +16,7 @@ pub fn ruled(charge: Naira) -> Response {
   Response { ..contested(), ruling: Ruling { charge, reason: "Half each." } }
 }
 
-fn possible(day: Day, today: time.Date = monday) -> List<Action> {
-  actions.filter(action => day.obstacle(action, today) is none)
-}
+fn possible(day: Day) -> List<Action> { actions.filter(action => day.obstacle(action) is none) }
 
 test "the count and the sales can come in either order" {
   both = evening(32, 6, 325_000)
@@ -33,16 +30,19 @@ test "the count and the sales can come in either order" {
 test "figures that clash can be corrected, but not answered or cleared" {
   day = day_with(evening(33, 6, 0))
   expect day.stage() is :mismatched
-  expect possible(day) == [:correct_load, :count, :enter_sales, :send_back]
+  expect possible(day) == [:correct_load, :count, :enter_sales, :send_back, :go_on_without_driver]
 }
 
 test "each shortage is answered by itself, and the first answer locks the figures" {
   expect short_day().stage() is :awaiting_answer
-  expect possible(short_day())
-    == [:correct_load, :count, :enter_sales, :answer(:stock), :answer(:cash), :send_back]
+  expect possible(short_day()) == [
+    :correct_load, :count, :enter_sales, :answer(:stock), :answer(:cash), :send_back,
+    :go_on_without_driver,
+  ]
 
   day = Day { ..short_day(), cash: accepted() }
-  expect day.stage() is :awaiting_answer and possible(day) == [:answer(:stock), :send_back]
+  expect day.stage() is :awaiting_answer
+    and possible(day) == [:answer(:stock), :send_back, :go_on_without_driver]
 }
 
 test "a contested shortage holds the day until it's ruled on, and then costs what was ruled" {
@@ -58,16 +58,27 @@ test "a contested shortage holds the day until it's ruled on, and then costs wha
 test "a day that's sent back waits for its recount" {
   day = Day { ..short_day(), needs_recount: true }
   expect day.stage() is :awaiting_recount
-  expect possible(day, tuesday) == [:correct_load, :count, :enter_sales]
+  expect possible(day) == [:correct_load, :count, :enter_sales]
 }
 
 test "a supervisor can go on without the driver from the next day, if it's the driver who is late" {
-  expect not possible(short_day(), monday).has(:go_on_without_driver)
-  expect possible(short_day(), tuesday).has(:go_on_without_driver)
-  expect not possible(day_with(morning()), tuesday).has(:go_on_without_driver)
+  midnight = depot_midnight(monday)
+  expect short_day().answer_deadline([midnight - 7h], midnight - 1ms) == midnight
+  expect short_day().answer_deadline([midnight - 7h], midnight) is none
+  expect possible(short_day()).has(:go_on_without_driver)
+  expect not possible(day_with(morning())).has(:go_on_without_driver)
+}
+
+test "the deadline that's named is the first moment that's allowed" (minutes: List<u16>) {
+  loaded_at = monday.start_of_day()
+  worked_at = minutes.map(it => loaded_at + 1m * (Int(it) % 3_000))
+  deadline = short_day().answer_deadline(worked_at, loaded_at) else panic("it's still Monday")
+  expect short_day().answer_deadline(worked_at, deadline - 1ms) == deadline
+  expect short_day().answer_deadline(worked_at, deadline) is none
+  expect worked_at.all(at => deadline - at >= 4h)
 }
 
 test "nothing can be done to a cleared day" {
   day = Day { ..day_with(evening(32, 6, 325_000)), charges: Charges { stock: 0, cash: 0 } }
-  expect day.stage() is :cleared and possible(day, tuesday).is_empty()
+  expect day.stage() is :cleared and possible(day).is_empty()
 }

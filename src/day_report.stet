@@ -1,6 +1,5 @@
 // All that's shown of one day.
 import server/backend { Now, User }
-import ../share/depot_time { depot_date }
 import ../share/figures { Figures, Sheet }
 import ../share/money { Naira }
 import ./access
@@ -31,11 +30,12 @@ pub data DayReport {
   sheet: Sheet?,
   charges_due: Naira?,
   actions: List<Action>,
+  may_go_on_from: Moment?,  // if the viewer has to wait before going on without the driver
   history: List<Happening>,
 }
 
 export query of(user: User, db: State, now: Now, id: Text) -> DayReport {
-  (viewer, today) = (access.viewer(user), depot_date(now))
+  viewer = access.viewer(user)
   day = access.day(db, viewer, id)
   history = access.events(db, viewer, id).map(event => Happening {
     at: event.at,
@@ -45,11 +45,12 @@ export query of(user: User, db: State, now: Now, id: Text) -> DayReport {
   })
 
   DayReport {
-    summary: summarize(db, viewer, today, id, day),
+    summary: summarize(db, viewer, now, id, day),
     standing: Standing(id, day),
     sheet: day.sheet(),
     charges_due: day.charges_due()?.total(),
-    actions: viewer.actions(day, today),
+    actions: access.actions_on(db, viewer, id, day, now),
+    may_go_on_from: access.waits_until(db, viewer, id, day, now),
     history,
   }
 }

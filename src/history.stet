@@ -12,7 +12,6 @@ pub data MonthOfDays { month: time.YearMonth, is_latest: Bool, days: List<Summar
 export query days(user: User, db: State, now: Now, month: time.YearMonth?) -> MonthOfDays {
   (viewer, today) = (access.viewer(user), depot_date(now))
   shown = month else month_of(today)
-  found =
-    access.days_in(db, viewer, shown).map(((id, day)) => summarize(db, viewer, today, id, day))
+  found = access.days_in(db, viewer, shown).map(((id, day)) => summarize(db, viewer, now, id, day))
   MonthOfDays { month: shown, is_latest: shown >= month_of(today), days: found.reversed() }
 }

@@ -27,6 +27,7 @@ pub type Step =
   | repay(Person, amount: Int)
   | cancel_last_repayment(Person)
   | next_date
+  | hours_pass(Int)
 
 // `price` is none for a product that has never been on the van.
 pub data Line {
@@ -45,6 +46,7 @@ pub data PlainDay {
   van: Van,
   driver: Person,
   date: Int,
+  worked_at: Int = 0,  // the hour in which the staff last counted or corrected it
   lines: List<Line> = [Line {}, Line {}],
   money: (Int, Int)? = none,
   has_sales: Bool = false,
@@ -99,7 +101,7 @@ fn PlainDay.load(edit self, cartons: [Int], prices: [Int]) -> Bool {
 }
 
 // Returns whether the step is allowed. If it isn't, the day may be left half changed.
-fn PlainDay.follow(edit self, step: DayStep, prices: [Int], today: Int) -> Bool {
+fn PlainDay.follow(edit self, step: DayStep, prices: [Int], hour: Int) -> Bool {
   is_counted = @money is not none and not @is_sent_back
   match step {
     :correct_load(_) | :count(_, _, _, _) | :sell(_) if @said != [:nothing, :nothing] =>
@@ -143,7 +145,7 @@ fn PlainDay.follow(edit self, step: DayStep, prices: [Int], today: Int) -> Bool 
       @has_sales = @entered_sales is not none
       for i in 0..2 { @lines[i].sold = @entered_sales?.get(i) else 0 }
     }
-    :go_on_without_driver if today == @date => return false
+    :go_on_without_driver if hour / 24 == @date or hour < @worked_at + 4 => return false
     :go_on_without_driver => {
       if @short(:stock) is none {
         for edit line in @lines {
@@ -168,7 +170,7 @@ pub data Repaid { driver: Person, amount: Int, is_canceled: Bool = false }
 pub data PlainDepot {
   roles: List<Role> = [:driver, :driver, :clerk, :supervisor, :admin],
   prices: List<Int> = [9_000, 14_500],
-  today: Int = 0,
+  hour: Int = 10,  // since the first date began
   days: List<PlainDay> = [],
   repayments: List<Repaid> = [],
 }
@@ -193,7 +195,7 @@ pub fn PlainDepot.after(self, by: Person, step: Step) -> PlainDepot? {
     :load(van, driver, cartons) => {
       is_held = @days.any(day => day.charged is none and (day.van == van or day.driver == driver))
       if @role(by) is not :clerk or @role(driver) is not :driver or is_held { return none }
-      var day = PlainDay { van, driver, date: @today, clerks: [by], history: [by] }
+      var day = PlainDay { van, driver, date: @hour / 24, clerks: [by], history: [by] }
       if not day.load(cartons, @prices) { return none }
       next.days.push(day)
     }
@@ -201,11 +203,15 @@ pub fn PlainDepot.after(self, by: Person, step: Step) -> PlainDepot? {
       at = try @latest_day(van)
       edit day = next.days[at]
       if day.charged is not none or not day.is_for(day_step, by, @role(by)) { return none }
-      if not day.follow(day_step, @prices, @today) { return none }
+      if not day.follow(day_step, @prices, @hour) { return none }
 
       // Saving the same figures again isn't a change, though giving the same ruling again is.
       if day == @days[at] and day_step is not :rule(_, _) { return next }
-      if day_step is :correct_load(_) | :count(_, _, _, _) { day.clerks.push(by) }
+      if day_step is :correct_load(_) | :count(_, _, _, _) {
+        day.clerks.push(by)
+        day.worked_at = @hour
+      }
+
       day.history.push(by)
     }
     :set_price(_, _) if not @supervises(by) => return none
@@ -223,7 +229,8 @@ pub fn PlainDepot.after(self, by: Person, step: Step) -> PlainDepot? {
       if @repayments[at].is_canceled { return none }
       next.repayments[at].is_canceled = true
     }
-    :next_date => next.today += 1
+    :next_date => next.hour += 24
+    :hours_pass(hours) => next.hour += hours
   }
 
   next

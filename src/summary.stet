@@ -1,6 +1,7 @@
 // A day in brief, for the lists that show several.
 import time
 import ../share/money { Naira }
+import ./access
 import ./access { Viewer }
 import ./account
 import ./day { Action, Day, Stage }
@@ -25,7 +26,7 @@ pub data Summary {
   next: Action?,
 }
 
-pub fn summarize(db: State, viewer: Viewer, today: time.Date, id: Str, day: Day) -> Summary {
+pub fn summarize(db: State, viewer: Viewer, now: Moment, id: Str, day: Day) -> Summary {
   (van, sheet) = (vans.find(db, day.van_id), day.sheet())
   Summary {
     id,
@@ -40,6 +41,7 @@ pub fn summarize(db: State, viewer: Viewer, today: time.Date, id: Str, day: Day)
     stock_short: sheet?.shortage(:stock),
     cash_short: sheet?.shortage(:cash),
     charged: day.charges?.total(),
-    next: viewer.actions(day, today).first_where(action => day.is_waiting_for(action)),
+    next: access.actions_on(db, viewer, id, day, now)
+      .first_where(action => day.is_waiting_for(action)),
   }
 }

@@ -1,4 +1,5 @@
 // One van's day: where it stands, its stock and its cash, and all that has happened to it.
+import ../../share/depot_time { depot_deadline }
 import ../../src/day { Stage }
 import ../../src/day_report { DayReport, Happening }
 import ./carton_table { CartonTable }
@@ -50,7 +51,24 @@ view Progress(report: DayReport) {
       <p role="status">{explanation(stage)}</p>
       <DayActions report={report}/>
     </div>
+    if report.may_go_on_from is some(deadline) {
+      <TimeToAnswer driver={report.summary.driver} deadline={deadline}/>
+    }
   </div>
+}
+
+view TimeToAnswer(driver: Str, deadline: Moment) {
+  // Nothing is saved when the time runs out, so only asking again brings the button.
+  task ask_again {
+    loop {
+      await sleep(1m)
+      Server.refresh()
+    }
+  }
+
+  <p class="muted">
+    "If {driver} doesn't answer, you can go on without them from {depot_deadline(deadline)}."
+  </p>
 }
 
 view Step(label: Str, is_done: Bool) {
