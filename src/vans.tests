@@ -1,8 +1,10 @@
 import test_tabs { css }
 import server/scenarios
 import ./account { signed_in }
+import ./depot { Depot, at_depot }
 import ./main { play }
 import ./people { invited }
+import ./loading
 
 with scenarios
 
@@ -42,5 +44,40 @@ test "only a supervisor keeps the vans" {
     expect other.send(Server.vans.add(renamed)) fails e and e.kind is :forbidden
     expect other.send(Server.vans.update(id, Edit.of(van, renamed))) fails e
       and e.kind is :forbidden
+  })
+}
+
+fn ikeja_now(depot: Depot) -> VanDetails {
+  depot.ngozi.send(Server.loading.choices(depot.ikeja)).van
+}
+
+fn edit_ikeja(depot: Depot, details: VanDetails) {
+  _ = depot.bola.send(Server.vans.update(depot.ikeja, Edit.of(ikeja_now(depot), details)))
+}
+
+test "a van's plate can be put right until it first goes out, and never after" {
+  at_depot(depot => {
+    _ = depot.for_emeka().loaded_day()
+    edit_ikeja(depot, VanDetails { name: "Ikeja", plate: "KJA-428XA" })
+    edit_ikeja(depot, VanDetails { name: "Ikeja", plate: "KJA-482XA" })
+
+    id = if each(true, false) { depot.short_day() } else { depot.cleared_day() }
+    others: List<Plate> = ["KJA-999ZZ", "KJA-482X", "KJA-482XAÉ"]
+    for plate in others {
+      expect edit_ikeja(depot, VanDetails { name: "Ikeja", plate }) fails e
+        and e.message
+          == "Ikeja has gone out as KJA-482XA, so it keeps that plate. Take it out of service, and list the new plate as another van."
+    }
+
+    expect depot.bola.send(Server.vans.add(VanDetails {
+      name: "Ojota",
+      plate: "kja 482 xa",
+    })) fails e and e.message == "Ikeja has that plate."
+
+    expect depot.report(id).summary.plate == "KJA-482XA"
+
+    respelled = VanDetails { name: "Ikeja North", plate: "KJA 482 XA", is_in_service: false }
+    edit_ikeja(depot, respelled)
+    expect ikeja_now(depot) == respelled
   })
 }
