@@ -33,6 +33,15 @@ pub State is saved_state.Stored {
     )
     proved require kept_vans
 
+    kept_plates = tx.keeps_rule(
+      "a van that has gone out keeps its plate",
+      vans.all_changes(before.vans, (id, was, van) => {
+        (some(earlier), some(now)) = (was, van) else return true
+        is_same_plate(earlier.plate, now.plate) or not before.has_gone_out(id)
+      }),
+    )
+    proved require kept_plates
+
     kept_days = tx.keeps_rule(
       "a day is never deleted or given to someone else",
       days.all_changes(

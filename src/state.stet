@@ -13,7 +13,7 @@ import server/store
 import ../share/depot_time { depot_date, month_of }
 import ../share/figures { Cartons, Figures, Kind }
 import ../share/money { Amount, Naira, Price }
-import ../share/plates { plate_key }
+import ../share/plates { is_same_plate, plate_key }
 import ./day { Day, Response }
 import ./headings
 import ./roles { Role }
@@ -109,6 +109,12 @@ pub type State {
 }
 
 pub State is store.Tables
+
+pub fn State.has_gone_out(self, van_id: Str) -> Bool {
+  claim result == any id: Text { @saved_day(id)?.van_id == van_id }
+
+  @days.count_by(it => it.van, van_id) > 0
+}
 
 pub fn State.has_open_day_for_van(self, van_id: Str) -> Bool {
   claim result == any id: Text { @open_day(id)?.van_id == van_id }

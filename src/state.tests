@@ -104,6 +104,16 @@ fn rule_against(
   )
 }
 
+test "a van that has gone out keeps its plate" {
+  sample = depot_with(each(day_with(morning()), cleared_with(short_day(), 0, 0)))
+  respelled = Van { name: "Ojota", plate: "KJA 482 XA", is_in_service: false }
+  replated = Van { name: "Ikeja", plate: "KJA-999ZZ" }
+  expect broken_rule(depot(), "bola", :supervisor, db => db.vans.put("ikeja", replated)) == ""
+  expect broken_rule(sample, "bola", :supervisor, db => db.vans.put("ikeja", respelled)) == ""
+  expect broken_rule(sample, "bola", :admin, db => db.vans.put("ikeja", replated))
+    == "a van that has gone out keeps its plate"
+}
+
 test "a day is never deleted or given to someone else" {
   (rule, day) = ("a day is never deleted or given to someone else", day_with(morning()))
   expect broken_rule(depot_with(day), "bola", :admin, db => db.days.remove("monday")) == rule

@@ -7,8 +7,10 @@ pub spec fn inside<T: Copy + Owned>(stored: Private<T>) -> T? {
   copy stored.read(private_rows.read_as(stored.owner))
 }
 
+spec fn State.saved_day(self, id: Str) -> Day? { inside(try @days.row(id)) }
+
 spec fn State.open_day(self, id: Str) -> Day? {
-  day = try inside(try @days.row(id))
+  day = try @saved_day(id)
   if day.charges is none { day } else { none }
 }
 
