@@ -2,7 +2,7 @@
 import calls { Edit }
 import unicode
 import server/backend { Tx }
-import ../share/plates { plate_key }
+import ../share/plates { is_same_plate, plate_key }
 import ./access
 import ./state { Name, Plate, State, Van }
 
@@ -40,9 +40,18 @@ fn save(edit db: State, id: Str, details: VanDetails) -> VanDetails {
     fail calls.invalid("There's already a van called {other.name}.", field: "name")
   }
 
-  // A van that was listed twice could load again before its last day was cleared.
   plate = Plate.of(details.plate.trim().upper_ascii())
     else fail calls.invalid("Enter a plate.", field: "plate")
+  if db.vans.get(id) is some(saved)
+      and db.has_gone_out(id)
+      and not is_same_plate(saved.plate, plate) {
+    fail calls.invalid(
+      "{saved.name} has gone out as {saved.plate}, so it keeps that plate. Take it out of service, and list the new plate as another van.",
+      field: "plate",
+    )
+  }
+
+  // A van that was listed twice could load again before its last day was cleared.
   if db.vans.find(it => it.plate, plate_key(plate)) is some((other_id, other)) and other_id != id {
     fail calls.invalid("{other.name} has that plate.", field: "plate")
   }
