@@ -1,6 +1,7 @@
 import test_tabs { css }
-import server/scenarios { TestClient, anonymous, checkpoint }
+import server/scenarios { TestClient, anonymous, checkpoint, start, wait }
 import ./account { mailed_code, signed_in }
+import ./depot { at_depot }
 import ./main { play }
 import ./people
 import ./reset
@@ -75,5 +76,41 @@ test "an admin can disable another, even the first, but not themselves" with sce
     ann.send(Server.people.set_disabled(id_of(ann, "admin"), true))
     expect first.send(Server.people.list()) fails e and e.kind is :signed_out
     expect ann.send(Server.people.set_disabled(ann_id, true)) fails e and e.kind is :forbidden
+  })
+}
+
+fn name_taken(name: Str) -> Text {
+  "There's already someone called {name}. Add a surname or an initial."
+}
+
+test "a name that someone else has is refused, until their invitation is withdrawn" with scenarios {
+  at_depot(depot => {
+    if each(false, true) {
+      depot.bola.send(Server.people.set_disabled(depot.musa_id, true))
+    }
+
+    (before, since) = (depot.bola.send(Server.people.list()), checkpoint())
+    expect depot.bola.send(Server.people.invite(" MUSA ", "bello@example.com", :driver)) fails e
+      and e.message == name_taken("Musa")
+    wait(1m)
+    expect since.outgoing_calls("MAIL bello@example.com").is_empty()
+    expect depot.bola.send(Server.people.list()) == before
+
+    for _ in 0..2 {
+      depot.bola.send(Server.people.invite("Musa Bello", "bello@example.com", :driver))
+    }
+
+    third = Server.people.invite("Musa Bello", "third@example.com", :driver)
+    expect depot.bola.send(third) fails e and e.message == name_taken("Musa Bello")
+    depot.bola.send(Server.people.withdraw(id_of(depot.bola, "bello")))
+    depot.bola.send(third)
+  })
+}
+
+test "each admin whom the settings add has a name of their own" with scenarios {
+  play(() => {
+    for address in ["second", "third"] { start(["ADMIN_EMAIL={address}@example.com"]) }
+    expect signed_in("third").send(Server.people.list()).map(it => it.name)
+      == ["Admin", "Admin 2", "Admin 3"]
   })
 }
