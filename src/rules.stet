@@ -15,6 +15,19 @@ pub State is saved_state.Stored {
     only_own_name = names.all_changes(before.names, (member_id, _, _) => member_id == tx.user_id)
     tx.guard_rule("only a supervisor names someone else", only_own_name or is_supervisor)
 
+    // Earlier releases let people share a name, and they keep it.
+    kept_names = tx.keeps_rule(
+      "nobody is given a name that someone else has",
+      names.all_changes(before.names, (member_id, was, name) => {
+        key = unicode.name_key(name else return true)
+        (was is some(earlier) and unicode.name_key(earlier) == key)
+          or names.all()
+            .to_list()
+            .all(((id, other)) => id == member_id or unicode.name_key(other) != key)
+      }),
+    )
+    proved require kept_names
+
     keeps_roles = tx.members.new_roles().is_empty()
     tx.guard_rule("only an admin gives a role", keeps_roles or tx.role >= Role.admin.rank())
 

@@ -32,6 +32,17 @@ test "only a supervisor names someone else" {
     == "only a supervisor names someone else"
 }
 
+test "nobody is given a name that someone else has" {
+  var sample = depot()
+  for id in ["musa", "namesake"] { sample.names.put(id, "Musa") }
+  sample.names.put("emeka", "Emeka")
+  expect broken_rule(sample, "bola", :admin, db => db.names.put("namesake", "MUSA")) == ""
+  expect broken_rule(sample, "bola", :admin, db => db.names.put("new", "Musa Bello")) == ""
+  id = each("new", "emeka")
+  expect broken_rule(sample, "bola", :admin, db => db.names.put(id, " MUSA "))
+    == "nobody is given a name that someone else has"
+}
+
 test "only an admin gives a role" {
   (giver, given) = (each(Role.all), each(Role.all))
   var tx = saved_state.fake_tx("ann", tuesday_morning, giver.rank())
