@@ -5,7 +5,6 @@ The brief is silent on these. Each has the answer that the app gives today.
 
 - **Can a mistyped price be put right on a van that's out?** No. The driver contests the shortage and a ruling waives it, but the report keeps the wrong sales, and a price that's too low is simply lost. The alternative is to let a supervisor reprice an open day.
 - **Is there a limit on corrections?** No, and each stays in the history for good. So a driver or a clerk with a script could make a day's page too large to use, and in time fill the server, until they're disabled. The alternative is a limit for each day, such as 100.
-- **May two people have the same name?** Yes, and the load form and the lists then show them alike, so a clerk could load the wrong driver. A name can't be changed once its invitation is accepted. The alternative is to refuse the second.
 
 ## Rules that always hold
 1. Every loaded carton ends up as sold, returned, damaged or short, exactly once. A product is never dropped from a load, and nothing else is sold or counted.
@@ -24,6 +23,7 @@ The brief is silent on these. Each has the answer that the app gives today.
 14. A driver sees nobody else's days or debts, and a clerk sees nobody else's repayments. So a day, its history and a repayment always belong to their own driver.
 15. Only an admin gives or changes a role, even by an invitation. Whoever else is invited is a driver.
 16. A van that has gone out keeps its plate's letters and digits.
+17. Nobody is given a name that someone else has, even someone who is invited or disabled. People who already share a name keep it.
 
 ## Who may see and do what
 | Role | Sees | Does |
@@ -54,4 +54,5 @@ Nobody joins without an invitation. A supervisor can't do a clerk's work, since 
 - The monthly report counts only cleared days, under the date on which they were loaded.
 - Products and vans are taken off sale or out of service, and never deleted. No two share a name, and no two vans share a plate.
 - The spacing and hyphens of a van's plate can always change, as can its name and whether it's in service. One that gets a new plate after it has gone out is taken out of service, and listed again.
+- Names are compared without their case or the spaces around them, for people as for products. Withdrawing an invitation frees its name. An admin whom the settings add is "Admin", or if that's taken, "Admin 2" and so on.
 - Amounts are exact to the kobo. A line has up to 10,000 cartons, a carton costs up to ₦10,000,000, and an amount that's typed is up to ₦1,000,000,000.

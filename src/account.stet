@@ -1,5 +1,6 @@
 // Joining, signing in, and a user's own account.
 import calls
+import unicode
 import server/backend { Password, Session, User }
 import ../share/joining { anyone_may_join }
 import ./access
@@ -11,6 +12,29 @@ import ./state { database, State }
 pub type UserName = state.UserName
 
 pub fn name_of(db: State, user_id: Str) -> Text { db.names.get(user_id) else "" }
+
+// Finds someone else's spelling of the name, whether they're working, invited or disabled.
+pub fn namesake(db: State, user_id: Str, name: Str) -> Text? {
+  key = unicode.name_key(name)
+  for (id, other) in db.names.all().to_list() {
+    if id != user_id and unicode.name_key(other) == key { return other }
+  }
+
+  none
+}
+
+// A clerk picks a driver by name. Someone who already shares theirs may keep it.
+pub fn give_name(edit db: State, user_id: Str, name: UserName) {
+  is_own = db.names.get(user_id) is some(own) and unicode.name_key(own) == unicode.name_key(name)
+  if not is_own and namesake(db, user_id, name) is some(other) {
+    fail calls.invalid(
+      "There's already someone called {unicode.trim(other)}. Add a surname or an initial.",
+      field: "name",
+    )
+  }
+
+  db.names.put(user_id, name)
+}
 
 // The page goes by `duties` to choose what it offers, and never tests the role itself.
 pub data Me { id: Text, name: Text, role: Role, duties: List<Duty> }

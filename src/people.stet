@@ -23,8 +23,20 @@ pub fn add_first_admin() {
     "ADMIN_PASSWORD",
     database,
     Role.admin.rank(),
-    (draft, admin) => { draft.state.names.insert(admin.id, "Admin") },
+    (draft, admin) => {
+      draft.state.names.insert(admin.id, admin_name(draft.state, admin.id))
+    },
   )
+}
+
+fn admin_name(db: State, id: Str) -> UserName {
+  var name: UserName = "Admin", number = 1
+  while account.namesake(db, id, name) is not none {
+    number += 1
+    name = UserName.of("Admin {number}") else panic("that's short")
+  }
+
+  name
 }
 
 pub data Person {
@@ -69,7 +81,7 @@ Invitation is backend.Change {
       members.set_role(edit tx, member.id, @role.rank(), members.as_staff(staff), database)
     }
 
-    db.names.put(member.id, @name)
+    account.give_name(edit db, member.id, @name)
   }
 }
 

@@ -1,3 +1,4 @@
+import tasks
 import test_tabs { css }
 import server/scenarios { TestClient, anonymous, checkpoint, start, wait }
 import ./account { mailed_code, signed_in }
@@ -112,5 +113,18 @@ test "each admin whom the settings add has a name of their own" with scenarios {
     for address in ["second", "third"] { start(["ADMIN_EMAIL={address}@example.com"]) }
     expect signed_in("third").send(Server.people.list()).map(it => it.name)
       == ["Admin", "Admin 2", "Admin 3"]
+  })
+}
+
+test "of two invitations with one name that arrive together, just one is saved" with scenarios {
+  play(() => {
+    admin = signed_in("admin")
+    simulate(only: [], () => {
+      replies = tasks.map_index(2, i => {
+        admin.post_call(Server.people.invite("Musa", "musa{i}@example.com", :driver))
+      })
+
+      expect replies.map(reply => reply.status()).sorted() == [200, 400]
+    })
   })
 }
