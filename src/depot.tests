@@ -3,7 +3,7 @@ import calls { Edit, ExportCall, Seen }
 import time
 import server/scenarios { TestClient, wait }
 import ../share/figures { Cartons, Kind }
-import ../share/money { Amount }
+import ../share/money { Amount, Price }
 import ./counting { CountEntry, CountLine }
 import ./day_report { DayReport, Standing }
 import ./loading { LoadLine, NewLoad }
@@ -72,6 +72,11 @@ pub fn open_depot(tag: Str = "") -> Depot {
 // The same depot, in which the helpers below act for Emeka and the Yaba van.
 pub fn Depot.for_emeka(self) -> Depot {
   Depot { ..self, musa: @emeka, musa_id: @emeka_id, ikeja: @yaba }
+}
+
+pub fn Depot.list_malt_at(self, price: Price) {
+  listing = @bola.send(Server.prices.list()).first_where(it => it.id == @malt) else panic("it's listed")
+  _ = @bola.send(Server.prices.update(@malt, Edit.of(listing.details, Details { ..listing.details, price })))
 }
 
 pub fn Depot.loading(
