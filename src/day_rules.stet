@@ -25,6 +25,23 @@ fn has_same_load_and_count(a: Figures, b: Figures) -> Bool {
   load == b.load and count == b.count
 }
 
+// A clerk records all of a load but its prices.
+fn has_same_cartons_and_count(a: Figures, b: Figures) -> Bool {
+  claim if identical(a.load, b.load) and identical(a.count, b.count) { result }
+
+  a.count == b.count
+    and a.load.all((id, _) => b.load.has(id))
+    and b.load.all(
+      (id, line) => a.load.get(id) is some(it) and Loaded { ..it, price: line.price } == line
+    )
+}
+
+fn has_same_prices(was: Figures, now: Figures) -> Bool {
+  claim if identical(was.load, now.load) { result }
+
+  now.load.all((id, line) => was.load.get(id) is not some(it) or it.price == line.price)
+}
+
 fn has_same_sales(a: Map<Text, Cartons>?, b: Map<Text, Cartons>?) -> Bool {
   claim if identical(a, b) { result }
 
@@ -42,7 +59,7 @@ fn keeps_identity(was: Day?, day: Day) -> Bool {
 
 fn only_clerk_counts(was: Day?, day: Day, tx: saved_state.Tx) -> Bool {
   is_untouched = was is some(earlier)
-    and has_same_load_and_count(day.figures, earlier.figures)
+    and has_same_cartons_and_count(earlier.figures, day.figures)
     and (day.needs_recount or not earlier.needs_recount)
 
   is_untouched or (is_clerk_for(day, tx) and day.clerk_ids.has(tx.user_id))
@@ -65,13 +82,20 @@ fn adds_no_strays(was: Day?, day: Day) -> Bool {
   day.figures.fits_load() or (was is some(earlier) and not earlier.figures.fits_load())
 }
 
-fn keeps_prices(state: State, was: Day?, day: Day) -> Bool {
+fn keeps_prices(state: State, was: Day?, day: Day, tx: saved_state.Tx) -> Bool {
   claim if was is some(earlier) and identical(earlier.figures.load, day.figures.load) { result }
 
+  may_correct =
+    is_judge_of(day, tx) and day.stock is none and day.cash is none and day.charges is none
   day.figures.load.all((product_id, line) => {
-    line.price
-      == (was?.figures.load.get(product_id)?.price else state.products.get(product_id)?.price)
+    is_list_price = state.products.get(product_id)?.price == line.price
+    earlier = was?.figures.load.get(product_id) else return is_list_price
+    line.price == earlier.price or (may_correct and is_list_price)
   })
+}
+
+fn shows_new_price(was: Day, day: Day, heading: Str) -> Bool {
+  heading == headings.corrected_price or has_same_prices(was.figures, day.figures)
 }
 
 // The saved sales are the driver's own word, even when a day goes on without them.

@@ -5,6 +5,7 @@ pub const counted = "Counted the van"
 pub const recounted = "Counted the van again"
 pub const corrected_load = "Corrected the load"
 pub const corrected_count = "Corrected the count"
+pub const corrected_price = "Corrected a price"
 
 // The staff have counted or corrected the day, so its driver needs time to look at it.
 pub fn is_staff_work(heading: Str) -> Bool {
@@ -12,6 +13,7 @@ pub fn is_staff_work(heading: Str) -> Bool {
     or heading == recounted
     or heading == corrected_load
     or heading == corrected_count
+    or heading == corrected_price
 }
 
 test "the headings are worded as earlier releases saved them" {

@@ -81,8 +81,8 @@ pub State is saved_state.Stored {
     proved require kept_products
 
     kept_load_prices = tx.keeps_rule(
-      "cartons are loaded at the list price, and keep it",
-      every_day(before, after, (was, day) => keeps_prices(before, was, day)),
+      "a carton gets the list price, when it's loaded or by an impartial supervisor's correction",
+      every_day(before, after, (was, day) => keeps_prices(before, was, day, tx)),
     )
     proved require kept_load_prices
 
@@ -188,6 +188,12 @@ pub State is saved_state.Stored {
       every_new_line(before, after, shows_staff_work),
     )
     proved require kept_headings
+
+    kept_price_history = tx.keeps_rule(
+      "a line of history says when a price has been corrected",
+      every_new_line(before, after, shows_new_price),
+    )
+    proved require kept_price_history
 
     // A statement takes the last line of a cleared day's history to be its clearance.
     kept_last_line = tx.keeps_rule(

@@ -1,7 +1,7 @@
 // These tests break each rule in `State.rules` on purpose. The mutations never do, so nothing else
 // would notice if a rule were weakened or removed.
 
-import ../share/figures { Loaded, Returns, evening, morning }
+import ../share/figures { Returns, evening, morning }
 import ./day { Charges, accepted, contested, day_with, ruled, short_day }
 
 const malt = Product { name: "Malt", category: :drinks, price: 9_000 }
@@ -173,14 +173,55 @@ test "only what was loaded is sold or counted" {
   expect rule_against(short_day(), counted, "ngozi", :clerk) == rule
 }
 
-test "cartons are loaded at the list price, and keep it" {
-  rule = "cartons are loaded at the list price, and keep it"
-  (listed, dearer) = (day_with(morning()), Loaded { name: "Malt", price: 9_900, cartons: 40 })
-  var day = copy listed
-  day.figures.load["malt"] = dearer
+const price_rule =
+  "a carton gets the list price, when it's loaded or by an impartial supervisor's correction"
+
+fn with_malt_at(day: Day, price: Price, cartons: Cartons = 40) -> Day {
+  var repriced = copy day
+  repriced.figures.load["malt"] = Loaded { name: "Malt", price, cartons }
+  repriced
+}
+
+test "cartons are loaded at the list price, and a clerk can't change it" {
+  listed = day_with(morning())
+  day = with_malt_at(listed, 9_900)
   expect broken_rule(depot(), "ngozi", :clerk, db => put_day(edit db, "monday", day, "ngozi"))
-    == rule
-  expect rule_against(day, listed, "ngozi", :clerk) == rule
+    == price_rule
+  expect rule_against(day, listed, "ngozi", :clerk) == price_rule
+}
+
+fn rule_against_repricing(
+  was: Day,
+  day: Day,
+  user_id: Str = "bola",
+  role: Role = :supervisor,
+) -> Text {
+  rule_against(with_malt_at(was, 90_000), day, user_id, role, what: headings.corrected_price)
+}
+
+test "only an impartial supervisor corrects a price, to the list's, and the history says so" {
+  day = short_day()
+  expect rule_against_repricing(day, day) == ""
+  expect rule_against_repricing(day, day, user_id: each("musa", "ngozi")) == price_rule
+  expect rule_against_repricing(day, day, user_id: "tunde", role: each(Role.driver, Role.clerk))
+    == price_rule
+  expect rule_against_repricing(day, with_malt_at(day, 9_000.01)) == price_rule
+  expect rule_against_repricing(day, with_malt_at(day, 9_000, cartons: 41))
+    .starts_with("only a clerk records")
+  expect rule_against(with_malt_at(day, 90_000), day, "bola", :supervisor)
+    == "a line of history says when a price has been corrected"
+}
+
+test "a price isn't corrected under an answer or on a cleared day, or along with either" {
+  absent = Response { answer: :absent("He's ill.") }
+  settled = each(
+    with_response(:stock, absent),
+    with_response(:cash, absent),
+    cleared_with(short_day(), 0, 0),
+  )
+  expect rule_against_repricing(settled, settled) == price_rule
+  expect rule_against_repricing(short_day(), settled) == price_rule
+  expect rule_against_repricing(settled, Day { ..short_day(), needs_recount: true }) != ""
 }
 
 test "only a day's driver enters its sales" {
@@ -269,6 +310,7 @@ test "a driver has four hours after the staff last counted or corrected their da
     (headings.recounted, 4h, ""),
     (headings.recounted, 4h - 1ms, rule),
     (headings.corrected_load, 0s, rule),
+    (headings.corrected_price, 1h, rule),
     (headings.corrected_count, -1h, rule),  // The clock has been put back since.
     ("Corrected the sales", 0s, ""),
   )
