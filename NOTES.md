@@ -3,13 +3,12 @@
 ## Open questions
 The brief is silent on these. Each has the answer that the app gives today.
 
-- **Can a mistyped price be put right on a van that's out?** No. The driver contests the shortage and a ruling waives it, but the report keeps the wrong sales, and a price that's too low is simply lost. The alternative is to let a supervisor reprice an open day.
 - **Is there a limit on corrections?** No, and each stays in the history for good. So a driver or a clerk with a script could make a day's page too large to use, and in time fill the server, until they're disabled. The alternative is a limit for each day, such as 100.
 
 ## Rules that always hold
 1. Every loaded carton ends up as sold, returned, damaged or short, exactly once. A product is never dropped from a load, and nothing else is sold or counted.
 2. Stock and cash are reconciled separately. Neither makes up for the other.
-3. Only a clerk records a load or a count. A driver never changes them, even after becoming a clerk.
+3. Only a clerk records a load's cartons or a count. A driver never changes them, even after becoming a clerk.
 4. Only a day's own driver accepts or contests its shortages, and not before it's counted. Only they enter its sales. A supervisor only goes on without them on a later date than the load, and four full hours after the staff last counted or corrected the day.
 5. A contested shortage is never charged before a ruling.
 6. A driver is charged just what they accepted or what was ruled, and never more than was short.
@@ -17,7 +16,7 @@ The brief is silent on these. Each has the answer that the app gives today.
 8. Only a supervisor rules on a day, sends it back or clears it, and never one that they drove or counted.
 9. A van can't load again until its last day is cleared, and nor can its driver.
 10. A cleared day and its history never change, and no day is ever deleted.
-11. Only a supervisor changes the price list or the vans. A new price doesn't touch cartons that are already loaded.
+11. Only a supervisor changes the price list or the vans. A new list price touches no day. A loaded carton's price only changes by an impartial supervisor's recorded correction to the list price, and never under an answer or on a cleared day.
 12. Every change to a day is added to its history, with its time and the name of whoever made it. The history is never rewritten.
 13. Only a supervisor records a repayment, under their own name, and never their own repayment. Nobody repays more than they owe.
 14. A driver sees nobody else's days or debts, and a clerk sees nobody else's repayments. So a day, its history and a repayment always belong to their own driver.
@@ -30,7 +29,7 @@ The brief is silent on these. Each has the answer that the app gives today.
 |-|-|-|
 | Driver | Their own days and debt, and the price list | Enters sales, and accepts or contests each shortage |
 | Clerk | Every van and day, and the price list | Records loads, and counts returns, damage and money |
-| Supervisor | All that a clerk does, every driver's debt, the reports and the people | Keeps the prices and the vans, rules, sends days back, clears them, records repayments, invites drivers, and disables drivers and clerks |
+| Supervisor | All that a clerk does, every driver's debt, the reports and the people | Keeps the prices and the vans, corrects a day's prices, rules, sends days back, clears them, records repayments, invites drivers, and disables drivers and clerks |
 | Admin | All that a supervisor does | All that a supervisor does, and gives roles |
 
 Nobody joins without an invitation. A supervisor can't do a clerk's work, since they judge it.
@@ -43,11 +42,12 @@ Nobody joins without an invitation. A supervisor can't do a clerk's work, since 
 - Money that's over goes to the depot. It's shown, but it isn't credited to the driver, and it offsets nothing.
 - The count and the sales can come in either order. Each is limited by the load, and not by the other. If together they come to more than the load, the day waits until one is corrected.
 - A clerk can correct the load or the count, and the driver the sales, until a shortage has been answered. The history keeps the old figures. A product that's added to a load gets the price that it has then, and one that's taken off stays as a line of no cartons.
+- A supervisor who may rule on a day can correct one product's price on it to the present list price, with a reason, whenever the load could be corrected. It's refused if the two prices are equal, or if either isn't the one that was shown. The history gives both and the reason, and that supervisor may still rule on the day and clear it.
 - A load can't be canceled. One that was made by mistake is counted back in, and a van that brings everything back needs no sales.
 - A driver can't take back an answer. A supervisor can send the day back, which withdraws every answer and ruling, and waits for a clerk to count again. A count whose form hadn't yet shown the request is refused.
 - A ruling charges all, part or none of a shortage, and gives a reason. It can be replaced until the day is cleared.
 - A supervisor may go on without a driver who hasn't entered their sales or answered, so that the van isn't held for good. Each unanswered shortage then needs a ruling, as if it had been contested.
-- A driver's four hours start again at a recount, even to the same figures, and at a correction to the load or the count. Nothing else restarts them. A refusal says when they end, and so does the day's page for a supervisor who is waiting.
+- A driver's four hours start again at a recount, even to the same figures, and at a correction to the load, the count or a price. Nothing else restarts them. A refusal says when they end, and so does the day's page for a supervisor who is waiting.
 - When a supervisor goes on without a driver, missing sales are taken to be whatever didn't come back. Sales that clash with the count are cut down to fit it. If the day is then sent back, the sales are again just as the driver left them.
 - A shortage is charged when its day is cleared. A debt doesn't stop a driver from loading.
 - A repayment that was recorded by mistake is canceled with a reason, and stays on the statement.

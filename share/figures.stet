@@ -11,7 +11,8 @@ pub fn blank_if_zero(cartons: Cartons) -> Cartons? {
   if cartons == 0 { none } else { cartons }
 }
 
-// A load keeps each product's name and price as they were that morning.
+// A load keeps each product's name and price as they were that morning, unless a supervisor
+// corrects the price.
 pub data Loaded { name: Text, price: Price, cartons: Cartons }
 
 // A carton that comes back is either fit to sell or damaged, and is counted as one or the other.

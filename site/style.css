@@ -40,7 +40,7 @@ fieldset[name=code], fieldset[name=part] { display: contents }
 .me > a { display: flex; align-items: center; gap: 0.6rem; min-width: 0; color: inherit; text-decoration: none; line-height: 1.25 }
 .me small { display: block; color: #c5dbd1 }
 .month strong { min-width: 8.5rem; text-align: center }
-.statement small { display: block }
+:is(.statement, .price-differences) small { display: block }
 .stats dt + dd { font-size: clamp(1.25rem, 2.2vw, 1.9rem) }
 .short-form { max-width: 28rem }
 

@@ -8,6 +8,7 @@ import ./depot { Depot, at_depot, open_depot, stock_price_list }
 import ./load_correction { correcting_soap }
 import ./main { play }
 import ./people { invited }
+import ./price_correction { correcting_malt }
 import ./history
 import ./clearing
 import ./shortages
@@ -102,6 +103,8 @@ test "a write that only works once is refused to everyone else" with scenarios {
     only_by(depot, depot.ngozi, depot.loading(depot.ikeja, depot.musa_id))
     id = depot.musa.send(Server.history.days(none)).days[0].id
     only_by(depot, depot.ngozi, correcting_soap(depot, id, 11))
+    depot.list_malt_at(9_500)
+    only_by(depot, depot.bola, correcting_malt(depot, id, from: 9_000, to: 9_500))
     only_by(depot, depot.ngozi, depot.counting(id))
     only_by(depot, depot.musa, depot.selling(id))
     only_by(depot, depot.bola, Server.clearing.send_back(depot.standing(id), "Check it."))
@@ -135,7 +138,8 @@ const not_for_supervisors = """
 
 const not_for_clerks = """
   /_calls/people/* /_calls/vans/* /_calls/clearing/* /_calls/shortages/* /_calls/sales/*
-  /_calls/reports/* /_calls/debts/* /_calls/prices/* except /_calls/debts/statement /_calls/prices/list
+  /_calls/price_correction/* /_calls/reports/* /_calls/debts/* /_calls/prices/*
+  except /_calls/debts/statement /_calls/prices/list
   """
 
 // A load's correction lists every product, and this test needs the same requests for both drivers.
@@ -165,6 +169,7 @@ fn set_up_driver(name: Str) -> Customer {
       "/_calls/loading/*", "/_calls/load_correction/*", "/_calls/counting/*",
       "/_calls/shortages/rule", "/_calls/clearing/*", "/_calls/debts/balances",
       "/_calls/debts/repay", "/_calls/debts/cancel", "/_calls/reports/*",
+      "/_calls/price_correction/*",
     ],
     refused: [
       (signed_out, "/_calls/account/me"),

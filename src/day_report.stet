@@ -5,6 +5,8 @@ import ../share/money { Naira }
 import ./access
 import ./account
 import ./day { Action, Day, Response, Stage }
+import ./price_correction
+import ./price_correction { Prices }
 import ./state { State }
 import ./summary { Summary, summarize }
 
@@ -31,6 +33,7 @@ pub data DayReport {
   charges_due: Naira?,
   actions: List<Action>,
   may_go_on_from: Moment?,  // if the viewer has to wait before going on without the driver
+  prices_to_correct: List<Prices>,
   history: List<Happening>,
 }
 
@@ -44,13 +47,19 @@ export query of(user: User, db: State, now: Now, id: Text) -> DayReport {
     detail: event.detail,
   })
 
+  actions = access.actions_on(db, viewer, id, day, now)
   DayReport {
     summary: summarize(db, viewer, now, id, day),
     standing: Standing(id, day),
     sheet: day.sheet(),
     charges_due: day.charges_due()?.total(),
-    actions: access.actions_on(db, viewer, id, day, now),
+    actions,
     may_go_on_from: access.waits_until(db, viewer, id, day, now),
+    prices_to_correct: if actions.has(:correct_price) {
+      price_correction.differences(db, id, day.figures)
+    } else {
+      []
+    },
     history,
   }
 }

@@ -75,8 +75,12 @@ pub fn Depot.for_emeka(self) -> Depot {
 }
 
 pub fn Depot.list_malt_at(self, price: Price) {
-  listing = @bola.send(Server.prices.list()).first_where(it => it.id == @malt) else panic("it's listed")
-  _ = @bola.send(Server.prices.update(@malt, Edit.of(listing.details, Details { ..listing.details, price })))
+  listing =
+    @bola.send(Server.prices.list()).first_where(it => it.id == @malt) else panic("it's listed")
+  _ = @bola.send(Server.prices.update(@malt, Edit.of(listing.details, Details {
+    ..listing.details,
+    price,
+  })))
 }
 
 pub fn Depot.loading(

@@ -1,12 +1,36 @@
+import calls { ExportCall }
+import tasks
 import test_tabs { css }
-import server/scenarios
+import server/scenarios { Call }
 import ../share/figures { Kind }
 import ../share/money { Naira }
+import ./account { signed_in }
 import ./debts { musas_statement }
-import ./depot { Depot, at_depot }
+import ./depot { Depot, at_depot, wait_until }
+import ./people
+import ./shortages
 import ./reports
+import ./day_report
 
 with scenarios
+
+pub fn correcting_malt(
+  depot: Depot,
+  id: Str,
+  from: Price = 90_000,
+  to: Price = 9_000,
+) -> ExportCall<()> {
+  seen = Prices { day_id: id, product_id: depot.malt, name: "Malt", on_day: from, listed: to }
+  Server.price_correction.save(Seen.of(seen), "I typed an extra zero.")
+}
+
+// The usual short day, but with its malt at ₦90,000. The list has been put right since.
+fn mispriced_day(depot: Depot) -> Text {
+  depot.list_malt_at(90_000)
+  id = depot.short_day()
+  depot.list_malt_at(9_000)
+  id
+}
 
 fn malt_price(depot: Depot, id: Str) -> Naira? {
   depot.report(id).standing.figures.load.get(depot.malt).map(line => Naira(line.price))
@@ -17,10 +41,14 @@ test "a supervisor puts a mistyped price right on one day, and can still clear i
     depot.list_malt_at(90_000)
     (id, emekas) = (depot.short_day(), depot.for_emeka().loaded_day())
     expect not depot.bola.open_tab("/days/{id}").is_visible("Correct the price of Malt")
+    expect depot.bola.send(correcting_malt(depot, id, to: 90_000)) fails e
+      and e.message == "The price list also has Malt at ₦90,000. Correct the list first."
 
     depot.list_malt_at(9_000)
     desk = depot.bola.open_tab("/days/{id}")
     expect desk.texts(css(".verdict")) == ["₦180,000 short", "₦2,437,000 short"]
+    expect desk.texts(css(".price-differences small"))
+      == ["₦90,000 on this day, ₦9,000 on the list"]
     desk.click("Correct the price of Malt")
     desk.type("What was wrong with it?", "I typed an extra zero.")
     desk.click("Correct it")
@@ -38,5 +66,88 @@ test "a supervisor puts a mistyped price right on one day, and can still clear i
     expect musas_statement(depot).balance.owed == 25_000
     totals = depot.bola.send(Server.reports.monthly(none)).totals
     expect totals.sales == 357_000 and totals.damaged == 9_000
+  })
+}
+
+test "a price isn't corrected under an answer or on a cleared day, and only a supervisor does it" {
+  at_depot(depot => {
+    id = mispriced_day(depot)
+    correcting = correcting_malt(depot, id)
+    depot.contest(id, :cash)
+    expect depot.bola.send(correcting) fails e and e.message.starts_with("The figures are locked")
+    expect depot.report(id).prices_to_correct.is_empty()
+
+    depot.send_back(id)
+    for other in [copy depot.ngozi, copy depot.musa] {
+      expect other.send(correcting) fails e and e.kind is :forbidden
+      expect other.send(Server.day_report.of(id)).prices_to_correct.is_empty()
+    }
+
+    call = depot.bola.new_call(correcting)
+    expect Call { ..call, body: call.body.replace("I typed an extra zero.", " ") }.send().status()
+      == 400
+    depot.bola.send(correcting)
+    expect malt_price(depot, id) == 9_000 and depot.report(id).summary.stage is :awaiting_recount
+
+    // Having corrected it, she can still rule.
+    depot.count(id)
+    depot.accept(id, :cash)
+    depot.contest(id, :stock)
+    depot.bola.send(depot.ruling(id, :stock, :uphold))
+    depot.clear(id)
+    depot.list_malt_at(9_500)
+    for anyone in [copy depot.bola, signed_in("admin"), copy depot.ngozi, copy depot.musa] {
+      expect anyone.send(correcting_malt(depot, id, from: 9_000, to: 9_500)) fails _
+    }
+
+    expect malt_price(depot, id) == 9_000
+  })
+}
+
+test "a supervisor who drove or counted a day can't correct its prices" {
+  at_depot(depot => {
+    id = mispriced_day(depot)
+    (person, person_id) =
+      each((copy depot.musa, copy depot.musa_id), (copy depot.ngozi, copy depot.ngozi_id))
+    signed_in("admin").send(Server.people.set_role(person_id, :supervisor))
+    expect person.send(correcting_malt(depot, id)) fails e
+      and e.message == "You drove or counted this day, so another supervisor has to judge it."
+  })
+}
+
+test "a correction is refused if either price isn't the one that was shown" {
+  at_depot(depot => {
+    id = mispriced_day(depot)
+    (from, to): (Price, Price) = each((90_000, 8_000), (80_000, 9_000))
+    expect depot.bola.send(correcting_malt(depot, id, from: from, to: to)) fails e
+      and e.code == "changed_elsewhere"
+    expect malt_price(depot, id) == 90_000
+  })
+}
+
+test "of a correction and an answer that arrive together, just one is saved" {
+  at_depot(depot => {
+    id = mispriced_day(depot)
+    accepting = Server.shortages.accept(depot.shortage(id, :cash))
+    simulate(only: [], () => {
+      replies = tasks.map_index(2, i => if i == 0 {
+        depot.bola.post_call(correcting_malt(depot, id))
+      } else {
+        depot.musa.post_call(accepting)
+      })
+
+      expect replies.count(reply => reply.status() == 200) == 1
+      expect replies.all(reply => reply.status() < 500)
+      expect (malt_price(depot, id) == 9_000) == (depot.report(id).standing.cash is none)
+    })
+  })
+}
+
+test "a corrected price restarts the driver's four hours" {
+  at_depot(depot => {
+    id = mispriced_day(depot)
+    wait_until("2027-03-02 09:00")
+    depot.bola.send(correcting_malt(depot, id))
+    expect depot.go_on(id) fails e and e.message.ends_with("from 13:00 on 2 March.")
   })
 }

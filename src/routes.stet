@@ -12,6 +12,7 @@ import ./history
 import ./load_correction
 import ./loading
 import ./people
+import ./price_correction
 import ./prices
 import ./reports
 import ./reset
@@ -39,6 +40,7 @@ pub fn add(edit router: backend.Router) {
   load_correction.add_routes(edit router)
   loading.add_routes(edit router)
   people.add_routes(edit router)
+  price_correction.add_routes(edit router)
   prices.add_routes(edit router)
   reports.add_routes(edit router)
   reset.add_routes(edit router)

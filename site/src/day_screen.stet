@@ -6,6 +6,7 @@ import ./carton_table { CartonTable }
 import ./day_actions { DayActions }
 import ./day_parts { StageBadge }
 import ./layout { Shell }
+import ./price_differences { PriceDifferences }
 import ./reckoning { CashCard, StockCard }
 import ./words
 
@@ -30,6 +31,7 @@ view DayScreen(id: Text) at "/days/{id}" in Shell {
     <h2>"Cartons"</h2>
     <CartonTable figures={@report.standing.figures}/>
   </section>
+  <PriceDifferences differences={@report.prices_to_correct}/>
   <section>
     <h2>"History"</h2>
     <History happenings={@report.history}/>

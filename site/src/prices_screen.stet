@@ -39,7 +39,9 @@ view PricesScreen() at "/prices" in Shell {
   <header>
     <hgroup>
       <h1>"Price list"</h1>
-      <p>"A van keeps the prices that it was loaded at. A new price starts with the next load."</p>
+      <p>
+        "A new price starts with the next load. A van that's out keeps its own, unless a supervisor corrects it on that day's page."
+      </p>
     </hgroup>
     if @may_edit {
       <button class="primary" on.click={@is_adding = true}>

@@ -39,6 +39,7 @@ pub table stage(of: Stage) -> Str {
 
 pub table action(of: Action) -> Str {
   :correct_load         => "Correct the load"
+  :correct_price        => "Correct a price"
   :count                => "Count"
   :enter_sales          => "Enter sales"
   :answer(_)            => "Accept or contest"
