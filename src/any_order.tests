@@ -12,6 +12,7 @@ import ./depot { Depot, at_depot }
 import ./load_correction { LoadEntry }
 import ./loading { LoadLine, NewLoad }
 import ./plain_depot { DayStep, Person, PlainDepot, Step, Van, Verdict }
+import ./price_correction { Prices }
 import ./prices { Details }
 import ./roles { Role }
 import ./sales { SalesEntry, SalesLine, sales_shown }
@@ -40,6 +41,7 @@ fn any_cartons(edit rng: Rng, most: Int) -> List<Int> {
 type Sort =
   | load
   | correct_load
+  | correct_price
   | count
   | sell
   | accept
@@ -58,7 +60,7 @@ type Sort =
 // A step that undoes others, or is always allowed, is tried less often.
 table Sort.weight(self) -> F64 {
   :send_back or :set_price or :set_role or :next_date or :cancel_repayment => 1.0
-  :correct_load or :count or :sell or :repay or :hours_pass => 3.0
+  :correct_load or :correct_price or :count or :sell or :repay or :hours_pass => 3.0
   else => 8.0
 }
 
@@ -69,6 +71,7 @@ fn any_step(edit rng: Rng, sort: Sort) -> Step {
   match sort {
     :load => :load(van, person, any_cartons(edit rng, 4))
     :correct_load => :on_day(van, :correct_load(any_cartons(edit rng, 4)))
+    :correct_price => :on_day(van, :correct_price(rng.below(2)))
     :count => {
       (returned, damaged) = (any_cartons(edit rng, 2), any_cartons(edit rng, 1))
       :on_day(van, :count(returned, damaged, amount - 1, any_of(edit rng, [0, 5_500])))
@@ -176,6 +179,13 @@ fn Scene.send_on_day(self, client: TestClient, id: Str, step: DayStep) {
     :correct_load(cartons) => {
       typed = LoadEntry { lines: @load_lines(cartons) }
       _ = client.send(Server.load_correction.save(id, Edit.of(@load_shown(day.figures), typed)))
+    }
+    :correct_price(product) => {
+      listing = copy @admin().send(Server.prices.list())[product]
+      (name, listed) = (listing.details.name, listing.details.price)
+      on_day = day.figures.load.get(listing.id)?.price else listed
+      seen = Prices { day_id: id, product_id: listing.id, name, on_day, listed }
+      client.send(Server.price_correction.save(Seen.of(seen), "It was mistyped."))
     }
     :count(returned, damaged, cash, transfers) => {
       lines = on_board.map(product_id => CountLine {
