@@ -140,6 +140,19 @@ fn shows_staff_work(was: Day, day: Day, heading: Str) -> Bool {
     or (has_same_load_and_count(day.figures, was.figures) and not is_recount)
 }
 
+// A figure only changes without a correction when it's first given, or by a recount.
+fn shows_correction(was: Day, day: Day, heading: Str) -> Bool {
+  is_count_due = was.figures.count is none or (was.needs_recount and not day.needs_recount)
+  kept = Figures {
+    ..was.figures,
+    count: if is_count_due { day.figures.count } else { was.figures.count },
+  }
+
+  headings.is_correction(heading)
+    or (has_same_load_and_count(day.figures, kept)
+      and (was.figures.sales is none or has_same_sales(day.figures.sales, was.figures.sales)))
+}
+
 fn rules_fairly(was: Response?, now: Response?, day: Day, kind: Kind, tx: saved_state.Tx) -> Bool {
   if now?.ruling == was?.ruling { return true }
   if not is_judge_of(day, tx) { return false }

@@ -5,6 +5,7 @@ pub const counted = "Counted the van"
 pub const recounted = "Counted the van again"
 pub const corrected_load = "Corrected the load"
 pub const corrected_count = "Corrected the count"
+pub const corrected_sales = "Corrected the sales"
 pub const corrected_price = "Corrected a price"
 
 // The staff have counted or corrected the day, so its driver needs time to look at it.
@@ -16,8 +17,23 @@ pub fn is_staff_work(heading: Str) -> Bool {
     or heading == corrected_price
 }
 
-test "the headings are worded as earlier releases saved them" {
-  expect is_staff_work(
-    each("Counted the van", "Counted the van again", "Corrected the load", "Corrected the count")
-  )
+// These count toward each person's limit. A recount that was asked for doesn't.
+pub fn is_correction(heading: Str) -> Bool {
+  heading == corrected_load
+    or heading == corrected_count
+    or heading == corrected_sales
+    or heading == corrected_price
+}
+
+test "the headings are worded as they've been saved" {
+  saved = [
+    "Counted the van",
+    "Counted the van again",
+    "Corrected the load",
+    "Corrected the count",
+    "Corrected a price",
+    "Corrected the sales",
+  ]
+  expect saved.map(is_staff_work) == [true, true, true, true, true, false]
+  expect saved.map(is_correction) == [false, false, true, true, true, true]
 }

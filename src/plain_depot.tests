@@ -105,8 +105,8 @@ fn PlainDay.load(edit self, cartons: [Int], prices: [Int]) -> Bool {
 fn PlainDay.follow(edit self, step: DayStep, prices: [Int], hour: Int) -> Bool {
   is_counted = @money is not none and not @is_sent_back
   match step {
-    :correct_load(_) | :correct_price(_) | :count(_, _, _, _) | :sell(_) if @said != [:nothing, :nothing] =>
-      return false
+    :correct_load(_) | :correct_price(_) | :count(_, _, _, _) | :sell(_)
+      if @said != [:nothing, :nothing] => return false
     :correct_load(cartons) => return @load(cartons, prices)
     :correct_price(i) if @lines[i].price is none or @lines[i].price == prices[i] => return false
     :correct_price(i) => @lines[i].price = prices[i]
@@ -211,7 +211,9 @@ pub fn PlainDepot.after(self, by: Person, step: Step) -> PlainDepot? {
       // Saving the same figures again isn't a change, though giving the same ruling again is.
       if day == @days[at] and day_step is not :rule(_, _) { return next }
       if day_step is :correct_load(_) | :count(_, _, _, _) { day.clerks.push(by) }
-      if day_step is :correct_load(_) | :correct_price(_) | :count(_, _, _, _) { day.worked_at = @hour }
+      if day_step is :correct_load(_) | :correct_price(_) | :count(_, _, _, _) {
+        day.worked_at = @hour
+      }
 
       day.history.push(by)
     }

@@ -195,6 +195,22 @@ pub State is saved_state.Stored {
     )
     proved require kept_price_history
 
+    // Earlier releases had no limit, so this only looks at someone who is correcting a day now.
+    kept_limit = tx.keeps_rule(
+      "each person makes at most 50 corrections to a day",
+      events.all_changes(before.events, ((day_id, _), _, event) => {
+        line = opened(event else return true)
+        not headings.is_correction(line.what) or after.corrections_by(line.user_id, day_id) <= 50
+      }),
+    )
+    proved require kept_limit
+
+    kept_correction_history = tx.keeps_rule(
+      "a line of history says when a figure has been corrected",
+      every_new_line(before, after, shows_correction),
+    )
+    proved require kept_correction_history
+
     // A statement takes the last line of a cleared day's history to be its clearance.
     kept_last_line = tx.keeps_rule(
       "nothing is added to a cleared day's history",

@@ -7,6 +7,7 @@ import ./access
 import ./corrections
 import ./days
 import ./days { Form }
+import ./headings
 import ./state { State }
 
 pub data SalesLine { key product_id: Text, sold: Cartons? }
@@ -33,7 +34,7 @@ export mutation save(edit db: State, edit tx: Tx, id: Text, entry: Edit<SalesEnt
   if saved.figures.sales is none {
     days.save(edit db, edit tx, id, day, "Entered the sales", describe(day.figures))
   } else if not changes.is_empty() {
-    days.save(edit db, edit tx, id, day, "Corrected the sales", changes)
+    days.save(edit db, edit tx, id, day, headings.corrected_sales, changes)
   }
 
   SalesEntry(day.figures)

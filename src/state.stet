@@ -83,6 +83,15 @@ pub DayIndexes is store.Indexes<Text, Private<Day>> {
 // A line in a day's history.
 pub data Event { at: Moment, user_id: Text, what: Text, detail: Text }
 
+pub data EventIndexes { correction: store.Index<(Text, Text)> }  // by day, and by who made it
+
+pub EventIndexes is store.Indexes<(Text, Text), Private<Event>> {
+  fn add_keys(edit self, key: (Text, Text), stored: Private<Event>) {
+    event = stored.read_for_index(@correction)
+    if headings.is_correction(event.what) { @correction.add((key.0, event.user_id)) }
+  }
+}
+
 pub type Means = cash | transfer | wages
 
 // Money that a driver has paid toward their charges. `cancellation` says why it no longer counts.
@@ -104,7 +113,9 @@ pub type State {
   pub products: store.Table<Text, Product, store.InMemory, ProductIndexes> = store.Table(),
   pub vans: store.Table<Text, Van, store.InMemory, VanIndexes> = store.Table(),
   pub days: store.Table<Text, Private<Day>, store.InMemory, DayIndexes> = store.Table(),
-  pub events: store.Table<(Text, Text), Private<Event>> = store.Table(),  // by day, in order
+  // By day, in order.
+  pub events: store.Table<(Text, Text), Private<Event>, store.InMemory, EventIndexes> =
+    store.Table(),
   pub repayments: store.Table<(Text, Text), Private<Repayment>> = store.Table(),  // by driver
 }
 
@@ -126,6 +137,10 @@ pub fn State.has_open_day_for_driver(self, driver_id: Str) -> Bool {
   claim result == any id: Text { @open_day(id)?.driver_id == driver_id }
 
   @days.count_by(it => it.open_driver, driver_id) > 0
+}
+
+pub fn State.corrections_by(self, user_id: Str, day_id: Str) -> Int {
+  @events.count_by(it => it.correction, (day_id, user_id))
 }
 
 // The days that have cost a driver something, oldest first.

@@ -335,6 +335,43 @@ test "a line of history says when the staff have counted or corrected a day" {
     == "a line of history says when the staff have counted or corrected a day"
 }
 
+test "a line of history says when a figure has been corrected" {
+  (rule, day) = ("a line of history says when a figure has been corrected", short_day())
+  (miscounted, missold) = (day_with(evening(30, 6, 0)), day_with(evening(31, 6, 300_000)))
+  misloaded = with_malt_at(day, 9_000, cartons: 41)
+  expect rule_against(
+    each(copy miscounted, misloaded),
+    day,
+    "ngozi",
+    :clerk,
+    what: headings.recounted,
+  ) == rule
+  expect rule_against(missold, day, "musa", :driver, what: "Entered the sales") == rule
+
+  (sent_back, unsold) =
+    (Day { ..miscounted, needs_recount: true }, day_with(Figures { ..day.figures, sales: none }))
+  expect rule_against(sent_back, day, "ngozi", :clerk, what: headings.recounted) == ""
+  expect rule_against(unsold, day, "musa", :driver, what: "Entered the sales") == ""
+}
+
+test "each person makes at most 50 corrections to a day" {
+  (day, made) = (short_day(), each(49, 50, 60))
+  var sample = depot_with(day)
+  for _ in 0..made {
+    put_day(edit sample, "monday", day, "ngozi", what: headings.corrected_load)
+  }
+
+  expect broken_rule(sample, "ngozi", :clerk, db => put_day(edit db, "monday", day, "ngozi"))
+    == if made < 50 { "" } else { "each person makes at most 50 corrections to a day" }
+  expect broken_rule(sample, "tunde", :clerk, db => put_day(edit db, "monday", day, "tunde")) == ""
+  expect broken_rule(
+    sample,
+    "ngozi",
+    :clerk,
+    db => put_day(edit db, "monday", day, "ngozi", what: headings.recounted),
+  ) == ""
+}
+
 test "only an impartial supervisor rules, and for no more than is short" {
   (rule, kind) =
     ("only an impartial supervisor rules, and for no more than is short", each(Kind.all))
