@@ -3,7 +3,6 @@
 ## Open questions
 The brief is silent on these. Each has the answer that the app gives today.
 
-- **Is there a limit on corrections?** No, and each stays in the history for good. So a driver or a clerk with a script could make a day's page too large to use, and in time fill the server, until they're disabled. The alternative is a limit for each day, such as 100.
 
 ## Rules that always hold
 1. Every loaded carton ends up as sold, returned, damaged or short, exactly once. A product is never dropped from a load, and nothing else is sold or counted.
@@ -23,6 +22,7 @@ The brief is silent on these. Each has the answer that the app gives today.
 15. Only an admin gives or changes a role, even by an invitation. Whoever else is invited is a driver.
 16. A van that has gone out keeps its plate's letters and digits.
 17. Nobody is given a name that someone else has, even someone who is invited or disabled. People who already share a name keep it.
+18. Each person makes at most 50 corrections to a day, counting those to its load, count, sales and prices together.
 
 ## Who may see and do what
 | Role | Sees | Does |
@@ -43,6 +43,7 @@ Nobody joins without an invitation. A supervisor can't do a clerk's work, since 
 - The count and the sales can come in either order. Each is limited by the load, and not by the other. If together they come to more than the load, the day waits until one is corrected.
 - A clerk can correct the load or the count, and the driver the sales, until a shortage has been answered. The history keeps the old figures. A product that's added to a load gets the price that it has then, and one that's taken off stays as a line of no cartons.
 - A supervisor who may rule on a day can correct one product's price on it to the present list price, with a reason, whenever the load could be corrected. It's refused if the two prices are equal, or if either isn't the one that was shown. The history gives both and the reason, and that supervisor may still rule on the day and clear it.
+- The first load, count and sales, a recount that was asked for, and a save that changes nothing aren't corrections, so the limit never refuses them. Corrections that were made before there was a limit count toward it.
 - A load can't be canceled. One that was made by mistake is counted back in, and a van that brings everything back needs no sales.
 - A driver can't take back an answer. A supervisor can send the day back, which withdraws every answer and ruling, and waits for a clerk to count again. A count whose form hadn't yet shown the request is refused.
 - A ruling charges all, part or none of a shortage, and gives a reason. It can be replaced until the day is cleared.

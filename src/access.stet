@@ -93,7 +93,8 @@ pub fn waits_until(db: State, viewer: Viewer, id: Str, day: Day, now: Moment) ->
   day.answer_deadline(staff_work.map(event => event.at), now)
 }
 
-// The page offers just these, so it never shows a button that the server would refuse.
+// The page offers just these. The limit on corrections isn't asked here, since it depends on what's
+// typed, and its refusal says why.
 pub fn actions_on(db: State, viewer: Viewer, id: Str, day: Day, now: Moment) -> List<Action> {
   actions.filter(action => {
     viewer.is_free_to(day, action)

@@ -96,9 +96,9 @@ data Move { sort: Sort, by: Person, step: Step }
 
 // Blind choices would nearly all be refused. So most moves are ones that the model allows, some of
 // those are given to another person, and the rest are blind.
-fn next_move(edit rng: Rng, model: PlainDepot) -> Move {
+fn next_move(edit rng: Rng, model: PlainDepot, sorts: [Sort]) -> Move {
   loop {
-    sort = Sort.all[rng.weighted(Sort.all.map(it => it.weight())) else panic("they have weights")]
+    sort = sorts[rng.weighted(sorts.map(it => it.weight())) else panic("they have weights")]
     is_blind = rng.chance(0.08)
     for _ in 0..40 {
       (by, step) = (any_of(edit rng, Person.all), any_step(edit rng, sort))
@@ -119,7 +119,7 @@ test "the runs have every sort of step, both allowed and refused" {
   for seed in 0..20 {
     var rng = random.new(seed), model = PlainDepot {}
     for _ in 0..moves_in_a_run {
-      Move { sort, by, step } = next_move(edit rng, model)
+      Move { sort, by, step } = next_move(edit rng, model, Sort.all)
       if model.after(by, step) is some(next) {
         allowed.add(sort)
         model = next
@@ -326,31 +326,49 @@ fn Scene.check_report(self, model: PlainDepot) {
   expect report.totals.charged == in_naira(cleared.sum(day => day.charged else 0))
 }
 
+// Returns the model as the run has left it.
+fn compare_run(depot: Depot, seed: u32, moves: Int, sorts: [Sort]) -> PlainDepot {
+  var rng = random.new(seed), model = PlainDepot {}, scene = Scene(depot)
+  for _ in 0..moves {
+    Move { by, step, .. } = next_move(edit rng, model, sorts)
+    next = model.after(by, step)
+    expect scene.is_taken(model, by, step) == (next is not none)
+    if next is some(changed) { model = changed }
+    match step {
+      :load(van, _, _) | :on_day(van, _) => if model.latest_day(van) is some(at) {
+        scene.check_day(model, at)
+        scene.check_debt(model, model.days[at].driver)
+      }
+      :repay(driver, _) | :cancel_last_repayment(driver) => scene.check_debt(model, driver)
+      :set_role(person, _) => scene.check_what_is_seen(model, person)
+      :next_date | :hours_pass(_) => for van in Van.all {
+        if model.latest_day(van) is some(at) { scene.check_day(model, at) }
+      }
+      :set_price(_, _) => {}
+    }
+  }
+
+  for at in 0..model.days.size { scene.check_day(model, at) }
+  for person in Person.all { scene.check_what_is_seen(model, person) }
+  scene.check_report(model)
+  model
+}
+
 test "the server takes just the steps that the model does, and shows the same figures" (seed: u32) {
   set_time_limit(5m)
-  at_depot(depot => {
-    var rng = random.new(seed), model = PlainDepot {}, scene = Scene(depot)
-    for _ in 0..moves_in_a_run {
-      Move { by, step, .. } = next_move(edit rng, model)
-      next = model.after(by, step)
-      expect scene.is_taken(model, by, step) == (next is not none)
-      if next is some(changed) { model = changed }
-      match step {
-        :load(van, _, _) | :on_day(van, _) => if model.latest_day(van) is some(at) {
-          scene.check_day(model, at)
-          scene.check_debt(model, model.days[at].driver)
-        }
-        :repay(driver, _) | :cancel_last_repayment(driver) => scene.check_debt(model, driver)
-        :set_role(person, _) => scene.check_what_is_seen(model, person)
-        :next_date | :hours_pass(_) => for van in Van.all {
-          if model.latest_day(van) is some(at) { scene.check_day(model, at) }
-        }
-        :set_price(_, _) => {}
-      }
-    }
+  at_depot(depot => { _ = compare_run(depot, seed, moves_in_a_run, Sort.all) })
+}
 
-    for at in 0..model.days.size { scene.check_day(model, at) }
-    for person in Person.all { scene.check_what_is_seen(model, person) }
-    scene.check_report(model)
+test "they still agree when days are corrected until people reach their limits" {
+  set_time_limit(5m)
+  seed: u32 = each(1, 2)
+  at_depot(depot => {
+    sorts: List<Sort> = [
+      :load, :correct_load, :correct_price, :count, :sell, :send_back, :set_price,
+    ]
+    model = compare_run(depot, seed, 900, sorts)
+    for person in [Person.ngozi, Person.musa] {
+      expect model.days.any(day => day.correctors.count(it => it == person) == 50)
+    }
   })
 }

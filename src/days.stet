@@ -6,6 +6,7 @@ import server/private_rows { Private }
 import ../share/figures { Figures }
 import ./account
 import ./day { Day }
+import ./headings
 import ./state { Event, State }
 import ./vans
 
@@ -17,11 +18,20 @@ pub fn add(edit db: State, edit tx: Tx, day: Day, what: Str, detail: Str) -> Tex
   id
 }
 
+// Each one stays in the day's history for good.
+const max_corrections = 50
+
 pub fn save(edit db: State, edit tx: Tx, id: Str, day: Day, what: Str, detail: Str) {
   // The rules compare these with what was saved before. Their proofs are much shorter for being
   // told that a map which hasn't changed is equal to itself.
   prove day.figures.load == day.figures.load and day.figures.count == day.figures.count
   prove day.figures.sales == day.figures.sales and day.figures == day.figures
+
+  if headings.is_correction(what) and db.corrections_by(tx.user_id, id) >= max_corrections {
+    fail calls.invalid(
+      "You've made {max_corrections} corrections to this day, which is the most that one person may."
+    )
+  }
 
   db.days.put(id, Private(day.driver_id, day))
   record(edit db, edit tx, id, day.driver_id, what, detail)

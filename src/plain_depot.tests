@@ -57,6 +57,7 @@ pub data PlainDay {
   charged: Int? = none,
   clerks: List<Person> = [],
   history: List<Person> = [],
+  correctors: List<Person> = [],  // once for each correction
 }
 
 pub fn PlainDay.sales(self) -> Int { @lines.sum(line => line.sold * (line.price else 0)) }
@@ -89,6 +90,15 @@ fn PlainDay.is_for(self, step: DayStep, by: Person, role: Role) -> Bool {
     :correct_load(_) | :count(_, _, _, _) => role is :clerk and by != @driver
     :sell(_) | :accept(_) | :contest(_) => by == @driver
     else => role is :supervisor | :admin and by != @driver and not @clerks.has(by)
+  }
+}
+
+fn PlainDay.would_be_corrected_by(self, step: DayStep) -> Bool {
+  match step {
+    :correct_load(_) | :correct_price(_) => true
+    :count(_, _, _, _) => @money is not none and not @is_sent_back
+    :sell(_) => @entered_sales is not none
+    else => false
   }
 }
 
@@ -215,6 +225,8 @@ pub fn PlainDepot.after(self, by: Person, step: Step) -> PlainDepot? {
         day.worked_at = @hour
       }
 
+      if @days[at].would_be_corrected_by(day_step) { day.correctors.push(by) }
+      if day.correctors.count(it => it == by) > 50 { return none }
       day.history.push(by)
     }
     :set_price(_, _) if not @supervises(by) => return none
