@@ -2,8 +2,9 @@ import calls { ExportCall, Seen }
 import tasks
 import test_tabs { css }
 import server/scenarios { wait }
+import ../share/figures { Kind }
 import ./account { signed_in }
-import ./depot { Depot, at_depot }
+import ./depot { Depot, at_depot, wait_until }
 import ./people
 
 with scenarios
@@ -152,5 +153,23 @@ test "the largest debt comes first, and the totals are everyone's" with test_tab
     expect desk.texts(css("tbody td"))
       == ["Musa", "₦11,000", "₦1,000", "₦10,000", "Emeka", "₦11,000", "₦3,000", "₦8,000"]
     expect desk.texts(css(".stats dd")) == ["₦18,000", "₦22,000", "₦4,000"]
+  })
+}
+
+// Musa accepts the usual day's shortages, and is charged ₦25,000.
+fn charge_in_full(depot: Depot) {
+  id = depot.short_day()
+  for kind in Kind.all { depot.accept(id, kind) }
+  depot.clear(id)
+}
+
+test "each line of a statement has its year" with test_tabs {
+  at_depot(depot => {
+    charge_in_full(depot)
+    wait_until("2028-01-03 09:00")
+    later = Depot { ..depot, bola: signed_in("Bola") }  // Her session has ended by now.
+    later.bola.send(repaying(later, 5_000))
+    expect signed_in("Musa").open_tab("/my-debt").texts(css(".statement small"))
+      == ["Bola · Mon 3 Jan 2028, 09:00", "Bola · Mon 1 Mar 2027, 10:00"]
   })
 }
