@@ -53,7 +53,7 @@ view EntryRow(entry: Entry, driver_id: Text, may_cancel: Bool) {
         :charge(van) => <a href="/days/{entry.id}">"Shortage on {van}"</a>
         :repayment(means) => <span>{words.means(means)}</span>
       }
-      <small>"{entry.by} · {words.moment(entry.at)}"</small>
+      <small>"{entry.by} · {words.moment_with_year(entry.at)}"</small>
       if entry.cancellation is some(why) { <small>{why}</small> }
     </div>
     if entry.item is :charge(_) {

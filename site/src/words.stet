@@ -71,4 +71,9 @@ pub fn long_date(date: time.Date) -> Text {
 
 pub fn moment(at: Moment) -> Text { "{short_date(depot_date(at))}, {depot_clock(at)}" }
 
+pub fn moment_with_year(at: Moment) -> Text {
+  date = depot_date(at)
+  "{short_date(date)} {date.year}, {depot_clock(at)}"
+}
+
 pub fn month(of: time.YearMonth) -> Text { "{locale.month_name(of.month)} {of.year}" }
