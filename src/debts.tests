@@ -173,3 +173,15 @@ test "each line of a statement has its year" with test_tabs {
       == ["Bola · Mon 3 Jan 2028, 09:00", "Bola · Mon 1 Mar 2027, 10:00"]
   })
 }
+
+test "a driver who becomes a clerk keeps the link to what they owe" with test_tabs {
+  at_depot(depot => {
+    charge_in_full(depot)
+    depot.bola.send(repaying(depot, 5_000))
+    signed_in("admin").send(Server.people.set_role(depot.musa_id, :clerk))
+    tab = depot.musa.open_tab("/")
+    tab.click("Owed")
+    expect tab.texts(css(".stats dd")) == ["₦20,000", "₦25,000", "₦5,000"]
+    expect not depot.ngozi.open_tab("/").is_visible("Owed")
+  })
+}
