@@ -6,6 +6,7 @@ import ../share/figures { Kind }
 import ./account { signed_in }
 import ./depot { Depot, at_depot, wait_until }
 import ./people
+import ./roles { Role }
 
 with scenarios
 
@@ -183,5 +184,24 @@ test "a driver who becomes a clerk keeps the link to what they owe" with test_ta
     tab.click("Owed")
     expect tab.texts(css(".stats dd")) == ["₦20,000", "₦25,000", "₦5,000"]
     expect not depot.ngozi.open_tab("/").is_visible("Owed")
+  })
+}
+
+test "whoever has been charged can reach their statement, in any role and even once it's paid"
+    with test_tabs {
+  at_depot(depot => {
+    (role, is_paid) = (each(Role.all), each(false, true))
+    charge_in_full(depot)
+    if is_paid { depot.bola.send(repaying(depot, 25_000)) }
+    signed_in("admin").send(Server.people.set_role(depot.musa_id, role))
+    tab = depot.musa.open_tab("/")
+    if role is :supervisor | :admin {
+      tab.click("Debts")
+      tab.click(css("tbody a", text: "Musa"))
+    } else {
+      tab.click("Owed")
+    }
+
+    expect tab.texts(css(".statement a")) == ["Shortage on Ikeja"]
   })
 }
