@@ -28,7 +28,7 @@ The brief is silent on these. Each has the answer that the app gives today.
 | Role | Sees | Does |
 |-|-|-|
 | Driver | Their own days and debt, and the price list | Enters sales, and accepts or contests each shortage |
-| Clerk | Every van and day, and the price list | Records loads, and counts returns, damage and money |
+| Clerk | Every van and day, the price list, and their own debt if they've ever been charged | Records loads, and counts returns, damage and money |
 | Supervisor | All that a clerk does, every driver's debt, the reports and the people | Keeps the prices and the vans, corrects a day's prices, rules, sends days back, clears them, records repayments, invites drivers, and disables drivers and clerks |
 | Admin | All that a supervisor does | All that a supervisor does, and gives roles |
 

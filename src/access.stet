@@ -164,6 +164,10 @@ pub fn Viewer.permit_repayments(self, driver_id: Str) {
   if @repayment_refusal(driver_id) is some(reason) { fail calls.forbidden(reason) }
 }
 
+pub fn has_been_charged(db: State, viewer: Viewer) -> Bool {
+  db.days.count_by(it => it.charged_driver, viewer.id) > 0
+}
+
 spec fn kobo_charged(day: Day) -> Int {
   if day.charges is some(it) { it.stock.units + it.cash.units } else { 0 }
 }

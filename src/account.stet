@@ -37,11 +37,17 @@ pub fn give_name(edit db: State, user_id: Str, name: UserName) {
 }
 
 // The page goes by `duties` to choose what it offers, and never tests the role itself.
-pub data Me { id: Text, name: Text, role: Role, duties: List<Duty> }
+pub data Me { id: Text, name: Text, role: Role, duties: List<Duty>, has_been_charged: Bool }
 
 export query me(user: User, db: State) -> Me {
   viewer = access.viewer(user)
-  Me { id: user.id, name: name_of(db, user.id), role: viewer.role, duties: viewer.duties() }
+  Me {
+    id: user.id,
+    name: name_of(db, user.id),
+    role: viewer.role,
+    duties: viewer.duties(),
+    has_been_charged: access.has_been_charged(db, viewer),
+  }
 }
 
 // The page calls this twice: the first call mails a code, and the second brings it. Without that, a

@@ -44,7 +44,7 @@ pub view Shell(children: view()) in Layout {
   <div class="shell side">
     <header class="dark">
       <a class="brand" href="/"><Icon name={icons.truck}/>"Van Clearance"</a>
-      <Sections duties={@me.duties}/>
+      <Sections duties={@me.duties} has_been_charged={@me.has_been_charged}/>
       <div class="row me">
         <a href="/account" aria-label="Your account">
           <Avatar name={@me.name}/>
@@ -59,7 +59,7 @@ pub view Shell(children: view()) in Layout {
   </div>
 }
 
-view Sections(duties: List<Duty>) {
+view Sections(duties: List<Duty>, has_been_charged: Bool) {
   <nav>
     <a href="/" aria-current={current("")}><Icon name={icons.warehouse}/>"Today"</a>
     <a href="/days" aria-current={current("days")}><Icon name={icons.calendar_days}/>"Days"</a>
@@ -68,7 +68,7 @@ view Sections(duties: List<Duty>) {
       <a href="/report" aria-current={current("report")}>
         <Icon name={icons.chart_column}/>"Report"
       </a>
-    } else if not duties.has(:see_depot) {
+    } else if has_been_charged or not duties.has(:see_depot) {
       <a href="/my-debt" aria-current={current("my-debt")}><Icon name={icons.wallet}/>"Owed"</a>
     }
     <a href="/prices" aria-current={current("prices")}><Icon name={icons.tags}/>"Prices"</a>
