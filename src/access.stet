@@ -9,7 +9,7 @@ import ./day { Action, Day, actions }
 import ./headings
 import ./roles
 import ./roles { Role }
-import ./state { Event, Repayment, State }
+import ./state { Event, Repayment, State, inside }
 
 // Who is asking. Only this module can make one, so an export can't ask as someone else.
 pub check Viewer { pub readonly id: Text, pub readonly role: Role }
@@ -88,6 +88,12 @@ fn Viewer.is_free_to(self, day: Day, action: Action) -> Bool {
 
 // If only the driver's time to answer keeps the viewer from going on without them, this is its end.
 pub fn waits_until(db: State, viewer: Viewer, id: Str, day: Day, now: Moment) -> Moment? {
+  claim if result is none and viewer.is_free_to(day, :go_on_without_driver) {
+    every row in db.events.all().under(id).values() {
+      inside(row) is some(line) and (not headings.is_staff_work(line.what) or line.at + 4h <= now)
+    }
+  }
+
   if not viewer.is_free_to(day, :go_on_without_driver) { return none }
   staff_work = events(db, viewer, id).filter(event => headings.is_staff_work(event.what))
   day.answer_deadline(staff_work.map(event => event.at), now)

@@ -1,5 +1,6 @@
 // Joining, signing in, and a user's own account.
 import calls
+import error
 import unicode
 import server/backend { Password, Session, User }
 import ../share/joining { anyone_may_join }
@@ -15,12 +16,13 @@ pub fn name_of(db: State, user_id: Str) -> Text { db.names.get(user_id) else "" 
 
 // Finds someone else's spelling of the name, whether they're working, invited or disabled.
 pub fn namesake(db: State, user_id: Str, name: Str) -> Text? {
-  key = unicode.name_key(name)
-  for (id, other) in db.names.all().to_list() {
-    if id != user_id and unicode.name_key(other) == key { return other }
-  }
+  claim if result is none { db.is_name_free(user_id, name) }
 
-  none
+  key = unicode.name_key(name)
+  found = db.names.all()
+    .to_list()
+    .first_where(((id, other)) => id != user_id and unicode.name_key(other) == key)
+  (try found).1
 }
 
 // A clerk picks a driver by name. Someone who already shares theirs may keep it.
@@ -66,7 +68,7 @@ export mutation join(
   if not anyone_may_join { fail calls.forbidden("You need an invitation to join.") }
   account_mail.check_can_send()
   backend.sign_up_with_code(edit session, email, password, code, database, (draft, user) => {
-    draft.state.names.insert(user.id, name)
+    give_name(edit draft.state, user.id, name) catch _ { fail error.conflict(code: "name_taken") }
   })
 }
 

@@ -32,7 +32,9 @@ fn has_same_cartons_and_count(a: Figures, b: Figures) -> Bool {
   a.count == b.count
     and a.load.all((id, _) => b.load.has(id))
     and b.load.all(
-      (id, line) => a.load.get(id) is some(it) and Loaded { ..it, price: line.price } == line
+      (id, line) => a.load.get(id) is some(it)
+        and it.name == line.name
+        and it.cartons == line.cartons
     )
 }
 

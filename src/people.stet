@@ -30,6 +30,8 @@ pub fn add_first_admin() {
 }
 
 fn admin_name(db: State, id: Str) -> UserName {
+  claim db.is_name_free(id, result)
+
   var name: UserName = "Admin", number = 1
   while account.namesake(db, id, name) is not none {
     number += 1

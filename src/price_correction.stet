@@ -4,7 +4,7 @@ import server/backend { Tx }
 import ../share/figures { Figures, Loaded }
 import ../share/money { Price, naira }
 import ./access
-import ./day { Day, Reason }
+import ./day { Reason }
 import ./days
 import ./headings
 import ./state { State }
@@ -13,7 +13,7 @@ import ./state { State }
 pub data Prices { day_id: Text, key product_id: Text, name: Text, on_day: Price, listed: Price }
 
 fn Prices.new(db: State, day_id: Str, product_id: Str, line: Loaded) -> Prices {
-  listed = db.products.get(product_id)?.price else panic("a product is never deleted")
+  listed = list_price(db, product_id)
   Prices { day_id, product_id, name: line.name, on_day: line.price, listed }
 }
 
@@ -23,11 +23,23 @@ pub fn differences(db: State, day_id: Str, saved: Figures) -> List<Prices> {
     .filter(it => it.on_day != it.listed)
 }
 
-// `seen` is only compared. The new price comes from the list, and never from the browser.
 export mutation save(edit db: State, edit tx: Tx, seen: Seen<Prices>, reason: Reason) {
   Prices { day_id, product_id, .. } = seen.value
   saved = access.day_to(db, access.actor(tx), day_id, :correct_price, tx.now)
-  line = saved.figures.load.get(product_id) else fail calls.invalid("That product wasn't loaded.")
+  Prices { name, on_day, listed, .. } = checked(db, seen, saved.figures)
+  var day = copy saved
+  day.figures.load = repriced(db, saved.figures.load, product_id)
+
+  detail = "{name}: {naira(on_day)} → {naira(listed)}. {reason}"
+  days.save(edit db, edit tx, day_id, day, headings.corrected_price, detail)
+}
+
+// `seen` is only compared. The new price comes from the list, and never from the browser.
+fn checked(db: State, seen: Seen<Prices>, saved: Figures) -> Prices {
+  claim if succeeds { result.on_day != result.listed }
+
+  Prices { day_id, product_id, .. } = seen.value
+  line = saved.load.get(product_id) else fail calls.invalid("That product wasn't loaded.")
   current = Prices(db, day_id, product_id, line)
   seen.check_unchanged(current)
   if current.on_day == current.listed {
@@ -36,8 +48,25 @@ export mutation save(edit db: State, edit tx: Tx, seen: Seen<Prices>, reason: Re
     )
   }
 
-  var day = copy saved
-  day.figures.load[product_id] = Loaded { ..line, price: current.listed }
-  detail = "{line.name}: {naira(current.on_day)} → {naira(current.listed)}. {reason}"
-  days.save(edit db, edit tx, day_id, day, headings.corrected_price, detail)
+  current
+}
+
+fn repriced(db: State, saved: Map<Text, Loaded>, product_id: Str) -> Map<Text, Loaded> {
+  claim every id, _ in saved { result.has(id) }
+  claim every id, line in result {
+    saved.get(id) is some(was) and was.name == line.name and was.cartons == line.cartons
+  }
+
+  claim every id, line in result {
+    saved.get(id)?.price == line.price or db.products.row(id)?.price == line.price
+  }
+
+  var load = copy saved
+  edit line = load.get(product_id) else panic("it was loaded")
+  line.price = list_price(db, product_id)
+  load
+}
+
+fn list_price(db: State, product_id: Str) -> Price {
+  db.products.get(product_id)?.price else panic("a product is never deleted")
 }

@@ -1,7 +1,7 @@
 // These tests break each rule in `State.rules` on purpose. The mutations never do, so nothing else
 // would notice if a rule were weakened or removed.
 
-import ../share/figures { Returns, evening, morning }
+import ../share/figures { Loaded, Returns, evening, morning }
 import ./day { Charges, accepted, contested, day_with, ruled, short_day }
 
 const malt = Product { name: "Malt", category: :drinks, price: 9_000 }
