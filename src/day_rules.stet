@@ -96,8 +96,9 @@ fn keeps_prices(state: State, was: Day?, day: Day, tx: saved_state.Tx) -> Bool {
   })
 }
 
-fn shows_new_price(was: Day, day: Day, heading: Str) -> Bool {
-  heading == headings.corrected_price or has_same_prices(was.figures, day.figures)
+fn shows_new_price(was: Day?, day: Day, heading: Str) -> Bool {
+  earlier = was else return true
+  heading == headings.corrected_price or has_same_prices(earlier.figures, day.figures)
 }
 
 // The saved sales are the driver's own word, even when a day goes on without them.
@@ -136,23 +137,26 @@ fn marks_absent(was: Day?, day: Day?) -> Bool {
     or (was?.cash is none and day?.cash?.answer is some(:absent(_)))
 }
 
-fn shows_staff_work(was: Day, day: Day, heading: Str) -> Bool {
-  is_recount = was.needs_recount and not day.needs_recount
+fn shows_staff_work(was: Day?, day: Day, heading: Str) -> Bool {
+  earlier = was else return day.figures.count is none or headings.is_staff_work(heading)
+  is_recount = earlier.needs_recount and not day.needs_recount
   headings.is_staff_work(heading)
-    or (has_same_load_and_count(day.figures, was.figures) and not is_recount)
+    or (has_same_load_and_count(day.figures, earlier.figures) and not is_recount)
 }
 
 // A figure only changes without a correction when it's first given, or by a recount.
-fn shows_correction(was: Day, day: Day, heading: Str) -> Bool {
-  is_count_due = was.figures.count is none or (was.needs_recount and not day.needs_recount)
+fn shows_correction(was: Day?, day: Day, heading: Str) -> Bool {
+  earlier = was else return true
+  is_count_due = earlier.figures.count is none or (earlier.needs_recount and not day.needs_recount)
   kept = Figures {
-    ..was.figures,
-    count: if is_count_due { day.figures.count } else { was.figures.count },
+    ..earlier.figures,
+    count: if is_count_due { day.figures.count } else { earlier.figures.count },
   }
 
   headings.is_correction(heading)
     or (has_same_load_and_count(day.figures, kept)
-      and (was.figures.sales is none or has_same_sales(day.figures.sales, was.figures.sales)))
+      and (earlier.figures.sales is none
+        or has_same_sales(day.figures.sales, earlier.figures.sales)))
 }
 
 fn rules_fairly(was: Response?, now: Response?, day: Day, kind: Kind, tx: saved_state.Tx) -> Bool {

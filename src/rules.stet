@@ -299,12 +299,11 @@ fn every_day(before: State, after: State, rule: fn(Day?, Day) -> Bool) -> Bool {
   })
 }
 
-// Whether `rule` holds for the heading of each line that a change has added to an existing day.
-fn every_new_line(before: State, after: State, rule: fn(Day, Day, Str) -> Bool) -> Bool {
+// Whether `rule` holds for the heading of each line that a change has added to a day's history.
+fn every_new_line(before: State, after: State, rule: fn(Day?, Day, Str) -> Bool) -> Bool {
   after.events.all_changes(before.events, ((day_id, _), _, event) => {
-    (some(was), some(day), some(line)) =
-      (before.days.get(day_id), after.days.get(day_id), event) else return true
-    rule(opened(was), opened(day), opened(line).what)
+    (some(row), some(line)) = (after.days.get(day_id), event) else return true
+    rule(before.days.get(day_id).map(was => opened(was)), opened(row), opened(line).what)
   })
 }
 

@@ -327,12 +327,20 @@ test "a driver has four hours after the staff last counted or corrected their da
 }
 
 test "a line of history says when the staff have counted or corrected a day" {
+  rule = "a line of history says when the staff have counted or corrected a day"
   var reloaded = short_day()
   reloaded.figures.load["soap"] = Loaded { name: "Soap", price: 14_500, cartons: 11 }
   was = each(day_with(evening(30, 6, 0)), Day { ..short_day(), needs_recount: true }, reloaded)
   expect rule_against(was, short_day(), "ngozi", :clerk) == ""
-  expect rule_against(was, short_day(), "ngozi", :clerk, what: "Tidied up")
-    == "a line of history says when the staff have counted or corrected a day"
+  expect rule_against(was, short_day(), "ngozi", :clerk, what: "Tidied up") == rule
+
+  counted = Day { ..loaded_today(), figures: Figures { ..short_day().figures, sales: none } }
+  expect broken_rule(
+    depot(),
+    "ngozi",
+    :clerk,
+    db => put_day(edit db, "new", counted, "ngozi", what: "Loaded the van"),
+  ) == rule
 }
 
 test "a line of history says when a figure has been corrected" {
