@@ -1,8 +1,7 @@
 # Notes
 
 ## Open questions
-The brief is silent on these. Each has the answer that the app gives today.
-
+- **Is there a limit on rulings, or on sending a day back?** No, since neither is a correction. Each stays in the history for good, so a supervisor with a script could still make a day's page too large to use. The alternative is to limit those too.
 
 ## Rules that always hold
 1. Every loaded carton ends up as sold, returned, damaged or short, exactly once. A product is never dropped from a load, and nothing else is sold or counted.

@@ -17,16 +17,21 @@ Sign in at http://127.0.0.1:8081 with those. Add the vans and the prices, and in
 The proofs take Stet's store and its sign-in on trust, and say nothing of a call that panics, as on a total too large to hold.
 
 **Of every mutation,** including any that's added later (src/rules.stet). Each is also checked as a change is saved. They're about changes, so they don't cover rows that another release saved.
-- Only a clerk records a load or a count, and never for a day that they drove.
-- Cartons are loaded at the list price, and keep it. A product is never dropped from a load, and no change brings in sales or returns of one that isn't on it.
+- Only a clerk records a load's cartons or a count, and never for a day that they drove.
+- Cartons are loaded at the list price. That only changes to the list price, by a supervisor who neither drove nor counted the day, with a line in its history that's headed as a corrected price. It never changes under an answer or on a cleared day.
+- A product is never dropped from a load, and no change brings in sales or returns of one that isn't on it.
 - Only a day's driver accepts or contests its shortages, and not before it's counted. Only they change its saved sales, even if they're absent.
 - A day has the date on which it was loaded, and its driver is only marked absent on a later one. Working out the date in Lagos is only tested.
+- Nor are they marked absent until four hours after the day was last counted or recounted, or had its load, its count or a price corrected. That goes by the headings in its history, and each such change gets one of them.
+- Nobody makes a correction to a day once they've made 50. Replacing a load, a count, sales or a price always counts, unless it's a recount that was asked for.
 - A driver is charged the shortage that they accepted, or else what was ruled. So a contested shortage is never charged before a ruling.
 - A ruling is for no more than is short, and a day's figures can't change under an answer or a ruling.
 - Only a supervisor who neither drove nor counted a day rules on it, sends it back or clears it. Sending it back withdraws every answer and ruling.
 - A day is only cleared once it has been counted, and no product has more sold, returned and damaged than was loaded.
 - A van or a driver can't begin a day while they have another that's open.
-- A cleared day and its history never change, and no day is deleted. Each change to a day adds a line to its history with the right name and time, and no line is ever changed. What the line says is only tested. The van's name and plate aren't part of the day, and can still be edited.
+- A cleared day and its history never change, and no day is deleted. Each change to a day adds a line to its history with the right name and time, and no line is ever changed. Apart from the headings above, what the line says is only tested. The van's name isn't part of the day, and can still be edited.
+- A van that has gone out keeps its plate. Telling whether two spellings are the same plate is only tested.
+- Nobody is given a name that someone else has, as `unicode.name_key` compares them.
 - Only a supervisor changes the prices or the vans, or records or cancels a repayment, and never their own repayment.
 - A repayment is for no more than its driver owes at the time, and says who recorded it, and when. After that it can only be canceled.
 - A day, its history and a repayment are saved with their own driver as their owner. A new release also checks that of the rows that it starts with.
@@ -52,19 +57,21 @@ The proofs take Stet's store and its sign-in on trust, and say nothing of a call
 
 ## What's only tested
 - That what's saved is what was typed, that a fair request is accepted, and that a decision made on an out-of-date screen is refused.
+- That a driver's wait ends when the refusal says, and that nothing else restarts it. That the limit on corrections refuses nothing else.
+- That a corrected price's line of history has both prices and the reason.
 - That a van only goes out if it's in service, with a driver who can sign in.
 - Who may invite people and disable them.
 - The sums of the report, and everything on the page.
 - That no other reply tells a driver of another's day or shortage, or tells a driver or a clerk of another's repayment.
 
-The tests also cover people acting at once, lost replies and crashes. In src/any_order.tests, five people try every step in any order, with two vans and two products, while dates, prices and roles change, and the server has to agree with a plain model. The access test tries every export. It can't repeat nine writes that only work once, so a scene beside it has everyone else try each of them first.
+The tests also cover people acting at once, lost replies and crashes. In src/any_order.tests, five people try every step in any order, with two vans and two products, while hours pass and prices and roles change, and the server has to agree with a plain model. Two long runs take people up to their limit of corrections. The access test tries every export. It can't repeat nine writes that only work once, so a scene beside it has everyone else try each of them first.
 
 ## Where things are
 - share/figures.stet has the arithmetic, and src/day.stet says what can happen to a day next.
-- src/state.stet has the saved data, src/rules.stet how it may change, and src/access.stet who may do what.
+- src/state.stet has the saved data, src/rules.stet how it may change, and src/access.stet who may do what. src/headings.stet has the lines of history that the rules go by.
 - The other files in src/ export what the screens in site/src/ call. src/depot.tests has the scenes' helpers.
 
-The page uses Stet's look, data tables, dialogs, toasts, tooltips, avatars and icons. The load, count and sales forms don't use the data table's grid, which saves a cell at a time and is worked by keys. They're filled in on phones, and have to be saved whole. The driver is picked from a plain select and not a combobox, since a depot has few.
+The page uses Stet's look, data tables, dialogs, toasts, tooltips, avatars and icons. The load, count and sales forms don't use the data table's grid, which saves a cell at a time and is worked by keys. They're filled in on phones, and have to be saved whole. The driver is picked from a plain select and not a combobox, since a depot has few. The prices that a supervisor may correct are a plain list, as a statement's lines are, since each is just a note and a button.
 
 ## Putting it online
 Stet's pages are experimental.

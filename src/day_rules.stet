@@ -3,7 +3,7 @@
 //
 // They don't use the mutations' own tests of who may act and when, so that one slip can't get past
 // both. They do share `Day.reckoned` and the arithmetic in figures.stet, which have claims of their
-// own.
+// own, and headings.stet, which the `shows_` rules hold to what really changed.
 part of state
 
 fn is_clerk_for(day: Day, tx: saved_state.Tx) -> Bool {
