@@ -4,7 +4,7 @@ import server/scenarios { TestClient, anonymous }
 import server/two_worlds
 import ./account { joined, signed_in }
 import ./debts { repaying }
-import ./depot { Depot, at_depot, open_depot, stock_price_list }
+import ./depot { Depot, at_depot, list_shops, open_depot, stock_price_list }
 import ./load_correction { correcting_soap }
 import ./main { play }
 import ./people { invited }
@@ -21,6 +21,7 @@ test "each route keeps drivers apart" with scenarios {
     :shared("/_calls/account/join"),
     :shared("/_calls/reset/*"),
     :shared("/_calls/prices/list"),
+    :shared("/_calls/shops/list"),
   ])
 }
 
@@ -138,15 +139,16 @@ const not_for_supervisors = """
 
 const not_for_clerks = """
   /_calls/people/* /_calls/vans/* /_calls/clearing/* /_calls/shortages/* /_calls/sales/*
-  /_calls/price_correction/* /_calls/reports/* /_calls/debts/* /_calls/prices/*
-  except /_calls/debts/statement /_calls/prices/list
+  /_calls/price_correction/* /_calls/reports/* /_calls/debts/* /_calls/prices/* /_calls/shops/*
+  except /_calls/debts/statement /_calls/prices/list /_calls/shops/list
   """
 
 // A load's correction lists every product, and this test needs the same requests for both drivers.
-// So the price list is complete before either of them comes.
+// So the price list is complete before either of them comes, as is the list of shops.
 fn play_with_prices(scene: fn()) {
   play(() => {
     _ = stock_price_list(signed_in("admin"))
+    _ = list_shops(signed_in("admin"))
     scene()
   })
 }
@@ -169,7 +171,7 @@ fn set_up_driver(name: Str) -> Customer {
       "/_calls/loading/*", "/_calls/load_correction/*", "/_calls/counting/*",
       "/_calls/shortages/rule", "/_calls/clearing/*", "/_calls/debts/balances",
       "/_calls/debts/repay", "/_calls/debts/cancel", "/_calls/reports/*",
-      "/_calls/price_correction/*",
+      "/_calls/price_correction/*", "/_calls/shops/add", "/_calls/shops/update",
     ],
     refused: [
       (signed_out, "/_calls/account/me"),

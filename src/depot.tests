@@ -11,6 +11,7 @@ import ./main { play }
 import ./people { invited }
 import ./prices { Details }
 import ./sales { SalesEntry, SalesLine }
+import ./shops { ShopDetails, ShopListing }
 import ./shortages { Outcome, Shortage }
 import ./vans { VanDetails }
 import ./clearing
@@ -28,6 +29,8 @@ pub data Depot {
   soap: Text,
   ikeja: Text,
   yaba: Text,
+  mama_tobi: Text,
+  corner_store: Text,
 }
 
 pub fn at_depot(scene: fn(Depot)) { play(() => scene(open_depot())) }
@@ -50,6 +53,18 @@ fn listed(supervisor: TestClient, details: Details) -> Text {
   supervisor.send(Server.prices.add(details))
 }
 
+// The same for Mama Tobi, whose limit is ₦100,000, and Corner Store, whose limit is ₦500,000.
+pub fn list_shops(supervisor: TestClient) -> (Text, Text) {
+  mama_tobi = listed_shop(supervisor, ShopDetails { name: "Mama Tobi", limit: 100_000 })
+  (mama_tobi, listed_shop(supervisor, ShopDetails { name: "Corner Store", limit: 500_000 }))
+}
+
+fn listed_shop(supervisor: TestClient, details: ShopDetails) -> Text {
+  listings = supervisor.send(Server.shops.list())
+  if listings.first_where(it => it.details == details) is some(found) { return found.id }
+  supervisor.send(Server.shops.add(details))
+}
+
 // `tag` goes after each person's and van's name, for a test that opens two of these on one server.
 pub fn open_depot(tag: Str = "") -> Depot {
   (bola, _) = invited("Bola{tag}", :supervisor)
@@ -66,7 +81,8 @@ pub fn open_depot(tag: Str = "") -> Depot {
     plate: "LND-17AB{tag.first_bytes(4)}",
   }))
 
-  Depot { bola, ngozi, musa, emeka, ngozi_id, musa_id, emeka_id, malt, soap, ikeja, yaba }
+  (mama_tobi, corner_store) = list_shops(bola)
+  Depot { bola, ngozi, musa, emeka, ngozi_id, musa_id, emeka_id, malt, soap, ikeja, yaba, mama_tobi, corner_store }
 }
 
 // The same depot, in which the helpers below act for Emeka and the Yaba van.
@@ -81,6 +97,15 @@ pub fn Depot.list_malt_at(self, price: Price) {
     ..listing.details,
     price,
   })))
+}
+
+pub fn Depot.shop(self, id: Str) -> ShopListing {
+  @bola.send(Server.shops.list()).first_where(it => it.id == id) else panic("it's listed")
+}
+
+pub fn Depot.setting_limit(self, id: Str, limit: Amount) -> ExportCall<ShopDetails> {
+  saved = @shop(id).details
+  Server.shops.update(id, Edit.of(saved, ShopDetails { ..saved, limit }))
 }
 
 pub fn Depot.loading(

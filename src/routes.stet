@@ -17,6 +17,7 @@ import ./prices
 import ./reports
 import ./reset
 import ./sales
+import ./shops
 import ./shortages
 import ./state { database }
 import ./vans
@@ -45,6 +46,7 @@ pub fn add(edit router: backend.Router) {
   reports.add_routes(edit router)
   reset.add_routes(edit router)
   sales.add_routes(edit router)
+  shops.add_routes(edit router)
   shortages.add_routes(edit router)
   vans.add_routes(edit router)
   backend.add_sign_out(edit router, database)

@@ -107,6 +107,15 @@ pub fn Repayment.credit(self) -> Naira {
   if @cancellation is none { @amount } else { 0 }
 }
 
+// A shop that may take goods on credit. It's never deleted.
+pub data Shop { name: Name, limit: Amount }
+
+pub data ShopIndexes { name: store.Index<Text> }
+
+pub ShopIndexes is store.Indexes<Text, Shop> {
+  fn add_keys(edit self, _id: Text, shop: Shop) { @name.add_unique(unicode.name_key(shop.name)) }
+}
+
 pub type State {
   // By user id. Show these to others, and not email addresses.
   pub names: store.Table<Text, UserName> = store.Table(),
@@ -117,6 +126,7 @@ pub type State {
   pub events: store.Table<(Text, Text), Private<Event>, store.InMemory, EventIndexes> =
     store.Table(),
   pub repayments: store.Table<(Text, Text), Private<Repayment>> = store.Table(),  // by driver
+  pub shops: store.Table<Text, Shop, store.InMemory, ShopIndexes> = store.Table(),
 }
 
 pub State is store.Tables

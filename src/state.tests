@@ -11,6 +11,7 @@ fn depot() -> State {
   sample.products.insert("malt", malt)
   sample.products.insert("soap", Product { name: "Soap", category: :soap, price: 14_500 })
   sample.vans.insert("ikeja", Van { name: "Ikeja", plate: "KJA-482XA" })
+  sample.shops.insert("tobi", Shop { name: "Mama Tobi", limit: 100_000 })
   sample
 }
 
@@ -587,4 +588,15 @@ test "a debt counts only that driver's charges, and the repayments that stand" {
   put_day(edit sample, "open", short_day(), "ngozi")
   put_repayment(edit sample, "slip", 3_000, cancellation: "Oops")
   expect debt_of(sample, "musa") == 20_000.01 and debt_of(sample, "emeka") == 25_000
+}
+
+// ## Shops
+
+test "only a supervisor changes the shops, and nobody deletes one" {
+  (rule, raised) =
+    ("only a supervisor changes the shops", Shop { name: "Mama Tobi", limit: 200_000 })
+  expect broken_rule(depot(), "bola", :supervisor, db => db.shops.put("tobi", raised)) == ""
+  role = each(Role.driver, Role.clerk)
+  expect broken_rule(depot(), "ann", role, db => db.shops.put("tobi", raised)) == rule
+  expect broken_rule(depot(), "bola", :supervisor, db => db.shops.remove("tobi")) == rule
 }

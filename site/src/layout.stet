@@ -71,6 +71,7 @@ view Sections(duties: List<Duty>, has_been_charged: Bool) {
     } else if has_been_charged or not duties.has(:see_depot) {
       <a href="/my-debt" aria-current={current("my-debt")}><Icon name={icons.wallet}/>"Owed"</a>
     }
+    <a href="/shops" aria-current={current("shops")}><Icon name={icons.store}/>"Shops"</a>
     <a href="/prices" aria-current={current("prices")}><Icon name={icons.tags}/>"Prices"</a>
     if duties.has(:supervise) {
       <a href="/people" aria-current={current("people")}><Icon name={icons.users}/>"People"</a>

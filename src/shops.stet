@@ -1,0 +1,52 @@
+// The shops that may take goods on credit, which everyone reads and supervisors keep.
+import calls { Edit }
+import unicode
+import server/backend { Tx, User }
+import ../share/money { Amount }
+import ./access
+import ./state { Name, Shop, State }
+
+pub data ShopDetails { name: Name, limit: Amount }
+
+fn ShopDetails.new(shop: Shop) -> ShopDetails { ShopDetails { name: shop.name, limit: shop.limit } }
+
+pub data ShopListing { key id: Text, details: ShopDetails }
+
+pub fn find(db: State, id: Str) -> Shop {
+  db.shops.get(id) else fail calls.not_found("There's no such shop.")
+}
+
+export query list(_user: User, db: State) -> List<ShopListing> {
+  db.shops
+    .all_by(it => it.name)
+    .map(row => ShopListing { id: row.key(), details: ShopDetails(row.value()) })
+}
+
+export mutation add(edit db: State, edit tx: Tx, details: ShopDetails) -> Text {
+  access.actor(tx).permit(:supervise)
+  id = tx.new_id()
+  _ = save(edit db, id, details)
+  id
+}
+
+export mutation update(
+  edit db: State,
+  edit tx: Tx,
+  id: Text,
+  change: Edit<ShopDetails>,
+) -> ShopDetails {
+  access.actor(tx).permit(:supervise)
+  save(edit db, id, change.over(ShopDetails(find(db, id))))
+}
+
+fn save(edit db: State, id: Str, details: ShopDetails) -> ShopDetails {
+  name = Name.of(unicode.trim(details.name)) else fail calls.invalid("Enter a name.", field: "name")
+  if db.shops.find(it => it.name, unicode.name_key(name)) is some((other_id, other))
+      and other_id != id {
+    fail calls.invalid("There's already a shop called {other.name}.", field: "name")
+  }
+
+  shop = Shop { name, limit: details.limit }
+  db.shops.put(id, shop)
+  ShopDetails(shop)
+}

@@ -1,0 +1,60 @@
+import test_tabs { css }
+import server/scenarios { anonymous }
+import ./depot { at_depot }
+import ./main { play }
+import ./people { invited }
+
+with scenarios
+
+test "a supervisor lists shops and changes one, and a driver reads them" with test_tabs {
+  play(() => {
+    tab = invited("Bola", :supervisor).0.open_tab("/")
+    tab.click("Shops")
+    expect tab.is_visible("There are no shops yet.")
+    for (name, limit) in [("Mama Tobi", "100,000"), ("Kiosk", "0")] {
+      tab.click("Add a shop")
+      tab.type("Name", name)
+      tab.type("Credit limit (₦)", limit)
+      tab.click("Add")
+    }
+
+    tab.click("Edit Mama Tobi")
+    tab.type("Name", "Mama Tobi Stores")
+    tab.type("Credit limit (₦)", "-1")
+    tab.click("Save")
+    expect tab.is_visible("Enter an amount from ₦0 to ₦1,000,000,000.")
+    tab.type("Credit limit (₦)", "150000.50")
+    tab.click("Save")
+
+    phone = invited("Musa").0.open_tab("/shops")
+    expect phone.texts(css("tbody td")) == ["Kiosk", "₦0", "Mama Tobi Stores", "₦150,000.50"]
+    expect not phone.is_visible("Add a shop") and not phone.is_visible("Edit Kiosk")
+  })
+}
+
+test "no two shops share a name, and a stale form doesn't undo a new limit" {
+  at_depot(depot => {
+    namesake = ShopDetails { name: " mama TOBI ", limit: 5 }
+    renaming = Edit.of(depot.shop(depot.corner_store).details, namesake)
+    expect depot.bola.send(Server.shops.add(namesake)) fails e
+      and e.message == "There's already a shop called Mama Tobi."
+    expect depot.bola.send(Server.shops.update(depot.corner_store, renaming)) fails e
+      and e.message == "There's already a shop called Mama Tobi."
+
+    stale = depot.setting_limit(depot.mama_tobi, 200_000)
+    _ = depot.bola.send(depot.setting_limit(depot.mama_tobi, 0))
+    expect depot.bola.send(stale) fails e and e.code == "changed_elsewhere"
+  })
+}
+
+test "only a supervisor lists a shop or changes a limit, and a visitor can't read them" {
+  at_depot(depot => {
+    for other in [copy depot.musa, copy depot.ngozi] {
+      expect other.send(Server.shops.add(ShopDetails { name: "Kiosk", limit: 1 })) fails e
+        and e.kind is :forbidden
+      expect other.send(depot.setting_limit(depot.mama_tobi, 1)) fails e and e.kind is :forbidden
+    }
+
+    expect anonymous().send(Server.shops.list()) fails e and e.kind is :signed_out
+  })
+}
