@@ -18,14 +18,27 @@ pub data Loaded { name: Text, price: Price, cartons: Cartons }
 // A carton that comes back is either fit to sell or damaged, and is counted as one or the other.
 pub data Returns { returned: Cartons = 0, damaged: Cartons = 0 }
 
-pub data Count { returns: Map<Text, Returns>, cash: Amount, transfers: Amount }
+// An amount for each of some shops, by their ids.
+pub type ByShop = Map<Text, Amount>
 
-// The load and the count are a clerk's, and the sales are the driver's. Each map is by product id.
-// What's short is never saved, so it can't disagree with these.
+pub fn total_of(amounts: ByShop) -> Naira { amounts.values().sum(amount => Naira(amount)) }
+
+// A credit note is what a shop has left unpaid.
+pub data Count {
+  returns: Map<Text, Returns>,
+  cash: Amount,
+  transfers: Amount,
+  notes: ByShop = Map(),
+}
+
+// The load and the count are a clerk's. The sales are the driver's, and so are the collections,
+// which are what shops have paid toward their old debts. Cartons are by product id. What's short is
+// never saved, so it can't disagree with these.
 pub data Figures {
   load: Map<Text, Loaded>,
   count: Count? = none,
   sales: Map<Text, Cartons>? = none,
+  collections: ByShop = Map(),
 }
 
 // Where one product's cartons went, as far as anyone has said.
@@ -63,6 +76,8 @@ pub fn Figures.cartons_loaded(self) -> Int { @load.values().sum(line => line.car
 
 pub fn Figures.load_value(self) -> Naira { @load.values().sum(line => line.price * line.cartons) }
 
+pub fn Figures.notes(self) -> ByShop { @count?.notes else Map() }
+
 // A van that brings its whole load back has sold nothing, so its driver needn't say so.
 pub fn Figures.lacks_sales(self) -> Bool {
   @sales is none and @tallies().any(tally => tally.not_back() > 0)
@@ -73,6 +88,7 @@ pub fn Figures.lacks_sales(self) -> Bool {
 // as the count leaves room for them.
 pub fn Figures.with_assumed_sales(self) -> Figures {
   claim identical(result.load, @load) and identical(result.count, @count)
+  claim identical(result.collections, @collections)
   claim result.sales is some(sales)
     and every id, it in @load { sales.get(id) == @assumed_sold(id, it) }
 
@@ -101,17 +117,27 @@ pub fn Figures.fits_load(self) -> Bool {
 // The two things that are reconciled, each by itself.
 pub type Kind = stock | cash
 
-// What a day comes to. `due` is what the sold cartons were worth.
-pub data Sheet { tallies: List<Tally>, stock_short: Naira, due: Naira, handed_in: Naira }
+// What a day comes to. `due` is what the sold cartons were worth, and `credit` is the notes' total.
+pub data Sheet {
+  tallies: List<Tally>,
+  stock_short: Naira,
+  due: Naira,
+  collected: Naira,
+  credit: Naira,
+  handed_in: Naira,
+}
+
+// This is below zero if the notes cover cartons that the driver didn't enter as sold.
+pub fn Sheet.to_hand_in(self) -> Naira { @due + @collected - @credit }
 
 pub fn Sheet.shortage(self, kind: Kind) -> Naira {
   match kind {
     :stock => @stock_short
-    :cash => max(@due - @handed_in, 0)
+    :cash => max(@to_hand_in() - @handed_in, 0)
   }
 }
 
-pub fn Sheet.cash_over(self) -> Naira { max(@handed_in - @due, 0) }
+pub fn Sheet.cash_over(self) -> Naira { max(@handed_in - @to_hand_in(), 0) }
 
 // Returns none until the count and the sales are both in, and fit within the load together.
 pub fn Figures.reconcile(self) -> Sheet? {
@@ -121,5 +147,12 @@ pub fn Figures.reconcile(self) -> Sheet? {
 
   stock_short = tallies.sum(tally => tally.price * tally.short())
   due = tallies.sum(tally => tally.price * tally.sold)
-  Sheet { tallies, stock_short, due, handed_in: count.cash + count.transfers }
+  Sheet {
+    tallies,
+    stock_short,
+    due,
+    collected: total_of(@collections),
+    credit: total_of(count.notes),
+    handed_in: count.cash + count.transfers,
+  }
 }

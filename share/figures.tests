@@ -16,6 +16,14 @@ pub fn evening(malt_sold: Cartons, soap_sold: Cartons, cash: Amount) -> Figures 
   Figures { ..morning(), count: Count { returns, cash, transfers: 50_000 }, sales }
 }
 
+// The same day, on which Mama Tobi signed a note for this much, and paid that much of her old debt.
+pub fn with_credit(day: Figures, note: Amount = 0, collected: Amount = 0) -> Figures {
+  var changed = copy day
+  if note > 0 and edit changed.count is some(count) { count.notes["tobi"] = note }
+  if collected > 0 { changed.collections["tobi"] = collected }
+  changed
+}
+
 fn sheet_of(figures: Figures) -> Sheet { figures.reconcile() else panic("these add up") }
 
 test "a load is valued at its own prices" {
@@ -34,6 +42,23 @@ test "money that's over doesn't pay for missing cartons" {
   sheet = sheet_of(evening(30, 6, 325_000))
   expect sheet.shortage(:stock) == 18_000 and sheet.shortage(:cash) == 0
   expect sheet.cash_over() == 18_000
+}
+
+test "a driver hands in the sales plus the collections, less the notes" {
+  sheet = sheet_of(with_credit(evening(30, 6, 260_000), note: 90_000, collected: 60_000))
+  expect sheet.due == 357_000 and sheet.to_hand_in() == 327_000
+  expect sheet.shortage(:stock) == 18_000 and sheet.shortage(:cash) == 17_000
+}
+
+test "a note for more than was sold leaves money over, and the missing cartons still short" {
+  sheet = sheet_of(with_credit(evening(30, 6, 0), note: 375_000))
+  expect sheet.to_hand_in() == -18_000 and sheet.cash_over() == 68_000
+  expect sheet.shortage(:stock) == 18_000 and sheet.shortage(:cash) == 0
+}
+
+test "an absent driver's collections stand as they were entered" {
+  taken = with_credit(evening(40, 6, 325_000), collected: 5_000).with_assumed_sales()
+  expect sheet_of(taken).shortage(:cash) == 5_000
 }
 
 test "too many of one product don't make up for too few of another" {

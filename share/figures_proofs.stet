@@ -44,10 +44,13 @@ pub proof fn stock_is_reconciled_alone(day: Figures) {
   }
 }
 
-// The cash shortage is what's unpaid of the sales, whatever became of the other cartons.
+// The cash shortage is what's unpaid of the sales plus the collections, less the notes, whatever
+// became of the other cartons.
 pub proof fn cash_is_reconciled_alone(day: Figures) {
   claim if day.reconcile() is some(sheet) and day.count is some(count) {
     due = sheet.tallies.sum(it => it.price * it.sold)
+      + day.collections.values().sum(it => Naira(it))
+      - count.notes.values().sum(it => Naira(it))
     paid = count.cash + count.transfers
     if paid >= due { sheet.shortage(:cash) == 0 } else { paid + sheet.shortage(:cash) == due }
   }

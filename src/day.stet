@@ -97,7 +97,9 @@ pub proof fn charges_wait_for_a_settlement(day: Day) {
   }
 
   // A day with nothing short costs its driver nothing.
-  claim if day.sheet() is some(sheet) and sheet.stock_short == 0 and sheet.handed_in >= sheet.due {
+  claim if day.sheet() is some(sheet)
+      and sheet.stock_short == 0
+      and sheet.handed_in >= sheet.due + sheet.collected - sheet.credit {
     day.charges_due() == Charges { stock: 0, cash: 0 }
   }
 

@@ -21,7 +21,8 @@ fn is_judge_of(day: Day, tx: saved_state.Tx) -> Bool {
 fn has_same_load_and_count(a: Figures, b: Figures) -> Bool {
   claim if identical(a.load, b.load) and identical(a.count, b.count) { result }
 
-  Figures { load, count, sales: _ } = a  // A new figure won't compile until a rule covers it.
+  // A new figure won't compile until a rule covers it.
+  Figures { load, count, sales: _, collections: _ } = a
   load == b.load and count == b.count
 }
 
@@ -44,10 +45,11 @@ fn has_same_prices(was: Figures, now: Figures) -> Bool {
   now.load.all((id, line) => was.load.get(id) is not some(it) or it.price == line.price)
 }
 
-fn has_same_sales(a: Map<Text, Cartons>?, b: Map<Text, Cartons>?) -> Bool {
-  claim if identical(a, b) { result }
+// The collections are part of the sales, as the notes are of the count.
+fn has_same_sales(a: Figures, b: Figures) -> Bool {
+  claim if identical(a.sales, b.sales) and identical(a.collections, b.collections) { result }
 
-  a == b
+  a.sales == b.sales and a.collections == b.collections
 }
 
 // A day stays with its van, its driver and its date, and doesn't forget who has counted it.
@@ -103,7 +105,9 @@ fn shows_new_price(was: Day?, day: Day, heading: Str) -> Bool {
 
 // The saved sales are the driver's own word, even when a day goes on without them.
 fn only_driver_sells(was: Day?, day: Day, tx: saved_state.Tx) -> Bool {
-  has_same_sales(day.figures.sales, was?.figures.sales) or tx.user_id == day.driver_id
+  if tx.user_id == day.driver_id { return true }
+  earlier = was else return day.figures.sales is none and day.figures.collections.is_empty()
+  has_same_sales(day.figures, earlier.figures)
 }
 
 // An answer can't be swapped for another, so a contest can't be turned into an acceptance.
@@ -155,8 +159,7 @@ fn shows_correction(was: Day?, day: Day, heading: Str) -> Bool {
 
   headings.is_correction(heading)
     or (has_same_load_and_count(day.figures, kept)
-      and (earlier.figures.sales is none
-        or has_same_sales(day.figures.sales, earlier.figures.sales)))
+      and (earlier.figures.sales is none or has_same_sales(day.figures, earlier.figures)))
 }
 
 fn rules_fairly(was: Response?, now: Response?, day: Day, kind: Kind, tx: saved_state.Tx) -> Bool {
@@ -170,7 +173,7 @@ fn keeps_answered_figures(was: Day?, day: Day) -> Bool {
   earlier = was else return true
   (earlier.stock is none and earlier.cash is none)
     or (has_same_load_and_count(day.figures, earlier.figures)
-      and has_same_sales(day.figures.sales, earlier.figures.sales))
+      and has_same_sales(day.figures, earlier.figures))
 }
 
 // What isn't sold, returned or damaged is short, so it's enough that those fit within the load.

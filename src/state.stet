@@ -11,7 +11,7 @@ import server/private_rows { Private }
 import server/saved_state
 import server/store
 import ../share/depot_time { depot_date, month_of }
-import ../share/figures { Cartons, Figures, Kind }
+import ../share/figures { Figures, Kind }
 import ../share/money { Amount, Naira, Price }
 import ../share/plates { is_same_plate, plate_key }
 import ./day { Day, Response }

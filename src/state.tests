@@ -1,7 +1,7 @@
 // These tests break each rule in `State.rules` on purpose. The mutations never do, so nothing else
 // would notice if a rule were weakened or removed.
 
-import ../share/figures { Loaded, Returns, evening, morning }
+import ../share/figures { Cartons, Loaded, Returns, evening, morning, with_credit }
 import ./day { Charges, accepted, contested, day_with, ruled, short_day }
 
 const malt = Product { name: "Malt", category: :drinks, price: 9_000 }
@@ -599,4 +599,31 @@ test "only a supervisor changes the shops, and nobody deletes one" {
   role = each(Role.driver, Role.clerk)
   expect broken_rule(depot(), "ann", role, db => db.shops.put("tobi", raised)) == rule
   expect broken_rule(depot(), "bola", :supervisor, db => db.shops.remove("tobi")) == rule
+}
+
+fn credit_day(note: Amount = 0, collected: Amount = 0) -> Day {
+  day_with(with_credit(short_day().figures, note: note, collected: collected))
+}
+
+test "only a clerk records a note, and only a day's driver enters a collection" {
+  expect rule_against(short_day(), credit_day(note: 1), each("musa", "bola"), each(Role.all))
+    == "only a clerk records a load or a count, and never for their own day"
+  expect rule_against(short_day(), credit_day(collected: 1), "ngozi", each(Role.all))
+    == "only a day's driver enters its sales"
+
+  var loaded = loaded_today()
+  loaded.figures.collections["tobi"] = 1
+  expect broken_rule(depot(), "ngozi", :clerk, db => put_day(edit db, "new", loaded, "ngozi"))
+    == "only a day's driver enters its sales"
+}
+
+test "neither a note nor a collection changes under an answer, or without a correction" {
+  (note, collected, user_id, role): (Amount, Amount, Str, Role) =
+    each((1, 0, "ngozi", :clerk), (0, 1, "musa", :driver))
+  answered = with_response(each(Kind.all), contested())
+  changed = credit_day(note: note, collected: collected)
+  expect rule_against(answered, Day { ..answered, figures: changed.figures }, user_id, role)
+    == "figures don't change under an answer or a ruling"
+  expect rule_against(short_day(), changed, user_id, role, what: headings.counted)
+    == "a line of history says when a figure has been corrected"
 }
