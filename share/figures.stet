@@ -78,6 +78,13 @@ pub fn Figures.load_value(self) -> Naira { @load.values().sum(line => line.price
 
 pub fn Figures.notes(self) -> ByShop { @count?.notes else Map() }
 
+pub fn Figures.not_back_value(self) -> Naira { @tallies().sum(it => it.price * it.not_back()) }
+
+// A shop can only owe for cartons that left the van.
+pub fn Figures.covers_notes(self) -> Bool {
+  @notes().is_empty() or total_of(@notes()) <= @not_back_value()
+}
+
 // A van that brings its whole load back has sold nothing, so its driver needn't say so.
 pub fn Figures.lacks_sales(self) -> Bool {
   @sales is none and @tallies().any(tally => tally.not_back() > 0)

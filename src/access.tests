@@ -22,6 +22,7 @@ test "each route keeps drivers apart" with scenarios {
     :shared("/_calls/reset/*"),
     :shared("/_calls/prices/list"),
     :shared("/_calls/shops/list"),
+    :shared("/_calls/shops/names"),
   ])
 }
 
@@ -140,7 +141,7 @@ const not_for_supervisors = """
 const not_for_clerks = """
   /_calls/people/* /_calls/vans/* /_calls/clearing/* /_calls/shortages/* /_calls/sales/*
   /_calls/price_correction/* /_calls/reports/* /_calls/debts/* /_calls/prices/* /_calls/shops/*
-  except /_calls/debts/statement /_calls/prices/list /_calls/shops/list
+  except /_calls/debts/statement /_calls/prices/list /_calls/shops/list /_calls/shops/names
   """
 
 // A load's correction lists every product, and this test needs the same requests for both drivers.

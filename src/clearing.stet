@@ -50,12 +50,12 @@ export mutation go_on_without_driver(
   saved = as_seen(db, tx, seen, :go_on_without_driver)
   absent = Response { answer: :absent(reason) }
   day = Day { ..saved, stock: saved.stock else absent, cash: saved.cash else absent }
-  detail = if saved.sheet() is none { "{reason} {describe_assumption(day)}" } else { Text(reason) }
+  detail = if saved.sheet() is none { "{reason} {describe_assumption(db, day)}" } else { Text(reason) }
   days.save(edit db, edit tx, seen.value.id, day, "Went on without the driver", detail)
 }
 
-fn describe_assumption(day: Day) -> Text {
+fn describe_assumption(db: State, day: Day) -> Text {
   taken = "(Taken as {sales.describe(day.reckoned())}.)"
   if day.figures.sales is none { return taken }
-  "{taken} {corrections.describe(day.figures, day.reckoned())}"
+  "{taken} {corrections.describe(db, day.figures, day.reckoned())}"
 }

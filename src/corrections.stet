@@ -1,9 +1,13 @@
 // Puts a correction into words for a day's history, so that the figure it replaced isn't lost.
-import ../share/figures { Figures, Tally }
+import ../share/figures { ByShop, Figures, Tally }
 import ../share/money { Naira, naira }
+import ./shops
+import ./state { State }
+
+pub const note_from = "Credit note from"
 
 // For example, "Malt returned: 7 → 9. Cash: ₦300,000 → ₦307,000."
-pub fn describe(was: Figures, now: Figures) -> Text {
+pub fn describe(db: State, was: Figures, now: Figures) -> Text {
   var changes = List<Text>()
   for product_id, line in was.load {
     changes.extend(carton_changes(was.tally(product_id, line), tally_of(now, product_id)))
@@ -16,6 +20,7 @@ pub fn describe(was: Figures, now: Figures) -> Text {
   if was.count is some(first) and now.count is some(second) {
     changes.extend(money_change("Cash", first.cash, second.cash))
     changes.extend(money_change("Transfers and POS", first.transfers, second.transfers))
+    changes.extend(shop_changes(db, note_from, first.notes, second.notes))
   }
 
   changes.join(" ")
@@ -34,6 +39,12 @@ fn carton_changes(was: Tally, now: Tally?) -> List<Text> {
   ]
     .filter(((_, from, to)) => from != to)
     .map(((column, from, to)) => "{was.name} {column}: {from} → {to}.")
+}
+
+fn shop_changes(db: State, label: Str, was: ByShop, now: ByShop) -> List<Text> {
+  (was.keys() + now.keys().filter(id => not was.has(id))).flat_map(id => {
+    money_change("{label} {shops.name_of(db, id)}", was.get(id) else 0, now.get(id) else 0)
+  })
 }
 
 fn money_change(label: Str, from: Naira, to: Naira) -> List<Text> {

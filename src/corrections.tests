@@ -31,6 +31,8 @@ test "each person may correct a day 50 times, and the limit refuses nothing else
       depot.count(id, cash: if i % 2 == 0 { 301_000 } else { 300_000 })
     }
 
+    expect depot.ngozi.send(depot.counting(id, notes: depot.from_tobi(1))) fails e
+      and e.message == too_many
     expect depot.count(id, cash: 302_000) fails e and e.message == too_many
     expect depot.ngozi.send(correcting_soap(depot, id, 11)) fails e and e.message == too_many
     depot.count(id)

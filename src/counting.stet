@@ -1,4 +1,5 @@
-// The clerk's count of what a van brings back: its returns, its damaged goods and its money.
+// The clerk's count of what a van brings back: its returns, its damaged goods, its money and
+// its credit notes.
 import calls { Edit }
 import server/backend { Now, Tx, User }
 import ../share/figures { Cartons, Count, Figures, Returns, blank_if_zero }
@@ -12,6 +13,8 @@ import ./day { Day }
 import ./days
 import ./days { Form }
 import ./headings
+import ./shop_lines
+import ./shop_lines { ShopLine }
 import ./state { Event, State }
 
 // A blank is none. Only the cash has to be filled in, so that it can't be forgotten.
@@ -23,6 +26,7 @@ pub data CountEntry {
   lines: List<CountLine>,
   cash: Amount?,
   transfers: Amount?,
+  notes: List<ShopLine> = [],
   sent_back_at: Moment? = none,
 }
 
@@ -39,7 +43,8 @@ fn CountEntry.new(saved: Figures, sent_back_at: Moment?) -> CountEntry {
     none
   }
 
-  CountEntry { lines, cash: saved.count?.cash, transfers, sent_back_at }
+  notes = shop_lines.of(saved.notes())
+  CountEntry { lines, cash: saved.count?.cash, transfers, notes, sent_back_at }
 }
 
 // The line of history that asked for a recount, while the day is waiting for one.
@@ -65,15 +70,15 @@ export mutation save(edit db: State, edit tx: Tx, id: Text, entry: Edit<CountEnt
   actor = access.actor(tx)
   saved = access.day_to(db, actor, id, :count, tx.now)
   current = CountEntry(saved.figures, open_request(db, actor, id, saved)?.at)
-  count = checked(entry.over(current), saved.figures)
+  count = checked(db, entry.over(current), saved.figures)
   var day = copy saved
   day.figures.count = count
   day.needs_recount = false
   day.clerk_ids.add(tx.user_id)
 
-  changes = corrections.describe(saved.figures, day.figures)
+  changes = corrections.describe(db, saved.figures, day.figures)
   if saved.figures.count is none {
-    days.save(edit db, edit tx, id, day, headings.counted, describe(count))
+    days.save(edit db, edit tx, id, day, headings.counted, describe(db, count))
   } else if saved.needs_recount {
     detail = if changes.is_empty() { "The count stands." } else { changes }
     days.save(edit db, edit tx, id, day, headings.recounted, detail)
@@ -84,8 +89,8 @@ export mutation save(edit db: State, edit tx: Tx, id: Text, entry: Edit<CountEnt
   CountEntry(day.figures, none)
 }
 
-// This goes by the load alone. If the driver's sales could limit a count, they could change it.
-fn checked(entry: CountEntry, saved: Figures) -> Count {
+// The cartons go by the load alone. If the driver's sales could limit them, they could change them.
+fn checked(db: State, entry: CountEntry, saved: Figures) -> Count {
   claim if succeeds {
     every id, back in result.returns {
       saved.load.get(id) is some(loaded) and back.returned + back.damaged <= loaded.cartons
@@ -108,11 +113,18 @@ fn checked(entry: CountEntry, saved: Figures) -> Count {
 
   cash =
     entry.cash else fail calls.invalid("Enter the cash handed in, even if it's 0.", field: "cash")
-  Count { returns, cash, transfers: entry.transfers else 0 }
+  Count {
+    returns,
+    cash,
+    transfers: entry.transfers else 0,
+    notes: shop_lines.checked(db, entry.notes),
+  }
 }
 
-fn describe(count: Count) -> Text {
+fn describe(db: State, count: Count) -> Text {
   returned = count.returns.values().sum(back => Int(back.returned))
   damaged = count.returns.values().sum(back => Int(back.damaged))
-  "{returned} returned, {damaged} damaged, and {naira(count.cash + count.transfers)} handed in"
+  detail =
+    "{returned} returned, {damaged} damaged, and {naira(count.cash + count.transfers)} handed in"
+  shop_lines.added_to(db, detail, corrections.note_from, count.notes)
 }

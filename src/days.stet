@@ -3,7 +3,8 @@ import calls
 import time
 import server/backend { Tx }
 import server/private_rows { Private }
-import ../share/figures { Figures }
+import ../share/figures { Figures, total_of }
+import ../share/money { naira }
 import ./account
 import ./day { Day }
 import ./headings
@@ -33,8 +34,14 @@ pub fn save(edit db: State, edit tx: Tx, id: Str, day: Day, what: Str, detail: S
     )
   }
 
+  if not day.figures.covers_notes() { fail calls.invalid(uncovered_notes(day.figures)) }
   db.days.put(id, Private(day.driver_id, day))
   record(edit db, edit tx, id, day.driver_id, what, detail)
+}
+
+fn uncovered_notes(day: Figures) -> Text {
+  (notes, cartons) = (naira(total_of(day.notes())), naira(day.not_back_value()))
+  "That would leave credit notes of {notes} against only {cartons} of cartons that didn't come back."
 }
 
 fn record(edit db: State, edit tx: Tx, day_id: Str, driver_id: Str, what: Str, detail: Str) {

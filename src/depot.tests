@@ -11,6 +11,7 @@ import ./main { play }
 import ./people { invited }
 import ./prices { Details }
 import ./sales { SalesEntry, SalesLine }
+import ./shop_lines { ShopLine }
 import ./shops { ShopDetails, ShopListing }
 import ./shortages { Outcome, Shortage }
 import ./vans { VanDetails }
@@ -128,12 +129,14 @@ pub fn Depot.loaded_day(self) -> Text { @ngozi.send(@loading(@ikeja, @musa_id)) 
 
 pub fn Depot.report(self, id: Str) -> DayReport { @bola.send(Server.day_report.of(id)) }
 
-// Counts 1 carton of malt damaged, 4 of soap returned and ₦50,000 of transfers, with these.
+// Counts 1 carton of malt damaged and 4 of soap returned, with these.
 pub fn Depot.counting(
   self,
   id: Str,
   malt_returned: Cartons = 7,
   cash: Amount = 300_000,
+  transfers: Amount = 50_000,
+  notes: [ShopLine] = [],
 ) -> ExportCall<CountEntry> {
   lines: List<CountLine> = [
     CountLine { product_id: @malt, returned: malt_returned, damaged: 1 },
@@ -141,11 +144,20 @@ pub fn Depot.counting(
   ]
 
   seen = @ngozi.send(Server.counting.form(id)).form.entry
-  Server.counting.save(id, Edit.of(seen, CountEntry { lines, cash, transfers: 50_000 }))
+  Server.counting.save(id, Edit.of(seen, CountEntry { lines, cash, transfers, notes }))
 }
 
 pub fn Depot.count(self, id: Str, malt_returned: Cartons = 7, cash: Amount = 300_000) {
   _ = @ngozi.send(@counting(id, malt_returned: malt_returned, cash: cash))
+}
+
+pub fn Depot.from_tobi(self, amount: Amount) -> List<ShopLine> {
+  [ShopLine { shop_id: @mama_tobi, amount }]
+}
+
+// The usual count, with all its money in cash.
+pub fn Depot.count_with(self, id: Str, cash: Amount, notes: [ShopLine]) {
+  _ = @ngozi.send(@counting(id, cash: cash, transfers: 0, notes: notes))
 }
 
 // Musa says that he sold 6 cartons of soap, and this many of malt.

@@ -51,7 +51,7 @@ export mutation save(edit db: State, edit tx: Tx, id: Text, entry: Edit<LoadEntr
   day.figures.load = checked(db, entry, saved.figures)
   day.clerk_ids.add(tx.user_id)
 
-  changes = corrections.describe(saved.figures, day.figures)
+  changes = corrections.describe(db, saved.figures, day.figures)
   if not changes.is_empty() {
     days.save(edit db, edit tx, id, day, headings.corrected_load, changes)
   }

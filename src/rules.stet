@@ -159,6 +159,12 @@ pub State is saved_state.Stored {
     )
     proved require kept_charges
 
+    kept_notes = tx.keeps_rule(
+      "a day's notes are worth no more than the cartons that didn't come back",
+      every_day(before, after, (_, day) => day.figures.covers_notes()),
+    )
+    proved require kept_notes
+
     kept_one_day = tx.keeps_rule(
       "a van or a driver can't load again until their last day is cleared",
       every_day(before, after, (was, day) => was is not none or is_only_open_day(after, day)),

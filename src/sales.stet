@@ -30,7 +30,7 @@ export mutation save(edit db: State, edit tx: Tx, id: Text, entry: Edit<SalesEnt
   var day = copy saved
   day.figures.sales = checked(entry.over(SalesEntry(saved.figures)), saved.figures)
 
-  changes = corrections.describe(saved.figures, day.figures)
+  changes = corrections.describe(db, saved.figures, day.figures)
   if saved.figures.sales is none {
     days.save(edit db, edit tx, id, day, "Entered the sales", describe(day.figures))
   } else if not changes.is_empty() {

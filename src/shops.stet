@@ -16,6 +16,17 @@ pub fn find(db: State, id: Str) -> Shop {
   db.shops.get(id) else fail calls.not_found("There's no such shop.")
 }
 
+pub fn name_of(db: State, id: Str) -> Text {
+  db.shops.get(id)?.name else panic("a shop is never deleted")
+}
+
+pub data ShopName { key id: Text, name: Text }
+
+// What a form picks from. It has no amounts, so it isn't sent again whenever a debt changes.
+export query names(_user: User, db: State) -> List<ShopName> {
+  db.shops.all_by(it => it.name).map(row => ShopName { id: row.key(), name: row.value().name })
+}
+
 export query list(_user: User, db: State) -> List<ShopListing> {
   db.shops
     .all_by(it => it.name)

@@ -627,3 +627,11 @@ test "neither a note nor a collection changes under an answer, or without a corr
   expect rule_against(short_day(), changed, user_id, role, what: headings.counted)
     == "a line of history says when a figure has been corrected"
 }
+
+test "a day's notes are worth no more than the cartons that didn't come back" {
+  rule = "a day's notes are worth no more than the cartons that didn't come back"
+  full = credit_day(note: 375_000)
+  expect rule_against(full, with_malt_at(full, 9_000, cartons: 41), "ngozi", :clerk) == ""
+  expect rule_against(full, with_malt_at(full, 9_000, cartons: 39), "ngozi", :clerk) == rule
+  expect rule_against(full, credit_day(note: 375_000.01), "ngozi", :clerk) == rule
+}
