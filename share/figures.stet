@@ -78,6 +78,13 @@ pub fn Figures.load_value(self) -> Naira { @load.values().sum(line => line.price
 
 pub fn Figures.notes(self) -> ByShop { @count?.notes else Map() }
 
+pub fn Figures.note_from(self, shop_id: Str) -> Amount { @count?.notes.get(shop_id) else 0 }
+
+pub fn Figures.collected_from(self, shop_id: Str) -> Amount { @collections.get(shop_id) else 0 }
+
+// Each shop that has a note or a collection, once.
+pub fn Figures.shop_ids(self) -> Set<Text> { Set.of(@notes().keys() + @collections.keys()) }
+
 pub fn Figures.not_back_value(self) -> Naira { @tallies().sum(it => it.price * it.not_back()) }
 
 // A shop can only owe for cartons that left the van.

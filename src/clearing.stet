@@ -4,6 +4,7 @@ import server/backend { Tx }
 import ../share/money { naira }
 import ./access
 import ./corrections
+import ./credit
 import ./day { Action, Charges, Day, Reason, Response }
 import ./day_report { Standing }
 import ./days
@@ -17,12 +18,13 @@ fn as_seen(db: State, tx: Tx, seen: Seen<Standing>, action: Action) -> Day {
   day
 }
 
-// Charges the driver whatever has been settled, and frees them and the van to load again.
+// Charges the driver whatever has been settled, and frees them and the van to load again. The
+// day's notes and collections go into the shops' debts.
 export mutation clear(edit db: State, edit tx: Tx, seen: Seen<Standing>) {
-  var day = as_seen(db, tx, seen, :clear)
-  charges = day.charges_due() else panic("a day that may be cleared is settled")
-  day.charges = charges
-  days.save(edit db, edit tx, seen.value.id, day, "Cleared the day", describe(charges))
+  saved = as_seen(db, tx, seen, :clear)
+  charges = saved.charges_due() else panic("a day that may be cleared is settled")
+  day = Day { ..saved, charges }
+  credit.save_day(edit db, edit tx, seen.value.id, saved, day, "Cleared the day", describe(charges))
 }
 
 fn describe(charges: Charges) -> Text {
@@ -50,7 +52,12 @@ export mutation go_on_without_driver(
   saved = as_seen(db, tx, seen, :go_on_without_driver)
   absent = Response { answer: :absent(reason) }
   day = Day { ..saved, stock: saved.stock else absent, cash: saved.cash else absent }
-  detail = if saved.sheet() is none { "{reason} {describe_assumption(db, day)}" } else { Text(reason) }
+  detail = if saved.sheet() is none {
+    "{reason} {describe_assumption(db, day)}"
+  } else {
+    Text(reason)
+  }
+
   days.save(edit db, edit tx, seen.value.id, day, "Went on without the driver", detail)
 }
 

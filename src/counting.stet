@@ -9,6 +9,7 @@ import ./access { Viewer }
 import ./account
 import ./clearing
 import ./corrections
+import ./credit
 import ./day { Day }
 import ./days
 import ./days { Form }
@@ -78,12 +79,12 @@ export mutation save(edit db: State, edit tx: Tx, id: Text, entry: Edit<CountEnt
 
   changes = corrections.describe(db, saved.figures, day.figures)
   if saved.figures.count is none {
-    days.save(edit db, edit tx, id, day, headings.counted, describe(db, count))
+    credit.save_day(edit db, edit tx, id, saved, day, headings.counted, describe(db, count))
   } else if saved.needs_recount {
     detail = if changes.is_empty() { "The count stands." } else { changes }
-    days.save(edit db, edit tx, id, day, headings.recounted, detail)
+    credit.save_day(edit db, edit tx, id, saved, day, headings.recounted, detail)
   } else if not changes.is_empty() {
-    days.save(edit db, edit tx, id, day, headings.corrected_count, changes)
+    credit.save_day(edit db, edit tx, id, saved, day, headings.corrected_count, changes)
   }
 
   CountEntry(day.figures, none)

@@ -3,7 +3,7 @@ import calls { Edit, ExportCall, Seen }
 import time
 import server/scenarios { TestClient, wait }
 import ../share/figures { Cartons, Kind }
-import ../share/money { Amount, Price }
+import ../share/money { Amount, Naira, Price }
 import ./counting { CountEntry, CountLine }
 import ./day_report { DayReport, Standing }
 import ./loading { LoadLine, NewLoad }
@@ -83,7 +83,21 @@ pub fn open_depot(tag: Str = "") -> Depot {
   }))
 
   (mama_tobi, corner_store) = list_shops(bola)
-  Depot { bola, ngozi, musa, emeka, ngozi_id, musa_id, emeka_id, malt, soap, ikeja, yaba, mama_tobi, corner_store }
+  Depot {
+    bola,
+    ngozi,
+    musa,
+    emeka,
+    ngozi_id,
+    musa_id,
+    emeka_id,
+    malt,
+    soap,
+    ikeja,
+    yaba,
+    mama_tobi,
+    corner_store,
+  }
 }
 
 // The same depot, in which the helpers below act for Emeka and the Yaba van.
@@ -102,6 +116,12 @@ pub fn Depot.list_malt_at(self, price: Price) {
 
 pub fn Depot.shop(self, id: Str) -> ShopListing {
   @bola.send(Server.shops.list()).first_where(it => it.id == id) else panic("it's listed")
+}
+
+// What Mama Tobi owes, her credit left, and the day of the month of her oldest unpaid note.
+pub fn Depot.tobi(self) -> (Naira, Naira, Int?) {
+  shop = @shop(@mama_tobi)
+  (shop.owed, shop.credit_left, shop.unpaid_since.map(date => Int(date.day)))
 }
 
 pub fn Depot.setting_limit(self, id: Str, limit: Amount) -> ExportCall<ShopDetails> {
@@ -218,4 +238,44 @@ pub fn Depot.cleared_day(self) -> Text {
   @bola.send(@ruling(id, :stock, :reduce))
   @clear(id)
   id
+}
+
+// Musa accepts whatever is short, and the day is cleared.
+pub fn Depot.settle(self, id: Str) {
+  for kind in Kind.all {
+    if (@report(id).sheet?.shortage(kind) else 0) > 0 { @accept(id, kind) }
+  }
+
+  @clear(id)
+}
+
+// Returns a cleared day that has left Mama Tobi owing ₦90,000, and Musa ₦25,000.
+pub fn Depot.credit_day(self) -> Text {
+  id = @loaded_day()
+  @sell(id)
+  @count_with(id, 260_000, @from_tobi(90_000))
+  @settle(id)
+  id
+}
+
+// Sends Emeka out with 10 cartons of malt, and returns the day's id once he has sold them all.
+pub fn Depot.malt_day(self) -> Text {
+  id = @ngozi.send(@loading(@yaba, @emeka_id, malt: 10, soap: 0))
+  entry = SalesEntry { lines: [SalesLine { product_id: @malt, sold: 10 }] }
+  _ = @emeka.send(Server.sales.save(id, Edit.of(@emeka.send(Server.sales.form(id)).entry, entry)))
+  id
+}
+
+pub fn Depot.counting_malt_day(
+  self,
+  id: Str,
+  cash: Amount,
+  note: Amount = 0,
+) -> ExportCall<CountEntry> {
+  seen = @ngozi.send(Server.counting.form(id)).form.entry
+  Server.counting.save(id, Edit.of(seen, CountEntry { ..seen, cash, notes: @from_tobi(note) }))
+}
+
+pub fn Depot.count_malt_day(self, id: Str, cash: Amount, note: Amount = 0) {
+  _ = @ngozi.send(@counting_malt_day(id, cash, note: note))
 }

@@ -9,7 +9,7 @@ pub State is saved_state.Stored {
   // This runs after every change, whichever mutation made it. If a rule is broken, nothing is
   // saved. Each `proved require` has `stet prove` show that no mutation can break that rule.
   fn rules(before: State, after: State, edit tx: saved_state.Tx) {
-    State { names, products, vans, days, events, repayments, shops } = after
+    State { names, products, vans, days, events, repayments, shops, ledgers: _ } = after
     is_supervisor = tx.role >= Role.supervisor.rank()
 
     only_own_name = names.all_changes(before.names, (member_id, _, _) => member_id == tx.user_id)

@@ -1,8 +1,9 @@
 // The shops that may take goods on credit, which everyone reads and supervisors keep.
 import calls { Edit }
+import time
 import unicode
 import server/backend { Tx, User }
-import ../share/money { Amount }
+import ../share/money { Amount, Naira }
 import ./access
 import ./state { Name, Shop, State }
 
@@ -10,7 +11,13 @@ pub data ShopDetails { name: Name, limit: Amount }
 
 fn ShopDetails.new(shop: Shop) -> ShopDetails { ShopDetails { name: shop.name, limit: shop.limit } }
 
-pub data ShopListing { key id: Text, details: ShopDetails }
+pub data ShopListing {
+  key id: Text,
+  details: ShopDetails,
+  owed: Naira,
+  credit_left: Naira,
+  unpaid_since: time.Date?,
+}
 
 pub fn find(db: State, id: Str) -> Shop {
   db.shops.get(id) else fail calls.not_found("There's no such shop.")
@@ -27,10 +34,20 @@ export query names(_user: User, db: State) -> List<ShopName> {
   db.shops.all_by(it => it.name).map(row => ShopName { id: row.key(), name: row.value().name })
 }
 
+pub fn listing(db: State, id: Str) -> ShopListing {
+  (shop, totals) = (find(db, id), db.ledger(id))
+  ShopListing {
+    id,
+    details: ShopDetails(shop),
+    owed: totals.owed,
+    credit_left: totals.credit_left(shop.limit),
+    unpaid_since: db.oldest_unpaid_note(id),
+  }
+}
+
+// The largest debt comes first, and equal ones go by name.
 export query list(_user: User, db: State) -> List<ShopListing> {
-  db.shops
-    .all_by(it => it.name)
-    .map(row => ShopListing { id: row.key(), details: ShopDetails(row.value()) })
+  db.shops.all_by(it => it.name).keys().map(id => listing(db, id)).sorted_by(it => -it.owed.units)
 }
 
 export mutation add(edit db: State, edit tx: Tx, details: ShopDetails) -> Text {

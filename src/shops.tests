@@ -1,6 +1,7 @@
 import test_tabs { css }
-import server/scenarios { anonymous }
+import server/scenarios { anonymous, kill, start, wait }
 import ./depot { at_depot }
+import ./shop_lines { ShopLine }
 import ./main { play }
 import ./people { invited }
 
@@ -27,7 +28,10 @@ test "a supervisor lists shops and changes one, and a driver reads them" with te
     tab.click("Save")
 
     phone = invited("Musa").0.open_tab("/shops")
-    expect phone.texts(css("tbody td")) == ["Kiosk", "₦0", "Mama Tobi Stores", "₦150,000.50"]
+    expect phone.texts(css("tbody td")) == [
+      "Kiosk", "₦0", "₦0", "₦0", "–",
+      "Mama Tobi Stores", "₦150,000.50", "₦0", "₦150,000.50", "–",
+    ]
     expect not phone.is_visible("Add a shop") and not phone.is_visible("Edit Kiosk")
   })
 }
@@ -56,5 +60,26 @@ test "only a supervisor lists a shop or changes a limit, and a visitor can't rea
     }
 
     expect anonymous().send(Server.shops.list()) fails e and e.kind is :signed_out
+  })
+}
+
+test "a driver sees every shop's debt, the largest first, even after a restart" with test_tabs {
+  at_depot(depot => {
+    _ = depot.credit_day()
+    wait(24h)
+    depot.count_with(depot.loaded_day(), 0, [
+      ShopLine { shop_id: depot.corner_store, amount: 200_000 },
+    ])
+    kill()
+    start([])
+    phone = depot.emeka.open_tab("/shops")
+    expect phone.texts(css("tbody td")) == [
+      "Mama Tobi", "₦100,000", "₦90,000", "₦10,000", "Mon 1 Mar 2027",
+      "Corner Store", "₦500,000", "₦0", "₦300,000", "–",
+    ]
+
+    phone.type("Search", "corner")
+    wait(2s)
+    expect phone.texts(css("tbody td:first-child")) == ["Corner Store"]
   })
 }

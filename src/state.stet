@@ -16,6 +16,7 @@ import ../share/money { Amount, Naira, Price }
 import ../share/plates { is_same_plate, plate_key }
 import ./day { Day, Response }
 import ./headings
+import ./ledger { Ledger }
 import ./roles { Role }
 
 // A form shows the message that follows each `where`.
@@ -62,6 +63,9 @@ pub data DayIndexes {
   charged_driver: store.Index<Text>,
   open_van: store.Index<Text>,
   open_driver: store.Index<Text>,
+  // Each cleared day on which a shop has a note or a collection. A key's total is its notes, in
+  // kobo.
+  shop_date: store.Index<(Text, time.Date)>,
 }
 
 pub DayIndexes is store.Indexes<Text, Private<Day>> {
@@ -76,7 +80,15 @@ pub DayIndexes is store.Indexes<Text, Private<Day>> {
     if not day.is_cleared() {
       @open_van.add(day.van_id)
       @open_driver.add(day.driver_id)
+    } else {
+      add_shops(edit @shop_date, day)
     }
+  }
+}
+
+fn add_shops(edit index: store.Index<(Text, time.Date)>, day: Day) {
+  for shop_id in day.figures.shop_ids() {
+    index.add_amount((shop_id, day.date), day.figures.note_from(shop_id).units)
   }
 }
 
@@ -127,6 +139,7 @@ pub type State {
     store.Table(),
   pub repayments: store.Table<(Text, Text), Private<Repayment>> = store.Table(),  // by driver
   pub shops: store.Table<Text, Shop, store.InMemory, ShopIndexes> = store.Table(),
+  pub ledgers: store.Table<Text, Ledger> = store.Table(),  // by shop
 }
 
 pub State is store.Tables
@@ -151,6 +164,22 @@ pub fn State.has_open_day_for_driver(self, driver_id: Str) -> Bool {
 
 pub fn State.corrections_by(self, user_id: Str, day_id: Str) -> Int {
   @events.count_by(it => it.correction, (day_id, user_id))
+}
+
+pub fn State.ledger(self, shop_id: Str) -> Ledger { @ledgers.get(shop_id) else Ledger {} }
+
+// The oldest notes are settled first, so what a shop owes is on its newest.
+pub fn State.oldest_unpaid_note(self, shop_id: Str) -> time.Date? {
+  var unpaid = @ledger(shop_id).owed.units, date: time.Date? = none
+  for row in @days.all_by(it => it.shop_date).under(shop_id).reversed() {
+    if unpaid <= 0 { break }
+    key = row.walk_key()
+    if date == key.1 { continue }
+    unpaid -= @days.sum_by(it => it.shop_date, key)
+    date = key.1
+  }
+
+  date
 }
 
 // The days that have cost a driver something, oldest first.

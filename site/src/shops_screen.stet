@@ -1,18 +1,29 @@
 // The shops that buy on credit. Everyone reads the list, and supervisors change it.
 import fields
 import icons { Icon }
+import time
 import extra/data_table { DataTable }
 import ../../share/money { Naira, naira }
 import ../../src/account
 import ../../src/shops { ShopListing }
 import ./layout { Shell }
 import ./shop_forms { NewShop, ShopEditor }
+import ./words
 
-data ShopRow { id: Text, name: Text, limit: Naira }
+data ShopRow {
+  id: Text,
+  name: Text,
+  limit: Naira,
+  owed: Naira,
+  credit_left: Naira,
+  unpaid_since: time.Date?,
+}
+
 ShopRow is fields.Fields
 
 fn ShopRow.new(shop: ShopListing) -> ShopRow {
-  ShopRow { id: shop.id, name: shop.details.name, limit: shop.details.limit }
+  ShopListing { id, details, owed, credit_left, unpaid_since } = shop
+  ShopRow { id, name: details.name, limit: details.limit, owed, credit_left, unpaid_since }
 }
 
 view ShopsScreen() at "/shops" in Shell {
@@ -21,7 +32,10 @@ view ShopsScreen() at "/shops" in Shell {
   live may_edit = @me.duties.has(:supervise)
   live columns = [
     data_table.column("name", "Shop", cell_class: "wrap"),
-    data_table.column("limit", "Limit"),
+    data_table.column("limit", "Limit", searchable: false),
+    data_table.column("owed", "Owes", cell_class: "card-top", searchable: false),
+    data_table.column("credit_left", "Credit left", searchable: false),
+    data_table.column("unpaid_since", "Unpaid since", searchable: false),
     data_table.actions_column("Edit"),
   ].filter(column => @may_edit or not column.is_actions)
   live table = data_table.table(@listings.map(it => ShopRow(it)), row => row.id, @columns)
@@ -30,7 +44,10 @@ view ShopsScreen() at "/shops" in Shell {
 
   <title>"Shops"</title>
   <header>
-    <h1>"Shops"</h1>
+    <hgroup>
+      <h1>"Shops"</h1>
+      <p>"A note is owed once its day is cleared, and uses up credit as soon as it's counted."</p>
+    </hgroup>
     if @may_edit {
       <button class="primary" on.click={@is_adding = true}>
         <Icon name={icons.plus}/>"Add a shop"
@@ -42,6 +59,13 @@ view ShopsScreen() at "/shops" in Shell {
       match field {
         "name" => "{row.name}"
         "limit" => "{naira(row.limit)}"
+        "owed" => "{naira(row.owed)}"
+        "credit_left" => "{naira(row.credit_left)}"
+        "unpaid_since" => if row.unpaid_since is some(date) {
+          "{words.date_with_year(date)}"
+        } else {
+          <span class="muted">"–"</span>
+        }
         else => <button
           class="ghost icon"
           aria-label="Edit {row.name}"

@@ -65,6 +65,8 @@ pub fn short_date(date: time.Date) -> Text {
   "{weekday} {date.day} {locale.month_name(date.month, short: true)}"
 }
 
+pub fn date_with_year(date: time.Date) -> Text { "{short_date(date)} {date.year}" }
+
 pub fn long_date(date: time.Date) -> Text {
   "{locale.weekday_name(date.weekday())}, {date.day} {locale.month_name(date.month)} {date.year}"
 }
@@ -72,8 +74,7 @@ pub fn long_date(date: time.Date) -> Text {
 pub fn moment(at: Moment) -> Text { "{short_date(depot_date(at))}, {depot_clock(at)}" }
 
 pub fn moment_with_year(at: Moment) -> Text {
-  date = depot_date(at)
-  "{short_date(date)} {date.year}, {depot_clock(at)}"
+  "{date_with_year(depot_date(at))}, {depot_clock(at)}"
 }
 
 pub fn month(of: time.YearMonth) -> Text { "{locale.month_name(of.month)} {of.year}" }
