@@ -5,6 +5,7 @@ import ./shops
 import ./state { State }
 
 pub const note_from = "Credit note from"
+pub const collected_from = "Collected from"
 
 // For example, "Malt returned: 7 → 9. Cash: ₦300,000 → ₦307,000."
 pub fn describe(db: State, was: Figures, now: Figures) -> Text {
@@ -23,6 +24,7 @@ pub fn describe(db: State, was: Figures, now: Figures) -> Text {
     changes.extend(shop_changes(db, note_from, first.notes, second.notes))
   }
 
+  changes.extend(shop_changes(db, collected_from, was.collections, now.collections))
   changes.join(" ")
 }
 

@@ -11,6 +11,7 @@ const too_many = "You've made 50 corrections to this day, which is the most that
 test "each person may correct a day 50 times, and the limit refuses nothing else" {
   set_time_limit(2m)
   at_depot(depot => {
+    _ = depot.credit_day()
     id = depot.loaded_day()
     depot.sell(id)
     for i in 0..50 {
@@ -19,6 +20,7 @@ test "each person may correct a day 50 times, and the limit refuses nothing else
 
     before = depot.report(id)
     expect depot.sell(id, malt: 31) fails e and e.message == too_many
+    expect depot.collect(id, 1) fails e and e.message == too_many
     depot.sell(id)
     expect depot.report(id) == before and before.history.size == 52
 

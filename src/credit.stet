@@ -1,7 +1,7 @@
 // Carries a day's notes and collections to the shops' ledgers, or refuses them.
 import calls
 import server/backend { Tx }
-import ../share/money { naira }
+import ../share/money { Naira, naira }
 import ./day { Day }
 import ./days
 import ./ledger { Ledger, share_of }
@@ -20,15 +20,26 @@ fn post(edit db: State, was: Day, day: Day) {
   for shop_id in shop_ids {
     before = db.ledger(shop_id)
     after = before.moved(share_of(was, shop_id), share_of(day, shop_id))
-    check(shops.find(db, shop_id), before, after)
+    check(shops.find(db, shop_id), before, after, was.figures.collected_from(shop_id))
     db.ledgers.put(shop_id, after)
   }
 }
 
-// A shop can be over a limit that has been lowered, so only a rise is refused.
-fn check(shop: Shop, before: Ledger, after: Ledger) {
+// `replaced` is the day's own earlier collection, which the new one takes the place of.
+fn check(shop: Shop, before: Ledger, after: Ledger, replaced: Naira) {
+  if after.uncollected() < 0 {
+    fail calls.invalid(overpayment(shop, before.owed, before.open_collections - replaced))
+  }
+
+  // A shop can be over a limit that has been lowered, so only a rise is refused.
   if after.in_use() > before.in_use() and after.in_use() > shop.limit {
     left = naira(before.credit_left(shop.limit))
     fail calls.invalid("That would go over {shop.name}'s limit, which has {left} of credit left.")
   }
+}
+
+pub fn overpayment(shop: Shop, owed: Naira, on_other_days: Naira) -> Text {
+  if owed == 0 { return "{shop.name} doesn't owe anything." }
+  if on_other_days == 0 { return "{shop.name} only owes {naira(owed)}." }
+  "{shop.name} only has {naira(owed - on_other_days)} left to pay, after collections on open days."
 }

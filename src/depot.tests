@@ -191,6 +191,20 @@ pub fn Depot.selling(self, id: Str, malt: Cartons = 30) -> ExportCall<SalesEntry
 
 pub fn Depot.sell(self, id: Str, malt: Cartons = 30) { _ = @musa.send(@selling(id, malt: malt)) }
 
+// Musa saves the sales as they stand, with this collection.
+pub fn Depot.collecting(
+  self,
+  id: Str,
+  amount: Amount,
+  from: Str? = none,
+) -> ExportCall<SalesEntry> {
+  seen = @musa.send(Server.sales.form(id)).entry
+  collections: List<ShopLine> = [ShopLine { shop_id: from else @mama_tobi, amount }]
+  Server.sales.save(id, Edit.of(seen, SalesEntry { ..seen, collections }))
+}
+
+pub fn Depot.collect(self, id: Str, amount: Amount) { _ = @musa.send(@collecting(id, amount)) }
+
 // Returns a day of Musa's that's ₦18,000 short of stock, and ₦7,000 short of cash.
 pub fn Depot.short_day(self) -> Text {
   id = @loaded_day()
@@ -278,4 +292,11 @@ pub fn Depot.counting_malt_day(
 
 pub fn Depot.count_malt_day(self, id: Str, cash: Amount, note: Amount = 0) {
   _ = @ngozi.send(@counting_malt_day(id, cash, note: note))
+}
+
+// Takes the depot to Tuesday, with Mama Tobi owing ₦90,000, and returns Emeka's day of malt.
+pub fn Depot.tuesday(self) -> Text {
+  _ = @credit_day()
+  wait(24h)
+  @malt_day()
 }

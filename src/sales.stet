@@ -1,22 +1,26 @@
-// The driver's own account of what they sold.
+// The driver's own account of what they sold, and of what shops paid them toward old debts.
 import calls { Edit }
 import server/backend { Now, Tx, User }
 import ../share/figures { Cartons, Figures, blank_if_zero }
 import ../share/money { naira }
 import ./access
 import ./corrections
+import ./credit
 import ./days
 import ./days { Form }
 import ./headings
+import ./shop_lines
+import ./shop_lines { ShopLine }
 import ./state { State }
 
 pub data SalesLine { key product_id: Text, sold: Cartons? }
-pub data SalesEntry { lines: List<SalesLine> }
+pub data SalesEntry { lines: List<SalesLine>, collections: List<ShopLine> = [] }
 
 fn SalesEntry.new(saved: Figures) -> SalesEntry {
   SalesEntry {
     lines: saved.tallies()
       .map(it => SalesLine { product_id: it.product_id, sold: blank_if_zero(it.sold) }),
+    collections: shop_lines.of(saved.collections),
   }
 }
 
@@ -27,14 +31,18 @@ export query form(user: User, db: State, now: Now, id: Text) -> Form<SalesEntry>
 
 export mutation save(edit db: State, edit tx: Tx, id: Text, entry: Edit<SalesEntry>) -> SalesEntry {
   saved = access.day_to(db, access.actor(tx), id, :enter_sales, tx.now)
+  typed = entry.over(SalesEntry(saved.figures))
   var day = copy saved
-  day.figures.sales = checked(entry.over(SalesEntry(saved.figures)), saved.figures)
+  day.figures.sales = checked(typed, saved.figures)
+  day.figures.collections = shop_lines.checked(db, typed.collections)
 
   changes = corrections.describe(db, saved.figures, day.figures)
   if saved.figures.sales is none {
-    days.save(edit db, edit tx, id, day, "Entered the sales", describe(day.figures))
+    (sold, collections) = (describe(day.figures), day.figures.collections)
+    detail = shop_lines.added_to(db, sold, corrections.collected_from, collections)
+    credit.save_day(edit db, edit tx, id, saved, day, "Entered the sales", detail)
   } else if not changes.is_empty() {
-    days.save(edit db, edit tx, id, day, headings.corrected_sales, changes)
+    credit.save_day(edit db, edit tx, id, saved, day, headings.corrected_sales, changes)
   }
 
   SalesEntry(day.figures)
