@@ -9,7 +9,7 @@ import ./day { Action, Day, actions }
 import ./headings
 import ./roles
 import ./roles { Role }
-import ./state { Event, Repayment, State, inside }
+import ./state { Event, Payment, Repayment, State, inside }
 
 // Who is asking. Only this module can make one, so an export can't ask as someone else.
 pub check Viewer { pub readonly id: Text, pub readonly role: Role }
@@ -204,4 +204,17 @@ pub fn repayments(db: State, viewer: Viewer, driver_id: Str) -> List<(Text, Repa
   viewer.permit_debts_of(driver_id)
   db.repayments_of(driver_id)
     .map((((_, id), row)) => (id, viewer.read(row) else panic("it's their own, or they supervise")))
+}
+
+// ## Shops
+// Everyone sees a shop's totals, but not the days and the payments that they come from.
+
+pub fn cleared_days_of_shop(db: State, viewer: Viewer, shop_id: Str) -> List<(Text, Day)> {
+  viewer.permit(:see_depot)
+  db.days.all_by(it => it.shop_date).under(shop_id).keys().map(id => (id, day(db, viewer, id)))
+}
+
+pub fn payments(db: State, viewer: Viewer, shop_id: Str) -> List<(Text, Payment)> {
+  viewer.permit(:see_depot)
+  db.payments.all_with_key(it => it.shop, shop_id).to_list()
 }

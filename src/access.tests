@@ -7,6 +7,7 @@ import ./debts { repaying }
 import ./depot { Depot, at_depot, list_shops, open_depot, stock_price_list }
 import ./load_correction { correcting_soap }
 import ./main { play }
+import ./payments { canceling_last_payment, paying }
 import ./people { invited }
 import ./price_correction { correcting_malt }
 import ./history
@@ -116,6 +117,9 @@ test "a write that only works once is refused to everyone else" with scenarios {
     only_by(depot, depot.bola, depot.ruling(id, :stock, :reduce))
     only_by(depot, depot.bola, Server.clearing.clear(depot.standing(id)))
     only_by(depot, depot.bola, repaying(depot, 1_000))
+    _ = depot.credit_day()
+    only_by(depot, depot.bola, paying(depot, 1_000))
+    only_by(depot, depot.bola, canceling_last_payment(depot))
   })
 }
 
@@ -141,6 +145,7 @@ const not_for_supervisors = """
 const not_for_clerks = """
   /_calls/people/* /_calls/vans/* /_calls/clearing/* /_calls/shortages/* /_calls/sales/*
   /_calls/price_correction/* /_calls/reports/* /_calls/debts/* /_calls/prices/* /_calls/shops/*
+  /_calls/payments/*
   except /_calls/debts/statement /_calls/prices/list /_calls/shops/list /_calls/shops/names
   """
 
@@ -163,6 +168,11 @@ fn set_up_driver(name: Str) -> Customer {
 
   _ = depot.cleared_day()
   depot.bola.send(repaying(depot, 1_000))
+  on_credit = depot.loaded_day()
+  depot.sell(on_credit)
+  depot.count_with(on_credit, 350_000, depot.from_tobi(7_000))
+  depot.settle(on_credit)
+  depot.bola.send(paying(depot, 1_000))
   _ = depot.ngozi.send(correcting_soap(depot, depot.short_day(), 11))
   Customer {
     people: [copy depot.musa],
@@ -173,6 +183,7 @@ fn set_up_driver(name: Str) -> Customer {
       "/_calls/shortages/rule", "/_calls/clearing/*", "/_calls/debts/balances",
       "/_calls/debts/repay", "/_calls/debts/cancel", "/_calls/reports/*",
       "/_calls/price_correction/*", "/_calls/shops/add", "/_calls/shops/update",
+      "/_calls/payments/*", "/_calls/shop_statement/*",
     ],
     refused: [
       (signed_out, "/_calls/account/me"),

@@ -11,12 +11,14 @@ import ./debts
 import ./history
 import ./load_correction
 import ./loading
+import ./payments
 import ./people
 import ./price_correction
 import ./prices
 import ./reports
 import ./reset
 import ./sales
+import ./shop_statement
 import ./shops
 import ./shortages
 import ./state { database }
@@ -40,12 +42,14 @@ pub fn add(edit router: backend.Router) {
   history.add_routes(edit router)
   load_correction.add_routes(edit router)
   loading.add_routes(edit router)
+  payments.add_routes(edit router)
   people.add_routes(edit router)
   price_correction.add_routes(edit router)
   prices.add_routes(edit router)
   reports.add_routes(edit router)
   reset.add_routes(edit router)
   sales.add_routes(edit router)
+  shop_statement.add_routes(edit router)
   shops.add_routes(edit router)
   shortages.add_routes(edit router)
   vans.add_routes(edit router)

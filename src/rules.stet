@@ -9,7 +9,7 @@ pub State is saved_state.Stored {
   // This runs after every change, whichever mutation made it. If a rule is broken, nothing is
   // saved. Each `proved require` has `stet prove` show that no mutation can break that rule.
   fn rules(before: State, after: State, edit tx: saved_state.Tx) {
-    State { names, products, vans, days, events, repayments, shops, ledgers: _ } = after
+    State { names, products, vans, days, events, repayments, shops, ledgers: _, payments } = after
     is_supervisor = tx.role >= Role.supervisor.rank()
 
     only_own_name = names.all_changes(before.names, (member_id, _, _) => member_id == tx.user_id)
@@ -263,6 +263,18 @@ pub State is saved_state.Stored {
       shops.all_changes(before.shops, (_, _, shop) => is_supervisor and shop is not none),
     )
     proved require kept_shops
+
+    kept_payments = tx.keeps_rule(
+      "only a supervisor records a shop's payment, under their own name, and then it's only canceled",
+      payments.all_changes(before.payments, (_, was, row) => {
+        paid = row else return false
+        is_supervisor and match was {
+          none => paid.recorded_by == tx.user_id and paid.at == tx.now
+          some(earlier) => earlier == Payment { ..paid, cancellation: none }
+        }
+      }),
+    )
+    proved require kept_payments
   }
 
   // These are true of all the rows, so a release also tests them on the data that it starts with.

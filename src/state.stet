@@ -128,6 +128,24 @@ pub ShopIndexes is store.Indexes<Text, Shop> {
   fn add_keys(edit self, _id: Text, shop: Shop) { @name.add_unique(unicode.name_key(shop.name)) }
 }
 
+pub type PaidBy = cash | transfer
+
+// Money that a shop has paid straight to the depot. `cancellation` says why it no longer counts.
+pub data Payment {
+  shop_id: Text,
+  at: Moment,
+  amount: Amount,
+  means: PaidBy,
+  recorded_by: Text,
+  cancellation: Text? = none,
+}
+
+pub data PaymentIndexes { shop: store.Index<Text> }
+
+pub PaymentIndexes is store.Indexes<Text, Payment> {
+  fn add_keys(edit self, _id: Text, payment: Payment) { @shop.add(payment.shop_id) }
+}
+
 pub type State {
   // By user id. Show these to others, and not email addresses.
   pub names: store.Table<Text, UserName> = store.Table(),
@@ -140,6 +158,7 @@ pub type State {
   pub repayments: store.Table<(Text, Text), Private<Repayment>> = store.Table(),  // by driver
   pub shops: store.Table<Text, Shop, store.InMemory, ShopIndexes> = store.Table(),
   pub ledgers: store.Table<Text, Ledger> = store.Table(),  // by shop
+  pub payments: store.Table<Text, Payment, store.InMemory, PaymentIndexes> = store.Table(),
 }
 
 pub State is store.Tables

@@ -635,3 +635,40 @@ test "a day's notes are worth no more than the cartons that didn't come back" {
   expect rule_against(full, with_malt_at(full, 9_000, cartons: 39), "ngozi", :clerk) == rule
   expect rule_against(full, credit_day(note: 375_000.01), "ngozi", :clerk) == rule
 }
+
+fn payment_of(amount: Amount) -> Payment {
+  Payment { shop_id: "tobi", at: tuesday_morning, amount, means: :cash, recorded_by: "bola" }
+}
+
+fn put_payment(edit db: State, id: Str, paid: Payment, owed: Naira) {
+  db.payments.put(id, paid)
+  db.ledgers.put("tobi", Ledger { ..db.ledger("tobi"), owed })
+}
+
+// Mama Tobi has signed a note for ₦90,000, and has paid ₦10,000.
+fn depot_with_credit() -> State {
+  var sample = depot()
+  put_day(edit sample, "sunday", cleared_with(credit_day(note: 90_000), 0, 0), "bola")
+  put_payment(edit sample, "first", payment_of(10_000), 80_000)
+  sample
+}
+
+fn rule_against_payment(id: Str, paid: Payment, owed: Naira, role: Role = :supervisor) -> Text {
+  broken_rule(depot_with_credit(), "bola", role, db => put_payment(edit db, id, paid, owed))
+}
+
+test "only a supervisor records a shop's payment, under their own name, and then it's only canceled" {
+  rule =
+    "only a supervisor records a shop's payment, under their own name, and then it's only canceled"
+  (paid, canceled) = (payment_of(1), Payment { ..payment_of(10_000), cancellation: "Oops" })
+  for role in Role.all {
+    broken = if role is :supervisor | :admin { "" } else { rule }
+    expect rule_against_payment("next", paid, 79_999, role: role) == broken
+    expect rule_against_payment("first", canceled, 90_000, role: role) == broken
+  }
+
+  expect rule_against_payment("next", Payment { ..paid, recorded_by: "ada" }, 79_999) == rule
+  expect rule_against_payment("next", Payment { ..paid, at: tuesday_morning - 1s }, 79_999) == rule
+  expect rule_against_payment("first", paid, 89_999) == rule
+  expect broken_rule(depot_with_credit(), "bola", :admin, db => db.payments.remove("first")) == rule
+}

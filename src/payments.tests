@@ -1,0 +1,116 @@
+import calls { ExportCall }
+import tasks
+import server/scenarios { wait }
+import ./account { signed_in }
+import ./depot { Depot, at_depot }
+import ./shop_statement { ShopStatement }
+
+with scenarios
+
+pub fn tobis_statement(depot: Depot) -> ShopStatement {
+  depot.ngozi.send(Server.shop_statement.of(depot.mama_tobi))
+}
+
+pub fn paying(depot: Depot, amount: Amount) -> ExportCall<()> {
+  debt = ShopDebt { shop_id: depot.mama_tobi, owed: depot.shop(depot.mama_tobi).owed }
+  Server.payments.record(Seen.of(debt), amount, :cash)
+}
+
+pub fn canceling_last_payment(depot: Depot) -> ExportCall<()> {
+  paid = tobis_statement(depot).entries.first_where(it => it.item is :payment(_, _))
+  Server.payments.cancel(paid?.id else panic("she has paid"), "Wrong shop.")
+}
+
+test "a payment settles the oldest note first, and one that's canceled is owed again" {
+  at_depot(depot => {
+    id = depot.tuesday()
+    depot.for_emeka().collect(id, 80_000)
+    depot.count_malt_day(id, 90_000, note: 90_000)
+    depot.clear(id)
+    depot.bola.send(paying(depot, 10_000))
+    expect depot.tobi() == (90_000, 10_000, 2)
+
+    if each(false, true) { _ = depot.bola.send(depot.setting_limit(depot.mama_tobi, 0)) }
+    canceling = canceling_last_payment(depot)
+    depot.bola.send(canceling)
+    expect depot.bola.send(canceling) fails e and e.message.contains("already been canceled")
+    expect depot.tobi() == (100_000, 0, 1)
+    expect tobis_statement(depot).entries.map(it => (it.amount, it.cancellation))
+      == [(10_000, "Canceled by Bola: Wrong shop."), (90_000, none), (80_000, none), (90_000, none)]
+  })
+}
+
+test "a payment can't be more than a shop owes, less its collections on open days" {
+  at_depot(depot => {
+    (emekas, musas) = (depot.tuesday(), depot.loaded_day())
+    expect depot.bola.send(paying(depot, 0)) fails e and e.message == "Enter an amount above ₦0."
+    depot.for_emeka().collect(emekas, 70_000)
+    refusal = "Mama Tobi only has ₦20,000 left to pay, after collections on open days."
+    expect depot.collect(musas, 20_000.01) fails e and e.message == refusal
+    expect depot.bola.send(paying(depot, 20_000.01)) fails e and e.message == refusal
+    depot.bola.send(paying(depot, 20_000))
+
+    depot.count_malt_day(emekas, 160_000)
+    depot.clear(emekas)
+    expect depot.tobi() == (0, 100_000, none)
+    expect depot.musa.send(depot.collecting(musas, 0.01, from: depot.corner_store)) fails e
+      and e.message == "Corner Store doesn't owe anything."
+  })
+}
+
+test "two notes with one date are settled together" {
+  at_depot(depot => {
+    for note in [Amount(10_000), 20_000, 30_000] {
+      id = depot.malt_day()
+      depot.count_malt_day(id, 90_000, note: note)
+      depot.clear(id)
+      if note == 10_000 { wait(24h) }
+    }
+
+    depot.bola.send(paying(depot, 9_999.99))
+    expect depot.tobi().2 == 1
+    depot.bola.send(paying(depot, 0.01))
+    expect depot.tobi().2 == 2
+  })
+}
+
+test "two supervisors don't both record one payment" {
+  at_depot(depot => {
+    _ = depot.credit_day()
+    call = paying(depot, 2_000)
+    depot.bola.send(call)
+    expect signed_in("admin").send(call) fails e and e.code == "changed_elsewhere"
+    expect depot.tobi().0 == 88_000
+  })
+}
+
+test "of a payment and a collection of a whole debt that arrive together, just one is saved" {
+  at_depot(depot => {
+    collecting = depot.for_emeka().collecting(depot.tuesday(), 90_000)
+    payment = paying(depot, 90_000)
+    simulate(only: [], () => {
+      replies = tasks.map_index(2, i => if i == 0 {
+        depot.bola.post_call(payment)
+      } else {
+        depot.emeka.post_call(collecting)
+      })
+
+      expect replies.map(reply => reply.status()).sorted() == [200, 400]
+    })
+  })
+}
+
+test "only a supervisor records or cancels a payment, and a driver can't read the statement" {
+  at_depot(depot => {
+    _ = depot.credit_day()
+    depot.bola.send(paying(depot, 1_000))
+    for other in [copy depot.musa, copy depot.ngozi] {
+      expect other.send(paying(depot, 1)) fails e and e.kind is :forbidden
+      expect other.send(canceling_last_payment(depot)) fails e and e.kind is :forbidden
+    }
+
+    for driver in [copy depot.musa, copy depot.emeka] {
+      expect driver.send(Server.shop_statement.of(depot.mama_tobi)) fails e and e.kind is :forbidden
+    }
+  })
+}
