@@ -137,7 +137,8 @@ h1 .plate { font-size: 0.85rem; vertical-align: middle }
 .entry-lines output { flex: 0 0 7.5rem; text-align: end; font-variant-numeric: tabular-nums }
 .cartons-field { flex: 0 0 5.5rem }
 .cartons-field label { gap: 0.1rem }
-.cartons-field input { width: 100%; text-align: end; font-variant-numeric: tabular-nums }
+.amount-field { flex: 0 0 7.5rem }
+:is(.cartons-field, .amount-field) input { width: 100%; text-align: end; font-variant-numeric: tabular-nums }
 .entry-footer {
   position: sticky; bottom: 0; display: flex; flex-wrap: wrap; align-items: center; gap: 0.5rem;
   padding-block: 0.75rem; border-top: 1px solid var(--border); background: var(--background);
@@ -150,6 +151,7 @@ h1 .plate { font-size: 0.85rem; vertical-align: middle }
   .entry-lines .product { grid-area: 1 / 1 }
   .entry-lines output { grid-area: 2 / 1; text-align: start }
   .cartons-field { grid-row: 1 / span 2 }
+  .entry-lines.shop-lines > li { display: flex }
   .entry-footer { bottom: 3.5rem }
 }
 

@@ -1,5 +1,6 @@
 // Collections, as part of a day's sales.
 import tasks
+import test_tabs { css }
 import server/scenarios { wait }
 import ./debts { musas_statement }
 import ./depot { at_depot }
@@ -105,5 +106,28 @@ test "an absent driver's collections stand as entered" {
     expect depot.report(id).summary.cash_short == 0 and depot.report(id).sheet?.cash_over() == 0
     depot.clear(id)
     expect depot.tobi() == (65_000, 35_000, 1)
+  })
+}
+
+test "a driver enters a collection with their sales, and sees what they have to hand in"
+    with test_tabs {
+  at_depot(depot => {
+    _ = depot.credit_day()
+    id = depot.loaded_day()
+    depot.count_with(id, 400_000, depot.from_tobi(10_000))
+    phone = depot.musa.open_tab("/days/{id}/sales")
+    phone.type("Sold: Malt", "32")
+    phone.type("Sold: Soap", "6")
+    phone.type("Find a shop", "mama")
+    phone.click(css("[role=option]"))
+    phone.type("Collected: Mama Tobi", "60,000")
+    expect phone.is_visible("₦425,000 due, after ₦10,000 on credit")
+    phone.click("Save the sales")
+
+    expect phone.texts(css(".verdict")) == ["No shortage", "₦25,000 short"]
+    expect phone.texts(css(".cash dd"))
+      == ["₦375,000", "₦60,000", "−₦10,000", "₦425,000", "₦400,000", "₦0", "₦400,000"]
+    expect phone.texts(css(".dealings td")) == ["Mama Tobi", "₦10,000", "₦60,000"]
+    expect phone.is_visible("38 cartons sold, worth ₦375,000. Collected from Mama Tobi: ₦60,000.")
   })
 }

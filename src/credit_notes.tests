@@ -1,10 +1,12 @@
 // Credit notes, as part of a day's count.
 import calls { Edit }
+import test_tabs { css }
 import server/scenarios { wait }
 import ./depot { Depot, at_depot, wait_until }
 import ./load_correction
 import ./price_correction { correcting_malt }
 import ./shop_lines { ShopLine }
+import ./shops { ShopDetails }
 import ./shortages
 
 with scenarios
@@ -98,5 +100,71 @@ test "a driver can't record a note, or answer for one that they haven't seen" {
     expect depot.musa.send(noting) fails e and e.kind is :forbidden
     _ = depot.ngozi.send(noting)
     expect depot.musa.send(Server.shortages.accept(seen)) fails e and e.code == "changed_elsewhere"
+  })
+}
+
+// ## Through the page
+
+test "a clerk finds shops by name and records their notes, and the day shows each" with test_tabs {
+  at_depot(depot => {
+    id = depot.loaded_day()
+    depot.sell(id)
+    depot.count_with(id, 260_000, [])
+    tab = depot.ngozi.open_tab("/days/{id}/count")
+    for (search, name, amount) in [
+      ("tob", "Mama Tobi", "100,000.01"), ("STORE", "Corner Store", "5000"),
+    ] {
+      tab.type("Find a shop", search)
+      expect tab.texts(css("[role=option]")) == [name]
+      tab.click(css("[role=option]"))
+      expect tab.is_focused("Note: {name}")
+      tab.type("Note: {name}", amount)
+    }
+
+    expect tab.is_visible("₦260,000 handed in, ₦105,000.01 on credit")
+    tab.click("Save the count")
+    expect tab.is_visible(
+      "That would go over Mama Tobi's limit, which has ₦100,000 of credit left."
+    )
+    tab.type("Note: Mama Tobi", "85000")
+    tab.click("Save the count")
+    expect tab.texts(css(".dealings td"))
+      == ["Corner Store", "₦5,000", "–", "Mama Tobi", "₦85,000", "–"]
+
+    tab.click("Correct the count")
+    tab.click("Remove Corner Store")
+    tab.type("Note: Mama Tobi", "90000")
+    tab.click("Save the count")
+    expect tab.texts(css(".verdict")) == ["₦18,000 short", "₦7,000 short"]
+    expect tab.texts(css(".cash dd"))
+      == ["₦357,000", "₦0", "−₦90,000", "₦267,000", "₦260,000", "₦0", "₦260,000"]
+    expect tab.texts(css(".history li:last-child p")) == [
+      "Credit note from Mama Tobi: ₦85,000 → ₦90,000. Credit note from Corner Store: ₦5,000 → ₦0.",
+    ]
+  })
+}
+
+test "the search offers a few of many shops, and Enter in it never saves the count" with test_tabs {
+  at_depot(depot => {
+    for i in 0..25 {
+      _ = depot.bola.send(Server.shops.add(ShopDetails {
+        name: "Annex {i} of Mama Tobi",
+        limit: 0,
+      }))
+    }
+
+    id = depot.short_day()
+    tab = depot.ngozi.open_tab("/days/{id}/count")
+    tab.type("Find a shop", "mama tobi")
+    offered = tab.texts(css("[role=option]"))
+    expect offered.size == 20 and offered[0] == "Mama Tobi"
+    tab.press_in("Find a shop", "enter")
+    expect tab.is_visible("Note: Mama Tobi")
+
+    tab.type("Find a shop", "mama tobi")
+    expect not tab.texts(css("[role=option]")).has("Mama Tobi")
+    tab.type("Find a shop", "Nobody")
+    tab.press_in("Find a shop", "enter")
+    expect tab.address() == "/days/{id}/count"
   })
 }

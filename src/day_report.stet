@@ -1,4 +1,5 @@
 // All that's shown of one day.
+import unicode
 import server/backend { Now, User }
 import ../share/figures { Figures, Sheet }
 import ../share/money { Naira }
@@ -7,6 +8,7 @@ import ./account
 import ./day { Action, Day, Response, Stage }
 import ./price_correction
 import ./price_correction { Prices }
+import ./shops
 import ./state { State }
 import ./summary { Summary, summarize }
 
@@ -26,10 +28,24 @@ pub fn Standing.new(id: Str, day: Day) -> Standing {
 
 pub data Happening { at: Moment, who: Text, what: Text, detail: Text }
 
+// What one shop left unpaid on a day, and what it paid toward its old debt.
+pub data Dealing { key shop_id: Text, name: Text, note: Naira, collected: Naira }
+
+fn dealings(db: State, day: Figures) -> List<Dealing> {
+  var found = List<Dealing>()
+  for shop_id in day.shop_ids() {
+    (note, collected) = (day.note_from(shop_id), day.collected_from(shop_id))
+    found.push(Dealing { shop_id, name: shops.name_of(db, shop_id), note, collected })
+  }
+
+  found.sorted_by(it => unicode.name_key(it.name))
+}
+
 pub data DayReport {
   summary: Summary,
   standing: Standing,
   sheet: Sheet?,
+  dealings: List<Dealing>,
   charges_due: Naira?,
   actions: List<Action>,
   may_go_on_from: Moment?,  // if the viewer has to wait before going on without the driver
@@ -52,6 +68,7 @@ export query of(user: User, db: State, now: Now, id: Text) -> DayReport {
     summary: summarize(db, viewer, now, id, day),
     standing: Standing(id, day),
     sheet: day.sheet(),
+    dealings: dealings(db, day.figures),
     charges_due: day.charges_due()?.total(),
     actions,
     may_go_on_from: access.waits_until(db, viewer, id, day, now),

@@ -4,15 +4,21 @@ import router
 import ../../share/figures { Loaded }
 import ../../share/money { Naira, naira }
 import ../../src/counting { CountLine }
+import ../../src/shops
 import ./entry_parts { CartonField, EntryFooter, EntryHeading, EntryLine }
 import ./form_parts { Field }
 import ./layout { Shell }
+import ./shop_amounts { ShopAmounts, typed_total }
 
 view CountScreen(id: Text) at "/days/{id}/count" in Shell {
   live opened = await Server.counting.form(id)
+  live listed = await Server.shops.names()
   live sheet = @opened.form
   var draft = Draft.of(@sheet.entry)
   live handed_in: Naira = (@draft.cash.value() else 0) + (@draft.transfers.value() else 0)
+  live credit = typed_total(@draft.notes)
+  live total = "{naira(@handed_in)} handed in"
+    + if @credit > 0 { ", {naira(@credit)} on credit" } else { "" }
 
   <EntryHeading title="Count {@sheet.van}" subject={@sheet.driver} date={@sheet.date}/>
   if @opened.request is some((who, why)) {
@@ -48,7 +54,12 @@ view CountScreen(id: Text) at "/days/{id}/count" in Shell {
         placeholder="0"
       />
     </div>
-    <EntryFooter total="{naira(@handed_in)} handed in" accept="Save the count" back="/days/{id}"/>
+    <hgroup>
+      <h2>"Credit notes"</h2>
+      <p>"Enter what each shop has signed for and left unpaid."</p>
+    </hgroup>
+    <ShopAmounts label="Note" shops={@listed} lines={edit @draft.notes}/>
+    <EntryFooter total={@total} accept="Save the count" back="/days/{id}"/>
   </form>
 }
 

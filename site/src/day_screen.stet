@@ -5,6 +5,7 @@ import ../../src/day_report { DayReport, Happening }
 import ./carton_table { CartonTable }
 import ./day_actions { DayActions }
 import ./day_parts { StageBadge }
+import ./dealings_table { DealingsTable }
 import ./layout { Shell }
 import ./price_differences { PriceDifferences }
 import ./reckoning { CashCard, StockCard }
@@ -31,6 +32,9 @@ view DayScreen(id: Text) at "/days/{id}" in Shell {
     <h2>"Cartons"</h2>
     <CartonTable figures={@report.standing.figures}/>
   </section>
+  if not @report.dealings.is_empty() {
+    <section><h2>"Shops"</h2><DealingsTable dealings={@report.dealings}/></section>
+  }
   <PriceDifferences differences={@report.prices_to_correct}/>
   <section>
     <h2>"History"</h2>

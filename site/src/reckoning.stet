@@ -75,6 +75,11 @@ pub view CashCard(report: DayReport) {
       <dl class="sums">
         if report.sheet is some(sheet) {
           <Sum label="Due for the sales" figure={naira(sheet.due)}/>
+          if sheet.collected > 0 or sheet.credit > 0 {
+            <Sum label="Collected from shops" figure={naira(sheet.collected)}/>
+            <Sum label="Credit notes" figure={naira(-sheet.credit)}/>
+            <Sum class="total" label="To hand in" figure={naira(sheet.to_hand_in())}/>
+          }
         }
         <Sum label="Cash" figure={naira(count.cash)}/>
         <Sum label="Transfers and POS" figure={naira(count.transfers)}/>

@@ -1,16 +1,24 @@
-// The form on which a driver enters what they've sold.
+// The form on which a driver enters what they've sold and collected.
 import editing { Draft }
 import router
-import ../../share/figures { Figures, Tally }
+import ../../share/figures { Figures, Tally, total_of }
 import ../../share/money { Naira, naira }
 import ../../src/sales { SalesLine }
+import ../../src/shops
 import ./entry_parts { CartonField, EntryFooter, EntryHeading, EntryLine }
 import ./layout { Shell }
+import ./shop_amounts { ShopAmounts, typed_total }
 
 view SalesScreen(id: Text) at "/days/{id}/sales" in Shell {
   live sheet = await Server.sales.form(id)
+  live listed = await Server.shops.names()
   var draft = Draft.of(@sheet.entry)
+  live credit = total_of(@sheet.figures.notes())
   live due = @draft.lines.sum(line => worth(@sheet.figures, line))
+    + typed_total(@draft.collections)
+    - @credit
+  live total = "{naira(@due)} due"
+    + if @credit > 0 { ", after {naira(@credit)} on credit" } else { "" }
 
   <EntryHeading title="Your sales" subject={@sheet.van} date={@sheet.date}/>
   <form
@@ -41,7 +49,12 @@ view SalesScreen(id: Text) at "/days/{id}/sales" in Shell {
         </EntryLine>
       }
     </ul>
-    <EntryFooter total="{naira(@due)} due" accept="Save the sales" back="/days/{id}"/>
+    <hgroup>
+      <h2>"Collections"</h2>
+      <p>"Enter what each shop paid toward its old debt, and not for today's cartons."</p>
+    </hgroup>
+    <ShopAmounts label="Collected" shops={@listed} lines={edit @draft.collections}/>
+    <EntryFooter total={@total} accept="Save the sales" back="/days/{id}"/>
   </form>
 }
 
