@@ -1,5 +1,6 @@
 import calls { ExportCall }
 import tasks
+import test_tabs { css }
 import server/scenarios { wait }
 import ./account { signed_in }
 import ./depot { Depot, at_depot }
@@ -112,5 +113,77 @@ test "only a supervisor records or cancels a payment, and a driver can't read th
     for driver in [copy depot.musa, copy depot.emeka] {
       expect driver.send(Server.shop_statement.of(depot.mama_tobi)) fails e and e.kind is :forbidden
     }
+  })
+}
+
+// ## Through the page
+
+test "a supervisor records payments and cancels one, and a clerk reads the statement"
+    with test_tabs {
+  at_depot(depot => {
+    id = depot.tuesday()
+    depot.for_emeka().collect(id, 60_000)
+    depot.count_malt_day(id, 130_000, note: 20_000)
+    desk = depot.bola.open_tab("/shops")
+    desk.click("Mama Tobi")
+    expect desk.texts(css(".statement a")) == ["Credit note on Ikeja"]
+    expect desk.is_visible(
+      "Drivers have collected ₦60,000 of that, which comes off as their days are cleared."
+    )
+
+    depot.clear(id)
+    desk.reload()
+    for (amount, means) in [("5,000", "transfer"), ("1500", "cash")] {
+      desk.click("Record a payment")
+      desk.type("Amount paid (₦)", amount)
+      desk.type("How", means)
+      desk.click("Record it")
+    }
+
+    desk.click("Cancel the payment of ₦1,500")
+    desk.type("What was wrong with it?", "That was Corner Store's.")
+    desk.click("Cancel the payment")
+
+    yard = depot.ngozi.open_tab("/shops/{depot.mama_tobi}")
+    expect yard.texts(css(".stats dd"))
+      == ["₦45,000", "Unpaid since Mon 1 Mar 2027", "₦100,000", "₦55,000"]
+    expect yard.texts(css(".statement :is(a, span, small, .number)")) == [
+      "Paid in cash",
+      "Bola · Tue 2 Mar 2027, 10:00",
+      "Canceled by Bola: That was Corner Store's.",
+      "−₦1,500",
+      "Paid by transfer",
+      "Bola · Tue 2 Mar 2027, 10:00",
+      "−₦5,000",
+      "Credit note on Yaba",
+      "Emeka · Tue 2 Mar 2027",
+      "₦20,000",
+      "Collected on Yaba",
+      "Emeka · Tue 2 Mar 2027",
+      "−₦60,000",
+      "Credit note on Ikeja",
+      "Musa · Mon 1 Mar 2027",
+      "₦90,000",
+    ]
+    expect yard.texts(css("del")) == ["−₦1,500"] and yard.count(css("main button")) == 0
+    yard.click("Collected on Yaba")
+    expect yard.address() == "/days/{id}"
+
+    yard.visit("/shops/{depot.corner_store}")
+    expect yard.is_visible("No cleared day has a note from this shop.")
+    expect depot.emeka.open_tab("/shops").count(css("tbody a")) == 0
+  })
+}
+
+test "a payment is recorded once, whatever the network does" with test_tabs {
+  at_depot(depot => {
+    _ = depot.credit_day()
+    desk = depot.bola.open_tab("/shops/{depot.mama_tobi}")
+    desk.click("Record a payment")
+    desk.type("Amount paid (₦)", "2000")
+    desk.set_network(each(:lost_reply(1), :repeat(5s)))
+    desk.click("Record it")
+    wait(45s)
+    expect depot.tobi().0 == 88_000 and not desk.is_visible("Record it")
   })
 }

@@ -15,6 +15,7 @@ import ./prices_screen
 import ./report_screen
 import ./reset_screens
 import ./sales_screen
+import ./shop_statement_screen
 import ./shops_screen
 import ./statement_screens
 import ./sign_in { SignInForm }

@@ -4,7 +4,7 @@ import time
 import ../../share/depot_time { depot_clock, depot_date }
 import ../../src/day { Action, Stage }
 import ../../src/roles { Role }
-import ../../src/state { Category, Means }
+import ../../src/state { Category, Means, PaidBy }
 
 pub table role(of: Role) -> Str {
   :driver     => "Driver"
@@ -23,6 +23,11 @@ pub table means(of: Means) -> Str {
   :cash     => "Repaid in cash"
   :transfer => "Repaid by transfer"
   :wages    => "Taken from wages"
+}
+
+pub table paid_by(of: PaidBy) -> Str {
+  :cash     => "Paid in cash"
+  :transfer => "Paid by transfer"
 }
 
 pub table stage(of: Stage) -> Str {

@@ -1,0 +1,134 @@
+// One shop's notes, collections and payments, which clerks and supervisors can see.
+import calls
+import widgets/dialog
+import ../../share/money { naira }
+import ../../src/payments { ShopDebt }
+import ../../src/shop_statement { ShopEntry }
+import ../../src/shops { ShopListing }
+import ../../src/state { PaidBy }
+import ./day_parts { Stat }
+import ./form_parts { Field, FormButtons, ReasonDialog }
+import ./layout { Shell }
+import ./words
+
+view ShopStatementScreen(shop_id: Text) at "/shops/{shop_id}" in Shell {
+  live statement = await Server.shop_statement.of(shop_id)
+  live shop = @statement.shop
+  var is_paying = false
+
+  <title>"What {@shop.details.name} owes"</title>
+  <header>
+    <h1>"What {@shop.details.name} owes"</h1>
+    if @statement.may_record and @shop.owed > 0 {
+      <button class="primary" on.click={@is_paying = true}>"Record a payment"</button>
+    }
+  </header>
+  <ShopTotals shop={@shop}/>
+  if @statement.open_collections > 0 {
+    <p class="muted">
+      "Drivers have collected {naira(@statement.open_collections)} of that, which comes off as their days are cleared."
+    </p>
+  }
+  if @statement.entries.is_empty() {
+    <p class="empty">"No cleared day has a note from this shop."</p>
+  }
+  <ul class="list statement">
+    for entry in @statement.entries key (entry.id, entry.item is :note(_)) {
+      <ShopEntryRow entry={entry} may_cancel={@statement.may_record}/>
+    }
+  </ul>
+  if @is_paying {
+    <PaymentDialog shop={@shop} on.close={@is_paying = false}/>
+  }
+}
+
+view ShopTotals(shop: ShopListing) {
+  since = shop.unpaid_since.map(date => "Unpaid since {words.date_with_year(date)}")
+
+  <dl class="stats">
+    <Stat label="Still owed" figure={naira(shop.owed)} note={since else ""}/>
+    <Stat label="Limit" figure={naira(shop.details.limit)}/>
+    <Stat label="Credit left" figure={naira(shop.credit_left)}/>
+  </dl>
+}
+
+view ShopEntryRow(entry: ShopEntry, may_cancel: Bool) {
+  live when = if entry.item is :payment(_, at) {
+    words.moment_with_year(at)
+  } else {
+    words.date_with_year(entry.date)
+  }
+
+  var is_canceling = false
+
+  <li>
+    <div>
+      match entry.item {
+        :note(van) => <a href="/days/{entry.id}">"Credit note on {van}"</a>
+        :collection(van) => <a href="/days/{entry.id}">"Collected on {van}"</a>
+        :payment(means, _) => <span>{words.paid_by(means)}</span>
+      }
+      <small>"{entry.by} · {@when}"</small>
+      if entry.cancellation is some(why) { <small>{why}</small> }
+    </div>
+    if entry.item is :note(_) {
+      <strong class="number">{naira(entry.amount)}</strong>
+    } else if entry.cancellation is not none {
+      <del class="number muted">{naira(-entry.amount)}</del>
+    } else {
+      if may_cancel and entry.item is :payment(_, _) {
+        <button
+          class="ghost small"
+          aria-label="Cancel the payment of {naira(entry.amount)}"
+          on.click={@is_canceling = true}
+        >
+          "Cancel"
+        </button>
+      }
+      <strong class="number success">{naira(-entry.amount)}</strong>
+    }
+    if @is_canceling {
+      <ReasonDialog
+        title="Cancel the payment of {naira(entry.amount)}"
+        detail="It stays on the statement, and the shop owes that amount again."
+        question="What was wrong with it?"
+        accept="Cancel the payment"
+        on.close={@is_canceling = false}
+        on.send={await Server.payments.cancel(entry.id, value)}
+      />
+    }
+  </li>
+}
+
+view PaymentDialog(shop: ShopListing, on.close) {
+  live decision = calls.deciding_on(ShopDebt { shop_id: shop.id, owed: shop.owed })
+
+  <dialog.Dialog aria-label="Payment" on.close={on.close()}>
+    <form
+      on.submit={
+        await Server.payments.record(@decision.seen, form)
+        await on.close()
+      }
+    >
+      <h2>"{shop.details.name} owes {naira(shop.owed)}"</h2>
+      <p class="muted">"This is for money paid straight to the depot, and not to a driver."</p>
+      <Field
+        label="Amount paid (₦)"
+        name="amount"
+        inputmode="decimal"
+        autocomplete="off"
+        required
+        autofocus
+      />
+      <label>
+        "How"
+        <select name="means">
+          for means in PaidBy.all {
+            <option value={means.name}>{words.paid_by(means)}</option>
+          }
+        </select>
+      </label>
+      <FormButtons accept="Record it" on.cancel={on.close()}/>
+    </form>
+  </dialog.Dialog>
+}
