@@ -12,7 +12,9 @@ import ./state { State }
 
 pub data Totals {
   days: Int,
-  sales: Naira,
+  sales: Naira,  // including those on credit
+  credit: Naira,
+  collected: Naira,
   stock_short: Naira,
   cash_short: Naira,
   charged: Naira,
@@ -75,6 +77,8 @@ fn add_up(days: [Cleared]) -> Totals {
   Totals {
     days: days.size,
     sales: days.sum(day => day.sheet.due),
+    credit: days.sum(day => day.sheet.credit),
+    collected: days.sum(day => day.sheet.collected),
     stock_short: days.sum(day => day.sheet.shortage(:stock)),
     cash_short: days.sum(day => day.sheet.shortage(:cash)),
     charged: days.sum(day => day.charged),

@@ -27,6 +27,8 @@ test "the report adds up the cleared days, each at its own prices" with test_tab
     expect desk.is_visible("From 2 cleared days. It leaves out 1 still open.")
     expect desk.texts(css(".stats dd")) == [
       "₦828,000",
+      "₦0",
+      "₦0",
       "₦25,000",
       "₦18,000 stock, ₦7,000 cash",
       "₦11,000",
@@ -34,7 +36,7 @@ test "the report adds up the cleared days, each at its own prices" with test_tab
       "₦21,000",
     ]
     expect desk.texts(css(".drivers td"))
-      == ["Musa", "2", "₦828,000", "₦18,000", "₦7,000", "₦11,000"]
+      == ["Musa", "2", "₦828,000", "₦0", "₦0", "₦18,000", "₦7,000", "₦11,000"]
     expect desk.texts(css(".cartons td")) == [
       "Maltina", "₦654,000", "80", "62", "14", "2", "2",
       "Soap", "₦174,000", "20", "12", "8", "0", "0",
@@ -67,8 +69,30 @@ test "each driver has a line of their own" with test_tabs {
   at_depot(depot => {
     for driver in [copy depot, depot.for_emeka(), copy depot] { _ = driver.cleared_day() }
     expect depot.bola.open_tab("/report").texts(css(".drivers td")) == [
-      "Emeka", "1", "₦357,000", "₦18,000", "₦7,000", "₦11,000",
-      "Musa", "2", "₦714,000", "₦36,000", "₦14,000", "₦22,000",
+      "Emeka", "1", "₦357,000", "₦0", "₦0", "₦18,000", "₦7,000", "₦11,000",
+      "Musa", "2", "₦714,000", "₦0", "₦0", "₦36,000", "₦14,000", "₦22,000",
+    ]
+  })
+}
+
+test "the report has the cleared days' credit and collections, and its sales have only the credit"
+    with test_tabs {
+  at_depot(depot => {
+    (id, emeka) = (depot.tuesday(), depot.for_emeka())
+    emeka.collect(id, 60_000)
+    depot.count_malt_day(id, 140_000)
+    emeka.contest(id, :cash)
+    depot.bola.send(depot.ruling(id, :cash, :waive))
+    depot.clear(id)
+
+    open = depot.loaded_day()
+    depot.collect(open, 1_000)
+    depot.count_with(open, 0, depot.from_tobi(2_000))
+    desk = depot.bola.open_tab("/report")
+    expect desk.texts(css(".stats dd"))[..3] == ["₦447,000", "₦90,000", "₦60,000"]
+    expect desk.texts(css(".drivers td")) == [
+      "Emeka", "1", "₦90,000", "₦0", "₦60,000", "₦0", "₦10,000", "₦0",
+      "Musa", "1", "₦357,000", "₦90,000", "₦0", "₦18,000", "₦7,000", "₦25,000",
     ]
   })
 }

@@ -38,6 +38,8 @@ view Headlines(totals: Totals) {
 
   <dl class="stats">
     <Stat label="Sales" figure={naira(totals.sales)}/>
+    <Stat label="Credit given" figure={naira(totals.credit)}/>
+    <Stat label="Collected from shops" figure={naira(totals.collected)}/>
     <Stat
       label="Short"
       figure={naira(short)}

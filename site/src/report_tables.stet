@@ -10,6 +10,8 @@ data DriverRow {
   name: Text,
   days: Int,
   sales: Naira,
+  credit: Naira,
+  collected: Naira,
   stock_short: Naira,
   cash_short: Naira,
   charged: Naira,
@@ -18,8 +20,18 @@ data DriverRow {
 DriverRow is fields.Fields
 
 fn DriverRow.new(driver: DriverTotals) -> DriverRow {
-  Totals { days, sales, stock_short, cash_short, charged, .. } = driver.totals
-  DriverRow { id: driver.id, name: driver.name, days, sales, stock_short, cash_short, charged }
+  Totals { days, sales, credit, collected, stock_short, cash_short, charged, .. } = driver.totals
+  DriverRow {
+    id: driver.id,
+    name: driver.name,
+    days,
+    sales,
+    credit,
+    collected,
+    stock_short,
+    cash_short,
+    charged,
+  }
 }
 
 pub view DriverTable(drivers: List<DriverTotals>) {
@@ -27,6 +39,8 @@ pub view DriverTable(drivers: List<DriverTotals>) {
     data_table.column("name", "Driver", cell_class: "wrap"),
     data_table.column("days", "Days", width: 90),
     data_table.column("sales", "Sales", width: 150),
+    data_table.column("credit", "Credit given", width: 130),
+    data_table.column("collected", "Collected", width: 130),
     data_table.column("stock_short", "Stock short", width: 130),
     data_table.column("cash_short", "Cash short", width: 130),
     data_table.column("charged", "Charged", width: 130),
@@ -39,6 +53,8 @@ pub view DriverTable(drivers: List<DriverTotals>) {
       match field {
         "name" => <a class="row-link" href="/debts/{row.id}">{row.name}</a>
         "sales" => "{naira(row.sales)}"
+        "credit" => "{naira(row.credit)}"
+        "collected" => "{naira(row.collected)}"
         "stock_short" => <Loss amount={row.stock_short}/>
         "cash_short" => <Loss amount={row.cash_short}/>
         "charged" => <Loss amount={row.charged}/>
