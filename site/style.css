@@ -155,6 +155,10 @@ h1 .plate { font-size: 0.85rem; vertical-align: middle }
   .entry-footer { bottom: 3.5rem }
 }
 
+@media (width >= 64rem) {
+  .headlines { grid-template-columns: repeat(3, 1fr) }
+}
+
 /* The report's chart has a bar for each date in the month. */
 .chart { display: flex; gap: 3px; padding: 0; list-style: none; print-color-adjust: exact }
 .chart li { flex: 1; min-width: 0; margin: 0; text-align: center }

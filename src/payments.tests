@@ -128,7 +128,7 @@ test "a supervisor records payments and cancels one, and a clerk reads the state
     desk.click("Mama Tobi")
     expect desk.texts(css(".statement a")) == ["Credit note on Ikeja"]
     expect desk.is_visible(
-      "Drivers have collected ₦60,000 of that, which comes off as their days are cleared."
+      "Drivers have collected ₦60,000 of this debt, which comes off as their days are cleared."
     )
 
     depot.clear(id)

@@ -36,7 +36,7 @@ view ReportScreen(edit month: time.YearMonth? = none) at "/report" in Shell {
 view Headlines(totals: Totals) {
   short = totals.stock_short + totals.cash_short
 
-  <dl class="stats">
+  <dl class="stats headlines">
     <Stat label="Sales" figure={naira(totals.sales)}/>
     <Stat label="Credit given" figure={naira(totals.credit)}/>
     <Stat label="Collected from shops" figure={naira(totals.collected)}/>

@@ -37,13 +37,13 @@ fn DriverRow.new(driver: DriverTotals) -> DriverRow {
 pub view DriverTable(drivers: List<DriverTotals>) {
   live columns = [
     data_table.column("name", "Driver", cell_class: "wrap"),
-    data_table.column("days", "Days", width: 90),
-    data_table.column("sales", "Sales", width: 150),
-    data_table.column("credit", "Credit given", width: 130),
-    data_table.column("collected", "Collected", width: 130),
-    data_table.column("stock_short", "Stock short", width: 130),
-    data_table.column("cash_short", "Cash short", width: 130),
-    data_table.column("charged", "Charged", width: 130),
+    data_table.column("days", "Days"),
+    data_table.column("sales", "Sales"),
+    data_table.column("credit", "Credit given"),
+    data_table.column("collected", "Collected"),
+    data_table.column("stock_short", "Stock short"),
+    data_table.column("cash_short", "Cash short"),
+    data_table.column("charged", "Charged"),
   ]
   live table =
     data_table.table(drivers.map(it => DriverRow(it)), row => row.id, @columns, is_paged: false)

@@ -26,7 +26,7 @@ view ShopStatementScreen(shop_id: Text) at "/shops/{shop_id}" in Shell {
   <ShopTotals shop={@shop}/>
   if @statement.open_collections > 0 {
     <p class="muted">
-      "Drivers have collected {naira(@statement.open_collections)} of that, which comes off as their days are cleared."
+      "Drivers have collected {naira(@statement.open_collections)} of this debt, which comes off as their days are cleared."
     </p>
   }
   if @statement.entries.is_empty() {
