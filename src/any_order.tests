@@ -7,15 +7,20 @@ import ../share/figures { Cartons, Figures, Kind, blank_if_zero }
 import ../share/money { Amount, Naira, Price }
 import ./account { signed_in }
 import ./counting { CountEntry, CountLine, count_shown }
+import ./day { monday }
 import ./day_report { Standing }
 import ./depot { Depot, at_depot }
 import ./load_correction { LoadEntry }
 import ./loading { LoadLine, NewLoad }
+import ./payments { ShopDebt }
 import ./plain_depot { DayStep, Person, PlainDepot, Step, Van, Verdict }
 import ./price_correction { Prices }
 import ./prices { Details }
 import ./roles { Role }
 import ./sales { SalesEntry, SalesLine, sales_shown }
+import ./shop_lines { ShopLine }
+import ./shop_statement
+import ./shops { ShopDetails, ShopListing }
 import ./shortages { Outcome, Shortage }
 import ./clearing
 import ./debts
@@ -25,7 +30,7 @@ import ./reports
 
 with scenarios
 
-const moves_in_a_run = 100
+const moves_in_a_run = 120
 
 // ## Choosing the steps
 // The numbers are small, so that figures often add up exactly, and often clash.
@@ -36,6 +41,12 @@ fn any_of<T: Copy>(edit rng: Rng, choices: [T]) -> T {
 
 fn any_cartons(edit rng: Rng, most: Int) -> List<Int> {
   [rng.between(0, most), rng.between(0, most)]
+}
+
+// For each shop. Half are none, and the rest often meet a limit or a debt exactly.
+fn any_amounts(edit rng: Rng) -> List<Int> {
+  amounts = [0, 0, 0, 0, 1, 4_500, 9_000, 9_001]
+  [any_of(edit rng, amounts), any_of(edit rng, amounts)]
 }
 
 type Sort =
@@ -54,14 +65,18 @@ type Sort =
   | set_role
   | repay
   | cancel_repayment
+  | set_limit
+  | pay
+  | cancel_payment
   | next_date
   | hours_pass
 
 // A step that undoes others, or is always allowed, is tried less often.
 table Sort.weight(self) -> F64 {
   :send_back or :set_price or :set_role or :next_date or :cancel_repayment => 1.0
+  :set_limit or :pay or :cancel_payment => 1.0
   :correct_load or :correct_price or :count or :sell or :repay or :hours_pass => 3.0
-  else => 8.0
+  else                                  => 8.0
 }
 
 fn any_step(edit rng: Rng, sort: Sort) -> Step {
@@ -74,9 +89,10 @@ fn any_step(edit rng: Rng, sort: Sort) -> Step {
     :correct_price => :on_day(van, :correct_price(rng.below(2)))
     :count => {
       (returned, damaged) = (any_cartons(edit rng, 2), any_cartons(edit rng, 1))
-      :on_day(van, :count(returned, damaged, amount - 1, any_of(edit rng, [0, 5_500])))
+      transfers = any_of(edit rng, [0, 5_500])
+      :on_day(van, :count(returned, damaged, amount - 1, transfers, any_amounts(edit rng)))
     }
-    :sell => :on_day(van, :sell(any_cartons(edit rng, 2)))
+    :sell => :on_day(van, :sell(any_cartons(edit rng, 2), any_amounts(edit rng)))
     :accept => :on_day(van, :accept(kind))
     :contest => :on_day(van, :contest(kind))
     :rule => :on_day(van, :rule(kind, any_of(edit rng, [Verdict.all, :part(amount), :nothing])))
@@ -87,6 +103,9 @@ fn any_step(edit rng: Rng, sort: Sort) -> Step {
     :set_role => :set_role(person, any_of(edit rng, [Role.driver, :clerk, :supervisor]))
     :repay => :repay(person, amount)
     :cancel_repayment => :cancel_last_repayment(person)
+    :set_limit => :set_limit(rng.below(2), any_of(edit rng, [0, 9_000, 13_500, 30_000]))
+    :pay => :pay(rng.below(2), any_of(edit rng, [1, 4_500, 9_000]))
+    :cancel_payment => :cancel_last_payment(rng.below(2))
     :next_date => :next_date
     :hours_pass => :hours_pass(any_of(edit rng, [1, 3, 4]))
   }
@@ -148,6 +167,17 @@ fn Scene.admin(self) -> read TestClient { @clients[Int(Person.admin)] }
 
 fn Scene.product_ids(self) -> List<Text> { [@depot.malt, @depot.soap] }
 
+fn Scene.shop_ids(self) -> List<Text> { [@depot.mama_tobi, @depot.corner_store] }
+
+fn Scene.listing(self, shop: Int) -> ShopListing {
+  listings = @admin().send(Server.shops.list())
+  listings.first_where(it => it.id == @shop_ids()[shop]) else panic("it's listed")
+}
+
+fn Scene.shop_lines(self, amounts: [Int]) -> List<ShopLine> {
+  [0, 1].map(shop => ShopLine { shop_id: @shop_ids()[shop], amount: as_amount(amounts[shop]) })
+}
+
 fn Scene.cartons_of(self, product_id: Str, cartons: [Int]) -> Cartons? {
   Cartons.of(cartons[if product_id == @depot.malt { 0 } else { 1 }])
 }
@@ -187,21 +217,28 @@ fn Scene.send_on_day(self, client: TestClient, id: Str, step: DayStep) {
       seen = Prices { day_id: id, product_id: listing.id, name, on_day, listed }
       client.send(Server.price_correction.save(Seen.of(seen), "It was mistyped."))
     }
-    :count(returned, damaged, cash, transfers) => {
+    :count(returned, damaged, cash, transfers, notes) => {
       lines = on_board.map(product_id => CountLine {
         product_id,
         returned: @cartons_of(product_id, returned),
         damaged: @cartons_of(product_id, damaged),
       })
 
-      typed = CountEntry { lines, cash: as_amount(cash), transfers: as_amount(transfers) }
+      typed = CountEntry {
+        lines,
+        cash: as_amount(cash),
+        transfers: as_amount(transfers),
+        notes: @shop_lines(notes),
+      }
+
       _ = client.send(Server.counting.save(id, Edit.of(count_shown(report), typed)))
     }
-    :sell(cartons) => {
+    :sell(cartons, collections) => {
       lines =
         on_board.map(product_id => SalesLine { product_id, sold: @cartons_of(product_id, cartons) })
       _ = client.send(Server.sales.save(id, Edit.of(sales_shown(day.figures), SalesEntry {
         lines,
+        collections: @shop_lines(collections),
       })))
     }
     :accept(kind) => client.send(Server.shortages.accept(shortage_in(day, kind)))
@@ -248,6 +285,20 @@ fn Scene.send(edit self, model: PlainDepot, by: Person, step: Step) {
       id = entries.first_where(entry => entry.item is :repayment(_))?.id else "none"
       client.send(Server.debts.cancel(@ids[Int(driver)], id, "A slip."))
     }
+    :set_limit(shop, limit) => {
+      saved = @listing(shop).details
+      change = Edit.of(saved, ShopDetails { ..saved, limit: as_amount(limit) })
+      _ = client.send(Server.shops.update(@shop_ids()[shop], change))
+    }
+    :pay(shop, amount) => {
+      debt = ShopDebt { shop_id: @shop_ids()[shop], owed: @listing(shop).owed }
+      client.send(Server.payments.record(Seen.of(debt), as_amount(amount), :transfer))
+    }
+    :cancel_last_payment(shop) => {
+      entries = @admin().send(Server.shop_statement.of(@shop_ids()[shop])).entries
+      id = entries.first_where(entry => entry.item is :payment(_, _))?.id else "none"
+      client.send(Server.payments.cancel(id, "A slip."))
+    }
     :next_date => wait(24h)
     :hours_pass(hours) => wait(1h * hours)
   }
@@ -284,6 +335,12 @@ fn Scene.check_day(self, model: PlainDepot, at: Int) {
       )
   }
 
+  for shop, id in @shop_ids() {
+    dealing = report.dealings.first_where(it => it.shop_id == id)
+    expect (dealing?.note else 0) == in_naira(day.notes[shop])
+    expect (dealing?.collected else 0) == in_naira(day.collections[shop])
+  }
+
   expect report.summary.date.day == 1 + day.date
   expect report.summary.stock_short == day.short(:stock).map(in_naira)
   expect report.summary.cash_short == day.short(:cash).map(in_naira)
@@ -299,6 +356,33 @@ fn Scene.check_debt(self, model: PlainDepot, driver: Person) {
   expect statement.balance.owed == in_naira(model.owed(driver))
 }
 
+fn Scene.check_shops(self, model: PlainDepot) {
+  listings = @admin().send(Server.shops.list())
+  expect listings[0].owed >= listings[1].owed
+  for shop, id in @shop_ids() {
+    listing = listings.first_where(it => it.id == id) else panic("it's listed")
+    expect listing.owed == in_naira(model.debt(shop)) and listing.owed >= 0
+    expect listing.credit_left == in_naira(max(model.limits[shop] - model.in_use(shop), 0))
+    expect listing.unpaid_since
+      == model.unpaid_since(shop).map(date => monday.plus_days(date) else panic("it's soon"))
+  }
+}
+
+fn Scene.check_statement(self, model: PlainDepot, shop: Int) {
+  entries = @admin().send(Server.shop_statement.of(@shop_ids()[shop])).entries
+  var lines = model.payments.filter(it => it.shop == shop).map(it => (-it.amount, it.is_canceled))
+  for day in model.cleared_days() {
+    lines.extend(
+      [(day.notes[shop], false), (-day.collections[shop], false)].filter(it => it.0 != 0)
+    )
+  }
+
+  shown = entries.map(
+    it => (if it.item is :note(_) { it.amount } else { -it.amount }, it.cancellation is not none)
+  )
+  expect shown.sorted() == lines.map(it => (in_naira(it.0), it.1)).sorted()
+}
+
 // Someone whose role has changed sees by their new one, but never loses sight of their own days.
 fn Scene.check_what_is_seen(self, model: PlainDepot, viewer: Person) {
   client = copy @clients[Int(viewer)]
@@ -310,6 +394,8 @@ fn Scene.check_what_is_seen(self, model: PlainDepot, viewer: Person) {
   }
 
   expect client.send(Server.history.days(none)).days.map(day => day.id) == visible
+  expect (client.send(Server.shop_statement.of(@depot.mama_tobi)) succeeds)
+    == (model.role(viewer) is not :driver)
   for other in Person.all {
     expect (client.send(Server.debts.statement(@ids[Int(other)])) succeeds)
       == (other == viewer or model.supervises(viewer))
@@ -321,6 +407,8 @@ fn Scene.check_report(self, model: PlainDepot) {
     (@admin().send(Server.reports.monthly(none)), model.days.filter(day => day.charged is not none))
   expect (report.totals.days, report.open_days) == (cleared.size, model.days.size - cleared.size)
   expect report.totals.sales == in_naira(cleared.sum(day => day.sales()))
+  expect report.totals.credit == in_naira(cleared.sum(day => day.notes.sum()))
+  expect report.totals.collected == in_naira(cleared.sum(day => day.collections.sum()))
   expect report.totals.stock_short == in_naira(cleared.sum(day => day.short(:stock) else 0))
   expect report.totals.cash_short == in_naira(cleared.sum(day => day.short(:cash) else 0))
   expect report.totals.charged == in_naira(cleared.sum(day => day.charged else 0))
@@ -338,8 +426,10 @@ fn compare_run(depot: Depot, seed: u32, moves: Int, sorts: [Sort]) -> PlainDepot
       :load(van, _, _) | :on_day(van, _) => if model.latest_day(van) is some(at) {
         scene.check_day(model, at)
         scene.check_debt(model, model.days[at].driver)
+        scene.check_shops(model)
       }
       :repay(driver, _) | :cancel_last_repayment(driver) => scene.check_debt(model, driver)
+      :set_limit(_, _) | :pay(_, _) | :cancel_last_payment(_) => scene.check_shops(model)
       :set_role(person, _) => scene.check_what_is_seen(model, person)
       :next_date | :hours_pass(_) => for van in Van.all {
         if model.latest_day(van) is some(at) { scene.check_day(model, at) }
@@ -350,6 +440,7 @@ fn compare_run(depot: Depot, seed: u32, moves: Int, sorts: [Sort]) -> PlainDepot
 
   for at in 0..model.days.size { scene.check_day(model, at) }
   for person in Person.all { scene.check_what_is_seen(model, person) }
+  for shop in 0..2 { scene.check_statement(model, shop) }
   scene.check_report(model)
   model
 }
@@ -370,5 +461,18 @@ test "they still agree when days are corrected until people reach their limits" 
     for person in [Person.ngozi, Person.musa] {
       expect model.days.any(day => day.correctors.count(it => it == person) == 50)
     }
+  })
+}
+
+test "they still agree when shops take credit and pay it off over many days" {
+  set_time_limit(5m)
+  seed: u32 = each(1, 2, 3)
+  at_depot(depot => {
+    sorts: List<Sort> = [
+      :load, :count, :sell, :accept, :clear, :set_limit, :pay, :cancel_payment, :hours_pass,
+    ]
+    model = compare_run(depot, seed, 600, sorts)
+    expect model.cleared_days().count(day => day.notes.sum() > 0 and day.collections.sum() > 0) >= 5
+    expect model.payments.any(it => it.is_canceled) and model.hour > 72
   })
 }

@@ -1,5 +1,6 @@
 // A plain model of the depot, for any_order.tests. It's written from NOTES.md, and uses none of the
-// server's code. Amounts are in whole naira, and each list of two is the malt and then the soap.
+// server's code. Amounts are in whole naira, and each list of two is the malt and then the soap,
+// or Mama Tobi and then Corner Store.
 import ../share/figures { Kind }
 import ./roles { Role }
 
@@ -11,8 +12,8 @@ pub type Verdict = all | part(Int) | nothing
 pub type DayStep =
   | correct_load(cartons: List<Int>)
   | correct_price(product: Int)
-  | count(returned: List<Int>, damaged: List<Int>, cash: Int, transfers: Int)
-  | sell(cartons: List<Int>)
+  | count(returned: List<Int>, damaged: List<Int>, cash: Int, transfers: Int, notes: List<Int>)
+  | sell(cartons: List<Int>, collections: List<Int>)
   | accept(Kind)
   | contest(Kind)
   | rule(Kind, Verdict)
@@ -27,6 +28,9 @@ pub type Step =
   | set_role(Person, Role)
   | repay(Person, amount: Int)
   | cancel_last_repayment(Person)
+  | set_limit(shop: Int, limit: Int)
+  | pay(shop: Int, amount: Int)
+  | cancel_last_payment(shop: Int)
   | next_date
   | hours_pass(Int)
 
@@ -50,6 +54,8 @@ pub data PlainDay {
   worked_at: Int = 0,  // the hour in which the staff last counted or corrected it
   lines: List<Line> = [Line {}, Line {}],
   money: (Int, Int)? = none,
+  notes: List<Int> = [0, 0],
+  collections: List<Int> = [0, 0],
   has_sales: Bool = false,
   entered_sales: List<Int>? = none,  // as the driver gave them
   is_sent_back: Bool = false,
@@ -68,7 +74,7 @@ pub fn PlainDay.short(self, kind: Kind) -> Int? {
   if not @has_sales and @lines.any(line => line.not_back() > 0) { return none }
   match kind {
     :stock => @lines.sum(line => (line.not_back() - line.sold) * (line.price else 0))
-    :cash => max(@sales() - cash - transfers, 0)
+    :cash => max(@sales() + @collections.sum() - @notes.sum() - cash - transfers, 0)
   }
 }
 
@@ -87,8 +93,8 @@ fn PlainDay.is_unanswered(self, kind: Kind) -> Bool {
 
 fn PlainDay.is_for(self, step: DayStep, by: Person, role: Role) -> Bool {
   match step {
-    :correct_load(_) | :count(_, _, _, _) => role is :clerk and by != @driver
-    :sell(_) | :accept(_) | :contest(_) => by == @driver
+    :correct_load(_) | :count(_, _, _, _, _) => role is :clerk and by != @driver
+    :sell(_, _) | :accept(_) | :contest(_) => by == @driver
     else => role is :supervisor | :admin and by != @driver and not @clerks.has(by)
   }
 }
@@ -96,8 +102,8 @@ fn PlainDay.is_for(self, step: DayStep, by: Person, role: Role) -> Bool {
 fn PlainDay.would_be_corrected_by(self, step: DayStep) -> Bool {
   match step {
     :correct_load(_) | :correct_price(_) => true
-    :count(_, _, _, _) => @money is not none and not @is_sent_back
-    :sell(_) => @entered_sales is not none
+    :count(_, _, _, _, _) => @money is not none and not @is_sent_back
+    :sell(_, _) => @entered_sales is not none
     else => false
   }
 }
@@ -115,21 +121,22 @@ fn PlainDay.load(edit self, cartons: [Int], prices: [Int]) -> Bool {
 fn PlainDay.follow(edit self, step: DayStep, prices: [Int], hour: Int) -> Bool {
   is_counted = @money is not none and not @is_sent_back
   match step {
-    :correct_load(_) | :correct_price(_) | :count(_, _, _, _) | :sell(_)
+    :correct_load(_) | :correct_price(_) | :count(_, _, _, _, _) | :sell(_, _)
       if @said != [:nothing, :nothing] => return false
     :correct_load(cartons) => return @load(cartons, prices)
     :correct_price(i) if @lines[i].price is none or @lines[i].price == prices[i] => return false
     :correct_price(i) => @lines[i].price = prices[i]
-    :count(returned, damaged, cash, transfers) => {
+    :count(returned, damaged, cash, transfers, notes) => {
       for i in 0..2 {
         if @lines[i].price is none { continue }
         (@lines[i].returned, @lines[i].damaged) = (returned[i], damaged[i])
       }
 
-      (@money, @is_sent_back) = ((cash, transfers), false)
+      (@money, @notes, @is_sent_back) = ((cash, transfers), notes, false)
       return @lines.all(line => line.not_back() >= 0)
     }
-    :sell(cartons) => {
+    :sell(cartons, collections) => {
+      @collections = collections
       for i in 0..2 {
         if @lines[i].price is not none { @lines[i].sold = cartons[i] }
       }
@@ -180,12 +187,16 @@ fn PlainDay.follow(edit self, step: DayStep, prices: [Int], hour: Int) -> Bool {
 
 pub data Repaid { driver: Person, amount: Int, is_canceled: Bool = false }
 
+pub data Paid { shop: Int, amount: Int, is_canceled: Bool = false }
+
 pub data PlainDepot {
   roles: List<Role> = [:driver, :driver, :clerk, :supervisor, :admin],
   prices: List<Int> = [9_000, 14_500],
   hour: Int = 10,  // since the first date began
   days: List<PlainDay> = [],
   repayments: List<Repaid> = [],
+  limits: List<Int> = [100_000, 500_000],
+  payments: List<Paid> = [],
 }
 
 pub fn PlainDepot.role(self, person: Person) -> Role { @roles[Int(person)] }
@@ -199,6 +210,40 @@ pub fn PlainDepot.latest_day(self, van: Van) -> Int? {
 pub fn PlainDepot.owed(self, driver: Person) -> Int {
   @days.sum(day => if day.driver == driver { day.charged else 0 } else { 0 })
     - @repayments.sum(it => if it.driver == driver and not it.is_canceled { it.amount } else { 0 })
+}
+
+pub fn PlainDepot.cleared_days(self) -> List<PlainDay> {
+  @days.filter(day => day.charged is not none)
+}
+
+fn PlainDepot.open_days(self) -> List<PlainDay> { @days.filter(day => day.charged is none) }
+
+fn PlainDepot.paid_by(self, shop: Int) -> Int {
+  @cleared_days().sum(day => day.collections[shop])
+    + @payments.sum(it => if it.shop == shop and not it.is_canceled { it.amount } else { 0 })
+}
+
+pub fn PlainDepot.debt(self, shop: Int) -> Int {
+  @cleared_days().sum(day => day.notes[shop]) - @paid_by(shop)
+}
+
+pub fn PlainDepot.in_use(self, shop: Int) -> Int {
+  @debt(shop) + @open_days().sum(day => max(day.notes[shop] - day.collections[shop], 0))
+}
+
+fn PlainDepot.being_collected(self, shop: Int) -> Int {
+  @open_days().sum(day => day.collections[shop])
+}
+
+// This pays off the notes one at a time from the oldest, where the server starts from the newest.
+pub fn PlainDepot.unpaid_since(self, shop: Int) -> Int? {
+  var money = @paid_by(shop)
+  for day in @cleared_days().sorted_by(day => day.date) {
+    if day.notes[shop] > money { return day.date }
+    money -= day.notes[shop]
+  }
+
+  none
 }
 
 // Returns the depot after the step, or none if that person may not take it now.
@@ -218,16 +263,26 @@ pub fn PlainDepot.after(self, by: Person, step: Step) -> PlainDepot? {
       if day.charged is not none or not day.is_for(day_step, by, @role(by)) { return none }
       if not day.follow(day_step, @prices, @hour) { return none }
 
+      if day.notes.sum() > day.lines.sum(line => line.not_back() * (line.price else 0)) {
+        return none
+      }
+
       // Saving the same figures again isn't a change, though giving the same ruling again is.
       if day == @days[at] and day_step is not :rule(_, _) { return next }
-      if day_step is :correct_load(_) | :count(_, _, _, _) { day.clerks.push(by) }
-      if day_step is :correct_load(_) | :correct_price(_) | :count(_, _, _, _) {
+      if day_step is :correct_load(_) | :count(_, _, _, _, _) { day.clerks.push(by) }
+      if day_step is :correct_load(_) | :correct_price(_) | :count(_, _, _, _, _) {
         day.worked_at = @hour
       }
 
       if @days[at].would_be_corrected_by(day_step) { day.correctors.push(by) }
       if day.correctors.count(it => it == by) > 50 { return none }
       day.history.push(by)
+
+      if day_step is not :count(_, _, _, _, _) | :sell(_, _) { return next }
+      for shop in 0..2 {
+        if next.being_collected(shop) > @debt(shop) { return none }
+        if next.in_use(shop) > max(@in_use(shop), @limits[shop]) { return none }
+      }
     }
     :set_price(_, _) if not @supervises(by) => return none
     :set_price(product, price) => next.prices[product] = price
@@ -243,6 +298,17 @@ pub fn PlainDepot.after(self, by: Person, step: Step) -> PlainDepot? {
       at = try @repayments.find_last_where(it => it.driver == driver)
       if @repayments[at].is_canceled { return none }
       next.repayments[at].is_canceled = true
+    }
+    :set_limit(_, _) | :pay(_, _) | :cancel_last_payment(_) if not @supervises(by) => return none
+    :set_limit(shop, limit) => next.limits[shop] = limit
+    :pay(shop, amount) => {
+      if amount + @being_collected(shop) > @debt(shop) { return none }
+      next.payments.push(Paid { shop, amount })
+    }
+    :cancel_last_payment(shop) => {
+      at = try @payments.find_last_where(it => it.shop == shop)
+      if @payments[at].is_canceled { return none }
+      next.payments[at].is_canceled = true
     }
     :next_date => next.hour += 24
     :hours_pass(hours) => next.hour += hours
