@@ -9,7 +9,7 @@ pub State is saved_state.Stored {
   // This runs after every change, whichever mutation made it. If a rule is broken, nothing is
   // saved. Each `proved require` has `stet prove` show that no mutation can break that rule.
   fn rules(before: State, after: State, edit tx: saved_state.Tx) {
-    State { names, products, vans, days, events, repayments, shops, ledgers: _, payments } = after
+    State { names, products, vans, days, events, repayments, shops, ledgers, payments } = after
     is_supervisor = tx.role >= Role.supervisor.rank()
 
     only_own_name = names.all_changes(before.names, (member_id, _, _) => member_id == tx.user_id)
@@ -275,11 +275,30 @@ pub State is saved_state.Stored {
       }),
     )
     proved require kept_payments
+
+    tx.guard_rule(
+      "a shop's ledger follows its days and its payments",
+      ledgers_follow(before, after),
+    )
+
+    // Canceling a payment can pass the limit, but that changes no day.
+    kept_credit_limit = tx.keeps_rule(
+      "no count or sales raise a shop's credit in use above its limit",
+      days.all_changes(before.days, (_, _, _) => false)
+        or ledgers.all_changes(before.ledgers, (id, _, _) => {
+          keeps_limit(before.ledger(id), after.ledger(id), before.shops.get(id))
+        }),
+    )
+    proved require kept_credit_limit
+
+    if not tx.skips_proof {
+      proved require if before.shops_add_up() { after.shops_add_up() }
+    }
   }
 
   // These are true of all the rows, so a release also tests them on the data that it starts with.
   fn invariants(before: State, after: State, edit checks: saved_state.Checks) {
-    State { days, events, repayments, .. } = after
+    State { days, events, repayments, ledgers, .. } = after
 
     // Who may read a row goes by its owner.
     owns_days = days.all_changes(before.days, (_, _, day) => {
@@ -306,6 +325,13 @@ pub State is saved_state.Stored {
     checks.guard_rule(
       "no debt is below zero",
       repayments.all_new_values(before.repayments, row => row.owner, id => debt_of(after, id) >= 0),
+    )
+
+    checks.guard_rule(
+      "a shop owes at least what's being collected from it, and never less than nothing",
+      ledgers.all_changes(before.ledgers, (_, _, row) => {
+        row is not some(totals) or 0 <= totals.open_collections <= totals.owed
+      }),
     )
   }
 }

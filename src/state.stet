@@ -1,5 +1,6 @@
 // What the server saves. Rows are held in memory, and each change is synced to a log on disk before
 // the reply is sent. rules.stet says how they may change.
+part credit_rules
 part day_rules
 part rules
 part state_proofs

@@ -1,0 +1,81 @@
+// How the shops' ledgers have to follow the days and the payments. These are written from NOTES.md,
+// in kobo, and don't use the arithmetic in ledger.stet.
+part of state
+
+type Total = owed | open_credit | open_collections
+
+fn kobo_on(day: Day, shop_id: Str, total: Total) -> Int {
+  note = day.figures.count?.notes.get(shop_id)?.units else 0
+  collected = day.figures.collections.get(shop_id)?.units else 0
+  match (total, day.charges) {
+    (:owed, some(_)) => note - collected
+    (:open_credit, none) if note > collected => note - collected
+    (:open_collections, none) => collected
+    else => 0
+  }
+}
+
+// This is asked for each of a day's shops, so it doesn't copy the day as `opened` would.
+fn kobo_in(row: Private<Day>, shop_id: Str, total: Total) -> Int {
+  kobo_on(row.read(private_rows.read_as(row.owner)) else panic("that's its owner"), shop_id, total)
+}
+
+fn kobo_paid(payment: Payment, shop_id: Str) -> Int {
+  if payment.shop_id == shop_id and payment.cancellation is none { payment.amount.units } else { 0 }
+}
+
+fn ledger_follows(before: State, after: State, shop_id: Str) -> Bool {
+  (was, now) = (before.ledger(shop_id), after.ledger(shop_id))
+  paid = after.payments.total_change(before.payments, it => kobo_paid(it, shop_id))
+  rise(was.owed, now.owed) == days_rise(before, after, shop_id, :owed) - paid
+    and rise(was.open_credit, now.open_credit) == days_rise(before, after, shop_id, :open_credit)
+    and rise(was.open_collections, now.open_collections)
+      == days_rise(before, after, shop_id, :open_collections)
+}
+
+fn rise(from: Naira, to: Naira) -> i128 { i128(to.units) - i128(from.units) }
+
+fn days_rise(before: State, after: State, shop_id: Str, total: Total) -> i128 {
+  after.days.total_change(before.days, row => kobo_in(row, shop_id, total))
+}
+
+// Whether `rule` holds for each shop that has a note or a collection on the day.
+fn every_shop_on(day: Day?, rule: fn(Str) -> Bool) -> Bool {
+  figures = day?.figures else return true
+  figures.notes().all((id, _) => rule(id)) and figures.collections.all((id, _) => rule(id))
+}
+
+fn ledgers_follow(before: State, after: State) -> Bool {
+  after.ledgers.all_changes(before.ledgers, (id, _, _) => ledger_follows(before, after, id))
+    and after.payments.all_changes(before.payments, (_, _, row) => {
+      row is not some(paid) or ledger_follows(before, after, paid.shop_id)
+    })
+    and every_day(before, after, (was, day) => {
+      every_shop_on(was, id => ledger_follows(before, after, id))
+        and every_shop_on(day, id => ledger_follows(before, after, id))
+    })
+}
+
+fn keeps_limit(was: Ledger, now: Ledger, shop: Shop?) -> Bool {
+  in_use = now.owed + now.open_credit
+  in_use <= was.owed + was.open_credit or (shop is some(listed) and in_use <= listed.limit)
+}
+
+// ## What those add up to
+
+// Each shop's ledger is exactly what its days and payments come to, and its debt covers all that's
+// being collected from it.
+spec fn State.shops_add_up(self) -> Bool {
+  every shop_id: Text {
+    totals = @ledger(shop_id)
+    totals.owed.units
+        == @days.sum(row => kobo_in(row, shop_id, :owed))
+          - @payments.sum(it => kobo_paid(it, shop_id))
+      and totals.open_credit.units == @days.sum(row => kobo_in(row, shop_id, :open_credit))
+      and totals.open_collections.units
+        == @days.sum(row => kobo_in(row, shop_id, :open_collections))
+      and totals.open_collections <= totals.owed
+  }
+}
+
+pub proof fn a_new_depot_adds_up() { claim State {}.shops_add_up() }
