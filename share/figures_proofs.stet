@@ -56,6 +56,13 @@ pub proof fn cash_is_reconciled_alone(day: Figures) {
   }
 }
 
+// Shops never owe for more than the cartons that were sold or went missing.
+pub proof fn credit_is_only_for_cartons(day: Figures) {
+  claim if day.covers_notes() and day.reconcile() is some(sheet) {
+    sheet.credit <= sheet.due + sheet.stock_short
+  }
+}
+
 // A driver who entered no sales is never short of stock. One who did keeps each figure that the
 // count leaves room for, and isn't short of a product whose figure had to be cut.
 pub proof fn assumed_sales_follow_the_count(day: Figures, product_id: Text) {

@@ -4,7 +4,6 @@ import server/backend { Tx }
 import ../share/money { naira }
 import ./access
 import ./corrections
-import ./credit
 import ./day { Action, Charges, Day, Reason, Response }
 import ./day_report { Standing }
 import ./days
@@ -21,10 +20,10 @@ fn as_seen(db: State, tx: Tx, seen: Seen<Standing>, action: Action) -> Day {
 // Charges the driver whatever has been settled, and frees them and the van to load again. The
 // day's notes and collections go into the shops' debts.
 export mutation clear(edit db: State, edit tx: Tx, seen: Seen<Standing>) {
-  saved = as_seen(db, tx, seen, :clear)
-  charges = saved.charges_due() else panic("a day that may be cleared is settled")
-  day = Day { ..saved, charges }
-  credit.save_day(edit db, edit tx, seen.value.id, saved, day, "Cleared the day", describe(charges))
+  var day = as_seen(db, tx, seen, :clear)
+  charges = day.charges_due() else panic("a day that may be cleared is settled")
+  day.charges = charges
+  days.save(edit db, edit tx, seen.value.id, day, "Cleared the day", describe(charges))
 }
 
 fn describe(charges: Charges) -> Text {

@@ -9,7 +9,6 @@ import ./access { Viewer }
 import ./account
 import ./clearing
 import ./corrections
-import ./credit
 import ./day { Day }
 import ./days
 import ./days { Form }
@@ -77,17 +76,28 @@ export mutation save(edit db: State, edit tx: Tx, id: Text, entry: Edit<CountEnt
   day.needs_recount = false
   day.clerk_ids.add(tx.user_id)
 
-  changes = corrections.describe(db, saved.figures, day.figures)
-  if saved.figures.count is none {
-    credit.save_day(edit db, edit tx, id, saved, day, headings.counted, describe(db, count))
-  } else if saved.needs_recount {
-    detail = if changes.is_empty() { "The count stands." } else { changes }
-    credit.save_day(edit db, edit tx, id, saved, day, headings.recounted, detail)
-  } else if not changes.is_empty() {
-    credit.save_day(edit db, edit tx, id, saved, day, headings.corrected_count, changes)
+  if history_line(db, saved, count) is some((what, detail)) {
+    days.save(edit db, edit tx, id, day, what, detail)
   }
 
   CountEntry(day.figures, none)
+}
+
+// Returns none if there's nothing to save.
+fn history_line(db: State, saved: Day, count: Count) -> (Text, Text)? {
+  claim if result is some((what, _)) {
+    headings.is_staff_work(what)
+      and headings.is_correction(what)
+        == (saved.figures.count is not none and not saved.needs_recount)
+  }
+
+  if saved.figures.count is none { return (headings.counted, describe(db, count)) }
+  changes = corrections.describe(db, saved.figures, Figures { ..saved.figures, count })
+  if saved.needs_recount {
+    return (headings.recounted, if changes.is_empty() { "The count stands." } else { changes })
+  }
+
+  if changes.is_empty() { none } else { (headings.corrected_count, changes) }
 }
 
 // The cartons go by the load alone. If the driver's sales could limit them, they could change them.

@@ -1,34 +1,60 @@
 // Carries a day's notes and collections to the shops' ledgers, or refuses them.
 import calls
-import server/backend { Tx }
 import ../share/money { Naira, naira }
 import ./day { Day }
-import ./days
 import ./ledger { Ledger, share_of }
-import ./shops
-import ./state { Shop, State }
+import ./state { Ledgers, Shop, Shops, is_posted, ledger_in }
 
-// `days.save`, for a count, sales or a clearance. `was` is the day as it's saved now.
-pub fn save_day(edit db: State, edit tx: Tx, id: Str, was: Day, day: Day, what: Str, detail: Str) {
-  days.save(edit db, edit tx, id, day, what, detail)
-  post(edit db, was, day)
-}
+// `was` is the day as it was saved before.
+pub fn post(edit ledgers: Ledgers, shops: Shops, was: Day, day: Day) {
+  claim ledgers.has_same_origin(old ledgers)
+  claim if succeeds {
+    every id: Text {
+      is_posted(ledger_in(old ledgers, id), ledger_in(ledgers, id), shops, was, day, id)
+    }
+  }
 
-fn post(edit db: State, was: Day, day: Day) {
-  var shop_ids = was.figures.shop_ids()
-  for shop_id in day.figures.shop_ids() { shop_ids.add(shop_id) }
+  shop_ids = shops_on(was, day)
   for shop_id in shop_ids {
-    before = db.ledger(shop_id)
-    after = before.moved(share_of(was, shop_id), share_of(day, shop_id))
-    check(shops.find(db, shop_id), before, after, was.figures.collected_from(shop_id))
-    db.ledgers.put(shop_id, after)
+    invariant ledgers.has_same_origin(old ledgers)
+    invariant every id: Text {
+      if shop_ids.has(id) and not _rest.has(id) {
+        is_posted(ledger_in(old ledgers, id), ledger_in(ledgers, id), shops, was, day, id)
+      } else {
+        identical(ledger_in(ledgers, id), ledger_in(old ledgers, id))
+      }
+    }
+
+    ledgers.put(shop_id, posted(ledger_in(ledgers, shop_id), shops, was, day, shop_id))
   }
 }
 
-// `replaced` is the day's own earlier collection, which the new one takes the place of.
-fn check(shop: Shop, before: Ledger, after: Ledger, replaced: Naira) {
+fn shops_on(was: Day, day: Day) -> Set<Text> {
+  claim every id: Text {
+    result.has(id) == (was.figures.shop_ids().has(id) or day.figures.shop_ids().has(id))
+  }
+
+  var shop_ids = was.figures.shop_ids()
+  for shop_id in day.figures.shop_ids() { shop_ids.add(shop_id) }
+  shop_ids
+}
+
+fn posted(before: Ledger, shops: Shops, was: Day, day: Day, shop_id: Str) -> Ledger {
+  claim if succeeds { is_posted(before, result, shops, was, day, shop_id) }
+
+  // No limit holds up a recount that finds the same, an answer, a ruling or a clearance.
+  claim if before.open_collections <= before.owed
+      and was.charges is none
+      and day.figures.note_from(shop_id) == was.figures.note_from(shop_id)
+      and day.figures.collected_from(shop_id) == was.figures.collected_from(shop_id) {
+    succeeds
+  }
+
+  shop = shops.get(shop_id) else panic("a shop is never deleted")
+  after = before.moved(share_of(was, shop_id), share_of(day, shop_id))
   if after.uncollected() < 0 {
-    fail calls.invalid(overpayment(shop, before.owed, before.open_collections - replaced))
+    on_other_days = before.open_collections - was.figures.collected_from(shop_id)
+    fail calls.invalid(overpayment(shop, before.owed, on_other_days))
   }
 
   // A shop can be over a limit that has been lowered, so only a rise is refused.
@@ -36,6 +62,8 @@ fn check(shop: Shop, before: Ledger, after: Ledger, replaced: Naira) {
     left = naira(before.credit_left(shop.limit))
     fail calls.invalid("That would go over {shop.name}'s limit, which has {left} of credit left.")
   }
+
+  after
 }
 
 pub fn overpayment(shop: Shop, owed: Naira, on_other_days: Naira) -> Text {

@@ -60,22 +60,3 @@ fn keeps_limit(was: Ledger, now: Ledger, shop: Shop?) -> Bool {
   in_use = now.owed + now.open_credit
   in_use <= was.owed + was.open_credit or (shop is some(listed) and in_use <= listed.limit)
 }
-
-// ## What those add up to
-
-// Each shop's ledger is exactly what its days and payments come to, and its debt covers all that's
-// being collected from it.
-spec fn State.shops_add_up(self) -> Bool {
-  every shop_id: Text {
-    totals = @ledger(shop_id)
-    totals.owed.units
-        == @days.sum(row => kobo_in(row, shop_id, :owed))
-          - @payments.sum(it => kobo_paid(it, shop_id))
-      and totals.open_credit.units == @days.sum(row => kobo_in(row, shop_id, :open_credit))
-      and totals.open_collections.units
-        == @days.sum(row => kobo_in(row, shop_id, :open_collections))
-      and totals.open_collections <= totals.owed
-  }
-}
-
-pub proof fn a_new_depot_adds_up() { claim State {}.shops_add_up() }

@@ -5,7 +5,9 @@ import server/backend { Tx }
 import server/private_rows { Private }
 import ../share/figures { Figures, total_of }
 import ../share/money { naira }
+import ./access
 import ./account
+import ./credit
 import ./day { Day }
 import ./headings
 import ./state { Event, State }
@@ -22,7 +24,15 @@ pub fn add(edit db: State, edit tx: Tx, day: Day, what: Str, detail: Str) -> Tex
 // Each one stays in the day's history for good.
 const max_corrections = 50
 
+// This also moves the shops' ledgers, and refuses notes or collections that don't fit.
 pub fn save(edit db: State, edit tx: Tx, id: Str, day: Day, what: Str, detail: Str) {
+  claim if succeeds and (old db).shops_add_up() { db.shops_add_up() }
+  claim if succeeds {
+    db.has_one_more_line(old db, id, old tx.user_id, old tx.now, what)
+  }
+
+  claim if succeeds and headings.is_correction(what) { db.corrections_by(old tx.user_id, id) <= 50 }
+
   // The rules compare these with what was saved before. Their proofs are much shorter for being
   // told that a map which hasn't changed is equal to itself.
   prove day.figures.load == day.figures.load and day.figures.count == day.figures.count
@@ -35,8 +45,12 @@ pub fn save(edit db: State, edit tx: Tx, id: Str, day: Day, what: Str, detail: S
   }
 
   if not day.figures.covers_notes() { fail calls.invalid(uncovered_notes(day.figures)) }
+  was = access.day(db, access.actor(tx), id)
+  spec before = db
+  credit.post(edit db.ledgers, db.shops, was, day)
   db.days.put(id, Private(day.driver_id, day))
   record(edit db, edit tx, id, day.driver_id, what, detail)
+  proof state.posting_adds_up(before, db, id, was, day)
 }
 
 fn uncovered_notes(day: Figures) -> Text {

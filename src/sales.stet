@@ -5,7 +5,7 @@ import ../share/figures { Cartons, Figures, blank_if_zero }
 import ../share/money { naira }
 import ./access
 import ./corrections
-import ./credit
+import ./day { Day }
 import ./days
 import ./days { Form }
 import ./headings
@@ -31,21 +31,42 @@ export query form(user: User, db: State, now: Now, id: Text) -> Form<SalesEntry>
 
 export mutation save(edit db: State, edit tx: Tx, id: Text, entry: Edit<SalesEntry>) -> SalesEntry {
   saved = access.day_to(db, access.actor(tx), id, :enter_sales, tx.now)
-  typed = entry.over(SalesEntry(saved.figures))
-  var day = copy saved
-  day.figures.sales = checked(typed, saved.figures)
-  day.figures.collections = shop_lines.checked(db, typed.collections)
-
-  changes = corrections.describe(db, saved.figures, day.figures)
-  if saved.figures.sales is none {
-    (sold, collections) = (describe(day.figures), day.figures.collections)
-    detail = shop_lines.added_to(db, sold, corrections.collected_from, collections)
-    credit.save_day(edit db, edit tx, id, saved, day, "Entered the sales", detail)
-  } else if not changes.is_empty() {
-    credit.save_day(edit db, edit tx, id, saved, day, headings.corrected_sales, changes)
+  day = Day { ..saved, figures: entered(db, entry, saved.figures) }
+  if history_line(db, saved.figures, day.figures) is some((what, detail)) {
+    days.save(edit db, edit tx, id, day, what, detail)
   }
 
   SalesEntry(day.figures)
+}
+
+fn entered(db: State, entry: Edit<SalesEntry>, saved: Figures) -> Figures {
+  claim if succeeds {
+    identical(result.load, saved.load) and identical(result.count, saved.count)
+  }
+
+  claim if succeeds {
+    result.sales is some(sales) and every id, _ in sales { saved.load.has(id) }
+  }
+
+  typed = entry.over(SalesEntry(saved))
+  Figures {
+    ..saved,
+    sales: checked(typed, saved),
+    collections: shop_lines.checked(db, typed.collections),
+  }
+}
+
+// Returns none if there's nothing to save.
+fn history_line(db: State, was: Figures, now: Figures) -> (Text, Text)? {
+  claim if result is some((what, _)) { headings.is_correction(what) == (was.sales is not none) }
+
+  if was.sales is none {
+    detail = shop_lines.added_to(db, describe(now), corrections.collected_from, now.collections)
+    return ("Entered the sales", detail)
+  }
+
+  changes = corrections.describe(db, was, now)
+  if changes.is_empty() { none } else { (headings.corrected_sales, changes) }
 }
 
 // Sales that clash with the count are saved, since it may be the count that's wrong. The day then

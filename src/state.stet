@@ -1,5 +1,6 @@
 // What the server saves. Rows are held in memory, and each change is synced to a log on disk before
 // the reply is sent. rules.stet says how they may change.
+part credit_proofs
 part credit_rules
 part day_rules
 part rules
@@ -129,6 +130,9 @@ pub ShopIndexes is store.Indexes<Text, Shop> {
   fn add_keys(edit self, _id: Text, shop: Shop) { @name.add_unique(unicode.name_key(shop.name)) }
 }
 
+pub type Shops = store.Table<Text, Shop, store.InMemory, ShopIndexes>
+pub type Ledgers = store.Table<Text, Ledger>
+
 pub type PaidBy = cash | transfer
 
 // Money that a shop has paid straight to the depot. `cancellation` says why it no longer counts.
@@ -157,8 +161,8 @@ pub type State {
   pub events: store.Table<(Text, Text), Private<Event>, store.InMemory, EventIndexes> =
     store.Table(),
   pub repayments: store.Table<(Text, Text), Private<Repayment>> = store.Table(),  // by driver
-  pub shops: store.Table<Text, Shop, store.InMemory, ShopIndexes> = store.Table(),
-  pub ledgers: store.Table<Text, Ledger> = store.Table(),  // by shop
+  pub shops: Shops = store.Table(),
+  pub ledgers: Ledgers = store.Table(),  // by shop
   pub payments: store.Table<Text, Payment, store.InMemory, PaymentIndexes> = store.Table(),
 }
 
@@ -186,7 +190,9 @@ pub fn State.corrections_by(self, user_id: Str, day_id: Str) -> Int {
   @events.count_by(it => it.correction, (day_id, user_id))
 }
 
-pub fn State.ledger(self, shop_id: Str) -> Ledger { @ledgers.get(shop_id) else Ledger {} }
+pub fn ledger_in(ledgers: Ledgers, shop_id: Str) -> Ledger { ledgers.get(shop_id) else Ledger {} }
+
+pub fn State.ledger(self, shop_id: Str) -> Ledger { ledger_in(@ledgers, shop_id) }
 
 // The oldest notes are settled first, so what a shop owes is on its newest.
 pub fn State.oldest_unpaid_note(self, shop_id: Str) -> time.Date? {

@@ -31,6 +31,26 @@ pub spec fn State.is_name_free(self, user_id: Str, name: Str) -> Bool {
   }
 }
 
+pub spec fn State.has_one_more_line(
+  self,
+  before: State,
+  day_id: Str,
+  user_id: Str,
+  at: Moment,
+  what: Str,
+) -> Bool {
+  any line_id: Text {
+    key = (Text(day_id), line_id)
+    @events.differs_only_at(before.events, key)
+      and before.events.row(key) is none
+      and @events.row(key) is some(row)
+      and inside(row) is some(line)
+      and line.user_id == user_id
+      and line.at == at
+      and line.what == what
+  }
+}
+
 // ## Debts, in kobo
 
 pub spec fn charge_to(driver_id: Str, row: Private<Day>) -> Int {
