@@ -47,7 +47,7 @@ Nobody joins without an invitation. A supervisor can't do a clerk's work, since 
 - A clerk can correct the load or the count, and the driver the sales, until a shortage has been answered. The history keeps the old figures. A product that's added to a load gets the price that it has then, and one that's taken off stays as a line of no cartons.
 - A supervisor who may rule on a day can correct one product's price on it to the present list price, with a reason, whenever the load could be corrected. It's refused if the two prices are equal, or if either isn't the one that was shown. The history gives both and the reason, and that supervisor may still rule on the day and clear it.
 - The first load, count and sales, a recount that was asked for, and a save that changes nothing aren't corrections, so the limit never refuses them. Corrections that were made before there was a limit count toward it.
-- A load can't be canceled. One that was made by mistake is counted back in, and a van that brings everything back needs no sales. Its driver still enters any collections as sales of no cartons.
+- A load can't be canceled. One that was made by mistake is counted back in, and a van that brings everything back needs no sales. Its driver still enters any collections as sales of no cartons. Money that's handed in for a collection that was never entered is just over.
 - A driver can't take back an answer. A supervisor can send the day back, which withdraws every answer and ruling, and waits for a clerk to count again. A count whose form hadn't yet shown the request is refused.
 - There's no limit on rulings, or on sending a day back.
 - A ruling charges all, part or none of a shortage, and gives a reason. It can be replaced until the day is cleared.
