@@ -70,6 +70,21 @@ test "correcting only a note is a correction, and restarts the driver's four hou
     sheet = depot.report(id).sheet else panic("it adds up")
     expect sheet.shortage(:stock) == 0 and sheet.shortage(:cash) == 0 and sheet.cash_over() == 0
     depot.clear(id)
+    expect depot.tobi() == (90_000, 10_000, 1)
+  })
+}
+
+test "a renamed shop keeps its note, and the history keeps its old name" {
+  at_depot(depot => {
+    (id, was) = (depot.credit_day(), depot.shop(depot.mama_tobi).details)
+    _ = depot.bola.send(Server.shops.update(depot.mama_tobi, Edit.of(was, ShopDetails {
+      ..was,
+      name: "Tobi & Sons",
+    })))
+
+    report = depot.report(id)
+    expect report.dealings.map(it => (it.name, it.note)) == [("Tobi & Sons", 90_000)]
+    expect report.history[2].detail.ends_with("Credit note from Mama Tobi: ₦90,000.")
   })
 }
 
