@@ -166,12 +166,8 @@ fn set_up_driver(name: Str) -> Customer {
   expect signed_out.post("/_calls/sign_out", "").status() == 204
   (leaver, leaver_id) = invited("left-{name}", :supervisor)
 
-  _ = depot.cleared_day()
+  _ = depot.cleared_day(notes: depot.from_tobi(3_000))
   depot.bola.send(repaying(depot, 1_000))
-  on_credit = depot.loaded_day()
-  depot.sell(on_credit)
-  depot.count_with(on_credit, 350_000, depot.from_tobi(7_000))
-  depot.settle(on_credit)
   depot.bola.send(paying(depot, 1_000))
   _ = depot.ngozi.send(correcting_soap(depot, depot.short_day(), 11))
   Customer {

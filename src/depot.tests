@@ -205,10 +205,10 @@ pub fn Depot.collecting(
 
 pub fn Depot.collect(self, id: Str, amount: Amount) { _ = @musa.send(@collecting(id, amount)) }
 
-// Returns a day of Musa's that's ₦18,000 short of stock, and ₦7,000 short of cash.
-pub fn Depot.short_day(self) -> Text {
+// Returns a day of Musa's that's ₦18,000 short of stock, and ₦7,000 short of cash, less any notes.
+pub fn Depot.short_day(self, notes: [ShopLine] = []) -> Text {
   id = @loaded_day()
-  @count(id)
+  _ = @ngozi.send(@counting(id, notes: notes))
   @sell(id)
   id
 }
@@ -245,8 +245,8 @@ pub fn Depot.send_back(self, id: Str) {
 pub fn Depot.clear(self, id: Str) { @bola.send(Server.clearing.clear(@standing(id))) }
 
 // Returns a short day that has cost Musa ₦4,000 by a ruling on its stock, and ₦7,000 for its cash.
-pub fn Depot.cleared_day(self) -> Text {
-  id = @short_day()
+pub fn Depot.cleared_day(self, notes: [ShopLine] = []) -> Text {
+  id = @short_day(notes: notes)
   @accept(id, :cash)
   @contest(id, :stock)
   @bola.send(@ruling(id, :stock, :reduce))
