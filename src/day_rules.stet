@@ -39,7 +39,7 @@ fn has_same_cartons_and_count(a: Figures, b: Figures) -> Bool {
     )
 }
 
-fn has_same_prices(was: Figures, now: Figures) -> Bool {
+pub fn has_same_prices(was: Figures, now: Figures) -> Bool {
   claim if identical(was.load, now.load) { result }
 
   now.load.all((id, line) => was.load.get(id) is not some(it) or it.price == line.price)

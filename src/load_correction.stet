@@ -10,7 +10,7 @@ import ./days { Form }
 import ./headings
 import ./loading
 import ./loading { LoadLine, Loadable }
-import ./state { State }
+import ./state { State, has_same_prices }
 
 pub data LoadEntry { lines: List<LoadLine> }
 pub data LoadForm { form: Form<LoadEntry>, products: List<Loadable> }
@@ -48,7 +48,7 @@ export query form(user: User, db: State, now: Now, id: Text) -> LoadForm {
 export mutation save(edit db: State, edit tx: Tx, id: Text, entry: Edit<LoadEntry>) -> LoadEntry {
   saved = access.day_to(db, access.actor(tx), id, :correct_load, tx.now)
   var day = copy saved
-  day.figures.load = checked(db, entry, saved.figures)
+  day.figures = corrected(db, entry, saved.figures)
   day.clerk_ids.add(tx.user_id)
 
   changes = corrections.describe(db, saved.figures, day.figures)
@@ -57,6 +57,13 @@ export mutation save(edit db: State, edit tx: Tx, id: Text, entry: Edit<LoadEntr
   }
 
   entry_for(db, day.figures)
+}
+
+fn corrected(db: State, entry: Edit<LoadEntry>, saved: Figures) -> Figures {
+  claim if succeeds { identical(result, Figures { ..saved, load: result.load }) }
+  claim if succeeds { has_same_prices(saved, result) }
+
+  Figures { ..saved, load: checked(db, entry, saved) }
 }
 
 // A product that's taken off stays as a line of no cartons, so that its sales can't vanish with it.

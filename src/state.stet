@@ -217,6 +217,7 @@ pub fn State.charged_day_ids(self, driver_id: Str) -> List<Text> {
   spec all_ids = @days.entries().map(it => it.0)
   prove all_ids.all_distinct(it => it)
   prove all_ids.sum(id => @charge_on(driver_id, id)) == @charged(driver_id)
+  prove every id: Text { @charge_on(driver_id, id) == 0 or ids.has(id) }
   proof same_total(ids, all_ids, id => @charge_on(driver_id, id))
   ids
 }
