@@ -1,7 +1,7 @@
 # Notes
 
 ## Open questions
-- **Can a shop's debt be written off, or a wrong note undone once its day is cleared?** No, since a cleared day never changes, and only collections and payments lower a debt. A shop that closes stays on the list with what it owes. The alternative is a supervisor's write-off, with a reason, on the statement.
+- **May a driver see more, or less, of a statement's line from another driver's day?** The ticket has every note and collection lead to its day, but rule 14 keeps a driver out of other drivers' days. So such a line has only its kind, date and amount, which the shop's debt needs to add up, and no driver, van or link. Showing those would mean changing rule 14. If even the date and the amount are too much, the alternative is one undated line for all such days, which wouldn't tell a shopkeeper how her debt came about.
 
 ## Rules that always hold
 1. Every loaded carton ends up as sold, returned, damaged or short, exactly once. A product is never dropped from a load, and nothing else is sold or counted.
@@ -17,7 +17,7 @@
 11. Only a supervisor changes the price list or the vans. A new list price touches no day. A loaded carton's price only changes by an impartial supervisor's recorded correction to the list price, and never under an answer or on a cleared day.
 12. Every change to a day is added to its history, with its time and the name of whoever made it. The history is never rewritten.
 13. Only a supervisor records a repayment, under their own name, and never their own repayment. Nobody repays more than they owe.
-14. A driver sees nobody else's days or debts, and a clerk sees nobody else's repayments. So a day, its history and a repayment always belong to their own driver. A shop's totals are for everyone, though other drivers' days go into them.
+14. A driver sees nobody else's days or debts, and a clerk sees nobody else's repayments. So a day, its history and a repayment always belong to their own driver. A shop's totals are for everyone, though other drivers' days go into them. So are the date and the amount of each line on its statement, but not whose day or which van that was.
 15. Only an admin gives or changes a role, even by an invitation. Whoever else is invited is a driver.
 16. A van that has gone out keeps its plate's letters and digits.
 17. Nobody is given a name that someone else has, even someone who is invited or disabled. People who already share a name keep it.
@@ -26,11 +26,12 @@
 20. No count or sales raise a shop's credit in use above its limit. That's what it owes plus, for each open day, any excess of its note over its collection on that day.
 21. A day's notes together are never worth more than the cartons that didn't come back, at that day's prices.
 22. Only a supervisor lists or changes a shop, or records or cancels its payment. Neither a shop nor a payment is ever deleted.
+23. The lines that anyone sees on a shop's statement, apart from canceled payments, add up to what the shop owes.
 
 ## Who may see and do what
 | Role | Sees | Does |
 |-|-|-|
-| Driver | Their own days and debt, the price list and the list of shops | Enters sales and collections, and accepts or contests each shortage |
+| Driver | Their own days and debt, the price list, and the shops and their statements | Enters sales and collections, and accepts or contests each shortage |
 | Clerk | Every van and day, the price list, the shops and their statements, and their own debt if they've ever been charged | Records loads, and counts returns, damage, money and credit notes |
 | Supervisor | All that a clerk does, every driver's debt, the reports and the people | Keeps the prices, the vans and the shops, corrects a day's prices, rules, sends days back, clears them, records repayments and shops' payments, invites drivers, and disables drivers and clerks |
 | Admin | All that a supervisor does | All that a supervisor does, and gives roles |
@@ -72,4 +73,6 @@ Nobody joins without an invitation. A supervisor can't do a clerk's work, since 
 - Lowering a limit, canceling a payment and clearing a day are never refused because of a limit.
 - A payment straight to the depot is by cash or transfer, and above ₦0. It's refused if the debt isn't the one that was shown. One that was a mistake is canceled with a reason, and stays on the statement.
 - The list of shops has the largest debt first, with each one's limit, debt, credit left and oldest unpaid note. A note has its day's date, whenever that was cleared, and all that a shop has paid settles its oldest notes first.
-- A shop's statement has its cleared notes and collections, each leading to its day, and its payments, with the latest date first.
+- A shop's statement has its cleared notes and collections, and its payments, with the latest date first. A note or a collection names its van and its driver and leads to its day, for those who may see that day.
+- A driver needs no open day to read a statement. They see a payment's date, amount and means, and whether it's canceled. Its time, who recorded it, and who canceled it and why are for clerks and supervisors, as is the total that's being collected on open days.
+- A shop's debt is never written off, and a note stands once its day is cleared. A shop that closes stays on the list with what it owes.
