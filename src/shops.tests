@@ -83,3 +83,19 @@ test "a driver sees every shop's debt, the largest first, even after a restart" 
     expect phone.texts(css("tbody td:first-child")) == ["Corner Store"]
   })
 }
+
+// The table draws a label beside each cell that has a line of its own on a card.
+test "on a phone, a shop's debt is labeled as its limit and its credit left are" with test_tabs {
+  at_depot(depot => {
+    phone = depot.emeka.open_tab("/shops")
+    phone.resize(390, 800)
+    cell = css("tbody tr:first-child [data-label='Owes']")
+    expect phone.texts(css("tbody tr:first-child td:first-child")) == ["Corner Store"]
+    expect phone.texts(cell) == ["₦0"]
+    (owes, limit) = (
+      phone.bounding_box(cell),
+      phone.bounding_box(css("tbody tr:first-child [data-label='Limit']")),
+    )
+    expect owes.x == limit.x and owes.width == limit.width and owes.y > limit.y
+  })
+}

@@ -33,7 +33,7 @@ view ShopsScreen() at "/shops" in Shell {
   live columns = [
     data_table.column("name", "Shop", cell_class: "wrap"),
     data_table.column("limit", "Limit", searchable: false),
-    data_table.column("owed", "Owes", cell_class: "card-top", searchable: false),
+    data_table.column("owed", "Owes", searchable: false),
     data_table.column("credit_left", "Credit left", searchable: false),
     data_table.column("unpaid_since", "Unpaid since", searchable: false),
     data_table.actions_column("Edit"),
