@@ -12,7 +12,7 @@ import ./day_report { Standing }
 import ./depot { Depot, at_depot }
 import ./load_correction { LoadEntry }
 import ./loading { LoadLine, NewLoad }
-import ./payments { ShopDebt }
+import ./payments { ShopDebt, last_payment_id }
 import ./plain_depot { DayStep, Person, PlainDepot, Step, Van, Verdict }
 import ./price_correction { Prices }
 import ./prices { Details }
@@ -295,8 +295,8 @@ fn Scene.send(edit self, model: PlainDepot, by: Person, step: Step) {
       client.send(Server.payments.record(Seen.of(debt), as_amount(amount), :transfer))
     }
     :cancel_last_payment(shop) => {
-      entries = @admin().send(Server.shop_statement.of(@shop_ids()[shop])).entries
-      id = entries.first_where(entry => entry.item is :payment(_, _))?.id else "none"
+      statement = @admin().send(Server.shop_statement.of(@shop_ids()[shop]))
+      id = last_payment_id(statement) else "none"
       client.send(Server.payments.cancel(id, "A slip."))
     }
     :next_date => wait(24h)
@@ -377,9 +377,7 @@ fn Scene.check_statement(self, model: PlainDepot, shop: Int) {
     )
   }
 
-  shown = entries.map(
-    it => (if it.item is :note(_) { it.amount } else { -it.amount }, it.cancellation is not none)
-  )
+  shown = entries.map(it => (if it.item is :note { it.amount } else { -it.amount }, it.is_canceled))
   expect shown.sorted() == lines.map(it => (in_naira(it.0), it.1)).sorted()
 }
 

@@ -17,9 +17,17 @@ pub fn paying(depot: Depot, amount: Amount) -> ExportCall<()> {
   Server.payments.record(Seen.of(debt), amount, :cash)
 }
 
+pub fn last_payment_id(statement: ShopStatement) -> Text? {
+  for entry in statement.entries {
+    if entry.source is :depot(id, _, _, _) { return id }
+  }
+
+  none
+}
+
 pub fn canceling_last_payment(depot: Depot) -> ExportCall<()> {
-  paid = tobis_statement(depot).entries.first_where(it => it.item is :payment(_, _))
-  Server.payments.cancel(paid?.id else panic("she has paid"), "Wrong shop.")
+  id = last_payment_id(tobis_statement(depot)) else panic("she has paid")
+  Server.payments.cancel(id, "Wrong shop.")
 }
 
 test "a payment settles the oldest note first, and one that's canceled is owed again" {
@@ -36,8 +44,10 @@ test "a payment settles the oldest note first, and one that's canceled is owed a
     depot.bola.send(canceling)
     expect depot.bola.send(canceling) fails e and e.message.contains("already been canceled")
     expect depot.tobi() == (100_000, 0, 1)
-    expect tobis_statement(depot).entries.map(it => (it.amount, it.cancellation))
-      == [(10_000, "Canceled by Bola: Wrong shop."), (90_000, none), (80_000, none), (90_000, none)]
+    entries = tobis_statement(depot).entries
+    expect entries.map(it => (it.amount, it.is_canceled))
+      == [(10_000, true), (90_000, false), (80_000, false), (90_000, false)]
+    expect entries[0].source is :depot(_, _, _, why) and why == "Canceled by Bola: Wrong shop."
   })
 }
 

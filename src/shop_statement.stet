@@ -11,16 +11,19 @@ import ./shops { ShopListing }
 import ./state { PaidBy, State }
 import ./vans
 
-pub type ShopItem = note(van: Text) | collection(van: Text) | payment(means: PaidBy, at: Moment)
+pub type ShopItem = note | collection | payment(PaidBy)
 
-// `id` is the day's or the payment's, and `by` is the day's driver or whoever recorded the payment.
+// The day or the payment that a line comes from.
+pub type Source =
+  | day(id: Text, van: Text, driver: Text)
+  | depot(id: Text, at: Moment, recorded_by: Text, cancellation: Text?)
+
 pub data ShopEntry {
-  id: Text,
   date: time.Date,
   item: ShopItem,
   amount: Naira,
-  by: Text,
-  cancellation: Text? = none,
+  is_canceled: Bool = false,
+  source: Source,
 }
 
 pub data ShopStatement {
@@ -45,24 +48,23 @@ export query of(user: User, db: State, shop_id: Text) -> ShopStatement {
 fn entries(db: State, viewer: Viewer, shop_id: Str) -> List<ShopEntry> {
   var found = List<ShopEntry>()
   for (id, day) in access.cleared_days_of_shop(db, viewer, shop_id) {
-    (van, by) = (vans.find(db, day.van_id).name, account.name_of(db, day.driver_id))
+    source = Source.day(id, vans.find(db, day.van_id).name, account.name_of(db, day.driver_id))
     if day.figures.collections.get(shop_id) is some(amount) {
-      found.push(ShopEntry { id, date: day.date, item: :collection(van), amount, by })
+      found.push(ShopEntry { date: day.date, item: :collection, amount, source })
     }
 
     if day.figures.count?.notes.get(shop_id) is some(amount) {
-      found.push(ShopEntry { id, date: day.date, item: :note(van), amount, by })
+      found.push(ShopEntry { date: day.date, item: :note, amount, source })
     }
   }
 
   for (id, paid) in access.payments(db, viewer, shop_id) {
     found.push(ShopEntry {
-      id,
       date: depot_date(paid.at),
-      item: :payment(paid.means, paid.at),
+      item: :payment(paid.means),
       amount: paid.amount,
-      by: account.name_of(db, paid.recorded_by),
-      cancellation: paid.cancellation,
+      is_canceled: paid.cancellation is not none,
+      source: :depot(id, paid.at, account.name_of(db, paid.recorded_by), paid.cancellation),
     })
   }
 

@@ -33,7 +33,7 @@ view ShopStatementScreen(shop_id: Text) at "/shops/{shop_id}" in Shell {
     <p class="empty">"No cleared day has a note from this shop."</p>
   }
   <ul class="list statement">
-    for entry in @statement.entries key (entry.id, entry.item is :note(_)) {
+    for entry in @statement.entries key row_key(entry) {
       <ShopEntryRow entry={entry} may_cancel={@statement.may_record}/>
     }
   </ul>
@@ -52,31 +52,23 @@ view ShopTotals(shop: ShopListing) {
   </dl>
 }
 
-view ShopEntryRow(entry: ShopEntry, may_cancel: Bool) {
-  live when = if entry.item is :payment(_, at) {
-    words.moment_with_year(at)
-  } else {
-    words.date_with_year(entry.date)
+fn row_key(entry: ShopEntry) -> (Text, Bool) {
+  match entry.source {
+    :day(id, _, _) | :depot(id, _, _, _) => (id, entry.item is :note)
   }
+}
 
+view ShopEntryRow(entry: ShopEntry, may_cancel: Bool) {
   var is_canceling = false
 
   <li>
-    <div>
-      match entry.item {
-        :note(van) => <a href="/days/{entry.id}">"Credit note on {van}"</a>
-        :collection(van) => <a href="/days/{entry.id}">"Collected on {van}"</a>
-        :payment(means, _) => <span>{words.paid_by(means)}</span>
-      }
-      <small>"{entry.by} · {@when}"</small>
-      if entry.cancellation is some(why) { <small>{why}</small> }
-    </div>
-    if entry.item is :note(_) {
+    <EntryWords entry={entry}/>
+    if entry.item is :note {
       <strong class="number">{naira(entry.amount)}</strong>
-    } else if entry.cancellation is not none {
+    } else if entry.is_canceled {
       <del class="number muted">{naira(-entry.amount)}</del>
     } else {
-      if may_cancel and entry.item is :payment(_, _) {
+      if may_cancel and entry.item is :payment(_) {
         <button
           class="ghost small"
           aria-label="Cancel the payment of {naira(entry.amount)}"
@@ -87,17 +79,35 @@ view ShopEntryRow(entry: ShopEntry, may_cancel: Bool) {
       }
       <strong class="number success">{naira(-entry.amount)}</strong>
     }
-    if @is_canceling {
+    if @is_canceling and entry.source is :depot(id, _, _, _) {
       <ReasonDialog
         title="Cancel the payment of {naira(entry.amount)}"
         detail="It stays on the statement, and the shop owes that amount again."
         question="What was wrong with it?"
         accept="Cancel the payment"
         on.close={@is_canceling = false}
-        on.send={await Server.payments.cancel(entry.id, value)}
+        on.send={await Server.payments.cancel(id, value)}
       />
     }
   </li>
+}
+
+view EntryWords(entry: ShopEntry) {
+  (what, date) = (words.shop_item(entry.item), words.date_with_year(entry.date))
+
+  <div>
+    match entry.source {
+      :day(id, van, driver) => {
+        <a href="/days/{id}">"{what} on {van}"</a>
+        <small>"{driver} · {date}"</small>
+      }
+      :depot(_, at, recorded_by, cancellation) => {
+        <span>{what}</span>
+        <small>"{recorded_by} · {words.moment_with_year(at)}"</small>
+        if cancellation is some(why) { <small>{why}</small> }
+      }
+    }
+  </div>
 }
 
 view PaymentDialog(shop: ShopListing, on.close) {

@@ -4,6 +4,7 @@ import time
 import ../../share/depot_time { depot_clock, depot_date }
 import ../../src/day { Action, Stage }
 import ../../src/roles { Role }
+import ../../src/shop_statement { ShopItem }
 import ../../src/state { Category, Means, PaidBy }
 
 pub table role(of: Role) -> Str {
@@ -28,6 +29,14 @@ pub table means(of: Means) -> Str {
 pub table paid_by(of: PaidBy) -> Str {
   :cash     => "Paid in cash"
   :transfer => "Paid by transfer"
+}
+
+pub fn shop_item(of: ShopItem) -> Str {
+  match of {
+    :note => "Credit note"
+    :collection => "Collected"
+    :payment(by) => paid_by(by)
+  }
 }
 
 pub table stage(of: Stage) -> Str {
