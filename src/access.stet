@@ -5,11 +5,12 @@ import time
 import server/backend { Tx, User }
 import server/private_rows { Private }
 import ../share/depot_time { depot_deadline }
+import ../share/money { Amount }
 import ./day { Action, Day, actions }
 import ./headings
 import ./roles
 import ./roles { Role }
-import ./state { Event, Payment, Repayment, State, inside }
+import ./state { Event, Repayment, State, inside }
 
 // Who is asking. Only this module can make one, so an export can't ask as someone else.
 pub check Viewer { pub readonly id: Text, pub readonly role: Role }
@@ -46,7 +47,7 @@ pub fn Viewer.permit(self, duty: Duty) {
 
 // ## Days
 
-// Every private row belongs to a driver. This is the only way for an export to look inside one.
+// Every private row belongs to a driver. This is the only way for an export to get a whole one.
 pub fn Viewer.read<T>(self, stored: Private<T>) -> read T? {
   from stored
 
@@ -207,14 +208,30 @@ pub fn repayments(db: State, viewer: Viewer, driver_id: Str) -> List<(Text, Repa
 }
 
 // ## Shops
-// Everyone sees a shop's totals, but not the days and the payments that they come from.
+// Everyone sees what has gone into a shop's debt, but a driver doesn't see whose day it was.
 
-pub fn cleared_days_of_shop(db: State, viewer: Viewer, shop_id: Str) -> List<(Text, Day)> {
-  viewer.permit(:see_depot)
-  db.days.all_by(it => it.shop_date).under(shop_id).keys().map(id => (id, day(db, viewer, id)))
+// All that anyone may know of a cleared day that isn't theirs.
+pub data ShopPart { date: time.Date, note: Amount, collected: Amount }
+
+fn shop_part(stored: Private<Day>, shop_id: Str) -> ShopPart? {
+  day = try stored.read(private_rows.read_as(stored.owner))
+  if not day.is_cleared() { return none }
+  ShopPart {
+    date: day.date,
+    note: day.figures.note_from(shop_id),
+    collected: day.figures.collected_from(shop_id),
+  }
 }
 
-pub fn payments(db: State, viewer: Viewer, shop_id: Str) -> List<(Text, Payment)> {
-  viewer.permit(:see_depot)
-  db.payments.all_with_key(it => it.shop, shop_id).to_list()
+// `whole` is the day and its id, if the viewer may see it.
+pub data ShopDay { part: ShopPart, whole: (Text, Day)? }
+
+pub fn cleared_days_of_shop(db: State, viewer: Viewer, shop_id: Str) -> List<ShopDay> {
+  db.days.all_by(it => it.shop_date).under(shop_id).keys().map(id => {
+    stored = db.days.get(id) else panic("it's in the index")
+    ShopDay {
+      part: shop_part(stored, shop_id) else panic("that index has only cleared days"),
+      whole: viewer.read(stored).map(day => (copy id, copy day)),
+    }
+  })
 }

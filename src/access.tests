@@ -1,6 +1,6 @@
 import calls { ExportCall }
 import server/access_test { Customer }
-import server/scenarios { TestClient, anonymous }
+import server/scenarios { Reply, TestClient, anonymous }
 import server/two_worlds
 import ./account { joined, signed_in }
 import ./debts { repaying }
@@ -13,6 +13,7 @@ import ./price_correction { correcting_malt }
 import ./history
 import ./clearing
 import ./shortages
+import ./shop_statement
 
 // This fails if a driver can see or change what's another's, or if anyone can use what their role
 // may not. It finds each export by itself.
@@ -24,6 +25,7 @@ test "each route keeps drivers apart" with scenarios {
     :shared("/_calls/prices/list"),
     :shared("/_calls/shops/list"),
     :shared("/_calls/shops/names"),
+    :shared_reply("/_calls/shop_statement/of"),  // The tests below check what it leaves out.
   ])
 }
 
@@ -97,6 +99,24 @@ test "a driver can't tell that another has gone out at all" with scenarios {
       () => depot.ngozi.post_call(depot.loading(depot.ikeja, depot.musa_id)),
     )
   })
+}
+
+test "a driver can't tell who took a shop's note, or in which van" with scenarios {
+  set_time_limit(10m)
+  two_worlds.run(play, worlds => {
+    (depot, (tunde, _)) = (open_depot(), invited("Tunde"))
+    _ = worlds.secretly_either(
+      owner: depot.ngozi,
+      outsiders: [tunde],
+      () => giving_credit(depot),
+      () => giving_credit(depot.for_emeka()),
+    )
+  })
+}
+
+fn giving_credit(depot: Depot) -> Reply {
+  _ = depot.credit_day()
+  depot.ngozi.post_call(Server.shop_statement.of(depot.mama_tobi))
 }
 
 // The test of every route can't repeat a write that only works once. So this takes one day through
@@ -179,7 +199,7 @@ fn set_up_driver(name: Str) -> Customer {
       "/_calls/shortages/rule", "/_calls/clearing/*", "/_calls/debts/balances",
       "/_calls/debts/repay", "/_calls/debts/cancel", "/_calls/reports/*",
       "/_calls/price_correction/*", "/_calls/shops/add", "/_calls/shops/update",
-      "/_calls/payments/*", "/_calls/shop_statement/*",
+      "/_calls/payments/*",
     ],
     refused: [
       (signed_out, "/_calls/account/me"),

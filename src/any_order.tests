@@ -368,17 +368,36 @@ fn Scene.check_shops(self, model: PlainDepot) {
   }
 }
 
-fn Scene.check_statement(self, model: PlainDepot, shop: Int) {
-  entries = @admin().send(Server.shop_statement.of(@shop_ids()[shop])).entries
-  var lines = model.payments.filter(it => it.shop == shop).map(it => (-it.amount, it.is_canceled))
-  for day in model.cleared_days() {
-    lines.extend(
-      [(day.notes[shop], false), (-day.collections[shop], false)].filter(it => it.0 != 0)
-    )
+// Everyone sees the same lines, but a driver is only told where those of their own days came from.
+fn Scene.check_statement(self, model: PlainDepot, shop: Int, viewer: Person) {
+  statement = @clients[Int(viewer)].send(Server.shop_statement.of(@shop_ids()[shop]))
+  is_staff = model.role(viewer) is not :driver
+  var lines = model.payments
+    .filter(it => it.shop == shop)
+    .map(it => (-it.amount, it.is_canceled, Text(if is_staff { "the depot" } else { "" })))
+  for at, day in model.days {
+    if day.charged is none { continue }
+    source = if is_staff or day.driver == viewer { copy @day_ids[at] } else { Text("") }
+    for amount in [day.notes[shop], -day.collections[shop]] {
+      if amount != 0 { lines.push((amount, false, source)) }
+    }
   }
 
-  shown = entries.map(it => (if it.item is :note { it.amount } else { -it.amount }, it.is_canceled))
-  expect shown.sorted() == lines.map(it => (in_naira(it.0), it.1)).sorted()
+  shown = statement.entries.map(it => {
+    source: Text = match it.source {
+      :day(id, _, _) => id
+      :depot(_, _, _, _) => "the depot"
+      :withheld => ""
+    }
+
+    (if it.item is :note { it.amount } else { -it.amount }, it.is_canceled, source)
+  })
+
+  expect shown.sorted() == lines.map(it => (in_naira(it.0), it.1, it.2)).sorted()
+  expect shown.filter(it => not it.1).sum(it => it.0) == statement.shop.owed
+  expect statement.entries.map(it => it.date).reversed()
+    == statement.entries.map(it => it.date).sorted()
+  expect statement.may_record == model.supervises(viewer)
 }
 
 // Someone whose role has changed sees by their new one, but never loses sight of their own days.
@@ -392,8 +411,7 @@ fn Scene.check_what_is_seen(self, model: PlainDepot, viewer: Person) {
   }
 
   expect client.send(Server.history.days(none)).days.map(day => day.id) == visible
-  expect (client.send(Server.shop_statement.of(@depot.mama_tobi)) succeeds)
-    == (model.role(viewer) is not :driver)
+  for shop in 0..2 { @check_statement(model, shop, viewer) }
   for other in Person.all {
     expect (client.send(Server.debts.statement(@ids[Int(other)])) succeeds)
       == (other == viewer or model.supervises(viewer))
@@ -438,7 +456,6 @@ fn compare_run(depot: Depot, seed: u32, moves: Int, sorts: [Sort]) -> PlainDepot
 
   for at in 0..model.days.size { scene.check_day(model, at) }
   for person in Person.all { scene.check_what_is_seen(model, person) }
-  for shop in 0..2 { scene.check_statement(model, shop) }
   scene.check_report(model)
   model
 }

@@ -21,6 +21,7 @@ import ./state { database }
 // Only these can look inside a driver's private rows. That doesn't cover a copy of what they read.
 claim never uses private_rows.read_as except [
   access.Viewer.read,
+  access.shop_part,
   state.State.rules,
   state.State.invariants,
 ]
@@ -28,11 +29,15 @@ claim never uses private_rows.read_as except [
 // A clerk may read a driver's days but not their repayments, so each kind of row has its own way
 // in.
 claim never uses access.Viewer.read except [
+  access.cleared_days_of_shop,
   access.day,
   access.events,
   access.repayment,
   access.repayments,
 ]
+
+// A shop's part of a day is opened for anyone, so it's only for that shop's statement.
+claim never uses access.shop_part except [access.cleared_days_of_shop]
 
 fn main() {
   system.private_file_modes()  // so that this machine's other users can't read what it saves

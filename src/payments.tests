@@ -111,17 +111,13 @@ test "of a payment and a collection of a whole debt that arrive together, just o
   })
 }
 
-test "only a supervisor records or cancels a payment, and a driver can't read the statement" {
+test "only a supervisor records or cancels a payment" {
   at_depot(depot => {
     _ = depot.credit_day()
     depot.bola.send(paying(depot, 1_000))
     for other in [copy depot.musa, copy depot.ngozi] {
       expect other.send(paying(depot, 1)) fails e and e.kind is :forbidden
       expect other.send(canceling_last_payment(depot)) fails e and e.kind is :forbidden
-    }
-
-    for driver in [copy depot.musa, copy depot.emeka] {
-      expect driver.send(Server.shop_statement.of(depot.mama_tobi)) fails e and e.kind is :forbidden
     }
   })
 }
@@ -181,7 +177,6 @@ test "a supervisor records payments and cancels one, and a clerk reads the state
 
     yard.visit("/shops/{depot.corner_store}")
     expect yard.is_visible("No cleared day has a note from this shop.")
-    expect depot.emeka.open_tab("/shops").count(css("tbody a")) == 0
   })
 }
 

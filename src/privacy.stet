@@ -9,7 +9,6 @@ import ./debts
 import ./load_correction
 import ./roles { Role }
 import ./sales
-import ./shop_statement
 import ./state { State }
 
 fn refusal<T, E>(query: fn() -> T fails E) -> E? {
@@ -85,17 +84,4 @@ pub fn anothers_repayment_stays_closed(user: User, db: State, driver_id: Text, i
   viewer = access.viewer(user)
   refusal(() => access.repayment(db, viewer, driver_id, id)) is not none
     and refusal(() => access.repayments(db, viewer, driver_id)) is not none
-}
-
-// A driver who asks for a shop's statement gets the same refusal whatever is saved.
-pub fn a_shops_statement_is_hidden(user: User, db: State, shop_id: Text) -> ProofOnly<Bool>
-    fails nothing {
-  claim result
-
-  if user.role != Role.driver.rank() { return proof_only(true) }
-  (real, empty) = (
-    refusal(() => shop_statement.of(user, db, shop_id)),
-    refusal(() => shop_statement.of(user, State {}, shop_id)),
-  )
-  proof_only(real is not none and identical(real, empty))
 }

@@ -1,4 +1,4 @@
-// One shop's notes, collections and payments, which clerks and supervisors can see.
+// One shop's notes, collections and payments, which a driver may show to its keeper.
 import calls
 import widgets/dialog
 import ../../share/money { naira }
@@ -24,16 +24,16 @@ view ShopStatementScreen(shop_id: Text) at "/shops/{shop_id}" in Shell {
     }
   </header>
   <ShopTotals shop={@shop}/>
-  if @statement.open_collections > 0 {
+  if @statement.open_collections is some(collected) and collected > 0 {
     <p class="muted">
-      "Drivers have collected {naira(@statement.open_collections)} of this debt, which comes off as their days are cleared."
+      "Drivers have collected {naira(collected)} of this debt, which comes off as their days are cleared."
     </p>
   }
   if @statement.entries.is_empty() {
     <p class="empty">"No cleared day has a note from this shop."</p>
   }
   <ul class="list statement">
-    for entry in @statement.entries key row_key(entry) {
+    for position, entry in @statement.entries key row_key(entry, position) {
       <ShopEntryRow entry={entry} may_cancel={@statement.may_record}/>
     }
   </ul>
@@ -52,9 +52,10 @@ view ShopTotals(shop: ShopListing) {
   </dl>
 }
 
-fn row_key(entry: ShopEntry) -> (Text, Bool) {
+fn row_key(entry: ShopEntry, position: Int) -> (Text, Bool) {
   match entry.source {
     :day(id, _, _) | :depot(id, _, _, _) => (id, entry.item is :note)
+    :withheld => ("{position}", false)
   }
 }
 
@@ -105,6 +106,11 @@ view EntryWords(entry: ShopEntry) {
         <span>{what}</span>
         <small>"{recorded_by} · {words.moment_with_year(at)}"</small>
         if cancellation is some(why) { <small>{why}</small> }
+      }
+      :withheld => {
+        <span>{what}</span>
+        <small>{date}</small>
+        if entry.is_canceled { <small>"Canceled"</small> }
       }
     }
   </div>

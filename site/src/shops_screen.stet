@@ -57,10 +57,7 @@ view ShopsScreen() at "/shops" in Shell {
   <DataTable table={@table} label="Shops" empty="There are no shops yet.">
     view cell(row, field) {
       match field {
-        "name" if @me.duties.has(:see_depot) => <a class="row-link" href="/shops/{row.id}">
-          {row.name}
-        </a>
-        "name" => "{row.name}"
+        "name" => <a class="row-link" href="/shops/{row.id}">{row.name}</a>
         "limit" => "{naira(row.limit)}"
         "owed" => "{naira(row.owed)}"
         "credit_left" => "{naira(row.credit_left)}"
