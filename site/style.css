@@ -41,6 +41,7 @@ fieldset[name=code], fieldset[name=part] { display: contents }
 .me small { display: block; color: #c5dbd1 }
 .month strong { min-width: 8.5rem; text-align: center }
 :is(.statement, .price-differences) small { display: block }
+.shop-name, .statement li > div { overflow-wrap: anywhere }
 .stats dt + dd { font-size: clamp(1.25rem, 2.2vw, 1.9rem) }
 .short-form { max-width: 28rem }
 

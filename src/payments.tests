@@ -12,9 +12,9 @@ pub fn tobis_statement(depot: Depot) -> ShopStatement {
   depot.ngozi.send(Server.shop_statement.of(depot.mama_tobi))
 }
 
-pub fn paying(depot: Depot, amount: Amount) -> ExportCall<()> {
+pub fn paying(depot: Depot, amount: Amount, means: PaidBy = :cash) -> ExportCall<()> {
   debt = ShopDebt { shop_id: depot.mama_tobi, owed: depot.shop(depot.mama_tobi).owed }
-  Server.payments.record(Seen.of(debt), amount, :cash)
+  Server.payments.record(Seen.of(debt), amount, means)
 }
 
 pub fn last_payment_id(statement: ShopStatement) -> Text? {

@@ -1,7 +1,10 @@
+import calls { Edit }
 import test_tabs { BrowserTab, css }
 import server/scenarios { anonymous, wait }
 import ./depot { Depot, at_depot }
 import ./payments { canceling_last_payment, paying }
+import ./shops { ShopDetails }
+import ./vans { VanDetails }
 
 with scenarios
 with test_tabs
@@ -32,6 +35,106 @@ test "a driver opens a statement from the list, and a note gets its line once it
     expect not phone.is_visible(no_lines)
     phone.click("Credit note on Ikeja")
     expect phone.address() == "/days/{id}" and phone.has_text(css("h1"), "Ikeja")
+  })
+}
+
+// On 2 March, Musa collects ₦60,000 from Mama Tobi, and she signs for ₦50,000. Returns that day.
+fn second_day(depot: Depot) -> Text {
+  _ = depot.credit_day()
+  wait(24h)
+  in_musas_van = Depot { ..depot, emeka: depot.musa, emeka_id: depot.musa_id, yaba: depot.ikeja }
+  id = in_musas_van.malt_day()
+  depot.collect(id, 60_000)
+  depot.count_malt_day(id, 100_000, note: 50_000)
+  id
+}
+
+// That day is cleared, and on 3 March she pays ₦30,000 by transfer.
+fn third_day(depot: Depot) {
+  depot.clear(second_day(depot))
+  wait(24h)
+  depot.bola.send(paying(depot, 30_000, means: :transfer))
+}
+
+const musas_lines: List<Text> = [
+  "Credit note on Ikeja", "Musa · Tue 2 Mar 2027", "₦50,000",
+  "Collected on Ikeja", "Musa · Tue 2 Mar 2027", "−₦60,000",
+  "Credit note on Ikeja", "Musa · Mon 1 Mar 2027", "₦90,000",
+]
+
+test "a day's note and collection come above the older note, once it's cleared" {
+  at_depot(depot => {
+    id = second_day(depot)
+    phone = depot.musa.open_tab("/shops/{depot.mama_tobi}")
+    expect totals(phone) == ["₦90,000", "Unpaid since Mon 1 Mar 2027", "₦100,000", "₦10,000"]
+    expect lines(phone) == musas_lines[6..]
+
+    depot.clear(id)
+    phone.reload()
+    expect totals(phone) == ["₦80,000", "Unpaid since Mon 1 Mar 2027", "₦100,000", "₦20,000"]
+    expect lines(phone) == musas_lines
+  })
+}
+
+test "a driver with no open day sees a payment, and that it's canceled, but not why" {
+  at_depot(depot => {
+    third_day(depot)
+    phone = depot.musa.open_tab("/shops/{depot.mama_tobi}")
+    expect totals(phone) == ["₦50,000", "Unpaid since Tue 2 Mar 2027", "₦100,000", "₦50,000"]
+    expect lines(phone)[..3] == ["Paid by transfer", "Wed 3 Mar 2027", "−₦30,000"]
+    expect lines(phone)[3..] == musas_lines and phone.count(css("del")) == 0
+
+    depot.bola.send(canceling_last_payment(depot))
+    phone.reload()
+    expect totals(phone) == ["₦80,000", "Unpaid since Mon 1 Mar 2027", "₦100,000", "₦20,000"]
+    expect lines(phone)[..4] == ["Paid by transfer", "Wed 3 Mar 2027", "Canceled", "−₦30,000"]
+    expect lines(phone)[4..] == musas_lines and phone.texts(css("del")) == ["−₦30,000"]
+    expect not phone.received_text().contains("Wrong shop")
+  })
+}
+
+test "a driver and a clerk only read a statement, and a supervisor can still change it" {
+  at_depot(depot => {
+    third_day(depot)
+    address = "/shops/{depot.mama_tobi}"
+    expect depot.musa.open_tab(address).count(css("main button")) == 0
+    expect depot.musa.send(paying(depot, 1)) fails e and e.kind is :forbidden
+    expect depot.musa.send(canceling_last_payment(depot)) fails e and e.kind is :forbidden
+
+    (yard, desk) = (depot.ngozi.open_tab(address), depot.bola.open_tab(address))
+    expect lines(yard)[..3] == ["Paid by transfer", "Bola · Wed 3 Mar 2027, 10:00", "−₦30,000"]
+    expect lines(yard)[3..] == musas_lines and lines(desk) == lines(yard)
+    expect yard.count(css("main button")) == 0
+    expect desk.texts(css("main button")) == ["Record a payment", "Cancel"]
+  })
+}
+
+test "a driver who has never been loaded opens a statement that has no lines" {
+  at_depot(depot => {
+    phone = depot.emeka.open_tab("/shops")
+    phone.resize(390, 800)
+    phone.click("Corner Store")
+    expect totals(phone) == ["₦0", "₦500,000", "₦500,000"]
+    expect lines(phone).is_empty() and phone.is_visible(no_lines)
+  })
+}
+
+test "a statement fits a phone, even with the longest names and the largest limit" {
+  at_depot(depot => {
+    third_day(depot)
+    if each(false, true) {
+      largest = ShopDetails { name: "W".repeat(60), limit: 999_999_999.99 }
+      change = Edit.of(depot.shop(depot.mama_tobi).details, largest)
+      _ = depot.bola.send(Server.shops.update(depot.mama_tobi, change))
+      van = VanDetails { name: "Ikeja", plate: "KJA-482XA" }
+      renaming = Edit.of(van, VanDetails { ..van, name: largest.name })
+      _ = depot.bola.send(Server.vans.update(depot.ikeja, renaming))
+    }
+
+    phone = depot.musa.open_tab("/shops/{depot.mama_tobi}")
+    phone.resize(390, 800)
+    expect phone.count(css(".statement li")) == 4
+    expect not phone.overflows_horizontally(css("html, main, h1, .stats dd, .statement li"))
   })
 }
 
