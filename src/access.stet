@@ -214,6 +214,14 @@ pub fn repayments(db: State, viewer: Viewer, driver_id: Str) -> List<(Text, Repa
 pub data ShopPart { date: time.Date, note: Amount, collected: Amount }
 
 fn shop_part(stored: Private<Day>, shop_id: Str) -> ShopPart? {
+  claim if result is some(part) {
+    inside(stored) is some(day)
+      and day.charges is not none
+      and part.date == day.date
+      and part.note == (day.figures.count?.notes.get(shop_id) else 0)
+      and part.collected == (day.figures.collections.get(shop_id) else 0)
+  }
+
   day = try stored.read(private_rows.read_as(stored.owner))
   if not day.is_cleared() { return none }
   ShopPart {
@@ -227,7 +235,14 @@ fn shop_part(stored: Private<Day>, shop_id: Str) -> ShopPart? {
 pub data ShopDay { part: ShopPart, whole: (Text, Day)? }
 
 pub fn cleared_days_of_shop(db: State, viewer: Viewer, shop_id: Str) -> List<ShopDay> {
-  db.days.all_by(it => it.shop_date).under(shop_id).keys().map(id => {
+  claim result.sum(it => it.part.note.units - it.part.collected.units) == db.lent(shop_id)
+  claim every it in result {
+    if it.whole is some((id, _)) {
+      db.days.row(id)?.owner == viewer.id or viewer.role is not :driver
+    }
+  }
+
+  db.shop_day_ids(shop_id).map(id => {
     stored = db.days.get(id) else panic("it's in the index")
     ShopDay {
       part: shop_part(stored, shop_id) else panic("that index has only cleared days"),

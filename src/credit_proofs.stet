@@ -15,6 +15,20 @@ spec fn State.kobo_of(self, shop_id: Str, total: Total) -> Int {
   @days.sum(row => kobo_in(row, shop_id, total))
 }
 
+spec fn deals_with(day: Day, shop_id: Str) -> Bool {
+  day.figures.count?.notes.get(shop_id) is not none or day.figures.collections.has(shop_id)
+}
+
+// A day's note less its collection, in kobo, once it's cleared.
+pub spec fn State.lent_on(self, shop_id: Str, day_id: Str) -> Int {
+  row = @days.row(day_id) else return 0
+  kobo_in(row, shop_id, :owed)
+}
+
+pub spec fn State.lent(self, shop_id: Str) -> Int { @kobo_of(shop_id, :owed) }
+
+pub spec fn State.paid(self, shop_id: Str) -> Int { @payments.sum(it => kobo_paid(it, shop_id)) }
+
 pub spec fn State.shops_add_up(self) -> Bool {
   opaque
 

@@ -6,6 +6,7 @@ import ../share/money { Naira }
 import ./access
 import ./access { ShopDay, ShopPart, Viewer }
 import ./account
+import ./roles { Role }
 import ./shops
 import ./shops { ShopListing }
 import ./state { PaidBy, Payment, State }
@@ -35,7 +36,31 @@ pub data ShopStatement {
   may_record: Bool,
 }
 
+// What a line adds to the debt, as someone who reads it would reckon.
+spec fn kobo_added(entry: ShopEntry) -> Int {
+  if entry.is_canceled { return 0 }
+  if entry.item is :note { entry.amount.units } else { -entry.amount.units }
+}
+
+spec fn is_for_driver(db: State, driver_id: Str, source: Source) -> Bool {
+  match source {
+    :day(id, _, _) => db.days.row(id)?.owner == driver_id
+    :depot(_, _, _, _) => false
+    :withheld => true
+  }
+}
+
 export query of(user: User, db: State, shop_id: Text) -> ShopStatement {
+  // Whoever asks, the lines add up to the debt. Every mutation keeps `shops_add_up` true.
+  claim if succeeds and db.shops_add_up() {
+    result.entries.sum(kobo_added) == result.shop.owed.units
+  }
+
+  claim if succeeds and user.role == Role.driver.rank() {
+    result.open_collections is none
+      and every entry in result.entries { is_for_driver(db, user.id, entry.source) }
+  }
+
   viewer = access.viewer(user)
   ShopStatement {
     shop: shops.listing(db, shop_id),
@@ -51,13 +76,41 @@ export query of(user: User, db: State, shop_id: Text) -> ShopStatement {
 
 // The latest comes first.
 fn entries(db: State, viewer: Viewer, shop_id: Str) -> List<ShopEntry> {
-  from_days = access.cleared_days_of_shop(db, viewer, shop_id).flat_map(it => day_entries(db, it))
-  payments = db.payments.all_with_key(it => it.shop, shop_id).to_list()
-  found = from_days + payments.map(((id, paid)) => payment_entry(db, viewer, id, paid))
+  claim if succeeds {
+    result.sum(kobo_added) == db.lent(shop_id) - db.paid(shop_id)
+  }
+
+  claim if succeeds and viewer.role is :driver {
+    every entry in result { is_for_driver(db, viewer.id, entry.source) }
+  }
+
+  (days, payments) = (access.cleared_days_of_shop(db, viewer, shop_id), db.payments_of(shop_id))
+  var found = List<ShopEntry>()
+  for at, shop_day in days {
+    invariant found.sum(kobo_added)
+      == days[..at].sum(it => it.part.note.units - it.part.collected.units)
+    invariant viewer.role is not :driver
+      or every it in found { is_for_driver(db, viewer.id, it.source) }
+
+    found.extend(day_entries(db, shop_day))
+  }
+
+  found.extend(payments.map(((id, paid)) => payment_entry(db, viewer, id, paid)))
+  prove found.sum(kobo_added) == db.lent(shop_id) - db.paid(shop_id)
   found.sorted_by(entry => entry.date).reversed()
 }
 
 fn day_entries(db: State, shop_day: ShopDay) -> List<ShopEntry> {
+  claim if succeeds {
+    result.sum(kobo_added) == shop_day.part.note.units - shop_day.part.collected.units
+  }
+
+  claim if succeeds {
+    every entry in result {
+      entry.source is :withheld or (entry.source is :day(id, _, _) and shop_day.whole?.0 == id)
+    }
+  }
+
   ShopPart { date, note, collected } = shop_day.part
   source: Source = match shop_day.whole {
     some((id, day)) => :day(id, vans.find(db, day.van_id).name, account.name_of(db, day.driver_id))

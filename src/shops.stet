@@ -35,6 +35,8 @@ export query names(_user: User, db: State) -> List<ShopName> {
 }
 
 pub fn listing(db: State, id: Str) -> ShopListing {
+  claim if succeeds { result.owed == db.ledger(id).owed }
+
   (shop, totals) = (find(db, id), db.ledger(id))
   ShopListing {
     id,

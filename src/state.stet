@@ -65,8 +65,9 @@ pub data DayIndexes {
   charged_driver: store.Index<Text>,
   open_van: store.Index<Text>,
   open_driver: store.Index<Text>,
-  // Each cleared day on which a shop has a note or a collection. A key's total is its notes, in
-  // kobo.
+  // These have each cleared day on which a shop has a note or a collection. A date's total is its
+  // notes, in kobo.
+  shop: store.Index<Text>,
   shop_date: store.Index<(Text, time.Date)>,
 }
 
@@ -83,14 +84,24 @@ pub DayIndexes is store.Indexes<Text, Private<Day>> {
       @open_van.add(day.van_id)
       @open_driver.add(day.driver_id)
     } else {
-      add_shops(edit @shop_date, day)
+      add_shops(edit @shop, edit @shop_date, day)
     }
   }
 }
 
-fn add_shops(edit index: store.Index<(Text, time.Date)>, day: Day) {
-  for shop_id in day.figures.shop_ids() {
-    index.add_amount((shop_id, day.date), day.figures.note_from(shop_id).units)
+fn add_shops(edit shops: store.Index<Text>, edit dates: store.Index<(Text, time.Date)>, day: Day) {
+  claim every id: Text {
+    shops.has(id) == ((old shops).has(id) or deals_with(day, id))
+  }
+
+  shop_ids = day.figures.shop_ids()
+  for shop_id in shop_ids {
+    invariant every id: Text {
+      shops.has(id) == ((old shops).has(id) or (shop_ids.has(id) and not _rest.has(id)))
+    }
+
+    shops.add(shop_id)
+    dates.add_amount((shop_id, day.date), day.figures.note_from(shop_id).units)
   }
 }
 
@@ -206,6 +217,30 @@ pub fn State.oldest_unpaid_note(self, shop_id: Str) -> time.Date? {
   }
 
   date
+}
+
+// The cleared days on which a shop has a note or a collection, oldest first.
+pub fn State.shop_day_ids(self, shop_id: Str) -> List<Text> {
+  claim result.sum(id => @lent_on(shop_id, id)) == @lent(shop_id)
+
+  ids = @days.all_with_key(it => it.shop, shop_id).keys()
+  spec all_ids = @days.contents().entry_list().map(it => it.key)
+  prove all_ids.all_distinct(it => it)
+  prove all_ids.sum(id => @lent_on(shop_id, id)) == @lent(shop_id)
+  prove every id: Text { @lent_on(shop_id, id) == 0 or ids.has(id) }
+  proof same_total(ids, all_ids, id => @lent_on(shop_id, id))
+  ids
+}
+
+pub fn State.payments_of(self, shop_id: Str) -> List<(Text, Payment)> {
+  claim result.sum(((_, paid)) => kobo_paid(paid, shop_id)) == @paid(shop_id)
+  claim every (_, paid) in result { paid.shop_id == shop_id }
+
+  rows = @payments.all_with_key(it => it.shop, shop_id).to_list()
+  spec all_rows = @payments.contents().entry_list().map(it => (it.key, it.value))
+  prove all_rows.sum(((_, paid)) => kobo_paid(paid, shop_id)) == @paid(shop_id)
+  proof same_total(rows, all_rows, ((_, paid)) => kobo_paid(paid, shop_id))
+  rows
 }
 
 // The days that have cost a driver something, oldest first.
