@@ -1,9 +1,9 @@
 # Van Clearance
 
-The end-of-day check for a Nigerian distributor's sales vans. A clerk records each van's load, and later counts its returns, its damaged goods and its money, while the driver enters the sales. The app works out what's short, in stock and in cash separately. The driver accepts or contests each shortage, and a supervisor rules on disputes and clears the day, after which the van can load again. Shops may take goods on credit, up to a limit: the clerk records their notes, and drivers collect from them later. The app keeps what each driver and each shop owes, and reports on each month. NOTES.md has the rules.
+The end-of-day check for a Nigerian distributor's sales vans. A clerk records each van's load, and later counts its returns, its damaged goods and its money, while the driver enters the sales. The app works out what's short, in stock and in cash separately. The driver accepts or contests each shortage, and a supervisor rules on disputes and clears the day, after which the van can load again. Shops may take goods on credit, up to a limit: the clerk records their notes, and drivers collect from them later. The app keeps what each driver and each shop owes, lets a driver show a shop its statement, and reports on each month. NOTES.md has the rules.
 
 ## Starting it
-It's written in Stet. Its tests and `stet run --watch` need Node 22.15 or later.
+It's written in Stet. Its tests and `stet run --watch` need Node 22.15 or later, and some tests need Chromium.
 
     ADMIN_EMAIL=you@example.com ADMIN_PASSWORD=a-long-password stet run --watch
 
@@ -43,12 +43,13 @@ The proofs take Stet's store and its sign-in on trust, and say nothing of a call
 - A van or a driver is held whenever a day of theirs isn't cleared, and never otherwise.
 - A driver's balance is all that their cleared days charged, less their repayments that weren't canceled. The lines of a statement, and who is on the list of debts, are only tested.
 
-**Of what shops owe** (src/credit_proofs.stet). Each shop's totals are saved in a ledger. These are true of a new depot and of one that was saved before there was credit, and every mutation keeps them true.
+**Of what shops owe** (src/credit_proofs.stet and src/shop_statement.stet). Each shop's totals are saved in a ledger. These are true of a new depot and of one that was saved before there was credit, and every mutation keeps them true.
 - A shop owes exactly its cleared days' notes, less their collections and its uncanceled payments, and never less than nothing.
 - Its collections on open days never come to more than it owes.
 - Its credit in use is what it owes, plus each open day's excess of its note over its collection.
 - A limit never refuses a shop whose note and collection stay as they were, as when a day is cleared (src/credit.stet).
-- Showing those totals is only tested, as are the date of the oldest unpaid note and the lines of a shop's statement.
+- Whoever is sent a shop's statement, its lines, apart from canceled payments, add up to the debt that it gives.
+- Showing those totals and lines is only tested, as are the date of the oldest unpaid note, and each line's own date, amount and place.
 
 **Of the arithmetic** (share/figures_proofs.stet and src/day.stet).
 - Every loaded carton is sold, returned, damaged or short, exactly once, and a day whose figures add up is always reconciled.
@@ -57,10 +58,11 @@ The proofs take Stet's store and its sign-in on trust, and say nothing of a call
 - A day with nothing short costs its driver nothing.
 - Sales are only assumed while the driver is marked absent for both shortages. One who entered none is then never short of stock, and one who did keeps each figure that the count leaves room for. Their collections stay as entered.
 
-**Of privacy** (src/access.stet, src/privacy.stet and src/main.stet).
-- Days, their histories and repayments are private rows. One function opens them for the exports, and it never opens one driver's row for another. A clerk can't have it open anyone else's repayment.
+**Of privacy** (src/access.stet, src/privacy.stet, src/shop_statement.stet and src/main.stet).
+- Days, their histories and repayments are private rows. One function opens them whole for the exports, and it never opens one driver's row for another. A clerk can't have it open anyone else's repayment.
+- An export's only other way in is for a shop's statement. It gives a cleared day's date, and that shop's note and collection, and nothing else.
 - A driver who asks for another's day, or for one of its forms, is refused just as if it didn't exist. A driver or a clerk who asks for another's statement, or for the list of debts, gets the same refusal whatever is saved.
-- A driver who asks for a shop's statement gets the same refusal whatever is saved. A shop's ledger and payments aren't private rows.
+- On a shop's statement, a driver is only sent the id, van and driver of their own days. They aren't sent who recorded a payment, why it was canceled, or what's being collected on open days. A shop's ledger and payments aren't private rows.
 - That doesn't cover the rows' keys and indexes, which any export could count, or the lists of days, the mutations' refusals or how long a reply takes.
 
 ## What's only checked as it runs
@@ -75,9 +77,10 @@ The proofs take Stet's store and its sign-in on trust, and say nothing of a call
 - That a day's history gives its notes and collections by shop, and that a refusal has the right shop and amount.
 - That lowering a limit and canceling a payment are never refused because of a limit.
 - That a van only goes out if it's in service, with a driver who can sign in.
+- That every driver can open every shop's statement, that a visitor can't, and that it fits a phone.
 - Who may invite people and disable them.
 - The sums of the report, and everything on the page.
-- That no other reply tells a driver of another's day or shortage, beyond a shop's totals, or tells a driver or a clerk of another's repayment.
+- That no other reply tells a driver of another's day or shortage, beyond a shop's totals and the dates and amounts on its statement, or tells a driver or a clerk of another's repayment.
 
 The tests also cover people acting at once, lost replies and crashes. In src/any_order.tests, five people try every step in any order, with two vans, two products and two shops, while hours pass and prices, limits and roles change, and the server has to agree with a plain model. Two long runs take people up to their limit of corrections, and three have shops borrow and pay over many days. The access test tries every export. It can't repeat nine writes that only work once, so a scene beside it has everyone else try each of them first.
 
