@@ -16,22 +16,22 @@ Sign in at http://127.0.0.1:8081 with those. Add the vans, the prices and any sh
 ## What's proved
 The proofs take Stet's store and its sign-in on trust, and say nothing of a call that panics, as on a total too large to hold.
 
-**Of every mutation,** including any that's added later (src/rules.stet). Each is also checked as a change is saved. They're about changes, so they don't cover rows that another release saved.
+**Of every mutation,** including any that's added later (src/rules.stet). Each is also checked as a change is saved. They're about changes, so they don't cover rows that another release saved. They only say what can't be saved, and not that a fair request is accepted.
 - Only a clerk records a load's cartons or a count, with its credit notes, and never for a day that they drove.
-- Cartons are loaded at the list price. That only changes to the list price, by a supervisor who neither drove nor counted the day, with a line in its history that's headed as a corrected price. It never changes under an answer or on a cleared day.
+- Cartons are loaded at the list price. Only a supervisor who neither drove nor counted the day can correct that price, and only to the one on the list. The day's history says that a price was corrected. A price never changes while an answer stands, or on a cleared day.
 - A product is never dropped from a load, and no change brings in sales or returns of one that isn't on it.
 - Only a day's driver accepts or contests its shortages, and not before it's counted. Only they change its saved sales or collections, even if they're absent.
-- A day has the date on which it was loaded, and its driver is only marked absent on a later one. Working out the date in Lagos is only tested.
-- Nor are they marked absent until four hours after the day was last counted or recounted, or had its load, its count or a price corrected. That goes by the headings in its history, and each such change gets one of them.
-- Nobody makes a correction to a day once they've made 50. Replacing a load, a count, sales or a price always counts, unless it's a recount that was asked for.
+- A day has the date on which it was loaded, and a supervisor only goes on without its driver on a later one. Working out the date in Lagos is only tested.
+- The supervisor also has to wait four hours after the day was last counted or recounted, or had its load, its count or a price corrected.
+- Replacing a load, a count, sales or a price is always recorded as a correction, unless it's a recount that was asked for. Nobody makes another once the app has counted 50 of theirs on that day. That it counts them correctly is only tested.
 - A driver is charged the shortage that they accepted, or else what was ruled. So a contested shortage is never charged before a ruling.
-- A ruling is for no more than is short, and a day's figures can't change under an answer or a ruling. That includes its notes and collections.
+- A ruling is for no more than is short, and a day's figures can't change while an answer or a ruling stands. That includes its notes and collections.
 - Only a supervisor who neither drove nor counted a day rules on it, sends it back or clears it. Sending it back withdraws every answer and ruling.
-- A day is only cleared once it has been counted, and no product has more sold, returned and damaged than was loaded.
+- A day is only cleared once it has been counted, and no product has more sold, returned and damaged than was loaded. For an absent driver, that goes by the sales that are assumed.
 - A van or a driver can't begin a day while they have another that's open.
-- A cleared day and its history never change, and no day is deleted. Each change to a day adds a line to its history with the right name and time, and no line is ever changed. Apart from the headings above, what the line says is only tested. The van's name isn't part of the day, and can still be edited.
+- A cleared day and its history never change, and no day is deleted. Each change to a day adds a line to its history with the right name and time, and no line is ever changed. The line is headed as a count or a correction whenever it's one. The rest of what it says is only tested. The van's name isn't part of the day, and can still be edited.
 - A van that has gone out keeps its plate. Telling whether two spellings are the same plate is only tested.
-- Nobody is given a name that someone else has, as `unicode.name_key` compares them.
+- Nobody is given a name that someone else has, even in another case or with spaces around it. An extra space inside a name makes it a different one.
 - Only a supervisor changes the prices or the vans, or records or cancels a repayment, and never their own repayment.
 - A repayment is for no more than its driver owes at the time, and says who recorded it, and when. After that it can only be canceled.
 - No change leaves a day's notes worth more than the cartons that didn't come back.
@@ -39,31 +39,31 @@ The proofs take Stet's store and its sign-in on trust, and say nothing of a call
 - Only a supervisor lists or changes a shop, or records or cancels its payment. A payment says who recorded it, and when, and after that can only be canceled. Neither is ever deleted.
 - A day, its history and a repayment are saved with their own driver as their owner. A new release also checks that of the rows that it starts with.
 
-**Of the holds and the debts** (src/state_proofs.stet). These go by the saved rows, so a slip in an index would break them.
-- A van or a driver is held whenever a day of theirs isn't cleared, and never otherwise.
+**Of open days and drivers' debts** (src/state_proofs.stet).
+- A van or a driver counts as having an open day whenever a day of theirs isn't cleared, and never otherwise.
 - A driver's balance is all that their cleared days charged, less their repayments that weren't canceled. The lines of a statement, and who is on the list of debts, are only tested.
 
 **Of what shops owe** (src/credit_proofs.stet and src/shop_statement.stet). Each shop's totals are saved in a ledger. These are true of a new depot and of one that was saved before there was credit, and every mutation keeps them true.
 - A shop owes exactly its cleared days' notes, less their collections and its uncanceled payments, and never less than nothing.
 - Its collections on open days never come to more than it owes.
 - Its credit in use is what it owes, plus each open day's excess of its note over its collection.
-- A limit never refuses a shop whose note and collection stay as they were, as when a day is cleared (src/credit.stet).
+- A shop's limit never holds up a change that leaves its note and collection as they were, such as clearing a day (src/credit.stet).
 - Whoever is sent a shop's statement, its lines, apart from canceled payments, add up to the debt that it gives.
-- Showing those totals and lines is only tested, as are the date of the oldest unpaid note, and each line's own date, amount and place.
+- Showing those totals and lines is only tested. So are the credit left, the date of the oldest unpaid note, the order of the lines, and each line's own kind, date and amount.
 
 **Of the arithmetic** (share/figures_proofs.stet and src/day.stet).
 - Every loaded carton is sold, returned, damaged or short, exactly once, and a day whose figures add up is always reconciled.
 - The stock shortage is the price of the missing cartons, whatever money was handed in. The cash shortage is what's unpaid of the sales plus the collections, less the notes.
 - Notes that pass the check against the cartons are worth no more than what was sold or went missing.
 - A day with nothing short costs its driver nothing.
-- Sales are only assumed while the driver is marked absent for both shortages. One who entered none is then never short of stock, and one who did keeps each figure that the count leaves room for. Their collections stay as entered.
+- Sales are only assumed when a supervisor has gone on without a driver who answered neither shortage. A driver who entered no sales at all is then never short of stock. One who entered any keeps each figure that the count leaves room for, and a product with no figure counts as none sold. Their collections stay as entered.
 
 **Of privacy** (src/access.stet, src/privacy.stet, src/shop_statement.stet and src/main.stet).
-- Days, their histories and repayments are private rows. One function opens them whole for the exports, and it never opens one driver's row for another. A clerk can't have it open anyone else's repayment.
-- An export's only other way in is for a shop's statement. It gives a cleared day's date, and that shop's note and collection, and nothing else.
-- A driver who asks for another's day, or for one of its forms, is refused just as if it didn't exist. A driver or a clerk who asks for another's statement, or for the list of debts, gets the same refusal whatever is saved.
-- On a shop's statement, a driver is only sent the id, van and driver of their own days. They aren't sent who recorded a payment, why it was canceled, or what's being collected on open days. A shop's ledger and payments aren't private rows.
-- That doesn't cover the rows' keys and indexes, which any export could count, or the lists of days, the mutations' refusals or how long a reply takes.
+- No query or mutation opens a day, its history or a repayment for a driver unless it's their own, or anyone else's repayment for a clerk.
+- The one exception is a shop's statement. From another driver's cleared day, it takes the date, and that shop's note and collection, and nothing else.
+- A driver who asks for another's day, or for one of its forms, is refused just as if it didn't exist. A driver or a clerk who asks what another person owes, or for the list of debts, gets the same refusal whatever is saved.
+- A shop's statement only tells a driver which day a line is from, with its van and driver, if that day is their own. It doesn't tell them who recorded a payment, why it was canceled, or what's being collected on open days.
+- The proofs don't cover what can be learned without opening a day or a repayment: from a shop's totals and payments, the lists of days, the store's keys and indexes, a refused change or how long a reply takes. A driver whose collection is refused can work out what's being collected on open days.
 
 ## What's only checked as it runs
 - Only a supervisor changes someone else's name, and only an admin gives or changes a role.
@@ -72,7 +72,7 @@ The proofs take Stet's store and its sign-in on trust, and say nothing of a call
 
 ## What's only tested
 - That what's saved is what was typed, that a fair request is accepted, and that a decision made on an out-of-date screen is refused.
-- That a driver's wait ends when the refusal says, and that nothing else restarts it. That the limit on corrections refuses nothing else.
+- That a driver's wait ends when the refusal says, and that nothing else restarts it. That each person's corrections are counted, and that their limit refuses nothing else.
 - That a corrected price's line of history has both prices and the reason.
 - That a day's history gives its notes and collections by shop, and that a refusal has the right shop and amount.
 - That lowering a limit and canceling a payment are never refused because of a limit.
