@@ -20,3 +20,34 @@ Each of these was seen. The rules allow it or leave it open, but it could hurt s
 6. **A limit can hold a mistyped collection in place.** Emeka enters ₦60,000 for ₦6,000, and Ngozi counts a new note of ₦60,000 from her. His correction is refused: "That would go over Mama Tobi's limit". The false figure stays unless her limit is raised or the true note is cut. Should a collection always be allowed down?
 7. **Two names can look the same.** `Mama  Tobi`, with two spaces, is accepted beside `Mama Tobi`, and the list and the shop search show the two alike. So one shop can have two limits, with its notes under either. The same goes for people, as with `Musa  Bello`. Should spaces inside a name be ignored too?
 8. **A shopkeeper who holds the phone is one tap from the driver's day.** Musa's own lines lead to it, as the ticket asks, and it shows his shortages and that day's shops. Should the statement that's handed over have no links?
+
+## 9 January 2027, a second review, at 80107d6
+**Two small bugs were found, both in what a table shows.** Nothing was lost, saved wrongly or worked out wrongly.
+
+### Bugs
+Both were seen in Chromium, on the built server. Neither happens on a phone.
+
+1. **The price list cuts off a product's size, and hides that it's no longer sold.** List `Ariel Multi-Active Detergent Powder 900g × 12` and `Ariel Multi-Active Detergent Powder 400g × 24`. Also list `Premier Cool Soap 110g × 48`, and take it off sale. Open Prices in a window 1,024 pixels wide.
+   - **Right:** each row shows which product it is and whether it's sold. A name may have 60 characters, and drivers and clerks have no editor to open.
+   - **Seen:** both Ariel rows read "Ariel Multi-Active Detergent Po…", with no tooltip. The soap reads "Premier Cool Soap 110g × 48 …" beside its price, without "No longer sold". With the 400g Ariel off sale, its label is missing at 1,366 pixels too.
+2. **The report cuts off a driver's sales.** Clear 25 days in one month, on each of which Musa sells 45 malt at ₦9,000.50. Open Report in a window 1,280 pixels wide.
+   - **Right:** his row has sales of ₦10,125,562.50, since amounts are exact to the kobo.
+   - **Seen:** "₦10,125,562…". It fits at 1,366 pixels. A larger total loses naira too, as in "₦160,900,57…" at 1,024.
+
+### What was tried
+- **Upgrades.** Data from three earlier releases, with days on the road, counted, disputed, ruled on and sent back. Every amount and history was the same afterward, and the open days could be cleared. The exception was one on which the clerk had already made 60 corrections, where her next was refused, as it should be. A count form that was left open through an upgrade was refused as out of date.
+- **The data folder.** A second server on it, a missing one, going back to an earlier release, and a log cut in half, with which the server starts and gives a warning.
+- **Accounts.** Invitations that are repeated, withdrawn or disabled, old and used links, addresses that are taken, ADMIN_EMAIL naming someone who is there already, and Back after signing out.
+- **A large depot in Chromium.** 250 products, 220 of them on one van, and 130 shops, at widths from 320 to 1,366 pixels and on a slowed processor. Sorting, searching, paging, changing the month and printing.
+- **Forms.** The load forms while products, drivers and vans change. Two counts that add, change or remove the same shop's note. Odd text in a reason. A confirmation left open while its day changes, or through Back. Random clicks as a driver, a clerk and a supervisor.
+- **Not tried:** out/backup and `stet release --verify`, whose tools weren't installed.
+
+### For the owner to decide
+Each of these was seen, and the rules allow it. The worst is first.
+
+1. **A clerk can keep cash by recording a note that nobody signed.** Musa hands in all of his ₦375,000. Ngozi counts ₦285,000 and a note of ₦90,000 from Mama Tobi. Nothing is short, so Musa isn't asked anything, and Bola's confirmation only says "Musa won't be charged anything". Both can see the note on the day's page, if they look. Once it's cleared, the shop owes ₦90,000 for good. Should the driver or the supervisor have to confirm a day's notes?
+2. **A second note from one shop can go to another.** Ngozi finds Mama Tobi and enters ₦50,000. For her second note, she types "Mama Tobi" again, presses Enter and types ₦40,000. The search leaves out a shop that's on the form, so that goes to Mama Tobi Annex, and is saved. With no similar name, it says "No other shop has that name. A supervisor lists new ones", which invites listing her twice. Should it lead to the line that she already has?
+3. **A load can't be moved to the driver who took it.** The form starts with the van's last driver, Musa, and Enter in any carton field sends it out. If Emeka drives, he can't see the day, and Musa can't load. The day can be counted back in and loaded again. But if it's counted as it stands, and Bola goes on without Musa and upholds the shortage, it's Musa who owes it. Should a clerk be able to correct the driver before any sales?
+4. **A real price rise can be charged to a driver who sold at the old price.** Musa sells 32 malt at ₦9,000 and hands in all of it. The list then goes up to ₦10,000, and his open day offers "Correct the price". If Bola takes it, Musa is ₦32,000 short, and she may rule on his contest herself. Should a rise need a second supervisor?
+5. **A supervisor can let back in a clerk whom an admin disabled.** The clerk's old password then works again. Should that take an admin?
+6. **A long price list can't be searched.** It has no search box, and with 100 products or more only those in view are drawn, so the browser's Find misses the rest. Printing has them all. Should it have a search, as the shops do?
