@@ -1,13 +1,13 @@
 # Notes
 
 ## Open questions
-- **May a driver see more, or less, of a statement's line from another driver's day?** The ticket has every note and collection lead to its day, but rule 14 keeps a driver out of other drivers' days. So such a line has only its kind, date and amount, which the shop's debt needs to add up, and no driver, van or link. Showing those would mean changing rule 14. If even the date and the amount are too much, the alternative is one undated line for all such days, which wouldn't tell a shopkeeper how her debt came about.
+None.
 
 ## Rules that always hold
 1. Every loaded carton ends up as sold, returned, damaged or short, exactly once. A product is never dropped from a load, and nothing else is sold or counted.
 2. Stock and cash are reconciled separately. Neither makes up for the other.
 3. Only a clerk records a load's cartons or a count, with its credit notes. A driver never changes them, even after becoming a clerk.
-4. Only a day's own driver accepts or contests its shortages, and not before it's counted. Only they enter its sales, with their collections. A supervisor only goes on without them on a later date than the load, and four full hours after the staff last counted or corrected the day.
+4. Only a day's own driver accepts or contests its shortages, and not before it's counted. Only they enter or change its sales and collections, except that an impartial supervisor may strike out a collection, on the record. Nobody does either under an answer or on a cleared day. A supervisor only goes on without them on a later date than the load, and four full hours after the staff last counted or corrected the day.
 5. A contested shortage is never charged before a ruling.
 6. A driver is charged just what they accepted or what was ruled, and never more than was short.
 7. An answer or a ruling stands only for the figures that it was given on, including the notes and the collections.
@@ -21,9 +21,9 @@
 15. Only an admin gives or changes a role, even by an invitation. Whoever else is invited is a driver.
 16. A van that has gone out keeps its plate's letters and digits.
 17. Nobody is given a name that someone else has, even someone who is invited or disabled. People who already share a name keep it.
-18. Each person makes at most 50 corrections to a day, counting those to its load, count, sales and prices together.
+18. Each person makes at most 50 corrections to a day, counting those to its load, count, sales and prices, and the collections that they strike out, together.
 19. A shop owes exactly its cleared days' notes, less their collections and its uncanceled payments, and never less than nothing. Its collections on open days never come to more than it owes.
-20. No count or sales raise a shop's credit in use above its limit. That's what it owes plus, for each open day, any excess of its note over its collection on that day.
+20. No count, sales or striking out raises a shop's credit in use above its limit. That's what it owes plus, for each open day, any excess of its note over its collection on that day.
 21. A day's notes together are never worth more than the cartons that didn't come back, at that day's prices.
 22. Only a supervisor lists or changes a shop, or records or cancels its payment. Neither a shop nor a payment is ever deleted.
 23. The lines that anyone sees on a shop's statement, apart from canceled payments, add up to what the shop owes.
@@ -33,7 +33,7 @@
 |-|-|-|
 | Driver | Their own days and debt, the price list, and the shops and their statements | Enters sales and collections, and accepts or contests each shortage |
 | Clerk | Every van and day, the price list, the shops and their statements, and their own debt if they've ever been charged | Records loads, and counts returns, damage, money and credit notes |
-| Supervisor | All that a clerk does, every driver's debt, the reports and the people | Keeps the prices, the vans and the shops, corrects a day's prices, rules, sends days back, clears them, records repayments and shops' payments, invites drivers, and disables drivers and clerks |
+| Supervisor | All that a clerk does, every driver's debt, the reports and the people | Keeps the prices, the vans and the shops, corrects a day's prices, strikes out collections, rules, sends days back, clears them, records repayments and shops' payments, invites drivers, and disables drivers and clerks |
 | Admin | All that a supervisor does | All that a supervisor does, and gives roles |
 
 Nobody joins without an invitation. A supervisor can't do a clerk's work, since they judge it.
@@ -53,7 +53,7 @@ Nobody joins without an invitation. A supervisor can't do a clerk's work, since 
 - There's no limit on rulings, or on sending a day back.
 - A ruling charges all, part or none of a shortage, and gives a reason. It can be replaced until the day is cleared.
 - A supervisor may go on without a driver who hasn't entered their sales or answered, so that the van isn't held for good. Each unanswered shortage then needs a ruling, as if it had been contested.
-- A driver's four hours start again at a recount, even to the same figures, and at a correction to the load, the count or a price. Nothing else restarts them. A refusal says when they end, and so does the day's page for a supervisor who is waiting.
+- A driver's four hours start again at a recount, even to the same figures, at a correction to the load, the count or a price, and when a collection is struck out. Nothing else restarts them. A refusal says when they end, and so does the day's page for a supervisor who is waiting.
 - When a supervisor goes on without a driver, missing sales are taken to be whatever didn't come back. Sales that clash with the count are cut down to fit it. Collections stand as entered, and none are assumed. If the day is then sent back, the sales are again just as the driver left them.
 - A shortage is charged when its day is cleared. A debt doesn't stop a driver from loading.
 - A repayment that was recorded by mistake is canceled with a reason, and stays on the statement.
@@ -66,6 +66,7 @@ Nobody joins without an invitation. A supervisor can't do a clerk's work, since 
 ## Other rules about shops
 - A shop has a name that no other has, and a credit limit of ₦0 or more. Both can be changed. A day's page shows a shop's present name, and its history the name at the time.
 - A count has one note for each shop, and the sales have one collection for each. A blank or ₦0 is none. Any driver may collect from any shop.
+- A supervisor who may rule on a day can strike out one shop's collection on it, whole and with a reason, whenever a price could be corrected. It's refused if the amount isn't the one that was shown, or if the shop's limit would refuse the driver the same change. The history gives the shop, the amount and the reason, and that supervisor may still rule on the day and clear it. The cartons sold and the shop's note stay. The driver may enter the collection again, as a correction to the sales.
 - A count, a load correction or a price correction is refused if the day's notes would then be worth more than the cartons that didn't come back.
 - Clearing a day adds its notes to the shops' debts and takes off its collections, in full, whatever the driver is charged. Until then they hold their place, even if the day is sent back.
 - A collection or a payment is refused if, with the shop's other collections on open days, it's more than the shop owes. So a note can't be collected until its day is cleared. The refusal gives the most that would be taken, but no other day or driver.
