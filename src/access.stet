@@ -71,7 +71,7 @@ fn Viewer.refusal(self, day: Day, action: Action) -> Str? {
       if not @may(:record) { return Duty.record.refusal() }
       if is_own { "You drove this day, so another clerk has to count it." } else { none }
     }
-    :correct_price | :rule(_) | :send_back | :go_on_without_driver | :clear => {
+    :correct_price | :strike_out | :rule(_) | :send_back | :go_on_without_driver | :clear => {
       if not @may(:supervise) { return Duty.supervise.refusal() }
       took_part = is_own or day.clerk_ids.has(@id)
       if took_part {

@@ -10,6 +10,7 @@ import ./main { play }
 import ./payments { canceling_last_payment, paying }
 import ./people { invited }
 import ./price_correction { correcting_malt }
+import ./striking_out { striking }
 import ./history
 import ./clearing
 import ./shortages
@@ -140,6 +141,9 @@ test "a write that only works once is refused to everyone else" with scenarios {
     _ = depot.credit_day()
     only_by(depot, depot.bola, paying(depot, 1_000))
     only_by(depot, depot.bola, canceling_last_payment(depot))
+    next_id = depot.loaded_day()
+    depot.collect(next_id, 90_000)
+    only_by(depot, depot.bola, striking(depot, next_id))
   })
 }
 
@@ -165,7 +169,7 @@ const not_for_supervisors = """
 const not_for_clerks = """
   /_calls/people/* /_calls/vans/* /_calls/clearing/* /_calls/shortages/* /_calls/sales/*
   /_calls/price_correction/* /_calls/reports/* /_calls/debts/* /_calls/prices/* /_calls/shops/*
-  /_calls/payments/*
+  /_calls/payments/* /_calls/striking_out/*
   except /_calls/debts/statement /_calls/prices/list /_calls/shops/list /_calls/shops/names
   """
 
@@ -199,7 +203,7 @@ fn set_up_driver(name: Str) -> Customer {
       "/_calls/shortages/rule", "/_calls/clearing/*", "/_calls/debts/balances",
       "/_calls/debts/repay", "/_calls/debts/cancel", "/_calls/reports/*",
       "/_calls/price_correction/*", "/_calls/shops/add", "/_calls/shops/update",
-      "/_calls/payments/*",
+      "/_calls/payments/*", "/_calls/striking_out/*",
     ],
     refused: [
       (signed_out, "/_calls/account/me"),

@@ -148,6 +148,7 @@ fn Day.is_disputed(self, kind: Kind) -> Bool {
 pub type Action =
   | correct_load
   | correct_price
+  | strike_out
   | count
   | enter_sales
   | answer(Kind)
@@ -157,7 +158,7 @@ pub type Action =
   | clear
 
 pub const actions: List<Action> = [
-  :correct_load, :correct_price, :count, :enter_sales, :answer(:stock), :answer(:cash),
+  :correct_load, :correct_price, :strike_out, :count, :enter_sales, :answer(:stock), :answer(:cash),
   :rule(:stock), :rule(:cash), :send_back, :go_on_without_driver, :clear,
 ]
 
@@ -167,7 +168,7 @@ pub fn Day.obstacle(self, action: Action) -> Str? {
   if @is_cleared() { return "This day has been cleared, so it can't be changed." }
 
   match action {
-    :correct_load | :correct_price | :count | :enter_sales if @is_locked() => "The figures are locked, since a shortage has been answered. A supervisor can send the day back."
+    :correct_load | :correct_price | :strike_out | :count | :enter_sales if @is_locked() => "The figures are locked, since a shortage has been answered. A supervisor can send the day back."
     :answer(kind) if not @awaits_answer(kind) => "That shortage isn't waiting for an answer."
     :rule(kind) if not @is_disputed(kind) => "That shortage isn't in dispute."
     :send_back if @figures.count is none or @needs_recount =>
@@ -197,7 +198,7 @@ pub fn Day.is_waiting_for(self, action: Action) -> Bool {
     :enter_sales => @reckoned().lacks_sales() or @stage() is :mismatched
     :rule(kind) => @response(kind)?.ruling is none
     :answer(_) | :go_on_without_driver | :clear => true
-    :correct_load | :correct_price | :send_back => false
+    :correct_load | :correct_price | :strike_out | :send_back => false
   }
 }
 

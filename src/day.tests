@@ -30,15 +30,17 @@ test "the count and the sales can come in either order" {
 test "figures that clash can be corrected, but not answered or cleared" {
   day = day_with(evening(33, 6, 0))
   expect day.stage() is :mismatched
-  expect possible(day)
-    == [:correct_load, :correct_price, :count, :enter_sales, :send_back, :go_on_without_driver]
+  expect possible(day) == [
+    :correct_load, :correct_price, :strike_out, :count, :enter_sales, :send_back,
+    :go_on_without_driver,
+  ]
 }
 
 test "each shortage is answered by itself, and the first answer locks the figures" {
   expect short_day().stage() is :awaiting_answer
   expect possible(short_day()) == [
-    :correct_load, :correct_price, :count, :enter_sales, :answer(:stock), :answer(:cash),
-    :send_back, :go_on_without_driver,
+    :correct_load, :correct_price, :strike_out, :count, :enter_sales, :answer(:stock),
+    :answer(:cash), :send_back, :go_on_without_driver,
   ]
 
   day = Day { ..short_day(), cash: accepted() }
@@ -59,7 +61,7 @@ test "a contested shortage holds the day until it's ruled on, and then costs wha
 test "a day that's sent back waits for its recount" {
   day = Day { ..short_day(), needs_recount: true }
   expect day.stage() is :awaiting_recount
-  expect possible(day) == [:correct_load, :correct_price, :count, :enter_sales]
+  expect possible(day) == [:correct_load, :correct_price, :strike_out, :count, :enter_sales]
 }
 
 test "a supervisor can go on without the driver from the next day, if it's the driver who is late" {

@@ -16,6 +16,10 @@ fn is_judge_of(day: Day, tx: saved_state.Tx) -> Bool {
     and not day.clerk_ids.has(tx.user_id)
 }
 
+fn is_free_to_correct(day: Day, tx: saved_state.Tx) -> Bool {
+  is_judge_of(day, tx) and day.stock is none and day.cash is none and day.charges is none
+}
+
 // Comparing maps is slow to prove. Here and below, a claim settles the case of figures that a
 // mutation has left alone, so that the proof for each mutation needn't.
 fn has_same_load_and_count(a: Figures, b: Figures) -> Bool {
@@ -89,8 +93,7 @@ fn adds_no_strays(was: Day?, day: Day) -> Bool {
 fn keeps_prices(state: State, was: Day?, day: Day, tx: saved_state.Tx) -> Bool {
   claim if was is some(earlier) and identical(earlier.figures.load, day.figures.load) { result }
 
-  may_correct =
-    is_judge_of(day, tx) and day.stock is none and day.cash is none and day.charges is none
+  may_correct = is_free_to_correct(day, tx)
   day.figures.load.all((product_id, line) => {
     is_list_price = state.products.get(product_id)?.price == line.price
     earlier = was?.figures.load.get(product_id) else return is_list_price
@@ -103,11 +106,27 @@ fn shows_new_price(was: Day?, day: Day, heading: Str) -> Bool {
   heading == headings.corrected_price or has_same_prices(earlier.figures, day.figures)
 }
 
-// The saved sales are the driver's own word, even when a day goes on without them.
+// The saved sales are the driver's own word, even when a day goes on without them. A supervisor can
+// take a collection away, but can't put a figure of their own in its place.
 fn only_driver_sells(was: Day?, day: Day, tx: saved_state.Tx) -> Bool {
   if tx.user_id == day.driver_id { return true }
   earlier = was else return day.figures.sales is none and day.figures.collections.is_empty()
   has_same_sales(day.figures, earlier.figures)
+    or (is_free_to_correct(day, tx) and lacks_one_collection(earlier.figures, day.figures))
+}
+
+// One shop's collection has gone, and the rest of the sales are as they were.
+pub fn lacks_one_collection(was: Figures, now: Figures) -> Bool {
+  now.sales == was.sales
+    and now.collections.size + 1 == was.collections.size
+    and now.collections.all((id, amount) => was.collections.get(id) == amount)
+}
+
+fn shows_striking_out(was: Day?, day: Day, heading: Str, tx: saved_state.Tx) -> Bool {
+  earlier = was else return true
+  heading == headings.struck_out
+    or tx.user_id == day.driver_id
+    or has_same_sales(day.figures, earlier.figures)
 }
 
 // An answer can't be swapped for another, so a contest can't be turned into an acceptance.

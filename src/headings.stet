@@ -7,6 +7,7 @@ pub const corrected_load = "Corrected the load"
 pub const corrected_count = "Corrected the count"
 pub const corrected_sales = "Corrected the sales"
 pub const corrected_price = "Corrected a price"
+pub const struck_out = "Struck out a collection"
 
 // The staff have counted or corrected the day, so its driver needs time to look at it.
 pub fn is_staff_work(heading: Str) -> Bool {
@@ -15,6 +16,7 @@ pub fn is_staff_work(heading: Str) -> Bool {
     or heading == corrected_load
     or heading == corrected_count
     or heading == corrected_price
+    or heading == struck_out
 }
 
 // These count toward each person's limit. A recount that was asked for doesn't.
@@ -23,6 +25,7 @@ pub fn is_correction(heading: Str) -> Bool {
     or heading == corrected_count
     or heading == corrected_sales
     or heading == corrected_price
+    or heading == struck_out
 }
 
 test "the headings are worded as they've been saved" {
@@ -32,8 +35,9 @@ test "the headings are worded as they've been saved" {
     "Corrected the load",
     "Corrected the count",
     "Corrected a price",
+    "Struck out a collection",
     "Corrected the sales",
   ]
-  expect saved.map(is_staff_work) == [true, true, true, true, true, false]
-  expect saved.map(is_correction) == [false, false, true, true, true, true]
+  expect saved.map(is_staff_work) == [true, true, true, true, true, true, false]
+  expect saved.map(is_correction) == [false, false, true, true, true, true, true]
 }

@@ -22,6 +22,7 @@ import ./shop_statement
 import ./shops
 import ./shortages
 import ./state { database }
+import ./striking_out
 import ./vans
 
 // To keep one user from filling the server, add `calls_per_tenant`.
@@ -52,6 +53,7 @@ pub fn add(edit router: backend.Router) {
   shop_statement.add_routes(edit router)
   shops.add_routes(edit router)
   shortages.add_routes(edit router)
+  striking_out.add_routes(edit router)
   vans.add_routes(edit router)
   backend.add_sign_out(edit router, database)
   router.background(() => account_mail.send_codes(database))

@@ -87,7 +87,7 @@ pub State is saved_state.Stored {
     proved require kept_load_prices
 
     kept_sales = tx.keeps_rule(
-      "only a day's driver enters its sales",
+      "only a day's driver changes its sales, unless an impartial supervisor strikes out a collection",
       every_day(before, after, (was, day) => only_driver_sells(was, day, tx)),
     )
     proved require kept_sales
@@ -200,6 +200,16 @@ pub State is saved_state.Stored {
       every_new_line(before, after, shows_new_price),
     )
     proved require kept_price_history
+
+    kept_striking_history = tx.keeps_rule(
+      "a line of history says when a collection has been struck out",
+      every_new_line(
+        before,
+        after,
+        (was, day, heading) => shows_striking_out(was, day, heading, tx),
+      ),
+    )
+    proved require kept_striking_history
 
     // Earlier releases had no limit, so this only looks at someone who is correcting a day now.
     kept_limit = tx.keeps_rule(

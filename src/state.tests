@@ -225,11 +225,13 @@ test "a price isn't corrected under an answer or on a cleared day, or along with
   expect rule_against_repricing(settled, Day { ..short_day(), needs_recount: true }) != ""
 }
 
+const sales_rule =
+  "only a day's driver changes its sales, unless an impartial supervisor strikes out a collection"
+
 test "only a day's driver enters its sales" {
-  rule = "only a day's driver enters its sales"
   (was, day) = (day_with(evening(30, 6, 0)), day_with(evening(32, 6, 0)))
   expect rule_against(was, day, "musa", :driver) == ""
-  expect rule_against(was, day, "other", each(Role.all)) == rule
+  expect rule_against(was, day, "other", each(Role.all)) == sales_rule
 }
 
 fn with_response(kind: Kind, response: Response) -> Day {
@@ -253,8 +255,7 @@ test "only a supervisor notes a driver's absence, or sends a day back, and only 
   expect rule_against(short_day(), gone_on, "bola", :supervisor) == ""
   filled_in = Day { ..gone_on, figures: evening(32, 6, 300_000) }
   for day in [copy filled_in, Day { ..filled_in, cash: none }] {
-    expect rule_against(short_day(), day, "bola", :supervisor)
-      == "only a day's driver enters its sales"
+    expect rule_against(short_day(), day, "bola", :supervisor) == sales_rule
   }
 
   expect rule_against(short_day(), with_response(:cash, absent), "tunde", :clerk)
@@ -608,13 +609,12 @@ fn credit_day(note: Amount = 0, collected: Amount = 0) -> Day {
 test "only a clerk records a note, and only a day's driver enters a collection" {
   expect rule_against(short_day(), credit_day(note: 1), each("musa", "bola"), each(Role.all))
     == "only a clerk records a load or a count, and never for their own day"
-  expect rule_against(short_day(), credit_day(collected: 1), "ngozi", each(Role.all))
-    == "only a day's driver enters its sales"
+  expect rule_against(short_day(), credit_day(collected: 1), "ngozi", each(Role.all)) == sales_rule
 
   var loaded = loaded_today()
   loaded.figures.collections["tobi"] = 1
   expect broken_rule(depot(), "ngozi", :clerk, db => put_day(edit db, "new", loaded, "ngozi"))
-    == "only a day's driver enters its sales"
+    == sales_rule
 }
 
 test "neither a note nor a collection changes under an answer, or without a correction" {
@@ -751,4 +751,72 @@ test "a shop owes at least what's being collected from it, and never less than n
   expect rule_against_payment("next", payment_of(amount), 80_000 - amount) == rule
   totals = Ledger { owed: 80_000, open_collections: amount }
   expect rule_against_posting(credit_day(collected: amount), totals) == rule
+}
+
+// Musa has collected ₦5 from Mama Tobi, and ₦7 from another shop.
+fn with_two_collections(day: Day) -> Day {
+  var collected = copy day
+  (collected.figures.collections["tobi"], collected.figures.collections["kiosk"]) = (5, 7)
+  collected
+}
+
+fn without_tobi(day: Day) -> Day {
+  var struck = copy day
+  _ = struck.figures.collections.swap_remove("tobi")
+  struck
+}
+
+fn rule_against_striking(
+  was: Day,
+  day: Day,
+  user_id: Str = "bola",
+  role: Role = :supervisor,
+  what: Str = headings.struck_out,
+) -> Text {
+  var sample = depot_with(was)
+  sample.ledgers.put("tobi", Ledger { owed: 5, open_collections: 5 })
+  broken_rule(sample, user_id, role, db => {
+    put_day(edit db, "monday", day, user_id, what: what)
+    db.ledgers.put("tobi", Ledger { owed: 5 })
+  })
+}
+
+test "only an impartial supervisor strikes out a collection, and the history says so" {
+  was = with_two_collections(short_day())
+  day = without_tobi(was)
+  expect rule_against_striking(was, day) == ""
+  expect rule_against_striking(was, day, user_id: "ngozi") == sales_rule
+  expect rule_against_striking(was, day, user_id: "tunde", role: each(Role.driver, Role.clerk))
+    == sales_rule
+  expect rule_against_striking(was, day, what: headings.corrected_price)
+    == "a line of history says when a collection has been struck out"
+}
+
+test "striking out takes one whole collection, and changes nothing else in the sales" {
+  was = with_two_collections(short_day())
+  var cut = copy was
+  var both = without_tobi(was)
+  var moved = without_tobi(was)
+  var resold = without_tobi(was)
+  cut.figures.collections["tobi"] = 4
+  both.figures.collections.clear()
+  moved.figures.collections["kiosk"] = 12
+  resold.figures.sales = evening(31, 6, 0).sales
+  expect rule_against_striking(was, each(cut, both, moved, resold)) == sales_rule
+}
+
+test "a collection isn't struck out under an answer or on a cleared day, or along with either" {
+  absent = Response { answer: :absent("He's ill.") }
+  settled = with_two_collections(
+    each(
+      with_response(:stock, absent),
+      with_response(:cash, absent),
+      cleared_with(short_day(), 0, 0),
+    )
+  )
+
+  open = with_two_collections(short_day())
+  expect rule_against_striking(settled, without_tobi(settled)) == sales_rule
+  expect rule_against_striking(open, without_tobi(settled)) == sales_rule
+  expect rule_against_striking(settled, Day { ..without_tobi(open), needs_recount: true }) != ""
 }

@@ -54,6 +54,7 @@ pub table stage(of: Stage) -> Str {
 pub table action(of: Action) -> Str {
   :correct_load         => "Correct the load"
   :correct_price        => "Correct a price"
+  :strike_out           => "Strike out a collection"
   :count                => "Count"
   :enter_sales          => "Enter sales"
   :answer(_)            => "Accept or contest"
