@@ -109,6 +109,8 @@ h1 .plate { font-size: 0.85rem; vertical-align: middle }
 .settlement > .row > button { flex: 1 }
 .settlement button:not(.primary) { border: 1px solid var(--input); background: var(--card) }
 
+.dealings dialog { text-align: start }
+
 .history { display: grid; padding: 0; list-style: none }
 .history li { position: relative; margin: 0 0 0 0.35rem; padding: 0 0 1rem 1.25rem; border-left: 2px solid var(--border); overflow-wrap: anywhere }
 .history li:last-child { border-color: transparent }

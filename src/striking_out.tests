@@ -1,5 +1,6 @@
 import calls { Edit, ExportCall }
 import tasks
+import test_tabs { css }
 import server/scenarios { Call, wait }
 import ../share/money { Amount }
 import ./account { signed_in }
@@ -201,5 +202,63 @@ test "of a striking out and an answer, a correction or another that arrive toget
       left: List<Naira> = [0, 0, 90_000, 80_000]
       expect collected(depot, id) == left[statuses.find(200) else panic("one was saved")]
     })
+  })
+}
+
+// ## Through the page
+
+const strike_out = "Strike out the collection from Mama Tobi"
+
+test "a supervisor strikes out a collection from the day's page, and nobody else is offered that"
+    with test_tabs {
+  at_depot(depot => {
+    id = false_collection(depot)
+    for other in [copy depot.ngozi, copy depot.emeka] {
+      expect other.open_tab("/days/{id}").texts(css(".dealings td"))
+        == ["Mama Tobi", "–", "₦90,000"]
+    }
+
+    desk = depot.bola.open_tab("/days/{id}")
+    expect desk.texts(css(".verdict")) == ["No shortage", "₦90,000 short"]
+    desk.click(strike_out)
+    expect desk.is_visible("Strike out ₦90,000 from Mama Tobi")
+    desk.type("What was wrong with it?", "She never paid")
+    desk.click("Strike it out")
+    expect desk.texts(css(".verdict")) == ["No shortage", "No shortage"]
+    expect desk.texts(css(".history li:last-child > *")) == [
+      "Struck out a collection",
+      "Mama Tobi: ₦90,000. She never paid",
+      "Bola · Tue 2 Mar, 10:00",
+    ]
+    expect desk.count(css(".dealings, dialog")) == 0 and desk.is_visible("Clear the day")
+  })
+}
+
+test "the page doesn't offer to strike out a note, or a collection under an answer" with test_tabs {
+  at_depot(depot => {
+    (id, emeka) = (depot.tuesday(), depot.for_emeka())
+    depot.count_malt_day(id, 80_000, note: 5_000)
+    if each(false, true) {
+      emeka.collect(id, 90_000)
+      emeka.contest(id, :cash)
+    }
+
+    desk = depot.bola.open_tab("/days/{id}")
+    expect desk.is_visible("Mama Tobi") and not desk.is_visible(strike_out)
+  })
+}
+
+test "an amount that changes while the reason is typed isn't struck out unseen" with test_tabs {
+  at_depot(depot => {
+    id = false_collection(depot)
+    desk = depot.bola.open_tab("/days/{id}")
+    desk.click(strike_out)
+    desk.type("What was wrong with it?", "She never paid")
+    depot.for_emeka().collect(id, 55_000)
+    wait(each(0s, 1m))
+    desk.click("Strike it out")
+    expect collected(depot, id) == 55_000 and desk.is_visible("Strike out ₦55,000 from Mama Tobi")
+    desk.click("Strike it out")
+    expect collected(depot, id) == 0
   })
 }

@@ -33,7 +33,14 @@ view DayScreen(id: Text) at "/days/{id}" in Shell {
     <CartonTable figures={@report.standing.figures}/>
   </section>
   if not @report.dealings.is_empty() {
-    <section><h2>"Shops"</h2><DealingsTable dealings={@report.dealings}/></section>
+    <section>
+      <h2>"Shops"</h2>
+      <DealingsTable
+        day_id={id}
+        dealings={@report.dealings}
+        may_strike_out={@report.actions.has(:strike_out)}
+      />
+    </section>
   }
   <PriceDifferences differences={@report.prices_to_correct}/>
   <section>
