@@ -22,6 +22,7 @@ import ./shop_lines { ShopLine }
 import ./shop_statement
 import ./shops { ShopDetails, ShopListing }
 import ./shortages { Outcome, Shortage }
+import ./striking_out { Collection }
 import ./clearing
 import ./debts
 import ./people
@@ -53,6 +54,7 @@ type Sort =
   | load
   | correct_load
   | correct_price
+  | strike_out
   | count
   | sell
   | accept
@@ -75,7 +77,7 @@ type Sort =
 table Sort.weight(self) -> F64 {
   :send_back or :set_price or :set_role or :next_date or :cancel_repayment => 1.0
   :set_limit or :pay or :cancel_payment => 1.0
-  :correct_load or :correct_price or :count or :sell or :repay or :hours_pass => 3.0
+  :correct_load or :correct_price or :strike_out or :count or :sell or :repay or :hours_pass => 3.0
   else                                  => 8.0
 }
 
@@ -87,6 +89,7 @@ fn any_step(edit rng: Rng, sort: Sort) -> Step {
     :load => :load(van, person, any_cartons(edit rng, 4))
     :correct_load => :on_day(van, :correct_load(any_cartons(edit rng, 4)))
     :correct_price => :on_day(van, :correct_price(rng.below(2)))
+    :strike_out => :on_day(van, :strike_out(rng.below(2)))
     :count => {
       (returned, damaged) = (any_cartons(edit rng, 2), any_cartons(edit rng, 1))
       transfers = any_of(edit rng, [0, 5_500])
@@ -216,6 +219,11 @@ fn Scene.send_on_day(self, client: TestClient, id: Str, step: DayStep) {
       on_day = day.figures.load.get(listing.id)?.price else listed
       seen = Prices { day_id: id, product_id: listing.id, name, on_day, listed }
       client.send(Server.price_correction.save(Seen.of(seen), "It was mistyped."))
+    }
+    :strike_out(shop) => {
+      shop_id = copy @shop_ids()[shop]
+      seen = Collection { day_id: id, shop_id, amount: day.figures.collected_from(shop_id) }
+      client.send(Server.striking_out.save(Seen.of(seen), "It was never paid."))
     }
     :count(returned, damaged, cash, transfers, notes) => {
       lines = on_board.map(product_id => CountLine {
@@ -489,5 +497,20 @@ test "they still agree when shops take credit and pay it off over many days" {
     model = compare_run(depot, seed, 600, sorts)
     expect model.cleared_days().count(day => day.notes.sum() > 0 and day.collections.sum() > 0) >= 5
     expect model.payments.any(it => it.is_canceled) and model.hour > 72
+  })
+}
+
+test "they still agree when collections are struck out, and entered again" {
+  set_time_limit(5m)
+  seed: u32 = each(1, 2)
+  at_depot(depot => {
+    sorts: List<Sort> = [
+      :load, :count, :sell, :strike_out, :accept, :go_on_without_driver, :send_back, :clear,
+      :set_limit, :hours_pass,
+    ]
+    model = compare_run(depot, seed, 600, sorts)
+
+    // It's the only correction that a supervisor makes in these runs.
+    expect model.days.sum(day => day.correctors.count(by => model.supervises(by))) >= 10
   })
 }

@@ -12,6 +12,7 @@ pub type Verdict = all | part(Int) | nothing
 pub type DayStep =
   | correct_load(cartons: List<Int>)
   | correct_price(product: Int)
+  | strike_out(shop: Int)
   | count(returned: List<Int>, damaged: List<Int>, cash: Int, transfers: Int, notes: List<Int>)
   | sell(cartons: List<Int>, collections: List<Int>)
   | accept(Kind)
@@ -101,7 +102,7 @@ fn PlainDay.is_for(self, step: DayStep, by: Person, role: Role) -> Bool {
 
 fn PlainDay.would_be_corrected_by(self, step: DayStep) -> Bool {
   match step {
-    :correct_load(_) | :correct_price(_) => true
+    :correct_load(_) | :correct_price(_) | :strike_out(_) => true
     :count(_, _, _, _, _) => @money is not none and not @is_sent_back
     :sell(_, _) => @entered_sales is not none
     else => false
@@ -121,11 +122,13 @@ fn PlainDay.load(edit self, cartons: [Int], prices: [Int]) -> Bool {
 fn PlainDay.follow(edit self, step: DayStep, prices: [Int], hour: Int) -> Bool {
   is_counted = @money is not none and not @is_sent_back
   match step {
-    :correct_load(_) | :correct_price(_) | :count(_, _, _, _, _) | :sell(_, _)
+    :correct_load(_) | :correct_price(_) | :strike_out(_) | :count(_, _, _, _, _) | :sell(_, _)
       if @said != [:nothing, :nothing] => return false
     :correct_load(cartons) => return @load(cartons, prices)
     :correct_price(i) if @lines[i].price is none or @lines[i].price == prices[i] => return false
     :correct_price(i) => @lines[i].price = prices[i]
+    :strike_out(shop) if @collections[shop] == 0 => return false
+    :strike_out(shop) => @collections[shop] = 0
     :count(returned, damaged, cash, transfers, notes) => {
       for i in 0..2 {
         if @lines[i].price is none { continue }
@@ -270,7 +273,7 @@ pub fn PlainDepot.after(self, by: Person, step: Step) -> PlainDepot? {
       // Saving the same figures again isn't a change, though giving the same ruling again is.
       if day == @days[at] and day_step is not :rule(_, _) { return next }
       if day_step is :correct_load(_) | :count(_, _, _, _, _) { day.clerks.push(by) }
-      if day_step is :correct_load(_) | :correct_price(_) | :count(_, _, _, _, _) {
+      if day_step is :correct_load(_) | :correct_price(_) | :strike_out(_) | :count(_, _, _, _, _) {
         day.worked_at = @hour
       }
 
@@ -278,7 +281,7 @@ pub fn PlainDepot.after(self, by: Person, step: Step) -> PlainDepot? {
       if day.correctors.count(it => it == by) > 50 { return none }
       day.history.push(by)
 
-      if day_step is not :count(_, _, _, _, _) | :sell(_, _) { return next }
+      if day_step is not :count(_, _, _, _, _) | :sell(_, _) | :strike_out(_) { return next }
       for shop in 0..2 {
         if next.being_collected(shop) > @debt(shop) { return none }
         if next.in_use(shop) > max(@in_use(shop), @limits[shop]) { return none }
