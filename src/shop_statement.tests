@@ -4,6 +4,7 @@ import server/scenarios { anonymous, wait }
 import ./depot { Depot, at_depot }
 import ./payments { canceling_last_payment, paying }
 import ./shops { ShopDetails }
+import ./striking_out { striking }
 import ./vans { VanDetails }
 
 with scenarios
@@ -158,6 +159,53 @@ test "another driver's note or collection has its date and amount, and nothing e
     for secret in [emekas, depot.emeka_id, depot.yaba, Text("Emeka"), Text("Yaba")] {
       expect not phone.received_text().contains(secret)
     }
+  })
+}
+
+// Each of the statement's totals, with its label.
+fn figures(tab: BrowserTab) -> List<Text> {
+  labels = tab.texts(css(".stats dt"))
+  amounts = tab.texts(css(".stats dt + dd"))
+  List.filled_by(labels.size, i => "{labels[i]} {amounts[i]}")
+}
+
+fn owing_90_000(collected: Str, left: Str) -> List<Text> {
+  [
+    "Still owed ₦90,000", "Collected on open days {collected}", "Left to pay {left}",
+    "Limit ₦100,000", "Credit left ₦10,000",
+  ]
+}
+
+test "everyone sees what's left to pay after the open days' collections, but not whose they are" {
+  at_depot(depot => {
+    emekas = depot.tuesday()
+    depot.for_emeka().collect(emekas, 60_000)
+    address = "/shops/{depot.mama_tobi}"
+    phone = depot.musa.open_tab(address)
+    phone.resize(390, 800)
+    expect figures(phone) == owing_90_000("₦60,000", "₦30,000")
+    expect phone.count(css(".statement li")) == 1
+    expect not phone.overflows_horizontally(css("html, .stats dt, .stats dd"))
+    for secret in [emekas, depot.emeka_id, depot.yaba, Text("Emeka"), Text("Yaba")] {
+      expect not phone.received_text().contains(secret)
+    }
+
+    expect figures(depot.ngozi.open_tab(address)) == figures(phone)
+
+    musas = depot.loaded_day()
+    depot.sell(musas)
+    depot.collect(musas, 10_000)
+    phone.reload()
+    expect figures(phone) == owing_90_000("₦70,000", "₦20,000")
+
+    depot.bola.send(striking(depot, emekas, amount: 60_000))
+    phone.reload()
+    expect figures(phone) == owing_90_000("₦10,000", "₦80,000")
+
+    depot.count(musas)
+    depot.settle(musas)
+    phone.reload()
+    expect figures(phone) == ["Still owed ₦80,000", "Limit ₦100,000", "Credit left ₦20,000"]
   })
 }
 
