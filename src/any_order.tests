@@ -405,6 +405,9 @@ fn Scene.check_statement(self, model: PlainDepot, shop: Int, viewer: Person) {
   expect shown.filter(it => not it.1).sum(it => it.0) == statement.shop.owed
   expect statement.entries.map(it => it.date).reversed()
     == statement.entries.map(it => it.date).sorted()
+  (collected, debt) = (model.being_collected(shop), model.debt(shop))
+  expect statement.open_collections.map(it => (it.total, it.left_to_pay))
+    == if collected == 0 { none } else { some((in_naira(collected), in_naira(debt - collected))) }
   expect statement.may_record == model.supervises(viewer)
 }
 
@@ -451,6 +454,9 @@ fn compare_run(depot: Depot, seed: u32, moves: Int, sorts: [Sort]) -> PlainDepot
         scene.check_day(model, at)
         scene.check_debt(model, model.days[at].driver)
         scene.check_shops(model)
+        if step is :on_day(_, :sell(_, _) | :strike_out(_) | :clear) {
+          for shop in 0..2 { scene.check_statement(model, shop, by) }
+        }
       }
       :repay(driver, _) | :cancel_last_repayment(driver) => scene.check_debt(model, driver)
       :set_limit(_, _) | :pay(_, _) | :cancel_last_payment(_) => scene.check_shops(model)

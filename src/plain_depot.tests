@@ -234,7 +234,7 @@ pub fn PlainDepot.in_use(self, shop: Int) -> Int {
   @debt(shop) + @open_days().sum(day => max(day.notes[shop] - day.collections[shop], 0))
 }
 
-fn PlainDepot.being_collected(self, shop: Int) -> Int {
+pub fn PlainDepot.being_collected(self, shop: Int) -> Int {
   @open_days().sum(day => day.collections[shop])
 }
 

@@ -6,6 +6,7 @@ import ../share/money { Naira }
 import ./access
 import ./access { ShopDay, ShopPart, Viewer }
 import ./account
+import ./ledger { Ledger }
 import ./roles { Role }
 import ./shops
 import ./shops { ShopListing }
@@ -29,9 +30,12 @@ pub data ShopEntry {
   source: Source,
 }
 
+// What drivers have collected on days that aren't cleared, and the debt that's left after that.
+pub data OpenCollections { total: Naira, left_to_pay: Naira }
+
 pub data ShopStatement {
   shop: ShopListing,
-  open_collections: Naira?,  // none for a driver, since it tells of days that are still open
+  open_collections: OpenCollections?,
   entries: List<ShopEntry>,
   may_record: Bool,
 }
@@ -56,22 +60,34 @@ export query of(user: User, db: State, shop_id: Text) -> ShopStatement {
     result.entries.sum(kobo_added) == result.shop.owed.units
   }
 
+  // Whoever asks is told of the open days' collections, if there are any, and what they leave.
+  claim if succeeds and db.shops_add_up() {
+    collected = db.being_collected(shop_id)
+    match result.open_collections {
+      some(open) => collected != 0
+        and open.total.units == collected
+        and open.left_to_pay.units == db.lent(shop_id) - db.paid(shop_id) - collected
+        and open.left_to_pay >= 0
+      none => collected == 0
+    }
+  }
+
   claim if succeeds and user.role == Role.driver.rank() {
-    result.open_collections is none
-      and every entry in result.entries { is_for_driver(db, user.id, entry.source) }
+    every entry in result.entries { is_for_driver(db, user.id, entry.source) }
   }
 
   viewer = access.viewer(user)
   ShopStatement {
     shop: shops.listing(db, shop_id),
-    open_collections: if viewer.may(:see_depot) {
-      db.ledger(shop_id).open_collections
-    } else {
-      none
-    },
+    open_collections: if viewer.may(:see_depot) { open_collections(db.ledger(shop_id)) } else { none },
     entries: entries(db, viewer, shop_id),
     may_record: viewer.may(:supervise),
   }
+}
+
+fn open_collections(totals: Ledger) -> OpenCollections? {
+  if totals.open_collections == 0 { return none }
+  OpenCollections { total: totals.open_collections, left_to_pay: totals.uncollected() }
 }
 
 // The latest comes first.

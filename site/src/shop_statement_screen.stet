@@ -24,9 +24,9 @@ view ShopStatementScreen(shop_id: Text) at "/shops/{shop_id}" in Shell {
     }
   </header>
   <ShopTotals shop={@shop}/>
-  if @statement.open_collections is some(collected) and collected > 0 {
+  if @statement.open_collections is some(open) {
     <p class="muted">
-      "Drivers have collected {naira(collected)} of this debt, which comes off as their days are cleared."
+      "Drivers have collected {naira(open.total)} of this debt, which comes off as their days are cleared."
     </p>
   }
   if @statement.entries.is_empty() {
