@@ -17,7 +17,7 @@ None.
 11. Only a supervisor changes the price list or the vans. A new list price touches no day. A loaded carton's price only changes by an impartial supervisor's recorded correction to the list price, and never under an answer or on a cleared day.
 12. Every change to a day is added to its history, with its time and the name of whoever made it. The history is never rewritten.
 13. Only a supervisor records a repayment, under their own name, and never their own repayment. Nobody repays more than they owe.
-14. A driver sees nobody else's days or debts, and a clerk sees nobody else's repayments. So a day, its history and a repayment always belong to their own driver. A shop's totals are for everyone, though other drivers' days go into them. So are the date and the amount of each line on its statement, but not whose day or which van that was.
+14. A driver sees nobody else's days or debts, and a clerk sees nobody else's repayments. So a day, its history and a repayment always belong to their own driver. A shop's totals are for everyone, including what's being collected on open days, though other drivers' days go into them. So are the date and the amount of each line on its statement, but not whose day or which van that was.
 15. Only an admin gives or changes a role, even by an invitation. Whoever else is invited is a driver.
 16. A van that has gone out keeps its plate's letters and digits.
 17. Nobody is given a name that someone else has, even someone who is invited or disabled. People who already share a name keep it.
@@ -27,6 +27,7 @@ None.
 21. A day's notes together are never worth more than the cartons that didn't come back, at that day's prices.
 22. Only a supervisor lists or changes a shop, or records or cancels its payment. Neither a shop nor a payment is ever deleted.
 23. The lines that anyone sees on a shop's statement, apart from canceled payments, add up to what the shop owes.
+24. What a statement gives as left to pay is the shop's debt, less its collections on open days.
 
 ## Who may see and do what
 | Role | Sees | Does |
@@ -75,5 +76,6 @@ Nobody joins without an invitation. A supervisor can't do a clerk's work, since 
 - A payment straight to the depot is by cash or transfer, and above ₦0. It's refused if the debt isn't the one that was shown. One that was a mistake is canceled with a reason, and stays on the statement.
 - The list of shops has the largest debt first, with each one's limit, debt, credit left and oldest unpaid note. A note has its day's date, whenever that was cleared, and all that a shop has paid settles its oldest notes first.
 - A shop's statement has its cleared notes and collections, and its payments, with the latest date first. A note or a collection names its van and its driver and leads to its day, for those who may see that day.
-- A driver needs no open day to read a statement. They see a payment's date, amount and means, and whether it's canceled. Its time, who recorded it, and who canceled it and why are for clerks and supervisors, as is the total that's being collected on open days.
+- A driver needs no open day to read a statement. They see a payment's date, amount and means, and whether it's canceled. Its time, who recorded it, and who canceled it and why are for clerks and supervisors.
+- While open days have collections from a shop, its statement gives everyone their total and what's left to pay, but not whose days or which vans those are. They get no line, and change neither the debt nor the credit left, until their days are cleared.
 - A shop's debt is never written off, and a note stands once its day is cleared. A shop that closes stays on the list with what it owes.

@@ -49,6 +49,7 @@ The proofs take Stet's store and its sign-in on trust, and say nothing of a call
 - Its credit in use is what it owes, plus each open day's excess of its note over its collection.
 - A shop's limit never holds up a change that leaves its note and collection as they were, such as clearing a day (src/credit.stet).
 - Whoever is sent a shop's statement, its lines, apart from canceled payments, add up to the debt that it gives.
+- Whenever open days have collections from a shop, and only then, its statement gives everyone their total and what's left to pay. That's the debt less that total, and is never below ₦0.
 - Showing those totals and lines is only tested. So are the credit left, the date of the oldest unpaid note, the order of the lines, and each line's own kind, date and amount.
 
 **Of the arithmetic** (share/figures_proofs.stet and src/day.stet).
@@ -62,8 +63,8 @@ The proofs take Stet's store and its sign-in on trust, and say nothing of a call
 - No query or mutation opens a day, its history or a repayment for a driver unless it's their own, or anyone else's repayment for a clerk.
 - The one exception is a shop's statement. From another driver's cleared day, it takes the date, and that shop's note and collection, and nothing else.
 - A driver who asks for another's day, or for one of its forms, is refused just as if it didn't exist. A driver or a clerk who asks what another person owes, or for the list of debts, gets the same refusal whatever is saved.
-- A shop's statement only tells a driver which day a line is from, with its van and driver, if that day is their own. It doesn't tell them who recorded a payment, why it was canceled, or what's being collected on open days.
-- The proofs don't cover what can be learned without opening a day or a repayment: from a shop's totals and payments, the lists of days, the store's keys and indexes, a refused change or how long a reply takes. A driver whose collection is refused can work out what's being collected on open days.
+- A shop's statement only tells a driver which day a line is from, with its van and driver, if that day is their own. It doesn't tell them who recorded a payment, or why it was canceled.
+- The proofs don't cover what can be learned without opening a day or a repayment: from a shop's totals and payments, the lists of days, the store's keys and indexes, a refused change or how long a reply takes. A shop's totals include what's being collected on open days.
 
 ## What's only checked as it runs
 - Only a supervisor changes someone else's name, and only an admin gives or changes a role.

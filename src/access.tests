@@ -115,6 +115,25 @@ test "a driver can't tell who took a shop's note, or in which van" with scenario
   })
 }
 
+test "a driver can't tell who is collecting from a shop, or in which van" with scenarios {
+  set_time_limit(10m)
+  two_worlds.run(play, worlds => {
+    (depot, (tunde, _)) = (open_depot(), invited("Tunde"))
+    _ = depot.credit_day()
+    _ = worlds.secretly_either(
+      owner: depot.ngozi,
+      outsiders: [tunde],
+      () => taking_payment(depot),
+      () => taking_payment(depot.for_emeka()),
+    )
+  })
+}
+
+fn taking_payment(depot: Depot) -> Reply {
+  depot.collect(depot.loaded_day(), 60_000)
+  depot.ngozi.post_call(Server.shop_statement.of(depot.mama_tobi))
+}
+
 fn giving_credit(depot: Depot) -> Reply {
   _ = depot.credit_day()
   depot.ngozi.post_call(Server.shop_statement.of(depot.mama_tobi))

@@ -79,7 +79,7 @@ export query of(user: User, db: State, shop_id: Text) -> ShopStatement {
   viewer = access.viewer(user)
   ShopStatement {
     shop: shops.listing(db, shop_id),
-    open_collections: if viewer.may(:see_depot) { open_collections(db.ledger(shop_id)) } else { none },
+    open_collections: open_collections(db.ledger(shop_id)),
     entries: entries(db, viewer, shop_id),
     may_record: viewer.may(:supervise),
   }

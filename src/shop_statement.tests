@@ -10,7 +10,8 @@ import ./vans { VanDetails }
 with scenarios
 with test_tabs
 
-// What's owed, since when, the limit and the credit left.
+// What's owed, since when, any collections on open days and what they leave, the limit and the
+// credit left.
 fn totals(tab: BrowserTab) -> List<Text> { tab.texts(css(".stats dd")) }
 
 fn lines(tab: BrowserTab) -> List<Text> {
@@ -67,7 +68,8 @@ test "a day's note and collection come above the older note, once it's cleared" 
   at_depot(depot => {
     id = second_day(depot)
     phone = depot.musa.open_tab("/shops/{depot.mama_tobi}")
-    expect totals(phone) == ["₦90,000", "Unpaid since Mon 1 Mar 2027", "₦100,000", "₦10,000"]
+    expect totals(phone)
+      == ["₦90,000", "Unpaid since Mon 1 Mar 2027", "₦60,000", "₦30,000", "₦100,000", "₦10,000"]
     expect lines(phone) == musas_lines[6..]
 
     depot.clear(id)
@@ -145,7 +147,7 @@ test "another driver's note or collection has its date and amount, and nothing e
     depot.for_emeka().collect(emekas, 60_000)
     depot.count_malt_day(emekas, 130_000, note: 20_000)
     phone = depot.musa.open_tab("/shops/{depot.mama_tobi}")
-    expect lines(phone).size == 3 and not phone.screen().contains("60,000")
+    expect lines(phone).size == 3 and not phone.screen().contains("20,000")
 
     depot.clear(emekas)
     phone.reload()

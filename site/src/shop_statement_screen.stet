@@ -3,7 +3,7 @@ import calls
 import widgets/dialog
 import ../../share/money { naira }
 import ../../src/payments { ShopDebt }
-import ../../src/shop_statement { ShopEntry }
+import ../../src/shop_statement { OpenCollections, ShopEntry }
 import ../../src/shops { ShopListing }
 import ../../src/state { PaidBy }
 import ./day_parts { Stat }
@@ -23,7 +23,7 @@ view ShopStatementScreen(shop_id: Text) at "/shops/{shop_id}" in Shell {
       <button class="primary" on.click={@is_paying = true}>"Record a payment"</button>
     }
   </header>
-  <ShopTotals shop={@shop}/>
+  <ShopTotals shop={@shop} open_collections={@statement.open_collections}/>
   if @statement.open_collections is some(open) {
     <p class="muted">
       "Drivers have collected {naira(open.total)} of this debt, which comes off as their days are cleared."
@@ -42,11 +42,15 @@ view ShopStatementScreen(shop_id: Text) at "/shops/{shop_id}" in Shell {
   }
 }
 
-view ShopTotals(shop: ShopListing) {
+view ShopTotals(shop: ShopListing, open_collections: OpenCollections?) {
   since = shop.unpaid_since.map(date => "Unpaid since {words.date_with_year(date)}")
 
   <dl class="stats">
     <Stat label="Still owed" figure={naira(shop.owed)} note={since else ""}/>
+    if open_collections is some(open) {
+      <Stat label="Collected on open days" figure={naira(open.total)}/>
+      <Stat label="Left to pay" figure={naira(open.left_to_pay)}/>
+    }
     <Stat label="Limit" figure={naira(shop.details.limit)}/>
     <Stat label="Credit left" figure={naira(shop.credit_left)}/>
   </dl>
