@@ -29,7 +29,9 @@ pub spec fn State.lent(self, shop_id: Str) -> Int { @kobo_of(shop_id, :owed) }
 
 pub spec fn State.paid(self, shop_id: Str) -> Int { @payments.sum(it => kobo_paid(it, shop_id)) }
 
-pub spec fn State.being_collected(self, shop_id: Str) -> Int { @kobo_of(shop_id, :open_collections) }
+pub spec fn State.being_collected(self, shop_id: Str) -> Int {
+  @kobo_of(shop_id, :open_collections)
+}
 
 pub spec fn State.shops_add_up(self) -> Bool {
   opaque

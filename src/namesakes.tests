@@ -1,7 +1,9 @@
 // Names that read the same, for every kind of thing that has one.
 import calls { Edit }
 import server/scenarios { checkpoint, wait }
-import ./depot { at_depot }
+import ../share/naming { Slip, disguised }
+import ./account { UserName }
+import ./depot { Depot, at_depot }
 import ./prices { Details }
 import ./shops { ShopDetails }
 import ./state { Name }
@@ -46,5 +48,67 @@ test "nor can a product or a van be doubled" {
     _ = depot.bola.send(Server.vans.add(VanDetails { name: "Ikeja 2", plate: "AAA-1" }))
     expect depot.bola.send(Server.vans.add(VanDetails { name: "Ikeja  2", plate: "AAA-2" })) fails e
       and e.message == "There's already a van called Ikeja 2."
+  })
+}
+
+type Kind = person | product | van | shop
+
+// Gives the name to something new, or else to one of that kind that's listed already.
+fn give_name(depot: Depot, kind: Kind, is_new: Bool, text: Str) {
+  (bola, name) = (copy depot.bola, Name.of(text) else panic("it's short"))
+  match kind {
+    :person => {
+      email = if is_new { "new@example.com" } else { "tunde@example.com" }
+      bola.send(Server.people.invite(UserName.of(text) else panic("it's short"), email, :driver))
+    }
+    :product => {
+      soap = Details { name: "Soap", category: :soap, price: 14_500 }
+      named = Details { ..soap, name }
+      if is_new {
+        _ = bola.send(Server.prices.add(named))
+      } else {
+        _ = bola.send(Server.prices.update(depot.soap, Edit.of(soap, named)))
+      }
+    }
+    :van => {
+      (yaba, named) =
+        (VanDetails { name: "Yaba", plate: "LND-17AB" }, VanDetails { name, plate: "AAA-1" })
+      if is_new {
+        _ = bola.send(Server.vans.add(named))
+      } else {
+        _ = bola.send(Server.vans.update(depot.yaba, Edit.of(yaba, named)))
+      }
+    }
+    :shop => {
+      (store, named) = (depot.shop(depot.corner_store).details, ShopDetails { name, limit: 5 })
+      if is_new {
+        _ = bola.send(Server.shops.add(named))
+      } else {
+        _ = bola.send(Server.shops.update(depot.corner_store, Edit.of(store, named)))
+      }
+    }
+  }
+}
+
+table Kind.name_in_use(self) -> Str {
+  :person  => "Musa"
+  :product => "Malt"
+  :van     => "Ikeja"
+  :shop    => "Mama Tobi"
+}
+
+test "a name that's in use is refused however it's spelled, and any other is taken" (
+  slips: [Slip; 4],
+  is_new: Bool,
+) {
+  at_depot(depot => {
+    depot.bola.send(Server.people.invite("Tunde", "tunde@example.com", :driver))
+    for kind in Kind.all {
+      name = kind.name_in_use()
+      expect give_name(depot, kind, is_new, disguised(name, slips)) fails e
+        and e.kind is :invalid
+        and e.message.contains(name)
+      give_name(depot, kind, is_new, disguised("{name} 2", slips))
+    }
   })
 }

@@ -15,18 +15,19 @@ pub State is saved_state.Stored {
     only_own_name = names.all_changes(before.names, (member_id, _, _) => member_id == tx.user_id)
     tx.guard_rule("only a supervisor names someone else", only_own_name or is_supervisor)
 
-    // Earlier releases let people share a name, and they keep it.
     kept_names = tx.keeps_rule(
       "nobody is given a name that someone else has",
-      names.all_changes(before.names, (member_id, was, name) => {
-        key = unicode.name_key(name else return true)
-        (was is some(earlier) and unicode.name_key(earlier) == key)
-          or names.all()
-            .to_list()
-            .all(((id, other)) => id == member_id or unicode.name_key(other) != key)
-      }),
+      adds_no_namesake(before.names, names, name => Text(name)),
     )
     proved require kept_names
+
+    kept_listed_names = tx.keeps_rule(
+      "no product, van or shop is given a name that another has",
+      adds_no_namesake(before.products, products, it => Text(it.name))
+        and adds_no_namesake(before.vans, vans, it => Text(it.name))
+        and adds_no_namesake(before.shops, shops, it => Text(it.name)),
+    )
+    proved require kept_listed_names
 
     keeps_roles = tx.members.new_roles().is_empty()
     tx.guard_rule("only an admin gives a role", keeps_roles or tx.role >= Role.admin.rank())
@@ -349,6 +350,21 @@ pub State is saved_state.Stored {
 // The rules judge everyone's rows. The claim in main.stet keeps any other code from calling this.
 fn opened<T: Copy + Owned>(stored: Private<T>) -> T {
   stored.read(private_rows.read_as(stored.owner)) else panic("that's its owner")
+}
+
+fn adds_no_namesake<V: Copy + Equal + Owned, By: store.Indexes<Text, V>>(
+  before: Named<V, By>,
+  after: Named<V, By>,
+  name_of: fn(V) -> Text,
+) -> Bool {
+  after.all_changes(before, (id, was, row) => {
+    name = name_of(row else return true)
+    key = naming.key(name)
+    naming.is_kept(was.map(name_of), name)
+      or after.all()
+        .to_list()
+        .all(((other_id, other)) => other_id == id or naming.key(name_of(other)) != key)
+  })
 }
 
 // Whether `rule` holds for each day that a change has added or edited.

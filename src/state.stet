@@ -15,6 +15,7 @@ import server/store
 import ../share/depot_time { depot_date, month_of }
 import ../share/figures { Figures, Kind }
 import ../share/money { Amount, Naira, Price }
+import ../share/naming
 import ../share/plates { is_same_plate, plate_key }
 import ./day { Day, Response }
 import ./headings
@@ -27,6 +28,9 @@ pub type UserName = Text
 
 pub type Name = Text
   where not it.is_blank() and it.char_count() <= 60, "Enter a name of up to 60 characters."
+
+// A table of things that have names, by their ids.
+pub type Named<V, By: store.Indexes<Text, V>> = store.Table<Text, V, store.InMemory, By>
 
 pub type Category = drinks | soap | other
 

@@ -40,8 +40,25 @@ test "nobody is given a name that someone else has" {
   expect broken_rule(sample, "bola", :admin, db => db.names.put("namesake", "MUSA")) == ""
   expect broken_rule(sample, "bola", :admin, db => db.names.put("new", "Musa Bello")) == ""
   id = each("new", "emeka")
-  expect broken_rule(sample, "bola", :admin, db => db.names.put(id, " MUSA "))
+  name: UserName = each(" MUSA ", "Musa\u{200b}")
+  expect broken_rule(sample, "bola", :admin, db => db.names.put(id, name))
     == "nobody is given a name that someone else has"
+}
+
+test "no product, van or shop is given a name that another has, though it may keep one" {
+  rule = "no product, van or shop is given a name that another has"
+  var sample = depot()
+  product = Product { ..malt, name: "Malt\u{200b}" }
+  van = Van { name: "Ike\u{ad}ja", plate: "LND-17AB" }
+  shop = Shop { name: "Mama  Tobi", limit: 0 }
+  expect broken_rule(sample, "bola", :admin, db => db.products.put("soap", product)) == rule
+  expect broken_rule(sample, "bola", :admin, db => db.vans.put("yaba", van)) == rule
+  expect broken_rule(sample, "bola", :admin, db => db.shops.put("twin", shop)) == rule
+
+  sample.shops.put("twin", shop)
+  (raised, respelled) = (Shop { ..shop, limit: 5 }, Shop { ..shop, name: "Mama   Tobi" })
+  expect broken_rule(sample, "bola", :admin, db => db.shops.put("twin", raised)) == ""
+  expect broken_rule(sample, "bola", :admin, db => db.shops.put("twin", respelled)) == rule
 }
 
 test "only an admin gives a role" {
