@@ -20,7 +20,7 @@ None.
 14. A driver sees nobody else's days or debts, and a clerk sees nobody else's repayments. So a day, its history and a repayment always belong to their own driver. A shop's totals are for everyone, including what's being collected on open days, though other drivers' days go into them. So are the date and the amount of each line on its statement, but not whose day or which van that was.
 15. Only an admin gives or changes a role, even by an invitation. Whoever else is invited is a driver.
 16. A van that has gone out keeps its plate's letters and digits.
-17. Nobody is given a name that someone else has, even someone who is invited or disabled. People who already share a name keep it.
+17. No person, product, van or shop is newly given a name that another of its kind has, even someone who is invited or disabled. Those that already share a name keep it.
 18. Each person makes at most 50 corrections to a day, counting those to its load, count, sales and prices, and the collections that they strike out, together.
 19. A shop owes exactly its cleared days' notes, less their collections and its uncanceled payments, and never less than nothing. Its collections on open days never come to more than it owes.
 20. No count, sales or striking out raises a shop's credit in use above its limit. That's what it owes plus, for each open day, any excess of its note over its collection on that day.
@@ -59,13 +59,13 @@ Nobody joins without an invitation. A supervisor can't do a clerk's work, since 
 - A shortage is charged when its day is cleared. A debt doesn't stop a driver from loading.
 - A repayment that was recorded by mistake is canceled with a reason, and stays on the statement.
 - The monthly report counts only cleared days, under the date on which they were loaded. It has the credit given and the collections, in total and by driver. Its sales include those on credit, and never collections.
-- Products and vans are taken off sale or out of service, and never deleted. No two share a name, and no two vans share a plate.
+- Products and vans are taken off sale or out of service, and never deleted. No two vans share a plate.
 - The spacing and hyphens of a van's plate can always change, as can its name and whether it's in service. One that gets a new plate after it has gone out is taken out of service, and listed again.
-- Names are compared without their case or the spaces around them, for people and shops as for products. Withdrawing an invitation frees its name. An admin whom the settings add is "Admin", or if that's taken, "Admin 2" and so on.
+- Names are compared without their case, their invisible characters or the spaces around them, and any run of spaces, of any kind, counts as one. Whatever was saved with a name that clashes can still be used and edited. That name's case can change, but any other spelling is a new name, and one that's given up can't be taken back. Withdrawing an invitation frees its name. An admin whom the settings add is "Admin", or if that's taken, "Admin 2" and so on.
 - Amounts are exact to the kobo. A line has up to 10,000 cartons, a carton costs up to ₦10,000,000, and an amount that's typed, even a credit limit, is up to ₦1,000,000,000.
 
 ## Other rules about shops
-- A shop has a name that no other has, and a credit limit of ₦0 or more. Both can be changed. A day's page shows a shop's present name, and its history the name at the time.
+- A shop has a name, and a credit limit of ₦0 or more. Both can be changed. A day's page shows a shop's present name, and its history the name at the time.
 - A count has one note for each shop, and the sales have one collection for each. A blank or ₦0 is none. Any driver may collect from any shop.
 - A supervisor who may rule on a day can strike out one shop's collection on it, whole and with a reason, whenever a price could be corrected. It's refused if the amount isn't the one that was shown, or if the shop's limit would refuse the driver the same change. The history gives the shop, the amount and the reason, and that supervisor may still rule on the day and clear it. The cartons sold and the shop's note stay. The driver may enter the collection again, as a correction to the sales.
 - A count, a load correction or a price correction is refused if the day's notes would then be worth more than the cartons that didn't come back.

@@ -31,7 +31,7 @@ The proofs take Stet's store and its sign-in on trust, and say nothing of a call
 - A van or a driver can't begin a day while they have another that's open.
 - A cleared day and its history never change, and no day is deleted. Each change to a day adds a line to its history with the right name and time, and no line is ever changed. The line is headed as a count or a correction whenever it's one. The rest of what it says is only tested. The van's name isn't part of the day, and can still be edited.
 - A van that has gone out keeps its plate. Telling whether two spellings are the same plate is only tested.
-- Nobody is given a name that someone else has, even in another case or with spaces around it. An extra space inside a name makes it a different one.
+- No person, product, van or shop is newly given a name that another of its kind has. Those that already share one may keep it, and change its case. Telling whether two spellings are one name, whatever their case, spaces and invisible characters, is only tested. Different letters that merely look alike stay different, so "Mama Tobi" can still be listed again with a Cyrillic о, or a zero for its o.
 - Only a supervisor changes the prices or the vans, or records or cancels a repayment, and never their own repayment.
 - A repayment is for no more than its driver owes at the time, and says who recorded it, and when. After that it can only be canceled.
 - No change leaves a day's notes worth more than the cartons that didn't come back.
@@ -69,7 +69,6 @@ The proofs take Stet's store and its sign-in on trust, and say nothing of a call
 ## What's only checked as it runs
 - Only a supervisor changes someone else's name, and only an admin gives or changes a role.
 - No driver's stored debt is below zero. That's checked when a new release starts, and on each new repayment.
-- No two shops share a name.
 
 ## What's only tested
 - That what's saved is what was typed, that a fair request is accepted, and that a decision made on an out-of-date screen is refused.

@@ -7,6 +7,7 @@ import ../share/joining { anyone_may_join }
 import ./access
 import ./access { Duty }
 import ./account_mail
+import ./namesakes
 import ./roles { Role }
 import ./state { database, State }
 
@@ -18,17 +19,12 @@ pub fn name_of(db: State, user_id: Str) -> Text { db.names.get(user_id) else "" 
 pub fn namesake(db: State, user_id: Str, name: Str) -> Text? {
   claim if result is none { db.is_name_free(user_id, name) }
 
-  key = unicode.name_key(name)
-  found = db.names.all()
-    .to_list()
-    .first_where(((id, other)) => id != user_id and unicode.name_key(other) == key)
-  (try found).1
+  namesakes.find(db.names, user_id, name, it => Text(it))
 }
 
 // A clerk picks a driver by name. Someone who already shares theirs may keep it.
 pub fn give_name(edit db: State, user_id: Str, name: UserName) {
-  is_own = db.names.get(user_id) is some(own) and unicode.name_key(own) == unicode.name_key(name)
-  if not is_own and namesake(db, user_id, name) is some(other) {
+  if namesakes.clash(db.names, user_id, name, it => Text(it)) is some(other) {
     fail calls.invalid(
       "There's already someone called {unicode.trim(other)}. Add a surname or an initial.",
       field: "name",

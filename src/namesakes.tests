@@ -2,13 +2,17 @@
 import calls { Edit }
 import server/scenarios { checkpoint, wait }
 import ../share/naming { Slip, disguised }
-import ./account { UserName }
+import ./account { UserName, signed_in }
 import ./depot { Depot, at_depot }
+import ./main { play_on }
+import ./payments { paying }
 import ./prices { Details }
 import ./shops { ShopDetails }
 import ./state { Name }
 import ./vans { VanDetails }
+import ./board
 import ./people
+import ./loading
 
 with scenarios
 
@@ -110,5 +114,92 @@ test "a name that's in use is refused however it's spelled, and any other is tak
         and e.message.contains(name)
       give_name(depot, kind, is_new, disguised("{name} 2", slips))
     }
+  })
+}
+
+// ## Names that an earlier release saved
+
+// Commit e89323c saved this in a scene, so its accounts have a scene's passwords. It has two
+// drivers called Musa Bello, two products called Malt, two vans called Ikeja 2 and two shops called
+// Mama Tobi. The second of each has an extra space, or a zero-width one. The shops owe ₦90,000 and
+// ₦20,000.
+const saved_header: [u8] = embed "../test/namesakes/state.0"
+const saved_log: [u8] = embed "../test/namesakes/state.1"
+
+// In the scene's second depot, the helpers act for the second driver, van and shop.
+pub fn among_namesakes(scene: fn(Depot, Depot)) {
+  play_on([("data/state.0", saved_header), ("data/state.1", saved_log)], () => {
+    wait(48h)  // Each scene numbers its requests alike, so until then they'd pass for repeats.
+    (bola, ngozi, musa, emeka) =
+      (signed_in("bola"), signed_in("ngozi"), signed_in("musa"), signed_in("emeka"))
+    (products, shops) = (bola.send(Server.prices.list()), bola.send(Server.shops.list()))
+    :depot(bays) = bola.send(Server.board.current()).outlook else panic("she supervises")
+    vans = bays.map(it => it.van_id).sorted()
+    first = Depot {
+      bola,
+      ngozi,
+      musa,
+      emeka,
+      ngozi_id: ngozi.send(Server.account.me()).id,
+      musa_id: musa.send(Server.account.me()).id,
+      emeka_id: emeka.send(Server.account.me()).id,
+      malt: products[0].id,
+      soap: products[1].id,
+      ikeja: vans[0],
+      yaba: vans[1],
+      mama_tobi: shops[0].id,
+      corner_store: shops[1].id,
+    }
+
+    scene(first, Depot { ..first.for_emeka(), mama_tobi: first.corner_store })
+  })
+}
+
+test "shops and drivers that were saved with one name can each still be used" {
+  among_namesakes((first, second) => {
+    expect first.bola.send(Server.shops.list()).map(it => "{it.details.name} {it.owed}")
+      == ["Mama Tobi 90000.00", "Mama  Tobi 20000.00"]
+    expect first.ngozi.send(Server.loading.drivers()).map(it => it.name).sorted()
+      == ["Musa  Bello", "Musa Bello"]
+    for depot in [copy first, copy second] {
+      _ = depot.bola.send(depot.setting_limit(depot.mama_tobi, 150_000))
+      id = depot.short_day(notes: depot.from_tobi(5_000))
+      depot.settle(id)
+      depot.bola.send(paying(depot, 1_000))
+    }
+
+    expect first.tobi() == (94_000, 56_000, 1) and second.tobi() == (24_000, 126_000, 1)
+  })
+}
+
+fn rename_shop(depot: Depot, name: Name) {
+  saved = depot.shop(depot.mama_tobi).details
+  _ = depot.bola.send(Server.shops.update(depot.mama_tobi, Edit.of(saved, ShopDetails {
+    ..saved,
+    name,
+  })))
+}
+
+test "such a shop can be renamed, but not to another spelling of that name, and not back" {
+  among_namesakes((_, second) => {
+    refusal = "There's already a shop called Mama Tobi."
+    respellings: List<Name> = ["Mama Tobi", "Mama   Tobi", "Mama  Tobi\u{200b}"]
+    for name in respellings {
+      expect rename_shop(second, name) fails e and e.message == refusal
+    }
+
+    rename_shop(second, "Mama Tobi Annex")
+    expect rename_shop(second, "Mama  Tobi") fails e and e.message == refusal
+  })
+}
+
+test "a product or a van that was saved with another's name can still be edited" {
+  among_namesakes((depot, _) => {
+    product = Details { name: "Malt\u{200b}", category: :soap, price: 14_500 }
+    dearer = Details { ..product, price: 15_000 }
+    expect depot.bola.send(Server.prices.update(depot.soap, Edit.of(product, dearer))) == dearer
+    van = VanDetails { name: "Ikeja  2", plate: "LND-17AB" }
+    retired = VanDetails { ..van, is_in_service: false }
+    expect depot.bola.send(Server.vans.update(depot.yaba, Edit.of(van, retired))) == retired
   })
 }

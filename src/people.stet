@@ -7,6 +7,7 @@
 import server/backend { After, Staff, Tx }
 import server/members
 import server/password_reset
+import ../share/naming
 import ./access
 import ./account
 import ./account { UserName }
@@ -24,7 +25,12 @@ pub fn add_first_admin() {
     database,
     Role.admin.rank(),
     (draft, admin) => {
-      draft.state.names.insert(admin.id, admin_name(draft.state, admin.id))
+      name = admin_name(draft.state, admin.id)
+      spec given = name
+      draft.state.names.insert(admin.id, name)
+      prove every (id, other) in draft.state.names.entries() {
+        id == admin.id or naming.key(other) != naming.key(given)
+      }
     },
   )
 }

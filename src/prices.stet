@@ -4,6 +4,7 @@ import unicode
 import server/backend { Tx, User }
 import ../share/money { Price }
 import ./access
+import ./namesakes
 import ./state { Category, Name, Product, State }
 
 pub data Details { name: Name, category: Category = :drinks, price: Price, is_on_sale: Bool = true }
@@ -41,9 +42,8 @@ export mutation update(edit db: State, edit tx: Tx, id: Text, change: Edit<Detai
 fn save(edit db: State, id: Str, details: Details) -> Details {
   Details { category, price, is_on_sale, .. } = details
   name = Name.of(unicode.trim(details.name)) else fail calls.invalid("Enter a name.", field: "name")
-  if db.products.find(it => it.name, unicode.name_key(name)) is some((other_id, other))
-      and other_id != id {
-    fail calls.invalid("{other.name} is already on the price list.", field: "name")
+  if namesakes.clash(db.products, id, name, it => Text(it.name)) is some(other) {
+    fail calls.invalid("{other} is already on the price list.", field: "name")
   }
 
   product = Product { name, category, price, is_on_sale }

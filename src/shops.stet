@@ -5,6 +5,7 @@ import unicode
 import server/backend { Tx, User }
 import ../share/money { Amount, Naira }
 import ./access
+import ./namesakes
 import ./state { Name, Shop, State }
 
 pub data ShopDetails { name: Name, limit: Amount }
@@ -71,9 +72,8 @@ export mutation update(
 
 fn save(edit db: State, id: Str, details: ShopDetails) -> ShopDetails {
   name = Name.of(unicode.trim(details.name)) else fail calls.invalid("Enter a name.", field: "name")
-  if db.shops.find(it => it.name, unicode.name_key(name)) is some((other_id, other))
-      and other_id != id {
-    fail calls.invalid("There's already a shop called {other.name}.", field: "name")
+  if namesakes.clash(db.shops, id, name, it => Text(it.name)) is some(other) {
+    fail calls.invalid("There's already a shop called {other}.", field: "name")
   }
 
   shop = Shop { name, limit: details.limit }

@@ -29,7 +29,8 @@ pub type UserName = Text
 pub type Name = Text
   where not it.is_blank() and it.char_count() <= 60, "Enter a name of up to 60 characters."
 
-// A table of things that have names, by their ids.
+// A table of things that have names, by their ids. `State.rules` keeps a new name from clashing. A
+// unique index can't go by `naming.key`, since earlier releases saved names that share one.
 pub type Named<V, By: store.Indexes<Text, V>> = store.Table<Text, V, store.InMemory, By>
 
 pub type Category = drinks | soap | other

@@ -25,9 +25,7 @@ pub proof fn no_second_open_day(db: State, id: Text, other_id: Text) {
 
 pub spec fn State.is_name_free(self, user_id: Str, name: Str) -> Bool {
   every id: Text {
-    if id != user_id and @names.row(id) is some(other) {
-      unicode.name_key(other) != unicode.name_key(name)
-    }
+    if id != user_id and @names.row(id) is some(other) { naming.key(other) != naming.key(name) }
   }
 }
 

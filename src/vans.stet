@@ -4,6 +4,7 @@ import unicode
 import server/backend { Tx }
 import ../share/plates { is_same_plate, plate_key }
 import ./access
+import ./namesakes
 import ./state { Name, Plate, State, Van }
 
 pub data VanDetails { name: Name, plate: Plate, is_in_service: Bool = true }
@@ -35,9 +36,8 @@ export mutation update(
 
 fn save(edit db: State, id: Str, details: VanDetails) -> VanDetails {
   name = Name.of(unicode.trim(details.name)) else fail calls.invalid("Enter a name.", field: "name")
-  if db.vans.find(it => it.name, unicode.name_key(name)) is some((other_id, other))
-      and other_id != id {
-    fail calls.invalid("There's already a van called {other.name}.", field: "name")
+  if namesakes.clash(db.vans, id, name, it => Text(it.name)) is some(other) {
+    fail calls.invalid("There's already a van called {other}.", field: "name")
   }
 
   plate = Plate.of(details.plate.trim().upper_ascii())
