@@ -1,5 +1,6 @@
 // Finding a shop on the count and sales forms.
 import test_tabs { BrowserTab, css }
+import unicode
 import server/scenarios
 import ./depot { Depot, at_depot }
 import ./shops { ShopDetails }
@@ -59,5 +60,50 @@ test "so does a second collection" {
     enter_twice(phone, "Collected: Mama Tobi")
     phone.click("Save the sales")
     expect phone.texts(css(".dealings td")) == ["Mama Tobi", "–", "₦10,000"]
+  })
+}
+
+// Each of these is part of another, or is another but for its accents.
+const similar_names: List<Name> = [
+  "Mama Tobi", "Mama Tobi Annex", "Big Mama Tobi", "Mama", "Mama Tọbi", "Ṣade", "Sade", "Ọla",
+  "Ola 2",
+]
+
+type Spelling = as_listed | in_capitals | spaced_out
+
+fn spelled(name: Str, spelling: Spelling) -> Text {
+  match spelling {
+    :as_listed => name
+    :in_capitals => unicode.upper(name)
+    :spaced_out => " {name.replace(" ", "  ")} "
+  }
+}
+
+data Visit { shop: u8, spelling: Spelling, removes_it: Bool }
+
+test "an amount that's typed after a shop's whole name goes to that shop or to none" (
+  visits: [Visit; 12],
+) {
+  set_time_limit(5m)
+  at_depot(depot => {
+    for name in similar_names[1..] { _ = list_shop(depot, name) }
+    tab = depot.ngozi.open_tab("/days/{depot.loaded_day()}/count")
+    var expected = List<(Text, Text)>()
+    for at, visit in visits {
+      name = Text(similar_names[visit.shop % similar_names.size])
+      tab.type("Find a shop", spelled(name, visit.spelling))
+      tab.press("enter")
+      type_on(tab, "{at + 1}")
+      is_new = not expected.any(line => line.0 == name)
+      if is_new { expected.push((name, "{at + 1}")) }
+      expect shops_on(tab).map(shop => (shop, tab.value("Note: {shop}"))) == expected
+      expect tab.screen().contains("is already on this form") == not is_new
+
+      if visit.removes_it {
+        tab.click("Remove {name}")
+        expected.retain(line => line.0 != name)
+        expect not tab.screen().contains("is already on this form")
+      }
+    }
   })
 }
