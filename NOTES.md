@@ -67,6 +67,7 @@ Nobody joins without an invitation. A supervisor can't do a clerk's work, since 
 ## Other rules about shops
 - A shop has a name, and a credit limit of ₦0 or more. Both can be changed. A day's page shows a shop's present name, and its history the name at the time.
 - A count has one note for each shop, and the sales have one collection for each. A blank or ₦0 is none. Any driver may collect from any shop.
+- A form's search offers every shop that matches, with an exact match first, even one that's already on the form. Picking that one adds no line, and says to put the shop's total on the line that it has. What's typed next stays in the search.
 - A supervisor who may rule on a day can strike out one shop's collection on it, whole and with a reason, whenever a price could be corrected. It's refused if the amount isn't the one that was shown, or if the shop's limit would refuse the driver the same change. The history gives the shop, the amount and the reason, and that supervisor may still rule on the day and clear it. The cartons sold and the shop's note stay. The driver may enter the collection again, as a correction to the sales.
 - A count, a load correction or a price correction is refused if the day's notes would then be worth more than the cartons that didn't come back.
 - Clearing a day adds its notes to the shops' debts and takes off its collections, in full, whatever the driver is charged. Until then they hold their place, even if the day is sent back.

@@ -177,7 +177,7 @@ test "the search offers a few of many shops, and Enter in it never saves the cou
     expect tab.is_visible("Note: Mama Tobi")
 
     tab.type("Find a shop", "mama tobi")
-    expect not tab.texts(css("[role=option]")).has("Mama Tobi")
+    expect tab.texts(css("[role=option]")) == offered
     tab.type("Find a shop", "Nobody")
     tab.press_in("Find a shop", "enter")
     expect tab.address() == "/days/{id}/count"

@@ -3,6 +3,7 @@ import test_tabs { BrowserTab, css }
 import unicode
 import server/scenarios
 import ./depot { Depot, at_depot }
+import ./namesakes { among_namesakes }
 import ./shops { ShopDetails }
 import ./state { Name }
 
@@ -60,6 +61,42 @@ test "so does a second collection" {
     enter_twice(phone, "Collected: Mama Tobi")
     phone.click("Save the sales")
     expect phone.texts(css(".dealings td")) == ["Mama Tobi", "–", "₦10,000"]
+  })
+}
+
+test "a shop that isn't on the form gets a line, and one that isn't listed needs a supervisor" {
+  at_depot(depot => {
+    (id, _) = (depot.tuesday(), list_shop(depot, "Mama Tobi Annex"))
+    depot.count_malt_day(id, 80_000, note: 6_000)
+    tab = depot.ngozi.open_tab("/days/{id}/count")
+
+    // A line that was saved counts too, and another Enter doesn't pick some other shop.
+    _ = offered(tab, "Mama Tobi")
+    for _ in 0..2 { tab.press("enter") }
+    expect shops_on(tab) == ["Mama Tobi"] and tab.is_visible(already_there)
+    expect tab.is_focused("Find a shop")
+
+    expect offered(tab, "Annex") == ["Mama Tobi Annex"]
+    tab.press("enter")
+    expect tab.is_focused("Note: Mama Tobi Annex") and not tab.is_visible(already_there)
+    expect offered(tab, "Mama Titi").is_empty()
+    expect tab.is_visible("No shop has that name. A supervisor lists new ones.")
+  })
+}
+
+test "shops that were saved with one name are both offered, and the one that's typed comes first" {
+  among_namesakes((first, second) => {
+    id = first.short_day()
+    tab = first.ngozi.open_tab("/days/{id}/count")
+    for (search, amount) in [("Mama  Tobi", "2"), ("Mama Tobi", "1")] {
+      expect offered(tab, search).size == 2
+      tab.press("enter")
+      type_on(tab, amount)
+    }
+
+    tab.click("Save the count")
+    saved = first.report(id).standing.figures
+    expect saved.note_from(first.mama_tobi) == 1 and saved.note_from(second.mama_tobi) == 2
   })
 }
 

@@ -4,6 +4,7 @@ import icons { Icon }
 import text_search
 import widgets/combobox
 import ../../share/money { Naira }
+import ../../share/naming
 import ../../src/shop_lines { ShopLine }
 import ../../src/shops { ShopName }
 
@@ -14,18 +15,39 @@ pub fn typed_total(lines: Draft<List<ShopLine>>) -> Naira {
   lines.sum(line => Naira(line.amount.value() else 0))
 }
 
+// Enter picks the first, so that's the shop with just that name. If saved names clash, it's the one
+// that's spelled as typed.
+fn matches(shops: [ShopName], typed: Str) -> List<ShopName> {
+  (key, folded) = (naming.key(typed), text_search.fold(naming.as_read(typed)))
+  shops
+    .filter(shop => text_search.contains(naming.as_read(shop.name), folded))
+    .sorted_by(
+      shop => (
+        not naming.is_kept(shop.name, typed),
+        naming.key(shop.name) != key,
+        not text_search.fold(naming.as_read(shop.name)).starts_with(folded),
+      )
+    )
+}
+
 // `label` names each amount, as in "Note".
 pub view ShopAmounts(label: Str, shops: List<ShopName>, edit lines: Draft<List<ShopLine>>) {
   var typed = ""
   var picked_id = ""
-  live found = shops
-    .filter(shop => text_search.contains(shop.name, @typed.trim()))
-    .filter(shop => not @lines.any(line => line.shop_id.text() == shop.id))
-    .sorted_by(shop => not text_search.fold(shop.name).starts_with(text_search.fold(@typed.trim())))
+  var repeated_id = ""
+  live found = matches(shops, @typed)
 
+  fn has_line(shop_id: Str) -> Bool { @lines.any(line => line.shop_id.text() == shop_id) }
+
+  // The focus only moves to a new line. On an old one, what's typed next would spoil its amount.
   fn pick(shop: ShopName) {
-    @lines.add().shop_id.set(shop.id)
-    (@typed, @picked_id) = ("", shop.id)
+    @typed = ""
+    if has_line(shop.id) {
+      @repeated_id = shop.id
+    } else {
+      @lines.add().shop_id.set(shop.id)
+      (@picked_id, @repeated_id) = (shop.id, "")
+    }
   }
 
   if not @lines.is_empty() {
@@ -57,6 +79,12 @@ pub view ShopAmounts(label: Str, shops: List<ShopName>, edit lines: Draft<List<S
     </ul>
   }
 
+  if has_line(@repeated_id) and shops.first_where(it => it.id == @repeated_id) is some(shop) {
+    <p class="alert warning shop-name" role="alert">
+      "{shop.name} is already on this form. Put the shop's total on the line that it has."
+    </p>
+  }
+
   // If nothing matched, Enter would otherwise save the form without that shop.
   <div on.keydown.enter.prevent={}>
     <combobox.Combobox
@@ -65,7 +93,7 @@ pub view ShopAmounts(label: Str, shops: List<ShopName>, edit lines: Draft<List<S
       text={@typed}
       options={@found[..min(@found.size, most_offered)]}
       mode={:auto_highlight}
-      no_options="No other shop has that name. A supervisor lists new ones."
+      no_options="No shop has that name. A supervisor lists new ones."
       on.input={@typed = value}
       on.pick={pick(value)}
     >
