@@ -2,20 +2,30 @@
 import calls { Edit }
 import test_tabs { BrowserTab, css }
 import server/scenarios { wait }
-import ./account { signed_in }
+import ../share/money { Amount }
+import ./account { UserName, signed_in }
+import ./debts { repaying }
 import ./depot { Depot, at_depot, wait_until }
+import ./payments { paying }
+import ./people { invited_as }
 import ./prices { Details }
 import ./sales { SalesEntry, SalesLine }
+import ./shop_lines { ShopLine }
+import ./shops { ShopDetails }
 import ./state { Name }
+import ./vans { VanDetails }
 
 with scenarios
 with test_tabs
 
 const widths = [320, 768, 1_024, 1_280, 1_366]
 
-// A cell that's too narrow for its text cuts it off, or spills it over the next.
+// A cell that's too narrow for its text cuts it off, or spills it over the next. An icon's button
+// overhangs its cell by design.
 fn is_cut_off(tab: BrowserTab) -> Bool {
-  tab.overflows_horizontally(css("html, tbody td, tbody td .badge"))
+  tab.overflows_horizontally(
+    css("html, td:not(:has(.icon)), td .badge, .stats :is(dt, dd), .statement :is(li, div, small)")
+  )
 }
 
 fn list_product(depot: Depot, name: Name, is_on_sale: Bool) {
@@ -78,5 +88,119 @@ test "the report shows a driver's sales to the kobo" {
       expect tab.texts(css(".drivers [data-label=Sales]")) == ["₦10,125,562.50"]
       expect not is_cut_off(tab)
     }
+  })
+}
+
+// ## Every table, at its fullest
+
+// Words of the widest letter, up to `size` characters in all.
+fn wide_name(size: Int, word_size: Int) -> Text {
+  Text("{"W".repeat(word_size)} ".repeat(size).first_bytes(size - 1)) + "W"
+}
+
+// Loads, sells and loses thousands of cartons at the highest price.
+fn largest_day(depot: Depot, notes: [ShopLine], collected: Amount) -> Text {
+  id = depot.ngozi.send(depot.loading(depot.ikeja, depot.musa_id, malt: 10_000, soap: 10_000))
+  depot.sell(id, malt: 4_444)
+  depot.collect(id, collected)
+  _ = depot.ngozi.send(depot.counting(id, malt_returned: 4_444, cash: 999_999_999.99, notes: notes))
+  id
+}
+
+// Beside an ordinary day, adds a product, a van, a shop and a driver that have the largest amounts.
+// Returns each screen that has tables or a statement, with its tables' labels.
+fn fill(ordinary: Depot, listed_name: Str, driver_name: Str) -> List<(Text, List<Text>)> {
+  _ = ordinary.credit_day()
+  (bola, name) = (copy ordinary.bola, Name.of(listed_name) else panic("it fits"))
+  (musa, musa_id) = invited_as("wide", driver_name, :driver)
+  depot = Depot {
+    ..ordinary,
+    musa,
+    musa_id,
+    malt: bola.send(Server.prices.add(Details { name, price: 9_999_999.99 })),
+    ikeja: bola.send(Server.vans.add(VanDetails { name, plate: "AAA-1" })),
+    mama_tobi: bola.send(Server.shops.add(ShopDetails { name, limit: 999_999_999.99 })),
+  }
+
+  depot.settle(largest_day(depot, depot.from_tobi(888_888_888.88), 0))
+  depot.settle(largest_day(depot, [], 111_111_111.11))
+  bola.send(paying(depot, 111_111_111.11))
+  bola.send(repaying(depot, 999_999_999.99))
+  open = largest_day(depot, depot.from_tobi(444_444_444.44) + ordinary.from_tobi(1), 333_333_333.33)
+  [
+    ("/prices", ["Price list"]),
+    ("/shops", ["Shops"]),
+    ("/days", ["Days"]),
+    ("/debts", ["Debts"]),
+    ("/report", ["Drivers", "Products"]),
+    ("/days/{open}", ["Cartons", "Shops"]),
+    ("/shops/{depot.mama_tobi}", []),
+    ("/debts/{musa_id}", []),
+  ]
+}
+
+// The narrowest phone, each side of where the layout changes, and some usual screens.
+const more_widths = [320, 390, 640, 767, 768, 1_023, 1_024, 1_280, 1_366, 1_920]
+
+test "no screen cuts off the longest names or the largest amounts" {
+  set_time_limit(5m)
+  word_size = each(7, 100)
+  at_depot(depot => {
+    for (address, tables) in fill(depot, wide_name(60, word_size), wide_name(100, word_size)) {
+      tab = depot.bola.open_tab(address)
+      expect tab.count(css("table")) == tables.size
+      for width in more_widths {
+        tab.resize(width, 800)
+        expect (address, width, is_cut_off(tab)) == (address, width, false)
+      }
+
+      tab.close()
+    }
+  })
+}
+
+// The names are short here, so a cell is only taller than the rest of its column if a figure wraps.
+test "no table breaks an amount over two lines" {
+  set_time_limit(5m)
+  at_depot(depot => {
+    for (address, tables) in fill(depot, "Big", "Big") {
+      tab = depot.bola.open_tab(address)
+      for width in more_widths {
+        tab.resize(width, 800)
+        for label in tables {
+          cells = "table[aria-label='{label}'] tbody td"
+          heights = tab.bounding_boxes(css(cells)).map(box => box.height)
+          rows = tab.bounding_boxes(css("{cells}:first-child")).size
+          for i, height in heights {
+            expect (label, width, (height - heights[i % (heights.size / rows)]).abs() < 12.0)
+              == (label, width, true)
+          }
+        }
+      }
+
+      tab.close()
+    }
+  })
+}
+
+// So many rows are only drawn as they come into view.
+test "a long price list is whole from its first row to its last" {
+  set_time_limit(5m)
+  at_depot(depot => {
+    for i in 100..250 {
+      name = Name.of("W{i} {wide_name(if i % 3 == 0 { 55 } else { 5 }, 100)}") else panic("it fits")
+      list_product(depot, name, i % 2 == 0)
+    }
+
+    tab = depot.bola.open_tab("/prices")
+    tab.resize(each(320, 768, 1_024), 800)
+    var seen = Set<Text>()
+    for _ in 0..40 {
+      expect not is_cut_off(tab)
+      for name in tab.texts(css("tbody td:first-child")) { seen.add(name) }
+      tab.scroll_by(css("main"), 0.0, 600.0)
+    }
+
+    expect seen.size == 152
   })
 }
