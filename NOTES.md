@@ -62,6 +62,7 @@ Nobody joins without an invitation. A supervisor can't do a clerk's work, since 
 - Products and vans are taken off sale or out of service, and never deleted. No two vans share a plate.
 - The spacing and hyphens of a van's plate can always change, as can its name and whether it's in service. One that gets a new plate after it has gone out is taken out of service, and listed again.
 - Names are compared without their case, their invisible characters or the spaces around them, and any run of spaces, of any kind, counts as one. Whatever was saved with a name that clashes can still be used and edited. That name's case can change, but any other spelling is a new name, and one that's given up can't be taken back. Withdrawing an invitation frees its name. An admin whom the settings add is "Admin", or if that's taken, "Admin 2" and so on.
+- From 320 pixels wide, every table shows its names, labels and amounts whole. A name may wrap, and a table may scroll sideways, but an amount stays on one line.
 - Amounts are exact to the kobo. A line has up to 10,000 cartons, a carton costs up to ₦10,000,000, and an amount that's typed, even a credit limit, is up to ₦1,000,000,000.
 
 ## Other rules about shops

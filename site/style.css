@@ -41,9 +41,18 @@ fieldset[name=code], fieldset[name=part] { display: contents }
 .me small { display: block; color: #c5dbd1 }
 .month strong { min-width: 8.5rem; text-align: center }
 :is(.statement, .price-differences) small { display: block }
-.shop-name, .statement li > div { overflow-wrap: anywhere }
-.stats dt + dd { font-size: clamp(1.25rem, 2.2vw, 1.9rem) }
 .short-form { max-width: 28rem }
+
+/* A long name wraps, and an amount that has no room beside it goes below. */
+main :is(h1, h2, p, .missing), .list > li > div { overflow-wrap: anywhere }
+.list > li { flex-wrap: wrap; justify-content: end }
+.list > li > div { flex: 1 1 8rem }
+.list small { white-space: normal }
+
+/* A total that's too wide for its share of a row takes more, and the rest move down. */
+.stats { display: flex; flex-wrap: wrap }
+.stats > div { flex: 1 1 8rem; min-width: min-content }
+.stats dt + dd { font-size: clamp(1.25rem, 2.2vw, 1.9rem) }
 
 /* These space their own parts with a gap, so the look's margins would double it. */
 :is(.lanes > section, .van, .key-figures, .progress, .reckoning > .card, .sums > div, .settlement, .history li) > :not(dialog) { margin-block: 0 }
@@ -66,7 +75,8 @@ fieldset[name=code], fieldset[name=part] { display: contents }
 .van > footer { justify-content: space-between }
 .van h3 { font-size: 1.05rem; overflow-wrap: anywhere }
 .van.needs-me { border-color: var(--primary); box-shadow: 0 0 0 1px var(--primary) }
-.key-figures { display: grid; grid-template-columns: 1fr 1fr; gap: 0.5rem }
+.key-figures { display: flex; flex-wrap: wrap; gap: 0.5rem }
+.key-figures > div { flex: 1 }
 .key-figures dt { font-size: 0.8rem; color: var(--muted-foreground) }
 .key-figures dd { font-weight: 600; font-variant-numeric: tabular-nums }
 .own-day { gap: 1rem; padding: 1.25rem }
@@ -109,13 +119,24 @@ h1 .plate { font-size: 0.85rem; vertical-align: middle }
 .settlement > .row > button { flex: 1 }
 .settlement button:not(.primary) { border: 1px solid var(--input); background: var(--card) }
 
-.dealings dialog { text-align: start }
+.dealings dialog { text-align: start; white-space: normal }
 
 .history { display: grid; padding: 0; list-style: none }
 .history li { position: relative; margin: 0 0 0 0.35rem; padding: 0 0 1rem 1.25rem; border-left: 2px solid var(--border); overflow-wrap: anywhere }
 .history li:last-child { border-color: transparent }
 .history li::before { content: ""; position: absolute; top: 0.35rem; left: -0.42rem; width: 0.7rem; height: 0.7rem; border-radius: 50%; background: var(--primary) }
 .history small { display: block }
+
+/* A column is as wide as its text needs, and the table scrolls sideways if that's too much. A name
+   may break anywhere, and a number never does. */
+.flow table { table-layout: auto; min-width: 0 }
+.flow td { max-width: none }
+.flow td.numeric { white-space: nowrap }
+.flow td.wrap { overflow-wrap: anywhere }
+
+@media (width > 48rem) {
+  .flow td.wrap { min-width: 7rem }
+}
 
 /* On a phone, a product's numbers go side by side under its name. */
 @media (width < 48rem) {
@@ -159,7 +180,7 @@ h1 .plate { font-size: 0.85rem; vertical-align: middle }
 }
 
 @media (width >= 64rem) {
-  .headlines { grid-template-columns: repeat(3, 1fr) }
+  .headlines > div { flex-basis: 28% }
 }
 
 /* The report's chart has a bar for each date in the month. */

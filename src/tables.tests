@@ -24,7 +24,7 @@ const widths = [320, 768, 1_024, 1_280, 1_366]
 // overhangs its cell by design.
 fn is_cut_off(tab: BrowserTab) -> Bool {
   tab.overflows_horizontally(
-    css("html, td:not(:has(.icon)), td .badge, .stats :is(dt, dd), .statement :is(li, div, small)")
+    css("html, td:not(:has(.icon)), td .badge, .stats :is(dt, dd), .list :is(li, li > div, small)")
   )
 }
 
@@ -56,6 +56,10 @@ test "the price list shows each whole name, and what's no longer sold" {
           == ["Malt", "{small} No longer sold", "{large}", "Soap", "{unspaced} No longer sold"]
         expect not is_cut_off(tab)
       }
+
+      // At the last width they're on one line, and the label mustn't cover the end of the name.
+      name = tab.bounding_box(css("td span", text: small))
+      expect not name.overlaps(tab.bounding_boxes(css("td .badge"))[0])
     }
   })
 }
@@ -108,7 +112,7 @@ fn largest_day(depot: Depot, notes: [ShopLine], collected: Amount) -> Text {
 }
 
 // Beside an ordinary day, adds a product, a van, a shop and a driver that have the largest amounts.
-// Returns each screen that has tables or a statement, with its tables' labels.
+// Returns each screen that has tables or a list, with its tables' labels.
 fn fill(ordinary: Depot, listed_name: Str, driver_name: Str) -> List<(Text, List<Text>)> {
   _ = ordinary.credit_day()
   (bola, name) = (copy ordinary.bola, Name.of(listed_name) else panic("it fits"))
@@ -127,6 +131,9 @@ fn fill(ordinary: Depot, listed_name: Str, driver_name: Str) -> List<(Text, List
   bola.send(paying(depot, 111_111_111.11))
   bola.send(repaying(depot, 999_999_999.99))
   open = largest_day(depot, depot.from_tobi(444_444_444.44) + ordinary.from_tobi(1), 333_333_333.33)
+  clashing = Depot { ..ordinary.for_emeka(), malt: depot.malt }
+  mismatched = largest_day(clashing, [], 0)
+  clashing.sell(mismatched, malt: 10_000)
   [
     ("/prices", ["Price list"]),
     ("/shops", ["Shops"]),
@@ -136,6 +143,8 @@ fn fill(ordinary: Depot, listed_name: Str, driver_name: Str) -> List<(Text, List
     ("/days/{open}", ["Cartons", "Shops"]),
     ("/shops/{depot.mama_tobi}", []),
     ("/debts/{musa_id}", []),
+    ("/days/{mismatched}", ["Cartons"]),
+    ("/people", []),
   ]
 }
 
@@ -156,6 +165,10 @@ test "no screen cuts off the longest names or the largest amounts" {
 
       tab.close()
     }
+
+    own_days = signed_in("wide").open_tab("/")
+    own_days.resize(320, 800)
+    expect own_days.count(css(".list li")) == 2 and not is_cut_off(own_days)
   })
 }
 
@@ -168,7 +181,7 @@ test "no table breaks an amount over two lines" {
       for width in more_widths {
         tab.resize(width, 800)
         for label in tables {
-          cells = "table[aria-label='{label}'] tbody td"
+          cells = "table[aria-label='{label}'] tbody td:not(.table-actions)"
           heights = tab.bounding_boxes(css(cells)).map(box => box.height)
           rows = tab.bounding_boxes(css("{cells}:first-child")).size
           for i, height in heights {

@@ -35,12 +35,12 @@ fn CartonRow.new(figures: Figures, tally: Tally) -> CartonRow {
 pub view CartonTable(figures: Figures) {
   live columns = [
     data_table.column("name", "Product", sortable: false, cell_class: "wrap"),
-    data_table.column("price", "Price", sortable: false, width: 120, cell_class: "card-top"),
-    data_table.column("loaded", "Loaded", sortable: false, width: 110),
-    data_table.column("sold", "Sold", sortable: false, width: 110),
-    data_table.column("returned", "Returned", sortable: false, width: 110),
-    data_table.column("damaged", "Damaged", sortable: false, width: 110),
-    data_table.column("short", "Short", sortable: false, width: 110),
+    data_table.column("price", "Price", sortable: false, cell_class: "card-top"),
+    data_table.column("loaded", "Loaded", sortable: false),
+    data_table.column("sold", "Sold", sortable: false),
+    data_table.column("returned", "Returned", sortable: false),
+    data_table.column("damaged", "Damaged", sortable: false),
+    data_table.column("short", "Short", sortable: false),
   ]
   live rows = figures.tallies().map(tally => CartonRow(figures, tally))
   live table = data_table.table(@rows, row => row.id, @columns, is_paged: false)

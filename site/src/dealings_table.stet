@@ -19,9 +19,9 @@ pub view DealingsTable(day_id: Text, dealings: List<Dealing>, may_strike_out: Bo
   live has_buttons = may_strike_out and dealings.any(it => it.collected > 0)
   live columns = [
     data_table.column("name", "Shop", sortable: false, cell_class: "wrap"),
-    data_table.column("note", "Credit note", sortable: false, width: 160),
-    data_table.column("collected", "Collected", sortable: false, width: 160),
-    data_table.Column { ..data_table.actions_column("Strike out"), width: 120 },
+    data_table.column("note", "Credit note", sortable: false),
+    data_table.column("collected", "Collected", sortable: false),
+    data_table.actions_column("Strike out"),
   ].filter(column => @has_buttons or not column.is_actions)
   live table =
     data_table.table(dealings.map(it => DealingRow(it)), row => row.id, @columns, is_paged: false)

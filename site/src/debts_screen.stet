@@ -17,7 +17,7 @@ fn DebtRow.new(balance: Balance) -> DebtRow {
 view DebtsScreen() at "/debts" in Shell {
   live balances = await Server.debts.balances()
   live columns = [
-    data_table.column("name", "Driver"),
+    data_table.column("name", "Driver", cell_class: "wrap"),
     data_table.column("charged", "Charged"),
     data_table.column("repaid", "Repaid"),
     data_table.column("owed", "Owes", cell_class: "card-top"),

@@ -25,7 +25,7 @@ view PricesScreen() at "/prices" in Shell {
   live listings = await Server.prices.list()
   live may_edit = @me.duties.has(:supervise)
   live columns = [
-    data_table.column("name", "Product"),
+    data_table.column("name", "Product", cell_class: "wrap"),
     data_table.column("category", "Kind", cell_class: "wide-only"),
     data_table.column("price", "Price per carton", cell_class: "card-top"),
     data_table.actions_column("Edit"),
@@ -53,7 +53,7 @@ view PricesScreen() at "/prices" in Shell {
     view cell(row, field) {
       match field {
         "name" => {
-          {row.name}
+          <span>{row.name}</span>
           if not row.is_on_sale { " " <span class="badge">"No longer sold"</span> }
         }
         "category" => "{row.category}"

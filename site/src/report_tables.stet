@@ -85,12 +85,12 @@ fn ProductRow.new(product: ProductTotals) -> ProductRow {
 pub view ProductTable(products: List<ProductTotals>) {
   live columns = [
     data_table.column("name", "Product", cell_class: "wrap"),
-    data_table.column("sales", "Sales", width: 140, cell_class: "card-top"),
-    data_table.column("loaded", "Loaded", width: 110),
-    data_table.column("sold", "Sold", width: 110),
-    data_table.column("returned", "Returned", width: 110),
-    data_table.column("damaged", "Damaged", width: 110),
-    data_table.column("short", "Short", width: 110),
+    data_table.column("sales", "Sales", cell_class: "card-top"),
+    data_table.column("loaded", "Loaded"),
+    data_table.column("sold", "Sold"),
+    data_table.column("returned", "Returned"),
+    data_table.column("damaged", "Damaged"),
+    data_table.column("short", "Short"),
   ]
   live table =
     data_table.table(products.map(it => ProductRow(it)), row => row.id, @columns, is_paged: false)

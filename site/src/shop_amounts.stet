@@ -80,7 +80,7 @@ pub view ShopAmounts(label: Str, shops: List<ShopName>, edit lines: Draft<List<S
   }
 
   if has_line(@repeated_id) and shops.first_where(it => it.id == @repeated_id) is some(shop) {
-    <p class="alert warning shop-name" role="alert">
+    <p class="alert warning" role="alert">
       "{shop.name} is already on this form. Put the shop's total on the line that it has."
     </p>
   }

@@ -18,7 +18,7 @@ view ShopStatementScreen(shop_id: Text) at "/shops/{shop_id}" in Shell {
 
   <title>"What {@shop.details.name} owes"</title>
   <header>
-    <h1 class="shop-name">"What {@shop.details.name} owes"</h1>
+    <h1>"What {@shop.details.name} owes"</h1>
     if @statement.may_record and @shop.owed > 0 {
       <button class="primary" on.click={@is_paying = true}>"Record a payment"</button>
     }
