@@ -1,6 +1,6 @@
 # Van Clearance
 
-The end-of-day check for a Nigerian distributor's sales vans. A clerk records each van's load, and later counts its returns, its damaged goods and its money, while the driver enters the sales. The app works out what's short, in stock and in cash separately. The driver accepts or contests each shortage, and a supervisor rules on disputes and clears the day, after which the van can load again. Shops may take goods on credit, up to a limit: the clerk records their notes, and drivers collect from them later. The app keeps what each driver and each shop owes, lets a driver show a shop its statement, and reports on each month. NOTES.md has the rules.
+The end-of-day check for a Nigerian distributor's sales vans. A clerk records each van's load, and later counts its returns, its damaged goods and its money, while the driver enters the sales. The app works out what's short, in stock and in cash separately. The driver accepts or contests each shortage, and a supervisor rules on disputes and clears the day, after which the van can load again. Shops may take goods on credit, up to a limit: the clerk records their notes, and drivers collect from them later. A supervisor can strike out a collection that's false. The app keeps what each driver and each shop owes, lets a driver show a shop its statement, and reports on each month. NOTES.md has the rules.
 
 ## Starting it
 It's written in Stet. Its tests and `stet run --watch` need Node 22.15 or later, and some tests need Chromium.
@@ -20,10 +20,11 @@ The proofs take Stet's store and its sign-in on trust, and say nothing of a call
 - Only a clerk records a load's cartons or a count, with its credit notes, and never for a day that they drove.
 - Cartons are loaded at the list price. Only a supervisor who neither drove nor counted the day can correct that price, and only to the one on the list. The day's history says that a price was corrected. A price never changes while an answer stands, or on a cleared day.
 - A product is never dropped from a load, and no change brings in sales or returns of one that isn't on it.
-- Only a day's driver accepts or contests its shortages, and not before it's counted. Only they change its saved sales or collections, even if they're absent.
+- Only a day's driver accepts or contests its shortages, and not before it's counted. Only they change its saved sales or collections, even if they're absent, with one exception.
+- A supervisor who neither drove nor counted the day may strike out one whole collection, which leaves the rest of the sales as they were. The day's history says that one was struck out. Nobody changes a collection while an answer stands, or on a cleared day.
 - A day has the date on which it was loaded, and a supervisor only goes on without its driver on a later one. Working out the date in Lagos is only tested.
-- The supervisor also has to wait four hours after the day was last counted or recounted, or had its load, its count or a price corrected.
-- Replacing a load, a count, sales or a price is always recorded as a correction, unless it's a recount that was asked for. Nobody makes another once the app has counted 50 of theirs on that day. That it counts them correctly is only tested.
+- The supervisor also has to wait four hours after the day was last counted or recounted, had its load, its count or a price corrected, or had a collection struck out.
+- Replacing a load, a count, sales or a price, or striking a collection out of the sales, is always recorded as a correction, unless it's a recount that was asked for. Nobody makes another once the app has counted 50 of theirs on that day. That it counts them correctly is only tested.
 - A driver is charged the shortage that they accepted, or else what was ruled. So a contested shortage is never charged before a ruling.
 - A ruling is for no more than is short, and a day's figures can't change while an answer or a ruling stands. That includes its notes and collections.
 - Only a supervisor who neither drove nor counted a day rules on it, sends it back or clears it. Sending it back withdraws every answer and ruling.
@@ -73,19 +74,20 @@ The proofs take Stet's store and its sign-in on trust, and say nothing of a call
 ## What's only tested
 - That what's saved is what was typed, that a fair request is accepted, and that a decision made on an out-of-date screen is refused.
 - That a driver's wait ends when the refusal says, and that nothing else restarts it. That each person's corrections are counted, and that their limit refuses nothing else.
-- That a corrected price's line of history has both prices and the reason.
+- That a corrected price's line of history has both prices and the reason, and a struck collection's has the shop, the amount and the reason.
 - That a day's history gives its notes and collections by shop, and that a refusal has the right shop and amount.
 - That lowering a limit and canceling a payment are never refused because of a limit.
 - That a van only goes out if it's in service, with a driver who can sign in.
 - That every driver can open every shop's statement, that a visitor can't, and that it fits a phone.
 - Who may invite people and disable them.
-- The sums of the report, and everything on the page.
+- That names which an earlier release let clash still open, and can be used and edited. test/namesakes has that release's data.
+- The sums of the report, and everything on the page. That includes the search for a shop, and that no table cuts off its text, which is measured in Chromium from 320 to 1,920 pixels wide, with the longest names and amounts of up to twelve digits.
 - That no other reply tells a driver of another's day or shortage, beyond a shop's totals and the dates and amounts on its statement, or tells a driver or a clerk of another's repayment.
 
-The tests also cover people acting at once, lost replies and crashes. In src/any_order.tests, five people try every step in any order, with two vans, two products and two shops, while hours pass and prices, limits and roles change, and the server has to agree with a plain model. Two long runs take people up to their limit of corrections, and three have shops borrow and pay over many days. The access test tries every export. It can't repeat nine writes that only work once, so a scene beside it has everyone else try each of them first.
+The tests also cover people acting at once, lost replies and crashes. In src/any_order.tests, five people try every step in any order, with two vans, two products and two shops, while hours pass and prices, limits and roles change, and the server has to agree with a plain model. Two long runs take people up to their limit of corrections, three have shops borrow and pay over many days, and two strike out collections. The access test tries every export. It can't repeat the writes that only work once, so a scene beside it has everyone else try each of them first.
 
 ## Where things are
-- share/figures.stet has the arithmetic, and src/day.stet says what can happen to a day next.
+- share/figures.stet has the arithmetic, share/naming.stet says when two names are one, and src/day.stet says what can happen to a day next.
 - src/state.stet has the saved data, src/rules.stet how it may change, and src/access.stet who may do what. src/headings.stet has the lines of history that the rules go by.
 - src/ledger.stet has a shop's totals, src/credit.stet moves them whenever a day is saved, and src/credit_rules.stet checks that they follow the days and the payments.
 - The other files in src/ export what the screens in site/src/ call. src/depot.tests has the scenes' helpers.

@@ -122,9 +122,12 @@ pub fn lacks_one_collection(was: Figures, now: Figures) -> Bool {
     and now.collections.all((id, amount) => was.collections.get(id) == amount)
 }
 
+// Its heading also has to restart the driver's hours, and count toward the limit on corrections.
 fn shows_striking_out(was: Day?, day: Day, heading: Str, tx: saved_state.Tx) -> Bool {
   earlier = was else return true
-  heading == headings.struck_out
+  (heading == headings.struck_out
+      and headings.is_staff_work(heading)
+      and headings.is_correction(heading))
     or tx.user_id == day.driver_id
     or has_same_sales(day.figures, earlier.figures)
 }
