@@ -7,7 +7,7 @@ None.
 1. Every loaded carton ends up as sold, returned, damaged or short, exactly once. A product is never dropped from a load, and nothing else is sold or counted.
 2. Stock and cash are reconciled separately. Neither makes up for the other.
 3. Only a clerk records a load's cartons or a count, with its credit notes. A driver never changes them, even after becoming a clerk.
-4. Only a day's own driver accepts or contests its shortages, and not before it's counted. Only they enter or change its sales and collections, except that an impartial supervisor may strike out a collection, on the record. Nobody does either under an answer or on a cleared day. A supervisor only goes on without them on a later date than the load, and four full hours after the staff last counted or corrected the day.
+4. Only a day's own driver accepts or contests its shortages, and not before it's counted. Only they enter or change its sales and collections, except that an impartial supervisor may strike out a collection, on the record. Nobody changes them under an answer or on a cleared day. A supervisor only goes on without them on a later date than the load, and four full hours after the staff last counted or corrected the day.
 5. A contested shortage is never charged before a ruling.
 6. A driver is charged just what they accepted or what was ruled, and never more than was short.
 7. An answer or a ruling stands only for the figures that it was given on, including the notes and the collections.
@@ -61,14 +61,14 @@ Nobody joins without an invitation. A supervisor can't do a clerk's work, since 
 - The monthly report counts only cleared days, under the date on which they were loaded. It has the credit given and the collections, in total and by driver. Its sales include those on credit, and never collections.
 - Products and vans are taken off sale or out of service, and never deleted. No two vans share a plate.
 - The spacing and hyphens of a van's plate can always change, as can its name and whether it's in service. One that gets a new plate after it has gone out is taken out of service, and listed again.
-- Names are compared without their case, their invisible characters or the spaces around them, and any run of spaces, of any kind, counts as one. Whatever was saved with a name that clashes can still be used and edited. That name's case can change, but any other spelling is a new name, and one that's given up can't be taken back. Withdrawing an invitation frees its name. An admin whom the settings add is "Admin", or if that's taken, "Admin 2" and so on.
+- Names are compared without their case, their invisible characters or the spaces around them, and any run of spaces, of any kind, counts as one. Whatever was saved with a name that clashes can still be used and edited. That name's case can change, but any other spelling is a new name, and one that's given up can't be taken back while another has it. Withdrawing an invitation frees its name. An admin whom the settings add is "Admin", or if that's taken, "Admin 2" and so on.
 - From 320 pixels wide, every table shows its names, labels and amounts whole. A name may wrap, and a table may scroll sideways, but an amount stays on one line.
 - Amounts are exact to the kobo. A line has up to 10,000 cartons, a carton costs up to ₦10,000,000, and an amount that's typed, even a credit limit, is up to ₦1,000,000,000.
 
 ## Other rules about shops
 - A shop has a name, and a credit limit of ₦0 or more. Both can be changed. A day's page shows a shop's present name, and its history the name at the time.
 - A count has one note for each shop, and the sales have one collection for each. A blank or ₦0 is none. Any driver may collect from any shop.
-- A form's search offers every shop that matches, with an exact match first, even one that's already on the form. Picking that one adds no line, and says to put the shop's total on the line that it has. What's typed next stays in the search.
+- A form's search offers up to 20 shops that match, with an exact match first, including those that are already on the form. Picking one of those adds no line, and says to put the shop's total on the line that it has. What's typed next stays in the search.
 - A supervisor who may rule on a day can strike out one shop's collection on it, whole and with a reason, whenever a price could be corrected. It's refused if the amount isn't the one that was shown, or if the shop's limit would refuse the driver the same change. The history gives the shop, the amount and the reason, and that supervisor may still rule on the day and clear it. The cartons sold and the shop's note stay. The driver may enter the collection again, as a correction to the sales.
 - A count, a load correction or a price correction is refused if the day's notes would then be worth more than the cartons that didn't come back.
 - Clearing a day adds its notes to the shops' debts and takes off its collections, in full, whatever the driver is charged. Until then they hold their place, even if the day is sent back.

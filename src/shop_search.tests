@@ -1,4 +1,5 @@
 // Finding a shop on the count and sales forms.
+import random
 import test_tabs { BrowserTab, css }
 import unicode
 import server/scenarios
@@ -116,19 +117,17 @@ fn spelled(name: Str, spelling: Spelling) -> Text {
   }
 }
 
-data Visit { shop: u8, spelling: Spelling, removes_it: Bool }
-
-test "an amount that's typed after a shop's whole name goes to that shop or to none" (
-  visits: [Visit; 12],
-) {
+// Each run opens a depot in Chromium, so there are a few long ones.
+test "an amount that's typed after a shop's whole name goes to that shop or to none" {
   set_time_limit(5m)
+  seed: u32 = each(1, 2, 3, 4)
   at_depot(depot => {
     for name in similar_names[1..] { _ = list_shop(depot, name) }
     tab = depot.ngozi.open_tab("/days/{depot.loaded_day()}/count")
-    var expected = List<(Text, Text)>()
-    for at, visit in visits {
-      name = Text(similar_names[visit.shop % similar_names.size])
-      tab.type("Find a shop", spelled(name, visit.spelling))
+    var rng = random.new(seed), expected = List<(Text, Text)>()
+    for at in 0..40 {
+      name = Text(similar_names[rng.below(similar_names.size)])
+      tab.type("Find a shop", spelled(name, Spelling.all[rng.below(Spelling.all.size)]))
       tab.press("enter")
       type_on(tab, "{at + 1}")
       is_new = not expected.any(line => line.0 == name)
@@ -136,7 +135,7 @@ test "an amount that's typed after a shop's whole name goes to that shop or to n
       expect shops_on(tab).map(shop => (shop, tab.value("Note: {shop}"))) == expected
       expect tab.screen().contains("is already on this form") == not is_new
 
-      if visit.removes_it {
+      if rng.chance(0.3) {
         tab.click("Remove {name}")
         expected.retain(line => line.0 != name)
         expect not tab.screen().contains("is already on this form")
