@@ -1,9 +1,8 @@
-import tasks
 import test_tabs { css }
 import server/scenarios { wait }
 import ../share/figures { Kind }
 import ./account { signed_in }
-import ./depot { at_depot }
+import ./depot { at_depot, at_once }
 
 with scenarios
 
@@ -90,16 +89,10 @@ test "of a clearance and a correction that arrive together, just one is saved" {
     id = depot.loaded_day()
     depot.count(id, cash: 325_000)
     depot.sell(id, malt: 32)
-    (clearing, correcting) =
-      (Server.clearing.clear(depot.standing(id)), depot.counting(id, cash: 1))
-    simulate(only: [], () => {
-      replies = tasks.map_index(2, i => if i == 0 {
-        depot.bola.post_call(clearing)
-      } else {
-        depot.ngozi.post_call(correcting)
-      })
-
-      expect replies.count(reply => reply.status() == 200) == 1
+    clearing = depot.bola.new_call(Server.clearing.clear(depot.standing(id)))
+    correcting = depot.ngozi.new_call(depot.counting(id, cash: 1))
+    at_once([clearing, correcting], statuses => {
+      expect statuses.count(it => it == 200) == 1
       day = depot.report(id).summary
       expect (day.stage is :cleared) == (day.cash_short == 0)
     })

@@ -1,9 +1,8 @@
 // Collections, as part of a day's sales.
-import tasks
 import test_tabs { css }
 import server/scenarios { wait }
 import ./debts { musas_statement }
-import ./depot { at_depot }
+import ./depot { at_depot, at_once }
 
 with scenarios
 
@@ -85,12 +84,11 @@ test "the collections on open days can't come to more than a shop owes" {
 test "of two collections of a whole debt that arrive together, just one is saved" {
   at_depot(depot => {
     (emekas, musas) = (depot.tuesday(), depot.loaded_day())
-    drivers = [copy depot.musa, copy depot.emeka]
-    calls = [depot.collecting(musas, 90_000), depot.for_emeka().collecting(emekas, 90_000)]
-    simulate(only: [], () => {
-      replies = tasks.map_index(2, i => drivers[i].post_call(calls[i]))
-      expect replies.map(reply => reply.status()).sorted() == [200, 400]
-    })
+    collections = [
+      depot.musa.new_call(depot.collecting(musas, 90_000)),
+      depot.emeka.new_call(depot.for_emeka().collecting(emekas, 90_000)),
+    ]
+    at_once(collections, statuses => { expect statuses.sorted() == [200, 400] })
   })
 }
 

@@ -1,9 +1,8 @@
 // What a shop owes, and its limit.
-import tasks
 import server/scenarios { wait }
 import ../share/figures { Kind }
 import ./debts { musas_statement }
-import ./depot { at_depot }
+import ./depot { at_depot, at_once }
 import ./people { invited }
 
 with scenarios
@@ -31,14 +30,13 @@ test "a note uses credit once it's counted, and is owed once its day is cleared"
 test "of two counts at once that would pass a limit together, just one is taken" {
   at_depot(depot => {
     (musas, emekas) = (depot.loaded_day(), depot.malt_day())
-    clerks = [copy depot.ngozi, invited("Tunde", :clerk).0]
+    (tunde, _) = invited("Tunde", :clerk)
     counts = [
-      depot.counting(musas, notes: depot.from_tobi(60_000)),
-      depot.counting_malt_day(emekas, 30_000, note: 60_000),
+      depot.ngozi.new_call(depot.counting(musas, notes: depot.from_tobi(60_000))),
+      tunde.new_call(depot.counting_malt_day(emekas, 30_000, note: 60_000)),
     ]
-    simulate(only: [], () => {
-      replies = tasks.map_index(2, i => clerks[i].post_call(counts[i]))
-      expect replies.map(reply => reply.status()).sorted() == [200, 400]
+    at_once(counts, statuses => {
+      expect statuses.sorted() == [200, 400]
       expect depot.tobi() == (0, 40_000, none)
     })
   })

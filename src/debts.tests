@@ -1,10 +1,9 @@
 import calls { ExportCall, Seen }
-import tasks
 import test_tabs { css }
 import server/scenarios { wait }
 import ../share/figures { Kind }
 import ./account { signed_in }
-import ./depot { Depot, at_depot, wait_until }
+import ./depot { Depot, at_depot, at_once, wait_until }
 import ./people
 import ./roles { Role }
 
@@ -55,11 +54,9 @@ test "two supervisors don't both record one repayment" {
 test "of two repayments of a whole debt that arrive together, just one is saved" {
   at_depot(depot => {
     _ = depot.cleared_day()
-    (supervisors, call) = ([copy depot.bola, signed_in("admin")], repaying(depot, 11_000))
-    simulate(only: [], () => {
-      replies = tasks.map_index(2, i => supervisors[i].post_call(call))
-      expect replies.count(reply => reply.status() == 200) == 1
-      expect replies.all(reply => reply.status() < 500)
+    call = repaying(depot, 11_000)
+    at_once([depot.bola.new_call(call), signed_in("admin").new_call(call)], statuses => {
+      expect statuses.count(it => it == 200) == 1 and statuses.all(it => it < 500)
       expect musas_statement(depot).balance.owed == 0
     })
   })

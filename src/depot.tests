@@ -1,7 +1,8 @@
 // A small depot for scenes to work in, and the calls that take a day through its steps.
 import calls { Edit, ExportCall, Seen }
+import tasks
 import time
-import server/scenarios { TestClient, wait }
+import server/scenarios { Call, TestClient, wait }
 import ../share/figures { Cartons, Kind }
 import ../share/money { Amount, Naira, Price }
 import ./counting { CountEntry, CountLine }
@@ -40,6 +41,12 @@ pub fn at_depot(scene: fn(Depot)) { play(() => scene(open_depot())) }
 pub fn wait_until(lagos_time: Str) {
   at = time.parse("{lagos_time.replace(" ", "T")}:00+01:00") else panic("that's a time")
   wait(at - Clock.now())
+}
+
+// Sends the calls together, in each order that they could be served, and has `check` look at the
+// outcome of each run. It's given the replies' statuses, in the order of the calls.
+pub fn at_once(requests: [Call], check: fn(List<Int>)) {
+  simulate(only: [], () => check(tasks.map(requests, request => request.send().status())))
 }
 
 // Adds the malt and the soap, unless they're listed already, and returns their ids.

@@ -1,8 +1,7 @@
 import calls { Edit }
-import tasks
 import test_tabs { css }
 import server/scenarios { anonymous, kill, start, wait }
-import ./depot { at_depot }
+import ./depot { at_depot, at_once }
 import ./people { invited }
 import ./prices { Details }
 
@@ -23,12 +22,12 @@ test "neither a van nor its driver can load again while their day is open, even 
 
 test "of two clerks who load one van at once, just one succeeds" {
   at_depot(depot => {
-    clerks = [copy depot.ngozi, invited("Tunde", :clerk).0]
-    drivers = [copy depot.musa_id, copy depot.emeka_id]
-    simulate(only: [], () => {
-      replies = tasks.map_index(2, i => clerks[i].post_call(depot.loading(depot.ikeja, drivers[i])))
-      expect replies.map(reply => reply.status()).sorted() == [200, 400]
-    })
+    (tunde, _) = invited("Tunde", :clerk)
+    loads = [
+      depot.ngozi.new_call(depot.loading(depot.ikeja, depot.musa_id)),
+      tunde.new_call(depot.loading(depot.ikeja, depot.emeka_id)),
+    ]
+    at_once(loads, statuses => { expect statuses.sorted() == [200, 400] })
   })
 }
 

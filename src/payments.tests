@@ -1,9 +1,8 @@
 import calls { ExportCall }
-import tasks
 import test_tabs { css }
 import server/scenarios { wait }
 import ./account { signed_in }
-import ./depot { Depot, at_depot }
+import ./depot { Depot, at_depot, at_once }
 import ./shop_statement { ShopStatement }
 
 with scenarios
@@ -97,17 +96,9 @@ test "two supervisors don't both record one payment" {
 
 test "of a payment and a collection of a whole debt that arrive together, just one is saved" {
   at_depot(depot => {
-    collecting = depot.for_emeka().collecting(depot.tuesday(), 90_000)
-    payment = paying(depot, 90_000)
-    simulate(only: [], () => {
-      replies = tasks.map_index(2, i => if i == 0 {
-        depot.bola.post_call(payment)
-      } else {
-        depot.emeka.post_call(collecting)
-      })
-
-      expect replies.map(reply => reply.status()).sorted() == [200, 400]
-    })
+    collection = depot.emeka.new_call(depot.for_emeka().collecting(depot.tuesday(), 90_000))
+    payment = depot.bola.new_call(paying(depot, 90_000))
+    at_once([payment, collection], statuses => { expect statuses.sorted() == [200, 400] })
   })
 }
 

@@ -1,8 +1,7 @@
-import tasks
 import test_tabs { css }
 import server/scenarios { TestClient, anonymous, checkpoint, start, wait }
 import ./account { mailed_code, signed_in }
-import ./depot { at_depot }
+import ./depot { at_depot, at_once }
 import ./main { play }
 import ./people
 import ./reset
@@ -124,12 +123,10 @@ test "each admin whom the settings add has a name of their own" with scenarios {
 test "of two invitations with one name that arrive together, just one is saved" with scenarios {
   play(() => {
     admin = signed_in("admin")
-    simulate(only: [], () => {
-      replies = tasks.map_index(2, i => {
-        admin.post_call(Server.people.invite("Musa", "musa{i}@example.com", :driver))
-      })
-
-      expect replies.map(reply => reply.status()).sorted() == [200, 400]
+    invitations = ["musa0@example.com", "musa1@example.com"].map(email => {
+      admin.new_call(Server.people.invite("Musa", email, :driver))
     })
+
+    at_once(invitations, statuses => { expect statuses.sorted() == [200, 400] })
   })
 }

@@ -1,12 +1,11 @@
 import calls { ExportCall }
-import tasks
 import test_tabs { css }
 import server/scenarios { Call }
 import ../share/figures { Kind }
 import ../share/money { Naira }
 import ./account { signed_in }
 import ./debts { musas_statement }
-import ./depot { Depot, at_depot, wait_until }
+import ./depot { Depot, at_depot, at_once, wait_until }
 import ./people
 import ./shortages
 import ./reports
@@ -128,16 +127,10 @@ test "a correction is refused if either price isn't the one that was shown" {
 test "of a correction and an answer that arrive together, just one is saved" {
   at_depot(depot => {
     id = mispriced_day(depot)
-    accepting = Server.shortages.accept(depot.shortage(id, :cash))
-    simulate(only: [], () => {
-      replies = tasks.map_index(2, i => if i == 0 {
-        depot.bola.post_call(correcting_malt(depot, id))
-      } else {
-        depot.musa.post_call(accepting)
-      })
-
-      expect replies.count(reply => reply.status() == 200) == 1
-      expect replies.all(reply => reply.status() < 500)
+    correcting = depot.bola.new_call(correcting_malt(depot, id))
+    accepting = depot.musa.new_call(Server.shortages.accept(depot.shortage(id, :cash)))
+    at_once([correcting, accepting], statuses => {
+      expect statuses.count(it => it == 200) == 1 and statuses.all(it => it < 500)
       expect (malt_price(depot, id) == 9_000) == (depot.report(id).standing.cash is none)
     })
   })

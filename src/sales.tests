@@ -1,7 +1,6 @@
-import tasks
 import test_tabs { css }
 import server/scenarios
-import ./depot { at_depot }
+import ./depot { at_depot, at_once }
 
 with scenarios
 
@@ -78,13 +77,7 @@ test "sales and a count that are saved at the same moment are both kept" {
   at_depot(depot => {
     id = depot.loaded_day()
     (selling, counting) = (depot.selling(id), depot.counting(id))
-    simulate(only: [], () => {
-      _ = tasks.map_index(2, i => if i == 0 {
-        depot.musa.post_call(selling)
-      } else {
-        depot.ngozi.post_call(counting)
-      })
-
+    at_once([depot.musa.new_call(selling), depot.ngozi.new_call(counting)], _ => {
       day = depot.report(id).summary
       expect day.stock_short == 18_000 and day.cash_short == 7_000
     })

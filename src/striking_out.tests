@@ -1,11 +1,10 @@
 import calls { Edit, ExportCall }
-import tasks
 import test_tabs { css }
 import server/scenarios { Call, wait }
 import ../share/money { Amount }
 import ./account { signed_in }
 import ./debts { musas_statement }
-import ./depot { Depot, at_depot, wait_until }
+import ./depot { Depot, at_depot, at_once, wait_until }
 import ./price_correction { correcting_malt }
 import ./sales { SalesEntry }
 import ./shop_lines { ShopLine }
@@ -196,8 +195,7 @@ test "of a striking out and an answer, a correction or another that arrive toget
       depot.emeka.new_call(depot.for_emeka().collecting(id, 80_000)),
     ]
 
-    simulate(only: [], () => {
-      statuses = tasks.map_index(4, i => requests[i].send().status())
+    at_once(requests, statuses => {
       expect statuses.count(it => it == 200) == 1 and statuses.all(it => it < 500)
       left: List<Naira> = [0, 0, 90_000, 80_000]
       expect collected(depot, id) == left[statuses.find(200) else panic("one was saved")]
