@@ -16,7 +16,7 @@ pub fn count_shown(report: DayReport) -> CountEntry {
 
 test "a clerk counts a van, and a correction keeps the old figures in the history" with test_tabs {
   at_depot(depot => {
-    _ = depot.loaded_day()
+    _ = depot.loaded_day_of(:musa)
     tab = depot.ngozi.open_tab("/")
     tab.click("Count: Ikeja")
     tab.type("Returned: Malt", "7")
@@ -47,9 +47,9 @@ test "a clerk counts a van, and a correction keeps the old figures in the histor
 
 test "a driver can't make or change a count, even once they're a clerk, and nor can a supervisor" {
   at_depot(depot => {
-    id = depot.loaded_day()
-    if each(false, true) { depot.count(id) }
-    counting = depot.counting(id, cash: 999_000)
+    day = depot.loaded_day_of(:musa)
+    if each(false, true) { day.count() }
+    counting = day.counting(cash: 999_000)
     for other in [copy depot.musa, copy depot.bola] {
       expect other.send(counting) fails e
         and e.message == "Only a clerk can record loads and counts."
@@ -64,42 +64,42 @@ test "a driver can't make or change a count, even once they're a clerk, and nor 
 
 test "one clerk's count doesn't silently replace another's" {
   at_depot(depot => {
-    id = depot.loaded_day()
-    late = depot.counting(id, cash: 1_000)
-    depot.count(id)
+    day = depot.loaded_day_of(:musa)
+    late = day.counting(cash: 1_000)
+    day.count()
     expect invited("Tunde", :clerk).0.send(late) fails e and e.code == "changed_elsewhere"
-    expect depot.report(id).standing.figures.count?.cash == 300_000
+    expect day.report().standing.figures.count?.cash == 300_000
   })
 }
 
 test "a count has to have just the load's products" {
   at_depot(depot => {
-    id = depot.loaded_day()
-    blank = depot.ngozi.send(Server.counting.form(id)).form.entry
+    day = depot.loaded_day_of(:musa)
+    blank = depot.ngozi.send(Server.counting.form(day.id)).form.entry
     var entry = CountEntry { ..blank, cash: 0 }
     entry.lines[1].product_id = each(copy depot.malt, "nothing")
-    expect depot.ngozi.send(Server.counting.save(id, Edit.of(blank, entry))) fails e
+    expect depot.ngozi.send(Server.counting.save(day.id, Edit.of(blank, entry))) fails e
       and e.kind is :invalid
   })
 }
 
 test "a clerk whose form is open when the driver answers is told that it's locked" with test_tabs {
   at_depot(depot => {
-    id = depot.short_day()
-    tab = depot.ngozi.open_tab("/days/{id}/count")
+    day = depot.short_day_of(:musa)
+    tab = depot.ngozi.open_tab("/days/{day.id}/count")
     tab.type("Cash (₦)", "1")
-    depot.accept(id, :cash)
+    day.accept(:cash)
     expect becomes_true(15s, () => tab.has_text(css("body"), "The figures are locked"))
     tab.click("Save the count")
     expect tab.has_text(css("form"), "The figures are locked")
-    expect depot.report(id).standing.figures.count?.cash == 300_000
+    expect day.report().standing.figures.count?.cash == 300_000
   })
 }
 
 test "a clerk can confirm a count that was sent back without changing it" with test_tabs {
   at_depot(depot => {
-    id = depot.short_day()
-    depot.bola.send(Server.clearing.send_back(depot.standing(id), "Check the cash."))
+    day = depot.short_day_of(:musa)
+    depot.bola.send(Server.clearing.send_back(day.standing(), "Check the cash."))
     tab = depot.ngozi.open_tab("/")
     tab.click("Count: Ikeja")
     expect tab.is_visible("Bola sent this day back: “Check the cash.”")
@@ -111,20 +111,20 @@ test "a clerk can confirm a count that was sent back without changing it" with t
 test "a correction that's on its way when the day is sent back isn't taken for the recount"
     with test_tabs {
   at_depot(depot => {
-    id = depot.short_day()
-    tab = depot.ngozi.open_tab("/days/{id}/count")
+    day = depot.short_day_of(:musa)
+    tab = depot.ngozi.open_tab("/days/{day.id}/count")
     tab.type("Cash (₦)", "301000")
     tab.set_network(:late_request(5s))
     tab.click("Save the count")
-    depot.bola.send(Server.clearing.send_back(depot.standing(id), "Look behind the seat."))
+    depot.bola.send(Server.clearing.send_back(day.standing(), "Look behind the seat."))
     tab.set_network(:ok)
     wait(20s)
-    expect depot.report(id).summary.stage is :awaiting_recount
+    expect day.report().summary.stage is :awaiting_recount
 
     // She's shown the request, and what she typed is still there.
     expect tab.is_visible("Bola sent this day back: “Look behind the seat.”")
     tab.click("Save the count")
-    expect depot.report(id).history.last()?.detail == "Cash: ₦300,000 → ₦301,000."
+    expect day.report().history.last()?.detail == "Cash: ₦300,000 → ₦301,000."
   })
 }
 
@@ -133,35 +133,35 @@ type Round = new_figures | same_figures | sent_back
 test "only a form that has shown the latest request answers it" (rounds: [Round; 8]) {
   set_time_limit(2m)
   at_depot(depot => {
-    id = depot.short_day()
+    day = depot.short_day_of(:musa)
     var cash: Amount = 300_000, earlier_forms = List<ExportCall<CountEntry>>()
     for round in rounds {
-      earlier_forms.push(depot.counting(id, cash: cash))
+      earlier_forms.push(day.counting(cash: cash))
       if round is :new_figures {
         cash = if cash == 300_000 { 301_000 } else { 300_000 }
       }
 
-      if round is not :sent_back or depot.report(id).summary.stage is :awaiting_recount {
-        depot.count(id, cash: cash)
-        expect depot.report(id).summary.stage is :awaiting_answer
+      if round is not :sent_back or day.report().summary.stage is :awaiting_recount {
+        day.count(cash: cash)
+        expect day.report().summary.stage is :awaiting_answer
         continue
       }
 
-      depot.bola.send(Server.clearing.send_back(depot.standing(id), "Check it."))
+      depot.bola.send(Server.clearing.send_back(day.standing(), "Check it."))
       for late in earlier_forms {
         expect depot.ngozi.send(late) fails e and e.code == "changed_elsewhere"
       }
 
-      expect depot.report(id).summary.stage is :awaiting_recount
+      expect day.report().summary.stage is :awaiting_recount
     }
   })
 }
 
 test "the returned and the damaged together can't be more than was loaded" {
   at_depot(depot => {
-    id = depot.loaded_day()
-    expect depot.count(id, malt_returned: 40) fails e
+    day = depot.loaded_day_of(:musa)
+    expect day.count(malt_returned: 40) fails e
       and e.message == "More Malt can't come back than the 40 that went out."
-    depot.count(id, malt_returned: 39)
+    day.count(malt_returned: 39)
   })
 }

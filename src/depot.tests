@@ -15,8 +15,10 @@ import ./sales { SalesEntry, SalesLine }
 import ./shop_lines { ShopLine }
 import ./shops { ShopDetails, ShopListing }
 import ./shortages { Outcome, Shortage }
+import ./van_day { Cargo, VanDay }
 import ./vans { VanDetails }
 import ./clearing
+import ./account
 
 // Bola supervises, Ngozi is the clerk, and Musa and Emeka drive. The rest are ids.
 pub data Depot {
@@ -306,4 +308,74 @@ pub fn Depot.tuesday(self) -> Text {
   _ = @credit_day()
   wait(24h)
   @malt_day()
+}
+
+// ## Days
+
+// Musa takes out the Ikeja van, and Emeka the Yaba.
+pub type Driver = musa | emeka
+
+// Once this is sold and counted, 2 cartons of malt are missing, and ₦357,000 is due.
+pub fn Depot.usual_cargo(self) -> List<Cargo> {
+  [
+    Cargo { product_id: @malt, loaded: 40, sold: 30, returned: 7, damaged: 1 },
+    Cargo { product_id: @soap, loaded: 10, sold: 6, returned: 4 },
+  ]
+}
+
+pub fn Depot.send_out(self, van_id: Str, driver: TestClient, cargo: [Cargo]) -> VanDay {
+  lines = cargo.map(it => LoadLine { product_id: it.product_id, cartons: it.loaded })
+  load = NewLoad { driver_id: driver.send(Server.account.me()).id, lines }
+  VanDay { id: @ngozi.send(Server.loading.send_out(van_id, load)), driver, cargo, depot: self }
+}
+
+fn Depot.day_of(self, driver: Driver, cargo: [Cargo]) -> VanDay {
+  match driver {
+    :musa => @send_out(@ikeja, @musa, cargo)
+    :emeka => @send_out(@yaba, @emeka, cargo)
+  }
+}
+
+// It's on the road, with the usual cargo.
+pub fn Depot.loaded_day_of(self, driver: Driver) -> VanDay { @day_of(driver, @usual_cargo()) }
+
+// It's ₦18,000 short of stock, and ₦7,000 short of cash, less any notes.
+pub fn Depot.short_day_of(self, driver: Driver, notes: [ShopLine] = []) -> VanDay {
+  day = @loaded_day_of(driver)
+  day.count(notes: notes)
+  day.sell()
+  day
+}
+
+// It has cost the driver ₦4,000 by a ruling on its stock, and ₦7,000 for its cash, less any notes.
+pub fn Depot.cleared_day_of(self, driver: Driver, notes: [ShopLine] = []) -> VanDay {
+  day = @short_day_of(driver, notes: notes)
+  day.accept(:cash)
+  day.contest(:stock)
+  @bola.send(day.ruling(:stock, :reduce))
+  day.clear()
+  day
+}
+
+// It's cleared, and has left Mama Tobi owing ₦90,000, and the driver ₦25,000.
+pub fn Depot.credit_day_of(self, driver: Driver) -> VanDay {
+  day = @loaded_day_of(driver)
+  day.sell()
+  day.count(cash: 260_000, transfers: 0, notes: @from_tobi(90_000))
+  day.settle()
+  day
+}
+
+// The driver took just 10 cartons of malt, and has sold them all for ₦90,000. It isn't counted yet.
+pub fn Depot.malt_day_of(self, driver: Driver) -> VanDay {
+  day = @day_of(driver, [Cargo { product_id: @malt, loaded: 10, sold: 10 }])
+  day.sell()
+  day
+}
+
+// A day of malt on Tuesday, when Mama Tobi owes ₦90,000 from Musa's day of credit on Monday.
+pub fn Depot.tuesday_of(self, driver: Driver) -> VanDay {
+  _ = @credit_day_of(:musa)
+  wait(24h)
+  @malt_day_of(driver)
 }

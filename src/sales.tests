@@ -8,7 +8,7 @@ pub fn sales_shown(saved: Figures) -> SalesEntry { SalesEntry(saved) }
 
 test "a driver enters their sales, and sees each shortage" with test_tabs {
   at_depot(depot => {
-    depot.count(depot.loaded_day())
+    depot.loaded_day_of(:musa).count()
     tab = depot.musa.open_tab("/")
     tab.click("Enter sales: Ikeja")
     tab.type("Sold: Malt", "41")
@@ -38,10 +38,10 @@ test "a driver enters their sales, and sees each shortage" with test_tabs {
 
 test "money that's over is shown, and the missing cartons are still short" with test_tabs {
   at_depot(depot => {
-    id = depot.loaded_day()
-    depot.sell(id)
-    depot.count(id, cash: 330_000)
-    tab = depot.musa.open_tab("/days/{id}")
+    day = depot.loaded_day_of(:musa)
+    day.sell()
+    day.count(cash: 330_000)
+    tab = depot.musa.open_tab("/days/{day.id}")
     expect tab.texts(css(".verdict")) == ["₦18,000 short", "No shortage"]
     expect tab.is_visible("That's ₦23,000 over. It doesn't pay for missing cartons.")
   })
@@ -49,10 +49,10 @@ test "money that's over is shown, and the missing cartons are still short" with 
 
 test "a driver who claims to have sold everything can't stop the clerk's count" with test_tabs {
   at_depot(depot => {
-    id = depot.loaded_day()
-    depot.sell(id, malt: 40)
-    depot.count(id)
-    tab = depot.musa.open_tab("/days/{id}")
+    day = depot.loaded_day_of(:musa)
+    day.sell(malt: 40)
+    day.count()
+    tab = depot.musa.open_tab("/days/{day.id}")
     expect tab.is_visible("Doesn't add up") and tab.is_visible("8 too many")
     expect tab.texts(css(".verdict")) == ["Not known yet", "Not known yet"]
 
@@ -65,7 +65,7 @@ test "a driver who claims to have sold everything can't stop the clerk's count" 
 
 test "only a day's own driver enters its sales" {
   at_depot(depot => {
-    selling = depot.selling(depot.loaded_day())
+    selling = depot.loaded_day_of(:musa).selling()
     expect depot.emeka.send(selling) fails e and e.kind is :not_found
     for other in [copy depot.ngozi, copy depot.bola] {
       expect other.send(selling) fails e and e.message == "Only this day's driver can do that."
@@ -75,18 +75,18 @@ test "only a day's own driver enters its sales" {
 
 test "sales and a count that are saved at the same moment are both kept" {
   at_depot(depot => {
-    id = depot.loaded_day()
-    (selling, counting) = (depot.selling(id), depot.counting(id))
+    day = depot.loaded_day_of(:musa)
+    (selling, counting) = (day.selling(), day.counting())
     at_once([depot.musa.new_call(selling), depot.ngozi.new_call(counting)], _ => {
-      day = depot.report(id).summary
-      expect day.stock_short == 18_000 and day.cash_short == 7_000
+      summary = day.report().summary
+      expect summary.stock_short == 18_000 and summary.cash_short == 7_000
     })
   })
 }
 
 test "a driver who sold nothing saves the form as it is" with test_tabs {
   at_depot(depot => {
-    tab = depot.musa.open_tab("/days/{depot.loaded_day()}/sales")
+    tab = depot.musa.open_tab("/days/{depot.loaded_day_of(:musa).id}/sales")
     tab.click("Save the sales")
     expect tab.is_visible("0 cartons sold, worth ₦0") and tab.is_visible("Needs a count")
   })

@@ -9,7 +9,7 @@ with scenarios
 
 test "a driver accepts one shortage and contests the other, and a supervisor rules" with test_tabs {
   at_depot(depot => {
-    id = depot.short_day()
+    day = depot.short_day_of(:musa)
     phone = depot.musa.open_tab("/")
     phone.click("Accept or contest: Ikeja")
     phone.click("Accept the cash shortage")
@@ -42,7 +42,7 @@ test "a driver accepts one shortage and contests the other, and a supervisor rul
     desk.type("Your reason, which the driver will see", "It found the other.")
     desk.click("Give the ruling")
     expect desk.is_visible("Waived.")
-    expect depot.report(id).history.map(it => it.what)[3..] == [
+    expect day.report().history.map(it => it.what)[3..] == [
       "Accepted the cash shortage of ₦7,000",
       "Contested the stock shortage of ₦18,000",
       "Ruled that the driver pays ₦9,000 of the ₦18,000 stock shortage",
@@ -53,34 +53,34 @@ test "a driver accepts one shortage and contests the other, and a supervisor rul
 
 test "a driver doesn't accept a shortage that grew while they were deciding" with test_tabs {
   at_depot(depot => {
-    id = depot.short_day()
-    phone = depot.musa.open_tab("/days/{id}")
+    day = depot.short_day_of(:musa)
+    phone = depot.musa.open_tab("/days/{day.id}")
     phone.click("Accept the cash shortage")
-    depot.count(id, cash: 200_000)
+    day.count(cash: 200_000)
     wait(each(0s, 15s))
     phone.click(css("dialog button", text: "Accept"))
-    expect depot.report(id).standing.cash is none
+    expect day.report().standing.cash is none
     expect phone.has_text(css("body"), "changed")
   })
 }
 
 test "an answer is final, and locks the load, the count and the sales" {
   at_depot(depot => {
-    id = depot.short_day()
-    (counting, selling) = (depot.counting(id, cash: 0), depot.selling(id, malt: 1))
-    depot.contest(id, :stock)
-    expect depot.musa.send(Server.shortages.accept(depot.shortage(id, :stock))) fails e
+    day = depot.short_day_of(:musa)
+    (counting, selling) = (day.counting(cash: 0), day.selling(malt: 1))
+    day.contest(:stock)
+    expect depot.musa.send(Server.shortages.accept(day.shortage(:stock))) fails e
       and e.message == "That shortage isn't waiting for an answer."
     expect depot.ngozi.send(counting) fails e and e.message.starts_with("The figures are locked")
     expect depot.musa.send(selling) fails e and e.message.starts_with("The figures are locked")
-    expect depot.ngozi.send(Server.load_correction.form(id)) fails e
+    expect depot.ngozi.send(Server.load_correction.form(day.id)) fails e
       and e.message.starts_with("The figures are locked")
   })
 }
 
 test "nobody answers for the driver" {
   at_depot(depot => {
-    seen = depot.shortage(depot.short_day(), :cash)
+    seen = depot.short_day_of(:musa).shortage(:cash)
     call = if each(true, false) {
       Server.shortages.accept(seen)
     } else {
@@ -96,25 +96,25 @@ test "nobody answers for the driver" {
 
 test "there's no ruling on a shortage that's unanswered or accepted" {
   at_depot(depot => {
-    id = depot.short_day()
-    depot.accept(id, :cash)
-    expect depot.bola.send(depot.ruling(id, each(Kind.all), :uphold)) fails e
+    day = depot.short_day_of(:musa)
+    day.accept(:cash)
+    expect depot.bola.send(day.ruling(each(Kind.all), :uphold)) fails e
       and e.message == "That shortage isn't in dispute."
   })
 }
 
 test "the driver and the clerk can't rule, even after a promotion" {
   at_depot(depot => {
-    id = depot.short_day()
-    depot.contest(id, :stock)
+    day = depot.short_day_of(:musa)
+    day.contest(:stock)
     for (person, person_id) in [
       (copy depot.musa, copy depot.musa_id),
       (copy depot.ngozi, copy depot.ngozi_id),
     ] {
-      expect person.send(depot.ruling(id, :stock, :waive)) fails e
+      expect person.send(day.ruling(:stock, :waive)) fails e
         and e.message == "That's only for supervisors."
       signed_in("admin").send(Server.people.set_role(person_id, :supervisor))
-      expect person.send(depot.ruling(id, :stock, :waive)) fails e
+      expect person.send(day.ruling(:stock, :waive)) fails e
         and e.message == "You drove or counted this day, so another supervisor has to judge it."
     }
   })
@@ -122,22 +122,22 @@ test "the driver and the clerk can't rule, even after a promotion" {
 
 test "one supervisor's ruling doesn't silently replace another's" {
   at_depot(depot => {
-    id = depot.short_day()
-    depot.contest(id, :stock)
-    late = depot.ruling(id, :stock, :uphold)
-    depot.bola.send(depot.ruling(id, :stock, :waive))
+    day = depot.short_day_of(:musa)
+    day.contest(:stock)
+    late = day.ruling(:stock, :uphold)
+    depot.bola.send(day.ruling(:stock, :waive))
     expect signed_in("admin").send(late) fails e and e.code == "changed_elsewhere"
   })
 }
 
 test "the part that a driver pays has to be given, and can be the whole shortage" {
   at_depot(depot => {
-    id = depot.short_day()
-    depot.contest(id, :cash)
-    seen = depot.shortage(id, :cash)
+    day = depot.short_day_of(:musa)
+    day.contest(:cash)
+    seen = day.shortage(:cash)
     expect depot.bola.send(Server.shortages.rule(seen, :reduce, none, "Half.")) fails e
       and e.message == "Enter the part that the driver pays."
     depot.bola.send(Server.shortages.rule(seen, :reduce, 7_000, "All of it."))
-    expect depot.report(id).standing.cash?.ruling?.charge == 7_000
+    expect day.report().standing.cash?.ruling?.charge == 7_000
   })
 }
