@@ -16,7 +16,7 @@ test "the board follows a van out of the yard, and says when it's overdue" with 
   at_depot(depot => {
     tab = depot.bola.open_tab("/")
     expect tab.texts(css(".lane-yard h3")) == ["Ikeja", "Yaba"]
-    _ = depot.loaded_day()
+    _ = depot.loaded_day_of(:musa)
     expect becomes_true(15s, () => tab.texts(css(".lane-road h3")) == ["Ikeja"])
     expect tab.texts(css(".lane-yard h3")) == ["Yaba"]
     expect tab.texts(css(".lane-road dd")) == ["50", "₦505,000"]
@@ -31,7 +31,7 @@ test "the board follows a van out of the yard, and says when it's overdue" with 
 
 test "a driver's first screen has their own day, and nobody else's" with test_tabs {
   at_depot(depot => {
-    _ = depot.loaded_day()
+    _ = depot.loaded_day_of(:musa)
     phone = depot.musa.open_tab("/")
     expect phone.texts(css(".own-day dd")) == ["50", "₦505,000"]
       and phone.is_visible("Enter sales: Ikeja")
@@ -45,11 +45,11 @@ test "a driver with many days behind them still sees the open one, and then the 
     with test_tabs {
   at_depot(depot => {
     for _ in 0..6 {
-      _ = depot.cleared_day()
+      _ = depot.cleared_day_of(:musa)
       wait(24h)
     }
 
-    _ = depot.loaded_day()
+    _ = depot.loaded_day_of(:musa)
     phone = depot.musa.open_tab("/")
     expect phone.is_visible("Loaded Sun 7 Mar")
     expect phone.texts(css(".list a"))

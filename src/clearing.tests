@@ -8,10 +8,10 @@ with scenarios
 
 test "a supervisor clears a day, and the van can take the same load again" with test_tabs {
   at_depot(depot => {
-    id = depot.short_day()
-    depot.accept(id, :cash)
-    depot.contest(id, :stock)
-    depot.bola.send(depot.ruling(id, :stock, :reduce))
+    day = depot.short_day_of(:musa)
+    day.accept(:cash)
+    day.contest(:stock)
+    depot.bola.send(day.ruling(:stock, :reduce))
 
     desk = depot.bola.open_tab("/")
     desk.click("Review: Ikeja")
@@ -34,67 +34,65 @@ test "a supervisor clears a day, and the van can take the same load again" with 
 
 test "a day isn't cleared until each step is done, and the refusal names the step" {
   at_depot(depot => {
-    id = depot.loaded_day()
-    expect depot.clear(id) fails e and e.message.ends_with("until a clerk has counted it.")
-    depot.count(id)
-    expect depot.clear(id) fails e
-      and e.message.ends_with("until the driver has entered the sales.")
-    depot.sell(id, malt: 33)
-    expect depot.clear(id) fails e
-      and e.message.ends_with("more is sold and counted than was loaded.")
-    depot.sell(id)
+    day = depot.loaded_day_of(:musa)
+    expect day.clear() fails e and e.message.ends_with("until a clerk has counted it.")
+    day.count()
+    expect day.clear() fails e and e.message.ends_with("until the driver has entered the sales.")
+    day.sell(malt: 33)
+    expect day.clear() fails e and e.message.ends_with("more is sold and counted than was loaded.")
+    day.sell()
     (first, second) = each((Kind.stock, Kind.cash), (Kind.cash, Kind.stock))
-    depot.accept(id, first)
-    expect depot.clear(id) fails e
+    day.accept(first)
+    expect day.clear() fails e
       and e.message.ends_with("until the driver has answered each shortage.")
-    depot.contest(id, second)
-    expect depot.clear(id) fails e and e.message.ends_with("until each dispute has a ruling.")
-    expect depot.report(id).summary.charged is none and depot.loaded_day() fails _
+    day.contest(second)
+    expect day.clear() fails e and e.message.ends_with("until each dispute has a ruling.")
+    expect day.report().summary.charged is none and depot.loaded_day_of(:musa) fails _
 
-    depot.bola.send(depot.ruling(id, second, :uphold))
-    depot.clear(id)
-    expect depot.report(id).summary.charged == 25_000
-    _ = depot.loaded_day()
+    depot.bola.send(day.ruling(second, :uphold))
+    day.clear()
+    expect day.report().summary.charged == 25_000
+    _ = depot.loaded_day_of(:musa)
   })
 }
 
 test "a day with no shortage needs no answer, and only a supervisor clears it" {
   at_depot(depot => {
-    id = depot.loaded_day()
-    depot.count(id, cash: 325_000)
-    depot.sell(id, malt: 32)
+    day = depot.loaded_day_of(:musa)
+    day.count(cash: 325_000)
+    day.sell(malt: 32)
     for other in [copy depot.musa, copy depot.ngozi] {
-      expect other.send(Server.clearing.clear(depot.standing(id))) fails e and e.kind is :forbidden
+      expect other.send(Server.clearing.clear(day.standing())) fails e and e.kind is :forbidden
     }
 
-    depot.clear(id)
-    expect depot.report(id).summary.charged == 0
+    day.clear()
+    expect day.report().summary.charged == 0
   })
 }
 
 test "a day isn't cleared on a ruling that has been replaced since it was shown" {
   at_depot(depot => {
-    id = depot.short_day()
-    depot.accept(id, :cash)
-    depot.contest(id, :stock)
-    depot.bola.send(depot.ruling(id, :stock, :waive))
-    seen = depot.standing(id)
-    signed_in("admin").send(depot.ruling(id, :stock, :uphold))
+    day = depot.short_day_of(:musa)
+    day.accept(:cash)
+    day.contest(:stock)
+    depot.bola.send(day.ruling(:stock, :waive))
+    seen = day.standing()
+    signed_in("admin").send(day.ruling(:stock, :uphold))
     expect depot.bola.send(Server.clearing.clear(seen)) fails e and e.code == "changed_elsewhere"
   })
 }
 
 test "of a clearance and a correction that arrive together, just one is saved" {
   at_depot(depot => {
-    id = depot.loaded_day()
-    depot.count(id, cash: 325_000)
-    depot.sell(id, malt: 32)
-    clearing = depot.bola.new_call(Server.clearing.clear(depot.standing(id)))
-    correcting = depot.ngozi.new_call(depot.counting(id, cash: 1))
+    day = depot.loaded_day_of(:musa)
+    day.count(cash: 325_000)
+    day.sell(malt: 32)
+    clearing = depot.bola.new_call(Server.clearing.clear(day.standing()))
+    correcting = depot.ngozi.new_call(day.counting(cash: 1))
     at_once([clearing, correcting], statuses => {
       expect statuses.count(it => it == 200) == 1
-      day = depot.report(id).summary
-      expect (day.stage is :cleared) == (day.cash_short == 0)
+      summary = day.report().summary
+      expect (summary.stage is :cleared) == (summary.cash_short == 0)
     })
   })
 }
@@ -102,16 +100,15 @@ test "of a clearance and a correction that arrive together, just one is saved" {
 test "a day is cleared once, even if the server crashes or its disk fails" {
   set_time_limit(2m)
   at_depot(depot => {
-    id = depot.short_day()
-    for kind in Kind.all { depot.accept(id, kind) }
+    day = depot.short_day_of(:musa)
+    for kind in Kind.all { day.accept(kind) }
     (same_call, clearing) =
-      (depot.bola.with_header("idempotency-key", "k1"), Server.clearing.clear(depot.standing(id)))
+      (depot.bola.with_header("idempotency-key", "k1"), Server.clearing.clear(day.standing()))
     _ = simulate(() => same_call.post_call(clearing))
     same_call.send(clearing)
-    expect depot.report(id).history.count(it => it.what == "Cleared the day") == 1
-    expect depot.report(id).summary.charged == 25_000
-    expect depot.clear(id) fails e
-      and e.message == "This day has been cleared, so it can't be changed."
+    expect day.report().history.count(it => it.what == "Cleared the day") == 1
+    expect day.report().summary.charged == 25_000
+    expect day.clear() fails e and e.message == "This day has been cleared, so it can't be changed."
   })
 }
 
@@ -119,43 +116,43 @@ test "a day is cleared once, even if the server crashes or its disk fails" {
 
 test "a day that's sent back is counted and answered afresh" with test_tabs {
   at_depot(depot => {
-    id = depot.short_day()
-    depot.accept(id, :cash)
-    depot.contest(id, :stock)
-    depot.bola.send(depot.ruling(id, :stock, :uphold))
-    desk = depot.bola.open_tab("/days/{id}")
+    day = depot.short_day_of(:musa)
+    day.accept(:cash)
+    day.contest(:stock)
+    depot.bola.send(day.ruling(:stock, :uphold))
+    desk = depot.bola.open_tab("/days/{day.id}")
     desk.click("Send back for a recount")
     desk.type("What should be checked?", "Look behind the seat.")
     desk.click("Send it back")
     expect desk.is_visible("Needs a recount")
-    expect depot.accept(id, :stock) fails _ and depot.clear(id) fails _
+    expect day.accept(:stock) fails _ and day.clear() fails _
 
-    depot.count(id, malt_returned: 9)
-    report = depot.report(id)
+    day.count(malt_returned: 9)
+    report = day.report()
     expect report.history.last()?.detail == "Malt returned: 7 → 9."
     expect report.summary.stock_short == 0 and report.summary.stage is :awaiting_answer
-    depot.accept(id, :cash)
-    depot.clear(id)
-    expect depot.report(id).summary.charged == 7_000
+    day.accept(:cash)
+    day.clear()
+    expect day.report().summary.charged == 7_000
   })
 }
 
 test "a recount that finds nothing new still counts" {
   at_depot(depot => {
-    id = depot.short_day()
-    depot.bola.send(Server.clearing.send_back(depot.standing(id), "Check it."))
-    depot.count(id)
-    expect depot.report(id).history.last()?.detail == "The count stands."
-    expect depot.report(id).summary.stage is :awaiting_answer
+    day = depot.short_day_of(:musa)
+    day.send_back()
+    day.count()
+    expect day.report().history.last()?.detail == "The count stands."
+    expect day.report().summary.stage is :awaiting_answer
   })
 }
 
 test "a driver who never enters their sales isn't charged for money that they handed in"
     with test_tabs {
   at_depot(depot => {
-    id = depot.loaded_day()
-    depot.count(id)
-    expect depot.bola.send(Server.clearing.go_on_without_driver(depot.standing(id), "Ill.")) fails e
+    day = depot.loaded_day_of(:musa)
+    day.count()
+    expect depot.bola.send(Server.clearing.go_on_without_driver(day.standing(), "Ill.")) fails e
       and e.message
         == "The driver has time to answer. You can go on without them from 00:00 on 2 March."
 
@@ -167,65 +164,66 @@ test "a driver who never enters their sales isn't charged for money that they ha
     desk.click("Go on")
     expect desk.texts(css(".verdict")) == ["No shortage", "₦25,000 short"]
     expect desk.is_visible("He's in hospital. (Taken as 38 cartons sold, worth ₦375,000.)")
-    expect depot.clear(id) fails e and e.message.ends_with("until each dispute has a ruling.")
+    expect day.clear() fails e and e.message.ends_with("until each dispute has a ruling.")
 
-    depot.bola.send(depot.ruling(id, :cash, :reduce))
-    depot.clear(id)
-    expect depot.report(id).summary.charged == 4_000
+    depot.bola.send(day.ruling(:cash, :reduce))
+    day.clear()
+    expect day.report().summary.charged == 4_000
   })
 }
 
 test "going on without a driver keeps their answer, and their sales as far as they fit" {
   at_depot(depot => {
-    (id, has_answered) = (depot.short_day(), each(true, false))
-    if has_answered { depot.accept(id, :cash) } else { depot.sell(id, malt: 40) }
+    (day, has_answered) = (depot.short_day_of(:musa), each(true, false))
+    if has_answered { day.accept(:cash) } else { day.sell(malt: 40) }
     wait(14h)
-    depot.bola.send(Server.clearing.go_on_without_driver(depot.standing(id), "He has left."))
-    day = depot.report(id).standing
-    expect day.figures.tallies().map(it => Int(it.sold)) == [if has_answered { 30 } else { 32 }, 6]
-    expect (day.cash?.answer == :accepted) == has_answered and day.stage is :awaiting_ruling
+    depot.bola.send(Server.clearing.go_on_without_driver(day.standing(), "He has left."))
+    standing = day.report().standing
+    expect standing.figures.tallies().map(it => Int(it.sold))
+      == [if has_answered { 30 } else { 32 }, 6]
+    expect (standing.cash?.answer == :accepted) == has_answered
+      and standing.stage is :awaiting_ruling
   })
 }
 
 test "sales that were taken from a wrong count don't outlive its recount" {
   at_depot(depot => {
     // Musa sold 32 cartons of malt and paid for them all, but 7 returns are written down as 17.
-    id = depot.loaded_day()
+    day = depot.loaded_day_of(:musa)
     has_sales = each(true, false)
-    if has_sales { depot.sell(id, malt: 32) }
-    depot.count(id, malt_returned: 17, cash: 325_000)
+    if has_sales { day.sell(malt: 32) }
+    day.count(malt_returned: 17, cash: 325_000)
     wait(14h)
-    depot.bola.send(Server.clearing.go_on_without_driver(depot.standing(id), "Ill."))
-    depot.bola.send(Server.clearing.send_back(depot.standing(id), "Too much money came in."))
-    depot.count(id, cash: 325_000)
-    expect depot.report(id).summary.stage
-      == if has_sales { :ready_to_clear } else { :awaiting_sales }
+    depot.bola.send(Server.clearing.go_on_without_driver(day.standing(), "Ill."))
+    depot.bola.send(Server.clearing.send_back(day.standing(), "Too much money came in."))
+    day.count(cash: 325_000)
+    expect day.report().summary.stage == if has_sales { :ready_to_clear } else { :awaiting_sales }
 
     if not has_sales {
       wait(4h)
-      depot.bola.send(Server.clearing.go_on_without_driver(depot.standing(id), "Still ill."))
+      depot.bola.send(Server.clearing.go_on_without_driver(day.standing(), "Still ill."))
     }
 
-    depot.clear(id)
-    day = depot.report(id).summary
-    expect day.due == 375_000 and day.stock_short == 0 and day.charged == 0
+    day.clear()
+    summary = day.report().summary
+    expect summary.due == 375_000 and summary.stock_short == 0 and summary.charged == 0
   })
 }
 
 test "the history keeps a driver's own figure when their sales are cut down" {
   at_depot(depot => {
-    id = depot.short_day()
-    depot.sell(id, malt: 40)
+    day = depot.short_day_of(:musa)
+    day.sell(malt: 40)
     wait(14h)
-    depot.bola.send(Server.clearing.go_on_without_driver(depot.standing(id), "Ill."))
-    expect depot.report(id).history.last()?.detail
+    depot.bola.send(Server.clearing.go_on_without_driver(day.standing(), "Ill."))
+    expect day.report().history.last()?.detail
       == "Ill. (Taken as 38 cartons sold, worth ₦375,000.) Malt sold: 40 → 32."
   })
 }
 
 test "only a supervisor sends a day back, or goes on without its driver" {
   at_depot(depot => {
-    seen = depot.standing(depot.short_day())
+    seen = depot.short_day_of(:musa).standing()
     wait(14h)
     for other in [copy depot.musa, copy depot.ngozi] {
       expect other.send(Server.clearing.send_back(seen, "Why not?")) fails e

@@ -8,14 +8,14 @@ with scenarios
 
 test "a day keeps the prices that it was loaded at, and shows what isn't known yet" with test_tabs {
   at_depot(depot => {
-    id = depot.loaded_day()
+    day = depot.loaded_day_of(:musa)
     malt = Details { name: "Malt", price: 9_000 }
     _ = depot.bola.send(Server.prices.update(depot.malt, Edit.of(malt, Details {
       name: "Maltina",
       price: 9_900,
     })))
 
-    tab = depot.musa.open_tab("/days/{id}")
+    tab = depot.musa.open_tab("/days/{day.id}")
     expect tab.texts(css(".cartons td"))
       == ["Malt", "₦9,000", "40", "–", "–", "–", "–", "Soap", "₦14,500", "10", "–", "–", "–", "–"]
     expect tab.texts(css(".verdict")) == ["Not known yet", "Not known yet"]
@@ -27,10 +27,10 @@ test "a day keeps the prices that it was loaded at, and shows what isn't known y
 
 test "another driver's day looks as if it doesn't exist" {
   at_depot(depot => {
-    id = depot.loaded_day()
-    expect depot.emeka.send(Server.day_report.of(each(copy id, "nothing"))) fails e
+    day = depot.loaded_day_of(:musa)
+    expect depot.emeka.send(Server.day_report.of(each(copy day.id, "nothing"))) fails e
       and e.kind is :not_found
       and e.message == "There's no such day."
-    expect anonymous().send(Server.day_report.of(id)) fails e and e.kind is :signed_out
+    expect anonymous().send(Server.day_report.of(day.id)) fails e and e.kind is :signed_out
   })
 }

@@ -7,9 +7,9 @@ with scenarios
 
 test "the list has a month's days, newest first, and a driver's has only their own" with test_tabs {
   at_depot(depot => {
-    _ = depot.cleared_day()
+    _ = depot.cleared_day_of(:musa)
     wait(24h)
-    _ = depot.ngozi.send(depot.loading(depot.yaba, depot.emeka_id))
+    _ = depot.loaded_day_of(:emeka)
 
     desk = depot.ngozi.open_tab("/days")
     expect desk.texts(css("tbody td")) == [
@@ -29,7 +29,7 @@ test "the list has a month's days, newest first, and a driver's has only their o
 
 test "a day stays in the month that it was loaded in" {
   at_depot(depot => {
-    _ = depot.loaded_day()
+    _ = depot.loaded_day_of(:musa)
     wait(24h * 31)
     admin = signed_in("admin")
     april = admin.send(Server.history.days(none))
@@ -40,9 +40,9 @@ test "a day stays in the month that it was loaded in" {
 
 test "a day is found by its date, as the list shows it" with test_tabs {
   at_depot(depot => {
-    _ = depot.cleared_day()
+    _ = depot.cleared_day_of(:musa)
     wait(24h)
-    _ = depot.loaded_day()
+    _ = depot.loaded_day_of(:musa)
     desk = depot.bola.open_tab("/days")
     for shown in desk.texts(css("td .row-link")) {
       desk.type("Search", shown)

@@ -9,7 +9,7 @@ with scenarios
 
 test "neither a van nor its driver can load again while their day is open, even after a restart" {
   at_depot(depot => {
-    _ = depot.loaded_day()
+    _ = depot.loaded_day_of(:musa)
     kill()
     start([])
     expect depot.ngozi.send(depot.loading(depot.ikeja, depot.emeka_id)) fails e
@@ -60,7 +60,7 @@ test "a load needs a driver who can sign in, and a van that's in service" {
       is_in_service: false,
     })))
 
-    expect depot.loaded_day() fails e and e.message == "Ikeja is out of service."
+    expect depot.loaded_day_of(:musa) fails e and e.message == "Ikeja is out of service."
   })
 }
 
@@ -80,7 +80,7 @@ test "a load has at least one carton, each product once, and only what's on sale
       is_on_sale: false,
     })))
 
-    expect depot.loaded_day() fails e and e.message.contains("no longer on sale")
+    expect depot.loaded_day_of(:musa) fails e and e.message.contains("no longer on sale")
   })
 }
 

@@ -57,11 +57,11 @@ fn edit_ikeja(depot: Depot, details: VanDetails) {
 
 test "a van's plate can be put right until it first goes out, and never after" {
   at_depot(depot => {
-    _ = depot.for_emeka().loaded_day()
+    _ = depot.loaded_day_of(:emeka)
     edit_ikeja(depot, VanDetails { name: "Ikeja", plate: "KJA-428XA" })
     edit_ikeja(depot, VanDetails { name: "Ikeja", plate: "KJA-482XA" })
 
-    id = if each(true, false) { depot.short_day() } else { depot.cleared_day() }
+    day = if each(true, false) { depot.short_day_of(:musa) } else { depot.cleared_day_of(:musa) }
     others: List<Plate> = ["KJA-999ZZ", "KJA-482X", "KJA-482XAÉ"]
     for plate in others {
       expect edit_ikeja(depot, VanDetails { name: "Ikeja", plate }) fails e
@@ -74,7 +74,7 @@ test "a van's plate can be put right until it first goes out, and never after" {
       plate: "kja 482 xa",
     })) fails e and e.message == "Ikeja has that plate."
 
-    expect depot.report(id).summary.plate == "KJA-482XA"
+    expect day.report().summary.plate == "KJA-482XA"
 
     respelled = VanDetails { name: "Ikeja North", plate: "KJA 482 XA", is_in_service: false }
     edit_ikeja(depot, respelled)
