@@ -3,14 +3,10 @@ import server/access_test { Customer }
 import server/scenarios { Reply, TestClient, anonymous }
 import server/two_worlds
 import ./account { joined, signed_in }
-import ./debts { repaying }
-import ./depot { Depot, at_depot, list_shops, open_depot, stock_price_list }
-import ./load_correction { correcting_soap }
+import ./depot { Depot, Driver, at_depot, list_shops, open_depot, stock_price_list }
 import ./main { play }
-import ./payments { canceling_last_payment, paying }
 import ./people { invited }
-import ./price_correction { correcting_malt }
-import ./striking_out { striking }
+import ./van_day { VanDay }
 import ./history
 import ./clearing
 import ./shortages
@@ -49,12 +45,12 @@ test "a driver can't tell whether another driver is short" with scenarios {
   set_time_limit(10m)
   two_worlds.run(play, worlds => {
     depot = open_depot()
-    id = depot.short_day()
+    day = depot.short_day_of(:musa)
     _ = worlds.secretly_either(
       owner: depot.ngozi,
       outsiders: [copy depot.emeka, anonymous()],
-      () => depot.ngozi.post_call(depot.counting(id, cash: 100_000)),
-      () => depot.ngozi.post_call(depot.counting(id, cash: 307_000)),
+      () => depot.ngozi.post_call(day.counting(cash: 100_000)),
+      () => depot.ngozi.post_call(day.counting(cash: 307_000)),
     )
   })
 }
@@ -63,12 +59,12 @@ test "neither a clerk nor another driver can tell what a driver has repaid" with
   set_time_limit(10m)
   two_worlds.run(play, worlds => {
     depot = open_depot()
-    _ = depot.cleared_day()
+    _ = depot.cleared_day_of(:musa)
     _ = worlds.secretly_either(
       owner: depot.bola,
       outsiders: [copy depot.emeka, copy depot.ngozi],
-      () => depot.bola.post_call(repaying(depot, 1_000)),
-      () => depot.bola.post_call(repaying(depot, 11_000)),
+      () => depot.bola.post_call(depot.repaying(depot.musa_id, 1_000)),
+      () => depot.bola.post_call(depot.repaying(depot.musa_id, 11_000)),
     )
   })
 }
@@ -77,11 +73,11 @@ test "they can't tell that a driver has repaid anything at all" with scenarios {
   set_time_limit(10m)
   two_worlds.run(play, worlds => {
     depot = open_depot()
-    _ = depot.cleared_day()
+    _ = depot.cleared_day_of(:musa)
     _ = worlds.secretly(
       owner: depot.bola,
       outsiders: [copy depot.emeka, copy depot.ngozi],
-      () => depot.bola.post_call(repaying(depot, 1_000)),
+      () => depot.bola.post_call(depot.repaying(depot.musa_id, 1_000)),
     )
   })
 }
@@ -90,10 +86,9 @@ test "a driver can't tell that another has gone out at all" with scenarios {
   set_time_limit(10m)
   two_worlds.run(play, worlds => {
     depot = open_depot()
-    emeka = depot.for_emeka()
-    id = emeka.short_day()
-    emeka.accept(id, :cash)
-    emeka.contest(id, :stock)
+    emekas = depot.short_day_of(:emeka)
+    emekas.accept(:cash)
+    emekas.contest(:stock)
     _ = worlds.secretly(
       owner: depot.ngozi,
       outsiders: [copy depot.emeka, anonymous()],
@@ -109,8 +104,8 @@ test "a driver can't tell who took a shop's note, or in which van" with scenario
     _ = worlds.secretly_either(
       owner: depot.ngozi,
       outsiders: [tunde],
-      () => giving_credit(depot),
-      () => giving_credit(depot.for_emeka()),
+      () => giving_credit(depot, :musa),
+      () => giving_credit(depot, :emeka),
     )
   })
 }
@@ -119,23 +114,23 @@ test "a driver can't tell who is collecting from a shop, or in which van" with s
   set_time_limit(10m)
   two_worlds.run(play, worlds => {
     (depot, (tunde, _)) = (open_depot(), invited("Tunde"))
-    _ = depot.credit_day()
+    _ = depot.credit_day_of(:musa)
     _ = worlds.secretly_either(
       owner: depot.ngozi,
       outsiders: [tunde],
-      () => taking_payment(depot),
-      () => taking_payment(depot.for_emeka()),
+      () => taking_payment(depot, :musa),
+      () => taking_payment(depot, :emeka),
     )
   })
 }
 
-fn taking_payment(depot: Depot) -> Reply {
-  depot.collect(depot.loaded_day(), 60_000)
+fn taking_payment(depot: Depot, driver: Driver) -> Reply {
+  depot.loaded_day_of(driver).collect(depot.mama_tobi, 60_000)
   depot.ngozi.post_call(Server.shop_statement.of(depot.mama_tobi))
 }
 
-fn giving_credit(depot: Depot) -> Reply {
-  _ = depot.credit_day()
+fn giving_credit(depot: Depot, driver: Driver) -> Reply {
+  _ = depot.credit_day_of(driver)
   depot.ngozi.post_call(Server.shop_statement.of(depot.mama_tobi))
 }
 
@@ -145,24 +140,25 @@ test "a write that only works once is refused to everyone else" with scenarios {
   at_depot(depot => {
     only_by(depot, depot.ngozi, depot.loading(depot.ikeja, depot.musa_id))
     id = depot.musa.send(Server.history.days(none)).days[0].id
-    only_by(depot, depot.ngozi, correcting_soap(depot, id, 11))
+    day = VanDay { id, driver: depot.musa, cargo: depot.usual_cargo(), depot }
+    only_by(depot, depot.ngozi, day.correcting_load(depot.soap, 11))
     depot.list_malt_at(9_500)
-    only_by(depot, depot.bola, correcting_malt(depot, id, from: 9_000, to: 9_500))
-    only_by(depot, depot.ngozi, depot.counting(id))
-    only_by(depot, depot.musa, depot.selling(id))
-    only_by(depot, depot.bola, Server.clearing.send_back(depot.standing(id), "Check it."))
-    depot.count(id)
-    only_by(depot, depot.musa, Server.shortages.accept(depot.shortage(id, :cash)))
-    only_by(depot, depot.musa, Server.shortages.contest(depot.shortage(id, :stock), "Not me."))
-    only_by(depot, depot.bola, depot.ruling(id, :stock, :reduce))
-    only_by(depot, depot.bola, Server.clearing.clear(depot.standing(id)))
-    only_by(depot, depot.bola, repaying(depot, 1_000))
-    _ = depot.credit_day()
-    only_by(depot, depot.bola, paying(depot, 1_000))
-    only_by(depot, depot.bola, canceling_last_payment(depot))
-    next_id = depot.loaded_day()
-    depot.collect(next_id, 90_000)
-    only_by(depot, depot.bola, striking(depot, next_id))
+    only_by(depot, depot.bola, day.correcting_malt_price(9_000, 9_500))
+    only_by(depot, depot.ngozi, day.counting())
+    only_by(depot, depot.musa, day.selling())
+    only_by(depot, depot.bola, Server.clearing.send_back(day.standing(), "Check it."))
+    day.count()
+    only_by(depot, depot.musa, Server.shortages.accept(day.shortage(:cash)))
+    only_by(depot, depot.musa, Server.shortages.contest(day.shortage(:stock), "Not me."))
+    only_by(depot, depot.bola, day.ruling(:stock, :reduce))
+    only_by(depot, depot.bola, Server.clearing.clear(day.standing()))
+    only_by(depot, depot.bola, depot.repaying(depot.musa_id, 1_000))
+    _ = depot.credit_day_of(:musa)
+    only_by(depot, depot.bola, depot.paying(depot.mama_tobi, 1_000))
+    only_by(depot, depot.bola, depot.canceling_last_payment(depot.mama_tobi))
+    next_day = depot.loaded_day_of(:musa)
+    next_day.collect(depot.mama_tobi, 90_000)
+    only_by(depot, depot.bola, next_day.striking(depot.mama_tobi, 90_000))
   })
 }
 
@@ -209,10 +205,10 @@ fn set_up_driver(name: Str) -> Customer {
   expect signed_out.post("/_calls/sign_out", "").status() == 204
   (leaver, leaver_id) = invited("left-{name}", :supervisor)
 
-  _ = depot.cleared_day(notes: depot.from_tobi(3_000))
-  depot.bola.send(repaying(depot, 1_000))
-  depot.bola.send(paying(depot, 1_000))
-  _ = depot.ngozi.send(correcting_soap(depot, depot.short_day(), 11))
+  _ = depot.cleared_day_of(:musa, notes: depot.from_tobi(3_000))
+  depot.bola.send(depot.repaying(depot.musa_id, 1_000))
+  depot.bola.send(depot.paying(depot.mama_tobi, 1_000))
+  _ = depot.ngozi.send(depot.short_day_of(:musa).correcting_load(depot.soap, 11))
   Customer {
     people: [copy depot.musa],
     staff: [copy admin, copy depot.bola, copy depot.ngozi],  // They may see every driver's days.

@@ -9,10 +9,10 @@ import ./account { signed_in }
 import ./counting { CountEntry, CountLine, count_shown }
 import ./day { monday }
 import ./day_report { Standing }
-import ./depot { Depot, at_depot }
+import ./depot { Depot, at_depot, last_payment_id }
 import ./load_correction { LoadEntry }
 import ./loading { LoadLine, NewLoad }
-import ./payments { ShopDebt, last_payment_id }
+import ./payments { ShopDebt }
 import ./plain_depot { DayStep, Person, PlainDepot, Step, Van, Verdict }
 import ./price_correction { Prices }
 import ./prices { Details }
@@ -23,6 +23,7 @@ import ./shop_statement
 import ./shops { ShopDetails, ShopListing }
 import ./shortages { Outcome, Shortage }
 import ./striking_out { Collection }
+import ./van_day { shortage_in }
 import ./clearing
 import ./debts
 import ./people
@@ -310,11 +311,6 @@ fn Scene.send(edit self, model: PlainDepot, by: Person, step: Step) {
     :next_date => wait(24h)
     :hours_pass(hours) => wait(1h * hours)
   }
-}
-
-fn shortage_in(day: Standing, kind: Kind) -> Seen<Shortage> {
-  response = if kind is :stock { day.stock } else { day.cash }
-  Seen.of(Shortage { day_id: day.id, kind, figures: day.figures, response })
 }
 
 // A refusal has to be the mutation's own, with its reason, and not a rule that stopped it later.

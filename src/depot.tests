@@ -7,14 +7,18 @@ import ../share/figures { Cartons, Kind }
 import ../share/money { Amount, Naira, Price }
 import ./counting { CountEntry, CountLine }
 import ./day_report { DayReport, Standing }
+import ./debts { Statement }
 import ./loading { LoadLine, NewLoad }
 import ./main { play }
+import ./payments { ShopDebt }
 import ./people { invited }
 import ./prices { Details }
 import ./sales { SalesEntry, SalesLine }
 import ./shop_lines { ShopLine }
+import ./shop_statement { ShopStatement }
 import ./shops { ShopDetails, ShopListing }
 import ./shortages { Outcome, Shortage }
+import ./state { PaidBy }
 import ./van_day { Cargo, VanDay }
 import ./vans { VanDetails }
 import ./clearing
@@ -378,4 +382,41 @@ pub fn Depot.tuesday_of(self, driver: Driver) -> VanDay {
   _ = @credit_day_of(:musa)
   wait(24h)
   @malt_day_of(driver)
+}
+
+// ## Debts
+
+pub fn Depot.driver_statement(self, driver_id: Str) -> Statement {
+  @bola.send(Server.debts.statement(driver_id))
+}
+
+pub fn Depot.repaying(self, driver_id: Str, amount: Amount) -> ExportCall<()> {
+  Server.debts.repay(Seen.of(@driver_statement(driver_id).balance), amount, :cash)
+}
+
+// What the shop owes, its credit left, and the day of the month of its oldest unpaid note.
+pub fn Depot.credit_of(self, shop_id: Str) -> (Naira, Naira, Int?) {
+  shop = @shop(shop_id)
+  (shop.owed, shop.credit_left, shop.unpaid_since.map(date => Int(date.day)))
+}
+
+pub fn Depot.shop_statement(self, shop_id: Str) -> ShopStatement {
+  @ngozi.send(Server.shop_statement.of(shop_id))
+}
+
+pub fn Depot.paying(self, shop_id: Str, amount: Amount, means: PaidBy = :cash) -> ExportCall<()> {
+  Server.payments.record(Seen.of(ShopDebt { shop_id, owed: @shop(shop_id).owed }), amount, means)
+}
+
+pub fn last_payment_id(statement: ShopStatement) -> Text? {
+  for entry in statement.entries {
+    if entry.source is :depot(id, _, _, _) { return id }
+  }
+
+  none
+}
+
+pub fn Depot.canceling_last_payment(self, shop_id: Str) -> ExportCall<()> {
+  id = last_payment_id(@shop_statement(shop_id)) else panic("it has paid")
+  Server.payments.cancel(id, "Wrong shop.")
 }

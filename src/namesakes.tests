@@ -3,10 +3,10 @@ import calls { Edit }
 import server/scenarios { checkpoint, wait }
 import ../share/naming { Slip, disguised }
 import ./account { UserName, signed_in }
-import ./depot { Depot, at_depot }
+import ./depot { Depot, Driver, at_depot }
 import ./main { play_on }
-import ./payments { paying }
 import ./prices { Details }
+import ./shop_lines { ShopLine }
 import ./shops { ShopDetails }
 import ./state { Name }
 import ./vans { VanDetails }
@@ -119,15 +119,15 @@ test "a name that's in use is refused however it's spelled, and any other is tak
 
 // ## Names that an earlier release saved
 
-// Commit e89323c saved this in a scene, so its accounts have a scene's passwords. It has two
-// drivers called Musa Bello, two products called Malt, two vans called Ikeja 2 and two shops called
-// Mama Tobi. The second of each has an extra space, or a zero-width one. The shops owe ₦90,000 and
-// ₦20,000.
+// Commit e89323c saved this in a scene, so its accounts have a scene's passwords. It's the usual
+// depot, but each pair reads as one name: Musa and Emeka are both called Musa Bello, the malt and
+// the soap are Malt, the two vans are Ikeja 2, and the two shops are Mama Tobi. The second of each
+// has an extra space, or a zero-width one. The shops owe ₦90,000 and ₦20,000.
 const saved_header: [u8] = embed "../test/namesakes/state.0"
 const saved_log: [u8] = embed "../test/namesakes/state.1"
 
-// In the scene's second depot, the helpers act for the second driver, van and shop.
-pub fn among_namesakes(scene: fn(Depot, Depot)) {
+// The scene is also given the ids of "Mama Tobi" and "Mama  Tobi", in that order.
+pub fn among_namesakes(scene: fn(Depot, Text, Text)) {
   play_on([("data/state.0", saved_header), ("data/state.1", saved_log)], () => {
     wait(48h)  // Each scene numbers its requests alike, so until then they'd pass for repeats.
     (bola, ngozi, musa, emeka) =
@@ -135,7 +135,7 @@ pub fn among_namesakes(scene: fn(Depot, Depot)) {
     (products, shops) = (bola.send(Server.prices.list()), bola.send(Server.shops.list()))
     :depot(bays) = bola.send(Server.board.current()).outlook else panic("she supervises")
     vans = bays.map(it => it.van_id).sorted()
-    first = Depot {
+    depot = Depot {
       bola,
       ngozi,
       musa,
@@ -151,50 +151,47 @@ pub fn among_namesakes(scene: fn(Depot, Depot)) {
       corner_store: shops[1].id,
     }
 
-    scene(first, Depot { ..first.for_emeka(), mama_tobi: first.corner_store })
+    scene(depot, shops[0].id, shops[1].id)
   })
 }
 
 test "shops and drivers that were saved with one name can each still be used" {
-  among_namesakes((first, second) => {
-    expect first.bola.send(Server.shops.list()).map(it => "{it.details.name} {it.owed}")
+  among_namesakes((depot, first_shop, second_shop) => {
+    expect depot.bola.send(Server.shops.list()).map(it => "{it.details.name} {it.owed}")
       == ["Mama Tobi 90000.00", "Mama  Tobi 20000.00"]
-    expect first.ngozi.send(Server.loading.drivers()).map(it => it.name).sorted()
+    expect depot.ngozi.send(Server.loading.drivers()).map(it => it.name).sorted()
       == ["Musa  Bello", "Musa Bello"]
-    for depot in [copy first, copy second] {
-      _ = depot.bola.send(depot.setting_limit(depot.mama_tobi, 150_000))
-      id = depot.short_day(notes: depot.from_tobi(5_000))
-      depot.settle(id)
-      depot.bola.send(paying(depot, 1_000))
+    for (driver, shop_id) in [(Driver.musa, copy first_shop), (Driver.emeka, copy second_shop)] {
+      _ = depot.bola.send(depot.setting_limit(shop_id, 150_000))
+      depot.short_day_of(driver, notes: [ShopLine { shop_id, amount: 5_000 }]).settle()
+      depot.bola.send(depot.paying(shop_id, 1_000))
     }
 
-    expect first.tobi() == (94_000, 56_000, 1) and second.tobi() == (24_000, 126_000, 1)
+    expect depot.credit_of(first_shop) == (94_000, 56_000, 1)
+    expect depot.credit_of(second_shop) == (24_000, 126_000, 1)
   })
 }
 
-fn rename_shop(depot: Depot, name: Name) {
-  saved = depot.shop(depot.mama_tobi).details
-  _ = depot.bola.send(Server.shops.update(depot.mama_tobi, Edit.of(saved, ShopDetails {
-    ..saved,
-    name,
-  })))
+fn rename_shop(depot: Depot, shop_id: Str, name: Name) {
+  saved = depot.shop(shop_id).details
+  _ = depot.bola.send(Server.shops.update(shop_id, Edit.of(saved, ShopDetails { ..saved, name })))
 }
 
 test "such a shop can be renamed, but not to another spelling of that name, and not back" {
-  among_namesakes((_, second) => {
+  among_namesakes((depot, _, second_shop) => {
     refusal = "There's already a shop called Mama Tobi."
     respellings: List<Name> = ["Mama Tobi", "Mama   Tobi", "Mama  Tobi\u{200b}"]
     for name in respellings {
-      expect rename_shop(second, name) fails e and e.message == refusal
+      expect rename_shop(depot, second_shop, name) fails e and e.message == refusal
     }
 
-    rename_shop(second, "Mama Tobi Annex")
-    expect rename_shop(second, "Mama  Tobi") fails e and e.message == refusal
+    rename_shop(depot, second_shop, "Mama Tobi Annex")
+    expect rename_shop(depot, second_shop, "Mama  Tobi") fails e and e.message == refusal
   })
 }
 
 test "a product or a van that was saved with another's name can still be edited" {
-  among_namesakes((depot, _) => {
+  among_namesakes((depot, _, _) => {
     product = Details { name: "Malt\u{200b}", category: :soap, price: 14_500 }
     dearer = Details { ..product, price: 15_000 }
     expect depot.bola.send(Server.prices.update(depot.soap, Edit.of(product, dearer))) == dearer

@@ -2,7 +2,7 @@ import calls { ExportCall }
 import test_tabs { css }
 import server/scenarios { wait }
 import ./account { signed_in }
-import ./depot { Depot, at_depot, at_once }
+import ./depot { Depot, at_depot, at_once, last_payment_id }
 import ./shop_statement { ShopStatement }
 
 with scenarios
@@ -14,14 +14,6 @@ pub fn tobis_statement(depot: Depot) -> ShopStatement {
 pub fn paying(depot: Depot, amount: Amount, means: PaidBy = :cash) -> ExportCall<()> {
   debt = ShopDebt { shop_id: depot.mama_tobi, owed: depot.shop(depot.mama_tobi).owed }
   Server.payments.record(Seen.of(debt), amount, means)
-}
-
-pub fn last_payment_id(statement: ShopStatement) -> Text? {
-  for entry in statement.entries {
-    if entry.source is :depot(id, _, _, _) { return id }
-  }
-
-  none
 }
 
 pub fn canceling_last_payment(depot: Depot) -> ExportCall<()> {

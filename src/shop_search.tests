@@ -45,8 +45,8 @@ fn enter_twice(tab: BrowserTab, field: Str) {
 
 test "a second note from a shop goes on the line that it has, and not to a similar shop" {
   at_depot(depot => {
-    (id, _) = (depot.tuesday(), list_shop(depot, "Mama Tobi Annex"))
-    tab = depot.ngozi.open_tab("/days/{id}/count")
+    (emekas, _) = (depot.tuesday_of(:emeka), list_shop(depot, "Mama Tobi Annex"))
+    tab = depot.ngozi.open_tab("/days/{emekas.id}/count")
     tab.type("Cash (₦)", "80,000")
     enter_twice(tab, "Note: Mama Tobi")
     tab.click("Save the count")
@@ -57,8 +57,8 @@ test "a second note from a shop goes on the line that it has, and not to a simil
 
 test "so does a second collection" {
   at_depot(depot => {
-    (id, _) = (depot.tuesday(), list_shop(depot, "Mama Tobi Annex"))
-    phone = depot.emeka.open_tab("/days/{id}/sales")
+    (emekas, _) = (depot.tuesday_of(:emeka), list_shop(depot, "Mama Tobi Annex"))
+    phone = depot.emeka.open_tab("/days/{emekas.id}/sales")
     enter_twice(phone, "Collected: Mama Tobi")
     phone.click("Save the sales")
     expect phone.texts(css(".dealings td")) == ["Mama Tobi", "–", "₦10,000"]
@@ -67,9 +67,9 @@ test "so does a second collection" {
 
 test "a shop that isn't on the form gets a line, and one that isn't listed needs a supervisor" {
   at_depot(depot => {
-    (id, _) = (depot.tuesday(), list_shop(depot, "Mama Tobi Annex"))
-    depot.count_malt_day(id, 80_000, note: 6_000)
-    tab = depot.ngozi.open_tab("/days/{id}/count")
+    (emekas, _) = (depot.tuesday_of(:emeka), list_shop(depot, "Mama Tobi Annex"))
+    emekas.count(cash: 80_000, transfers: 0, notes: depot.from_tobi(6_000))
+    tab = depot.ngozi.open_tab("/days/{emekas.id}/count")
 
     // A line that was saved counts too, and another Enter doesn't pick some other shop.
     _ = offered(tab, "Mama Tobi")
@@ -86,9 +86,9 @@ test "a shop that isn't on the form gets a line, and one that isn't listed needs
 }
 
 test "shops that were saved with one name are both offered, and the one that's typed comes first" {
-  among_namesakes((first, second) => {
-    id = first.short_day()
-    tab = first.ngozi.open_tab("/days/{id}/count")
+  among_namesakes((depot, first_shop, second_shop) => {
+    day = depot.short_day_of(:musa)
+    tab = depot.ngozi.open_tab("/days/{day.id}/count")
     for (search, amount) in [("Mama  Tobi", "2"), ("Mama Tobi", "1")] {
       expect offered(tab, search).size == 2
       tab.press("enter")
@@ -96,8 +96,8 @@ test "shops that were saved with one name are both offered, and the one that's t
     }
 
     tab.click("Save the count")
-    saved = first.report(id).standing.figures
-    expect saved.note_from(first.mama_tobi) == 1 and saved.note_from(second.mama_tobi) == 2
+    saved = day.report().standing.figures
+    expect saved.note_from(first_shop) == 1 and saved.note_from(second_shop) == 2
   })
 }
 
@@ -123,7 +123,7 @@ test "an amount that's typed after a shop's whole name goes to that shop or to n
   seed: u32 = each(1, 2, 3, 4)
   at_depot(depot => {
     for name in similar_names[1..] { _ = list_shop(depot, name) }
-    tab = depot.ngozi.open_tab("/days/{depot.loaded_day()}/count")
+    tab = depot.ngozi.open_tab("/days/{depot.loaded_day_of(:musa).id}/count")
     var rng = random.new(seed), expected = List<(Text, Text)>()
     for at in 0..40 {
       name = Text(similar_names[rng.below(similar_names.size)])

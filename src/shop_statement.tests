@@ -2,9 +2,8 @@ import calls { Edit }
 import test_tabs { BrowserTab, css }
 import server/scenarios { anonymous, wait }
 import ./depot { Depot, at_depot }
-import ./payments { canceling_last_payment, paying }
 import ./shops { ShopDetails }
-import ./striking_out { striking }
+import ./van_day { VanDay }
 import ./vans { VanDetails }
 
 with scenarios
@@ -22,40 +21,37 @@ const no_lines = "No cleared day has a note from this shop."
 
 test "a driver opens a statement from the list, and a note gets its line once its day is cleared" {
   at_depot(depot => {
-    id = depot.loaded_day()
-    depot.sell(id)
-    depot.count_with(id, 260_000, depot.from_tobi(90_000))
+    day = depot.loaded_day_of(:musa)
+    day.sell()
+    day.count(cash: 260_000, transfers: 0, notes: depot.from_tobi(90_000))
     phone = depot.musa.open_tab("/shops")
     phone.click("Mama Tobi")
     expect totals(phone) == ["₦0", "₦100,000", "₦10,000"]
     expect lines(phone).is_empty() and phone.is_visible(no_lines)
 
-    depot.settle(id)
+    day.settle()
     phone.reload()
     expect totals(phone) == ["₦90,000", "Unpaid since Mon 1 Mar 2027", "₦100,000", "₦10,000"]
     expect lines(phone) == ["Credit note on Ikeja", "Musa · Mon 1 Mar 2027", "₦90,000"]
     expect not phone.is_visible(no_lines)
     phone.click("Credit note on Ikeja")
-    expect phone.address() == "/days/{id}" and phone.has_text(css("h1"), "Ikeja")
+    expect phone.address() == "/days/{day.id}" and phone.has_text(css("h1"), "Ikeja")
   })
 }
 
 // On 2 March, Musa collects ₦60,000 from Mama Tobi, and she signs for ₦50,000. Returns that day.
-fn second_day(depot: Depot) -> Text {
-  _ = depot.credit_day()
-  wait(24h)
-  in_musas_van = Depot { ..depot, emeka: depot.musa, emeka_id: depot.musa_id, yaba: depot.ikeja }
-  id = in_musas_van.malt_day()
-  depot.collect(id, 60_000)
-  depot.count_malt_day(id, 100_000, note: 50_000)
-  id
+fn second_day(depot: Depot) -> VanDay {
+  musas = depot.tuesday_of(:musa)
+  musas.collect(depot.mama_tobi, 60_000)
+  musas.count(cash: 100_000, transfers: 0, notes: depot.from_tobi(50_000))
+  musas
 }
 
 // That day is cleared, and on 3 March she pays ₦30,000 by transfer.
 fn third_day(depot: Depot) {
-  depot.clear(second_day(depot))
+  second_day(depot).clear()
   wait(24h)
-  depot.bola.send(paying(depot, 30_000, means: :transfer))
+  depot.bola.send(depot.paying(depot.mama_tobi, 30_000, means: :transfer))
 }
 
 const musas_lines: List<Text> = [
@@ -66,13 +62,13 @@ const musas_lines: List<Text> = [
 
 test "a day's note and collection come above the older note, once it's cleared" {
   at_depot(depot => {
-    id = second_day(depot)
+    day = second_day(depot)
     phone = depot.musa.open_tab("/shops/{depot.mama_tobi}")
     expect totals(phone)
       == ["₦90,000", "Unpaid since Mon 1 Mar 2027", "₦60,000", "₦30,000", "₦100,000", "₦10,000"]
     expect lines(phone) == musas_lines[6..]
 
-    depot.clear(id)
+    day.clear()
     phone.reload()
     expect totals(phone) == ["₦80,000", "Unpaid since Mon 1 Mar 2027", "₦100,000", "₦20,000"]
     expect lines(phone) == musas_lines
@@ -87,7 +83,7 @@ test "a driver with no open day sees a payment, and that it's canceled, but not 
     expect lines(phone)[..3] == ["Paid by transfer", "Wed 3 Mar 2027", "−₦30,000"]
     expect lines(phone)[3..] == musas_lines and phone.count(css("del")) == 0
 
-    depot.bola.send(canceling_last_payment(depot))
+    depot.bola.send(depot.canceling_last_payment(depot.mama_tobi))
     phone.reload()
     expect totals(phone) == ["₦80,000", "Unpaid since Mon 1 Mar 2027", "₦100,000", "₦20,000"]
     expect lines(phone)[..4] == ["Paid by transfer", "Wed 3 Mar 2027", "Canceled", "−₦30,000"]
@@ -101,8 +97,9 @@ test "a driver and a clerk only read a statement, and a supervisor can still cha
     third_day(depot)
     address = "/shops/{depot.mama_tobi}"
     expect depot.musa.open_tab(address).count(css("main button")) == 0
-    expect depot.musa.send(paying(depot, 1)) fails e and e.kind is :forbidden
-    expect depot.musa.send(canceling_last_payment(depot)) fails e and e.kind is :forbidden
+    expect depot.musa.send(depot.paying(depot.mama_tobi, 1)) fails e and e.kind is :forbidden
+    expect depot.musa.send(depot.canceling_last_payment(depot.mama_tobi)) fails e
+      and e.kind is :forbidden
 
     (yard, desk) = (depot.ngozi.open_tab(address), depot.bola.open_tab(address))
     expect lines(yard)[..3] == ["Paid by transfer", "Bola · Wed 3 Mar 2027, 10:00", "−₦30,000"]
@@ -143,13 +140,13 @@ test "a statement fits a phone, even with the longest names and the largest limi
 
 test "another driver's note or collection has its date and amount, and nothing else of their day" {
   at_depot(depot => {
-    emekas = depot.tuesday()
-    depot.for_emeka().collect(emekas, 60_000)
-    depot.count_malt_day(emekas, 130_000, note: 20_000)
+    emekas = depot.tuesday_of(:emeka)
+    emekas.collect(depot.mama_tobi, 60_000)
+    emekas.count(cash: 130_000, transfers: 0, notes: depot.from_tobi(20_000))
     phone = depot.musa.open_tab("/shops/{depot.mama_tobi}")
     expect lines(phone).size == 3 and not phone.screen().contains("20,000")
 
-    depot.clear(emekas)
+    emekas.clear()
     phone.reload()
     expect totals(phone) == ["₦50,000", "Unpaid since Mon 1 Mar 2027", "₦100,000", "₦50,000"]
     expect lines(phone) == [
@@ -158,7 +155,7 @@ test "another driver's note or collection has its date and amount, and nothing e
       "Credit note on Ikeja", "Musa · Mon 1 Mar 2027", "₦90,000",
     ]
     expect phone.texts(css(".statement a")) == ["Credit note on Ikeja"]
-    for secret in [emekas, depot.emeka_id, depot.yaba, Text("Emeka"), Text("Yaba")] {
+    for secret in [emekas.id, depot.emeka_id, depot.yaba, Text("Emeka"), Text("Yaba")] {
       expect not phone.received_text().contains(secret)
     }
   })
@@ -180,32 +177,32 @@ fn owing_90_000(collected: Str, left: Str) -> List<Text> {
 
 test "everyone sees what's left to pay after the open days' collections, but not whose they are" {
   at_depot(depot => {
-    emekas = depot.tuesday()
-    depot.for_emeka().collect(emekas, 60_000)
+    emekas = depot.tuesday_of(:emeka)
+    emekas.collect(depot.mama_tobi, 60_000)
     address = "/shops/{depot.mama_tobi}"
     phone = depot.musa.open_tab(address)
     phone.resize(390, 800)
     expect figures(phone) == owing_90_000("₦60,000", "₦30,000")
     expect phone.count(css(".statement li")) == 1
     expect not phone.overflows_horizontally(css("html, .stats dt, .stats dd"))
-    for secret in [emekas, depot.emeka_id, depot.yaba, Text("Emeka"), Text("Yaba")] {
+    for secret in [emekas.id, depot.emeka_id, depot.yaba, Text("Emeka"), Text("Yaba")] {
       expect not phone.received_text().contains(secret)
     }
 
     expect figures(depot.ngozi.open_tab(address)) == figures(phone)
 
-    musas = depot.loaded_day()
-    depot.sell(musas)
-    depot.collect(musas, 10_000)
+    musas = depot.loaded_day_of(:musa)
+    musas.sell()
+    musas.collect(depot.mama_tobi, 10_000)
     phone.reload()
     expect figures(phone) == owing_90_000("₦70,000", "₦20,000")
 
-    depot.bola.send(striking(depot, emekas, amount: 60_000))
+    depot.bola.send(emekas.striking(depot.mama_tobi, 60_000))
     phone.reload()
     expect figures(phone) == owing_90_000("₦10,000", "₦80,000")
 
-    depot.count(musas)
-    depot.settle(musas)
+    musas.count()
+    musas.settle()
     phone.reload()
     expect figures(phone) == ["Still owed ₦80,000", "Limit ₦100,000", "Credit left ₦20,000"]
   })
@@ -213,7 +210,7 @@ test "everyone sees what's left to pay after the open days' collections, but not
 
 test "someone who isn't signed in is refused a statement" {
   at_depot(depot => {
-    _ = depot.credit_day()
+    _ = depot.credit_day_of(:musa)
     expect anonymous().send(Server.shop_statement.of(depot.mama_tobi)) fails e
       and e.kind is :signed_out
     tab = anonymous().open_tab("/shops/{depot.mama_tobi}")

@@ -4,15 +4,13 @@ import test_tabs { BrowserTab, css }
 import server/scenarios { wait }
 import ../share/money { Amount }
 import ./account { UserName, signed_in }
-import ./debts { repaying }
 import ./depot { Depot, at_depot, wait_until }
-import ./payments { paying }
 import ./people { invited_as }
 import ./prices { Details }
-import ./sales { SalesEntry, SalesLine }
 import ./shop_lines { ShopLine }
 import ./shops { ShopDetails }
 import ./state { Name }
+import ./van_day { Cargo, VanDay }
 import ./vans { VanDetails }
 
 with scenarios
@@ -76,13 +74,11 @@ test "the report shows a driver's sales to the kobo" {
 
     depot.list_malt_at(9_000.50)
     for _ in 0..25 {
-      id = depot.ngozi.send(depot.loading(depot.ikeja, depot.musa_id, malt: 45, soap: 0))
-      sold = SalesEntry { lines: [SalesLine { product_id: depot.malt, sold: 45 }] }
-      _ = depot.musa.send(
-        Server.sales.save(id, Edit.of(depot.musa.send(Server.sales.form(id)).entry, sold))
-      )
-      depot.count_malt_day(id, 405_022.50)
-      depot.clear(id)
+      cargo = Cargo { product_id: depot.malt, loaded: 45, sold: 45 }
+      day = depot.send_out(depot.ikeja, depot.musa, [cargo])
+      day.sell()
+      day.count(cash: 405_022.50, transfers: 0)
+      day.clear()
       wait(24h)
     }
 
@@ -102,48 +98,55 @@ fn wide_name(size: Int, word_size: Int) -> Text {
   Text("{"W".repeat(word_size)} ".repeat(size).first_bytes(size - 1)) + "W"
 }
 
-// Loads, sells and loses thousands of cartons at the highest price.
-fn largest_day(depot: Depot, notes: [ShopLine], collected: Amount) -> Text {
-  id = depot.ngozi.send(depot.loading(depot.ikeja, depot.musa_id, malt: 10_000, soap: 10_000))
-  depot.sell(id, malt: 4_444)
-  depot.collect(id, collected)
-  _ = depot.ngozi.send(depot.counting(id, malt_returned: 4_444, cash: 999_999_999.99, notes: notes))
-  id
+// Sells and counts a day's cargo, with the most cash that can be typed.
+fn finish(day: VanDay, shop_id: Str, collected: Amount, notes: [ShopLine]) {
+  day.sell()
+  day.collect(shop_id, collected)
+  day.count(cash: 999_999_999.99, notes: notes)
 }
 
 // Beside an ordinary day, adds a product, a van, a shop and a driver that have the largest amounts.
 // Returns each screen that has tables or a list, with its tables' labels.
-fn fill(ordinary: Depot, listed_name: Str, driver_name: Str) -> List<(Text, List<Text>)> {
-  _ = ordinary.credit_day()
-  (bola, name) = (copy ordinary.bola, Name.of(listed_name) else panic("it fits"))
-  (musa, musa_id) = invited_as("wide", driver_name, :driver)
-  depot = Depot {
-    ..ordinary,
-    musa,
-    musa_id,
-    malt: bola.send(Server.prices.add(Details { name, price: 9_999_999.99 })),
-    ikeja: bola.send(Server.vans.add(VanDetails { name, plate: "AAA-1" })),
-    mama_tobi: bola.send(Server.shops.add(ShopDetails { name, limit: 999_999_999.99 })),
-  }
+fn fill(depot: Depot, listed_name: Str, driver_name: Str) -> List<(Text, List<Text>)> {
+  _ = depot.credit_day_of(:musa)
+  (bola, name) = (copy depot.bola, Name.of(listed_name) else panic("it fits"))
+  (driver, driver_id) = invited_as("wide", driver_name, :driver)
+  product_id = bola.send(Server.prices.add(Details { name, price: 9_999_999.99 }))
+  van_id = bola.send(Server.vans.add(VanDetails { name, plate: "AAA-1" }))
+  shop_id = bola.send(Server.shops.add(ShopDetails { name, limit: 999_999_999.99 }))
 
-  depot.settle(largest_day(depot, depot.from_tobi(888_888_888.88), 0))
-  depot.settle(largest_day(depot, [], 111_111_111.11))
-  bola.send(paying(depot, 111_111_111.11))
-  bola.send(repaying(depot, 999_999_999.99))
-  open = largest_day(depot, depot.from_tobi(444_444_444.44) + ordinary.from_tobi(1), 333_333_333.33)
-  clashing = Depot { ..ordinary.for_emeka(), malt: depot.malt }
-  mismatched = largest_day(clashing, [], 0)
-  clashing.sell(mismatched, malt: 10_000)
+  // Thousands of cartons are sold and lost, at the highest price.
+  cargo = [
+    Cargo { product_id, loaded: 10_000, sold: 4_444, returned: 4_444, damaged: 1 },
+    Cargo { product_id: depot.soap, loaded: 10_000, sold: 6, returned: 4 },
+  ]
+
+  lending = depot.send_out(van_id, driver, cargo)
+  finish(lending, shop_id, 0, [ShopLine { shop_id, amount: 888_888_888.88 }])
+  lending.settle()
+  collecting = depot.send_out(van_id, driver, cargo)
+  finish(collecting, shop_id, 111_111_111.11, [])
+  collecting.settle()
+  bola.send(depot.paying(shop_id, 111_111_111.11))
+  bola.send(depot.repaying(driver_id, 999_999_999.99))
+
+  open = depot.send_out(van_id, driver, cargo)
+  notes = [ShopLine { shop_id, amount: 444_444_444.44 }].list() + depot.from_tobi(1)
+  finish(open, shop_id, 333_333_333.33, notes)
+  var mismatched = depot.send_out(depot.yaba, depot.emeka, cargo)
+  finish(mismatched, shop_id, 0, [])
+  mismatched.cargo[0].sold = 10_000
+  mismatched.sell()
   [
     ("/prices", ["Price list"]),
     ("/shops", ["Shops"]),
     ("/days", ["Days"]),
     ("/debts", ["Debts"]),
     ("/report", ["Drivers", "Products"]),
-    ("/days/{open}", ["Cartons", "Shops"]),
-    ("/shops/{depot.mama_tobi}", []),
-    ("/debts/{musa_id}", []),
-    ("/days/{mismatched}", ["Cartons"]),
+    ("/days/{open.id}", ["Cartons", "Shops"]),
+    ("/shops/{shop_id}", []),
+    ("/debts/{driver_id}", []),
+    ("/days/{mismatched.id}", ["Cartons"]),
     ("/people", []),
   ]
 }

@@ -3,13 +3,16 @@
 import calls { Edit, ExportCall, Seen }
 import server/scenarios { TestClient }
 import ../share/figures { Cartons, Kind, blank_if_zero }
-import ../share/money { Amount }
+import ../share/money { Amount, Naira, Price }
 import ./counting { CountEntry, CountLine }
 import ./day_report { DayReport, Standing }
 import ./depot { Depot }
+import ./load_correction { LoadEntry }
+import ./price_correction { Prices }
 import ./sales { SalesEntry, SalesLine }
 import ./shop_lines { ShopLine }
 import ./shortages { Outcome, Shortage }
+import ./striking_out { Collection }
 import ./clearing
 
 // One product's cartons: how many go out, and what the driver and the clerk will say of them.
@@ -61,6 +64,14 @@ pub fn VanDay.count(
   _ = @depot.ngozi.send(call)
 }
 
+pub fn VanDay.correcting_load(self, product_id: Str, cartons: Cartons?) -> ExportCall<LoadEntry> {
+  seen = @depot.ngozi.send(Server.load_correction.form(@id)).form.entry
+  var entry = copy seen
+  at = entry.lines.find_where(it => it.product_id == product_id) else panic("it's on the form")
+  entry.lines[at].cartons = cartons
+  Server.load_correction.save(@id, Edit.of(seen, entry))
+}
+
 // ## The driver's steps
 
 pub fn VanDay.selling(self, malt: Cartons? = none) -> ExportCall<SalesEntry> {
@@ -96,6 +107,15 @@ pub fn VanDay.contest(self, kind: Kind) {
 }
 
 // ## Bola's steps
+
+pub fn VanDay.correcting_malt_price(self, on_day: Price, listed: Price) -> ExportCall<()> {
+  seen = Prices { day_id: @id, product_id: @depot.malt, name: "Malt", on_day, listed }
+  Server.price_correction.save(Seen.of(seen), "I typed an extra zero.")
+}
+
+pub fn VanDay.striking(self, shop_id: Str, amount: Naira) -> ExportCall<()> {
+  Server.striking_out.save(Seen.of(Collection { day_id: @id, shop_id, amount }), "She never paid")
+}
 
 // If the outcome is to reduce the shortage, the driver pays ₦4,000.
 pub fn VanDay.ruling(self, kind: Kind, outcome: Outcome) -> ExportCall<()> {
