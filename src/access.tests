@@ -143,7 +143,7 @@ test "a write that only works once is refused to everyone else" with scenarios {
     day = VanDay { id, driver: depot.musa, cargo: depot.usual_cargo(), depot }
     only_by(depot, depot.ngozi, day.correcting_load(depot.soap, 11))
     depot.list_malt_at(9_500)
-    only_by(depot, depot.bola, day.correcting_malt_price(9_000, 9_500))
+    only_by(depot, depot.bola, day.correcting_malt_price(on_day: 9_000, listed: 9_500))
     only_by(depot, depot.ngozi, day.counting())
     only_by(depot, depot.musa, day.selling())
     only_by(depot, depot.bola, Server.clearing.send_back(day.standing(), "Check it."))

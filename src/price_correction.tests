@@ -1,11 +1,10 @@
 import calls { ExportCall }
 import test_tabs { css }
 import server/scenarios { Call }
-import ../share/figures { Kind }
 import ../share/money { Naira }
 import ./account { signed_in }
-import ./debts { musas_statement }
 import ./depot { Depot, at_depot, at_once, wait_until }
+import ./van_day { VanDay }
 import ./people
 import ./shortages
 import ./reports
@@ -13,38 +12,28 @@ import ./day_report
 
 with scenarios
 
-pub fn correcting_malt(
-  depot: Depot,
-  id: Str,
-  from: Price = 90_000,
-  to: Price = 9_000,
-) -> ExportCall<()> {
-  seen = Prices { day_id: id, product_id: depot.malt, name: "Malt", on_day: from, listed: to }
-  Server.price_correction.save(Seen.of(seen), "I typed an extra zero.")
-}
-
-// The usual short day, but with its malt at ₦90,000. The list has been put right since.
-fn mispriced_day(depot: Depot) -> Text {
+// Musa's usual short day, but with its malt at ₦90,000. The list has been put right since.
+fn mispriced_day(depot: Depot) -> VanDay {
   depot.list_malt_at(90_000)
-  id = depot.short_day()
+  day = depot.short_day_of(:musa)
   depot.list_malt_at(9_000)
-  id
+  day
 }
 
-fn malt_price(depot: Depot, id: Str) -> Naira? {
-  depot.report(id).standing.figures.load.get(depot.malt).map(line => Naira(line.price))
+fn malt_price(day: VanDay) -> Naira? {
+  day.report().standing.figures.load.get(day.depot.malt).map(line => Naira(line.price))
 }
 
 test "a supervisor puts a mistyped price right on one day, and can still clear it" with test_tabs {
   at_depot(depot => {
     depot.list_malt_at(90_000)
-    (id, emekas) = (depot.short_day(), depot.for_emeka().loaded_day())
-    expect not depot.bola.open_tab("/days/{id}").is_visible("Correct the price of Malt")
-    expect depot.bola.send(correcting_malt(depot, id, to: 90_000)) fails e
+    (day, emekas) = (depot.short_day_of(:musa), depot.loaded_day_of(:emeka))
+    expect not depot.bola.open_tab("/days/{day.id}").is_visible("Correct the price of Malt")
+    expect depot.bola.send(day.correcting_malt_price(on_day: 90_000, listed: 90_000)) fails e
       and e.message == "The price list also has Malt at ₦90,000. Correct the list first."
 
     depot.list_malt_at(9_000)
-    desk = depot.bola.open_tab("/days/{id}")
+    desk = depot.bola.open_tab("/days/{day.id}")
     expect desk.texts(css(".verdict")) == ["₦180,000 short", "₦2,437,000 short"]
     expect desk.texts(css(".price-differences small"))
       == ["₦90,000 on this day, ₦9,000 on the list"]
@@ -58,11 +47,10 @@ test "a supervisor puts a mistyped price right on one day, and can still clear i
       "Bola · Mon 1 Mar, 10:00",
     ]
     expect not desk.is_visible("Correct the price of Malt")
-    expect malt_price(depot, emekas) == 90_000
+    expect malt_price(emekas) == 90_000
 
-    for kind in Kind.all { depot.accept(id, kind) }
-    depot.clear(id)
-    expect musas_statement(depot).balance.owed == 25_000
+    day.settle()
+    expect depot.driver_statement(depot.musa_id).balance.owed == 25_000
     totals = depot.bola.send(Server.reports.monthly(none)).totals
     expect totals.sales == 357_000 and totals.damaged == 9_000
   })
@@ -70,77 +58,77 @@ test "a supervisor puts a mistyped price right on one day, and can still clear i
 
 test "a price isn't corrected under an answer or on a cleared day, and only a supervisor does it" {
   at_depot(depot => {
-    id = mispriced_day(depot)
-    correcting = correcting_malt(depot, id)
-    depot.contest(id, :cash)
+    day = mispriced_day(depot)
+    correcting = day.correcting_malt_price(on_day: 90_000, listed: 9_000)
+    day.contest(:cash)
     expect depot.bola.send(correcting) fails e and e.message.starts_with("The figures are locked")
-    expect depot.report(id).prices_to_correct.is_empty()
+    expect day.report().prices_to_correct.is_empty()
 
-    depot.send_back(id)
+    day.send_back()
     for other in [copy depot.ngozi, copy depot.musa] {
       expect other.send(correcting) fails e and e.kind is :forbidden
-      expect other.send(Server.day_report.of(id)).prices_to_correct.is_empty()
+      expect other.send(Server.day_report.of(day.id)).prices_to_correct.is_empty()
     }
 
     call = depot.bola.new_call(correcting)
     expect Call { ..call, body: call.body.replace("I typed an extra zero.", " ") }.send().status()
       == 400
     depot.bola.send(correcting)
-    expect malt_price(depot, id) == 9_000 and depot.report(id).summary.stage is :awaiting_recount
+    expect malt_price(day) == 9_000 and day.report().summary.stage is :awaiting_recount
 
     // Having corrected it, she can still rule.
-    depot.count(id)
-    depot.accept(id, :cash)
-    depot.contest(id, :stock)
-    depot.bola.send(depot.ruling(id, :stock, :uphold))
-    depot.clear(id)
+    day.count()
+    day.accept(:cash)
+    day.contest(:stock)
+    depot.bola.send(day.ruling(:stock, :uphold))
+    day.clear()
     depot.list_malt_at(9_500)
     for anyone in [copy depot.bola, signed_in("admin"), copy depot.ngozi, copy depot.musa] {
-      expect anyone.send(correcting_malt(depot, id, from: 9_000, to: 9_500)) fails _
+      expect anyone.send(day.correcting_malt_price(on_day: 9_000, listed: 9_500)) fails _
     }
 
-    expect malt_price(depot, id) == 9_000
+    expect malt_price(day) == 9_000
   })
 }
 
 test "a supervisor who drove or counted a day can't correct its prices" {
   at_depot(depot => {
-    id = mispriced_day(depot)
+    day = mispriced_day(depot)
     (person, person_id) =
       each((copy depot.musa, copy depot.musa_id), (copy depot.ngozi, copy depot.ngozi_id))
     signed_in("admin").send(Server.people.set_role(person_id, :supervisor))
-    expect person.send(correcting_malt(depot, id)) fails e
+    expect person.send(day.correcting_malt_price(on_day: 90_000, listed: 9_000)) fails e
       and e.message == "You drove or counted this day, so another supervisor has to judge it."
   })
 }
 
 test "a correction is refused if either price isn't the one that was shown" {
   at_depot(depot => {
-    id = mispriced_day(depot)
+    day = mispriced_day(depot)
     (from, to): (Price, Price) = each((90_000, 8_000), (80_000, 9_000))
-    expect depot.bola.send(correcting_malt(depot, id, from: from, to: to)) fails e
+    expect depot.bola.send(day.correcting_malt_price(on_day: from, listed: to)) fails e
       and e.code == "changed_elsewhere"
-    expect malt_price(depot, id) == 90_000
+    expect malt_price(day) == 90_000
   })
 }
 
 test "of a correction and an answer that arrive together, just one is saved" {
   at_depot(depot => {
-    id = mispriced_day(depot)
-    correcting = depot.bola.new_call(correcting_malt(depot, id))
-    accepting = depot.musa.new_call(Server.shortages.accept(depot.shortage(id, :cash)))
+    day = mispriced_day(depot)
+    correcting = depot.bola.new_call(day.correcting_malt_price(on_day: 90_000, listed: 9_000))
+    accepting = depot.musa.new_call(Server.shortages.accept(day.shortage(:cash)))
     at_once([correcting, accepting], statuses => {
       expect statuses.count(it => it == 200) == 1 and statuses.all(it => it < 500)
-      expect (malt_price(depot, id) == 9_000) == (depot.report(id).standing.cash is none)
+      expect (malt_price(day) == 9_000) == (day.report().standing.cash is none)
     })
   })
 }
 
 test "a corrected price restarts the driver's four hours" {
   at_depot(depot => {
-    id = mispriced_day(depot)
+    day = mispriced_day(depot)
     wait_until("2027-03-02 09:00")
-    depot.bola.send(correcting_malt(depot, id))
-    expect depot.go_on(id) fails e and e.message.ends_with("from 13:00 on 2 March.")
+    depot.bola.send(day.correcting_malt_price(on_day: 90_000, listed: 9_000))
+    expect day.go_on() fails e and e.message.ends_with("from 13:00 on 2 March.")
   })
 }
