@@ -1,7 +1,7 @@
 // How long a driver has before a supervisor may go on without them.
 import test_tabs
 import server/scenarios { wait }
-import ./depot { Depot, at_depot, wait_until }
+import ./depot { at_depot, wait_until }
 import ./van_day { VanDay }
 import ./day_report
 

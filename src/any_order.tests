@@ -8,7 +8,7 @@ import ../share/money { Amount, Naira, Price }
 import ./account { signed_in }
 import ./counting { CountEntry, CountLine, count_shown }
 import ./day { monday }
-import ./day_report { Standing }
+import ./day_report
 import ./depot { Depot, at_depot, last_payment_id }
 import ./load_correction { LoadEntry }
 import ./loading { LoadLine, NewLoad }
@@ -21,7 +21,7 @@ import ./sales { SalesEntry, SalesLine, sales_shown }
 import ./shop_lines { ShopLine }
 import ./shop_statement
 import ./shops { ShopDetails, ShopListing }
-import ./shortages { Outcome, Shortage }
+import ./shortages { Outcome }
 import ./striking_out { Collection }
 import ./van_day { shortage_in }
 import ./clearing

@@ -1,92 +1,97 @@
 // Collections, as part of a day's sales.
 import test_tabs { css }
 import server/scenarios { wait }
-import ./debts { musas_statement }
 import ./depot { at_depot, at_once }
 
 with scenarios
 
 test "a collection comes off a shop's debt in full, whatever its driver is charged" {
   at_depot(depot => {
-    (id, emeka) = (depot.tuesday(), depot.for_emeka())
-    emeka.collect(id, 60_000)
-    depot.count_malt_day(id, 140_000)
-    expect depot.report(id).summary.cash_short == 10_000 and depot.tobi() == (90_000, 10_000, 1)
+    emekas = depot.tuesday_of(:emeka)
+    emekas.collect(depot.mama_tobi, 60_000)
+    emekas.count(cash: 140_000, transfers: 0)
+    expect emekas.report().summary.cash_short == 10_000
+      and depot.credit_of(depot.mama_tobi) == (90_000, 10_000, 1)
 
-    (collecting, noting) =
-      (emeka.collecting(id, 50_000), depot.counting_malt_day(id, 140_000, note: 10_000))
+    (collecting, noting) = (
+      emekas.collecting(depot.mama_tobi, 50_000),
+      emekas.counting(cash: 140_000, transfers: 0, notes: depot.from_tobi(10_000)),
+    )
     expect depot.ngozi.send(collecting) fails e
       and e.message == "Only this day's driver can do that."
-    emeka.contest(id, :cash)
+    emekas.contest(:cash)
     expect depot.emeka.send(collecting) fails e and e.message.starts_with("The figures are locked")
     expect depot.ngozi.send(noting) fails e and e.message.starts_with("The figures are locked")
 
-    depot.bola.send(depot.ruling(id, :cash, :waive))
-    depot.clear(id)
-    expect depot.tobi() == (30_000, 70_000, 1) and musas_statement(emeka).balance.owed == 0
+    depot.bola.send(emekas.ruling(:cash, :waive))
+    emekas.clear()
+    expect depot.credit_of(depot.mama_tobi) == (30_000, 70_000, 1)
+      and depot.driver_statement(depot.emeka_id).balance.owed == 0
   })
 }
 
 test "a shop can pay and take more on one visit, and the payment can't then be cut past its limit" {
   at_depot(depot => {
-    (id, emeka) = (depot.tuesday(), depot.for_emeka())
+    emekas = depot.tuesday_of(:emeka)
     refusal = "That would go over Mama Tobi's limit, which has ₦10,000 of credit left."
-    before = depot.report(id)
-    expect depot.count_malt_day(id, 79_999.99, note: 10_000.01) fails e and e.message == refusal
-    expect depot.report(id) == before and depot.tobi() == (90_000, 10_000, 1)
+    before = emekas.report()
+    expect emekas.count(cash: 79_999.99, transfers: 0, notes: depot.from_tobi(10_000.01)) fails e
+      and e.message == refusal
+    expect emekas.report() == before and depot.credit_of(depot.mama_tobi) == (90_000, 10_000, 1)
 
-    emeka.collect(id, 90_000)
-    depot.count_malt_day(id, 90_000, note: 90_000)
-    expect depot.report(id).summary.cash_short == 0 and depot.report(id).sheet?.cash_over() == 0
-    expect emeka.collect(id, 79_999.99) fails e and e.message == refusal
-    emeka.collect(id, 80_000)
-    report = depot.report(id)
+    emekas.collect(depot.mama_tobi, 90_000)
+    emekas.count(cash: 90_000, transfers: 0, notes: depot.from_tobi(90_000))
+    expect emekas.report().summary.cash_short == 0 and emekas.report().sheet?.cash_over() == 0
+    expect emekas.collect(depot.mama_tobi, 79_999.99) fails e and e.message == refusal
+    emekas.collect(depot.mama_tobi, 80_000)
+    report = emekas.report()
     expect report.sheet?.cash_over() == 10_000
     expect report.history.last().map(it => "{it.what}: {it.detail}")
       == "Corrected the sales: Collected from Mama Tobi: ₦90,000 → ₦80,000."
 
-    depot.clear(id)
-    expect depot.tobi() == (100_000, 0, 1)
+    emekas.clear()
+    expect depot.credit_of(depot.mama_tobi) == (100_000, 0, 1)
   })
 }
 
 test "a collection frees no credit for another day until it's cleared" {
   at_depot(depot => {
-    (emekas, musas) = (depot.tuesday(), depot.loaded_day())
-    depot.for_emeka().collect(emekas, 90_000)
-    expect depot.count_with(musas, 0, depot.from_tobi(10_000.01)) fails e
+    (emekas, musas) = (depot.tuesday_of(:emeka), depot.loaded_day_of(:musa))
+    emekas.collect(depot.mama_tobi, 90_000)
+    expect musas.count(cash: 0, transfers: 0, notes: depot.from_tobi(10_000.01)) fails e
       and e.message.ends_with("₦10,000 of credit left.")
   })
 }
 
 test "the collections on open days can't come to more than a shop owes" {
   at_depot(depot => {
-    (emekas, musas, emeka) = (depot.tuesday(), depot.loaded_day(), depot.for_emeka())
-    depot.count_with(musas, 0, depot.from_tobi(10_000))  // This isn't owed yet.
-    expect emeka.collect(emekas, 90_000.01) fails e and e.message == "Mama Tobi only owes ₦90,000."
-    emeka.collect(emekas, 70_000)
+    (emekas, musas) = (depot.tuesday_of(:emeka), depot.loaded_day_of(:musa))
+    musas.count(cash: 0, transfers: 0, notes: depot.from_tobi(10_000))  // This isn't owed yet.
+    expect emekas.collect(depot.mama_tobi, 90_000.01) fails e
+      and e.message == "Mama Tobi only owes ₦90,000."
+    emekas.collect(depot.mama_tobi, 70_000)
     for _ in 0..2 {
-      expect depot.collect(musas, 20_000.01) fails e
+      expect musas.collect(depot.mama_tobi, 20_000.01) fails e
         and e.message == "Mama Tobi only has ₦20,000 left to pay, after collections on open days."
-      depot.collect(musas, 20_000)
+      musas.collect(depot.mama_tobi, 20_000)
     }
 
-    expect depot.report(musas).history.last()?.detail
+    expect musas.report().history.last()?.detail
       == "0 cartons sold, worth ₦0. Collected from Mama Tobi: ₦20,000."
-    expect depot.musa.send(depot.collecting(musas, 0.01, from: depot.corner_store)) fails e
+    expect depot.musa.send(musas.collecting(depot.corner_store, 0.01)) fails e
       and e.message == "Corner Store doesn't owe anything."
 
-    depot.collect(musas, 0)
-    emeka.collect(emekas, 90_000)
+    musas.collect(depot.mama_tobi, 0)
+    emekas.collect(depot.mama_tobi, 90_000)
   })
 }
 
 test "of two collections of a whole debt that arrive together, just one is saved" {
   at_depot(depot => {
-    (emekas, musas) = (depot.tuesday(), depot.loaded_day())
+    (emekas, musas) = (depot.tuesday_of(:emeka), depot.loaded_day_of(:musa))
     collections = [
-      depot.musa.new_call(depot.collecting(musas, 90_000)),
-      depot.emeka.new_call(depot.for_emeka().collecting(emekas, 90_000)),
+      depot.musa.new_call(musas.collecting(depot.mama_tobi, 90_000)),
+      depot.emeka.new_call(emekas.collecting(depot.mama_tobi, 90_000)),
     ]
     at_once(collections, statuses => { expect statuses.sorted() == [200, 400] })
   })
@@ -94,26 +99,26 @@ test "of two collections of a whole debt that arrive together, just one is saved
 
 test "an absent driver's collections stand as entered" {
   at_depot(depot => {
-    _ = depot.credit_day()
-    id = depot.loaded_day()
-    depot.sell(id, malt: 40)
-    depot.collect(id, 25_000)
-    depot.count_with(id, 400_000, [])
+    _ = depot.credit_day_of(:musa)
+    day = depot.loaded_day_of(:musa)
+    day.sell(malt: 40)
+    day.collect(depot.mama_tobi, 25_000)
+    day.count(cash: 400_000, transfers: 0)
     wait(24h)
-    depot.go_on(id)
-    expect depot.report(id).summary.cash_short == 0 and depot.report(id).sheet?.cash_over() == 0
-    depot.clear(id)
-    expect depot.tobi() == (65_000, 35_000, 1)
+    day.go_on()
+    expect day.report().summary.cash_short == 0 and day.report().sheet?.cash_over() == 0
+    day.clear()
+    expect depot.credit_of(depot.mama_tobi) == (65_000, 35_000, 1)
   })
 }
 
 test "a driver enters a collection with their sales, and sees what they have to hand in"
     with test_tabs {
   at_depot(depot => {
-    _ = depot.credit_day()
-    id = depot.loaded_day()
-    depot.count_with(id, 400_000, depot.from_tobi(10_000))
-    phone = depot.musa.open_tab("/days/{id}/sales")
+    _ = depot.credit_day_of(:musa)
+    day = depot.loaded_day_of(:musa)
+    day.count(cash: 400_000, transfers: 0, notes: depot.from_tobi(10_000))
+    phone = depot.musa.open_tab("/days/{day.id}/sales")
     phone.type("Sold: Malt", "32")
     phone.type("Sold: Soap", "6")
     phone.type("Find a shop", "mama")

@@ -1,5 +1,5 @@
 import server/scenarios
-import ./depot { Depot, at_depot }
+import ./depot { at_depot }
 import ./people { invited }
 
 with scenarios

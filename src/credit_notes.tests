@@ -2,7 +2,7 @@
 import calls { Edit }
 import test_tabs { css }
 import server/scenarios { wait }
-import ./depot { Depot, at_depot, wait_until }
+import ./depot { at_depot, wait_until }
 import ./shop_lines { ShopLine }
 import ./shops { ShopDetails }
 import ./shortages

@@ -1,93 +1,86 @@
-import calls { ExportCall, Seen }
+import calls
 import test_tabs { css }
 import server/scenarios { wait }
-import ../share/figures { Kind }
 import ./account { signed_in }
-import ./depot { Depot, at_depot, at_once, wait_until }
+import ./depot { Depot, Driver, at_depot, at_once, wait_until }
 import ./people
 import ./roles { Role }
 
 with scenarios
 
-pub fn musas_statement(depot: Depot) -> Statement {
-  depot.bola.send(Server.debts.statement(depot.musa_id))
-}
-
-pub fn repaying(depot: Depot, amount: Amount) -> ExportCall<()> {
-  Server.debts.repay(Seen.of(musas_statement(depot).balance), amount, :cash)
-}
-
 test "nothing is owed until the day is cleared, and a contested shortage waits for its ruling" {
   at_depot(depot => {
-    id = depot.short_day()
-    depot.accept(id, :cash)
-    depot.contest(id, :stock)
-    expect musas_statement(depot).balance.owed == 0 and musas_statement(depot).entries.is_empty()
-    depot.bola.send(depot.ruling(id, :stock, :waive))
-    depot.clear(id)
-    expect musas_statement(depot).balance.owed == 7_000
+    day = depot.short_day_of(:musa)
+    day.accept(:cash)
+    day.contest(:stock)
+    expect depot.driver_statement(depot.musa_id).balance.owed == 0
+      and depot.driver_statement(depot.musa_id).entries.is_empty()
+    depot.bola.send(day.ruling(:stock, :waive))
+    day.clear()
+    expect depot.driver_statement(depot.musa_id).balance.owed == 7_000
   })
 }
 
 test "a driver can repay what they owe, and no more" {
   at_depot(depot => {
-    _ = depot.cleared_day()
-    expect depot.bola.send(repaying(depot, 0)) fails e and e.message == "Enter an amount above ₦0."
-    depot.bola.send(repaying(depot, 10_000))
-    expect depot.bola.send(repaying(depot, 1_000.01)) fails e
+    _ = depot.cleared_day_of(:musa)
+    expect depot.bola.send(depot.repaying(depot.musa_id, 0)) fails e
+      and e.message == "Enter an amount above ₦0."
+    depot.bola.send(depot.repaying(depot.musa_id, 10_000))
+    expect depot.bola.send(depot.repaying(depot.musa_id, 1_000.01)) fails e
       and e.message == "Musa only owes ₦1,000."
-    depot.bola.send(repaying(depot, 1_000))
-    expect musas_statement(depot).balance.owed == 0
+    depot.bola.send(depot.repaying(depot.musa_id, 1_000))
+    expect depot.driver_statement(depot.musa_id).balance.owed == 0
   })
 }
 
 test "two supervisors don't both record one repayment" {
   at_depot(depot => {
-    _ = depot.cleared_day()
-    call = repaying(depot, 2_000)
+    _ = depot.cleared_day_of(:musa)
+    call = depot.repaying(depot.musa_id, 2_000)
     depot.bola.send(call)
     expect signed_in("admin").send(call) fails e and e.code == "changed_elsewhere"
-    expect musas_statement(depot).balance.owed == 9_000
+    expect depot.driver_statement(depot.musa_id).balance.owed == 9_000
   })
 }
 
 test "of two repayments of a whole debt that arrive together, just one is saved" {
   at_depot(depot => {
-    _ = depot.cleared_day()
-    call = repaying(depot, 11_000)
+    _ = depot.cleared_day_of(:musa)
+    call = depot.repaying(depot.musa_id, 11_000)
     at_once([depot.bola.new_call(call), signed_in("admin").new_call(call)], statuses => {
       expect statuses.count(it => it == 200) == 1 and statuses.all(it => it < 500)
-      expect musas_statement(depot).balance.owed == 0
+      expect depot.driver_statement(depot.musa_id).balance.owed == 0
     })
   })
 }
 
 test "a canceled repayment is owed again, and is only canceled once" {
   at_depot(depot => {
-    _ = depot.cleared_day()
-    depot.bola.send(repaying(depot, 2_000))
-    canceling =
-      Server.debts.cancel(depot.musa_id, musas_statement(depot).entries[0].id, "Wrong driver.")
+    _ = depot.cleared_day_of(:musa)
+    depot.bola.send(depot.repaying(depot.musa_id, 2_000))
+    id = depot.driver_statement(depot.musa_id).entries[0].id
+    canceling = Server.debts.cancel(depot.musa_id, id, "Wrong driver.")
     expect depot.ngozi.send(canceling) fails e and e.kind is :forbidden
     depot.bola.send(canceling)
-    expect musas_statement(depot).balance.owed == 11_000
+    expect depot.driver_statement(depot.musa_id).balance.owed == 11_000
     expect depot.bola.send(canceling) fails e and e.message.contains("already been canceled")
   })
 }
 
 test "a debt is hidden from clerks and other drivers, and nobody repays their own" {
   at_depot(depot => {
-    _ = depot.cleared_day()
+    _ = depot.cleared_day_of(:musa)
     expect depot.musa.send(Server.debts.statement(none)).balance.owed == 11_000
     for other in [copy depot.emeka, copy depot.ngozi] {
       expect other.send(Server.debts.statement(depot.musa_id)) fails e and e.kind is :forbidden
       expect other.send(Server.debts.balances()) fails e and e.kind is :forbidden
-      expect other.send(repaying(depot, 1)) fails e and e.kind is :forbidden
+      expect other.send(depot.repaying(depot.musa_id, 1)) fails e and e.kind is :forbidden
     }
 
-    expect depot.musa.send(repaying(depot, 1)) fails e and e.kind is :forbidden
+    expect depot.musa.send(depot.repaying(depot.musa_id, 1)) fails e and e.kind is :forbidden
     signed_in("admin").send(Server.people.set_role(depot.musa_id, :supervisor))
-    expect depot.musa.send(repaying(depot, 1)) fails e
+    expect depot.musa.send(depot.repaying(depot.musa_id, 1)) fails e
       and e.message == "Another supervisor has to record your repayments."
   })
 }
@@ -99,7 +92,7 @@ test "a supervisor records repayments and cancels one, and the driver sees them 
   at_depot(depot => {
     desk = depot.bola.open_tab("/debts")
     expect desk.is_visible("Nobody has been charged anything.")
-    for _ in 0..2 { _ = depot.cleared_day() }
+    for _ in 0..2 { _ = depot.cleared_day_of(:musa) }
     desk.reload()
     desk.click("Musa")
     for (amount, means) in [("5,000", "wages"), ("1500", "cash")] {
@@ -131,7 +124,7 @@ test "a supervisor records repayments and cancels one, and the driver sees them 
 
 test "a repayment is recorded once, whatever the network does" with test_tabs {
   at_depot(depot => {
-    _ = depot.cleared_day()
+    _ = depot.cleared_day_of(:musa)
     desk = depot.bola.open_tab("/debts/{depot.musa_id}")
     desk.click("Record a repayment")
     desk.type("Amount repaid (₦)", "2000")
@@ -144,9 +137,9 @@ test "a repayment is recorded once, whatever the network does" with test_tabs {
 
 test "the largest debt comes first, and the totals are everyone's" with test_tabs {
   at_depot(depot => {
-    for driver in [copy depot, depot.for_emeka()] { _ = driver.cleared_day() }
-    depot.bola.send(repaying(depot, 1_000))
-    depot.bola.send(repaying(depot.for_emeka(), 3_000))
+    for driver in Driver.all { _ = depot.cleared_day_of(driver) }
+    depot.bola.send(depot.repaying(depot.musa_id, 1_000))
+    depot.bola.send(depot.repaying(depot.emeka_id, 3_000))
     desk = depot.bola.open_tab("/debts")
     expect desk.texts(css("tbody td"))
       == ["Musa", "₦11,000", "₦1,000", "₦10,000", "Emeka", "₦11,000", "₦3,000", "₦8,000"]
@@ -154,19 +147,12 @@ test "the largest debt comes first, and the totals are everyone's" with test_tab
   })
 }
 
-// Musa accepts the usual day's shortages, and is charged ₦25,000.
-fn charge_in_full(depot: Depot) {
-  id = depot.short_day()
-  for kind in Kind.all { depot.accept(id, kind) }
-  depot.clear(id)
-}
-
 test "each line of a statement has its year" with test_tabs {
   at_depot(depot => {
-    charge_in_full(depot)
+    depot.short_day_of(:musa).settle()
     wait_until("2028-01-03 09:00")
     later = Depot { ..depot, bola: signed_in("Bola") }  // Her session has ended by now.
-    later.bola.send(repaying(later, 5_000))
+    later.bola.send(later.repaying(later.musa_id, 5_000))
     expect signed_in("Musa").open_tab("/my-debt").texts(css(".statement small"))
       == ["Bola · Mon 3 Jan 2028, 09:00", "Bola · Mon 1 Mar 2027, 10:00"]
   })
@@ -174,8 +160,8 @@ test "each line of a statement has its year" with test_tabs {
 
 test "a driver who becomes a clerk keeps the link to what they owe" with test_tabs {
   at_depot(depot => {
-    charge_in_full(depot)
-    depot.bola.send(repaying(depot, 5_000))
+    depot.short_day_of(:musa).settle()
+    depot.bola.send(depot.repaying(depot.musa_id, 5_000))
     signed_in("admin").send(Server.people.set_role(depot.musa_id, :clerk))
     tab = depot.musa.open_tab("/")
     tab.click("Owed")
@@ -188,8 +174,8 @@ test "whoever has been charged can reach their statement, in any role and even o
     with test_tabs {
   at_depot(depot => {
     (role, is_paid) = (each(Role.all), each(false, true))
-    charge_in_full(depot)
-    if is_paid { depot.bola.send(repaying(depot, 25_000)) }
+    depot.short_day_of(:musa).settle()
+    if is_paid { depot.bola.send(depot.repaying(depot.musa_id, 25_000)) }
     signed_in("admin").send(Server.people.set_role(depot.musa_id, role))
     tab = depot.musa.open_tab("/")
     if role is :supervisor | :admin {

@@ -1,28 +1,22 @@
-// A small depot for scenes to work in, and the calls that take a day through its steps.
+// A small depot for scenes to work in, with the days that they start from and the calls about its
+// lists and debts. van_day.tests has the steps of a day.
 import calls { Edit, ExportCall, Seen }
 import tasks
 import time
 import server/scenarios { Call, TestClient, wait }
-import ../share/figures { Cartons, Kind }
 import ../share/money { Amount, Naira, Price }
-import ./counting { CountEntry, CountLine }
-import ./day_report { DayReport, Standing }
 import ./debts { Statement }
 import ./loading { LoadLine, NewLoad }
 import ./main { play }
 import ./payments { ShopDebt }
 import ./people { invited }
 import ./prices { Details }
-import ./sales { SalesEntry, SalesLine }
 import ./shop_lines { ShopLine }
 import ./shop_statement { ShopStatement }
 import ./shops { ShopDetails, ShopListing }
-import ./shortages { Outcome, Shortage }
 import ./state { PaidBy }
 import ./van_day { Cargo, VanDay }
 import ./vans { VanDetails }
-import ./clearing
-import ./account
 
 // Bola supervises, Ngozi is the clerk, and Musa and Emeka drive. The rest are ids.
 pub data Depot {
@@ -113,10 +107,7 @@ pub fn open_depot(tag: Str = "") -> Depot {
   }
 }
 
-// The same depot, in which the helpers below act for Emeka and the Yaba van.
-pub fn Depot.for_emeka(self) -> Depot {
-  Depot { ..self, musa: @emeka, musa_id: @emeka_id, ikeja: @yaba }
-}
+// ## Lists
 
 pub fn Depot.list_malt_at(self, price: Price) {
   listing =
@@ -131,187 +122,13 @@ pub fn Depot.shop(self, id: Str) -> ShopListing {
   @bola.send(Server.shops.list()).first_where(it => it.id == id) else panic("it's listed")
 }
 
-// What Mama Tobi owes, her credit left, and the day of the month of her oldest unpaid note.
-pub fn Depot.tobi(self) -> (Naira, Naira, Int?) {
-  shop = @shop(@mama_tobi)
-  (shop.owed, shop.credit_left, shop.unpaid_since.map(date => Int(date.day)))
-}
-
 pub fn Depot.setting_limit(self, id: Str, limit: Amount) -> ExportCall<ShopDetails> {
   saved = @shop(id).details
   Server.shops.update(id, Edit.of(saved, ShopDetails { ..saved, limit }))
 }
 
-pub fn Depot.loading(
-  self,
-  van_id: Str,
-  driver_id: Str,
-  malt: Cartons = 40,
-  soap: Cartons = 10,
-) -> ExportCall<Text> {
-  lines: List<LoadLine> = [
-    LoadLine { product_id: @malt, cartons: malt },
-    LoadLine { product_id: @soap, cartons: soap },
-  ]
-
-  Server.loading.send_out(van_id, NewLoad { driver_id, lines })
-}
-
-// Sends Musa out in the Ikeja van with 40 cartons of malt and 10 of soap, and returns the day's id.
-pub fn Depot.loaded_day(self) -> Text { @ngozi.send(@loading(@ikeja, @musa_id)) }
-
-pub fn Depot.report(self, id: Str) -> DayReport { @bola.send(Server.day_report.of(id)) }
-
-// Counts 1 carton of malt damaged and 4 of soap returned, with these.
-pub fn Depot.counting(
-  self,
-  id: Str,
-  malt_returned: Cartons = 7,
-  cash: Amount = 300_000,
-  transfers: Amount = 50_000,
-  notes: [ShopLine] = [],
-) -> ExportCall<CountEntry> {
-  lines: List<CountLine> = [
-    CountLine { product_id: @malt, returned: malt_returned, damaged: 1 },
-    CountLine { product_id: @soap, returned: 4, damaged: none },
-  ]
-
-  seen = @ngozi.send(Server.counting.form(id)).form.entry
-  Server.counting.save(id, Edit.of(seen, CountEntry { lines, cash, transfers, notes }))
-}
-
-pub fn Depot.count(self, id: Str, malt_returned: Cartons = 7, cash: Amount = 300_000) {
-  _ = @ngozi.send(@counting(id, malt_returned: malt_returned, cash: cash))
-}
-
 pub fn Depot.from_tobi(self, amount: Amount) -> List<ShopLine> {
   [ShopLine { shop_id: @mama_tobi, amount }]
-}
-
-// The usual count, with all its money in cash.
-pub fn Depot.count_with(self, id: Str, cash: Amount, notes: [ShopLine]) {
-  _ = @ngozi.send(@counting(id, cash: cash, transfers: 0, notes: notes))
-}
-
-// Musa says that he sold 6 cartons of soap, and this many of malt.
-pub fn Depot.selling(self, id: Str, malt: Cartons = 30) -> ExportCall<SalesEntry> {
-  lines: List<SalesLine> = [
-    SalesLine { product_id: @malt, sold: malt },
-    SalesLine { product_id: @soap, sold: 6 },
-  ]
-  Server.sales.save(id, Edit.of(@musa.send(Server.sales.form(id)).entry, SalesEntry { lines }))
-}
-
-pub fn Depot.sell(self, id: Str, malt: Cartons = 30) { _ = @musa.send(@selling(id, malt: malt)) }
-
-// Musa saves the sales as they stand, with this collection.
-pub fn Depot.collecting(
-  self,
-  id: Str,
-  amount: Amount,
-  from: Str? = none,
-) -> ExportCall<SalesEntry> {
-  seen = @musa.send(Server.sales.form(id)).entry
-  collections: List<ShopLine> = [ShopLine { shop_id: from else @mama_tobi, amount }]
-  Server.sales.save(id, Edit.of(seen, SalesEntry { ..seen, collections }))
-}
-
-pub fn Depot.collect(self, id: Str, amount: Amount) { _ = @musa.send(@collecting(id, amount)) }
-
-// Returns a day of Musa's that's ₦18,000 short of stock, and ₦7,000 short of cash, less any notes.
-pub fn Depot.short_day(self, notes: [ShopLine] = []) -> Text {
-  id = @loaded_day()
-  _ = @ngozi.send(@counting(id, notes: notes))
-  @sell(id)
-  id
-}
-
-pub fn Depot.shortage(self, day_id: Str, kind: Kind) -> Seen<Shortage> {
-  day = @report(day_id).standing
-  response = if kind is :stock { day.stock } else { day.cash }
-  Seen.of(Shortage { day_id, kind, figures: day.figures, response })
-}
-
-pub fn Depot.accept(self, id: Str, kind: Kind) {
-  @musa.send(Server.shortages.accept(@shortage(id, kind)))
-}
-
-pub fn Depot.contest(self, id: Str, kind: Kind) {
-  @musa.send(Server.shortages.contest(@shortage(id, kind), "I never had them."))
-}
-
-// If the outcome is to reduce the shortage, the driver pays ₦4,000.
-pub fn Depot.ruling(self, id: Str, kind: Kind, outcome: Outcome) -> ExportCall<()> {
-  Server.shortages.rule(@shortage(id, kind), outcome, 4_000, "I've looked into it.")
-}
-
-pub fn Depot.standing(self, id: Str) -> Seen<Standing> { Seen.of(@report(id).standing) }
-
-pub fn Depot.go_on(self, id: Str) {
-  @bola.send(Server.clearing.go_on_without_driver(@standing(id), "He's ill."))
-}
-
-pub fn Depot.send_back(self, id: Str) {
-  @bola.send(Server.clearing.send_back(@standing(id), "Check it."))
-}
-
-pub fn Depot.clear(self, id: Str) { @bola.send(Server.clearing.clear(@standing(id))) }
-
-// Returns a short day that has cost Musa ₦4,000 by a ruling on its stock, and ₦7,000 for its cash.
-pub fn Depot.cleared_day(self, notes: [ShopLine] = []) -> Text {
-  id = @short_day(notes: notes)
-  @accept(id, :cash)
-  @contest(id, :stock)
-  @bola.send(@ruling(id, :stock, :reduce))
-  @clear(id)
-  id
-}
-
-// Musa accepts whatever is short, and the day is cleared.
-pub fn Depot.settle(self, id: Str) {
-  for kind in Kind.all {
-    if (@report(id).sheet?.shortage(kind) else 0) > 0 { @accept(id, kind) }
-  }
-
-  @clear(id)
-}
-
-// Returns a cleared day that has left Mama Tobi owing ₦90,000, and Musa ₦25,000.
-pub fn Depot.credit_day(self) -> Text {
-  id = @loaded_day()
-  @sell(id)
-  @count_with(id, 260_000, @from_tobi(90_000))
-  @settle(id)
-  id
-}
-
-// Sends Emeka out with 10 cartons of malt, and returns the day's id once he has sold them all.
-pub fn Depot.malt_day(self) -> Text {
-  id = @ngozi.send(@loading(@yaba, @emeka_id, malt: 10, soap: 0))
-  entry = SalesEntry { lines: [SalesLine { product_id: @malt, sold: 10 }] }
-  _ = @emeka.send(Server.sales.save(id, Edit.of(@emeka.send(Server.sales.form(id)).entry, entry)))
-  id
-}
-
-pub fn Depot.counting_malt_day(
-  self,
-  id: Str,
-  cash: Amount,
-  note: Amount = 0,
-) -> ExportCall<CountEntry> {
-  seen = @ngozi.send(Server.counting.form(id)).form.entry
-  Server.counting.save(id, Edit.of(seen, CountEntry { ..seen, cash, notes: @from_tobi(note) }))
-}
-
-pub fn Depot.count_malt_day(self, id: Str, cash: Amount, note: Amount = 0) {
-  _ = @ngozi.send(@counting_malt_day(id, cash, note: note))
-}
-
-// Takes the depot to Tuesday, with Mama Tobi owing ₦90,000, and returns Emeka's day of malt.
-pub fn Depot.tuesday(self) -> Text {
-  _ = @credit_day()
-  wait(24h)
-  @malt_day()
 }
 
 // ## Days
@@ -327,16 +144,36 @@ pub fn Depot.usual_cargo(self) -> List<Cargo> {
   ]
 }
 
-pub fn Depot.send_out(self, van_id: Str, driver: TestClient, cargo: [Cargo]) -> VanDay {
-  lines = cargo.map(it => LoadLine { product_id: it.product_id, cartons: it.loaded })
-  load = NewLoad { driver_id: driver.send(Server.account.me()).id, lines }
-  VanDay { id: @ngozi.send(Server.loading.send_out(van_id, load)), driver, cargo, depot: self }
+// With no `cargo`, it's the usual one.
+pub fn Depot.loading(
+  self,
+  van_id: Str,
+  driver_id: Str,
+  cargo: List<Cargo>? = none,
+) -> ExportCall<Text> {
+  lines = (cargo else @usual_cargo()).map(it => LoadLine {
+    product_id: it.product_id,
+    cartons: it.loaded,
+  })
+
+  Server.loading.send_out(van_id, NewLoad { driver_id, lines })
+}
+
+pub fn Depot.send_out(
+  self,
+  van_id: Str,
+  driver: TestClient,
+  driver_id: Str,
+  cargo: [Cargo],
+) -> VanDay {
+  id = @ngozi.send(@loading(van_id, driver_id, cargo: cargo.list()))
+  VanDay { id, driver, cargo, depot: self }
 }
 
 fn Depot.day_of(self, driver: Driver, cargo: [Cargo]) -> VanDay {
   match driver {
-    :musa => @send_out(@ikeja, @musa, cargo)
-    :emeka => @send_out(@yaba, @emeka, cargo)
+    :musa => @send_out(@ikeja, @musa, @musa_id, cargo)
+    :emeka => @send_out(@yaba, @emeka, @emeka_id, cargo)
   }
 }
 

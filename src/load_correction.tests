@@ -1,7 +1,7 @@
-import calls { Edit, ExportCall }
+import calls { Edit }
 import test_tabs { css }
 import server/scenarios
-import ./depot { Depot, at_depot }
+import ./depot { at_depot }
 import ./prices { Details }
 
 with scenarios

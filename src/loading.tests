@@ -4,6 +4,7 @@ import server/scenarios { anonymous, kill, start, wait }
 import ./depot { at_depot, at_once }
 import ./people { invited }
 import ./prices { Details }
+import ./van_day { Cargo }
 
 with scenarios
 
@@ -66,7 +67,8 @@ test "a load needs a driver who can sign in, and a van that's in service" {
 
 test "a load has at least one carton, each product once, and only what's on sale" {
   at_depot(depot => {
-    expect depot.ngozi.send(depot.loading(depot.ikeja, depot.musa_id, malt: 0, soap: 0)) fails e
+    nothing = depot.usual_cargo().map(it => Cargo { ..it, loaded: 0 })
+    expect depot.ngozi.send(depot.loading(depot.ikeja, depot.musa_id, cargo: nothing)) fails e
       and e.message == "Enter at least one carton."
 
     line = LoadLine { product_id: depot.malt, cartons: 5 }

@@ -1,41 +1,25 @@
-import calls { ExportCall }
 import test_tabs { css }
 import server/scenarios { wait }
 import ./account { signed_in }
-import ./depot { Depot, at_depot, at_once, last_payment_id }
-import ./shop_statement { ShopStatement }
+import ./depot { at_depot, at_once }
 
 with scenarios
 
-pub fn tobis_statement(depot: Depot) -> ShopStatement {
-  depot.ngozi.send(Server.shop_statement.of(depot.mama_tobi))
-}
-
-pub fn paying(depot: Depot, amount: Amount, means: PaidBy = :cash) -> ExportCall<()> {
-  debt = ShopDebt { shop_id: depot.mama_tobi, owed: depot.shop(depot.mama_tobi).owed }
-  Server.payments.record(Seen.of(debt), amount, means)
-}
-
-pub fn canceling_last_payment(depot: Depot) -> ExportCall<()> {
-  id = last_payment_id(tobis_statement(depot)) else panic("she has paid")
-  Server.payments.cancel(id, "Wrong shop.")
-}
-
 test "a payment settles the oldest note first, and one that's canceled is owed again" {
   at_depot(depot => {
-    id = depot.tuesday()
-    depot.for_emeka().collect(id, 80_000)
-    depot.count_malt_day(id, 90_000, note: 90_000)
-    depot.clear(id)
-    depot.bola.send(paying(depot, 10_000))
-    expect depot.tobi() == (90_000, 10_000, 2)
+    emekas = depot.tuesday_of(:emeka)
+    emekas.collect(depot.mama_tobi, 80_000)
+    emekas.count(cash: 90_000, transfers: 0, notes: depot.from_tobi(90_000))
+    emekas.clear()
+    depot.bola.send(depot.paying(depot.mama_tobi, 10_000))
+    expect depot.credit_of(depot.mama_tobi) == (90_000, 10_000, 2)
 
     if each(false, true) { _ = depot.bola.send(depot.setting_limit(depot.mama_tobi, 0)) }
-    canceling = canceling_last_payment(depot)
+    canceling = depot.canceling_last_payment(depot.mama_tobi)
     depot.bola.send(canceling)
     expect depot.bola.send(canceling) fails e and e.message.contains("already been canceled")
-    expect depot.tobi() == (100_000, 0, 1)
-    entries = tobis_statement(depot).entries
+    expect depot.credit_of(depot.mama_tobi) == (100_000, 0, 1)
+    entries = depot.shop_statement(depot.mama_tobi).entries
     expect entries.map(it => (it.amount, it.is_canceled))
       == [(10_000, true), (90_000, false), (80_000, false), (90_000, false)]
     expect entries[0].source is :depot(_, _, _, why) and why == "Canceled by Bola: Wrong shop."
@@ -44,18 +28,20 @@ test "a payment settles the oldest note first, and one that's canceled is owed a
 
 test "a payment can't be more than a shop owes, less its collections on open days" {
   at_depot(depot => {
-    (emekas, musas) = (depot.tuesday(), depot.loaded_day())
-    expect depot.bola.send(paying(depot, 0)) fails e and e.message == "Enter an amount above ₦0."
-    depot.for_emeka().collect(emekas, 70_000)
+    (emekas, musas) = (depot.tuesday_of(:emeka), depot.loaded_day_of(:musa))
+    expect depot.bola.send(depot.paying(depot.mama_tobi, 0)) fails e
+      and e.message == "Enter an amount above ₦0."
+    emekas.collect(depot.mama_tobi, 70_000)
     refusal = "Mama Tobi only has ₦20,000 left to pay, after collections on open days."
-    expect depot.collect(musas, 20_000.01) fails e and e.message == refusal
-    expect depot.bola.send(paying(depot, 20_000.01)) fails e and e.message == refusal
-    depot.bola.send(paying(depot, 20_000))
+    expect musas.collect(depot.mama_tobi, 20_000.01) fails e and e.message == refusal
+    expect depot.bola.send(depot.paying(depot.mama_tobi, 20_000.01)) fails e
+      and e.message == refusal
+    depot.bola.send(depot.paying(depot.mama_tobi, 20_000))
 
-    depot.count_malt_day(emekas, 160_000)
-    depot.clear(emekas)
-    expect depot.tobi() == (0, 100_000, none)
-    expect depot.musa.send(depot.collecting(musas, 0.01, from: depot.corner_store)) fails e
+    emekas.count(cash: 160_000, transfers: 0)
+    emekas.clear()
+    expect depot.credit_of(depot.mama_tobi) == (0, 100_000, none)
+    expect depot.musa.send(musas.collecting(depot.corner_store, 0.01)) fails e
       and e.message == "Corner Store doesn't owe anything."
   })
 }
@@ -63,44 +49,45 @@ test "a payment can't be more than a shop owes, less its collections on open day
 test "two notes with one date are settled together" {
   at_depot(depot => {
     for note in [Amount(10_000), 20_000, 30_000] {
-      id = depot.malt_day()
-      depot.count_malt_day(id, 90_000, note: note)
-      depot.clear(id)
+      emekas = depot.malt_day_of(:emeka)
+      emekas.count(cash: 90_000, transfers: 0, notes: depot.from_tobi(note))
+      emekas.clear()
       if note == 10_000 { wait(24h) }
     }
 
-    depot.bola.send(paying(depot, 9_999.99))
-    expect depot.tobi().2 == 1
-    depot.bola.send(paying(depot, 0.01))
-    expect depot.tobi().2 == 2
+    depot.bola.send(depot.paying(depot.mama_tobi, 9_999.99))
+    expect depot.credit_of(depot.mama_tobi).2 == 1
+    depot.bola.send(depot.paying(depot.mama_tobi, 0.01))
+    expect depot.credit_of(depot.mama_tobi).2 == 2
   })
 }
 
 test "two supervisors don't both record one payment" {
   at_depot(depot => {
-    _ = depot.credit_day()
-    call = paying(depot, 2_000)
+    _ = depot.credit_day_of(:musa)
+    call = depot.paying(depot.mama_tobi, 2_000)
     depot.bola.send(call)
     expect signed_in("admin").send(call) fails e and e.code == "changed_elsewhere"
-    expect depot.tobi().0 == 88_000
+    expect depot.credit_of(depot.mama_tobi).0 == 88_000
   })
 }
 
 test "of a payment and a collection of a whole debt that arrive together, just one is saved" {
   at_depot(depot => {
-    collection = depot.emeka.new_call(depot.for_emeka().collecting(depot.tuesday(), 90_000))
-    payment = depot.bola.new_call(paying(depot, 90_000))
+    collection = depot.emeka.new_call(depot.tuesday_of(:emeka).collecting(depot.mama_tobi, 90_000))
+    payment = depot.bola.new_call(depot.paying(depot.mama_tobi, 90_000))
     at_once([payment, collection], statuses => { expect statuses.sorted() == [200, 400] })
   })
 }
 
 test "only a supervisor records or cancels a payment" {
   at_depot(depot => {
-    _ = depot.credit_day()
-    depot.bola.send(paying(depot, 1_000))
+    _ = depot.credit_day_of(:musa)
+    depot.bola.send(depot.paying(depot.mama_tobi, 1_000))
     for other in [copy depot.musa, copy depot.ngozi] {
-      expect other.send(paying(depot, 1)) fails e and e.kind is :forbidden
-      expect other.send(canceling_last_payment(depot)) fails e and e.kind is :forbidden
+      expect other.send(depot.paying(depot.mama_tobi, 1)) fails e and e.kind is :forbidden
+      expect other.send(depot.canceling_last_payment(depot.mama_tobi)) fails e
+        and e.kind is :forbidden
     }
   })
 }
@@ -110,9 +97,9 @@ test "only a supervisor records or cancels a payment" {
 test "a supervisor records payments and cancels one, and a clerk reads the statement"
     with test_tabs {
   at_depot(depot => {
-    id = depot.tuesday()
-    depot.for_emeka().collect(id, 60_000)
-    depot.count_malt_day(id, 130_000, note: 20_000)
+    emekas = depot.tuesday_of(:emeka)
+    emekas.collect(depot.mama_tobi, 60_000)
+    emekas.count(cash: 130_000, transfers: 0, notes: depot.from_tobi(20_000))
     desk = depot.bola.open_tab("/shops")
     desk.click("Mama Tobi")
     expect desk.texts(css(".statement a")) == ["Credit note on Ikeja"]
@@ -120,7 +107,7 @@ test "a supervisor records payments and cancels one, and a clerk reads the state
       "Drivers have collected ₦60,000 of this debt, which comes off as their days are cleared."
     )
 
-    depot.clear(id)
+    emekas.clear()
     desk.reload()
     for (amount, means) in [("5,000", "transfer"), ("1500", "cash")] {
       desk.click("Record a payment")
@@ -156,7 +143,7 @@ test "a supervisor records payments and cancels one, and a clerk reads the state
     ]
     expect yard.texts(css("del")) == ["−₦1,500"] and yard.count(css("main button")) == 0
     yard.click("Collected on Yaba")
-    expect yard.address() == "/days/{id}"
+    expect yard.address() == "/days/{emekas.id}"
 
     yard.visit("/shops/{depot.corner_store}")
     expect yard.is_visible("No cleared day has a note from this shop.")
@@ -165,13 +152,13 @@ test "a supervisor records payments and cancels one, and a clerk reads the state
 
 test "a payment is recorded once, whatever the network does" with test_tabs {
   at_depot(depot => {
-    _ = depot.credit_day()
+    _ = depot.credit_day_of(:musa)
     desk = depot.bola.open_tab("/shops/{depot.mama_tobi}")
     desk.click("Record a payment")
     desk.type("Amount paid (₦)", "2000")
     desk.set_network(each(:lost_reply(1), :repeat(5s)))
     desk.click("Record it")
     wait(45s)
-    expect depot.tobi().0 == 88_000 and not desk.is_visible("Record it")
+    expect depot.credit_of(depot.mama_tobi).0 == 88_000 and not desk.is_visible("Record it")
   })
 }

@@ -1,4 +1,4 @@
-import calls { ExportCall }
+import calls
 import test_tabs { css }
 import server/scenarios { Call }
 import ../share/money { Naira }

@@ -1,14 +1,14 @@
 import calls { Edit }
 import test_tabs { css }
 import server/scenarios { wait }
-import ./depot { at_depot }
+import ./depot { Driver, at_depot }
 import ./prices { Details }
 
 with scenarios
 
 test "the report adds up the cleared days, each at its own prices" with test_tabs {
   at_depot(depot => {
-    _ = depot.cleared_day()
+    _ = depot.cleared_day_of(:musa)
     wait(24h)
     malt = Details { name: "Malt", price: 9_000 }
     _ = depot.bola.send(Server.prices.update(depot.malt, Edit.of(malt, Details {
@@ -17,11 +17,11 @@ test "the report adds up the cleared days, each at its own prices" with test_tab
     })))
 
     // This day's sales come to ₦471,000, with nothing short.
-    id = depot.loaded_day()
-    depot.count(id, cash: 421_000)
-    depot.sell(id, malt: 32)
-    depot.clear(id)
-    _ = depot.short_day()
+    day = depot.loaded_day_of(:musa)
+    day.count(cash: 421_000)
+    day.sell(malt: 32)
+    day.clear()
+    _ = depot.short_day_of(:musa)
 
     desk = depot.bola.open_tab("/report")
     expect desk.is_visible("From 2 cleared days. It leaves out 1 still open.")
@@ -54,7 +54,7 @@ test "the report adds up the cleared days, each at its own prices" with test_tab
 
 test "a date's sales can be read from the chart without a mouse" with test_tabs {
   at_depot(depot => {
-    _ = depot.cleared_day()
+    _ = depot.cleared_day_of(:musa)
     desk = depot.bola.open_tab("/report")
     desk.press_in("Previous month", "tab")
     wait(1s)
@@ -67,7 +67,7 @@ test "a date's sales can be read from the chart without a mouse" with test_tabs 
 
 test "each driver has a line of their own" with test_tabs {
   at_depot(depot => {
-    for driver in [copy depot, depot.for_emeka(), copy depot] { _ = driver.cleared_day() }
+    for driver in [Driver.musa, :emeka, :musa] { _ = depot.cleared_day_of(driver) }
     expect depot.bola.open_tab("/report").texts(css(".drivers td")) == [
       "Emeka", "1", "₦357,000", "₦0", "₦0", "₦18,000", "₦7,000", "₦11,000",
       "Musa", "2", "₦714,000", "₦0", "₦0", "₦36,000", "₦14,000", "₦22,000",
@@ -78,16 +78,16 @@ test "each driver has a line of their own" with test_tabs {
 test "the report has the cleared days' credit and collections, and its sales have only the credit"
     with test_tabs {
   at_depot(depot => {
-    (id, emeka) = (depot.tuesday(), depot.for_emeka())
-    emeka.collect(id, 60_000)
-    depot.count_malt_day(id, 140_000)
-    emeka.contest(id, :cash)
-    depot.bola.send(depot.ruling(id, :cash, :waive))
-    depot.clear(id)
+    emekas = depot.tuesday_of(:emeka)
+    emekas.collect(depot.mama_tobi, 60_000)
+    emekas.count(cash: 140_000, transfers: 0)
+    emekas.contest(:cash)
+    depot.bola.send(emekas.ruling(:cash, :waive))
+    emekas.clear()
 
-    open = depot.loaded_day()
-    depot.collect(open, 1_000)
-    depot.count_with(open, 0, depot.from_tobi(2_000))
+    open = depot.loaded_day_of(:musa)
+    open.collect(depot.mama_tobi, 1_000)
+    open.count(cash: 0, transfers: 0, notes: depot.from_tobi(2_000))
     desk = depot.bola.open_tab("/report")
     expect desk.texts(css(".stats dd"))[..3] == ["₦447,000", "₦90,000", "₦60,000"]
     expect desk.texts(css(".drivers td")) == [

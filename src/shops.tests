@@ -65,9 +65,9 @@ test "only a supervisor lists a shop or changes a limit, and a visitor can't rea
 
 test "a driver sees every shop's debt, the largest first, even after a restart" with test_tabs {
   at_depot(depot => {
-    _ = depot.credit_day()
+    _ = depot.credit_day_of(:musa)
     wait(24h)
-    depot.count_with(depot.loaded_day(), 0, [
+    depot.loaded_day_of(:musa).count(cash: 0, transfers: 0, notes: [
       ShopLine { shop_id: depot.corner_store, amount: 200_000 },
     ])
     kill()

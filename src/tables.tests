@@ -1,9 +1,9 @@
 // Whether the tables show their text whole, which takes a real browser's layout.
-import calls { Edit }
+import calls
 import test_tabs { BrowserTab, css }
 import server/scenarios { wait }
 import ../share/money { Amount }
-import ./account { UserName, signed_in }
+import ./account { signed_in }
 import ./depot { Depot, at_depot, wait_until }
 import ./people { invited_as }
 import ./prices { Details }
@@ -75,7 +75,7 @@ test "the report shows a driver's sales to the kobo" {
     depot.list_malt_at(9_000.50)
     for _ in 0..25 {
       cargo = Cargo { product_id: depot.malt, loaded: 45, sold: 45 }
-      day = depot.send_out(depot.ikeja, depot.musa, [cargo])
+      day = depot.send_out(depot.ikeja, depot.musa, depot.musa_id, [cargo])
       day.sell()
       day.count(cash: 405_022.50, transfers: 0)
       day.clear()
@@ -121,19 +121,19 @@ fn fill(depot: Depot, listed_name: Str, driver_name: Str) -> List<(Text, List<Te
     Cargo { product_id: depot.soap, loaded: 10_000, sold: 6, returned: 4 },
   ]
 
-  lending = depot.send_out(van_id, driver, cargo)
+  lending = depot.send_out(van_id, driver, driver_id, cargo)
   finish(lending, shop_id, 0, [ShopLine { shop_id, amount: 888_888_888.88 }])
   lending.settle()
-  collecting = depot.send_out(van_id, driver, cargo)
+  collecting = depot.send_out(van_id, driver, driver_id, cargo)
   finish(collecting, shop_id, 111_111_111.11, [])
   collecting.settle()
   bola.send(depot.paying(shop_id, 111_111_111.11))
   bola.send(depot.repaying(driver_id, 999_999_999.99))
 
-  open = depot.send_out(van_id, driver, cargo)
+  open = depot.send_out(van_id, driver, driver_id, cargo)
   notes = [ShopLine { shop_id, amount: 444_444_444.44 }].list() + depot.from_tobi(1)
   finish(open, shop_id, 333_333_333.33, notes)
-  var mismatched = depot.send_out(depot.yaba, depot.emeka, cargo)
+  var mismatched = depot.send_out(depot.yaba, depot.emeka, depot.emeka_id, cargo)
   finish(mismatched, shop_id, 0, [])
   mismatched.cargo[0].sold = 10_000
   mismatched.sell()
