@@ -56,3 +56,30 @@ test "a driver with many days behind them still sees the open one, and then the 
       == ["Sat 6 Mar", "Fri 5 Mar", "Thu 4 Mar", "Wed 3 Mar", "Tue 2 Mar"]
   })
 }
+
+test "vans that wait for the viewer come first, and those out of service last" with test_tabs {
+  at_depot(depot => {
+    apapa = VanDetails { name: "Apapa", plate: "APP-1", is_in_service: false }
+    for van in [apapa, VanDetails { name: "Ojota", plate: "OJT-2" }] {
+      _ = depot.bola.send(Server.vans.add(van))
+    }
+
+    _ = depot.short_day_of(:musa)
+    depot.malt_day_of(:emeka).count(cash: 90_000, transfers: 0)
+    (desk, yard) = (depot.bola.open_tab("/"), depot.ngozi.open_tab("/"))
+    clearing = css("[aria-label='Being cleared'] :is(h3, .stage)")
+    expect desk.texts(clearing) == ["Yaba", "Ready to clear", "Ikeja", "Needs an answer"]
+    expect yard.texts(clearing) == ["Ikeja", "Needs an answer", "Yaba", "Ready to clear"]
+    expect desk.texts(css(".stats dd"))[0] == "1 van"
+    expect yard.texts(css(".stats dd"))[0] == "0 vans"
+
+    for tab in [copy desk, copy yard] {
+      expect tab.texts(css("[aria-label='In the yard'] .van :is(h3, .badge)"))
+        == ["Ojota", "Free to load", "Apapa", "Out of service"]
+    }
+
+    loading = css("a[href$='/load']")
+    expect desk.count(loading) == 0
+    expect yard.texts(loading) == ["Load"] and yard.is_visible("Load Ojota")
+  })
+}

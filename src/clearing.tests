@@ -2,7 +2,7 @@ import test_tabs { css }
 import server/scenarios { wait }
 import ../share/figures { Kind }
 import ./account { signed_in }
-import ./depot { at_depot, at_once }
+import ./depot { at_depot, at_once, field_errors }
 
 with scenarios
 
@@ -134,6 +134,29 @@ test "a day that's sent back is counted and answered afresh" with test_tabs {
     day.accept(:cash)
     day.clear()
     expect day.report().summary.charged == 7_000
+  })
+}
+
+test "a day is sent back with a reason of 500 letters, and stays as it was with one more"
+    with test_tabs {
+  at_depot(depot => {
+    day = depot.short_day_of(:musa)
+    (before, question) = (day.report(), "What should be checked?")
+    desk = depot.bola.open_tab("/days/{day.id}")
+    desk.click("Send back for a recount")
+    desk.type(question, "a".repeat(501))
+    desk.click("Send it back")
+    expect field_errors(desk) == [(question, "Give a reason, in up to 500 characters.")]
+    desk.click("Cancel")
+    expect desk.is_visible("Needs an answer") and day.report() == before
+
+    desk.click("Send back for a recount")
+    expect desk.value(question) == "" and field_errors(desk).is_empty()
+    desk.type(question, "a".repeat(500))
+    desk.click("Send it back")
+    expect desk.is_visible("Needs a recount")
+    expect desk.texts(css(".history li:last-child :is(strong, p)"))
+      == ["Sent the day back for a recount", "a".repeat(500)]
   })
 }
 

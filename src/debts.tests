@@ -2,7 +2,7 @@ import calls
 import test_tabs { css }
 import server/scenarios { wait }
 import ./account { signed_in }
-import ./depot { Depot, Driver, at_depot, at_once, wait_until }
+import ./depot { Depot, Driver, at_depot, at_once, field_errors, wait_until }
 import ./people
 import ./roles { Role }
 
@@ -119,6 +119,47 @@ test "a supervisor records repayments and cancels one, and the driver sees them 
     expect phone.texts(css("del")) == ["−₦1,500"]
       and phone.is_visible("Canceled by Bola: That was Emeka's.")
     expect phone.count(css("main button")) == 0
+  })
+}
+
+test "a whole debt is repaid but no more, and is owed again once that's canceled" with test_tabs {
+  at_depot(depot => {
+    depot.short_day_of(:musa).settle()
+    desk = depot.bola.open_tab("/debts/{depot.musa_id}")
+    desk.click("Record a repayment")
+    expect desk.texts(css("option")) == ["Repaid in cash", "Repaid by transfer", "Taken from wages"]
+    desk.type("Amount repaid (₦)", "25,000.01")
+    desk.click("Record it")
+    expect field_errors(desk) == [("Amount repaid (₦)", "Musa only owes ₦25,000.")]
+
+    desk.type("Amount repaid (₦)", "25,000")
+    desk.type("How", "transfer")
+    desk.click("Record it")
+    expect desk.texts(css(".statement li:first-child :is(span, .number)"))
+      == ["Repaid by transfer", "−₦25,000"]
+    expect desk.texts(css("main button")) == ["Cancel"]
+
+    desk.click("Cancel the repayment of ₦25,000")
+    desk.type("What was wrong with it?", "It bounced.")
+    desk.click("Cancel the repayment")
+    expect desk.texts(css(".stats dd")) == ["₦25,000", "₦25,000", "₦0"]
+    expect desk.texts(css("main button")) == ["Record a repayment"]
+  })
+}
+
+test "someone who is canceling a repayment is told if another does so first" with test_tabs {
+  at_depot(depot => {
+    _ = depot.cleared_day_of(:musa)
+    depot.bola.send(depot.repaying(depot.musa_id, 2_000))
+    desk = depot.bola.open_tab("/debts/{depot.musa_id}")
+    desk.click("Cancel the repayment of ₦2,000")
+    desk.type("What was wrong with it?", "Wrong driver.")
+    id = depot.driver_statement(depot.musa_id).entries[0].id
+    signed_in("admin").send(Server.debts.cancel(depot.musa_id, id, "A slip."))
+    wait(1m)
+    expect desk.texts(css("del")) == ["−₦2,000"]
+    desk.click("Cancel the repayment")
+    expect desk.is_visible("That repayment has already been canceled.")
   })
 }
 

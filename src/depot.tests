@@ -2,6 +2,7 @@
 // lists and debts. van_day.tests has the steps of a day.
 import calls { Edit, ExportCall, Seen }
 import tasks
+import test_tabs { BrowserTab, css }
 import time
 import server/scenarios { Call, TestClient, wait }
 import ../share/money { Amount, Naira, Price }
@@ -47,6 +48,14 @@ pub fn wait_until(lagos_time: Str) {
 // outcome of each run. It's given the replies' statuses, in the order of the calls.
 pub fn at_once(requests: [Call], check: fn(List<Int>)) {
   simulate(only: [], () => check(tasks.map(requests, request => request.send().status())))
+}
+
+// Each field that has a refusal under it, by its label, with that refusal.
+pub fn field_errors(tab: BrowserTab) -> List<(Text, Text)> {
+  labels = tab.texts(css("label:has(+ .field-error)"))
+  errors = tab.texts(css(".field-error"))
+  expect labels.size == errors.size
+  List.filled_by(errors.size, i => (copy labels[i], copy errors[i]))
 }
 
 // Adds the malt and the soap, unless they're listed already, and returns their ids.

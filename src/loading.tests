@@ -1,6 +1,6 @@
 import calls { Edit }
 import test_tabs { css }
-import server/scenarios { anonymous, kill, start, wait }
+import server/scenarios { anonymous, becomes_true, kill, start, wait }
 import ./depot { at_depot, at_once }
 import ./people { invited }
 import ./prices { Details }
@@ -119,5 +119,28 @@ test "a van is loaded once, whatever the network does" with test_tabs {
     tab.click("Send it out")
     wait(45s)
     expect tab.address() == "/" and tab.texts(css(".lane-road dd")) == ["40", "₦360,000"]
+  })
+}
+
+test "a product that's taken off sale while a load is typed has to be emptied" with test_tabs {
+  at_depot(depot => {
+    yard = depot.ngozi.open_tab("/vans/{depot.ikeja}/load")
+    yard.type("Driver", "Musa")
+    yard.type("Cartons: Malt", "40")
+    yard.type("Cartons: Soap", "10")
+
+    desk = depot.bola.open_tab("/prices")
+    desk.click("Edit Soap")
+    desk.click("On sale")
+    desk.click("Save")
+    expect desk.texts(css("tbody td:first-child")) == ["Malt", "Soap No longer sold"]
+
+    expect becomes_true(15s, () => yard.is_visible("Leave this empty."))
+    expect yard.has_text(css(".entry-lines li:last-child"), "No longer on sale")
+    yard.click("Send it out")
+    expect yard.is_visible("One of those products is no longer on sale. Please check the load.")
+    yard.type("Cartons: No longer on sale", "")
+    yard.click("Send it out")
+    expect yard.texts(css(".lane-road dd")) == ["40", "₦360,000"]
   })
 }

@@ -117,6 +117,17 @@ test "a name that's in use is refused however it's spelled, and any other is tak
   })
 }
 
+// These are a soft hyphen and a direction mark. Spaces of no width count as a blank name.
+test "a name of nothing but invisible characters is taken, once for each kind" {
+  at_depot(depot => {
+    depot.bola.send(Server.people.invite("Tunde", "tunde@example.com", :driver))
+    for kind in Kind.all {
+      give_name(depot, kind, true, "\u{ad}")
+      expect give_name(depot, kind, false, "\u{200e}") fails e and e.field == "name"
+    }
+  })
+}
+
 // ## Names that an earlier release saved
 
 // Commit e89323c saved this in a scene, so its accounts have a scene's passwords. It's the usual
@@ -187,6 +198,14 @@ test "such a shop can be renamed, but not to another spelling of that name, and 
 
     rename_shop(depot, second_shop, "Mama Tobi Annex")
     expect rename_shop(depot, second_shop, "Mama  Tobi") fails e and e.message == refusal
+  })
+}
+
+test "such a shop's name can change its case" {
+  among_namesakes((depot, _, second_shop) => {
+    rename_shop(depot, second_shop, "MAMA  TOBI")
+    expect depot.bola.send(Server.shops.list()).map(it => Text(it.details.name))
+      == ["Mama Tobi", "MAMA  TOBI"]
   })
 }
 

@@ -1,7 +1,7 @@
 import test_tabs { css }
 import server/scenarios { wait }
 import ./account { signed_in }
-import ./depot { at_depot, at_once }
+import ./depot { at_depot, at_once, field_errors }
 
 with scenarios
 
@@ -147,6 +147,45 @@ test "a supervisor records payments and cancels one, and a clerk reads the state
 
     yard.visit("/shops/{depot.corner_store}")
     expect yard.is_visible("No cleared day has a note from this shop.")
+  })
+}
+
+test "a shop pays its whole debt, but no more" with test_tabs {
+  at_depot(depot => {
+    _ = depot.credit_day_of(:musa)
+    desk = depot.bola.open_tab("/shops/{depot.mama_tobi}")
+    desk.click("Record a payment")
+    expect desk.texts(css("option")) == ["Paid in cash", "Paid by transfer"]
+    expect desk.is_visible("This is for money paid straight to the depot, and not to a driver.")
+    desk.type("Amount paid (₦)", "90,000.01")
+    desk.click("Record it")
+    expect field_errors(desk) == [("Amount paid (₦)", "Mama Tobi only owes ₦90,000.")]
+
+    desk.type("Amount paid (₦)", "90,000")
+    desk.click("Record it")
+    expect desk.texts(css(".stats dd")) == ["₦0", "₦100,000", "₦100,000"]
+    expect desk.texts(css("main button")) == ["Cancel"]
+  })
+}
+
+test "a payment isn't saved if someone else records one while it's typed" with test_tabs {
+  at_depot(depot => {
+    _ = depot.credit_day_of(:musa)
+    desk = depot.bola.open_tab("/shops/{depot.mama_tobi}")
+    desk.click("Record a payment")
+    desk.type("Amount paid (₦)", "10,000")
+    signed_in("admin").send(depot.paying(depot.mama_tobi, 10_000))
+
+    // The server refuses it, or else the page does, if it has heard of the change by then.
+    (delay, refusal): (Duration, Str) = each(
+      (0s, "That didn't go through, because this has changed since you saw it."),
+      (1m, "That wasn't saved, because this has changed since you opened it."),
+    )
+
+    wait(delay)
+    desk.click("Record it")
+    expect desk.texts(css(".form-error")) == ["{refusal} Please check it and try again."]
+    expect depot.credit_of(depot.mama_tobi).0 == 80_000
   })
 }
 

@@ -60,6 +60,40 @@ test "a supervisor can't give a role, or change their equals or an admin" with s
   })
 }
 
+test "a supervisor invites a driver and withdraws that, but isn't offered roles or let give one"
+    with scenarios, test_tabs {
+  at_depot(depot => {
+    expect depot.bola.send(Server.people.set_role(depot.musa_id, :clerk)) fails e
+      and e.kind is :forbidden
+      and e.message == "You aren't allowed to do that."
+
+    desk = depot.bola.open_tab("/people")
+    desk.click("Invite someone")
+    desk.type("Their name", "Tunde")
+    desk.type("Their email", "tunde@example.com")
+    desk.click("Invite")
+    drivers = css("[aria-label=Drivers] li small")
+    expect desk.texts(drivers) == ["emeka@example.com", "musa@example.com", "tunde@example.com"]
+    desk.click("Manage tunde@example.com")
+    expect desk.texts(css("dialog .stack button")) == ["Disable", "Withdraw the invitation", "Done"]
+    desk.click("Withdraw the invitation")
+    expect desk.texts(drivers) == ["emeka@example.com", "musa@example.com"]
+  })
+}
+
+test "each is offered those of a lower rank to manage, and an admin the other admins too"
+    with scenarios {
+  at_depot(depot => {
+    (_, _) = (invited("Ada", :supervisor), invited("Femi", :admin))
+    expect managed_by(depot.bola) == ["Emeka", "Musa", "Ngozi"]
+    expect managed_by(signed_in("admin")) == ["Ada", "Bola", "Emeka", "Femi", "Musa", "Ngozi"]
+  })
+}
+
+fn managed_by(staff: TestClient) -> List<Text> {
+  staff.send(Server.people.list()).filter(it => it.may_change).map(it => it.name).sorted()
+}
+
 test "a supervisor who invites a clerk again can't make them a driver" with scenarios {
   play(() => {
     ((ann, _), admin) = (invited("ann", :supervisor), signed_in("admin"))

@@ -1,6 +1,7 @@
 import test_tabs { css }
 import server/scenarios { anonymous }
 import ./account { signed_in }
+import ./depot { at_depot, field_errors }
 import ./main { play }
 import ./people { invited }
 
@@ -55,5 +56,16 @@ test "a product is listed once, and a stale form doesn't undo a new price" {
     _ = admin.send(Server.prices.update(id, Edit.of(malt, Details { ..malt, price: 9_500 })))
     stale = Edit.of(malt, Details { ..malt, price: 8_000 })
     expect admin.send(Server.prices.update(id, stale)) fails e and e.code == "changed_elsewhere"
+  })
+}
+
+test "the dialog says under a product's name that it's listed already" with test_tabs {
+  at_depot(depot => {
+    desk = depot.bola.open_tab("/prices")
+    desk.click("Add a product")
+    desk.type("Name", "MALT")
+    desk.type("Price per carton (₦)", "5000")
+    desk.click("Add")
+    expect field_errors(desk) == [("Name", "Malt is already on the price list.")]
   })
 }

@@ -1,6 +1,7 @@
-import test_tabs { css }
+import test_tabs { BrowserTab, css }
 import server/scenarios { anonymous, kill, start, wait }
-import ./depot { at_depot }
+import ./account { signed_in }
+import ./depot { at_depot, field_errors }
 import ./shop_lines { ShopLine }
 import ./main { play }
 import ./people { invited }
@@ -99,3 +100,50 @@ test "on a phone, a shop's debt is labeled as its limit and its credit left are"
     expect owes.x == limit.x and owes.width == limit.width and owes.y > limit.y
   })
 }
+
+// ## The dialogs
+
+test "a refused shop stays as it was typed, and a canceled dialog leaves nothing behind"
+    with test_tabs {
+  at_depot(depot => {
+    desk = depot.bola.open_tab("/shops")
+    desk.click("Add a shop")
+    desk.type("Name", "mama tobi")
+    desk.type("Credit limit (₦)", "5000")
+    desk.click("Add")
+    expect typed_shop(desk) == ["mama tobi", "5000"]
+    expect field_errors(desk) == [("Name", "There's already a shop called Mama Tobi.")]
+    desk.click("Cancel")
+    expect desk.texts(css("tbody a")) == ["Corner Store", "Mama Tobi"]
+    desk.click("Add a shop")
+    expect typed_shop(desk) == ["", ""] and field_errors(desk).is_empty()
+    desk.click("Cancel")
+
+    desk.click("Edit Mama Tobi")
+    desk.type("Credit limit (₦)", "1")
+    desk.click("Cancel")
+    desk.click("Edit Corner Store")
+    expect typed_shop(desk) == ["Corner Store", "500000.00"]
+    desk.click("Cancel")
+    desk.click("Edit Mama Tobi")
+    expect typed_shop(desk) == ["Mama Tobi", "100000.00"]
+  })
+}
+
+test "an edit keeps what someone else changed while its dialog was open" with test_tabs {
+  at_depot(depot => {
+    desk = depot.bola.open_tab("/shops")
+    desk.click("Edit Mama Tobi")
+    desk.type("Name", "Tobi & Sons")
+    _ = signed_in("admin").send(depot.setting_limit(depot.mama_tobi, 200_000))
+    wait(each(0s, 1m))
+    desk.click("Save")
+    expect typed_shop(desk) == ["Tobi & Sons", "200000.00"]
+    desk.click("Save")
+    expect depot.shop(depot.mama_tobi).details
+      == ShopDetails { name: "Tobi & Sons", limit: 200_000 }
+    expect desk.count(css("dialog")) == 0
+  })
+}
+
+fn typed_shop(tab: BrowserTab) -> List<Text> { [tab.value("Name"), tab.value("Credit limit (₦)")] }

@@ -1,7 +1,7 @@
 import test_tabs { css }
 import server/scenarios
 import ./account { signed_in }
-import ./depot { Depot, at_depot }
+import ./depot { Depot, at_depot, field_errors }
 import ./main { play }
 import ./people { invited }
 import ./loading
@@ -32,6 +32,17 @@ test "a van can't be listed twice, however its plate is spelled" {
       and e.message == "Ikeja has that plate."
     expect admin.send(Server.vans.add(VanDetails { name: "ikeja", plate: "LND-17AB" })) fails e
       and e.message == "There's already a van called Ikeja."
+  })
+}
+
+test "the dialog says under a plate which van has it" with test_tabs {
+  at_depot(depot => {
+    desk = depot.bola.open_tab("/")
+    desk.click("Add a van")
+    desk.type("Name or route", "Ojota")
+    desk.type("Number plate", "kja 482 xa")
+    desk.click("Add")
+    expect field_errors(desk) == [("Number plate", "Ikeja has that plate.")]
   })
 }
 
