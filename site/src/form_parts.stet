@@ -6,11 +6,28 @@ import ../../src/day { Reason }
 // the div.
 pub view Field(label: Str, ...input) {<div><label>{label} <input .../></label></div>}
 
-pub view FormButtons(accept: Str, on.cancel) {
-  <footer>
-    <button type="button" on.click={on.cancel()}>"Cancel"</button>
-    <button class="primary">{accept}</button>
-  </footer>
+// The frame of every dialog that has a form. Its caller gives the form's `on.submit`, which saves
+// and then closes it. A screen reader calls it by its `label`, or else by its title.
+pub view FormDialog(
+  title: Str,
+  accept: Str,
+  detail: Str = "",
+  label: Str? = none,
+  children: view(),
+  on.close,
+  ...form,
+) {
+  <dialog.Dialog aria-label={label else title} on.close={on.close()}>
+    <form ...>
+      <h2>{title}</h2>
+      if not detail.is_empty() { <p class="muted">{detail}</p> }
+      children()
+      <footer>
+        <button type="button" on.click={on.close()}>"Cancel"</button>
+        <button class="primary">{accept}</button>
+      </footer>
+    </form>
+  </dialog.Dialog>
 }
 
 // Asks why something is being done. It closes once that has been sent.
@@ -27,12 +44,14 @@ pub view ReasonDialog(
     await on.close()
   }
 
-  <dialog.Dialog aria-label={title} on.close={on.close()}>
-    <form on.submit={await send(form)}>
-      <h2>{title}</h2>
-      if not detail.is_empty() { <p class="muted">{detail}</p> }
-      <div><label>{question} <textarea name="reason" required autofocus></textarea></label></div>
-      <FormButtons accept={accept} on.cancel={on.close()}/>
-    </form>
-  </dialog.Dialog>
+  // allow(unchecked-edit): a reason always starts empty, and replaces nothing
+  <FormDialog
+    title={title}
+    accept={accept}
+    detail={detail}
+    on.submit={await send(form)}
+    on.close={on.close()}
+  >
+    <div><label>{question} <textarea name="reason" required autofocus></textarea></label></div>
+  </FormDialog>
 }

@@ -7,7 +7,7 @@ import widgets/toasts
 import ../../src/account
 import ../../src/people { Person }
 import ../../src/roles { Role }
-import ./form_parts { Field, FormButtons }
+import ./form_parts { Field, FormDialog }
 import ./layout { Shell }
 import ./words
 
@@ -67,28 +67,27 @@ view PersonRow(person: Person, on.manage) {
 }
 
 view InviteDialog(is_admin: Bool, on.close) {
-  <dialog.Dialog aria-label="Invite someone" on.close={on.close()}>
-    <form
-      on.submit={
-        await Server.people.invite(form)
-        toasts.show("They'll get a link by email, to choose a password.", kind: :success)
-        await on.close()
-      }
-    >
-      <h2>"Invite someone"</h2>
-      <Field label="Their name" name="name" required autocomplete="off" autofocus/>
-      <Field label="Their email" name="email" type="email" required autocomplete="off"/>
-      <label>
-        "Their role"
-        <select name="role">
-          for role in Role.all if is_admin or role is :driver {
-            <option value={role}>{words.role(role)}</option>
-          }
-        </select>
-      </label>
-      <FormButtons accept="Invite" on.cancel={on.close()}/>
-    </form>
-  </dialog.Dialog>
+  <FormDialog
+    title="Invite someone"
+    accept="Invite"
+    on.submit={
+      await Server.people.invite(form)
+      toasts.show("They'll get a link by email, to choose a password.", kind: :success)
+      await on.close()
+    }
+    on.close={on.close()}
+  >
+    <Field label="Their name" name="name" required autocomplete="off" autofocus/>
+    <Field label="Their email" name="email" type="email" required autocomplete="off"/>
+    <label>
+      "Their role"
+      <select name="role">
+        for role in Role.all if is_admin or role is :driver {
+          <option value={role}>{words.role(role)}</option>
+        }
+      </select>
+    </label>
+  </FormDialog>
 }
 
 view ManageDialog(person: Person, is_admin: Bool, on.close) {

@@ -3,12 +3,11 @@ import editing { Draft }
 import fields
 import icons { Icon }
 import extra/data_table
-import widgets/dialog
 import ../../share/money { Naira, naira }
 import ../../src/account
 import ../../src/prices { Details, Listing }
 import ../../src/state { Category }
-import ./form_parts { Field, FormButtons }
+import ./form_parts { Field, FormDialog }
 import ./layout { Shell }
 import ./words
 
@@ -77,42 +76,40 @@ view PricesScreen() at "/prices" in Shell {
 view NewProduct(on.close) {
   var draft = Draft<Details>.blank()
 
-  <dialog.Dialog aria-label="New product" on.close={on.close()}>
-    <form
-      edits={edit @draft}
-      key="new"
-      on.submit={
-        _ = await Server.prices.add(form)
-        await on.close()
-      }
-    >
-      <h2>"New product"</h2>
-      <ProductFields product={edit @draft}/>
-      <FormButtons accept="Add" on.cancel={on.close()}/>
-    </form>
-  </dialog.Dialog>
+  <FormDialog
+    title="New product"
+    accept="Add"
+    edits={edit @draft}
+    key="new"
+    on.submit={
+      _ = await Server.prices.add(form)
+      await on.close()
+    }
+    on.close={on.close()}
+  >
+    <ProductFields product={edit @draft}/>
+  </FormDialog>
 }
 
 view ProductEditor(listing: Listing, on.close) {
   var draft = Draft.of(listing.details)
 
-  <dialog.Dialog aria-label="Edit product" on.close={on.close()}>
-    <form
-      edits={edit @draft}
-      key={listing.id}
-      on.submit={
-        await Server.prices.update(listing.id, form)
-        await on.close()
-      }
-    >
-      <h2>"Edit product"</h2>
-      <ProductFields product={edit @draft}/>
-      <label>
-        <input type="checkbox" role="switch" checked={edit @draft.is_on_sale}/>"On sale"
-      </label>
-      <FormButtons accept="Save" on.cancel={on.close()}/>
-    </form>
-  </dialog.Dialog>
+  <FormDialog
+    title="Edit product"
+    accept="Save"
+    edits={edit @draft}
+    key={listing.id}
+    on.submit={
+      await Server.prices.update(listing.id, form)
+      await on.close()
+    }
+    on.close={on.close()}
+  >
+    <ProductFields product={edit @draft}/>
+    <label>
+      <input type="checkbox" role="switch" checked={edit @draft.is_on_sale}/>"On sale"
+    </label>
+  </FormDialog>
 }
 
 view ProductFields(edit product: Draft<Details>) {

@@ -6,7 +6,7 @@ import ../../share/money { Naira, naira }
 import ../../src/day { Response }
 import ../../src/day_report { DayReport }
 import ../../src/shortages { Outcome, Shortage }
-import ./form_parts { Field, FormButtons, ReasonDialog }
+import ./form_parts { Field, FormDialog, ReasonDialog }
 
 pub view Settlement(report: DayReport, kind: Kind) {
   live shortage = Shortage {
@@ -114,39 +114,39 @@ view RulingDialog(shortage: Shortage, short: Naira, on.close) {
   live decision = calls.deciding_on(shortage)
   var is_reducing = false
 
-  <dialog.Dialog aria-label="Ruling" on.close={on.close()}>
-    <form
-      on.submit={
-        await Server.shortages.rule(@decision.seen, form)
-        await on.close()
-      }
-    >
-      <h2>"Rule on the {shortage.kind.name} shortage of {naira(short)}"</h2>
-      <fieldset>
-        for outcome in Outcome.all {
-          <label>
-            <input
-              type="radio"
-              name="outcome"
-              value={outcome.name}
-              required
-              on.change={@is_reducing = outcome is :reduce}
-            />
-            {describe(outcome)}
-          </label>
-        }
-      </fieldset>
-      <fieldset name="part">
-        if @is_reducing {
-          <Field label="Their part (₦)" name="part" inputmode="decimal" autocomplete="off"/>
-        }
-      </fieldset>
-      <div>
+  <FormDialog
+    title="Rule on the {shortage.kind.name} shortage of {naira(short)}"
+    label="Ruling"
+    accept="Give the ruling"
+    on.submit={
+      await Server.shortages.rule(@decision.seen, form)
+      await on.close()
+    }
+    on.close={on.close()}
+  >
+    <fieldset>
+      for outcome in Outcome.all {
         <label>
-          "Your reason, which the driver will see" <textarea name="reason" required></textarea>
+          <input
+            type="radio"
+            name="outcome"
+            value={outcome.name}
+            required
+            on.change={@is_reducing = outcome is :reduce}
+          />
+          {describe(outcome)}
         </label>
-      </div>
-      <FormButtons accept="Give the ruling" on.cancel={on.close()}/>
-    </form>
-  </dialog.Dialog>
+      }
+    </fieldset>
+    <fieldset name="part">
+      if @is_reducing {
+        <Field label="Their part (₦)" name="part" inputmode="decimal" autocomplete="off"/>
+      }
+    </fieldset>
+    <div>
+      <label>
+        "Your reason, which the driver will see" <textarea name="reason" required></textarea>
+      </label>
+    </div>
+  </FormDialog>
 }

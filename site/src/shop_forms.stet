@@ -1,45 +1,42 @@
 // The dialogs in which a supervisor lists a shop or edits one.
 import editing { Draft }
-import widgets/dialog
 import ../../src/shops { ShopDetails }
-import ./form_parts { Field, FormButtons }
+import ./form_parts { Field, FormDialog }
 
 pub view NewShop(on.close) {
   var draft = Draft<ShopDetails>.blank()
 
-  <dialog.Dialog aria-label="New shop" on.close={on.close()}>
-    <form
-      edits={edit @draft}
-      key="new"
-      on.submit={
-        _ = await Server.shops.add(form)
-        await on.close()
-      }
-    >
-      <h2>"New shop"</h2>
-      <ShopFields shop={edit @draft}/>
-      <FormButtons accept="Add" on.cancel={on.close()}/>
-    </form>
-  </dialog.Dialog>
+  <FormDialog
+    title="New shop"
+    accept="Add"
+    edits={edit @draft}
+    key="new"
+    on.submit={
+      _ = await Server.shops.add(form)
+      await on.close()
+    }
+    on.close={on.close()}
+  >
+    <ShopFields shop={edit @draft}/>
+  </FormDialog>
 }
 
 pub view ShopEditor(id: Text, shop: ShopDetails, on.close) {
   var draft = Draft.of(shop)
 
-  <dialog.Dialog aria-label="Edit shop" on.close={on.close()}>
-    <form
-      edits={edit @draft}
-      key={id}
-      on.submit={
-        await Server.shops.update(id, form)
-        await on.close()
-      }
-    >
-      <h2>"Edit shop"</h2>
-      <ShopFields shop={edit @draft}/>
-      <FormButtons accept="Save" on.cancel={on.close()}/>
-    </form>
-  </dialog.Dialog>
+  <FormDialog
+    title="Edit shop"
+    accept="Save"
+    edits={edit @draft}
+    key={id}
+    on.submit={
+      await Server.shops.update(id, form)
+      await on.close()
+    }
+    on.close={on.close()}
+  >
+    <ShopFields shop={edit @draft}/>
+  </FormDialog>
 }
 
 view ShopFields(edit shop: Draft<ShopDetails>) {

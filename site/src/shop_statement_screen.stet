@@ -1,13 +1,12 @@
 // One shop's notes, collections and payments, which a driver may show to its keeper.
 import calls
-import widgets/dialog
 import ../../share/money { naira }
 import ../../src/payments { ShopDebt }
 import ../../src/shop_statement { OpenCollections, ShopEntry }
 import ../../src/shops { ShopListing }
 import ../../src/state { PaidBy }
 import ./day_parts { Stat }
-import ./form_parts { Field, FormButtons, ReasonDialog }
+import ./form_parts { Field, FormDialog, ReasonDialog }
 import ./layout { Shell }
 import ./words
 
@@ -123,32 +122,32 @@ view EntryWords(entry: ShopEntry) {
 view PaymentDialog(shop: ShopListing, on.close) {
   live decision = calls.deciding_on(ShopDebt { shop_id: shop.id, owed: shop.owed })
 
-  <dialog.Dialog aria-label="Payment" on.close={on.close()}>
-    <form
-      on.submit={
-        await Server.payments.record(@decision.seen, form)
-        await on.close()
-      }
-    >
-      <h2>"{shop.details.name} owes {naira(shop.owed)}"</h2>
-      <p class="muted">"This is for money paid straight to the depot, and not to a driver."</p>
-      <Field
-        label="Amount paid (₦)"
-        name="amount"
-        inputmode="decimal"
-        autocomplete="off"
-        required
-        autofocus
-      />
-      <label>
-        "How"
-        <select name="means">
-          for means in PaidBy.all {
-            <option value={means.name}>{words.paid_by(means)}</option>
-          }
-        </select>
-      </label>
-      <FormButtons accept="Record it" on.cancel={on.close()}/>
-    </form>
-  </dialog.Dialog>
+  <FormDialog
+    title="{shop.details.name} owes {naira(shop.owed)}"
+    label="Payment"
+    detail="This is for money paid straight to the depot, and not to a driver."
+    accept="Record it"
+    on.submit={
+      await Server.payments.record(@decision.seen, form)
+      await on.close()
+    }
+    on.close={on.close()}
+  >
+    <Field
+      label="Amount paid (₦)"
+      name="amount"
+      inputmode="decimal"
+      autocomplete="off"
+      required
+      autofocus
+    />
+    <label>
+      "How"
+      <select name="means">
+        for means in PaidBy.all {
+          <option value={means.name}>{words.paid_by(means)}</option>
+        }
+      </select>
+    </label>
+  </FormDialog>
 }

@@ -1,11 +1,10 @@
 // One driver's charges and repayments, which they and the supervisors can see.
 import calls
-import widgets/dialog
 import ../../share/money { naira }
 import ../../src/debts { Balance, Entry, Statement }
 import ../../src/state { Means }
 import ./debts_screen { DebtTotals }
-import ./form_parts { Field, FormButtons, ReasonDialog }
+import ./form_parts { Field, FormDialog, ReasonDialog }
 import ./layout { Shell }
 import ./words
 
@@ -88,29 +87,29 @@ view EntryRow(entry: Entry, driver_id: Text, may_cancel: Bool) {
 view RepaymentDialog(balance: Balance, on.close) {
   live decision = calls.deciding_on(balance)
 
-  <dialog.Dialog aria-label="Repayment" on.close={on.close()}>
-    <form
-      on.submit={
-        await Server.debts.repay(@decision.seen, form)
-        await on.close()
-      }
-    >
-      <h2>"{balance.name} owes {naira(balance.owed)}"</h2>
-      <Field
-        label="Amount repaid (₦)"
-        name="amount"
-        inputmode="decimal"
-        autocomplete="off"
-        required
-        autofocus
-      />
-      <label>
-        "How"
-        <select name="means">
-          for means in Means.all { <option value={means.name}>{words.means(means)}</option> }
-        </select>
-      </label>
-      <FormButtons accept="Record it" on.cancel={on.close()}/>
-    </form>
-  </dialog.Dialog>
+  <FormDialog
+    title="{balance.name} owes {naira(balance.owed)}"
+    label="Repayment"
+    accept="Record it"
+    on.submit={
+      await Server.debts.repay(@decision.seen, form)
+      await on.close()
+    }
+    on.close={on.close()}
+  >
+    <Field
+      label="Amount repaid (₦)"
+      name="amount"
+      inputmode="decimal"
+      autocomplete="off"
+      required
+      autofocus
+    />
+    <label>
+      "How"
+      <select name="means">
+        for means in Means.all { <option value={means.name}>{words.means(means)}</option> }
+      </select>
+    </label>
+  </FormDialog>
 }

@@ -1,48 +1,45 @@
 // The dialogs in which a supervisor adds a van or edits one.
 import editing { Draft }
-import widgets/dialog
 import ../../src/vans { VanDetails }
-import ./form_parts { Field, FormButtons }
+import ./form_parts { Field, FormDialog }
 
 pub view NewVan(on.close) {
   var draft = Draft<VanDetails>.blank()
 
-  <dialog.Dialog aria-label="New van" on.close={on.close()}>
-    <form
-      edits={edit @draft}
-      key="new"
-      on.submit={
-        _ = await Server.vans.add(form)
-        await on.close()
-      }
-    >
-      <h2>"New van"</h2>
-      <VanFields van={edit @draft}/>
-      <FormButtons accept="Add" on.cancel={on.close()}/>
-    </form>
-  </dialog.Dialog>
+  <FormDialog
+    title="New van"
+    accept="Add"
+    edits={edit @draft}
+    key="new"
+    on.submit={
+      _ = await Server.vans.add(form)
+      await on.close()
+    }
+    on.close={on.close()}
+  >
+    <VanFields van={edit @draft}/>
+  </FormDialog>
 }
 
 pub view VanEditor(id: Text, van: VanDetails, on.close) {
   var draft = Draft.of(van)
 
-  <dialog.Dialog aria-label="Edit van" on.close={on.close()}>
-    <form
-      edits={edit @draft}
-      key={id}
-      on.submit={
-        await Server.vans.update(id, form)
-        await on.close()
-      }
-    >
-      <h2>"Edit van"</h2>
-      <VanFields van={edit @draft}/>
-      <label>
-        <input type="checkbox" role="switch" checked={edit @draft.is_in_service}/>"In service"
-      </label>
-      <FormButtons accept="Save" on.cancel={on.close()}/>
-    </form>
-  </dialog.Dialog>
+  <FormDialog
+    title="Edit van"
+    accept="Save"
+    edits={edit @draft}
+    key={id}
+    on.submit={
+      await Server.vans.update(id, form)
+      await on.close()
+    }
+    on.close={on.close()}
+  >
+    <VanFields van={edit @draft}/>
+    <label>
+      <input type="checkbox" role="switch" checked={edit @draft.is_in_service}/>"In service"
+    </label>
+  </FormDialog>
 }
 
 view VanFields(edit van: Draft<VanDetails>) {
