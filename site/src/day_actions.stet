@@ -6,7 +6,7 @@ import ../../share/money { naira }
 import ../../src/clearing
 import ../../src/day { Action }
 import ../../src/day_report { DayReport }
-import ./form_parts { ReasonDialog }
+import ./form_parts { ReasonButton }
 import ./words
 
 pub view DayActions(report: DayReport) {
@@ -43,36 +43,30 @@ view FormLink(report: DayReport, action: Action, label: Str) {
 
 view SendBackButton(report: DayReport) {
   live decision = calls.deciding_on(report.standing)
-  var is_asking = false
 
-  <button on.click={@is_asking = true}>"Send back for a recount"</button>
-  if @is_asking {
-    <ReasonDialog
-      title="Send this day back"
-      detail="A clerk counts it again. Any answers and rulings are withdrawn, and the driver answers afresh."
-      question="What should be checked?"
-      accept="Send it back"
-      on.close={@is_asking = false}
-      on.send={await Server.clearing.send_back(@decision.seen, value)}
-    />
-  }
+  <ReasonButton
+    title="Send this day back"
+    detail="A clerk counts it again. Any answers and rulings are withdrawn, and the driver answers afresh."
+    question="What should be checked?"
+    accept="Send it back"
+    on.send={await Server.clearing.send_back(@decision.seen, value)}
+  >
+    "Send back for a recount"
+  </ReasonButton>
 }
 
 view AbsentDriverButton(report: DayReport) {
   live decision = calls.deciding_on(report.standing)
-  var is_asking = false
 
-  <button on.click={@is_asking = true}>"Go on without the driver"</button>
-  if @is_asking {
-    <ReasonDialog
-      title="Go on without {report.summary.driver}"
-      detail="If the sales are missing, what didn't come back is taken as sold. You'll then rule on each shortage that has no answer."
-      question="Why can't they answer?"
-      accept="Go on"
-      on.close={@is_asking = false}
-      on.send={await Server.clearing.go_on_without_driver(@decision.seen, value)}
-    />
-  }
+  <ReasonButton
+    title="Go on without {report.summary.driver}"
+    detail="If the sales are missing, what didn't come back is taken as sold. You'll then rule on each shortage that has no answer."
+    question="Why can't they answer?"
+    accept="Go on"
+    on.send={await Server.clearing.go_on_without_driver(@decision.seen, value)}
+  >
+    "Go on without the driver"
+  </ReasonButton>
 }
 
 view ClearButton(report: DayReport) {

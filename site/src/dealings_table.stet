@@ -5,7 +5,7 @@ import extra/data_table
 import ../../share/money { Naira, naira }
 import ../../src/day_report { Dealing }
 import ../../src/striking_out { Collection }
-import ./form_parts { ReasonDialog }
+import ./form_parts { ReasonButton }
 
 data DealingRow { id: Text, name: Text, note: Naira, collected: Naira }
 DealingRow is fields.Fields
@@ -49,23 +49,16 @@ view AmountIfAny(amount: Naira) {
 
 view StrikeOutButton(shop: Str, collection: Collection) {
   live decision = calls.deciding_on(collection)
-  var is_asking = false
 
-  <button
+  <ReasonButton
     class="small"
     aria-label="Strike out the collection from {shop}"
-    on.click={@is_asking = true}
+    title="Strike out {naira(collection.amount)} from {shop}"
+    detail="The shop still owes it, and this day's cash is worked out again. The driver can enter it again."
+    question="What was wrong with it?"
+    accept="Strike it out"
+    on.send={await Server.striking_out.save(@decision.seen, value)}
   >
     "Strike out"
-  </button>
-  if @is_asking {
-    <ReasonDialog
-      title="Strike out {naira(collection.amount)} from {shop}"
-      detail="The shop still owes it, and this day's cash is worked out again. The driver can enter it again."
-      question="What was wrong with it?"
-      accept="Strike it out"
-      on.close={@is_asking = false}
-      on.send={await Server.striking_out.save(@decision.seen, value)}
-    />
-  }
+  </ReasonButton>
 }

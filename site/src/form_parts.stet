@@ -30,28 +30,38 @@ pub view FormDialog(
   </dialog.Dialog>
 }
 
-// Asks why something is being done. It closes once that has been sent.
-pub view ReasonDialog(
+// A button that asks why something is being done, and closes its dialog once that has been sent.
+// If the button stops being offered meanwhile, the dialog stays, so that its refusal can say why.
+pub view ReasonButton(
   title: Str,
   question: Str,
   accept: Str,
   detail: Str = "",
+  is_offered: Bool = true,
+  children: view(),
   on.send: Reason,
-  on.close,
+  ...button,
 ) {
+  var is_asking = false
+
   fn send(reason: Reason) {
     await on.send(reason)
-    await on.close()
+    @is_asking = false
   }
 
-  // allow(unchecked-edit): a reason always starts empty, and replaces nothing
-  <FormDialog
-    title={title}
-    accept={accept}
-    detail={detail}
-    on.submit={await send(form)}
-    on.close={on.close()}
-  >
-    <div><label>{question} <textarea name="reason" required autofocus></textarea></label></div>
-  </FormDialog>
+  if is_offered {
+    <button on.click={@is_asking = true} ...>children()</button>
+  }
+  if @is_asking {
+    // allow(unchecked-edit): a reason always starts empty, and replaces nothing
+    <FormDialog
+      title={title}
+      accept={accept}
+      detail={detail}
+      on.submit={await send(form)}
+      on.close={@is_asking = false}
+    >
+      <div><label>{question} <textarea name="reason" required autofocus></textarea></label></div>
+    </FormDialog>
+  }
 }

@@ -2,7 +2,7 @@
 import calls
 import ../../share/money { naira }
 import ../../src/price_correction { Prices }
-import ./form_parts { ReasonDialog }
+import ./form_parts { ReasonButton }
 
 pub view PriceDifferences(differences: List<Prices>) {
   if differences.is_empty() { return }
@@ -16,29 +16,22 @@ pub view PriceDifferences(differences: List<Prices>) {
 
 view Difference(prices: Prices) {
   live decision = calls.deciding_on(prices)
-  var is_asking = false
 
   <li>
     <div>
       {prices.name}
       <small>"{naira(prices.on_day)} on this day, {naira(prices.listed)} on the list"</small>
     </div>
-    <button
+    <ReasonButton
       class="small"
       aria-label="Correct the price of {prices.name}"
-      on.click={@is_asking = true}
+      title="Correct {prices.name} from {naira(prices.on_day)} to {naira(prices.listed)}"
+      detail="This day's sales and shortages are worked out again. No other day changes."
+      question="What was wrong with it?"
+      accept="Correct it"
+      on.send={await Server.price_correction.save(@decision.seen, value)}
     >
       "Correct the price"
-    </button>
-    if @is_asking {
-      <ReasonDialog
-        title="Correct {prices.name} from {naira(prices.on_day)} to {naira(prices.listed)}"
-        detail="This day's sales and shortages are worked out again. No other day changes."
-        question="What was wrong with it?"
-        accept="Correct it"
-        on.close={@is_asking = false}
-        on.send={await Server.price_correction.save(@decision.seen, value)}
-      />
-    }
+    </ReasonButton>
   </li>
 }

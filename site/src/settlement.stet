@@ -6,7 +6,7 @@ import ../../share/money { Naira, naira }
 import ../../src/day { Response }
 import ../../src/day_report { DayReport }
 import ../../src/shortages { Outcome, Shortage }
-import ./form_parts { Field, FormDialog, ReasonDialog }
+import ./form_parts { Field, FormDialog, ReasonButton }
 
 pub view Settlement(report: DayReport, kind: Kind) {
   live shortage = Shortage {
@@ -54,7 +54,6 @@ view Said(response: Response, short: Naira, is_cleared: Bool) {
 view AnswerButtons(shortage: Shortage, short: Naira) {
   live decision = calls.deciding_on(shortage)
   live name = "the {shortage.kind.name} shortage"
-  var is_contesting = false
 
   <p>"Do you agree? If you contest it, nothing is charged until a supervisor has ruled."</p>
   <div class="row">
@@ -73,17 +72,16 @@ view AnswerButtons(shortage: Shortage, short: Naira) {
     >
       "Accept"
     </button>
-    <button aria-label="Contest {@name}" on.click={@is_contesting = true}>"Contest"</button>
-  </div>
-  if @is_contesting {
-    <ReasonDialog
+    <ReasonButton
+      aria-label="Contest {@name}"
       title="Contest {@name} of {naira(short)}"
       question="What happened?"
       accept="Send to the supervisor"
-      on.close={@is_contesting = false}
       on.send={await Server.shortages.contest(@decision.seen, value)}
-    />
-  }
+    >
+      "Contest"
+    </ReasonButton>
+  </div>
 }
 
 table describe(outcome: Outcome) -> Str {

@@ -6,8 +6,8 @@ import ../../src/shop_statement { OpenCollections, ShopEntry }
 import ../../src/shops { ShopListing }
 import ../../src/state { PaidBy }
 import ./day_parts { Stat }
-import ./form_parts { Field, FormDialog, ReasonDialog }
 import ./layout { Shell }
+import ./statement_parts { CancelLineButton, LineAmount, MoneyReceivedDialog }
 import ./words
 
 view ShopStatementScreen(shop_id: Text) at "/shops/{shop_id}" in Shell {
@@ -63,36 +63,22 @@ fn row_key(entry: ShopEntry, position: Int) -> (Text, Bool) {
 }
 
 view ShopEntryRow(entry: ShopEntry, may_cancel: Bool) {
-  var is_canceling = false
-
   <li>
     <EntryWords entry={entry}/>
-    if entry.item is :note {
-      <strong class="number">{naira(entry.amount)}</strong>
-    } else if entry.is_canceled {
-      <del class="number muted">{naira(-entry.amount)}</del>
-    } else {
-      if may_cancel and entry.item is :payment(_) {
-        <button
-          class="ghost small"
-          aria-label="Cancel the payment of {naira(entry.amount)}"
-          on.click={@is_canceling = true}
-        >
-          "Cancel"
-        </button>
-      }
-      <strong class="number success">{naira(-entry.amount)}</strong>
-    }
-    if @is_canceling and entry.source is :depot(id, _, _, _) {
-      <ReasonDialog
-        title="Cancel the payment of {naira(entry.amount)}"
-        detail="It stays on the statement, and the shop owes that amount again."
-        question="What was wrong with it?"
-        accept="Cancel the payment"
-        on.close={@is_canceling = false}
-        on.send={await Server.payments.cancel(id, value)}
+    if entry.source is :depot(payment_id, _, _, _) {
+      <CancelLineButton
+        noun="payment"
+        debtor="shop"
+        amount={entry.amount}
+        is_offered={may_cancel and not entry.is_canceled}
+        on.send={await Server.payments.cancel(payment_id, value)}
       />
     }
+    <LineAmount
+      amount={entry.amount}
+      adds_to_debt={entry.item is :note}
+      is_canceled={entry.is_canceled}
+    />
   </li>
 }
 
@@ -122,32 +108,20 @@ view EntryWords(entry: ShopEntry) {
 view PaymentDialog(shop: ShopListing, on.close) {
   live decision = calls.deciding_on(ShopDebt { shop_id: shop.id, owed: shop.owed })
 
-  <FormDialog
-    title="{shop.details.name} owes {naira(shop.owed)}"
+  <MoneyReceivedDialog
     label="Payment"
+    debtor={shop.details.name}
+    owed={shop.owed}
+    amount_label="Amount paid (₦)"
     detail="This is for money paid straight to the depot, and not to a driver."
-    accept="Record it"
     on.submit={
       await Server.payments.record(@decision.seen, form)
       await on.close()
     }
     on.close={on.close()}
   >
-    <Field
-      label="Amount paid (₦)"
-      name="amount"
-      inputmode="decimal"
-      autocomplete="off"
-      required
-      autofocus
-    />
-    <label>
-      "How"
-      <select name="means">
-        for means in PaidBy.all {
-          <option value={means.name}>{words.paid_by(means)}</option>
-        }
-      </select>
-    </label>
-  </FormDialog>
+    for means in PaidBy.all {
+      <option value={means.name}>{words.paid_by(means)}</option>
+    }
+  </MoneyReceivedDialog>
 }

@@ -1,11 +1,10 @@
 // One driver's charges and repayments, which they and the supervisors can see.
 import calls
-import ../../share/money { naira }
 import ../../src/debts { Balance, Entry, Statement }
 import ../../src/state { Means }
 import ./debts_screen { DebtTotals }
-import ./form_parts { Field, FormDialog, ReasonDialog }
 import ./layout { Shell }
+import ./statement_parts { CancelLineButton, LineAmount, MoneyReceivedDialog }
 import ./words
 
 view OwnStatementScreen() at "/my-debt" in Shell {
@@ -44,8 +43,6 @@ view StatementView(title: Str, statement: Statement) {
 }
 
 view EntryRow(entry: Entry, driver_id: Text, may_cancel: Bool) {
-  var is_canceling = false
-
   <li>
     <div>
       match entry.item {
@@ -55,61 +52,37 @@ view EntryRow(entry: Entry, driver_id: Text, may_cancel: Bool) {
       <small>"{entry.by} · {words.moment_with_year(entry.at)}"</small>
       if entry.cancellation is some(why) { <small>{why}</small> }
     </div>
-    if entry.item is :charge(_) {
-      <strong class="number">{naira(entry.amount)}</strong>
-    } else if entry.cancellation is not none {
-      <del class="number muted">{naira(-entry.amount)}</del>
-    } else {
-      if may_cancel {
-        <button
-          class="ghost small"
-          aria-label="Cancel the repayment of {naira(entry.amount)}"
-          on.click={@is_canceling = true}
-        >
-          "Cancel"
-        </button>
-      }
-      <strong class="number success">{naira(-entry.amount)}</strong>
-    }
-    if @is_canceling {
-      <ReasonDialog
-        title="Cancel the repayment of {naira(entry.amount)}"
-        detail="It stays on the statement, and the driver owes that amount again."
-        question="What was wrong with it?"
-        accept="Cancel the repayment"
-        on.close={@is_canceling = false}
+    if entry.item is :repayment(_) {
+      <CancelLineButton
+        noun="repayment"
+        debtor="driver"
+        amount={entry.amount}
+        is_offered={may_cancel and entry.cancellation is none}
         on.send={await Server.debts.cancel(driver_id, entry.id, value)}
       />
     }
+    <LineAmount
+      amount={entry.amount}
+      adds_to_debt={entry.item is :charge(_)}
+      is_canceled={entry.cancellation is not none}
+    />
   </li>
 }
 
 view RepaymentDialog(balance: Balance, on.close) {
   live decision = calls.deciding_on(balance)
 
-  <FormDialog
-    title="{balance.name} owes {naira(balance.owed)}"
+  <MoneyReceivedDialog
     label="Repayment"
-    accept="Record it"
+    debtor={balance.name}
+    owed={balance.owed}
+    amount_label="Amount repaid (₦)"
     on.submit={
       await Server.debts.repay(@decision.seen, form)
       await on.close()
     }
     on.close={on.close()}
   >
-    <Field
-      label="Amount repaid (₦)"
-      name="amount"
-      inputmode="decimal"
-      autocomplete="off"
-      required
-      autofocus
-    />
-    <label>
-      "How"
-      <select name="means">
-        for means in Means.all { <option value={means.name}>{words.means(means)}</option> }
-      </select>
-    </label>
-  </FormDialog>
+    for means in Means.all { <option value={means.name}>{words.means(means)}</option> }
+  </MoneyReceivedDialog>
 }
