@@ -1,6 +1,45 @@
-// How the shops' ledgers have to follow the days and the payments. These are written from NOTES.md,
-// in kobo, and don't use the arithmetic in ledger.stet.
+// How the shops' payments may change, and how their ledgers have to follow those and the days.
+// These are written from NOTES.md, in kobo, and don't use the arithmetic in ledger.stet.
 part of state
+
+fn guard_credit(before: State, after: State, edit tx: saved_state.Tx) {
+  kept_payments = tx.keeps_rule(
+    "only a supervisor records a shop's payment, under their own name, and then it's only canceled",
+    after.payments.all_changes(before.payments, (_, was, row) => {
+      paid = row else return false
+      is_supervisor(tx) and match was {
+        none => paid.recorded_by == tx.user_id and paid.at == tx.now
+        some(earlier) => earlier == Payment { ..paid, cancellation: none }
+      }
+    }),
+  )
+  proved require kept_payments
+
+  tx.guard_rule("a shop's ledger follows its days and its payments", ledgers_follow(before, after))
+
+  // Canceling a payment can pass the limit, but that changes no day.
+  kept_credit_limit = tx.keeps_rule(
+    "no count or sales raise a shop's credit in use above its limit",
+    after.days.all_changes(before.days, (_, _, _) => false)
+      or after.ledgers.all_changes(before.ledgers, (id, _, _) => {
+        keeps_limit(before.ledger(id), after.ledger(id), before.shops.get(id))
+      }),
+  )
+  proved require kept_credit_limit
+
+  if not tx.skips_proof {
+    proved require if before.shops_add_up() { after.shops_add_up() }
+  }
+}
+
+fn check_shops_debts(before: State, after: State, edit checks: saved_state.Checks) {
+  checks.guard_rule(
+    "a shop owes at least what's being collected from it, and never less than nothing",
+    after.ledgers.all_changes(before.ledgers, (_, _, row) => {
+      row is not some(totals) or 0 <= totals.open_collections <= totals.owed
+    }),
+  )
+}
 
 type Total = owed | open_credit | open_collections
 

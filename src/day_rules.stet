@@ -1,59 +1,35 @@
-// How a day may change. `State.rules` asks each of these about every day that a change saves.
-// `was` is the day before the change, or none if it's new.
+// How a day may change. Each `guard_` function has one subject's rules, and is followed by the
+// tests that they make of each day that's saved. `was` is the day before the change, or none if
+// it's new.
 //
 // They don't use the mutations' own tests of who may act and when, so that one slip can't get past
 // both. They do share `Day.reckoned` and the arithmetic in figures.stet, which have claims of their
-// own, and headings.stet, which the `shows_` rules hold to what really changed.
+// own, and headings.stet, which history_rules.stet holds to what really changed.
 part of state
 
-fn is_clerk_for(day: Day, tx: saved_state.Tx) -> Bool {
-  tx.role == Role.clerk.rank() and tx.user_id != day.driver_id
-}
+// ## Which day it is
 
-fn is_judge_of(day: Day, tx: saved_state.Tx) -> Bool {
-  tx.role >= Role.supervisor.rank()
-    and tx.user_id != day.driver_id
-    and not day.clerk_ids.has(tx.user_id)
-}
+fn guard_days(before: State, after: State, edit tx: saved_state.Tx) {
+  kept_days = tx.keeps_rule(
+    "a day is never deleted or given to someone else",
+    after.days.all_changes(
+      before.days,
+      (_, _, day) => day is some(row) and row.owner == opened(row).driver_id,
+    ) and every_day(before, after, keeps_identity),
+  )
+  proved require kept_days
 
-fn is_free_to_correct(day: Day, tx: saved_state.Tx) -> Bool {
-  is_judge_of(day, tx) and day.stock is none and day.cash is none and day.charges is none
-}
+  kept_dates = tx.keeps_rule(
+    "a day is dated when it's loaded, and its driver has until that date ends",
+    every_day(before, after, (was, day) => keeps_time(was, day, depot_date(tx.now))),
+  )
+  proved require kept_dates
 
-// Comparing maps is slow to prove. Here and below, a claim settles the case of figures that a
-// mutation has left alone, so that the proof for each mutation needn't.
-fn has_same_load_and_count(a: Figures, b: Figures) -> Bool {
-  claim if identical(a.load, b.load) and identical(a.count, b.count) { result }
-
-  // A new figure won't compile until a rule covers it.
-  Figures { load, count, sales: _, collections: _ } = a
-  load == b.load and count == b.count
-}
-
-// A clerk records all of a load but its prices.
-fn has_same_cartons_and_count(a: Figures, b: Figures) -> Bool {
-  claim if identical(a.load, b.load) and identical(a.count, b.count) { result }
-
-  a.count == b.count
-    and a.load.all((id, _) => b.load.has(id))
-    and b.load.all(
-      (id, line) => a.load.get(id) is some(it)
-        and it.name == line.name
-        and it.cartons == line.cartons
-    )
-}
-
-pub fn has_same_prices(was: Figures, now: Figures) -> Bool {
-  claim if identical(was.load, now.load) { result }
-
-  now.load.all((id, line) => was.load.get(id) is not some(it) or it.price == line.price)
-}
-
-// The collections are part of the sales, as the notes are of the count.
-fn has_same_sales(a: Figures, b: Figures) -> Bool {
-  claim if identical(a.sales, b.sales) and identical(a.collections, b.collections) { result }
-
-  a.sales == b.sales and a.collections == b.collections
+  kept_one_day = tx.keeps_rule(
+    "a van or a driver can't load again until their last day is cleared",
+    every_day(before, after, (was, day) => was is not none or is_only_open_day(after, day)),
+  )
+  proved require kept_one_day
 }
 
 // A day stays with its van, its driver and its date, and doesn't forget who has counted it.
@@ -63,6 +39,49 @@ fn keeps_identity(was: Day?, day: Day) -> Bool {
     and day.driver_id == earlier.driver_id
     and day.date == earlier.date
     and earlier.clerk_ids.all(id => day.clerk_ids.has(id))
+}
+
+fn keeps_time(was: Day?, day: Day, today: time.Date) -> Bool {
+  if was is none { return day.date == today }
+  not marks_absent(was, day) or today > day.date
+}
+
+fn is_only_open_day(state: State, day: Day) -> Bool {
+  not day.is_cleared()
+    and state.days.count_by(it => it.open_van, day.van_id) <= 1
+    and state.days.count_by(it => it.open_driver, day.driver_id) <= 1
+}
+
+// ## The load and the count
+
+fn guard_loads_and_counts(before: State, after: State, edit tx: saved_state.Tx) {
+  kept_counts = tx.keeps_rule(
+    "only a clerk records a load or a count, and never for their own day",
+    every_day(before, after, (was, day) => only_clerk_counts(was, day, tx)),
+  )
+  proved require kept_counts
+
+  kept_lines =
+    tx.keeps_rule("a product is never dropped from a load", every_day(before, after, keeps_lines))
+  proved require kept_lines
+
+  kept_products = tx.keeps_rule(
+    "only what was loaded is sold or counted",
+    every_day(before, after, adds_no_strays),
+  )
+  proved require kept_products
+
+  kept_load_prices = tx.keeps_rule(
+    "a carton gets the list price, when it's loaded or by an impartial supervisor's correction",
+    every_day(before, after, (was, day) => keeps_prices(before, was, day, tx)),
+  )
+  proved require kept_load_prices
+
+  kept_notes = tx.keeps_rule(
+    "a day's notes are worth no more than the cartons that didn't come back",
+    every_day(before, after, (_, day) => day.figures.covers_notes()),
+  )
+  proved require kept_notes
 }
 
 fn only_clerk_counts(was: Day?, day: Day, tx: saved_state.Tx) -> Bool {
@@ -101,9 +120,14 @@ fn keeps_prices(state: State, was: Day?, day: Day, tx: saved_state.Tx) -> Bool {
   })
 }
 
-fn shows_new_price(was: Day?, day: Day, heading: Str) -> Bool {
-  earlier = was else return true
-  heading == headings.corrected_price or has_same_prices(earlier.figures, day.figures)
+// ## The sales, and striking out a collection
+
+fn guard_sales(before: State, after: State, edit tx: saved_state.Tx) {
+  kept_sales = tx.keeps_rule(
+    "only a day's driver changes its sales, unless an impartial supervisor strikes out a collection",
+    every_day(before, after, (was, day) => only_driver_sells(was, day, tx)),
+  )
+  proved require kept_sales
 }
 
 // The saved sales are the driver's own word, even when a day goes on without them. A supervisor can
@@ -122,14 +146,41 @@ pub fn lacks_one_collection(was: Figures, now: Figures) -> Bool {
     and now.collections.all((id, amount) => was.collections.get(id) == amount)
 }
 
-// Its heading also has to restart the driver's hours, and count toward the limit on corrections.
-fn shows_striking_out(was: Day?, day: Day, heading: Str, tx: saved_state.Tx) -> Bool {
-  earlier = was else return true
-  (heading == headings.struck_out
-      and headings.is_staff_work(heading)
-      and headings.is_correction(heading))
-    or tx.user_id == day.driver_id
-    or has_same_sales(day.figures, earlier.figures)
+// ## Answers and rulings
+
+fn guard_answers(before: State, after: State, edit tx: saved_state.Tx) {
+  kept_answers = tx.keeps_rule(
+    "only a day's driver accepts or contests a shortage",
+    every_day(before, after, (was, day) => {
+      only_driver_answers(was?.stock, day.stock, day, tx)
+        and only_driver_answers(was?.cash, day.cash, day, tx)
+    }),
+  )
+  proved require kept_answers
+
+  kept_recounts = tx.keeps_rule(
+    "only an impartial supervisor sends a day back, and no answer stands until it's counted",
+    every_day(before, after, (was, day) => sends_back_fairly(was, day, tx)),
+  )
+  proved require kept_recounts
+
+  kept_wait = tx.keeps_rule(
+    "a driver has four hours after the staff last counted or corrected their day",
+    after.days.all_changes(before.days, (id, was, day) => {
+      not marks_absent(was.map(row => opened(row)), day.map(row => opened(row)))
+        or has_waited(before, id, tx.now)
+    }),
+  )
+  proved require kept_wait
+
+  kept_rulings = tx.keeps_rule(
+    "only an impartial supervisor rules, and for no more than is short",
+    every_day(before, after, (was, day) => {
+      rules_fairly(was?.stock, day.stock, day, :stock, tx)
+        and rules_fairly(was?.cash, day.cash, day, :cash, tx)
+    }),
+  )
+  proved require kept_rulings
 }
 
 // An answer can't be swapped for another, so a contest can't be turned into an acceptance.
@@ -153,35 +204,15 @@ fn sends_back_fairly(was: Day?, day: Day, tx: saved_state.Tx) -> Bool {
 
 fn is_new_answer(was: Response?, now: Response?) -> Bool { was is none and now is not none }
 
-fn keeps_time(was: Day?, day: Day, today: time.Date) -> Bool {
-  if was is none { return day.date == today }
-  not marks_absent(was, day) or today > day.date
-}
-
 fn marks_absent(was: Day?, day: Day?) -> Bool {
   (was?.stock is none and day?.stock?.answer is some(:absent(_)))
     or (was?.cash is none and day?.cash?.answer is some(:absent(_)))
 }
 
-fn shows_staff_work(was: Day?, day: Day, heading: Str) -> Bool {
-  earlier = was else return day.figures.count is none or headings.is_staff_work(heading)
-  is_recount = earlier.needs_recount and not day.needs_recount
-  headings.is_staff_work(heading)
-    or (has_same_load_and_count(day.figures, earlier.figures) and not is_recount)
-}
-
-// A figure only changes without a correction when it's first given, or by a recount.
-fn shows_correction(was: Day?, day: Day, heading: Str) -> Bool {
-  earlier = was else return true
-  is_count_due = earlier.figures.count is none or (earlier.needs_recount and not day.needs_recount)
-  kept = Figures {
-    ..earlier.figures,
-    count: if is_count_due { day.figures.count } else { earlier.figures.count },
-  }
-
-  headings.is_correction(heading)
-    or (has_same_load_and_count(day.figures, kept)
-      and (earlier.figures.sales is none or has_same_sales(day.figures, earlier.figures)))
+fn has_waited(state: State, day_id: Str, now: Moment) -> Bool {
+  state.events.all().under(day_id).values().all(row => {
+    not headings.is_staff_work(opened(row).what) or opened(row).at + 4h <= now
+  })
 }
 
 fn rules_fairly(was: Response?, now: Response?, day: Day, kind: Kind, tx: saved_state.Tx) -> Bool {
@@ -191,11 +222,57 @@ fn rules_fairly(was: Response?, now: Response?, day: Day, kind: Kind, tx: saved_
   day.reckoned().reconcile() is some(sheet) and 0 <= ruling.charge <= sheet.shortage(kind)
 }
 
+// ## When corrections stop
+
+fn guard_corrections(before: State, after: State, edit tx: saved_state.Tx) {
+  kept_figures = tx.keeps_rule(
+    "figures don't change under an answer or a ruling",
+    every_day(before, after, keeps_answered_figures),
+  )
+  proved require kept_figures
+
+  // Earlier releases had no limit, so this only looks at someone who is correcting a day now.
+  kept_limit = tx.keeps_rule(
+    "each person makes at most 50 corrections to a day",
+    after.events.all_changes(before.events, ((day_id, _), _, event) => {
+      line = opened(event else return true)
+      not headings.is_correction(line.what) or after.corrections_by(line.user_id, day_id) <= 50
+    }),
+  )
+  proved require kept_limit
+}
+
 fn keeps_answered_figures(was: Day?, day: Day) -> Bool {
   earlier = was else return true
   (earlier.stock is none and earlier.cash is none)
     or (has_same_load_and_count(day.figures, earlier.figures)
       and has_same_sales(day.figures, earlier.figures))
+}
+
+// ## Clearing
+
+fn guard_clearing(before: State, after: State, edit tx: saved_state.Tx) {
+  kept_clearance = tx.keeps_rule(
+    "only an impartial supervisor clears a day, and then it never changes",
+    every_day(
+      before,
+      after,
+      (was, day) => was?.charges is none and (day.charges is none or is_judge_of(day, tx)),
+    ),
+  )
+  proved require kept_clearance
+
+  kept_cartons = tx.keeps_rule(
+    "a day is only cleared with every carton accounted for once",
+    every_day(before, after, (_, day) => day.charges is none or accounts_for_every_carton(day)),
+  )
+  proved require kept_cartons
+
+  kept_charges = tx.keeps_rule(
+    "a driver is charged what they accepted or what was ruled",
+    every_day(before, after, (_, day) => charges_fairly(day)),
+  )
+  proved require kept_charges
 }
 
 // What isn't sold, returned or damaged is short, so it's enough that those fit within the load.
@@ -221,8 +298,54 @@ fn is_fair_charge(charge: Naira, short: Naira, response: Response?) -> Bool {
   }
 }
 
-fn is_only_open_day(state: State, day: Day) -> Bool {
-  not day.is_cleared()
-    and state.days.count_by(it => it.open_van, day.van_id) <= 1
-    and state.days.count_by(it => it.open_driver, day.driver_id) <= 1
+// ## Who made the change
+
+fn is_clerk_for(day: Day, tx: saved_state.Tx) -> Bool {
+  tx.role == Role.clerk.rank() and tx.user_id != day.driver_id
+}
+
+fn is_judge_of(day: Day, tx: saved_state.Tx) -> Bool {
+  is_supervisor(tx) and tx.user_id != day.driver_id and not day.clerk_ids.has(tx.user_id)
+}
+
+fn is_free_to_correct(day: Day, tx: saved_state.Tx) -> Bool {
+  is_judge_of(day, tx) and day.stock is none and day.cash is none and day.charges is none
+}
+
+// ## Which figures it left alone
+
+// Comparing maps is slow to prove. Here and below, a claim settles the case of figures that a
+// mutation has left alone, so that the proof for each mutation needn't.
+fn has_same_load_and_count(a: Figures, b: Figures) -> Bool {
+  claim if identical(a.load, b.load) and identical(a.count, b.count) { result }
+
+  // A new figure won't compile until a rule covers it.
+  Figures { load, count, sales: _, collections: _ } = a
+  load == b.load and count == b.count
+}
+
+// A clerk records all of a load but its prices.
+fn has_same_cartons_and_count(a: Figures, b: Figures) -> Bool {
+  claim if identical(a.load, b.load) and identical(a.count, b.count) { result }
+
+  a.count == b.count
+    and a.load.all((id, _) => b.load.has(id))
+    and b.load.all(
+      (id, line) => a.load.get(id) is some(it)
+        and it.name == line.name
+        and it.cartons == line.cartons
+    )
+}
+
+pub fn has_same_prices(was: Figures, now: Figures) -> Bool {
+  claim if identical(was.load, now.load) { result }
+
+  now.load.all((id, line) => was.load.get(id) is not some(it) or it.price == line.price)
+}
+
+// The collections are part of the sales, as the notes are of the count.
+fn has_same_sales(a: Figures, b: Figures) -> Bool {
+  claim if identical(a.sales, b.sales) and identical(a.collections, b.collections) { result }
+
+  a.sales == b.sales and a.collections == b.collections
 }

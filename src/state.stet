@@ -3,6 +3,9 @@
 part credit_proofs
 part credit_rules
 part day_rules
+part history_rules
+part list_rules
+part repayment_rules
 part rules
 part state_proofs
 

@@ -201,7 +201,7 @@ fn with_malt_at(day: Day, price: Price, cartons: Cartons = 40) -> Day {
 }
 
 test "cartons are loaded at the list price, and a clerk can't change it" {
-  listed = day_with(morning())
+  listed = loaded_today()
   day = with_malt_at(listed, 9_900)
   expect broken_rule(depot(), "ngozi", :clerk, db => put_day(edit db, "monday", day, "ngozi"))
     == price_rule
