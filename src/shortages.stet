@@ -4,7 +4,7 @@ import server/backend { Tx }
 import ../share/figures { Figures, Kind }
 import ../share/money { Amount, Naira, naira }
 import ./access
-import ./day { Action, Answer, Day, Reason, Response, Ruling }
+import ./day { Action, Day, Reason, Response, Ruling }
 import ./days
 import ./state { State }
 
