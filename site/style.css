@@ -23,7 +23,7 @@
 .sign-in-again[open] { display: grid; gap: 1rem }
 .sign-in-again > .row { order: -1 }
 .sign-in-again::backdrop { background: var(--background) }
-fieldset[name=code], fieldset[name=part] { display: contents }
+fieldset[name=part] { display: contents }
 
 @media (width < 48rem) {
   .entrance { grid-template-columns: 1fr; grid-template-rows: auto 1fr }

@@ -2,7 +2,7 @@ import calls { ExportCall }
 import server/access_test { Customer }
 import server/scenarios { Reply, TestClient, anonymous }
 import server/two_worlds
-import ./account { joined, signed_in }
+import ./account { signed_in }
 import ./depot { Depot, Driver, at_depot, list_shops, open_depot, stock_price_list }
 import ./main { play }
 import ./people { invited }
@@ -201,7 +201,7 @@ fn play_with_prices(scene: fn()) {
 // This is called for each of two drivers, on one server. Each gets a debt and a day that's open.
 fn set_up_driver(name: Str) -> Customer {
   (depot, admin) = (open_depot("-{name}"), signed_in("admin"))
-  signed_out = joined("old-{name}")
+  (signed_out, _) = invited("old-{name}")
   expect signed_out.post("/_calls/sign_out", "").status() == 204
   (leaver, leaver_id) = invited("left-{name}", :supervisor)
 

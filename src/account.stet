@@ -1,12 +1,9 @@
-// Joining, signing in, and a user's own account.
+// Signing in, and a user's own account. People only get one by `people.invite`.
 import calls
-import error
 import unicode
 import server/backend { Password, Session, User }
-import ../share/joining { anyone_may_join }
 import ./access
 import ./access { Duty }
-import ./account_mail
 import ./namesakes
 import ./roles { Role }
 import ./state { database, State }
@@ -48,10 +45,8 @@ export query me(user: User, db: State) -> Me {
   }
 }
 
-// The page calls this twice: the first call mails a code, and the second brings it. Without that, a
-// stranger could take someone's address, and be given their records by staff who go by it. The
-// function that's passed last runs in the transaction that adds the user. It can refuse them or
-// save rows.
+// The page never calls this. It's only here to tell whoever does that they can't join, whatever
+// they send.
 export mutation join(
   edit session: Session,
   name: UserName,
@@ -61,11 +56,8 @@ export mutation join(
 ) by anyone {
   safe to repeat
 
-  if not anyone_may_join { fail calls.forbidden("You need an invitation to join.") }
-  account_mail.check_can_send()
-  backend.sign_up_with_code(edit session, email, password, code, database, (draft, user) => {
-    give_name(edit draft.state, user.id, name) catch _ { fail error.conflict(code: "name_taken") }
-  })
+  _ = (session, name, email, password, code)
+  fail calls.forbidden("You need an invitation to join.")
 }
 
 export mutation sign_in(edit session: Session, email: Text, password: Password) by anyone {

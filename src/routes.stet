@@ -56,7 +56,6 @@ pub fn add(edit router: backend.Router) {
   striking_out.add_routes(edit router)
   vans.add_routes(edit router)
   backend.add_sign_out(edit router, database)
-  router.background(() => account_mail.send_codes(database))
   router.background(() => account_mail.send_links(database))
 }
 
