@@ -26,10 +26,6 @@ fn guard_credit(before: State, after: State, edit tx: saved_state.Tx) {
       }),
   )
   proved require kept_credit_limit
-
-  if not tx.skips_proof {
-    proved require if before.shops_add_up() { after.shops_add_up() }
-  }
 }
 
 fn check_shops_debts(before: State, after: State, edit checks: saved_state.Checks) {

@@ -42,18 +42,29 @@ pub State is saved_state.Stored {
     // repayment_rules.stet and credit_rules.stet
     guard_repayments(before, after, edit tx)
     guard_credit(before, after, edit tx)
+
+    // Keep a `proved require` here. Without one, `stet prove` would ask this function for those in
+    // the functions above, and not the mutations.
+    if not tx.skips_proof {
+      proved require if before.shops_add_up() { after.shops_add_up() }
+    }
   }
 
   // These are true of all the rows, so a release also tests them on the data that it starts with.
   fn invariants(before: State, after: State, edit checks: saved_state.Checks) {
-    check_owners(before, after, edit checks)
+    kept_owners = checks.keeps_rule(
+      "a day, its history and a repayment belong to their own driver",
+      has_right_owners(before, after),
+    )
+    proved require kept_owners
+
     check_drivers_debts(before, after, edit checks)
     check_shops_debts(before, after, edit checks)
   }
 }
 
 // Who may read a row goes by its owner.
-fn check_owners(before: State, after: State, edit checks: saved_state.Checks) {
+fn has_right_owners(before: State, after: State) -> Bool {
   owns_days = after.days.all_changes(before.days, (_, _, day) => {
     row = day else return true
     row.owner == opened(row).driver_id
@@ -69,11 +80,7 @@ fn check_owners(before: State, after: State, edit checks: saved_state.Checks) {
     row.owner == driver_id
   })
 
-  kept_owners = checks.keeps_rule(
-    "a day, its history and a repayment belong to their own driver",
-    owns_days and owns_events and owns_repayments,
-  )
-  proved require kept_owners
+  owns_days and owns_events and owns_repayments
 }
 
 // ## What the rules share
