@@ -7,6 +7,7 @@ import ./corrections
 import ./day { Action, Charges, Day, Reason, Response }
 import ./day_report { Standing }
 import ./days
+import ./headings
 import ./sales
 import ./state { State }
 
@@ -31,13 +32,11 @@ fn describe(charges: Charges) -> Text {
   "Charged {naira(charges.stock)} for stock and {naira(charges.cash)} for cash."
 }
 
-pub const sent_back = "Sent the day back for a recount"
-
 // Unlocks the figures and asks for a recount. The answers and rulings were about the old figures,
 // so they're withdrawn, though they stay in the history.
 export mutation send_back(edit db: State, edit tx: Tx, seen: Seen<Standing>, reason: Reason) {
   day = Day { ..as_seen(db, tx, seen, :send_back), needs_recount: true, stock: none, cash: none }
-  days.save(edit db, edit tx, seen.value.id, day, sent_back, reason)
+  days.save(edit db, edit tx, seen.value.id, day, headings.sent_back, reason)
 }
 
 // Keeps a driver who has left, or is ill, from holding a van for good. Silence isn't acceptance, so

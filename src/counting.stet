@@ -7,7 +7,6 @@ import ../share/money { Amount, naira }
 import ./access
 import ./access { Viewer }
 import ./account
-import ./clearing
 import ./corrections
 import ./day { Day }
 import ./days
@@ -50,7 +49,7 @@ fn CountEntry.new(saved: Figures, sent_back_at: Moment?) -> CountEntry {
 // The line of history that asked for a recount, while the day is waiting for one.
 fn open_request(db: State, viewer: Viewer, id: Str, day: Day) -> Event? {
   if not day.needs_recount { return none }
-  access.events(db, viewer, id).last_where(event => event.what == clearing.sent_back)
+  access.events(db, viewer, id).last_where(event => event.what == headings.sent_back)
 }
 
 // If the day has been sent back, `request` is who asked for the recount, and why.

@@ -5,11 +5,12 @@ import ./account { signed_in }
 import ./day_report { DayReport }
 import ./depot { at_depot }
 import ./people { invited }
+import ./clearing
 
 with scenarios
 
 pub fn count_shown(report: DayReport) -> CountEntry {
-  asked = report.history.last_where(line => line.what == clearing.sent_back)
+  asked = report.history.last_where(line => line.what == headings.sent_back)
   is_waiting = report.standing.stage is :awaiting_recount
   CountEntry(report.standing.figures, if is_waiting { asked?.at } else { none })
 }

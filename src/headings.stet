@@ -1,4 +1,4 @@
-// The headings of the lines in a day's history that the rules go by. They're saved as text, so one
+// The headings of the lines in a day's history that any code goes by. They're saved as text, so one
 // that was reworded would no longer match the days that are already open.
 
 pub const counted = "Counted the van"
@@ -8,6 +8,7 @@ pub const corrected_count = "Corrected the count"
 pub const corrected_sales = "Corrected the sales"
 pub const corrected_price = "Corrected a price"
 pub const struck_out = "Struck out a collection"
+pub const sent_back = "Sent the day back for a recount"
 
 // The staff have counted or corrected the day, so its driver needs time to look at it.
 pub fn is_staff_work(heading: Str) -> Bool {
@@ -37,7 +38,9 @@ test "the headings are worded as they've been saved" {
     "Corrected a price",
     "Struck out a collection",
     "Corrected the sales",
+    "Sent the day back for a recount",
   ]
-  expect saved.map(is_staff_work) == [true, true, true, true, true, true, false]
-  expect saved.map(is_correction) == [false, false, true, true, true, true, true]
+  expect saved.map(is_staff_work) == [true, true, true, true, true, true, false, false]
+  expect saved.map(is_correction) == [false, false, true, true, true, true, true, false]
+  expect saved.last() == sent_back
 }
