@@ -2,7 +2,8 @@
 // themselves.
 import calls
 import time
-import server/backend { Tx, User }
+import server/backend { Staff, Tx, User }
+import server/members { Member }
 import server/private_rows { Private }
 import ../share/depot_time { depot_deadline }
 import ../share/money { Amount }
@@ -43,6 +44,24 @@ pub fn Viewer.duties(self) -> List<Duty> { Duty.all.filter(duty => @may(duty)) }
 
 pub fn Viewer.permit(self, duty: Duty) {
   if not @may(duty) { fail calls.forbidden(duty.refusal()) }
+}
+
+// ## People
+// Rank decides who may manage whose account, though not who may do the depot's work.
+
+// Staff can change the accounts of a lower rank, and admins can also demote or disable each other.
+// Nobody can change their own, so an admin is always left. This is for the page to go by, since the
+// server library refuses the rest by itself.
+pub fn may_manage(staff: Staff, member: Member) -> Bool {
+  member.role < staff.role
+    or (member.role == staff.role and staff.role >= Role.admin.rank() and member.id != staff.id)
+}
+
+// The same test as `permit(:give_roles)`, which an invitation makes, but with its own refusal.
+pub fn permit_changing_roles(staff: Staff) {
+  if not has_duty(roles.with_rank(staff.role), :give_roles) {
+    fail calls.forbidden("You aren't allowed to do that.")
+  }
 }
 
 // ## Days

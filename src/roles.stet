@@ -1,6 +1,5 @@
-// Each account has one role, which is saved as its rank (`user.role`). Rank decides who may manage
-// whose account. It doesn't decide who may do the depot's work, for which see access.stet.
-import calls
+// Each account has one role, which is saved as its rank (`user.role`). access.stet says what each
+// may do.
 
 pub type Role = driver | clerk | supervisor | admin
 
@@ -20,7 +19,3 @@ pub table with_rank(rank: Int) -> Role {
 }
 
 claim every role: Role { with_rank(role.rank()) == role }
-
-pub fn check_at_least(rank: Int, least: Role) {
-  if rank < least.rank() { fail calls.forbidden("You aren't allowed to do that.") }
-}
