@@ -1,8 +1,9 @@
-// Finds what else of its kind has the name that a person, a product, a van or a shop is being
-// given.
+// Keeps a person, a product, a van or a shop from being given a name that another of its kind has.
+import calls
+import unicode
 import server/store
 import ../share/naming
-import ./state { Named }
+import ./state { Name, Named }
 
 // Returns the name as another row spells it.
 pub fn find<V: Copy + Equal + Owned, By: store.Indexes<Text, V>>(
@@ -26,4 +27,21 @@ pub fn clash<V: Copy + Equal + Owned, By: store.Indexes<Text, V>>(
   name_of: fn(V) -> Text,
 ) -> Text? {
   if naming.is_kept(rows.get(id).map(name_of), name) { none } else { find(rows, id, name, name_of) }
+}
+
+// Returns the name to save for a product, a van or a shop, or fails under the form's `name`.
+// `refusal` is given the name that's in the way, as it's spelled there.
+pub fn checked<V: Copy + Equal + Owned, By: store.Indexes<Text, V>>(
+  rows: Named<V, By>,
+  id: Str,
+  typed: Name,
+  name_of: fn(V) -> Text,
+  refusal: fn(Text) -> Text,
+) -> Name {
+  name = Name.of(unicode.trim(typed)) else fail calls.invalid("Enter a name.", field: "name")
+  if clash(rows, id, name, name_of) is some(other) {
+    fail calls.invalid(refusal(other), field: "name")
+  }
+
+  name
 }

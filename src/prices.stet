@@ -41,10 +41,13 @@ export mutation update(edit db: State, edit tx: Tx, id: Text, change: Edit<Detai
 
 fn save(edit db: State, id: Str, details: Details) -> Details {
   Details { category, price, is_on_sale, .. } = details
-  name = Name.of(unicode.trim(details.name)) else fail calls.invalid("Enter a name.", field: "name")
-  if namesakes.clash(db.products, id, name, it => Text(it.name)) is some(other) {
-    fail calls.invalid("{other} is already on the price list.", field: "name")
-  }
+  name = namesakes.checked(
+    db.products,
+    id,
+    details.name,
+    it => Text(it.name),
+    other => "{other} is already on the price list.",
+  )
 
   product = Product { name, category, price, is_on_sale }
   db.products.put(id, product)

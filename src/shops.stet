@@ -1,7 +1,6 @@
 // The shops that may take goods on credit, which everyone reads and supervisors keep.
 import calls { Edit }
 import time
-import unicode
 import server/backend { Tx, User }
 import ../share/money { Amount, Naira }
 import ./access
@@ -71,10 +70,13 @@ export mutation update(
 }
 
 fn save(edit db: State, id: Str, details: ShopDetails) -> ShopDetails {
-  name = Name.of(unicode.trim(details.name)) else fail calls.invalid("Enter a name.", field: "name")
-  if namesakes.clash(db.shops, id, name, it => Text(it.name)) is some(other) {
-    fail calls.invalid("There's already a shop called {other}.", field: "name")
-  }
+  name = namesakes.checked(
+    db.shops,
+    id,
+    details.name,
+    it => Text(it.name),
+    other => "There's already a shop called {other}.",
+  )
 
   shop = Shop { name, limit: details.limit }
   db.shops.put(id, shop)

@@ -32,8 +32,14 @@ pub type UserName = Text
 pub type Name = Text
   where not it.is_blank() and it.char_count() <= 60, "Enter a name of up to 60 characters."
 
-// A table of things that have names, by their ids. `State.rules` keeps a new name from clashing. A
-// unique index can't go by `naming.key`, since earlier releases saved names that share one.
+// A table of things that have names, by their ids. Two names clash if they have the same
+// `naming.key`, which namesakes.stet refuses and `State.rules` guards. A unique index can't go by
+// that, since earlier releases saved names that share one.
+//
+// The `name` indexes below go by `unicode.name_key`, which is what those releases compared. It
+// ignores case, but not the spaces inside a name or every invisible character. Names that it takes
+// for the same always clash, so those indexes refuse nothing more. They're a backstop that holds
+// for all saved rows, and the shops are listed in the order of theirs.
 pub type Named<V, By: store.Indexes<Text, V>> = store.Table<Text, V, store.InMemory, By>
 
 pub type Category = drinks | soap | other

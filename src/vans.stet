@@ -1,6 +1,5 @@
 // The depot's vans, which supervisors keep.
 import calls { Edit }
-import unicode
 import server/backend { Tx }
 import ../share/plates { is_same_plate, plate_key }
 import ./access
@@ -35,10 +34,13 @@ export mutation update(
 }
 
 fn save(edit db: State, id: Str, details: VanDetails) -> VanDetails {
-  name = Name.of(unicode.trim(details.name)) else fail calls.invalid("Enter a name.", field: "name")
-  if namesakes.clash(db.vans, id, name, it => Text(it.name)) is some(other) {
-    fail calls.invalid("There's already a van called {other}.", field: "name")
-  }
+  name = namesakes.checked(
+    db.vans,
+    id,
+    details.name,
+    it => Text(it.name),
+    other => "There's already a van called {other}.",
+  )
 
   plate = Plate.of(details.plate.trim().upper_ascii())
     else fail calls.invalid("Enter a plate.", field: "plate")
