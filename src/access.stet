@@ -218,7 +218,7 @@ pub fn repayment(db: State, viewer: Viewer, driver_id: Str, id: Str) -> Repaymen
 
 pub fn repayments(db: State, viewer: Viewer, driver_id: Str) -> List<(Text, Repayment)> {
   claim if succeeds {
-    result.sum(((_, paid)) => paid.credit().units) == db.repaid(driver_id)
+    result.sum(((_, paid)) => paid.repaid().units) == db.repaid(driver_id)
   }
 
   viewer.permit_debts_of(driver_id)

@@ -15,7 +15,7 @@ import ./loading { LoadLine, NewLoad }
 import ./payments { ShopDebt }
 import ./plain_depot { DayStep, Person, PlainDepot, Step, Van, Verdict }
 import ./price_correction { Prices }
-import ./prices { Details }
+import ./prices { ProductDetails }
 import ./roles { Role }
 import ./sales { SalesEntry, SalesLine, sales_shown }
 import ./shop_lines { ShopLine }
@@ -281,7 +281,7 @@ fn Scene.send(edit self, model: PlainDepot, by: Person, step: Step) {
     :set_price(product, whole) => {
       listing = copy client.send(Server.prices.list())[product]
       price = Price.of(in_naira(whole)) else panic("it's above zero")
-      change = Edit.of(listing.details, Details { ..listing.details, price })
+      change = Edit.of(listing.details, ProductDetails { ..listing.details, price })
       _ = client.send(Server.prices.update(listing.id, change))
     }
     :set_role(person, role) => client.send(Server.people.set_role(@ids[Int(person)], role))

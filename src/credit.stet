@@ -52,7 +52,7 @@ fn posted(before: Ledger, shops: Shops, was: Day, day: Day, shop_id: Str) -> Led
 
   shop = shops.get(shop_id) else panic("a shop is never deleted")
   after = before.moved(share_of(was, shop_id), share_of(day, shop_id))
-  if after.uncollected() < 0 {
+  if after.left_to_pay() < 0 {
     on_other_days = before.open_collections - was.figures.collected_from(shop_id)
     fail calls.invalid(overpayment(shop, before.owed, on_other_days))
   }

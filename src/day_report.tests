@@ -2,15 +2,15 @@ import calls { Edit }
 import test_tabs { css }
 import server/scenarios { anonymous }
 import ./depot { at_depot }
-import ./prices { Details }
+import ./prices { ProductDetails }
 
 with scenarios
 
 test "a day keeps the prices that it was loaded at, and shows what isn't known yet" with test_tabs {
   at_depot(depot => {
     day = depot.loaded_day_of(:musa)
-    malt = Details { name: "Malt", price: 9_000 }
-    _ = depot.bola.send(Server.prices.update(depot.malt, Edit.of(malt, Details {
+    malt = ProductDetails { name: "Malt", price: 9_000 }
+    _ = depot.bola.send(Server.prices.update(depot.malt, Edit.of(malt, ProductDetails {
       name: "Maltina",
       price: 9_900,
     })))

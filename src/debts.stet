@@ -8,34 +8,34 @@ import ./access
 import ./access { Viewer }
 import ./account
 import ./day { Reason }
-import ./state { Means, Repayment, State, credit_to }
+import ./state { Means, Repayment, State, repaid_by }
 import ./vans
 
 pub data Balance { key driver_id: Text, name: Text, charged: Naira, repaid: Naira, owed: Naira }
 
-pub type Item =
+pub type DriverItem =
   | charge(Text)  // for the day of the van that's named
   | repayment(Means)
 
 // `id` is the day's or the repayment's. `cancellation` is why a repayment no longer counts.
-pub data Entry {
+pub data DriverEntry {
   key id: Text,
   at: Moment,
-  item: Item,
+  item: DriverItem,
   amount: Naira,
   by: Text,
   cancellation: Text?,
 }
 
-pub data Statement { balance: Balance, entries: List<Entry>, may_record: Bool }
+pub data DriverStatement { balance: Balance, entries: List<DriverEntry>, may_record: Bool }
 
-fn entries(db: State, viewer: Viewer, driver_id: Str) -> List<Entry> {
-  var found = List<Entry>()
+fn entries(db: State, viewer: Viewer, driver_id: Str) -> List<DriverEntry> {
+  var found = List<DriverEntry>()
   for (id, day) in access.charged_days(db, viewer, driver_id) {
     // A cleared day never changes, so its clearance is the last thing in its history.
     clearance = access.events(db, viewer, id).last() else panic("every day has a history")
     charges = day.charges else panic("only a cleared day is charged")
-    found.push(Entry {
+    found.push(DriverEntry {
       id,
       at: clearance.at,
       item: :charge(vans.find(db, day.van_id).name),
@@ -46,7 +46,7 @@ fn entries(db: State, viewer: Viewer, driver_id: Str) -> List<Entry> {
   }
 
   for (id, paid) in access.repayments(db, viewer, driver_id) {
-    found.push(Entry {
+    found.push(DriverEntry {
       id,
       at: paid.at,
       item: :repayment(paid.means),
@@ -68,7 +68,7 @@ fn balance(db: State, viewer: Viewer, driver_id: Str) -> Balance {
 
   charged =
     access.charged_days(db, viewer, driver_id).sum(((_, day)) => day.charges?.total() else 0)
-  repaid = access.repayments(db, viewer, driver_id).sum(((_, paid)) => paid.credit())
+  repaid = access.repayments(db, viewer, driver_id).sum(((_, paid)) => paid.repaid())
   Balance {
     driver_id,
     name: account.name_of(db, driver_id),
@@ -90,11 +90,11 @@ export query balances(user: User, db: State) -> List<Balance> {
 }
 
 // With no `driver_id`, it's the user's own.
-export query statement(user: User, db: State, driver_id: Text?) -> Statement {
+export query statement(user: User, db: State, driver_id: Text?) -> DriverStatement {
   (viewer, id) = (access.viewer(user), driver_id else user.id)
   current = balance(db, viewer, id)
   if not db.names.has(id) { fail calls.not_found("There's no such driver.") }
-  Statement {
+  DriverStatement {
     balance: current,
     entries: entries(db, viewer, id),
     may_record: viewer.repayment_refusal(id) is none,
@@ -130,12 +130,12 @@ export mutation repay(
 }
 
 fn add_repayment(edit db: State, driver_id: Text, id: Text, paid: Repayment) {
-  claim db.repaid(driver_id) == (old db).repaid(driver_id) + paid.credit().units
+  claim db.repaid(driver_id) == (old db).repaid(driver_id) + paid.repaid().units
   claim identical(db.days, (old db).days)
 
   key = (copy driver_id, copy id)
   row = Private(driver_id, paid)
-  prove credit_to(driver_id, key, row) == paid.credit().units
+  prove repaid_by(driver_id, key, row) == paid.repaid().units
   db.repayments.insert(key, row)
 }
 

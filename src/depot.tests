@@ -6,12 +6,12 @@ import test_tabs { BrowserTab, css }
 import time
 import server/scenarios { Call, TestClient, wait }
 import ../share/money { Amount, Naira, Price }
-import ./debts { Statement }
+import ./debts { DriverStatement }
 import ./loading { LoadLine, NewLoad }
 import ./main { play }
 import ./payments { ShopDebt }
 import ./people { invited }
-import ./prices { Details }
+import ./prices { ProductDetails }
 import ./shop_lines { ShopLine }
 import ./shop_statement { ShopStatement }
 import ./shops { ShopDetails, ShopListing }
@@ -60,11 +60,11 @@ pub fn field_errors(tab: BrowserTab) -> List<(Text, Text)> {
 
 // Adds the malt and the soap, unless they're listed already, and returns their ids.
 pub fn stock_price_list(supervisor: TestClient) -> (Text, Text) {
-  malt = listed(supervisor, Details { name: "Malt", price: 9_000 })
-  (malt, listed(supervisor, Details { name: "Soap", category: :soap, price: 14_500 }))
+  malt = listed(supervisor, ProductDetails { name: "Malt", price: 9_000 })
+  (malt, listed(supervisor, ProductDetails { name: "Soap", category: :soap, price: 14_500 }))
 }
 
-fn listed(supervisor: TestClient, details: Details) -> Text {
+fn listed(supervisor: TestClient, details: ProductDetails) -> Text {
   listings = supervisor.send(Server.prices.list())
   if listings.first_where(it => it.details == details) is some(found) { return found.id }
   supervisor.send(Server.prices.add(details))
@@ -121,7 +121,7 @@ pub fn open_depot(tag: Str = "") -> Depot {
 pub fn Depot.list_malt_at(self, price: Price) {
   listing =
     @bola.send(Server.prices.list()).first_where(it => it.id == @malt) else panic("it's listed")
-  _ = @bola.send(Server.prices.update(@malt, Edit.of(listing.details, Details {
+  _ = @bola.send(Server.prices.update(@malt, Edit.of(listing.details, ProductDetails {
     ..listing.details,
     price,
   })))
@@ -232,7 +232,7 @@ pub fn Depot.tuesday_of(self, driver: Driver) -> VanDay {
 
 // ## Debts
 
-pub fn Depot.driver_statement(self, driver_id: Str) -> Statement {
+pub fn Depot.driver_statement(self, driver_id: Str) -> DriverStatement {
   @bola.send(Server.debts.statement(driver_id))
 }
 

@@ -14,7 +14,7 @@ pub fn Ledger.in_use(self) -> Naira { @owed + @open_credit }
 pub fn Ledger.credit_left(self, limit: Naira) -> Naira { max(limit - @in_use(), 0) }
 
 // What the shop would still owe if every open day's collection were taken off.
-pub fn Ledger.uncollected(self) -> Naira { @owed - @open_collections }
+pub fn Ledger.left_to_pay(self) -> Naira { @owed - @open_collections }
 
 // What one day adds to a shop's totals.
 pub fn share_of(day: Day, shop_id: Str) -> Ledger {

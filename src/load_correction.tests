@@ -2,20 +2,20 @@ import calls { Edit }
 import test_tabs { css }
 import server/scenarios
 import ./depot { at_depot }
-import ./prices { Details }
+import ./prices { ProductDetails }
 
 with scenarios
 
 test "a corrected load keeps its prices, and an added product gets today's" with test_tabs {
   at_depot(depot => {
     day = depot.loaded_day_of(:musa)
-    malt = Details { name: "Malt", price: 9_000 }
-    _ = depot.bola.send(Server.prices.update(depot.malt, Edit.of(malt, Details {
+    malt = ProductDetails { name: "Malt", price: 9_000 }
+    _ = depot.bola.send(Server.prices.update(depot.malt, Edit.of(malt, ProductDetails {
       ..malt,
       price: 9_900,
     })))
 
-    _ = depot.bola.send(Server.prices.add(Details { name: "Water", price: 2_000 }))
+    _ = depot.bola.send(Server.prices.add(ProductDetails { name: "Water", price: 2_000 }))
 
     tab = depot.ngozi.open_tab("/days/{day.id}")
     tab.click("Correct the load")

@@ -3,7 +3,7 @@ import test_tabs { css }
 import server/scenarios { anonymous, becomes_true, kill, start, wait }
 import ./depot { at_depot, at_once }
 import ./people { invited }
-import ./prices { Details }
+import ./prices { ProductDetails }
 import ./van_day { Cargo }
 
 with scenarios
@@ -76,8 +76,8 @@ test "a load has at least one carton, each product once, and only what's on sale
     expect depot.ngozi.send(Server.loading.send_out(depot.ikeja, twice)) fails e
       and e.message == "Malt is listed twice."
 
-    malt = Details { name: "Malt", price: 9_000 }
-    _ = depot.bola.send(Server.prices.update(depot.malt, Edit.of(malt, Details {
+    malt = ProductDetails { name: "Malt", price: 9_000 }
+    _ = depot.bola.send(Server.prices.update(depot.malt, Edit.of(malt, ProductDetails {
       ..malt,
       is_on_sale: false,
     })))

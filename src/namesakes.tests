@@ -5,7 +5,7 @@ import ../share/naming { Slip, disguised }
 import ./account { UserName, signed_in }
 import ./depot { Depot, Driver, at_depot }
 import ./main { play_on }
-import ./prices { Details }
+import ./prices { ProductDetails }
 import ./shop_lines { ShopLine }
 import ./shops { ShopDetails }
 import ./state { Name }
@@ -47,8 +47,11 @@ test "nor can a person be invited as another, and no mail goes" {
 
 test "nor can a product or a van be doubled" {
   at_depot(depot => {
-    expect depot.bola.send(Server.prices.add(Details { name: "Malt\u{200b}", price: 5 })) fails e
-      and e.message == "Malt is already on the price list."
+    expect depot.bola.send(Server.prices.add(ProductDetails {
+      name: "Malt\u{200b}",
+      price: 5,
+    })) fails e and e.message == "Malt is already on the price list."
+
     _ = depot.bola.send(Server.vans.add(VanDetails { name: "Ikeja 2", plate: "AAA-1" }))
     expect depot.bola.send(Server.vans.add(VanDetails { name: "Ikeja  2", plate: "AAA-2" })) fails e
       and e.message == "There's already a van called Ikeja 2."
@@ -66,8 +69,8 @@ fn give_name(depot: Depot, kind: Kind, is_new: Bool, text: Str) {
       bola.send(Server.people.invite(UserName.of(text) else panic("it's short"), email, :driver))
     }
     :product => {
-      soap = Details { name: "Soap", category: :soap, price: 14_500 }
-      named = Details { ..soap, name }
+      soap = ProductDetails { name: "Soap", category: :soap, price: 14_500 }
+      named = ProductDetails { ..soap, name }
       if is_new {
         _ = bola.send(Server.prices.add(named))
       } else {
@@ -211,8 +214,8 @@ test "such a shop's name can change its case" {
 
 test "a product or a van that was saved with another's name can still be edited" {
   among_namesakes((depot, _, _) => {
-    product = Details { name: "Malt\u{200b}", category: :soap, price: 14_500 }
-    dearer = Details { ..product, price: 15_000 }
+    product = ProductDetails { name: "Malt\u{200b}", category: :soap, price: 14_500 }
+    dearer = ProductDetails { ..product, price: 15_000 }
     expect depot.bola.send(Server.prices.update(depot.soap, Edit.of(product, dearer))) == dearer
     van = VanDetails { name: "Ikeja  2", plate: "LND-17AB" }
     retired = VanDetails { ..van, is_in_service: false }

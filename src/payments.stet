@@ -28,7 +28,7 @@ export mutation record(
     fail calls.invalid("Enter an amount above ₦0.", field: "amount")
   }
 
-  if amount > totals.uncollected() {
+  if amount > totals.left_to_pay() {
     fail calls.invalid(
       credit.overpayment(shop, totals.owed, totals.open_collections),
       field: "amount",

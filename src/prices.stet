@@ -7,40 +7,51 @@ import ./access
 import ./namesakes
 import ./state { Category, Name, Product, State }
 
-pub data Details { name: Name, category: Category = :drinks, price: Price, is_on_sale: Bool = true }
-pub data Listing { key id: Text, details: Details }
+pub data ProductDetails {
+  name: Name,
+  category: Category = :drinks,
+  price: Price,
+  is_on_sale: Bool = true,
+}
 
-fn Details.new(product: Product) -> Details {
+pub data ProductListing { key id: Text, details: ProductDetails }
+
+fn ProductDetails.new(product: Product) -> ProductDetails {
   Product { name, category, price, is_on_sale } = product
-  Details { name, category, price, is_on_sale }
+  ProductDetails { name, category, price, is_on_sale }
 }
 
 // Lists the drinks and then the soap, each by name. A load's lines are in the same order.
-pub fn listings(db: State) -> List<Listing> {
+pub fn listings(db: State) -> List<ProductListing> {
   claim every it in result { db.products.row(it.id)?.price == it.details.price }
 
   db.products.all()
-    .map(row => Listing { id: row.key(), details: Details(row.value()) })
+    .map(row => ProductListing { id: row.key(), details: ProductDetails(row.value()) })
     .sorted_by(it => (Int(it.details.category), unicode.name_key(it.details.name)))
 }
 
-export query list(_user: User, db: State) -> List<Listing> { listings(db) }
+export query list(_user: User, db: State) -> List<ProductListing> { listings(db) }
 
-export mutation add(edit db: State, edit tx: Tx, details: Details) -> Text {
+export mutation add(edit db: State, edit tx: Tx, details: ProductDetails) -> Text {
   access.actor(tx).permit(:supervise)
   id = tx.new_id()
   _ = save(edit db, id, details)
   id
 }
 
-export mutation update(edit db: State, edit tx: Tx, id: Text, change: Edit<Details>) -> Details {
+export mutation update(
+  edit db: State,
+  edit tx: Tx,
+  id: Text,
+  change: Edit<ProductDetails>,
+) -> ProductDetails {
   access.actor(tx).permit(:supervise)
   saved = db.products.get(id) else fail calls.not_found("That product isn't on the price list.")
-  save(edit db, id, change.over(Details(saved)))
+  save(edit db, id, change.over(ProductDetails(saved)))
 }
 
-fn save(edit db: State, id: Str, details: Details) -> Details {
-  Details { category, price, is_on_sale, .. } = details
+fn save(edit db: State, id: Str, details: ProductDetails) -> ProductDetails {
+  ProductDetails { category, price, is_on_sale, .. } = details
   name = namesakes.checked(
     db.products,
     id,
@@ -51,5 +62,5 @@ fn save(edit db: State, id: Str, details: Details) -> Details {
 
   product = Product { name, category, price, is_on_sale }
   db.products.put(id, product)
-  Details(product)
+  ProductDetails(product)
 }

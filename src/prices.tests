@@ -35,10 +35,10 @@ test "a supervisor adds products and changes a price, and a driver reads them" w
 
 test "only a supervisor changes prices, and a visitor can't read them" {
   play(() => {
-    malt = Details { name: "Malt", price: 9_000 }
+    malt = ProductDetails { name: "Malt", price: 9_000 }
     id = signed_in("admin").send(Server.prices.add(malt))
     other = invited("Ann", each(:driver, :clerk)).0
-    cheaper = Details { name: "Cheap malt", price: 1 }
+    cheaper = ProductDetails { name: "Cheap malt", price: 1 }
     expect other.send(Server.prices.add(cheaper)) fails e and e.kind is :forbidden
     expect other.send(Server.prices.update(id, Edit.of(malt, cheaper))) fails e
       and e.kind is :forbidden
@@ -48,13 +48,13 @@ test "only a supervisor changes prices, and a visitor can't read them" {
 
 test "a product is listed once, and a stale form doesn't undo a new price" {
   play(() => {
-    (admin, malt) = (signed_in("admin"), Details { name: "Malt", price: 9_000 })
+    (admin, malt) = (signed_in("admin"), ProductDetails { name: "Malt", price: 9_000 })
     id = admin.send(Server.prices.add(malt))
-    expect admin.send(Server.prices.add(Details { name: " MALT ", price: 5 })) fails e
+    expect admin.send(Server.prices.add(ProductDetails { name: " MALT ", price: 5 })) fails e
       and e.message == "Malt is already on the price list."
 
-    _ = admin.send(Server.prices.update(id, Edit.of(malt, Details { ..malt, price: 9_500 })))
-    stale = Edit.of(malt, Details { ..malt, price: 8_000 })
+    _ = admin.send(Server.prices.update(id, Edit.of(malt, ProductDetails { ..malt, price: 9_500 })))
+    stale = Edit.of(malt, ProductDetails { ..malt, price: 8_000 })
     expect admin.send(Server.prices.update(id, stale)) fails e and e.code == "changed_elsewhere"
   })
 }

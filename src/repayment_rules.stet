@@ -58,5 +58,5 @@ fn debt_of(state: State, driver_id: Str) -> Naira {
     opened(state.days.get(id) else panic("it's in the index")).charges?.total() else 0
   })
 
-  charged - state.repayments_of(driver_id).sum(((_, row)) => opened(row).credit())
+  charged - state.repayments_of(driver_id).sum(((_, row)) => opened(row).repaid())
 }

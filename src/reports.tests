@@ -2,7 +2,7 @@ import calls { Edit }
 import test_tabs { css }
 import server/scenarios { wait }
 import ./depot { Driver, at_depot }
-import ./prices { Details }
+import ./prices { ProductDetails }
 
 with scenarios
 
@@ -10,8 +10,8 @@ test "the report adds up the cleared days, each at its own prices" with test_tab
   at_depot(depot => {
     _ = depot.cleared_day_of(:musa)
     wait(24h)
-    malt = Details { name: "Malt", price: 9_000 }
-    _ = depot.bola.send(Server.prices.update(depot.malt, Edit.of(malt, Details {
+    malt = ProductDetails { name: "Malt", price: 9_000 }
+    _ = depot.bola.send(Server.prices.update(depot.malt, Edit.of(malt, ProductDetails {
       name: "Maltina",
       price: 12_000,
     })))

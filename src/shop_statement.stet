@@ -87,7 +87,7 @@ export query of(user: User, db: State, shop_id: Text) -> ShopStatement {
 
 fn open_collections(totals: Ledger) -> OpenCollections? {
   if totals.open_collections == 0 { return none }
-  OpenCollections { total: totals.open_collections, left_to_pay: totals.uncollected() }
+  OpenCollections { total: totals.open_collections, left_to_pay: totals.left_to_pay() }
 }
 
 // The latest comes first.

@@ -142,7 +142,8 @@ pub data Repayment {
   cancellation: Text? = none,
 }
 
-pub fn Repayment.credit(self) -> Naira {
+// What it takes off the debt.
+pub fn Repayment.repaid(self) -> Naira {
   if @cancellation is none { @amount } else { 0 }
 }
 
@@ -272,11 +273,11 @@ pub fn State.charged_day_ids(self, driver_id: Str) -> List<Text> {
 }
 
 pub fn State.repayments_of(self, driver_id: Str) -> List<((Text, Text), Private<Repayment>)> {
-  claim result.sum(((key, row)) => credit_to(driver_id, key, row)) == @repaid(driver_id)
+  claim result.sum(((key, row)) => repaid_by(driver_id, key, row)) == @repaid(driver_id)
   claim every (key, _) in result { key.0 == driver_id }
 
   rows = @repayments.all().under(driver_id).to_list()
-  proof same_total(rows, @repayments.entries(), ((key, row)) => credit_to(driver_id, key, row))
+  proof same_total(rows, @repayments.entries(), ((key, row)) => repaid_by(driver_id, key, row))
   rows
 }
 

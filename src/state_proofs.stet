@@ -1,11 +1,14 @@
-// The mutations and the rules both find open days and charges by an index, so a slip in `add_keys`
-// would get past both. The words here go by the rows alone, and the claims that use them rule that
-// out.
+// The words that claims use for the saved rows: open days, names, lines of history and drivers'
+// debts. Those for the shops are in credit_proofs.stet. They go by the rows alone, and use no
+// index. The mutations and the rules both find rows by one, so a slip in `add_keys` would get past
+// both, and the claims that use these words rule that out.
 part of state
 
 pub spec fn inside<T: Copy + Owned>(stored: Private<T>) -> T? {
   copy stored.read(private_rows.read_as(stored.owner))
 }
+
+// ## Days
 
 spec fn State.saved_day(self, id: Str) -> Day? { inside(try @days.row(id)) }
 
@@ -23,11 +26,15 @@ pub proof fn no_second_open_day(db: State, id: Text, other_id: Text) {
   }
 }
 
+// ## Names
+
 pub spec fn State.is_name_free(self, user_id: Str, name: Str) -> Bool {
   every id: Text {
     if id != user_id and @names.row(id) is some(other) { naming.key(other) != naming.key(name) }
   }
 }
+
+// ## History
 
 pub spec fn State.has_one_more_line(
   self,
@@ -49,7 +56,7 @@ pub spec fn State.has_one_more_line(
   }
 }
 
-// ## Debts, in kobo
+// ## Drivers' debts, in kobo
 
 pub spec fn charge_to(driver_id: Str, row: Private<Day>) -> Int {
   day = inside(row) else return 0
@@ -62,7 +69,7 @@ pub spec fn State.charge_on(self, driver_id: Str, day_id: Str) -> Int {
   charge_to(driver_id, row)
 }
 
-pub spec fn credit_to(driver_id: Str, key: (Text, Text), row: Private<Repayment>) -> Int {
+pub spec fn repaid_by(driver_id: Str, key: (Text, Text), row: Private<Repayment>) -> Int {
   paid = inside(row) else return 0
   if key.0 == driver_id and paid.cancellation is none { paid.amount.units } else { 0 }
 }
@@ -72,8 +79,10 @@ pub spec fn State.charged(self, driver_id: Str) -> Int {
 }
 
 pub spec fn State.repaid(self, driver_id: Str) -> Int {
-  @repayments.entries().sum(((key, row)) => credit_to(driver_id, key, row))
+  @repayments.entries().sum(((key, row)) => repaid_by(driver_id, key, row))
 }
+
+// ## Totals
 
 // A walk has the same total as the whole table, if it only leaves out rows that count for nothing.
 pub proof fn same_total<T: Exact>(walked: [T], whole: [T], amount: fn(T) -> Int) {

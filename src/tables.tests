@@ -6,7 +6,7 @@ import ../share/money { Amount }
 import ./account { signed_in }
 import ./depot { Depot, at_depot, wait_until }
 import ./people { invited_as }
-import ./prices { Details }
+import ./prices { ProductDetails }
 import ./shop_lines { ShopLine }
 import ./shops { ShopDetails }
 import ./state { Name }
@@ -27,7 +27,7 @@ fn is_cut_off(tab: BrowserTab) -> Bool {
 }
 
 fn list_product(depot: Depot, name: Name, is_on_sale: Bool) {
-  _ = depot.bola.send(Server.prices.add(Details {
+  _ = depot.bola.send(Server.prices.add(ProductDetails {
     name,
     category: :soap,
     price: 9_000,
@@ -111,7 +111,7 @@ fn fill(depot: Depot, listed_name: Str, driver_name: Str) -> List<(Text, List<Te
   _ = depot.credit_day_of(:musa)
   (bola, name) = (copy depot.bola, Name.of(listed_name) else panic("it fits"))
   (driver, driver_id) = invited_as("wide", driver_name, :driver)
-  product_id = bola.send(Server.prices.add(Details { name, price: 9_999_999.99 }))
+  product_id = bola.send(Server.prices.add(ProductDetails { name, price: 9_999_999.99 }))
   van_id = bola.send(Server.vans.add(VanDetails { name, plate: "AAA-1" }))
   shop_id = bola.send(Server.shops.add(ShopDetails { name, limit: 999_999_999.99 }))
 

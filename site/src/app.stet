@@ -7,6 +7,7 @@ import ./account_screen
 import ./count_screen
 import ./day_screen
 import ./debts_screen
+import ./driver_statement_screens
 import ./history_screen
 import ./home_screen
 import ./load_screens
@@ -17,7 +18,6 @@ import ./reset_screens
 import ./sales_screen
 import ./shop_statement_screen
 import ./shops_screen
-import ./statement_screens
 import ./sign_in { SignInForm }
 
 // The page's settings, which an ordinary app leaves as they are.

@@ -13,14 +13,14 @@ import ./shop_amounts { ShopAmounts, typed_total }
 view CountScreen(id: Text) at "/days/{id}/count" in Shell {
   live opened = await Server.counting.form(id)
   live listed = await Server.shops.names()
-  live sheet = @opened.form
-  var draft = Draft.of(@sheet.entry)
+  live day_form = @opened.form
+  var draft = Draft.of(@day_form.entry)
   live handed_in: Naira = (@draft.cash.value() else 0) + (@draft.transfers.value() else 0)
   live credit = typed_total(@draft.notes)
   live total = "{naira(@handed_in)} handed in"
     + if @credit > 0 { ", {naira(@credit)} on credit" } else { "" }
 
-  <EntryHeading title="Count {@sheet.van}" subject={@sheet.driver} date={@sheet.date}/>
+  <EntryHeading title="Count {@day_form.van}" subject={@day_form.driver} date={@day_form.date}/>
   if @opened.request is some((who, why)) {
     <p class="alert warning entry">"{who} sent this day back: “{why}”"</p>
   }
@@ -39,7 +39,7 @@ view CountScreen(id: Text) at "/days/{id}/count" in Shell {
     </hgroup>
     <ul class="entry-lines">
       for i, line in @draft.lines {
-        loaded = @sheet.figures.load.get(line.product_id.text()) else continue
+        loaded = @day_form.figures.load.get(line.product_id.text()) else continue
         <CountedLine loaded={loaded} line={edit @draft.lines[i]}/>
       }
     </ul>

@@ -3,8 +3,8 @@ import fields
 import extra/data_table
 import ../../share/money { Naira, naira }
 import ../../src/debts { Balance }
-import ./day_parts { Loss, Stat }
 import ./layout { Shell }
+import ./number_parts { Loss, Stat }
 
 data DebtRow { id: Text, name: Text, charged: Naira, repaid: Naira, owed: Naira }
 DebtRow is fields.Fields

@@ -5,7 +5,8 @@ import ../../share/money { naira }
 import ../../src/account { Me }
 import ../../src/board { Bay }
 import ../../src/summary { Summary }
-import ./day_parts { KeyFigures, NextLink, StageBadge, Stat }
+import ./day_parts { KeyFigures, NextLink, StageBadge }
+import ./number_parts { Stat }
 import ./van_forms { NewVan, VanEditor }
 import ./words
 

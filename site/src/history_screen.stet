@@ -7,9 +7,10 @@ import ../../src/account
 import ../../src/day { Stage }
 import ../../src/history
 import ../../src/summary { Summary }
-import ./day_parts { Loss, StageBadge }
+import ./day_parts { StageBadge }
 import ./layout { Shell }
 import ./month_picker { MonthPicker }
+import ./number_parts { Loss }
 import ./words
 
 data DayRow {

@@ -89,13 +89,13 @@ view LoadForm(van_id: Text, choices: Choices, drivers: List<Driver>) {
 }
 
 view LoadCorrectionScreen(id: Text) at "/days/{id}/load" in Shell {
-  live sheet = await Server.load_correction.form(id)
-  var draft = Draft.of(@sheet.form.entry)
+  live opened = await Server.load_correction.form(id)
+  var draft = Draft.of(@opened.form.entry)
 
   <EntryHeading
-    title="Correct {@sheet.form.van}'s load"
-    subject={@sheet.form.driver}
-    date={@sheet.form.date}
+    title="Correct {@opened.form.van}'s load"
+    subject={@opened.form.driver}
+    date={@opened.form.date}
   />
   <form
     class="entry"
@@ -107,9 +107,9 @@ view LoadCorrectionScreen(id: Text) at "/days/{id}/load" in Shell {
     }
   >
     <p class="muted">"The driver will see what you've changed, in the day's history."</p>
-    <LoadLines products={@sheet.products} lines={edit @draft.lines}/>
+    <LoadLines products={@opened.products} lines={edit @draft.lines}/>
     <EntryFooter
-      total={total(@sheet.products, @draft.lines)}
+      total={total(@opened.products, @draft.lines)}
       accept="Save the load"
       back="/days/{id}"
     />

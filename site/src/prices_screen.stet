@@ -5,7 +5,7 @@ import icons { Icon }
 import extra/data_table
 import ../../share/money { Naira, naira }
 import ../../src/account
-import ../../src/prices { Details, Listing }
+import ../../src/prices { ProductDetails, ProductListing }
 import ../../src/state { Category }
 import ./form_parts { Field, FormDialog }
 import ./layout { Shell }
@@ -14,8 +14,8 @@ import ./words
 data PriceRow { id: Text, name: Text, category: Text, price: Naira, is_on_sale: Bool }
 PriceRow is fields.Fields
 
-fn PriceRow.new(listing: Listing) -> PriceRow {
-  Details { name, category, price, is_on_sale } = listing.details
+fn PriceRow.new(listing: ProductListing) -> PriceRow {
+  ProductDetails { name, category, price, is_on_sale } = listing.details
   PriceRow { id: listing.id, name, category: words.category(category), price, is_on_sale }
 }
 
@@ -74,7 +74,7 @@ view PricesScreen() at "/prices" in Shell {
 }
 
 view NewProduct(on.close) {
-  var draft = Draft<Details>.blank()
+  var draft = Draft<ProductDetails>.blank()
 
   <FormDialog
     title="New product"
@@ -91,7 +91,7 @@ view NewProduct(on.close) {
   </FormDialog>
 }
 
-view ProductEditor(listing: Listing, on.close) {
+view ProductEditor(listing: ProductListing, on.close) {
   var draft = Draft.of(listing.details)
 
   <FormDialog
@@ -112,7 +112,7 @@ view ProductEditor(listing: Listing, on.close) {
   </FormDialog>
 }
 
-view ProductFields(edit product: Draft<Details>) {
+view ProductFields(edit product: Draft<ProductDetails>) {
   <Field
     label="Name"
     value={edit @product.name}

@@ -3,9 +3,9 @@ import time
 import widgets/tooltips
 import ../../share/money { naira }
 import ../../src/reports { DailySales, Totals }
-import ./day_parts { Stat }
 import ./layout { Shell }
 import ./month_picker { MonthPicker }
+import ./number_parts { Stat }
 import ./report_tables { DriverTable, ProductTable }
 import ./words
 

@@ -3,7 +3,7 @@ import fields
 import extra/data_table
 import ../../share/money { Naira, naira }
 import ../../src/reports { DriverTotals, ProductTotals, Totals }
-import ./day_parts { Loss }
+import ./number_parts { Loss }
 
 data DriverRow {
   id: Text,

@@ -10,17 +10,17 @@ import ./layout { Shell }
 import ./shop_amounts { ShopAmounts, typed_total }
 
 view SalesScreen(id: Text) at "/days/{id}/sales" in Shell {
-  live sheet = await Server.sales.form(id)
+  live day_form = await Server.sales.form(id)
   live listed = await Server.shops.names()
-  var draft = Draft.of(@sheet.entry)
-  live credit = total_of(@sheet.figures.notes())
-  live due = @draft.lines.sum(line => worth(@sheet.figures, line))
+  var draft = Draft.of(@day_form.entry)
+  live credit = total_of(@day_form.figures.notes())
+  live due = @draft.lines.sum(line => worth(@day_form.figures, line))
     + typed_total(@draft.collections)
     - @credit
   live total = "{naira(@due)} due"
     + if @credit > 0 { ", after {naira(@credit)} on credit" } else { "" }
 
-  <EntryHeading title="Your sales" subject={@sheet.van} date={@sheet.date}/>
+  <EntryHeading title="Your sales" subject={@day_form.van} date={@day_form.date}/>
   <form
     class="entry"
     edits={edit @draft}
@@ -32,7 +32,7 @@ view SalesScreen(id: Text) at "/days/{id}/sales" in Shell {
   >
     <ul class="entry-lines">
       for i, line in @draft.lines {
-        tally = typed_tally(@sheet.figures, line) else continue
+        tally = typed_tally(@day_form.figures, line) else continue
         <EntryLine
           name={tally.name}
           note={note(tally)}

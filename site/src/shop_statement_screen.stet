@@ -5,8 +5,8 @@ import ../../src/payments { ShopDebt }
 import ../../src/shop_statement { OpenCollections, ShopEntry }
 import ../../src/shops { ShopListing }
 import ../../src/state { PaidBy }
-import ./day_parts { Stat }
 import ./layout { Shell }
+import ./number_parts { Stat }
 import ./statement_parts { CancelLineButton, LineAmount, MoneyReceivedDialog }
 import ./words
 
@@ -64,7 +64,7 @@ fn row_key(entry: ShopEntry, position: Int) -> (Text, Bool) {
 
 view ShopEntryRow(entry: ShopEntry, may_cancel: Bool) {
   <li>
-    <EntryWords entry={entry}/>
+    <ShopEntryWords entry={entry}/>
     if entry.source is :depot(payment_id, _, _, _) {
       <CancelLineButton
         noun="payment"
@@ -82,7 +82,7 @@ view ShopEntryRow(entry: ShopEntry, may_cancel: Bool) {
   </li>
 }
 
-view EntryWords(entry: ShopEntry) {
+view ShopEntryWords(entry: ShopEntry) {
   (what, date) = (words.shop_item(entry.item), words.date_with_year(entry.date))
 
   <div>

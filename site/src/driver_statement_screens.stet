@@ -1,6 +1,6 @@
 // One driver's charges and repayments, which they and the supervisors can see.
 import calls
-import ../../src/debts { Balance, Entry, Statement }
+import ../../src/debts { Balance, DriverEntry, DriverStatement }
 import ../../src/state { Means }
 import ./debts_screen { DebtTotals }
 import ./layout { Shell }
@@ -10,16 +10,16 @@ import ./words
 view OwnStatementScreen() at "/my-debt" in Shell {
   live statement = await Server.debts.statement(none)
 
-  <StatementView title="What you owe" statement={@statement}/>
+  <DriverStatementView title="What you owe" statement={@statement}/>
 }
 
-view StatementScreen(driver_id: Text) at "/debts/{driver_id}" in Shell {
+view DriverStatementScreen(driver_id: Text) at "/debts/{driver_id}" in Shell {
   live statement = await Server.debts.statement(driver_id)
 
-  <StatementView title="What {@statement.balance.name} owes" statement={@statement}/>
+  <DriverStatementView title="What {@statement.balance.name} owes" statement={@statement}/>
 }
 
-view StatementView(title: Str, statement: Statement) {
+view DriverStatementView(title: Str, statement: DriverStatement) {
   live balance = statement.balance
   var is_repaying = false
 
@@ -34,7 +34,11 @@ view StatementView(title: Str, statement: Statement) {
   if statement.entries.is_empty() { <p class="empty">"Nothing has been charged."</p> }
   <ul class="list statement">
     for entry in statement.entries {
-      <EntryRow entry={entry} driver_id={@balance.driver_id} may_cancel={statement.may_record}/>
+      <DriverEntryRow
+        entry={entry}
+        driver_id={@balance.driver_id}
+        may_cancel={statement.may_record}
+      />
     }
   </ul>
   if @is_repaying {
@@ -42,7 +46,7 @@ view StatementView(title: Str, statement: Statement) {
   }
 }
 
-view EntryRow(entry: Entry, driver_id: Text, may_cancel: Bool) {
+view DriverEntryRow(entry: DriverEntry, driver_id: Text, may_cancel: Bool) {
   <li>
     <div>
       match entry.item {
