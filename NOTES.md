@@ -45,7 +45,6 @@ A supervisor is *impartial* about a day if they neither drove nor counted it. An
 
 ## Other rules
 ### People
-- Nobody joins without an invitation. A supervisor can't do a clerk's work, since they judge it.
 - A clerk sees every van and day, and their own debt if they've ever been charged. A supervisor also sees every driver's debt, the reports and the people. Everyone sees the price list.
 - A supervisor invites drivers, and disables drivers and clerks. Withdrawing an invitation frees its name.
 - An admin whom the settings add is "Admin", or if that's taken, "Admin 2" and so on.
@@ -68,7 +67,6 @@ A supervisor is *impartial* about a day if they neither drove nor counted it. An
 - Striking out leaves the cartons sold and the shop's note. The driver may enter the collection again, as a correction to the sales.
 
 ### Settling a day
-- Damaged cartons are counted and reported, and never charged. A missing carton costs its price on that day. A shortage is charged when its day is cleared.
 - A driver can't take back an answer. A supervisor can send the day back, which withdraws every answer and ruling, and waits for a clerk to count again. A count whose form hadn't yet shown the request is refused.
 - A ruling charges all, part or none of a shortage, and gives a reason. It can be replaced until the day is cleared.
 - A supervisor may go on without a driver who hasn't entered their sales or answered, so that the van isn't held for good. Each unanswered shortage then needs a ruling, as if it had been contested. Missing sales are taken to be whatever didn't come back, and sales that clash with the count are cut down to fit it. Collections stand as entered, and none are assumed. If the day is then sent back, the sales are again just as the driver left them.
