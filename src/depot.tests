@@ -44,8 +44,8 @@ pub fn wait_until(lagos_time: Str) {
   wait(at - Clock.now())
 }
 
-// Sends the calls together, in each order that they could be served, and has `check` look at the
-// outcome of each run. It's given the replies' statuses, in the order of the calls.
+// Sends the calls together, in runs that serve them in different orders, and has `check` look at
+// the outcome of each. It's given the replies' statuses, in the order of the calls.
 pub fn at_once(requests: [Call], check: fn(List<Int>)) {
   simulate(only: [], () => check(tasks.map(requests, request => request.send().status())))
 }
